@@ -1,0 +1,159 @@
+// Splits a day's miles into business, commuting and private.
+//
+// A day starts and ends at home. Its work stops cut it into journeys, and each journey is judged as
+// if she had driven it directly. Whatever her personal stops add to that is private.
+import ./places { Place, miles_between, no_short_cut }
+import ./policy { Deduction }
+import ./stops { Role, Stop }
+
+// One end of a journey.
+pub data End { place: Place, role: Role }
+
+pub const home = End { place: :home, role: :home }
+
+pub fn end_at(stop: Stop) -> End { End { place: stop.place, role: stop.role() } }
+
+// Which rule of the policy a journey comes under.
+pub type Kind = no_work | commute | home_and_site | between_workplaces
+
+pub table kind_of(from: Role, to: Role) -> Kind {
+  :home    | :home    => :no_work
+  :home    | :regular => :commute
+  :regular | :home    => :commute
+  :home    | _        => :home_and_site
+  _        | :home    => :home_and_site
+  _        | _        => :between_workplaces
+}
+
+// How much of the direct drive between two ends is business. The rest of it is commuting.
+pub fn business_miles(deduction: Deduction, from: End, to: End) -> Int {
+  claim 0 <= result <= miles_between(from.place, to.place)
+
+  direct = miles_between(from.place, to.place)
+  site = if from.role == :home { to.place } else { from.place }
+  match kind_of(from.role, to.role) {
+    :no_work | :commute => 0
+    :between_workplaces => direct
+    :home_and_site => match deduction {
+      :usual_commute => max(0, direct - miles_between(:home, :office))
+      :beyond_office => min(direct, miles_between(:office, site))
+      :nothing => direct
+    }
+  }
+}
+
+pub type Split {
+  pub readonly business: Int,
+  pub readonly commuting: Int,
+  pub readonly private: Int,
+}
+  claim @business >= 0 and @commuting >= 0 and @private >= 0
+
+pub fn Split.total(self) -> Int { @business + @commuting + @private }
+
+// `errands` are the personal stops on the way, in order.
+pub data Journey { from: End, to: End, errands: List<Place>, split: Split }
+
+pub fn Journey.kind(self) -> Kind { kind_of(@from.role, @to.role) }
+
+pub fn Journey.direct_miles(self) -> Int { miles_between(@from.place, @to.place) }
+
+fn journey(
+  deduction: Deduction,
+  from: End,
+  to: End,
+  take errands: List<Place>,
+  driven: Int,
+) -> Journey {
+  proved require driven >= miles_between(from.place, to.place)
+
+  direct = miles_between(from.place, to.place)
+  business = business_miles(deduction, from, to)
+  split = Split { business, commuting: direct - business, private: driven - direct }
+  Journey { from, to, errands, split }
+}
+
+// What the odometer would show, for a drive from `here` through all of `stops` and then home.
+pub spec fn miles_driven(here: Place, stops: [Stop]) -> Int {
+  next = stops.first() else return miles_between(here, :home)
+  miles_between(here, next.place) + miles_driven(next.place, stops[1..])
+}
+
+// The same drive without its personal stops.
+pub spec fn miles_without_errands(here: Place, stops: [Stop]) -> Int {
+  next = stops.first() else return miles_between(here, :home)
+  if not next.reason.is_work { return miles_without_errands(here, stops[1..]) }
+  miles_between(here, next.place) + miles_without_errands(next.place, stops[1..])
+}
+
+// The business miles in the drive without its personal stops.
+pub spec fn miles_for_business(deduction: Deduction, from: End, stops: [Stop]) -> Int {
+  next = stops.first() else return business_miles(deduction, from, home)
+  if not next.reason.is_work { return miles_for_business(deduction, from, stops[1..]) }
+  business_miles(deduction, from, end_at(next))
+    + miles_for_business(deduction, end_at(next), stops[1..])
+}
+
+// Adds up some journeys.
+pub fn split_of(some_journeys: [Journey]) -> Split {
+  Split {
+    business: some_journeys.sum(it => it.split.business),
+    commuting: some_journeys.sum(it => it.split.commuting),
+    private: some_journeys.sum(it => it.split.private),
+  }
+}
+
+spec fn business_in(found: [Journey]) -> Int { found.sum(it => it.split.business) }
+spec fn commuting_in(found: [Journey]) -> Int { found.sum(it => it.split.commuting) }
+spec fn private_in(found: [Journey]) -> Int { found.sum(it => it.split.private) }
+
+pub fn journeys(deduction: Deduction, stops: [Stop]) -> List<Journey> {
+  spec business = miles_for_business(deduction, home, stops)
+  spec without_errands = miles_without_errands(:home, stops)
+  spec whole_day = miles_driven(:home, stops)
+  claim business_in(result) == business
+  claim business_in(result) + commuting_in(result) == without_errands
+  claim business_in(result) + commuting_in(result) + private_in(result) == whole_day
+
+  // The journey that's under way began at `from`, and has come `driven` miles to `here`.
+  var found = List<Journey>()
+  var from = home, here = Place.home, errands = List<Place>(), driven = 0
+  for at, stop in stops {
+    invariant driven >= miles_between(from.place, here)
+    invariant business == business_in(found) + miles_for_business(deduction, from, stops[at..])
+    invariant without_errands
+      == business_in(found) + commuting_in(found) + miles_without_errands(from.place, stops[at..])
+    invariant whole_day
+      == business_in(found)
+        + commuting_in(found)
+        + private_in(found)
+        + driven
+        + miles_driven(here, stops[at..])
+
+    // This is why no journey's private miles are negative.
+    proof no_short_cut(from.place, here, stop.place)
+    driven += miles_between(here, stop.place)
+    here = stop.place
+    if stop.reason.is_work {
+      found.push(journey(deduction, from, end_at(stop), errands, driven))
+      (from, errands, driven) = (end_at(stop), [], 0)
+    } else {
+      errands.push(stop.place)
+    }
+  }
+
+  proof no_short_cut(from.place, here, :home)
+  found.push(journey(deduction, from, home, errands, driven + miles_between(here, :home)))
+  found
+}
+
+pub fn split_day(deduction: Deduction, stops: [Stop]) -> Split {
+  // Business, commuting and private miles add up exactly to the miles driven.
+  claim result.business + result.commuting + result.private == miles_driven(:home, stops)
+
+  // The private miles are just what the errands added.
+  claim result.private == miles_driven(:home, stops) - miles_without_errands(:home, stops)
+  claim result.business == miles_for_business(deduction, home, stops)
+
+  split_of(journeys(deduction, stops))
+}

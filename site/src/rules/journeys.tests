@@ -1,0 +1,55 @@
+import ./helpers { errand, regular, school_run, work }
+
+// The business, commuting and private miles.
+fn miles(deduction: Deduction, stops: [Stop]) -> (Int, Int, Int) {
+  split = split_day(deduction, stops)
+  (split.business, split.commuting, split.private)
+}
+
+test "the sales engineer's day, under each commuting deduction" {
+  expect miles(:usual_commute, school_run()) == (8 + 15, 13 + 13, 5)
+  expect miles(:beyond_office, school_run()) == (15 + 15, 6 + 13, 5)
+  expect miles(:nothing, school_run()) == (21 + 15, 13, 5)
+}
+
+test "the school is an errand in the journey from the client to the office" {
+  found = journeys(:usual_commute, school_run())
+  expect found.map(it => it.kind()) == [:home_and_site, :between_workplaces, :commute]
+  expect found.map(it => it.errands.size) == [0, 1, 0]
+  expect found[1].errands == [:school]
+  expect found[1].split == Split { business: 15, commuting: 0, private: 5 }
+}
+
+test "the deduction applies on the way home too" {
+  expect miles(:usual_commute, [work(:foods)]) == (42, 26, 0)
+  expect miles(:beyond_office, [work(:office), work(:pumps)]) == (15 + 15, 13 + 6, 0)
+}
+
+test "a site that's nearer than the office loses no more miles than were driven" {
+  expect miles(:usual_commute, [work(:gym)]) == (0, 14, 0)
+  expect miles(:beyond_office, [work(:gym)]) == (14, 0, 0)
+}
+
+test "the drive to a regular site is commuting, and on from there to the office is business" {
+  expect miles(:nothing, [regular(:pumps)]) == (0, 42, 0)
+  expect miles(:nothing, [regular(:pumps), work(:office)]) == (15, 21 + 13, 0)
+}
+
+test "an errand that's on the way costs nothing" {
+  expect miles(:nothing, [errand(:market), work(:pumps)]) == (42, 0, 0)
+}
+
+test "a day with no work in it is all private" {
+  expect miles(:nothing, []) == (0, 0, 0)
+  expect miles(:nothing, [errand(:gym), errand(:office)]) == (0, 0, 7 + 8 + 13)
+}
+
+test "lunch at home is a detour, but a call-out starts a new trip" {
+  expect miles(:nothing, [work(:pumps), errand(:home), work(:pumps)]) == (42, 0, 42)
+  expect miles(:nothing, [work(:pumps), work(:home), work(:pumps)]) == (84, 0, 0)
+}
+
+test "the journeys pass through every stop, in order" (deduction: Deduction, stops: List<Stop>) {
+  passed = journeys(deduction, stops).flat_map(it => it.errands + [it.to.place])
+  expect passed == stops.map(it => it.place) + [Place.home]
+}
