@@ -1,0 +1,81 @@
+// The promises that compare one day with another, and the harms that must never happen. Each is
+// proved for every policy, every point in the year and every list of stops.
+import ./journeys { End, home, end_at, miles_driven, miles_for_business }
+import ./money { statement }
+import ./places { Place, no_short_cut }
+import ./policy { Deduction, Policy }
+import ./stops { Stop }
+
+// Adding a personal stop, anywhere in the day, never increases the claim or reduces what's owed.
+// It leaves the business miles alone too, so it can't move a later day across the threshold.
+pub proof fn an_errand_never_pays(
+  policy: Policy,
+  miles_before: Size,
+  stops: [Stop],
+  longer: [Stop],
+  at: Int,
+) {
+  require 0 <= at < longer.size and not longer[at].reason.is_work and longer.without(at) == stops
+
+  spec plain = statement(policy, miles_before, stops)
+  spec with_errand = statement(policy, miles_before, longer)
+  claim with_errand.claimed == plain.claimed
+  claim with_errand.split.business == plain.split.business
+  claim with_errand.owed >= plain.owed
+
+  errand_adds_no_business(policy.deduction, home, longer, at)
+  stop_saves_no_miles(:home, longer, at)
+}
+
+proof fn errand_adds_no_business(deduction: Deduction, from: End, stops: [Stop], at: Int) {
+  require 0 <= at < stops.size and not stops[at].reason.is_work
+  claim miles_for_business(deduction, from, stops)
+    == miles_for_business(deduction, from, stops.without(at))
+
+  if at > 0 {
+    prove stops.without(at)[1..] == stops[1..].without(at - 1)
+    errand_adds_no_business(deduction, from, stops[1..], at - 1)
+    errand_adds_no_business(deduction, end_at(stops[0]), stops[1..], at - 1)
+  }
+}
+
+proof fn stop_saves_no_miles(here: Place, stops: [Stop], at: Int) {
+  require 0 <= at < stops.size
+  claim miles_driven(here, stops) >= miles_driven(here, stops.without(at))
+
+  if at > 0 {
+    prove stops.without(at)[1..] == stops[1..].without(at - 1)
+    stop_saves_no_miles(stops[0].place, stops[1..], at - 1)
+  } else {
+    no_short_cut(here, stops[0].place, if stops.size > 1 { stops[1].place } else { :home })
+  }
+}
+
+// Nobody is paid for a mile that they didn't drive, or charged for one.
+pub proof fn only_driven_miles_count(policy: Policy, miles_before: Size, stops: [Stop]) {
+  spec day = statement(policy, miles_before, stops)
+  claim day.claimed <= miles_driven(:home, stops) * max(policy.first_rate, policy.later_rate)
+  claim day.owed <= miles_driven(:home, stops) * policy.private_rate
+}
+
+// Going to the office and back earns nothing, whatever errands are run on the way.
+pub proof fn an_office_day_never_pays(policy: Policy, miles_before: Size, stops: [Stop]) {
+  require every stop in stops { stop.place == :office or not stop.reason.is_work }
+  claim statement(policy, miles_before, stops).claimed == 0
+
+  commuting_is_never_business(policy.deduction, home, stops)
+}
+
+proof fn commuting_is_never_business(deduction: Deduction, from: End, stops: [Stop]) {
+  require from == home or from == End { place: :office, role: :regular }
+  require every stop in stops { stop.place == :office or not stop.reason.is_work }
+  claim miles_for_business(deduction, from, stops) == 0
+
+  if stops.size > 0 {
+    commuting_is_never_business(
+      deduction,
+      if stops[0].reason.is_work { end_at(stops[0]) } else { from },
+      stops[1..],
+    )
+  }
+}
