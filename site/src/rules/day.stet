@@ -1,0 +1,105 @@
+// A day's stops, in order, and the changes that can be made to them.
+import json { Json }
+import ./places { Place }
+import ./stops { Attendance, Reason, Stop }
+
+pub type Day { pub readonly stops: List<Stop> = [] }
+  // A site can't be a regular workplace at one stop and a temporary one at another.
+  // allow(slow-guard): a day has a handful of stops.
+  claim every one in @stops {
+    every other in @stops { agree(one, other) }
+  }
+  // allow(slow-guard): a day has a handful of stops.
+  claim every later in 0..@stops.size {
+    every earlier in 0..later { @stops[earlier].id != @stops[later].id }
+  }
+
+pub Day is Json
+
+fn is_work_at(stop: Stop, place: Place) -> Bool { stop.reason.is_work and stop.place == place }
+
+fn agree(one: Stop, other: Stop) -> Bool {
+  one.attendance == other.attendance or not (one.reason.is_work and is_work_at(other, one.place))
+}
+
+pub fn Day.new() -> Day { Day {} }
+
+// What she has already said today about how much she works at a place.
+pub fn Day.attendance_at(self, place: Place) -> Attendance? {
+  @stops.first_where(stop => is_work_at(stop, place))?.attendance
+}
+
+// Where she is just before the stop at this position.
+pub fn Day.place_before(self, at: Size) -> Place {
+  if at == 0 { :home } else { @stops[at - 1].place }
+}
+
+// An answer about a site also applies to the day's other work there.
+pub fn Day.insert(
+  edit self,
+  at: Size,
+  place: Place,
+  reason: Reason,
+  attendance: Attendance = :occasional,
+) {
+  require at <= @stops.size
+  claim @stops[at].place == place
+    and @stops[at].reason == reason
+    and @stops[at].attendance == attendance
+
+  // A personal stop changes nothing else, so `an_errand_never_pays` applies to it.
+  claim if not reason.is_work { @stops.without(at) == old @stops }
+
+  stop = Stop { id: unused_id(@stops), place, reason, attendance }
+  @stops =
+    @stops.map(other => if agree(stop, other) { other } else { Stop { ..other, attendance } })
+  @stops.insert(at, stop)
+}
+
+fn unused_id(stops: [Stop]) -> Int {
+  claim every stop in stops { stop.id < result }
+
+  (stops.map(stop => stop.id).max() else 0) + 1
+}
+
+pub fn Day.remove(edit self, at: Size) {
+  require at < @stops.size
+  claim @stops == (old @stops).without(at)
+
+  @stops.remove(at)
+}
+
+pub fn Day.move(edit self, from: Size, to: Size) {
+  require from < @stops.size and to < @stops.size
+  claim @stops[to] == old @stops[from] and @stops.without(to) == (old @stops).without(from)
+
+  stop = @stops.remove(from)
+  @stops.insert(to, stop)
+}
+
+test "a new answer about a site applies to the earlier visit too" {
+  var day = Day()
+  day.insert(0, :pumps, :job)
+  day.insert(1, :foods, :job)
+  day.insert(2, :pumps, :delivery, attendance: :long_posting)
+  expect day.stops.map(stop => stop.role()) == [:regular, :temporary, :regular]
+}
+
+test "an errand at a site says nothing about the work there" {
+  var day = Day()
+  day.insert(0, :pumps, :errand)
+  expect day.attendance_at(:pumps) is none
+  day.insert(1, :pumps, :job, attendance: :long_posting)
+  day.insert(2, :pumps, :errand)
+  expect day.attendance_at(:pumps) == :long_posting
+}
+
+test "a saved day reads back, unless it contradicts itself" {
+  var day = Day()
+  day.insert(0, :pumps, :job, attendance: :long_posting)
+  day.insert(1, :pumps, :job, attendance: :long_posting)
+  expect json.try_decode<Day>(json.encode(day)) == day
+
+  day.stops[0].attendance = :occasional
+  expect json.try_decode<Day>(json.encode(day)) is none
+}

@@ -1,0 +1,83 @@
+// The questions that are asked about one stop. The day doesn't change until the last of them is
+// answered, so it never holds a stop that's half explained.
+import ./day { Day }
+import ./places { Place }
+import ./stops { Attendance, Reason, is_site }
+
+pub type Question =
+  | which_place
+  | why(place: Place)
+  | how_often(place: Place, reason: Reason)
+  | how_long(place: Place, reason: Reason)
+
+// `frequent` leads on to the question of how long, and `attendance` settles the matter.
+pub type Answer = place(Place) | reason(Reason) | frequent | attendance(Attendance) | finished
+
+// The stop goes at position `at`. If `is_change`, it replaces the one that's there.
+pub data Interview { at: Size, is_change: Bool = false, question: Question = :which_place }
+
+pub fn about_next_stop(day: Day) -> Interview { Interview { at: day.stops.size } }
+
+pub fn about_existing_stop(day: Day, at: Size) -> Interview {
+  Interview { at, is_change: true, question: :why(day.stops[at].place) }
+}
+
+pub fn Interview.is_at_end(self, day: Day) -> Bool { @at == day.stops.size }
+
+// The place that's being asked about, once she has named it.
+pub fn Interview.place(self) -> Place? {
+  match @question {
+    :which_place => none
+    :why(place) | :how_often(place, _) | :how_long(place, _) => place
+  }
+}
+
+pub fn Interview.back(self) -> Interview {
+  @asking(match @question {
+    :which_place | :why(_) => :which_place
+    :how_often(place, _) => :why(place)
+    :how_long(place, reason) => :how_often(place, reason)
+  })
+}
+
+fn Interview.asking(self, question: Question) -> Interview { Interview { ..self, question } }
+
+// Returns what to ask next, if anything. An answer that doesn't fit the question is ignored.
+pub fn Interview.hear(self, answer: Answer, edit day: Day) -> Interview? {
+  match (@question, answer) {
+    (_, :finished) => none
+    (_, :place(place)) => @asking(:why(place))
+    (:why(place), :reason(reason)) => @hear_reason(place, reason, edit day)
+    (:how_often(place, reason), :frequent) => @asking(:how_long(place, reason))
+    (:how_often(place, reason) | :how_long(place, reason), :attendance(attendance)) => {
+      @record(place, reason, attendance, edit day)
+    }
+    else => self
+  }
+}
+
+fn Interview.hear_reason(self, place: Place, reason: Reason, edit day: Day) -> Interview? {
+  if not (reason.is_work and is_site(place)) {
+    return @record(place, reason, :occasional, edit day)
+  }
+
+  // She isn't asked twice about one site, unless she has come back to change her answer.
+  if not @is_change and day.attendance_at(place) is some(attendance) {
+    return @record(place, reason, attendance, edit day)
+  }
+
+  @asking(:how_often(place, reason))
+}
+
+fn Interview.record(
+  self,
+  place: Place,
+  reason: Reason,
+  attendance: Attendance,
+  edit day: Day,
+) -> Interview? {
+  was_at_end = @is_at_end(day)
+  if @is_change { day.remove(@at) }
+  day.insert(@at, place, reason, attendance: attendance)
+  if was_at_end { about_next_stop(day) } else { none }
+}
