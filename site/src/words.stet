@@ -1,0 +1,95 @@
+// The sentences that explain a day's claim.
+import ./rules/journeys { Journey }
+import ./rules/money { Statement }
+import ./rules/places { Place, miles_between }
+import ./rules/policy { Deduction, Policy }
+
+pub fn pounds(pence: Int) -> Text { "£{(pence / 100).with_commas()}.{(pence % 100).zero_pad(2)}" }
+
+pub fn miles(count: Int) -> Text {
+  if count == 1 { "1 mile" } else { "{count.with_commas()} miles" }
+}
+
+// Each place once, as in "the gym, the school and Gran's".
+pub fn places(listed: [Place]) -> Text {
+  var phrases = List<Text>()
+  for place in Set.of(listed) { phrases.push(place.phrase) }
+  last = phrases.pop() else return ""
+  if phrases.is_empty() { last } else { "{phrases.join(", ")} and {last}" }
+}
+
+pub fn journey_title(journey: Journey) -> Text {
+  "{journey.from.place.label} → {journey.to.place.label}"
+}
+
+pub fn explain_journey(journey: Journey, deduction: Deduction) -> Text {
+  rule = match journey.kind() {
+    :no_work => return "This trip had no work in it, so all of it is private."
+    :commute => explain_commute(journey)
+    :home_and_site => explain_deduction(journey, deduction)
+    :between_workplaces if journey.direct_miles() == 0 => "Your work didn't take you anywhere new."
+    :between_workplaces =>
+      "The {miles(journey.direct_miles())} between two workplaces are business."
+  }
+
+  if journey.errands.is_empty() { rule } else { "{rule} {explain_errands(journey)}" }
+}
+
+// The end of a journey that isn't home.
+fn workplace(journey: Journey) -> Place {
+  if journey.from.role == :home { journey.to.place } else { journey.from.place }
+}
+
+fn explain_commute(journey: Journey) -> Text {
+  place = workplace(journey)
+  status = if place == :office { "The office is" } else { "{place.label} has become" }
+  "{status} a regular workplace, so the {miles(journey.direct_miles())} between there and home are commuting."
+}
+
+fn explain_deduction(journey: Journey, deduction: Deduction) -> Text {
+  (business, commuting) = (journey.split.business, journey.split.commuting)
+  direct = miles(journey.direct_miles())
+  usual = "your usual {miles_between(:home, :office)}-mile commute"
+  effect = match deduction {
+    :usual_commute if business == 0 => "The {direct} are within {usual}, so they're all commuting."
+    :usual_commute => "Taking {usual} off the {direct} leaves {business} for business."
+    :beyond_office if commuting == 0 =>
+      "It's no nearer to the office than to home, so all {direct} are business."
+    :beyond_office => "It's {miles(business)} from the office, so {business} of the {direct} are business and the rest is commuting."
+    :nothing => "The policy deducts nothing, so all {direct} are business."
+  }
+
+  "{workplace(journey).label} is a temporary workplace. {effect}"
+}
+
+fn explain_errands(journey: Journey) -> Text {
+  stopping = "Stopping at {places(journey.errands)}"
+  if journey.split.private == 0 { return "{stopping} added nothing to the drive." }
+  "{stopping} made the drive {miles(journey.split.total())}, and the extra {miles(journey.split.private)} {if journey.split.private == 1 { "is" } else { "are" }} private."
+}
+
+// One line of the sum, such as "15 business miles at 18p".
+pub data Line { key label: Text, pence: Int }
+
+pub fn sum_lines(statement: Statement, policy: Policy) -> List<Line> {
+  threshold = policy.threshold.with_commas()
+  parts: List<(Int, Text, Int)> = match policy.fuel {
+    :own => [
+      (statement.bands.within, "of business", policy.first_rate),
+      (
+        statement.bands.beyond,
+        "of business beyond the year's first {threshold},",
+        policy.later_rate,
+      ),
+    ]
+    :card => [
+      (statement.split.commuting, "of commuting", policy.private_rate),
+      (statement.split.private, "of private driving", policy.private_rate),
+    ]
+  }
+
+  parts.filter(((count, _, _)) => count > 0).map(((count, what, rate)) => Line {
+    label: "{miles(count)} {what} at {rate}p",
+    pence: count * rate,
+  })
+}

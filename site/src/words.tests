@@ -1,0 +1,38 @@
+import ./rules/helpers { errand, regular, work }
+import ./rules/journeys { journeys }
+import ./rules/money { statement }
+import ./rules/stops { Stop }
+
+expect pounds(5) == "£0.05"
+expect pounds(180_000) == "£1,800.00"
+expect places([:gym, :school, :gym, :gran]) == "the gym, the school and Gran's"
+
+fn first_explanation(deduction: Deduction, stops: [Stop]) -> Text {
+  explain_journey(journeys(deduction, stops)[0], deduction)
+}
+
+test "each deduction is explained, whether or not it takes anything off" {
+  expect first_explanation(:usual_commute, [work(:gym)])
+    == "Gym is a temporary workplace. The 7 miles are within your usual 13-mile commute, so they're all commuting."
+  expect first_explanation(:beyond_office, [work(:pumps)])
+    == "Harlow Pumps is a temporary workplace. It's 15 miles from the office, so 15 of the 21 miles are business and the rest is commuting."
+  expect first_explanation(:beyond_office, [work(:gym)])
+    == "Gym is a temporary workplace. It's no nearer to the office than to home, so all 7 miles are business."
+  expect first_explanation(:nothing, [work(:pumps)])
+    == "Harlow Pumps is a temporary workplace. The policy deducts nothing, so all 21 miles are business."
+}
+
+test "an errand is explained, even if it adds a single mile or none" {
+  commute = "Harlow Pumps has become a regular workplace, so the 21 miles between there and home are commuting."
+  expect first_explanation(:nothing, [errand(:market), regular(:pumps)])
+    == "{commute} Stopping at the supermarket added nothing to the drive."
+  expect first_explanation(:nothing, [errand(:school), regular(:pumps)])
+    == "{commute} Stopping at the school made the drive 22 miles, and the extra 1 mile is private."
+  expect first_explanation(:nothing, [errand(:gym)])
+    == "This trip had no work in it, so all of it is private."
+}
+
+test "the lines of the sum add up to the amount" (policy: Policy, before: u16, stops: List<Stop>) {
+  day = statement(policy, before, stops)
+  expect sum_lines(day, policy).sum(line => line.pence) == day.claimed + day.owed
+}
