@@ -17,7 +17,8 @@
 .use-commuting { --use: light-dark(#e89a10, #f0b03f); --use-text: light-dark(#8d5600, #f4c268) }
 .use-private { --use: light-dark(#a346c9, #cd8bea); --use-text: light-dark(#8730aa, #dca9f2) }
 
-body { background: var(--paper); font-variant-numeric: tabular-nums }
+html, body { background: var(--paper) }
+body { font-variant-numeric: tabular-nums }
 
 .masthead, main { padding-inline: max(1rem, 50% - 39rem) }
 

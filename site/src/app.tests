@@ -1,4 +1,5 @@
 import test_tabs { css, open_tab }
+import ./driver { click_each, open_own_day, question, tell_school_run, verdict }
 
 with test_tabs
 
@@ -31,4 +32,74 @@ test "with a fuel card, the same day shows what's owed" {
   expect tab.texts(css(".sum dt"))
     == ["26 miles of commuting at 15p", "5 miles of private driving at 15p", "Total owed"]
   expect tab.texts(css(".sum dd")) == ["£3.90", "£0.75", "£4.65"]
+}
+
+test "she's asked about each stop in order" {
+  tab = open_own_day()
+  expect question(tab) == "Where did you go first?" and tab.is_disabled("Home")
+  tab.click("Harlow Pumps")
+  expect question(tab) == "Why did you stop at Harlow Pumps?" and tab.is_focused(css("#question"))
+  tab.click("A meeting or a job")
+  expect question(tab) == "Has Harlow Pumps become a regular workplace?"
+  expect verdict(tab) == "£0.00: 0 + 0 + 0 = 0"
+  tab.click("Now and then")
+  expect question(tab) == "Where did you go after Harlow Pumps?"
+  expect verdict(tab) == "£2.88: 16 + 26 + 0 = 42"
+  click_each(tab, ["School", "School run or family", "Office", "A meeting or a job"])
+  tab.click("Home, and that was the day")
+  expect question(tab) == ""
+  expect verdict(tab) == "£4.14: 23 + 26 + 5 = 54"
+}
+
+test "a posting makes a site regular only if it's for more than 24 months" {
+  tab = open_own_day()
+  click_each(tab, [
+    "Harlow Pumps",
+    "A meeting or a job",
+    "Two days a week or more",
+    "24 months or less",
+  ])
+  expect verdict(tab) == "£2.88: 16 + 26 + 0 = 42"
+  click_each(tab, [
+    "Kestrel Foods",
+    "A meeting or a job",
+    "Two days a week or more",
+    "More than 24 months",
+  ])
+  expect verdict(tab) == "£4.50: 25 + 47 + 0 = 72"
+}
+
+test "going home can be a break, a call-out or the end of the day" {
+  tab = open_own_day()
+  click_each(tab, ["Office", "A meeting or a job", "Home", "An errand or a break"])
+  click_each(tab, ["Office", "A meeting or a job"])
+  expect verdict(tab) == "£0.00: 0 + 26 + 26 = 52"
+  click_each(tab, ["Home", "Home, then called out", "Office", "A meeting or a job"])
+  click_each(tab, ["Home", "The day was over"])
+  expect question(tab) == "" and verdict(tab) == "£0.00: 0 + 52 + 26 = 78"
+}
+
+test "a stop that's abandoned halfway leaves nothing behind" {
+  tab = open_own_day()
+  click_each(tab, ["Harlow Pumps", "A meeting or a job", "Back"])
+  expect question(tab) == "Why did you stop at Harlow Pumps?"
+  tab.click("Cancel")
+  expect question(tab) == "Where did you go first?"
+  click_each(tab, ["Office", "A meeting or a job", "Kestrel Foods", "A meeting or a job"])
+  tab.reload()
+  expect verdict(tab) == "£0.00: 0 + 26 + 0 = 26"
+}
+
+test "a double click answers one question" {
+  tab = open_own_day()
+  tab.double_click("Waterworks")
+  expect question(tab) == "Why did you stop at the waterworks?"
+}
+
+test "the page still works when nothing can be saved" {
+  tab = open_tab("/")
+  tab.set_storage_full(true)
+  tab.click("Work out my own day")
+  tell_school_run(tab)
+  expect verdict(tab) == "£4.14: 23 + 26 + 5 = 54"
 }

@@ -1,17 +1,69 @@
-// The day that's on the screen, and what it comes to.
+// The day that's on the screen, the question that's being asked about it, and what it comes to.
+import json { Json }
+import storage
 import ./examples { Example }
+import ./rules/day { Day }
+import ./rules/interview { Answer, Interview, about_next_stop }
 import ./rules/journeys
 import ./rules/money
-import ./rules/policy { Fuel, Policy }
+import ./rules/policy { Fuel, Policy, YearMiles }
 
-pub var policy = Policy {}
+// An example, with whatever has been changed in it.
+pub data Trial { example: Example, day: Day, miles_before: YearMiles }
 
-pub live example = Example.school_run
-pub live day = @example.day()
-pub live miles_before = @example.miles_before
+// An example lies on top of her own day, so looking at one never loses her answers.
+data Desk { own_day: Day, trial: Trial? }
+Desk is Json
+
+live saved_desk = storage.slot("desk", first_desk(), on.outside_change: @asking = none)
+live saved_policy = storage.slot("policy", Policy {})
+
+var asking: Interview? = none
+
+pub live policy = @saved_policy.value
+pub live trial = @saved_desk.value.trial
+pub live day = @trial?.day else @saved_desk.value.own_day
+pub live miles_before = @trial?.miles_before else 0
 pub live statement = money.statement(@policy, @miles_before, @day.stops)
 
 // Two stops in a row at one place make a journey of no miles, which needs no explaining.
 pub live trips = journeys.journeys(@policy.deduction, @day.stops).filter(it => it.split.total() > 0)
 
-pub fn set_fuel(fuel: Fuel) { @policy.fuel = fuel }
+// A day with no stops always has its first question open.
+pub live open_interview: Interview? = if @asking is none and @day.stops.is_empty() {
+  about_next_stop(@day)
+} else {
+  @asking
+}
+
+fn first_desk() -> Desk { Desk { own_day: Day(), trial: trial_of(:school_run) } }
+
+fn trial_of(example: Example) -> Trial {
+  Trial { example, day: example.day(), miles_before: example.miles_before }
+}
+
+// An open question refers to a stop by its position, so any change to the desk ends it.
+fn set_desk(desk: Desk) {
+  @asking = none
+  @saved_desk.set(desk)
+}
+
+fn set_day(changed: Day) {
+  var desk = copy @saved_desk.value
+  if edit desk.trial is some(shown) { shown.day = changed } else { desk.own_day = changed }
+  set_desk(desk)
+}
+
+pub fn show_own_day() { set_desk(Desk { ..@saved_desk.value, trial: none }) }
+
+pub fn ask(next: Interview) { @asking = next }
+
+pub fn answer(given: Answer) {
+  asked = @open_interview else return
+  var changed = copy @day
+  next = asked.hear(given, edit changed)
+  set_day(changed)
+  @asking = next
+}
+
+pub fn set_fuel(fuel: Fuel) { @saved_policy.change(it => it.fuel = fuel) }

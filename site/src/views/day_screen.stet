@@ -1,19 +1,22 @@
 // The main screen: a day's stops on one side, and what they come to on the other.
 import ../current
-import ../examples
+import ./day_heading { DayHeading }
 import ./explanation { Journeys, Sum }
+import ./question { QuestionCard }
 import ./verdict { Verdict }
 
 pub view DayScreen() {
   <div class="day-screen">
     <div class="telling">
-      <h2>{current.example.title}</h2>
-      <p>{examples.story(current.example)}</p>
+      <DayHeading/>
+      if current.open_interview is some(interview) { <QuestionCard interview={interview}/> }
     </div>
     <div class="results">
       <Verdict/>
-      <Journeys/>
-      <Sum/>
+      if not current.trips.is_empty() {
+        <Journeys/>
+        <Sum/>
+      }
     </div>
   </div>
 }

@@ -1,0 +1,26 @@
+// Steps and readings that the page tests share.
+import test_tabs { BrowserTab, css, open_tab }
+
+pub fn click_each(tab: BrowserTab, labels: [Str]) {
+  for label in labels { tab.click(label) }
+}
+
+pub fn open_own_day() -> BrowserTab {
+  tab = open_tab("/")
+  tab.click("Work out my own day")
+  tab
+}
+
+pub fn tell_school_run(tab: BrowserTab) {
+  click_each(tab, ["Harlow Pumps", "A meeting or a job", "Now and then"])
+  click_each(tab, ["School", "School run or family"])
+  click_each(tab, ["Office", "A meeting or a job", "Home, and that was the day"])
+}
+
+pub fn question(tab: BrowserTab) -> Text { tab.texts(css("#question")).join("") }
+
+// The amount, and the miles that it comes from.
+pub fn verdict(tab: BrowserTab) -> Text {
+  [business, commuting, private, driven] = tab.texts(css(".verdict dd")) else panic("four figures")
+  "{tab.texts(css(".amount strong")).join("")}: {business} + {commuting} + {private} = {driven}"
+}

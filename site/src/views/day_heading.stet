@@ -1,0 +1,23 @@
+// Says whose day is on the screen.
+import ../current
+import ../examples
+
+pub view DayHeading() {
+  <header>
+    if current.trial is some(trial) {
+      <small>"An example"</small>
+      <h2 id="day-title" tabindex="-1">{trial.example.title}</h2>
+      <p>{examples.story(trial.example)}</p>
+      <div class="row">
+        <button class="primary" on.click={show_own_day()}>"Work out my own day"</button>
+      </div>
+    } else {
+      <h2 id="day-title" tabindex="-1">"Your day"</h2>
+    }
+  </header>
+}
+
+fn show_own_day() {
+  current.show_own_day()
+  Window.focus("day-title")
+}

@@ -1,0 +1,77 @@
+// The card that asks about a stop.
+import icons { Icon }
+import ../current
+import ../questions { Choice }
+import ../rules/interview { Answer, Interview }
+import ../rules/places { Place }
+import ./place_icon { PlaceIcon }
+
+// The focus follows the questions, so that a screen reader reads each one out.
+pub fn open(interview: Interview) {
+  current.ask(interview)
+  Window.focus("question")
+}
+
+// The second half of a double click would land on the next question, so it's ignored.
+pub fn give(answer: Answer, click: PointerEvent) {
+  if click.click_count > 1 { return }
+  current.answer(answer)
+  Window.focus(if current.open_interview is none { "day-title" } else { "question" })
+}
+
+pub view QuestionCard(interview: Interview) {
+  <section class="panel question" aria-labelledby="question">
+    <small>"Stop {interview.at + 1}"</small>
+    <h2 id="question" tabindex="-1">{questions.heading(interview, current.day)}</h2>
+    if questions.guidance(interview) is some(guidance) { <p class="muted">{guidance}</p> }
+    if interview.question == :which_place {
+      <PlaceTiles here={current.day.place_before(interview.at)}/>
+    }
+    for choice in questions.choices(interview, current.day) { <ChoiceButton choice={choice}/> }
+    <Exits interview={interview}/>
+  </section>
+}
+
+view PlaceTiles(here: Place) {
+  <div class="tiles">
+    for place in Place.all {
+      <button disabled={place == here} on.click={give(:place(place), event)}>
+        <PlaceIcon place={place}/>
+        {place.label}
+      </button>
+    }
+  </div>
+}
+
+view ChoiceButton(choice: Choice) {
+  <button
+    class="choice"
+    aria-label={choice.label}
+    aria-description={choice.hint}
+    on.click={give(choice.answer, event)}
+  >
+    <strong>{choice.label}</strong>
+    <small>{choice.hint}</small>
+  </button>
+}
+
+view Exits(interview: Interview) {
+  live is_about_place = interview.question == :which_place
+
+  if not @is_about_place or not current.day.stops.is_empty() {
+    <div class="row">
+      if not @is_about_place {
+        <button class="ghost small" on.click={open(interview.back())}>
+          <Icon name={icons.arrow_left}/>"Back"
+        </button>
+      }
+      if @is_about_place and interview.is_at_end(current.day) {
+        <button class="primary finish" on.click={give(:finished, event)}>
+          "Home, and that was the day"
+        </button>
+      } else {
+        <button class="ghost small end" on.click={give(:finished, event)}>"Cancel"</button>
+      }
+    </div>
+  }
+}
