@@ -13,9 +13,10 @@
 }
 
 /* Whatever shows a kind of mile takes its colours from one of these. */
-.use-business { --use: light-dark(#0c8a62, #35c796); --use-text: light-dark(#086647, #62dcb2) }
-.use-commuting { --use: light-dark(#e89a10, #f0b03f); --use-text: light-dark(#8d5600, #f4c268) }
-.use-private { --use: light-dark(#a346c9, #cd8bea); --use-text: light-dark(#8730aa, #dca9f2) }
+.use-business, .role-temporary { --use: light-dark(#0c8a62, #35c796); --use-text: light-dark(#086647, #62dcb2) }
+.use-commuting, .role-regular { --use: light-dark(#e89a10, #f0b03f); --use-text: light-dark(#8d5600, #f4c268) }
+.use-private, .role-personal { --use: light-dark(#a346c9, #cd8bea); --use-text: light-dark(#8730aa, #dca9f2) }
+.role-home { --use: var(--foreground); --use-text: var(--foreground) }
 
 html, body { background: var(--paper) }
 body { font-variant-numeric: tabular-nums }
@@ -50,4 +51,19 @@ main { padding-block: 1.25rem 3rem }
 
   & > h2 { margin: 0; font-size: 1.1rem }
   & > p { margin: 0 }
+}
+
+/* A place's icon, in a ring. */
+.disc {
+  display: grid;
+  flex: none;
+  place-items: center;
+  width: var(--disc, 2.3rem);
+  height: var(--disc, 2.3rem);
+  border: 2px solid var(--use);
+  border-radius: 50%;
+  background: var(--panel);
+  color: var(--use-text);
+
+  & svg { width: 56%; height: 56% }
 }

@@ -1,6 +1,7 @@
 // A company car guide, which separates a day's business miles from its commuting and its errands.
 import icons { Icon }
 import site
+import widgets/tooltips
 import ./rules/promises
 import ./views/day_screen { DayScreen }
 
@@ -11,4 +12,5 @@ view Page() {
     <h1><Icon name={icons.signpost}/>"Which miles can I claim?"</h1>
   </header>
   <main><DayScreen/></main>
+  <tooltips.Tooltips/>
 }

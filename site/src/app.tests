@@ -1,5 +1,5 @@
 import test_tabs { css, open_tab }
-import ./driver { click_each, open_own_day, question, tell_school_run, verdict }
+import ./driver { click_each, open_own_day, question, stop_names, tell_school_run, verdict }
 
 with test_tabs
 
@@ -102,4 +102,69 @@ test "the page still works when nothing can be saved" {
   tab.click("Work out my own day")
   tell_school_run(tab)
   expect verdict(tab) == "£4.14: 23 + 26 + 5 = 54"
+}
+
+test "each stop is listed with its reason, its standing and the drive to it" {
+  tab = open_tab("/")
+  expect stop_names(tab) == ["Harlow Pumps", "School", "Office"]
+  expect tab.texts(css(".about small")) == [
+    "A meeting or a job", "Temporary workplace",
+    "School run or family", "Personal stop",
+    "A meeting or a job", "Regular workplace",
+  ]
+  expect tab.texts(css(".drive span")) == ["21 miles", "12 miles", "8 miles", "13 miles"]
+}
+
+test "adding an errand in the middle of the day leaves the claim as it was" {
+  tab = open_tab("/")
+  click_each(tab, ["Add a stop before stop 1, Harlow Pumps", "Gran's", "School run or family"])
+  expect stop_names(tab) == ["Gran's", "Harlow Pumps", "School", "Office"]
+  expect question(tab) == "" and verdict(tab) == "£3.66: 23 + 26 + 13 = 62"
+}
+
+test "changing an answer changes the claim" {
+  tab = open_tab("/")
+  click_each(tab, ["Change stop 1, Harlow Pumps", "A meeting or a job"])
+  click_each(tab, ["Two days a week or more", "More than 24 months"])
+  expect verdict(tab) == "£2.70: 15 + 34 + 5 = 54"
+  click_each(tab, ["Change stop 2, School", "Back", "Parts depot", "An errand or a break"])
+  expect stop_names(tab) == ["Harlow Pumps", "Parts depot", "Office"]
+}
+
+test "a stop can be removed, and that can be undone and redone" {
+  tab = open_tab("/")
+  expect tab.is_disabled("Undo")
+  tab.double_click("Remove stop 2, School")
+  expect verdict(tab) == "£3.66: 23 + 26 + 0 = 49"
+  tab.click("Undo")
+  expect stop_names(tab) == ["Harlow Pumps", "School", "Office"] and tab.is_disabled("Undo")
+  tab.click("Redo")
+  expect stop_names(tab) == ["Harlow Pumps", "Office"]
+}
+
+test "removing a stop doesn't leave a question pointing at the wrong one" {
+  tab = open_tab("/")
+  click_each(tab, ["Change stop 3, Office", "Remove stop 1, Harlow Pumps"])
+  expect question(tab) == ""
+  click_each(tab, ["Add a stop on the way home", "Remove stop 2, Office"])
+  expect question(tab) == "Where did you go after the school?"
+  tab.click("Undo")
+  expect question(tab) == "Where did you go after the office?"
+}
+
+test "stops can be put in another order" {
+  tab = open_tab("/")
+  tab.focus(css(".stops li:first-child > button"))
+  for key in ["space", "down", "space"] { tab.press(key) }
+  expect stop_names(tab) == ["School", "Harlow Pumps", "Office"]
+  expect verdict(tab) == "£3.66: 23 + 26 + 1 = 50"
+}
+
+test "a change in another tab closes the open question, and can't be undone from here" {
+  tab = open_tab("/")
+  click_each(tab, ["Remove stop 2, School", "Change stop 2, Office"])
+  other = open_tab("/")
+  other.click("Remove stop 2, Office")
+  expect stop_names(tab) == ["Harlow Pumps"]
+  expect question(tab) == "" and tab.is_disabled("Undo")
 }

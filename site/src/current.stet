@@ -1,6 +1,7 @@
 // The day that's on the screen, the question that's being asked about it, and what it comes to.
 import json { Json }
 import storage
+import extra/undo
 import ./examples { Example }
 import ./rules/day { Day }
 import ./rules/interview { Answer, Interview, about_next_stop }
@@ -15,15 +16,18 @@ pub data Trial { example: Example, day: Day, miles_before: YearMiles }
 data Desk { own_day: Day, trial: Trial? }
 Desk is Json
 
-live saved_desk = storage.slot("desk", first_desk(), on.outside_change: @asking = none)
+live saved_desk = storage.slot("desk", first_desk(), on.outside_change: forget_own_steps())
 live saved_policy = storage.slot("policy", Policy {})
 
 var asking: Interview? = none
+var history = undo.History<Desk>.new()
 
 pub live policy = @saved_policy.value
 pub live trial = @saved_desk.value.trial
 pub live day = @trial?.day else @saved_desk.value.own_day
 pub live miles_before = @trial?.miles_before else 0
+pub live can_undo = @history.can_undo()
+pub live can_redo = @history.can_redo()
 pub live statement = money.statement(@policy, @miles_before, @day.stops)
 
 // Two stops in a row at one place make a journey of no miles, which needs no explaining.
@@ -45,7 +49,32 @@ fn trial_of(example: Example) -> Trial {
 // An open question refers to a stop by its position, so any change to the desk ends it.
 fn set_desk(desk: Desk) {
   @asking = none
+  if desk == @saved_desk.value { return }
+  @history.record(@saved_desk.value)
   @saved_desk.set(desk)
+}
+
+// Once another tab has changed the desk, an Undo here would erase its work.
+fn forget_own_steps() {
+  @asking = none
+  @history.clear()
+}
+
+// If she was being asked where she went next, the question moves to the day's new end.
+fn still_asking(change: fn()) {
+  was_at_end = @open_interview?.is_at_end(@day) else false
+  change()
+  @asking = if was_at_end { about_next_stop(@day) } else { none }
+}
+
+pub fn undo_step() {
+  var desk = copy @saved_desk.value
+  if @history.undo(edit desk) { still_asking(() => @saved_desk.set(desk)) }
+}
+
+pub fn redo_step() {
+  var desk = copy @saved_desk.value
+  if @history.redo(edit desk) { still_asking(() => @saved_desk.set(desk)) }
 }
 
 fn set_day(changed: Day) {
@@ -64,6 +93,18 @@ pub fn answer(given: Answer) {
   next = asked.hear(given, edit changed)
   set_day(changed)
   @asking = next
+}
+
+pub fn remove_stop(at: Size) {
+  var changed = copy @day
+  changed.remove(at)
+  still_asking(() => set_day(changed))
+}
+
+pub fn move_stop(from: Size, to: Size) {
+  var changed = copy @day
+  changed.move(from, to)
+  still_asking(() => set_day(changed))
 }
 
 pub fn set_fuel(fuel: Fuel) { @saved_policy.change(it => it.fuel = fuel) }

@@ -24,3 +24,5 @@ pub fn verdict(tab: BrowserTab) -> Text {
   [business, commuting, private, driven] = tab.texts(css(".verdict dd")) else panic("four figures")
   "{tab.texts(css(".amount strong")).join("")}: {business} + {commuting} + {private} = {driven}"
 }
+
+pub fn stop_names(tab: BrowserTab) -> List<Text> { tab.texts(css(".about strong")) }

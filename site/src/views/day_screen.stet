@@ -3,6 +3,7 @@ import ../current
 import ./day_heading { DayHeading }
 import ./explanation { Journeys, Sum }
 import ./question { QuestionCard }
+import ./stop_list { StopList }
 import ./verdict { Verdict }
 
 pub view DayScreen() {
@@ -10,6 +11,7 @@ pub view DayScreen() {
     <div class="telling">
       <DayHeading/>
       if current.open_interview is some(interview) { <QuestionCard interview={interview}/> }
+      <StopList/>
     </div>
     <div class="results">
       <Verdict/>

@@ -12,9 +12,7 @@ pub fn open(interview: Interview) {
   Window.focus("question")
 }
 
-// The second half of a double click would land on the next question, so it's ignored.
-pub fn give(answer: Answer, click: PointerEvent) {
-  if click.click_count > 1 { return }
+pub fn give(answer: Answer) {
   current.answer(answer)
   Window.focus(if current.open_interview is none { "day-title" } else { "question" })
 }
@@ -35,7 +33,7 @@ pub view QuestionCard(interview: Interview) {
 view PlaceTiles(here: Place) {
   <div class="tiles">
     for place in Place.all {
-      <button disabled={place == here} on.click={give(:place(place), event)}>
+      <button disabled={place == here} on.click={give(:place(place))}>
         <PlaceIcon place={place}/>
         {place.label}
       </button>
@@ -48,7 +46,7 @@ view ChoiceButton(choice: Choice) {
     class="choice"
     aria-label={choice.label}
     aria-description={choice.hint}
-    on.click={give(choice.answer, event)}
+    on.click={give(choice.answer)}
   >
     <strong>{choice.label}</strong>
     <small>{choice.hint}</small>
@@ -66,11 +64,11 @@ view Exits(interview: Interview) {
         </button>
       }
       if @is_about_place and interview.is_at_end(current.day) {
-        <button class="primary finish" on.click={give(:finished, event)}>
+        <button class="primary finish" on.click={give(:finished)}>
           "Home, and that was the day"
         </button>
       } else {
-        <button class="ghost small end" on.click={give(:finished, event)}>"Cancel"</button>
+        <button class="ghost small end" on.click={give(:finished)}>"Cancel"</button>
       }
     </div>
   }
