@@ -13,7 +13,7 @@
 }
 
 /* Whatever shows a kind of mile takes its colours from one of these. */
-.use-business, .role-temporary { --use: light-dark(#0c8a62, #35c796); --use-text: light-dark(#086647, #62dcb2) }
+.use-business, .role-temporary { --use: light-dark(#0a845d, #35c796); --use-text: light-dark(#086647, #62dcb2) }
 .use-commuting, .role-regular { --use: light-dark(#e89a10, #f0b03f); --use-text: light-dark(#8d5600, #f4c268) }
 .use-private, .role-personal { --use: light-dark(#a346c9, #cd8bea); --use-text: light-dark(#8730aa, #dca9f2) }
 .role-home { --use: var(--foreground); --use-text: var(--foreground) }

@@ -168,3 +168,29 @@ test "a change in another tab closes the open question, and can't be undone from
   expect stop_names(tab) == ["Harlow Pumps"]
   expect question(tab) == "" and tab.is_disabled("Undo")
 }
+
+test "the day is compared with the same day without its errands" {
+  tab = open_tab("/")
+  expect tab.texts(css(".strip strong")) == ["54 miles", "49 miles"]
+  expect tab.texts(css(".strip .use-business")) == ["18", "5", "23"]
+  expect tab.texts(css(".strip .use-commuting")) == ["13", "13", "13", "13"]
+  expect tab.texts(css(".strip .use-private")) == ["5"]
+  expect tab.is_visible(
+    "Your personal stops added 5 miles. Without them the claim would be the same, £3.66."
+  )
+  tab.click("Company fuel card")
+  expect tab.is_visible("Your personal stops added 5 miles. Without them you would owe £3.90.")
+  tab.click("Remove stop 2, School")
+  expect tab.texts(css(".strip strong")) == ["49 miles"]
+}
+
+test "the strips are drawn to one scale, with each stop at its own mile" {
+  tab = open_tab("/")
+  track = tab.bounding_boxes(css(".track"))[0]
+  middles = tab.bounding_boxes(css(".track .disc")).map(box => box.x + box.width / 2.0)
+  miles = middles.map(x => ((x - track.x) * 54.0 / track.width).round())
+  expect miles == [0.0, 21.0, 33.0, 41.0, 54.0, 0.0, 21.0, 36.0, 49.0]
+  widths =
+    tab.bounding_boxes(css(".track .run")).map(box => (box.width * 54.0 / track.width).round())
+  expect widths == [13.0, 18.0, 5.0, 5.0, 13.0, 13.0, 23.0, 13.0]
+}

@@ -29,6 +29,8 @@ pub live miles_before = @trial?.miles_before else 0
 pub live can_undo = @history.can_undo()
 pub live can_redo = @history.can_redo()
 pub live statement = money.statement(@policy, @miles_before, @day.stops)
+pub live work_stops = @day.stops.filter(stop => stop.reason.is_work)
+pub live without_errands = money.statement(@policy, @miles_before, @work_stops)
 
 // Two stops in a row at one place make a journey of no miles, which needs no explaining.
 pub live trips = journeys.journeys(@policy.deduction, @day.stops).filter(it => it.split.total() > 0)

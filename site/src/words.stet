@@ -2,7 +2,7 @@
 import ./rules/journeys { Journey }
 import ./rules/money { Statement }
 import ./rules/places { Place, miles_between }
-import ./rules/policy { Deduction, Policy }
+import ./rules/policy { Deduction, Fuel, Policy }
 
 pub fn pounds(pence: Int) -> Text { "£{(pence / 100).with_commas()}.{(pence % 100).zero_pad(2)}" }
 
@@ -66,6 +66,19 @@ fn explain_errands(journey: Journey) -> Text {
   stopping = "Stopping at {places(journey.errands)}"
   if journey.split.private == 0 { return "{stopping} added nothing to the drive." }
   "{stopping} made the drive {miles(journey.split.total())}, and the extra {miles(journey.split.private)} {if journey.split.private == 1 { "is" } else { "are" }} private."
+}
+
+pub fn compare_days(driven: Statement, without_errands: Statement, fuel: Fuel) -> Text {
+  extra = driven.split.total() - without_errands.split.total()
+  if extra == 0 {
+    return "Your personal stops added no miles, so they make no difference."
+  }
+
+  added = "Your personal stops added {miles(extra)}."
+  match fuel {
+    :own => "{added} Without them the claim would be the same, {pounds(without_errands.claimed)}."
+    :card => "{added} Without them you would owe {pounds(without_errands.owed)}."
+  }
 }
 
 // One line of the sum, such as "15 business miles at 18p".

@@ -1,17 +1,6 @@
 // The three kinds of mile, which have the same colours wherever they're shown.
+import ../painting { Use, miles_of }
 import ../rules/journeys { Split }
-
-pub table Use | label: Str {
-  business    | "Business"
-  commuting   | "Commuting"
-  private     | "Private"
-}
-
-pub table miles_of(split: Split, use: Use) -> Int {
-  _ | :business  => split.business
-  _ | :commuting => split.commuting
-  _ | :private   => split.private
-}
 
 // The three figures, written as a sum.
 pub view SplitSum(split: Split) {

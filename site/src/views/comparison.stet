@@ -1,0 +1,73 @@
+// The day as it was driven, above the same day without its errands, on one scale.
+import ../current
+import ../painting { paint, runs }
+import ../rules/journeys { journeys, split_of }
+import ../rules/places { Place, miles_between }
+import ../rules/stops { Role, Stop }
+import ../words
+import ./place_icon { PlaceIcon }
+
+pub view Comparison() {
+  <section class="panel">
+    <h2>"With and without your errands"</h2>
+    <Strip label="As you drove it" stops={current.day.stops}/>
+    if current.work_stops.size == current.day.stops.size {
+      <p class="muted comparison">"You made no personal stops, so there's nothing to take out."</p>
+    } else {
+      <Strip label="Without errands" stops={current.work_stops}/>
+      <p class="muted comparison">
+        {words.compare_days(current.statement, current.without_errands, current.policy.fuel)}
+      </p>
+    }
+  </section>
+}
+
+data Milestone { mile: Int, place: Place, role: Role }
+
+fn milestones(stops: [Stop]) -> List<Milestone> {
+  var last = Milestone { mile: 0, place: :home, role: :home }
+  var found: List<Milestone> = [last]
+  for (place, role) in stops.map(stop => (stop.place, stop.role())) + [(Place.home, Role.home)] {
+    last = Milestone { mile: last.mile + miles_between(last.place, place), place, role }
+    found.push(last)
+  }
+
+  found
+}
+
+// How far along a strip some miles reach. The day as it was driven fills the whole width.
+fn percent(miles: Int) -> F64 {
+  100.0 * F64(miles) / F64(max(1, current.statement.split.total()))
+}
+
+view Strip(label: Str, stops: [Stop]) {
+  live found = journeys(current.policy.deduction, stops)
+
+  <figure class="strip">
+    <figcaption>
+      <span>{label}</span><strong>{words.miles(split_of(@found).total())}</strong>
+    </figcaption>
+    <div class="track">
+      for run in runs(paint(@found)) {
+        <span
+          class="run use-{run.use.name}"
+          role="img"
+          aria-label="{run.miles} {run.use.name}"
+          style.left="{percent(run.start)}%"
+          style.width="{percent(run.miles)}%"
+        >
+          <span>{run.miles}</span>
+        </span>
+      }
+      for at, milestone in milestones(stops) key at {
+        <span
+          class="disc role-{milestone.role.name}"
+          data-tip={milestone.place.label}
+          style.left="{percent(milestone.mile)}%"
+        >
+          <PlaceIcon place={milestone.place}/>
+        </span>
+      }
+    </div>
+  </figure>
+}
