@@ -1,5 +1,6 @@
 // The main screen: a day's stops on one side, and what they come to on the other.
 import ../current
+import ../map/map { DayMap }
 import ./comparison { Comparison }
 import ./day_heading { DayHeading }
 import ./explanation { Journeys, Sum }
@@ -16,6 +17,7 @@ pub view DayScreen() {
     </div>
     <div class="results">
       <Verdict/>
+      <DayMap/>
       if not current.trips.is_empty() {
         <Comparison/>
         <Journeys/>
