@@ -37,9 +37,24 @@ body { font-variant-numeric: tabular-nums }
   & h1 svg { width: 1.6rem; height: 1.6rem; color: var(--sign-yellow) }
 }
 
+.masthead [role=tablist] { gap: 0.25rem; border: 0; box-shadow: none }
+
+.masthead [role=tab] {
+  padding: 0.35rem 0.8rem;
+  border: 0;
+  border-radius: var(--radius);
+  box-shadow: none;
+  color: white;
+
+  &:hover { background: rgb(255 255 255 / 15%) }
+  &:focus-visible { outline: 2px solid var(--sign-yellow); outline-offset: -2px }
+  &[aria-selected=true] { background: white; color: var(--sign) }
+}
+
 main { padding-block: 1.25rem 3rem }
 
 .panel {
+  --background: var(--panel);
   display: grid;
   grid-template-columns: minmax(0, 1fr);
   align-content: start;
@@ -67,3 +82,6 @@ main { padding-block: 1.25rem 3rem }
 
   & svg { width: 56%; height: 56% }
 }
+
+.screen-title { margin: 0; font-size: 1.5rem }
+.small-print { margin: 2rem 0 0; font-size: 0.8rem; text-align: center; color: var(--muted-foreground) }

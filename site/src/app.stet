@@ -1,16 +1,40 @@
 // A company car guide, which separates a day's business miles from its commuting and its errands.
 import icons { Icon }
 import site
+import widgets/tabs
 import widgets/tooltips
 import ./rules/promises
+import ./screens { Screen }
 import ./views/day_screen { DayScreen }
+import ./views/distances_screen { DistancesScreen }
+import ./views/policy_screen { PolicyScreen }
 
 const config = site.Config { base: "./" }
 
 view Page() {
   <header class="masthead">
     <h1><Icon name={icons.signpost}/>"Which miles can I claim?"</h1>
+    <tabs.Tabs
+      id="screens"
+      aria-label="Screens"
+      items={Screen.all}
+      selected={screens.shown}
+      on.select={screens.show(value)}
+    >
+      view label(screen) { {screen.label} }
+    </tabs.Tabs>
   </header>
-  <main><DayScreen/></main>
+  <main>
+    <tabs.Panel id="screens">
+      match screens.shown {
+        :day => <DayScreen/>
+        :policy => <PolicyScreen/>
+        :distances => <DistancesScreen/>
+      }
+    </tabs.Panel>
+    <p class="small-print">
+      "The county and the policy are made up, and this isn't tax advice. Your answers stay in this browser."
+    </p>
+  </main>
   <tooltips.Tooltips/>
 }

@@ -3,11 +3,12 @@ import json { Json }
 import storage
 import extra/undo
 import ./examples { Example }
+import ./fleet
 import ./rules/day { Day }
 import ./rules/interview { Answer, Interview, about_next_stop }
 import ./rules/journeys
 import ./rules/money
-import ./rules/policy { Fuel, Policy, YearMiles }
+import ./rules/policy { YearMiles }
 
 // An example, with whatever has been changed in it.
 pub data Trial { example: Example, day: Day, miles_before: YearMiles }
@@ -17,23 +18,22 @@ data Desk { own_day: Day, trial: Trial? }
 Desk is Json
 
 live saved_desk = storage.slot("desk", first_desk(), on.outside_change: forget_own_steps())
-live saved_policy = storage.slot("policy", Policy {})
 
 var asking: Interview? = none
 var history = undo.History<Desk>.new()
 
-pub live policy = @saved_policy.value
 pub live trial = @saved_desk.value.trial
 pub live day = @trial?.day else @saved_desk.value.own_day
 pub live miles_before = @trial?.miles_before else 0
 pub live can_undo = @history.can_undo()
 pub live can_redo = @history.can_redo()
-pub live statement = money.statement(@policy, @miles_before, @day.stops)
+pub live statement = money.statement(fleet.policy, @miles_before, @day.stops)
 pub live work_stops = @day.stops.filter(stop => stop.reason.is_work)
-pub live without_errands = money.statement(@policy, @miles_before, @work_stops)
+pub live without_errands = money.statement(fleet.policy, @miles_before, @work_stops)
 
 // Two stops in a row at one place make a journey of no miles, which needs no explaining.
-pub live trips = journeys.journeys(@policy.deduction, @day.stops).filter(it => it.split.total() > 0)
+pub live trips =
+  journeys.journeys(fleet.policy.deduction, @day.stops).filter(it => it.split.total() > 0)
 
 // A day with no stops always has its first question open.
 pub live open_interview: Interview? = if @asking is none and @day.stops.is_empty() {
@@ -108,5 +108,3 @@ pub fn move_stop(from: Size, to: Size) {
   changed.move(from, to)
   still_asking(() => set_day(changed))
 }
-
-pub fn set_fuel(fuel: Fuel) { @saved_policy.change(it => it.fuel = fuel) }

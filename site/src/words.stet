@@ -18,6 +18,11 @@ pub fn places(listed: [Place]) -> Text {
   if phrases.is_empty() { last } else { "{phrases.join(", ")} and {last}" }
 }
 
+pub table fuel_label(fuel: Fuel) -> Str {
+  :own  => "I buy the fuel"
+  :card => "Company fuel card"
+}
+
 pub fn journey_title(journey: Journey) -> Text {
   "{journey.from.place.label} → {journey.to.place.label}"
 }

@@ -1,5 +1,6 @@
 // The day on the map, with each mile in its colour. Pressing a place adds a stop there.
 import ../current
+import ../fleet
 import ../rules/interview { about_next_stop }
 import ../rules/journeys { journeys }
 import ../rules/places { Place }
@@ -16,7 +17,7 @@ pub view DayMap() {
   live has_errands = current.work_stops.size < current.day.stops.size
   live is_without = @hides_errands and @has_errands
   live stops = if @is_without { current.work_stops } else { current.day.stops }
-  live drawn = lanes(journeys(current.policy.deduction, @stops))
+  live drawn = lanes(journeys(fleet.policy.deduction, @stops))
 
   // She should see the stop that she's about to add, even if it's an errand.
   fn choose(place: Place) {

@@ -10,10 +10,11 @@ pub type Deduction = usual_commute | beyond_office | nothing
 
 // The upper limits are far beyond any real policy. They catch a slip of the finger, and keep the
 // sums from overflowing.
-pub type Rate = Int where 0 <= it <= 999, "Give a whole number of pence, from 0 to 999."
+pub const max_rate = 999
+pub const max_year_miles = 999_999
 
-pub type YearMiles = Int
-  where 0 <= it <= 999_999, "Give a whole number of miles, from 0 to 999,999."
+pub type Rate = Int where 0 <= it <= max_rate
+pub type YearMiles = Int where 0 <= it <= max_year_miles
 
 // The rates are in pence a mile.
 pub data Policy {

@@ -1,5 +1,6 @@
 // The day as it was driven, above the same day without its errands, on one scale.
 import ../current
+import ../fleet
 import ../painting { paint, runs }
 import ../rules/journeys { journeys, split_of }
 import ../rules/places { Place, miles_between }
@@ -16,7 +17,7 @@ pub view Comparison() {
     } else {
       <Strip label="Without errands" stops={current.work_stops}/>
       <p class="muted comparison">
-        {words.compare_days(current.statement, current.without_errands, current.policy.fuel)}
+        {words.compare_days(current.statement, current.without_errands, fleet.policy.fuel)}
       </p>
     }
   </section>
@@ -41,7 +42,7 @@ fn percent(miles: Int) -> F64 {
 }
 
 view Strip(label: Str, stops: [Stop]) {
-  live found = journeys(current.policy.deduction, stops)
+  live found = journeys(fleet.policy.deduction, stops)
 
   <figure class="strip">
     <figcaption>

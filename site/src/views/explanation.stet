@@ -1,5 +1,6 @@
 // Why the day comes to what it does, a journey at a time, and then the sum.
 import ../current
+import ../fleet
 import ../words
 import ./split { SplitBadges }
 
@@ -11,7 +12,7 @@ pub view Journeys() {
         <li>
           <h3>{words.journey_title(journey)}</h3>
           <SplitBadges split={journey.split}/>
-          <p>{words.explain_journey(journey, current.policy.deduction)}</p>
+          <p>{words.explain_journey(journey, fleet.policy.deduction)}</p>
         </li>
       }
     </ol>
@@ -19,13 +20,13 @@ pub view Journeys() {
 }
 
 pub view Sum() {
-  live lines = words.sum_lines(current.statement, current.policy)
+  live lines = words.sum_lines(current.statement, fleet.policy)
 
   <section class="panel">
     <h2>"The sum"</h2>
     <dl class="sum">
       for line in @lines { <SumLine label={line.label} pence={line.pence}/> }
-      match current.policy.fuel {
+      match fleet.policy.fuel {
         :own => <SumLine label="Total to claim" pence={current.statement.claimed}/>
         :card => <SumLine label="Total owed" pence={current.statement.owed}/>
       }

@@ -1,18 +1,14 @@
 // The answer: what she can claim or what she owes, and how her miles divide.
 import ../current
+import ../fleet
 import ../rules/policy { Fuel }
 import ../words
 import ./split { SplitSum }
 
-pub table fuel_label(fuel: Fuel) -> Str {
-  :own  => "I buy the fuel"
-  :card => "Company fuel card"
-}
-
 pub view Verdict() {
   <section class="verdict" aria-label="The answer">
     <p class="amount" role="status">
-      match current.policy.fuel {
+      match fleet.policy.fuel {
         :own => {
           <span>"You can claim "</span> <strong>{words.pounds(current.statement.claimed)}</strong>
         }
@@ -28,10 +24,10 @@ pub view Verdict() {
       for fuel in Fuel.all {
         <button
           class="small"
-          aria-pressed={current.policy.fuel == fuel}
-          on.click={current.set_fuel(fuel)}
+          aria-pressed={fleet.policy.fuel == fuel}
+          on.click={fleet.change_policy(it => it.fuel = fuel)}
         >
-          {fuel_label(fuel)}
+          {words.fuel_label(fuel)}
         </button>
       }
     </div>

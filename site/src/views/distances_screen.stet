@@ -1,0 +1,34 @@
+// The table of distances that every figure comes from.
+import fields
+import extra/data_table
+import ../rules/places { Place, miles_between }
+import ./place_icon { PlaceIcon }
+
+data Row { from: Place }
+Row is fields.Fields
+
+pub view DistancesScreen() {
+  live columns = [data_table.column("from", "From", sortable: false)]
+    + Place.all.map(to => data_table.column(to.name, to.label, numeric: true, has_data: false))
+  live table = data_table.table(Place.all.map(from => Row { from }), row => row.from.name, @columns)
+
+  <div class="stack">
+    <header>
+      <h2 class="screen-title">"The table of distances"</h2>
+      <p class="muted">
+        "These are whole miles by the shortest road, so no detour is ever a short cut."
+      </p>
+    </header>
+    <div class="panel">
+      <data_table.Table table={@table} label="Miles between places" cards={false} class="pin-first">
+        view cell(row, field) {
+          match Place.from_name(field) {
+            none => <strong class="place"><PlaceIcon place={row.from}/>{row.from.label}</strong>
+            some(to) if to == row.from => <span class="muted">"–"</span>
+            some(to) => "{miles_between(row.from, to)}"
+          }
+        }
+      </data_table.Table>
+    </div>
+  </div>
+}

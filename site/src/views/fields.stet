@@ -1,0 +1,61 @@
+// Number fields with a unit. Each reports a value only once it's complete and within its limits.
+import ../rules/policy { Rate, YearMiles, max_rate, max_year_miles }
+
+pub view RateField(label: Str, rate: Rate, on.change: Rate) {
+  <NumberField
+    label={label}
+    unit="p a mile"
+    number={rate}
+    most={max_rate}
+    on.change={on.change(value)}
+  />
+}
+
+pub view MilesField(label: Str, miles: YearMiles, on.change: YearMiles) {
+  <NumberField
+    label={label}
+    unit="miles"
+    number={miles}
+    most={max_year_miles}
+    on.change={on.change(value)}
+  />
+}
+
+// A comma is only allowed between thousands, or else 14,5 would be read as 145.
+fn read_number(typed: Str) -> Int? {
+  number = try typed.replace(",", "").parse_digits(10)
+  if typed.has(',') and typed != number.with_commas() { none } else { number }
+}
+
+expect read_number("10,000") == 10_000 and read_number("10000") == 10_000
+
+view NumberField(label: Str, unit: Str, number: Int, most: Int, on.change: Int) {
+  var is_refused = false
+
+  fn submit(typed: Str) {
+    if read_number(typed.trim()) is some(given) and given <= most {
+      @is_refused = false
+      on.change(given)
+    } else {
+      @is_refused = true
+    }
+  }
+
+  <label>
+    {label}
+    <span class="input">
+      <input
+        inputmode="numeric"
+        aria-label={label}
+        value={number.with_commas()}
+        on.change={submit(value)}
+      />
+      <span>{unit}</span>
+    </span>
+    if @is_refused {
+      <small class="danger" role="alert">
+        "That wasn't used. Give a whole number from 0 to {most.with_commas()}."
+      </small>
+    }
+  </label>
+}

@@ -1,0 +1,51 @@
+import test_tabs { BrowserTab, css, open_tab }
+import ../driver { click_each, verdict }
+
+with test_tabs
+
+fn set_field(tab: BrowserTab, label: Str, text: Str) {
+  tab.type(label, text)
+  tab.press("tab")
+}
+
+test "each deduction changes the day's claim" {
+  tab = open_tab("/")
+  click_each(tab, ["Policy", "Pay the shorter distance", "The day"])
+  expect verdict(tab) == "£4.50: 30 + 19 + 5 = 54"
+  click_each(tab, ["Policy", "Deduct nothing", "The day"])
+  expect verdict(tab) == "£5.22: 36 + 13 + 5 = 54"
+}
+
+test "new rates and a new threshold are used, and outlast a reload" {
+  tab = open_tab("/")
+  tab.click("Policy")
+  set_field(tab, "Up to the threshold", "45")
+  set_field(tab, "Beyond the threshold", "25")
+  set_field(tab, "Yearly threshold", "9,990")
+  tab.click("Company fuel card")
+  set_field(tab, "Private fuel rate", "20")
+  tab.reload()
+  expect verdict(tab) == "£6.20: 23 + 26 + 5 = 54"
+  tab.click("I buy the fuel")
+  expect tab.texts(css(".sum dd")) == ["£2.25", "£4.50", "£6.75"]
+  click_each(tab, ["Policy", "Go back to the sample", "The day"])
+  expect verdict(tab) == "£3.66: 23 + 26 + 5 = 54"
+}
+
+test "a rate that makes no sense is refused, with the reason" {
+  typed = each("-3", "14.5", "14,5", "1000", "lots", "")
+  tab = open_tab("/")
+  tab.click("Policy")
+  set_field(tab, "Up to the threshold", typed)
+  expect tab.value("Up to the threshold") == "18"
+  expect tab.is_visible("That wasn't used. Give a whole number from 0 to 999.")
+  expect tab.is_disabled("Go back to the sample")
+}
+
+test "the table of distances is the one that the sums use" {
+  tab = open_tab("/")
+  tab.click("Distances")
+  expect tab.texts(css("tbody tr:first-of-type td"))
+    == ["Home", "–", "13", "22", "21", "34", "30", "29", "10", "8", "7", "22", "15"]
+  expect tab.count(css("tbody .place")) == 12
+}
