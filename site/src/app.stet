@@ -2,6 +2,7 @@
 import icons { Icon }
 import site
 import widgets/tabs
+import widgets/toasts
 import widgets/tooltips
 import ./rules/promises
 import ./screens { Screen }
@@ -36,5 +37,6 @@ view Page() {
       "The county and the policy are made up, and this isn't tax advice. Your answers stay in this browser."
     </p>
   </main>
+  <toasts.ToastList/>
   <tooltips.Tooltips/>
 }

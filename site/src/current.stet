@@ -1,30 +1,37 @@
 // The day that's on the screen, the question that's being asked about it, and what it comes to.
 import json { Json }
+import locale
 import storage
+import time { Date }
 import extra/undo
 import ./examples { Example }
 import ./fleet
+import ./log
 import ./rules/day { Day }
 import ./rules/interview { Answer, Interview, about_next_stop }
 import ./rules/journeys
+import ./rules/logbook { tax_year }
 import ./rules/money
 import ./rules/policy { YearMiles }
 
 // An example, with whatever has been changed in it.
 pub data Trial { example: Example, day: Day, miles_before: YearMiles }
 
-// An example lies on top of her own day, so looking at one never loses her answers.
-data Desk { own_day: Day, trial: Trial? }
+// An example lies on top of her own day, so looking at one never loses her answers. Until her day
+// has a stop or she chooses a date, it has none, and is taken to be today.
+data Desk { own_day: Day, date: Date? = none, trial: Trial? }
 Desk is Json
 
 live saved_desk = storage.slot("desk", first_desk(), on.outside_change: forget_own_steps())
 
+var today = date_now()
 var asking: Interview? = none
 var history = undo.History<Desk>.new()
 
 pub live trial = @saved_desk.value.trial
 pub live day = @trial?.day else @saved_desk.value.own_day
-pub live miles_before = @trial?.miles_before else 0
+pub live date = @saved_desk.value.date else @today
+pub live miles_before: Size = @trial?.miles_before else log.book.miles_before(fleet.policy, @date)
 pub live can_undo = @history.can_undo()
 pub live can_redo = @history.can_redo()
 pub live statement = money.statement(fleet.policy, @miles_before, @day.stops)
@@ -41,6 +48,8 @@ pub live open_interview: Interview? = if @asking is none and @day.stops.is_empty
 } else {
   @asking
 }
+
+fn date_now() -> Date { locale.local_date(Clock.now()) else time.date(Clock.now()) }
 
 fn first_desk() -> Desk { Desk { own_day: Day(), trial: trial_of(:school_run) } }
 
@@ -64,7 +73,7 @@ fn forget_own_steps() {
 
 // If she was being asked where she went next, the question moves to the day's new end.
 fn still_asking(change: fn()) {
-  was_at_end = @open_interview?.is_at_end(@day) else false
+  was_at_end = @asking?.is_at_end(@day) else false
   change()
   @asking = if was_at_end { about_next_stop(@day) } else { none }
 }
@@ -81,11 +90,38 @@ pub fn redo_step() {
 
 fn set_day(changed: Day) {
   var desk = copy @saved_desk.value
-  if edit desk.trial is some(shown) { shown.day = changed } else { desk.own_day = changed }
+  if edit desk.trial is some(shown) {
+    shown.day = changed
+  } else {
+    (desk.own_day, desk.date) = (changed, @date)
+  }
+
   set_desk(desk)
 }
 
 pub fn show_own_day() { set_desk(Desk { ..@saved_desk.value, trial: none }) }
+
+pub fn start_new_day() {
+  @today = date_now()
+  set_desk(Desk { own_day: Day(), trial: none })
+}
+
+// The stops don't move, so the open question can stay.
+fn change_details(desk: Desk) {
+  open = @asking
+  set_desk(desk)
+  @asking = open
+}
+
+pub fn set_date(chosen: Date) { change_details(Desk { ..@saved_desk.value, date: chosen }) }
+
+// An example has a year of its own, so playing with it leaves her logbook alone.
+pub live opening_miles = @trial?.miles_before else log.book.opening_miles(tax_year(@date))
+
+pub fn set_opening_miles(miles: YearMiles) {
+  shown = @trial else return log.set_opening_miles(tax_year(@date), miles)
+  change_details(Desk { ..@saved_desk.value, trial: Trial { ..shown, miles_before: miles } })
+}
 
 pub fn ask(next: Interview) { @asking = next }
 

@@ -26,3 +26,20 @@ pub fn verdict(tab: BrowserTab) -> Text {
 }
 
 pub fn stop_names(tab: BrowserTab) -> List<Text> { tab.texts(css(".about strong")) }
+
+pub fn set_field(tab: BrowserTab, label: Str, text: Str) {
+  tab.type(label, text)
+  tab.press("tab")
+}
+
+// Logs a visit to Kestrel Foods, which has 42 business miles and 26 of commuting.
+pub fn log_visit(tab: BrowserTab, date: Str) {
+  set_field(tab, "Date", date)
+  click_each(tab, [
+    "Kestrel Foods",
+    "A meeting or a job",
+    "Now and then",
+    "Home, and that was the day",
+  ])
+  click_each(tab, ["Log this day", "Start a new day"])
+}

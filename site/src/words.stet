@@ -1,4 +1,6 @@
 // The sentences that explain a day's claim.
+import time { Date }
+import zone
 import ./rules/journeys { Journey }
 import ./rules/money { Statement }
 import ./rules/places { Place, miles_between }
@@ -9,6 +11,10 @@ pub fn pounds(pence: Int) -> Text { "£{(pence / 100).with_commas()}.{(pence % 1
 pub fn miles(count: Int) -> Text {
   if count == 1 { "1 mile" } else { "{count.with_commas()} miles" }
 }
+
+pub fn date(day: Date) -> Text { zone.format("%a %-d %b %Y", day.start_of_day()) }
+
+pub fn tax_year(year: Int) -> Text { "{year}/{(year + 1).floor_mod(100).zero_pad(2)}" }
 
 // Each place once, as in "the gym, the school and Gran's".
 pub fn places(listed: [Place]) -> Text {
@@ -83,6 +89,26 @@ pub fn compare_days(driven: Statement, without_errands: Statement, fuel: Fuel) -
   match fuel {
     :own => "{added} Without them the claim would be the same, {pounds(without_errands.claimed)}."
     :card => "{added} Without them you would owe {pounds(without_errands.owed)}."
+  }
+}
+
+pub fn explain_year(statement: Statement, policy: Policy) -> Text {
+  (before, business) = (statement.miles_before, statement.split.business)
+  if business == 0 {
+    return "This day adds nothing to the year's {miles(before)} of business."
+  }
+
+  after = before + business
+  moved =
+    "This day takes the year's business miles from {before.with_commas()} to {after.with_commas()}."
+  if after < policy.threshold {
+    "{moved} That leaves {(policy.threshold - after).with_commas()} at {policy.first_rate}p."
+  } else if after == policy.threshold {
+    "{moved} The next mile will be the first at {policy.later_rate}p."
+  } else if before < policy.threshold {
+    "{moved} The new rate is only for the {miles(statement.bands.beyond)} beyond the threshold."
+  } else {
+    "{moved} The threshold was already reached, so they're all at {policy.later_rate}p."
   }
 }
 

@@ -12,7 +12,16 @@ pub view DayHeading() {
         <button class="primary" on.click={show_own_day()}>"Work out my own day"</button>
       </div>
     } else {
-      <h2 id="day-title" tabindex="-1">"Your day"</h2>
+      <div class="row">
+        <h2 id="day-title" tabindex="-1">"Your day"</h2>
+        <input
+          class="end"
+          type="date"
+          aria-label="Date"
+          value={current.date}
+          on.change={current.set_date(value)}
+        />
+      </div>
     }
   </header>
 }

@@ -7,6 +7,8 @@
 
 .telling, .results { display: grid; grid-template-columns: minmax(0, 1fr); gap: 1rem }
 
+.columns { --gap: 1rem; --column-width: 20rem; align-items: stretch }
+
 @media (width < 60rem) {
   .day-screen { grid-template-columns: minmax(0, 1fr); gap: 1rem }
 }

@@ -1,12 +1,7 @@
-import test_tabs { BrowserTab, css, open_tab }
-import ../driver { click_each, verdict }
+import test_tabs { css, open_tab }
+import ../driver { click_each, set_field, verdict }
 
 with test_tabs
-
-fn set_field(tab: BrowserTab, label: Str, text: Str) {
-  tab.type(label, text)
-  tab.press("tab")
-}
 
 test "each deduction changes the day's claim" {
   tab = open_tab("/")

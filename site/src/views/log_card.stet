@@ -1,0 +1,34 @@
+// What to do with her own day, once its questions are answered.
+import icons { Icon }
+import ../current
+import ../log
+import ../words
+
+pub view LogCard() {
+  live logged = log.book.day_on(current.date)
+
+  <section class="panel" aria-label="Logging this day" tabindex="-1">
+    <p>
+      match @logged {
+        none => "Log this day, and its business miles will count toward the year."
+        some(day) if day == current.day => <span class="success">
+          <Icon name={icons.check}/>" This day is in your logbook."
+        </span>
+        some(_) => "Your logbook has a different day for {words.date(current.date)}."
+      }
+    </p>
+    <div class="row">
+      if @logged != current.day {
+        <button class="primary" on.click={log.set_day(current.date, current.day)}>
+          if @logged is none { "Log this day" } else { "Replace it with this" }
+        </button>
+      }
+      <button on.click={start_new_day()}>"Start a new day"</button>
+    </div>
+  </section>
+}
+
+fn start_new_day() {
+  current.start_new_day()
+  Window.focus("question")
+}

@@ -1,0 +1,37 @@
+import test_tabs { wait }
+import ../driver { log_visit, open_own_day, question, set_field, tell_school_run }
+
+with test_tabs
+
+test "a date that's already logged is only replaced knowingly, and that can be undone" {
+  tab = open_own_day()
+  log_visit(tab, "2027-01-08")
+  wait(20s)
+  set_field(tab, "Date", "2027-01-08")
+  tell_school_run(tab)
+  expect tab.is_visible("Your logbook has a different day for Fri 8 Jan 2027.")
+  tab.click("Replace it with this")
+  expect tab.is_visible("This day is in your logbook.")
+  tab.click("Undo that")
+  expect tab.is_visible("Your logbook has a different day for Fri 8 Jan 2027.")
+}
+
+test "setting the date in the middle of a stop keeps the question" {
+  tab = open_own_day()
+  tab.click("Gym")
+  set_field(tab, "Date", "2027-01-07")
+  expect question(tab) == "Why did you stop at the gym?"
+}
+
+test "a day keeps its date overnight, and a new day is today" {
+  tab = open_own_day()
+  first_date = tab.value("Date")
+  tell_school_run(tab)
+  wait(48h)
+  tab.reload()
+  expect tab.value("Date") == first_date
+  tab.click("Start a new day")
+  expect tab.value("Date") > first_date
+  tab.click("Undo")
+  expect tab.value("Date") == first_date and tab.is_visible("Log this day")
+}
