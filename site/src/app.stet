@@ -8,6 +8,7 @@ import ./rules/promises
 import ./screens { Screen }
 import ./views/day_screen { DayScreen }
 import ./views/distances_screen { DistancesScreen }
+import ./views/logbook_screen { LogbookScreen }
 import ./views/policy_screen { PolicyScreen }
 
 const config = site.Config { base: "./" }
@@ -29,6 +30,7 @@ view Page() {
     <tabs.Panel id="screens">
       match screens.shown {
         :day => <DayScreen/>
+        :logbook => <LogbookScreen/>
         :policy => <PolicyScreen/>
         :distances => <DistancesScreen/>
       }

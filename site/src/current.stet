@@ -106,6 +106,12 @@ pub fn start_new_day() {
   set_desk(Desk { own_day: Day(), trial: none })
 }
 
+// The logbook keeps its own copy until she replaces it.
+pub fn open_logged_day(logged_on: Date) {
+  own_day = log.book.day_on(logged_on) else return
+  set_desk(Desk { own_day, date: logged_on, trial: none })
+}
+
 // The stops don't move, so the open question can stay.
 fn change_details(desk: Desk) {
   open = @asking

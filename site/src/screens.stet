@@ -2,6 +2,7 @@
 
 pub table Screen | label: Str {
   day            | "The day"
+  logbook        | "Logbook"
   policy         | "Policy"
   distances      | "Distances"
 }

@@ -94,12 +94,11 @@ pub spec fn miles_for_business(deduction: Deduction, from: End, stops: [Stop]) -
     + miles_for_business(deduction, end_at(next), stops[1..])
 }
 
-// Adds up some journeys.
-pub fn split_of(some_journeys: [Journey]) -> Split {
+pub fn total_of(splits: [Split]) -> Split {
   Split {
-    business: some_journeys.sum(it => it.split.business),
-    commuting: some_journeys.sum(it => it.split.commuting),
-    private: some_journeys.sum(it => it.split.private),
+    business: splits.sum(it => it.business),
+    commuting: splits.sum(it => it.commuting),
+    private: splits.sum(it => it.private),
   }
 }
 
@@ -155,5 +154,5 @@ pub fn split_day(deduction: Deduction, stops: [Stop]) -> Split {
   claim result.private == miles_driven(:home, stops) - miles_without_errands(:home, stops)
   claim result.business == miles_for_business(deduction, home, stops)
 
-  split_of(journeys(deduction, stops))
+  total_of(journeys(deduction, stops).map(it => it.split))
 }

@@ -2,7 +2,7 @@
 import ../current
 import ../fleet
 import ../painting { paint, runs }
-import ../rules/journeys { journeys, split_of }
+import ../rules/journeys { journeys }
 import ../rules/places { Place, miles_between }
 import ../rules/stops { Role, Stop }
 import ../words
@@ -42,14 +42,14 @@ fn percent(miles: Int) -> F64 {
 }
 
 view Strip(label: Str, stops: [Stop]) {
-  live found = journeys(fleet.policy.deduction, stops)
+  live painted = paint(journeys(fleet.policy.deduction, stops))
 
   <figure class="strip">
     <figcaption>
-      <span>{label}</span><strong>{words.miles(split_of(@found).total())}</strong>
+      <span>{label}</span><strong>{words.miles(@painted.size)}</strong>
     </figcaption>
     <div class="track">
-      for run in runs(paint(@found)) {
+      for run in runs(@painted) {
         <span
           class="run use-{run.use.name}"
           role="img"

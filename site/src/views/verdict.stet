@@ -7,18 +7,7 @@ import ./split { SplitSum }
 
 pub view Verdict() {
   <section class="verdict" aria-label="The answer">
-    <p class="amount" role="status">
-      match fleet.policy.fuel {
-        :own => {
-          <span>"You can claim "</span> <strong>{words.pounds(current.statement.claimed)}</strong>
-        }
-        :card => {
-          <span>"For private fuel, you owe "</span> <strong>
-            {words.pounds(current.statement.owed)}
-          </strong>
-        }
-      }
-    </p>
+    <Sign claimed={current.statement.claimed} owed={current.statement.owed}/>
     <SplitSum split={current.statement.split}/>
     <div class="segmented" role="group" aria-label="Who pays for fuel">
       for fuel in Fuel.all {
@@ -32,4 +21,17 @@ pub view Verdict() {
       }
     </div>
   </section>
+}
+
+pub view Sign(claimed: Int, owed: Int) {
+  <p class="amount" role="status">
+    match fleet.policy.fuel {
+      :own => {
+        <span>"You can claim "</span> <strong>{words.pounds(claimed)}</strong>
+      }
+      :card => {
+        <span>"For private fuel, you owe "</span> <strong>{words.pounds(owed)}</strong>
+      }
+    }
+  </p>
 }

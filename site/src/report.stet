@@ -1,0 +1,62 @@
+// A year of the logbook as rows, for its table and for a spreadsheet.
+import csv
+import fields
+import time { Date }
+import ./rules/logbook { PricedDay }
+import ./rules/policy { Fuel }
+
+type Pounds = Decimal(2)
+
+// `pence` is what's claimed or what's owed, according to the policy.
+pub data Row {
+  date: Date,
+  route: Text,
+  business: Int,
+  commuting: Int,
+  private: Int,
+  driven: Int,
+  year_so_far: Int,
+  pence: Int,
+}
+
+pub Row is fields.Fields
+
+pub fn row(day: PricedDay) -> Row {
+  split = day.statement.split
+  Row {
+    date: day.entry.date,
+    route: day.entry.day.stops.map(stop => stop.place.label).join(" → "),
+    business: split.business,
+    commuting: split.commuting,
+    private: split.private,
+    driven: split.total(),
+    year_so_far: day.statement.miles_before + split.business,
+    pence: day.statement.claimed + day.statement.owed,
+  }
+}
+
+pub table amount_label(fuel: Fuel) -> Str {
+  :own  => "Claim"
+  :card => "Owed"
+}
+
+pub fn spreadsheet(rows: [Row], fuel: Fuel) -> Text {
+  var out = csv.Writer.for_people(',')
+  out.write_row([
+    "Date", "Stops", "Business miles", "Commuting miles", "Private miles", "Miles driven",
+    "Business miles this year", "{amount_label(fuel)} (£)",
+  ])
+  for day in rows {
+    out.write_cell("{day.date}")
+    out.write_cell(day.route)
+    for miles in [day.business, day.commuting, day.private, day.driven, day.year_so_far] {
+      out.write_cell("{miles}")
+    }
+
+    out.write_cell(Pounds.units(day.pence).text())
+    out.end_row()
+  }
+
+  // Excel needs this mark, to read the file as UTF-8.
+  "\u{feff}{out.take_text()}"
+}

@@ -1,0 +1,134 @@
+// A tax year's logged days, and what they come to.
+import browser
+import icons { Icon }
+import time { Date }
+import extra/data_table { column }
+import ../current
+import ../fleet
+import ../log
+import ../report { Row }
+import ../rules/journeys { total_of }
+import ../rules/logbook { tax_year }
+import ../screens
+import ../words
+import ./fields { MilesField }
+import ./split { SplitSum }
+import ./verdict { Sign }
+import ./year { Gauge }
+
+pub view LogbookScreen() {
+  var year = tax_year(current.date)
+
+  live years = Set.of(log.book.years() + [@year, tax_year(current.date)]).keys().sorted()
+  live days = log.book.priced_year(fleet.policy, @year)
+  live rows = @days.map(report.row)
+  live split = total_of(@days.map(day => day.statement.split))
+
+  <div class="stack">
+    <header class="row">
+      <h2 class="screen-title">"Your logbook"</h2>
+      <select aria-label="Tax year" value={edit @year}>
+        for listed in @years { <option value={listed}>{words.tax_year(listed)}</option> }
+      </select>
+      <button class="end" disabled={@rows.is_empty()} on.click={download(@rows, @year)}>
+        <Icon name={icons.download}/>"Download CSV"
+      </button>
+    </header>
+    <section class="panel totals" aria-label="The year's totals">
+      <Sign
+        claimed={@days.sum(day => day.statement.claimed)}
+        owed={@days.sum(day => day.statement.owed)}
+      />
+      <SplitSum split={@split}/>
+      if fleet.policy.fuel == :own {
+        <div class="threshold">
+          <Gauge miles={log.book.opening_miles(@year) + @split.business}/>
+          <MilesField
+            key={@year}
+            label="Earlier business miles, not in your logbook"
+            miles={log.book.opening_miles(@year)}
+            on.change={log.set_opening_miles(@year, value)}
+          />
+        </div>
+      }
+    </section>
+    <section class="panel" aria-label="The year's days" tabindex="-1">
+      if @rows.is_empty() { <NoDays year={@year}/> } else { <Days rows={@rows}/> }
+    </section>
+  </div>
+}
+
+fn download(rows: [Row], year: Int) {
+  name = "mileage-{words.tax_year(year).replace("/", "-")}.csv"
+  Files.download(File([report.spreadsheet(rows, fleet.policy.fuel)], name))
+}
+
+fn go_to_day() {
+  screens.show(:day)
+  Window.focus("day-title")
+}
+
+view NoDays(year: Int) {
+  <div class="empty">
+    <p>"Nothing is logged from 6 April {year} to 5 April {year + 1}."</p>
+    <button
+      class="primary"
+      on.click={
+        current.show_own_day()
+        go_to_day()
+      }
+    >
+      "Work out my own day"
+    </button>
+  </div>
+}
+
+view Days(rows: List<Row>) {
+  live columns = [
+    column("date", "Date", cell_class: "card-top"),
+    column("route", "Stops", sortable: false, cell_class: "wrap"),
+    column("business", "Business"),
+    column("commuting", "Commuting"),
+    column("private", "Private"),
+    column("driven", "Driven"),
+    column("year_so_far", "Business this year"),
+    column("pence", report.amount_label(fleet.policy.fuel)),
+    data_table.actions_column("Actions", width: 96),
+  ]
+  live table = data_table.table(rows, row => "{row.date}", @columns, default_sort: "-date")
+
+  <data_table.Table table={@table} label="Logged days">
+    view cell(row, field) {
+      match field {
+        "date" => "{words.date(row.date)}"
+        "year_so_far" => "{row.year_so_far.with_commas()}"
+        "pence" => <strong>{words.pounds(row.pence)}</strong>
+        "actions" => <DayButtons date={row.date}/>
+        else => "{@table.cell_text(row, field)}"
+      }
+    }
+  </data_table.Table>
+  if @table.page_count > 1 { <data_table.Footer table={@table}/> }
+}
+
+view DayButtons(date: Date) {
+  <button
+    class="ghost icon small"
+    aria-label="Open {words.date(date)}"
+    data-tip="Open"
+    on.click={
+      current.open_logged_day(date)
+      go_to_day()
+    }
+  >
+    <Icon name={icons.pencil}/>
+  </button>
+  <button
+    class="ghost icon small"
+    aria-label="Remove {words.date(date)}"
+    data-tip="Remove"
+    on.click={log.set_day(date, none)}
+  >
+    <Icon name={icons.trash_2}/>
+  </button>
+}
