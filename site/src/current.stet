@@ -101,6 +101,10 @@ fn set_day(changed: Day) {
 
 pub fn show_own_day() { set_desk(Desk { ..@saved_desk.value, trial: none }) }
 
+pub fn show_example(example: Example) {
+  set_desk(Desk { ..@saved_desk.value, trial: trial_of(example) })
+}
+
 pub fn start_new_day() {
   @today = date_now()
   set_desk(Desk { own_day: Day(), trial: none })

@@ -1,32 +1,55 @@
-// Says whose day is on the screen.
-import ../current
-import ../examples
+// Says whose day is on the screen, and switches between her own and the examples.
+import icons { Icon }
+import widgets/menus
+import ../current { Trial }
+import ../examples { Example }
 
 pub view DayHeading() {
   <header>
-    if current.trial is some(trial) {
-      <small>"An example"</small>
-      <h2 id="day-title" tabindex="-1">{trial.example.title}</h2>
-      <p>{examples.story(trial.example)}</p>
-      <div class="row">
-        <button class="primary" on.click={show_own_day()}>"Work out my own day"</button>
-      </div>
-    } else {
-      <div class="row">
-        <h2 id="day-title" tabindex="-1">"Your day"</h2>
+    <div class="row">
+      <h2 id="day-title" tabindex="-1">{current.trial?.example.title else "Your day"}</h2>
+      if current.trial is some(trial) {
+        <span class="badge">"Example"</span>
+        <Story trial={trial}/>
+      }
+    </div>
+    <div class="row">
+      if current.trial is none {
         <input
-          class="end"
           type="date"
           aria-label="Date"
           value={current.date}
           on.change={current.set_date(value)}
         />
-      </div>
-    }
+      } else {
+        <button class="primary" on.click={show_own_day()}>"Work out my own day"</button>
+      }
+      <ExampleMenu/>
+    </div>
   </header>
 }
 
 fn show_own_day() {
   current.show_own_day()
   Window.focus("day-title")
+}
+
+view Story(trial: Trial) {
+  <p>
+    if trial.day == trial.example.day() {
+      "{examples.story(trial.example)}"
+    } else {
+      "You've changed this example's stops. "
+      <button class="link" on.click={current.show_example(trial.example)}>"Put them back"</button>
+    }
+  </p>
+}
+
+view ExampleMenu() {
+  <menus.Menu class="ghost">
+    view label() { "Examples" <Icon name={icons.chevron_down}/> }
+    for example in Example.all {
+      <menus.MenuItem on.click={current.show_example(example)}>{example.title}</menus.MenuItem>
+    }
+  </menus.Menu>
 }
