@@ -7,7 +7,8 @@
   --radius: 0.6rem;
   --font-size: 15px;
   --paper: light-dark(#f6f4ee, #151816);
-  --panel: light-dark(white, #1e2220);
+  --background: light-dark(white, #1e2220);
+  --panel: var(--background);
   --sign: #0a5c41;
   --sign-yellow: #ffd84d;
 }
@@ -40,7 +41,7 @@ body { font-variant-numeric: tabular-nums }
 .masthead [role=tablist] { gap: 0.25rem; border: 0; box-shadow: none }
 
 .masthead [role=tab] {
-  padding: 0.35rem 0.8rem;
+  padding: 0.35rem clamp(0.5rem, 2.6vw, 0.8rem);
   border: 0;
   border-radius: var(--radius);
   box-shadow: none;
@@ -54,7 +55,6 @@ body { font-variant-numeric: tabular-nums }
 main { padding-block: 1.25rem 3rem }
 
 .panel {
-  --background: var(--panel);
   display: grid;
   grid-template-columns: minmax(0, 1fr);
   align-content: start;
@@ -85,3 +85,10 @@ main { padding-block: 1.25rem 3rem }
 
 .screen-title { margin: 0; font-size: 1.5rem }
 .small-print { margin: 2rem 0 0; font-size: 0.8rem; text-align: center; color: var(--muted-foreground) }
+
+@media print {
+  html, body { background: none }
+  .masthead { background: none; color: inherit }
+  .masthead [role=tablist] { display: none }
+  .panel { break-inside: avoid }
+}

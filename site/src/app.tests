@@ -194,3 +194,15 @@ test "the strips are drawn to one scale, with each stop at its own mile" {
     tab.bounding_boxes(css(".track .run")).map(box => (box.width * 54.0 / track.width).round())
   expect widths == [13.0, 18.0, 5.0, 5.0, 13.0, 13.0, 23.0, 13.0]
 }
+
+test "every screen fits a small phone" {
+  tab = open_own_day()
+  tab.resize(340, 700)
+  expect not tab.overflows_horizontally(css("html"))
+  tell_school_run(tab)
+  tab.click("Log this day")
+  for screen in ["Logbook", "Policy", "Distances", "The day"] {
+    tab.click(screen)
+    expect not tab.overflows_horizontally(css("html"))
+  }
+}

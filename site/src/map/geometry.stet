@@ -5,6 +5,9 @@ import ../rules/roads { Road }
 pub const width = 850.0
 pub const height = 470.0
 
+// A road ends this far short of a place, or else the place's marker would hide its last mile.
+const under_marker = 14.0
+
 pub data Point { x: F64, y: F64 }
 
 fn point(x: F64, y: F64) -> Point { Point { x, y } }
@@ -42,10 +45,12 @@ pub fn curve_of(road: Road, offset: F64 = 0.0) -> Curve {
 
   // Every road bows toward the top of the map, so it's the same line in both directions.
   bow = if across > 0.0 { 0.07 * length } else { -0.07 * length }
+  bend = moved(between(from, to, 0.5), left, bow)
+  hidden = under_marker / (length / 2.0)
   Curve {
-    from: moved(from, left, offset),
-    control: moved(between(from, to, 0.5), left, bow + offset),
-    to: moved(to, left, offset),
+    from: moved(between(from, bend, hidden), left, offset),
+    control: moved(bend, left, offset),
+    to: moved(between(to, bend, hidden), left, offset),
   }
 }
 
@@ -79,6 +84,7 @@ test "a road is the same line in both directions" {
 }
 
 test "driving east, the left is toward the top" {
-  curve = curve_of(Road { from: :home, to: :office }, offset: 5.0)
-  expect curve.at(0.0) == point(75.0, 340.0) and curve.heading(0.5).round() == 0.0
+  road = Road { from: :home, to: :office }
+  expect (curve_of(road).from.y - curve_of(road, offset: 5.0).from.y).round() == 5.0
+  expect curve_of(road).heading(0.5).round() == 0.0
 }

@@ -1,12 +1,14 @@
 .map { overflow: hidden; border: 1px solid var(--border); border-radius: 0.9rem; background: var(--panel) }
 
+/* On a phone the names don't shrink as much as the map does, so they need a margin. */
+.land { overflow: hidden; background: light-dark(#edf2e2, #1b221d); print-color-adjust: exact }
+@media (width < 40rem) { .land { padding-block: 0.6rem } }
+
 .county {
   position: relative;
   container-type: inline-size;
-  background: light-dark(#edf2e2, #1b221d);
-  print-color-adjust: exact;
 
-  & > svg { display: block; width: 100% }
+  & > svg { display: block; width: 100%; overflow: visible }
 }
 
 .lane { fill: none; stroke: var(--use) }
@@ -23,7 +25,7 @@
   border-radius: 50%;
   translate: -50% -50%;
 
-  &.role-none { --use: var(--border); --use-text: var(--muted-foreground) }
+  &.role-none { --use: light-dark(#d2d3c2, #4b524c); --use-text: var(--muted-foreground) }
   &:not(.role-none) .disc { border-width: clamp(2px, 0.35cqw, 3px) }
   &:hover .disc, &.asked-about .disc { box-shadow: 0 0 0 0.4rem color-mix(in srgb, var(--primary) 35%, transparent) }
 }

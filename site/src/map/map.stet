@@ -27,19 +27,21 @@ pub view DayMap() {
   }
 
   <section class="map" aria-label="Map of the day">
-    <div class="county">
-      <svg viewBox="0 0 {geometry.width} {geometry.height}" aria-hidden="true">
-        <Scenery/>
-        if not @is_without {
-          for at, road in roads_not_taken(current.trips) key at {
-            <path class="not-taken" d={curve_of(road).path()}/>
+    <div class="land">
+      <div class="county">
+        <svg viewBox="0 0 {geometry.width} {geometry.height}" aria-hidden="true">
+          <Scenery/>
+          if not @is_without {
+            for at, road in roads_not_taken(current.trips) key at {
+              <path class="not-taken" d={curve_of(road).path()}/>
+            }
           }
+          for lane in @drawn { <PaintedLane lane={lane}/> }
+        </svg>
+        for place in Place.all {
+          <Marker place={place} stops={@stops} on.click={choose(place)}/>
         }
-        for lane in @drawn { <PaintedLane lane={lane}/> }
-      </svg>
-      for place in Place.all {
-        <Marker place={place} stops={@stops} on.click={choose(place)}/>
-      }
+      </div>
     </div>
     <footer>
       <small class="muted">

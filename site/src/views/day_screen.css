@@ -2,13 +2,17 @@
   display: grid;
   grid-template-columns: 23rem minmax(0, 1fr);
   align-items: start;
-  gap: 1.75rem;
+  gap: 1rem 1.75rem;
 }
 
-.telling, .results { display: grid; grid-template-columns: minmax(0, 1fr); gap: 1rem }
-
-.columns { --gap: 1rem; --column-width: 20rem; align-items: stretch }
+.side, .part { display: grid; grid-template-columns: minmax(0, 1fr); gap: 1rem }
 
 @media (width < 60rem) {
-  .day-screen { grid-template-columns: minmax(0, 1fr); gap: 1rem }
+  .day-screen { grid-template-columns: minmax(0, 1fr) }
+  .side { display: contents }
+  .asking { order: 1 }
+  .answer { order: 2 }
+  .route { order: 3 }
+  .reasons { order: 4 }
+  .money { order: 5 }
 }

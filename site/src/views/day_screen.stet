@@ -1,4 +1,5 @@
-// The main screen: a day's stops on one side, and what they come to on the other.
+// The main screen: a day's stops and its sum on one side, and the answer and its reasons on the
+// other. Each part has a box of its own, so that a phone can show them in another order.
 import ../current
 import ../fleet
 import ../map/map { DayMap }
@@ -12,27 +13,29 @@ import ./verdict { Verdict }
 import ./year { YearSoFar }
 
 pub view DayScreen() {
+  live has_miles = not current.trips.is_empty()
+
   <div class="day-screen">
-    <div class="telling">
-      <DayHeading/>
-      if current.open_interview is some(interview) {
-        <QuestionCard interview={interview}/>
-      } else if current.trial is none {
-        <LogCard/>
-      }
-      <StopList/>
-    </div>
-    <div class="results">
-      <Verdict/>
-      <DayMap/>
-      if not current.trips.is_empty() {
-        <Comparison/>
-        <Journeys/>
-        <div class="columns">
-          if fleet.policy.fuel == :own { <YearSoFar/> }
+    <div class="side">
+      <div class="part asking">
+        <DayHeading/>
+        if current.open_interview is some(interview) {
+          <QuestionCard interview={interview}/>
+        } else if current.trial is none {
+          <LogCard/>
+        }
+      </div>
+      <div class="part route"><StopList/></div>
+      if @has_miles {
+        <div class="part money">
           <Sum/>
+          if fleet.policy.fuel == :own { <YearSoFar/> }
         </div>
       }
+    </div>
+    <div class="side">
+      <div class="part answer"><Verdict/><DayMap/></div>
+      if @has_miles { <div class="part reasons"><Comparison/><Journeys/></div> }
     </div>
   </div>
 }

@@ -30,8 +30,13 @@ pub view LogbookScreen() {
       <select aria-label="Tax year" value={edit @year}>
         for listed in @years { <option value={listed}>{words.tax_year(listed)}</option> }
       </select>
-      <button class="end" disabled={@rows.is_empty()} on.click={download(@rows, @year)}>
-        <Icon name={icons.download}/>"Download CSV"
+      <button
+        class="end"
+        aria-label="Download CSV"
+        disabled={@rows.is_empty()}
+        on.click={download(@rows, @year)}
+      >
+        <Icon name={icons.download}/>"CSV"
       </button>
     </header>
     <section class="panel totals" aria-label="The year's totals">
@@ -112,23 +117,25 @@ view Days(rows: List<Row>) {
 }
 
 view DayButtons(date: Date) {
-  <button
-    class="ghost icon small"
-    aria-label="Open {words.date(date)}"
-    data-tip="Open"
-    on.click={
-      current.open_logged_day(date)
-      go_to_day()
-    }
-  >
-    <Icon name={icons.pencil}/>
-  </button>
-  <button
-    class="ghost icon small"
-    aria-label="Remove {words.date(date)}"
-    data-tip="Remove"
-    on.click={log.set_day(date, none)}
-  >
-    <Icon name={icons.trash_2}/>
-  </button>
+  <span class="day-buttons">
+    <button
+      class="ghost icon small"
+      aria-label="Open {words.date(date)}"
+      data-tip="Open"
+      on.click={
+        current.open_logged_day(date)
+        go_to_day()
+      }
+    >
+      <Icon name={icons.pencil}/>
+    </button>
+    <button
+      class="ghost icon small"
+      aria-label="Remove {words.date(date)}"
+      data-tip="Remove"
+      on.click={log.set_day(date, none)}
+    >
+      <Icon name={icons.trash_2}/>
+    </button>
+  </span>
 }

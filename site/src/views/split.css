@@ -1,5 +1,6 @@
 .split-sum {
   display: flex;
+  flex-wrap: wrap;
   gap: 0.5rem 2.25rem;
   margin: 0;
 
