@@ -10,8 +10,18 @@ const widest_road = 30.0
 // One drive along one road. It begins `start` miles into the day, and its runs count from there.
 pub data Lane { key start: Int, road: Road, curve: Curve, width: F64, runs: List<Run> }
 
-// How much of the lane some miles cover, from 0 to 1.
-pub fn Lane.share(self, miles: F64) -> F64 { miles / F64(@road.miles()) }
+// How much of the lane is behind her, from 0 to 1, when the day's odometer shows `miles`.
+pub fn Lane.share_at(self, miles: F64) -> F64 {
+  ((miles - F64(@start)) / F64(@road.miles())).clamp(0.0, 1.0)
+}
+
+// The line for as much of a run as has been driven, if any has.
+pub fn Lane.path(self, run: Run, odometer: F64) -> Text? {
+  start = F64(@start + run.start)
+  if odometer <= start { return none }
+  end = min(odometer, start + F64(run.miles))
+  @curve.path(start: @share_at(start), end: @share_at(end))
+}
 
 pub fn lanes(journeys: [Journey]) -> List<Lane> {
   painted = paint(journeys)

@@ -1,42 +1,70 @@
 // The day on the map, with each mile in its colour. Pressing a place adds a stop there.
+import icons { Icon }
 import ../current
 import ../fleet
+import ../painting { Use, paint }
 import ../rules/interview { about_next_stop }
 import ../rules/journeys { journeys }
 import ../rules/places { Place }
-import ../rules/stops { Role, Stop }
-import ../views/place_icon { PlaceIcon }
 import ../views/question
-import ./geometry { curve_of, position }
+import ../views/split { MilesBadge }
+import ./geometry { curve_of }
 import ./lanes { Lane, lanes, roads_not_taken }
+import ./marker { Marker }
 import ./scenery { Scenery }
 
-pub view DayMap() {
-  var hides_errands = false
+const miles_a_second = 8.0
 
-  live has_errands = current.work_stops.size < current.day.stops.size
-  live is_without = @hides_errands and @has_errands
-  live stops = if @is_without { current.work_stops } else { current.day.stops }
-  live drawn = lanes(journeys(fleet.policy.deduction, @stops))
+var hides_errands = false
 
-  // She should see the stop that she's about to add, even if it's an errand.
-  fn choose(place: Place) {
-    @hides_errands = false
-    if current.open_interview is none { current.ask(about_next_stop(current.day)) }
-    question.give(:place(place))
+// How far the car has come, while the day is being replayed.
+var replayed: F64? = none
+
+live stops = if @hides_errands { current.work_stops } else { current.day.stops }
+live trips = journeys(fleet.policy.deduction, @stops)
+live painted = paint(@trips)
+live drawn = lanes(@trips)
+live direct_roads = roads_not_taken(@trips)
+live odometer = @replayed else F64(@painted.size)
+
+// Whoever changes the day should see the whole of the result.
+task show_each_change {
+  restart on current.day
+
+  (@hides_errands, @replayed) = (false, none)
+}
+
+task drive {
+  run while @replayed is not none
+
+  var last_frame = await Window.next_frame()
+  while @odometer < F64(@painted.size) {
+    now = await Window.next_frame()
+
+    // A hidden tab gets no frames, so the gap between two is limited.
+    @replayed = @odometer + miles_a_second * min(now - last_frame, 100.0) / 1000.0
+    last_frame = now
   }
 
+  @replayed = none
+}
+
+fn choose(place: Place) {
+  if current.open_interview is none { current.ask(about_next_stop(current.day)) }
+  question.give(:place(place))
+}
+
+pub view DayMap() {
   <section class="map" aria-label="Map of the day">
     <div class="land">
       <div class="county">
         <svg viewBox="0 0 {geometry.width} {geometry.height}" aria-hidden="true">
           <Scenery/>
-          if not @is_without {
-            for at, road in roads_not_taken(current.trips) key at {
-              <path class="not-taken" d={curve_of(road).path()}/>
-            }
+          for at, road in @direct_roads key at {
+            <path class="not-taken" d={curve_of(road).path()}/>
           }
           for lane in @drawn { <PaintedLane lane={lane}/> }
+          if @replayed is not none { <Car/> }
         </svg>
         for place in Place.all {
           <Marker place={place} stops={@stops} on.click={choose(place)}/>
@@ -44,82 +72,85 @@ pub view DayMap() {
       </div>
     </div>
     <footer>
-      <small class="muted">
-        "Press a place to add a stop."
-        if not @is_without and not roads_not_taken(current.trips).is_empty() {
-          " The dots show the direct way."
-        }
-      </small>
-      <div class="segmented" role="group" aria-label="Which day to draw">
-        <button class="small" aria-pressed={not @is_without} on.click={@hides_errands = false}>
-          "As driven"
-        </button>
-        <button
-          class="small"
-          aria-pressed={@is_without}
-          disabled={not @has_errands}
-          on.click={@hides_errands = true}
-        >
-          "Without errands"
-        </button>
-      </div>
+      <ReplayButton/>
+      if @replayed is none { <Hint/> } else { <Odometer/> }
+      <WhichDay/>
     </footer>
   </section>
 }
 
 view PaintedLane(lane: Lane) {
-  live middle = lane.curve.at(0.5)
-
   for run in lane.runs {
-    <path
-      class="lane use-{run.use.name}"
-      d={lane.curve.path(
-        start: lane.share(F64(run.start)),
-        end: lane.share(F64(run.start + run.miles)),
-      )}
-      stroke-width={lane.width * 0.85}
-    />
+    if lane.path(run, @odometer) is some(path) {
+      <path class="lane use-{run.use.name}" d={path} stroke-width={lane.width * 0.85}/>
+    }
   }
-  <path
-    class="arrow"
-    d="M-2 -2.8L2 0L-2 2.8"
-    transform="translate({@middle.x} {@middle.y}) rotate({lane.curve.heading(0.5)}) scale({lane.width / 10.0})"
-  />
+  if lane.share_at(@odometer) > 0.5 {
+    <Along lane={lane} share={0.5}>
+      <path class="arrow" d="M-2 -2.8L2 0L-2 2.8" transform="scale({lane.width / 10.0})"/>
+    </Along>
+  }
 }
 
-// The numbers of the stops at a place, counted as they are in the list.
-fn stop_numbers(place: Place, shown: [Stop]) -> List<Text> {
-  var numbers = List<Text>()
-  for at, stop in current.day.stops {
-    if stop.place == place and shown.has(stop) { numbers.push("{at + 1}") }
-  }
+view Car() {
+  lane = @drawn.last_where(it => F64(it.start) <= @odometer) else return
 
-  numbers
+  <Along lane={lane} share={lane.share_at(@odometer)}>
+    <rect class="car" x="-14" y="-8" width="28" height="16" rx="5.5"/>
+    <path class="glass" d="M3 -5.5L7.5 -4V4L3 5.5ZM-7 -5L-10 -4V4L-7 5Z"/>
+  </Along>
 }
 
-view Marker(place: Place, stops: [Stop], on.click) {
-  live here = stops.filter(stop => stop.place == place)
+// Draws something on a lane, facing the way that she drove.
+view Along(lane: Lane, share: F64, children: view()) {
+  live spot = lane.curve.at(share)
 
-  // A place that was visited for work and for an errand takes the colour of the work.
-  live role: Role? = if place == :home {
-    Role.home
-  } else {
-    @here.min_by(stop => not stop.reason.is_work)?.role()
-  }
+  <g transform="translate({@spot.x} {@spot.y}) rotate({lane.curve.heading(share)})">children()</g>
+}
 
-  live numbers = stop_numbers(place, stops)
-
+view ReplayButton() {
   <button
-    class="plain marker role-{@role?.name else "none"}"
-    class.asked-about={current.open_interview?.place() == place}
-    class.near-top={position(place).y < 100.0}
-    aria-label="{place.label} on the map"
-    style.left="{100.0 * position(place).x / geometry.width}%"
-    style.top="{100.0 * position(place).y / geometry.height}%"
-    on.click={on.click()}
+    class="small"
+    disabled={@painted.is_empty()}
+    on.click={@replayed = if @replayed is none { 0.0 } else { none }}
   >
-    <span class="disc"><PlaceIcon place={place}/></span>
-    if not @numbers.is_empty() { <span class="stop-number">{@numbers.join(", ")}</span> }
-    <span class="name">{place.label}</span>
+    if @replayed is none {
+      <Icon name={icons.play}/>"Drive it"
+    } else {
+      <Icon name={icons.square}/>"Stop"
+    }
   </button>
+}
+
+view Hint() {
+  <small class="hint muted">
+    "Press a place to add a stop."
+    if not @direct_roads.is_empty() { " The dots show the direct way." }
+  </small>
+}
+
+view Odometer() {
+  live behind = @painted[..@odometer.to_int_clamped(0, @painted.size)]
+
+  <span class="hint odometer">
+    for use in Use.all {
+      <MilesBadge use={use} miles={@behind.count(it => it == use)}/> " "
+    }
+  </span>
+}
+
+view WhichDay() {
+  <div class="segmented" role="group" aria-label="Which day to draw">
+    <button class="small" aria-pressed={not @hides_errands} on.click={@hides_errands = false}>
+      "As driven"
+    </button>
+    <button
+      class="small"
+      aria-pressed={@hides_errands}
+      disabled={current.work_stops.size == current.day.stops.size}
+      on.click={@hides_errands = true}
+    >
+      "Without errands"
+    </button>
+  </div>
 }

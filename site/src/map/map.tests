@@ -1,4 +1,4 @@
-import test_tabs { BrowserTab, css, open_tab, role }
+import test_tabs { BrowserTab, css, open_tab, role, wait }
 import ../driver { click_each, question, stop_names }
 import ../rules/roads { Road }
 
@@ -43,4 +43,23 @@ test "pressing a place on the map adds a stop, or corrects the one that's being 
   expect question(tab) == "Why did you stop at the gym?"
   tab.click("An errand or a break")
   expect stop_names(tab) == ["Harlow Pumps", "School", "Office", "Gym"]
+}
+
+test "the replay paints and counts the miles as the car passes them" {
+  tab = open_tab("/")
+  tab.click("Drive it")
+  wait(2100ms)
+  expect tab.texts(css(".odometer .miles-badge")) == ["3 business", "13 commuting", "0 private"]
+  expect tab.count(css(".lane")) == 3 and tab.count(css(".car")) == 1
+  wait(5s)
+  expect tab.count(css(".lane")) == 8 and tab.count(css(".car")) == 0
+}
+
+test "the replay ends when it's stopped, or when the day changes under it" {
+  tab = open_tab("/")
+  tab.click("Drive it")
+  wait(6s)
+  tab.click(each("Stop", "Remove stop 1, Harlow Pumps"))
+  wait(100ms)
+  expect tab.count(css(".car")) == 0 and tab.is_enabled("Drive it")
 }

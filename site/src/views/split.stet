@@ -18,7 +18,11 @@ pub view SplitSum(split: Split) {
 pub view SplitBadges(split: Split) {
   <span class="miles-badges">
     for use in Use.all if miles_of(split, use) > 0 {
-      <span class="miles-badge use-{use.name}">"{miles_of(split, use)} {use.name}"</span>
+      <MilesBadge use={use} miles={miles_of(split, use)}/>
     }
   </span>
+}
+
+pub view MilesBadge(use: Use, miles: Int) {
+  <span class="miles-badge use-{use.name}">"{miles} {use.name}"</span>
 }
