@@ -137,3 +137,21 @@ pub fn sum_lines(statement: Statement, policy: Policy) -> List<Line> {
     pence: count * rate,
   })
 }
+
+pub fn total_line(statement: Statement, fuel: Fuel) -> Line {
+  match fuel {
+    :own => Line { label: "Total to claim", pence: statement.claimed }
+    :card => Line { label: "Total owed", pence: statement.owed }
+  }
+}
+
+// The whole explanation as plain text, to paste into an expense form.
+pub fn explain_day(title: Str, trips: [Journey], statement: Statement, policy: Policy) -> Text {
+  split = statement.split
+  summary = "{split.business} business + {split.commuting} commuting + {split.private} private"
+  reasons = trips.map(it => "{journey_title(it)}: {explain_journey(it, policy.deduction)}")
+  sum = (sum_lines(statement, policy) + [total_line(statement, policy.fuel)]).map(
+    line => "{line.label}: {pounds(line.pence)}"
+  )
+  "{title}\n{summary} = {miles(split.total())}\n\n{reasons.join("\n")}\n\n{sum.join("\n")}"
+}

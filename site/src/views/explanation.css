@@ -28,3 +28,5 @@
   & dd { margin: 0 }
   & div:last-child { padding-top: 0.5rem; border-top: 2px solid var(--foreground); font-weight: 700 }
 }
+
+@media print { button { display: none } }

@@ -1,4 +1,6 @@
 // Why the day comes to what it does, a journey at a time, and then the sum.
+import icons { Icon }
+import widgets/toasts
 import ../current
 import ../fleet
 import ../words
@@ -21,19 +23,35 @@ pub view Journeys() {
 
 pub view Sum() {
   live lines = words.sum_lines(current.statement, fleet.policy)
+    + [words.total_line(current.statement, fleet.policy.fuel)]
 
   <section class="panel">
     <h2>"The sum"</h2>
     <dl class="sum">
-      for line in @lines { <SumLine label={line.label} pence={line.pence}/> }
-      match fleet.policy.fuel {
-        :own => <SumLine label="Total to claim" pence={current.statement.claimed}/>
-        :card => <SumLine label="Total owed" pence={current.statement.owed}/>
+      for line in @lines {
+        <div><dt>{line.label}</dt><dd>{words.pounds(line.pence)}</dd></div>
       }
     </dl>
+    <button on.click={copy_explanation()}>
+      <Icon name={icons.copy_icon}/>"Copy with the reasons"
+    </button>
   </section>
 }
 
-view SumLine(label: Str, pence: Int) {
-  <div><dt>{label}</dt><dd>{words.pounds(pence)}</dd></div>
+action copy_explanation() {
+  skip if running
+
+  title = if current.trial is none {
+    "Mileage for {words.date(current.date)}"
+  } else {
+    "An example"
+  }
+
+  if await Clipboard.write(
+    words.explain_day(title, current.trips, current.statement, fleet.policy)
+  ) {
+    toasts.show("Copied, ready to paste into an expense form.", kind: :success)
+  } else {
+    toasts.show("This browser wouldn't copy it.", kind: :error)
+  }
 }
