@@ -83,6 +83,7 @@ main { padding-block: 1.25rem 3rem }
   & svg { width: 56%; height: 56% }
 }
 
+.lost { margin: 0 0 1rem }
 .screen-title { margin: 0; font-size: 1.5rem }
 .small-print { margin: 2rem 0 0; font-size: 0.8rem; text-align: center; color: var(--muted-foreground) }
 

@@ -4,7 +4,9 @@ import site
 import widgets/tabs
 import widgets/toasts
 import widgets/tooltips
-import ./rules/promises
+import ./fleet
+import ./log
+import ./rules/promises  // Nothing calls these, but importing them has them proved.
 import ./screens { Screen }
 import ./views/day_screen { DayScreen }
 import ./views/distances_screen { DistancesScreen }
@@ -27,6 +29,12 @@ view Page() {
     </tabs.Tabs>
   </header>
   <main>
+    if fleet.is_unreadable {
+      <Lost>"Your saved policy couldn't be read, so the sample is being used."</Lost>
+    }
+    if log.is_unreadable {
+      <Lost>"Your logbook couldn't be read, so the year's miles start from 0."</Lost>
+    }
     <tabs.Panel id="screens">
       match screens.shown {
         :day => <DayScreen/>
@@ -41,4 +49,8 @@ view Page() {
   </main>
   <toasts.ToastList/>
   <tooltips.Tooltips/>
+}
+
+view Lost(children: view()) {
+  <p class="alert warning lost" role="alert">children()</p>
 }

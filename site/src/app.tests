@@ -206,3 +206,23 @@ test "every screen fits a small phone" {
     expect not tab.overflows_horizontally(css("html"))
   }
 }
+
+test "damaged saved data gives the first screen, and says what was lost" {
+  tab = open_tab("/")
+  tab.store(:local, "policy", `{"first_rate":-5}`)
+  tab.store(:local, "logbook", "[")
+  tab.store(:local, "desk", `{"own_day":{"stops":[{"id":1,"place":"moon","reason":"job"}]}}`)
+  tab.reload()
+  expect verdict(tab) == "£3.66: 23 + 26 + 5 = 54"
+  expect tab.texts(css(".lost")) == [
+    "Your saved policy couldn't be read, so the sample is being used.",
+    "Your logbook couldn't be read, so the year's miles start from 0.",
+  ]
+}
+
+test "nothing that's pressed at random breaks the page" {
+  set_time_limit(2m)
+  tab = if each(false, true) { open_own_day() } else { open_tab("/") }
+  tab.set_frame_rate(4)
+  tab.run_random_steps(80)
+}

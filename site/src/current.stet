@@ -139,7 +139,7 @@ pub fn answer(given: Answer) {
   asked = @open_interview else return
   var changed = copy @day
   next = asked.hear(given, edit changed)
-  set_day(changed)
+  if changed != @day { set_day(changed) }
   @asking = next
 }
 

@@ -5,5 +5,6 @@ import ./rules/policy { Policy }
 live saved = storage.slot("policy", Policy {})
 
 pub live policy = @saved.value
+pub live is_unreadable = @saved.is_unreadable
 
 pub fn change_policy(change: pure fn(edit Policy)) { @saved.change(change) }

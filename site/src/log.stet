@@ -10,6 +10,7 @@ import ./words
 live saved = storage.slot("logbook", Logbook())
 
 pub live book = @saved.value
+pub live is_unreadable = @saved.is_unreadable
 
 pub fn set_opening_miles(year: Int, miles: YearMiles) {
   @saved.change(it => it.set_opening_miles(year, miles))

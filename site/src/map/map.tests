@@ -47,9 +47,10 @@ test "pressing a place on the map adds a stop, or corrects the one that's being 
 
 test "the replay paints and counts the miles as the car passes them" {
   tab = open_tab("/")
+  tab.set_frame_rate(10)
   tab.click("Drive it")
-  wait(2100ms)
-  expect tab.texts(css(".odometer .miles-badge")) == ["3 business", "13 commuting", "0 private"]
+  wait(2200ms)  // At 8 miles a second, it has passed 17.
+  expect tab.texts(css(".odometer .miles-badge")) == ["4 business", "13 commuting", "0 private"]
   expect tab.count(css(".lane")) == 3 and tab.count(css(".car")) == 1
   wait(5s)
   expect tab.count(css(".lane")) == 8 and tab.count(css(".car")) == 0
@@ -57,6 +58,7 @@ test "the replay paints and counts the miles as the car passes them" {
 
 test "the replay ends when it's stopped, or when the day changes under it" {
   tab = open_tab("/")
+  tab.set_frame_rate(10)
   tab.click("Drive it")
   wait(6s)
   tab.click(each("Stop", "Remove stop 1, Harlow Pumps"))

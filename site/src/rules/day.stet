@@ -29,6 +29,13 @@ pub fn Day.attendance_at(self, place: Place) -> Attendance? {
   @stops.first_where(stop => is_work_at(stop, place))?.attendance
 }
 
+// A stop that's answered again gets a new id, which doesn't make it a different day.
+pub fn Day.has_same_answers(self, other: Day) -> Bool {
+  @stops.map(without_id) == other.stops.map(without_id)
+}
+
+fn without_id(stop: Stop) -> Stop { Stop { ..stop, id: 0 } }
+
 // Where she is just before the stop at this position.
 pub fn Day.place_before(self, at: Size) -> Place {
   if at == 0 { :home } else { @stops[at - 1].place }

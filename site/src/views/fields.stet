@@ -32,6 +32,12 @@ expect read_number("10,000") == 10_000 and read_number("10000") == 10_000
 view NumberField(label: Str, unit: Str, number: Int, most: Int, on.change: Int) {
   var is_refused = false
 
+  task forget_refusal {
+    restart on number
+
+    @is_refused = false
+  }
+
   fn submit(typed: Str) {
     if read_number(typed.trim()) is some(given) and given <= most {
       @is_refused = false

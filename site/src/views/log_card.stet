@@ -6,19 +6,20 @@ import ../words
 
 pub view LogCard() {
   live logged = log.book.day_on(current.date)
+  live is_logged = @logged?.has_same_answers(current.day) else false
 
   <section class="panel" aria-label="Logging this day" tabindex="-1">
     <p>
       match @logged {
         none => "Log this day, and its business miles will count toward the year."
-        some(day) if day == current.day => <span class="success">
+        some(_) if @is_logged => <span class="success">
           <Icon name={icons.check}/>" This day is in your logbook."
         </span>
         some(_) => "Your logbook has a different day for {words.date(current.date)}."
       }
     </p>
     <div class="row">
-      if @logged != current.day {
+      if not @is_logged {
         <button class="primary" on.click={log.set_day(current.date, current.day)}>
           if @logged is none { "Log this day" } else { "Replace it with this" }
         </button>

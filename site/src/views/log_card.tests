@@ -1,5 +1,5 @@
 import test_tabs { wait }
-import ../driver { log_visit, open_own_day, question, set_field, tell_school_run }
+import ../driver { click_each, log_visit, open_own_day, question, set_field, tell_school_run }
 
 with test_tabs
 
@@ -34,4 +34,21 @@ test "a day keeps its date overnight, and a new day is today" {
   expect tab.value("Date") > first_date
   tab.click("Undo")
   expect tab.value("Date") == first_date and tab.is_visible("Log this day")
+}
+
+test "giving the same answers again leaves the day logged" {
+  tab = open_own_day()
+  tell_school_run(tab)
+  click_each(tab, ["Log this day", "Change stop 2, School", "School run or family"])
+  expect tab.is_visible("This day is in your logbook.")
+}
+
+test "a date can be typed a digit at a time" {
+  tab = open_own_day()
+  _ = tab.bounding_box("Date")  // This moves the test to Chromium, which has a real date field.
+  tab.focus("Date")
+  for digit in "11112026".chars { tab.press("{digit}") }
+  tell_school_run(tab)
+  tab.click("Log this day")
+  expect tab.is_visible("Logged Wed 11 Nov 2026.")
 }

@@ -44,3 +44,12 @@ test "the table of distances is the one that the sums use" {
     == ["Home", "–", "13", "22", "21", "34", "30", "29", "10", "8", "7", "22", "15"]
   expect tab.count(css("tbody .place")) == 12
 }
+
+test "a refusal goes once the field shows another value" {
+  tab = open_tab("/")
+  tab.click("Policy")
+  for typed in ["20", "lots"] { set_field(tab, "Up to the threshold", typed) }
+  expect tab.count(css("label [role=alert]")) == 1
+  tab.click("Go back to the sample")
+  expect tab.count(css("label [role=alert]")) == 0
+}

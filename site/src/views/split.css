@@ -20,12 +20,12 @@
   & > .driven::before { content: "=" }
 
   @media (width < 30rem) {
-    column-gap: 1.5rem;
+    column-gap: 1.1rem;
     justify-content: space-between;
 
-    & dd { font-size: 1.35rem }
+    & dd { font-size: min(1.35rem, 4.9vw) }
     & dt { font-size: 0.75rem }
-    & > div + div::before { top: 0; left: -1.2rem }
+    & > div + div::before { top: 0; left: -0.9rem; font-size: 1rem }
   }
 }
 
