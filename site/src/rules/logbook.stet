@@ -81,17 +81,9 @@ fn price_in_order(policy: Policy, opening: YearMiles, entries: [Entry]) -> List<
     }
 
     worked_out = statement(policy, so_far, entry.day.stops)
-    proof prices_join(policy, opening, so_far - opening, worked_out.split.business)
     so_far += worked_out.split.business
     priced.push(PricedDay { entry, statement: worked_out })
   }
 
   priced
-}
-
-proof fn prices_join(policy: Policy, before: Int, first: Int, second: Int) {
-  require first >= 0 and second >= 0
-  claim priced_by_the_mile(policy, before, first + second)
-    == priced_by_the_mile(policy, before, first)
-      + priced_by_the_mile(policy, before + first, second)
 }

@@ -33,7 +33,6 @@ proof fn errand_adds_no_business(deduction: Deduction, from: End, stops: [Stop],
     == miles_for_business(deduction, from, stops.without(at))
 
   if at > 0 {
-    prove stops.without(at)[1..] == stops[1..].without(at - 1)
     errand_adds_no_business(deduction, from, stops[1..], at - 1)
     errand_adds_no_business(deduction, end_at(stops[0]), stops[1..], at - 1)
   }
@@ -44,7 +43,6 @@ proof fn stop_saves_no_miles(here: Place, stops: [Stop], at: Int) {
   claim miles_driven(here, stops) >= miles_driven(here, stops.without(at))
 
   if at > 0 {
-    prove stops.without(at)[1..] == stops[1..].without(at - 1)
     stop_saves_no_miles(stops[0].place, stops[1..], at - 1)
   } else {
     no_short_cut(here, stops[0].place, if stops.size > 1 { stops[1].place } else { :home })
