@@ -47,6 +47,11 @@ test "a year's days are priced in the order of their dates, and added up" {
 
   tab.type("Tax year", "2025/26")
   expect totals(tab) == ["£7.56", "42", "26", "0", "68"]
+  expect tab.value("Earlier business miles, not in your logbook") == "0"
+  set_field(tab, "Earlier business miles, not in your logbook", "20,000")
+  expect amounts(tab) == ["£5.04"]
+  tab.type("Tax year", "2026/27")
+  expect totals(tab)[0] == "£15.84"
 }
 
 test "with a fuel card, the logbook shows what's owed" {

@@ -17,7 +17,11 @@ test "new rates and a new threshold are used, and outlast a reload" {
   set_field(tab, "Up to the threshold", "45")
   set_field(tab, "Beyond the threshold", "25")
   set_field(tab, "Yearly threshold", "9,990")
+  expect ["Up to the threshold", "Yearly threshold", "Beyond the threshold"].map(
+    it => tab.value(it)
+  ) == ["45", "9,990", "25"]
   tab.click("Company fuel card")
+  expect tab.value("Private fuel rate") == "15"
   set_field(tab, "Private fuel rate", "20")
   tab.reload()
   expect verdict(tab) == "£6.20: 23 + 26 + 5 = 54"
@@ -42,6 +46,8 @@ test "the table of distances is the one that the sums use" {
   tab.click("Distances")
   expect tab.texts(css("tbody tr:first-of-type td"))
     == ["Home", "–", "13", "22", "21", "34", "30", "29", "10", "8", "7", "22", "15"]
+  expect tab.texts(css("tbody td"))[143..]
+    == ["Gran's", "15", "22", "30", "14", "31", "39", "23", "14", "7", "22", "31", "–"]
   expect tab.count(css("tbody .place")) == 12
 }
 

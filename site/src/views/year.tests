@@ -23,6 +23,8 @@ test "the example can be tried at any point in the year" {
 test "the gauge is drawn to scale" {
   tab = open_tab("/")
   set_field(tab, "Business miles before this day", "19977")
+  expect tab.name_of(css(".bar")) == "20,000 miles of business this year"
+  expect tab.texts(css(".gauge small")) == ["18p up to 10,000 miles", "then 12p"]
   bar = tab.bounding_box(css(".bar"))
   for part in [".within", ".beyond"] {
     expect (tab.bounding_box(css(part)).width - bar.width / 2.0).abs() < 1.0
