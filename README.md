@@ -33,7 +33,7 @@ The brief leaves these open, so they're this page's choices.
 
 ## What's proved
 
-These hold for any list of stops, any policy that can be entered and any point in the year. As with every claim in Stet, they say nothing about a call that panics, which here would take a sum too large for 64 bits.
+These hold for any list of stops, any policy that can be entered and any point in the year. As with every claim in Stet, they say nothing about a call that panics, as one would if a sum overflowed.
 
 | Rule | Where, in site/src/rules |
 |-|-|
