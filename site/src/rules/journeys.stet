@@ -11,7 +11,11 @@ pub data End { place: Place, role: Role }
 
 pub const home = End { place: :home, role: :home }
 
-pub fn end_at(stop: Stop) -> End { End { place: stop.place, role: stop.role() } }
+pub fn end_at(stop: Stop) -> End {
+  claim result.place == stop.place and result.role == stop.role()
+
+  End { place: stop.place, role: stop.role() }
+}
 
 // Which rule of the policy a journey comes under.
 pub type Kind = no_work | commute | home_and_site | between_workplaces
@@ -25,9 +29,35 @@ pub table kind_of(from: Role, to: Role) -> Kind {
   _        | _        => :between_workplaces
 }
 
+// What each deduction takes off the drive between home and a temporary site.
+pub spec fn miles_deducted(deduction: Deduction, site: Place) -> Int {
+  match deduction {
+    :usual_commute => min(miles_between(:home, :office), miles_between(:home, site))
+    :beyond_office => max(0, miles_between(:home, site) - miles_between(:office, site))
+    :nothing => 0
+  }
+}
+
 // How much of the direct drive between two ends is business. The rest of it is commuting.
 pub fn business_miles(deduction: Deduction, from: End, to: End) -> Int {
-  claim 0 <= result <= miles_between(from.place, to.place)
+  spec whole = miles_between(from.place, to.place)
+  claim 0 <= result <= whole
+
+  // Travel between workplaces is all business.
+  claim if from.role != :home and to.role != :home { result == whole }
+
+  // Between home and a regular workplace none is, nor on a trip that has no work in it.
+  claim if from.role == :home and to.role is :regular | :home { result == 0 }
+  claim if to.role == :home and from.role == :regular { result == 0 }
+
+  // Between home and a temporary workplace, in either direction, the deduction comes off.
+  claim if from == home and to.role == :temporary {
+    result == whole - miles_deducted(deduction, to.place)
+  }
+
+  claim if to == home and from.role == :temporary {
+    result == whole - miles_deducted(deduction, from.place)
+  }
 
   direct = miles_between(from.place, to.place)
   site = if from.role == :home { to.place } else { from.place }
@@ -88,6 +118,8 @@ pub spec fn miles_without_errands(here: Place, stops: [Stop]) -> Int {
 
 // The business miles in the drive without its personal stops.
 pub spec fn miles_for_business(deduction: Deduction, from: End, stops: [Stop]) -> Int {
+  claim result >= 0
+
   next = stops.first() else return business_miles(deduction, from, home)
   if not next.reason.is_work { return miles_for_business(deduction, from, stops[1..]) }
   business_miles(deduction, from, end_at(next))
@@ -149,6 +181,7 @@ pub fn journeys(deduction: Deduction, stops: [Stop]) -> List<Journey> {
 pub fn split_day(deduction: Deduction, stops: [Stop]) -> Split {
   // Business, commuting and private miles add up exactly to the miles driven.
   claim result.business + result.commuting + result.private == miles_driven(:home, stops)
+  claim result.total() == miles_driven(:home, stops)
 
   // The private miles are just what the errands added.
   claim result.private == miles_driven(:home, stops) - miles_without_errands(:home, stops)

@@ -1,8 +1,8 @@
 // The promises that compare one day with another, and the harms that must never happen. Each is
 // proved for every policy, every point in the year and every list of stops.
-import ./journeys { End, home, end_at, miles_driven, miles_for_business }
+import ./journeys { End, business_miles, home, end_at, miles_driven, miles_for_business, split_day }
 import ./money { statement }
-import ./places { Place, no_short_cut }
+import ./places { Place, miles_between, no_short_cut }
 import ./policy { Deduction, Policy }
 import ./stops { Stop }
 
@@ -56,17 +56,33 @@ pub proof fn only_driven_miles_count(policy: Policy, miles_before: Size, stops: 
   claim day.owed <= miles_driven(:home, stops) * policy.private_rate
 }
 
-// Going to the office and back earns nothing, whatever errands are run on the way.
-pub proof fn an_office_day_never_pays(policy: Policy, miles_before: Size, stops: [Stop]) {
-  require every stop in stops { stop.place == :office or not stop.reason.is_work }
+// Going to one regular workplace and back earns nothing, whatever errands are run on the way, and
+// however often she's called out to it again.
+pub proof fn a_commute_never_pays(
+  policy: Policy,
+  miles_before: Size,
+  stops: [Stop],
+  workplace: Place,
+) {
+  require every stop in stops { is_commuting_to(workplace, stop) }
   claim statement(policy, miles_before, stops).claimed == 0
 
-  commuting_is_never_business(policy.deduction, home, stops)
+  commuting_is_never_business(policy.deduction, home, stops, workplace)
 }
 
-proof fn commuting_is_never_business(deduction: Deduction, from: End, stops: [Stop]) {
-  require from == home or from == End { place: :office, role: :regular }
-  require every stop in stops { stop.place == :office or not stop.reason.is_work }
+spec fn is_commuting_to(workplace: Place, stop: Stop) -> Bool {
+  is_regular = workplace == :office or stop.attendance == :long_posting
+  not stop.reason.is_work or stop.place == :home or (stop.place == workplace and is_regular)
+}
+
+proof fn commuting_is_never_business(
+  deduction: Deduction,
+  from: End,
+  stops: [Stop],
+  workplace: Place,
+) {
+  require from == home or from == End { place: workplace, role: :regular }
+  require every stop in stops { is_commuting_to(workplace, stop) }
   claim miles_for_business(deduction, from, stops) == 0
 
   if stops.size > 0 {
@@ -74,6 +90,32 @@ proof fn commuting_is_never_business(deduction: Deduction, from: End, stops: [St
       deduction,
       if stops[0].reason.is_work { end_at(stops[0]) } else { from },
       stops[1..],
+      workplace,
     )
+  }
+}
+
+// She isn't short-changed either. However her day begins and ends, a drive straight from one
+// workplace to the next is counted as business.
+pub proof fn a_drive_between_workplaces_always_counts(
+  deduction: Deduction,
+  stops: [Stop],
+  at: Int,
+) {
+  require 0 <= at < stops.size - 1
+  require every stop in stops[at..at + 2] { stop.reason.is_work and stop.place != :home }
+  claim split_day(deduction, stops).business >= miles_between(stops[at].place, stops[at + 1].place)
+
+  business_includes(deduction, home, stops, at)
+}
+
+proof fn business_includes(deduction: Deduction, from: End, stops: [Stop], at: Int) {
+  require 0 <= at < stops.size - 1 and stops[at].reason.is_work and stops[at + 1].reason.is_work
+  claim miles_for_business(deduction, from, stops)
+    >= business_miles(deduction, end_at(stops[at]), end_at(stops[at + 1]))
+
+  if at > 0 {
+    business_includes(deduction, from, stops[1..], at - 1)
+    business_includes(deduction, end_at(stops[0]), stops[1..], at - 1)
   }
 }

@@ -10,6 +10,9 @@ pub table Reason | is_work: Bool {
   errand         | false
 }
 
+// Every other claim takes its idea of a personal stop from that table, so this holds it in place.
+claim every reason: Reason { reason.is_work == (reason is not (:family | :errand)) }
+
 // How much she works at a site. A posting is two days a week or more, and a long one has lasted, or
 // is expected to last, for more than 24 months.
 pub type Attendance = occasional | short_posting | long_posting
@@ -22,6 +25,12 @@ pub type Role = home | regular | temporary | personal
 
 pub fn Stop.role(self) -> Role {
   claim (result == :personal) == not @reason.is_work
+  claim (result == :home) == (@reason.is_work and @place == :home)
+
+  // The office is always a regular workplace, and a site is one only on a long posting.
+  claim (result == :regular)
+    == (@reason.is_work
+      and (@place == :office or (@place != :home and @attendance == :long_posting)))
 
   role_of(@reason.is_work, @place, @attendance)
 }
