@@ -13,6 +13,7 @@ import ./rules/journeys
 import ./rules/logbook { tax_year }
 import ./rules/money
 import ./rules/policy { YearMiles }
+import ./rules/stops { work_in }
 
 // An example, with whatever has been changed in it.
 pub data Trial { example: Example, day: Day, miles_before: YearMiles }
@@ -35,7 +36,7 @@ pub live miles_before: Size = @trial?.miles_before else log.book.miles_before(fl
 pub live can_undo = @history.can_undo()
 pub live can_redo = @history.can_redo()
 pub live statement = money.statement(fleet.policy, @miles_before, @day.stops)
-pub live work_stops = @day.stops.filter(stop => stop.reason.is_work)
+pub live work_stops = work_in(@day.stops)
 pub live without_errands = money.statement(fleet.policy, @miles_before, @work_stops)
 
 // Two stops in a row at one place make a journey of no miles, which needs no explaining.

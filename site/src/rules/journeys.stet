@@ -138,6 +138,21 @@ spec fn business_in(found: [Journey]) -> Int { found.sum(it => it.split.business
 spec fn commuting_in(found: [Journey]) -> Int { found.sum(it => it.split.commuting) }
 spec fn private_in(found: [Journey]) -> Int { found.sum(it => it.split.private) }
 
+// The drive from `from` through each of `places`.
+spec fn miles_through(from: Place, places: [Place]) -> Int {
+  last = places.last() else return 0
+  earlier = places[..places.size - 1]
+  miles_through(from, earlier) + miles_between(earlier.last() else from, last)
+}
+
+spec fn is_split_rightly(deduction: Deduction, one: Journey) -> Bool {
+  split = one.split
+  split.business == business_miles(deduction, one.from, one.to)
+    and split.business + split.commuting == miles_between(one.from.place, one.to.place)
+    and split.business + split.commuting + split.private
+      == miles_through(one.from.place, one.errands + [one.to.place])
+}
+
 pub fn journeys(deduction: Deduction, stops: [Stop]) -> List<Journey> {
   spec business = miles_for_business(deduction, home, stops)
   spec without_errands = miles_without_errands(:home, stops)
@@ -146,11 +161,21 @@ pub fn journeys(deduction: Deduction, stops: [Stop]) -> List<Journey> {
   claim business_in(result) + commuting_in(result) == without_errands
   claim business_in(result) + commuting_in(result) + private_in(result) == whole_day
 
+  // They run from home, to each work stop in turn, and home again, and each has its own miles.
+  spec work = stops.filter(stop => stop.reason.is_work).map(end_at)
+  claim result.map(it => it.from) == [home] + work and result.map(it => it.to) == work + [home]
+  claim every one in result { is_split_rightly(deduction, one) }
+
   // The journey that's under way began at `from`, and has come `driven` miles to `here`.
   var found = List<Journey>()
   var from = home, here = Place.home, errands = List<Place>(), driven = 0
   for at, stop in stops {
     invariant driven >= miles_between(from.place, here)
+    invariant driven == miles_through(from.place, errands)
+      and here == (errands.last() else from.place)
+    invariant found.map(it => it.to) == stops[..at].filter(it => it.reason.is_work).map(end_at)
+    invariant found.map(it => it.from) + [from] == [home] + found.map(it => it.to)
+    invariant every one in found { is_split_rightly(deduction, one) }
     invariant business == business_in(found) + miles_for_business(deduction, from, stops[at..])
     invariant without_errands
       == business_in(found) + commuting_in(found) + miles_without_errands(from.place, stops[at..])

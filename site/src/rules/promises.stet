@@ -1,10 +1,13 @@
 // The promises that compare one day with another, and the harms that must never happen. Each is
 // proved for every policy, every point in the year and every list of stops.
-import ./journeys { End, business_miles, home, end_at, miles_driven, miles_for_business, split_day }
+import ./journeys {
+  End, business_miles, home, end_at, miles_driven, miles_for_business, miles_without_errands,
+  split_day,
+}
 import ./money { statement }
 import ./places { Place, miles_between, no_short_cut }
 import ./policy { Deduction, Policy }
-import ./stops { Stop }
+import ./stops { Stop, work_in }
 
 // Adding a personal stop, anywhere in the day, never increases the claim or reduces what's owed.
 // It leaves the business miles alone too, so it can't move a later day across the threshold.
@@ -46,6 +49,35 @@ proof fn stop_saves_no_miles(here: Place, stops: [Stop], at: Int) {
     stop_saves_no_miles(stops[0].place, stops[1..], at - 1)
   } else {
     no_short_cut(here, stops[0].place, if stops.size > 1 { stops[1].place } else { :home })
+  }
+}
+
+// The day that hers is compared with has the same business miles, commuting and claim, and differs
+// by just her private miles. So it doesn't matter how many errands there are, or where they go.
+pub proof fn only_private_miles_go_with_the_errands(
+  policy: Policy,
+  miles_before: Size,
+  stops: [Stop],
+) {
+  spec driven = statement(policy, miles_before, stops)
+  spec plain = statement(policy, miles_before, work_in(stops))
+  claim plain.split.business == driven.split.business
+  claim plain.split.commuting == driven.split.commuting
+  claim plain.split.private == 0
+  claim plain.claimed == driven.claimed and plain.owed <= driven.owed
+
+  only_work_counts(policy.deduction, home, stops)
+}
+
+proof fn only_work_counts(deduction: Deduction, from: End, stops: [Stop]) {
+  spec work = stops.filter(stop => stop.reason.is_work)
+  claim miles_for_business(deduction, from, work) == miles_for_business(deduction, from, stops)
+  claim miles_without_errands(from.place, work) == miles_without_errands(from.place, stops)
+  claim miles_driven(from.place, work) == miles_without_errands(from.place, stops)
+
+  if stops.size > 0 {
+    only_work_counts(deduction, from, stops[1..])
+    only_work_counts(deduction, end_at(stops[0]), stops[1..])
   }
 }
 

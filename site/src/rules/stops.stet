@@ -46,6 +46,9 @@ table role_of(is_work: Bool, place: Place, attendance: Attendance) -> Role {
 // Whether it matters how much she works at this place. Home and the office are what they are.
 pub fn is_site(place: Place) -> Bool { place != :home and place != :office }
 
+// The same day without its personal stops.
+pub fn work_in(stops: [Stop]) -> List<Stop> { stops.filter(stop => stop.reason.is_work) }
+
 test "a site becomes a regular workplace only on a long posting" {
   visit = Stop { id: 1, place: :pumps, reason: :job }
   expect visit.role() == :temporary
