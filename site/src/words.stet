@@ -2,7 +2,7 @@
 import time { Date }
 import zone
 import ./rules/journeys { Journey }
-import ./rules/money { Statement }
+import ./rules/money { Charge, Statement }
 import ./rules/places { Place, miles_between }
 import ./rules/policy { Deduction, Fuel, Policy }
 
@@ -79,21 +79,21 @@ fn explain_errands(journey: Journey) -> Text {
   "{stopping} made the drive {miles(journey.split.total())}, and the extra {miles(journey.split.private)} {if journey.split.private == 1 { "is" } else { "are" }} private."
 }
 
-pub fn compare_days(driven: Statement, without_errands: Statement, fuel: Fuel) -> Text {
+pub fn compare_days(driven: Statement, without_errands: Statement) -> Text {
   extra = driven.split.total() - without_errands.split.total()
   if extra == 0 {
     return "Your personal stops added no miles, so they make no difference."
   }
 
   added = "Your personal stops added {miles(extra)}."
-  match fuel {
+  match driven.policy.fuel {
     :own => "{added} Without them the claim would be the same, {pounds(without_errands.claimed)}."
     :card => "{added} Without them you would owe {pounds(without_errands.owed)}."
   }
 }
 
-pub fn explain_year(statement: Statement, policy: Policy) -> Text {
-  (before, business) = (statement.miles_before, statement.split.business)
+pub fn explain_year(statement: Statement) -> Text {
+  (policy, before, business) = (statement.policy, statement.miles_before, statement.split.business)
   if business == 0 {
     return "This day adds nothing to the year's {miles(before)} of business."
   }
@@ -115,43 +115,37 @@ pub fn explain_year(statement: Statement, policy: Policy) -> Text {
 // One line of the sum, such as "15 business miles at 18p".
 pub data Line { key label: Text, pence: Int }
 
-pub fn sum_lines(statement: Statement, policy: Policy) -> List<Line> {
-  threshold = policy.threshold.with_commas()
-  parts: List<(Int, Text, Int)> = match policy.fuel {
-    :own => [
-      (statement.bands.within, "of business", policy.first_rate),
-      (
-        statement.bands.beyond,
-        "of business beyond the year's first {threshold},",
-        policy.later_rate,
-      ),
-    ]
-    :card => [
-      (statement.split.commuting, "of commuting", policy.private_rate),
-      (statement.split.private, "of private driving", policy.private_rate),
-    ]
-  }
+// A line for each charge, and then the total.
+pub fn sum_lines(statement: Statement) -> List<Line> {
+  spec last = result.size - 1
+  claim result[..last].map(it => it.pence) == statement.charges.map(it => it.miles * it.rate)
+  claim result[..last].sum(it => it.pence) == result[last].pence
+  claim result[last].pence == statement.claimed + statement.owed
 
-  parts.filter(((count, _, _)) => count > 0).map(((count, what, rate)) => Line {
-    label: "{miles(count)} {what} at {rate}p",
-    pence: count * rate,
-  })
-}
-
-pub fn total_line(statement: Statement, fuel: Fuel) -> Line {
-  match fuel {
+  total = match statement.policy.fuel {
     :own => Line { label: "Total to claim", pence: statement.claimed }
     :card => Line { label: "Total owed", pence: statement.owed }
   }
+
+  statement.charges.map(charge => charge_line(charge, statement.policy)) + [total]
+}
+
+fn charge_line(charge: Charge, policy: Policy) -> Line {
+  what: Text = match charge.part {
+    :within => "of business"
+    :beyond => "of business beyond the year's first {policy.threshold.with_commas()},"
+    :commuting => "of commuting"
+    :private => "of private driving"
+  }
+
+  Line { label: "{miles(charge.miles)} {what} at {charge.rate}p", pence: charge.pence() }
 }
 
 // The whole explanation as plain text, to paste into an expense form.
-pub fn explain_day(title: Str, trips: [Journey], statement: Statement, policy: Policy) -> Text {
-  split = statement.split
+pub fn explain_day(title: Str, trips: [Journey], statement: Statement) -> Text {
+  (split, deduction) = (statement.split, statement.policy.deduction)
   summary = "{split.business} business + {split.commuting} commuting + {split.private} private"
-  reasons = trips.map(it => "{journey_title(it)}: {explain_journey(it, policy.deduction)}")
-  sum = (sum_lines(statement, policy) + [total_line(statement, policy.fuel)]).map(
-    line => "{line.label}: {pounds(line.pence)}"
-  )
+  reasons = trips.map(it => "{journey_title(it)}: {explain_journey(it, deduction)}")
+  sum = sum_lines(statement).map(line => "{line.label}: {pounds(line.pence)}")
   "{title}\n{summary} = {miles(split.total())}\n\n{reasons.join("\n")}\n\n{sum.join("\n")}"
 }

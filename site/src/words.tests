@@ -1,4 +1,4 @@
-import ./rules/helpers { errand, regular, work }
+import ./rules/helpers { errand, regular, school_run, work }
 import ./rules/journeys { journeys }
 import ./rules/money { statement }
 import ./rules/stops { Stop }
@@ -34,5 +34,28 @@ test "an errand is explained, even if it adds a single mile or none" {
 
 test "the lines of the sum add up to the amount" (policy: Policy, before: u16, stops: List<Stop>) {
   day = statement(policy, before, stops)
-  expect sum_lines(day, policy).sum(line => line.pence) == day.claimed + day.owed
+  var lines = sum_lines(day)
+  expect lines.pop()?.pence == day.claimed + day.owed
+  expect lines.sum(line => line.pence) == day.claimed + day.owed
+}
+
+test "each line of the sum comes to the miles and the rate that it names" (
+  policy: Policy,
+  before: u16,
+  stops: List<Stop>,
+) {
+  lines = sum_lines(statement(policy, before, stops))
+  for line in lines[..lines.size - 1] {
+    said = line.label.replace(",", "").words().list()
+    count = said[0].to_int() else panic("a line starts with its miles")
+    rate = said[said.size - 1].replace("p", "").to_int() else panic("a line ends with its rate")
+    expect count * rate == line.pence
+  }
+}
+
+test "a rate that no mile gets has no line, but miles at 0p do" {
+  labels = sum_lines(statement(Policy { later_rate: 0 }, 10_000, school_run())).map(it => it.label)
+  expect labels == ["23 miles of business beyond the year's first 10,000, at 0p", "Total to claim"]
+  expect sum_lines(statement(Policy { fuel: :card }, 0, []))
+    == [Line { label: "Total owed", pence: 0 }]
 }

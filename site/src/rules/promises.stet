@@ -4,7 +4,7 @@ import ./journeys {
   End, business_miles, home, end_at, miles_driven, miles_for_business, miles_without_errands,
   split_day,
 }
-import ./money { statement }
+import ./money { priced_by_the_mile, statement }
 import ./places { Place, miles_between, no_short_cut }
 import ./policy { Deduction, Policy }
 import ./stops { Stop, work_in }
@@ -86,6 +86,18 @@ pub proof fn only_driven_miles_count(policy: Policy, miles_before: Size, stops: 
   spec day = statement(policy, miles_before, stops)
   claim day.claimed <= miles_driven(:home, stops) * max(policy.first_rate, policy.later_rate)
   claim day.owed <= miles_driven(:home, stops) * policy.private_rate
+
+  no_mile_earns_more(policy, miles_before, day.split.business, miles_driven(:home, stops))
+}
+
+proof fn no_mile_earns_more(policy: Policy, miles_before: Int, count: Int, driven: Int) {
+  require 0 <= count <= driven
+  claim priced_by_the_mile(policy, miles_before, count)
+    <= driven * max(policy.first_rate, policy.later_rate)
+
+  if count > 0 {
+    no_mile_earns_more(policy, miles_before, count - 1, driven - 1)
+  }
 }
 
 // Going to one regular workplace and back earns nothing, whatever errands are run on the way, and

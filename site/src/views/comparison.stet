@@ -17,7 +17,7 @@ pub view Comparison() {
     } else {
       <Strip label="Without errands" stops={current.work_stops}/>
       <p class="muted comparison">
-        {words.compare_days(current.statement, current.without_errands, fleet.policy.fuel)}
+        {words.compare_days(current.statement, current.without_errands)}
       </p>
     }
   </section>

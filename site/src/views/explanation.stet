@@ -22,13 +22,10 @@ pub view Journeys() {
 }
 
 pub view Sum() {
-  live lines = words.sum_lines(current.statement, fleet.policy)
-    + [words.total_line(current.statement, fleet.policy.fuel)]
-
   <section class="panel">
     <h2>"The sum"</h2>
     <dl class="sum">
-      for line in @lines {
+      for line in words.sum_lines(current.statement) {
         <div><dt>{line.label}</dt><dd>{words.pounds(line.pence)}</dd></div>
       }
     </dl>
@@ -47,9 +44,7 @@ action copy_explanation() {
     "An example"
   }
 
-  if await Clipboard.write(
-    words.explain_day(title, current.trips, current.statement, fleet.policy)
-  ) {
+  if await Clipboard.write(words.explain_day(title, current.trips, current.statement)) {
     toasts.show("Copied, ready to paste into an expense form.", kind: :success)
   } else {
     toasts.show("This browser wouldn't copy it.", kind: :error)

@@ -17,7 +17,7 @@ pub view YearSoFar() {
       }
     </h2>
     <Gauge miles={current.miles_before + current.statement.split.business}/>
-    <p>{words.explain_year(current.statement, fleet.policy)}</p>
+    <p>{words.explain_year(current.statement)}</p>
     <MilesField
       key={@is_example}
       label={
