@@ -122,6 +122,29 @@ test "adding an errand in the middle of the day leaves the claim as it was" {
   expect question(tab) == "" and verdict(tab) == "£3.66: 23 + 26 + 13 = 62"
 }
 
+test "an errand that's added at any point leaves the claim as it was" {
+  tab = open_tab("/")
+
+  // The café adds the drive to it and from it, less the drive that those replace.
+  detours: List<(Text, Int)> = [
+    ("Add a stop before stop 1, Harlow Pumps", 22 + 24 - 21),
+    ("Add a stop before stop 2, School", 24 + 17 - 12),
+    ("Add a stop before stop 3, Office", 17 + 9 - 8),
+    ("Add a stop on the way home", 9 + 22 - 13),
+  ]
+  for (button, added) in detours {
+    click_each(tab, [button, "Ferry Café", "An errand or a break"])
+    expect verdict(tab) == "£3.66: 23 + 26 + {5 + added} = {54 + added}"
+    tab.click("Undo")
+  }
+}
+
+test "collecting or delivering is work" {
+  tab = open_own_day()
+  click_each(tab, ["Parts depot", "Collecting or delivering", "Now and then"])
+  expect verdict(tab) == "£3.24: 18 + 26 + 0 = 44"
+}
+
 test "changing an answer changes the claim" {
   tab = open_tab("/")
   click_each(tab, ["Change stop 1, Harlow Pumps", "A meeting or a job"])

@@ -22,10 +22,21 @@ fn agree(one: Stop, other: Stop) -> Bool {
   one.attendance == other.attendance or not (one.reason.is_work and is_work_at(other, one.place))
 }
 
+// This says what `agree` is for, without relying on it.
+pub proof fn a_place_has_one_standing(day: Day, one: Stop, other: Stop) {
+  require day.stops.has(one) and day.stops.has(other) and one.place == other.place
+  claim not (one.role() == :regular and other.role() == :temporary)
+}
+
 pub fn Day.new() -> Day { Day {} }
 
 // What she has already said today about how much she works at a place.
 pub fn Day.attendance_at(self, place: Place) -> Attendance? {
+  claim (result is none) == every stop in @stops { stop.place != place or not stop.reason.is_work }
+  claim every stop in @stops {
+    if stop.place == place and stop.reason.is_work { result == stop.attendance }
+  }
+
   @stops.first_where(stop => is_work_at(stop, place))?.attendance
 }
 
@@ -56,6 +67,17 @@ pub fn Day.insert(
 
   // A personal stop changes nothing else, so `an_errand_never_pays` applies to it.
   claim if not reason.is_work { @stops.without(at) == old @stops }
+
+  // A work stop changes only what was said about the other work at its place.
+  claim if reason.is_work {
+    @stops.without(at) == (old @stops).map(other => {
+      if other.place == place and other.reason.is_work {
+        Stop { ..other, attendance }
+      } else {
+        other
+      }
+    })
+  }
 
   stop = Stop { id: unused_id(@stops), place, reason, attendance }
   @stops =

@@ -2,7 +2,7 @@
 // answered, so it never holds a stop that's half explained.
 import ./day { Day }
 import ./places { Place }
-import ./stops { Attendance, Reason, is_site }
+import ./stops { Attendance, Reason, Stop, is_site }
 
 pub type Question =
   | which_place
@@ -16,7 +16,11 @@ pub type Answer = place(Place) | reason(Reason) | frequent | attendance(Attendan
 // The stop goes at position `at`. If `is_change`, it replaces the one that's there.
 pub data Interview { at: Size, is_change: Bool = false, question: Question = :which_place }
 
-pub fn about_next_stop(day: Day) -> Interview { Interview { at: day.stops.size } }
+pub fn about_next_stop(day: Day) -> Interview {
+  claim result.at == day.stops.size and not result.is_change
+
+  Interview { at: day.stops.size }
+}
 
 pub fn about_existing_stop(day: Day, at: Size) -> Interview {
   Interview { at, is_change: true, question: :why(day.stops[at].place) }
@@ -33,6 +37,8 @@ pub fn Interview.place(self) -> Place? {
 }
 
 pub fn Interview.back(self) -> Interview {
+  claim result.at == @at and result.is_change == @is_change
+
   @asking(match @question {
     :which_place | :why(_) => :which_place
     :how_often(place, _) => :why(place)
@@ -44,6 +50,44 @@ fn Interview.asking(self, question: Question) -> Interview { Interview { ..self,
 
 // Returns what to ask next, if anything. An answer that doesn't fit the question is ignored.
 pub fn Interview.hear(self, answer: Answer, edit day: Day) -> Interview? {
+  spec before = old day.stops
+  spec others = if @is_change { before.without(@at) } else { before }
+
+  // A personal reason is taken at once, and leaves every other stop as it was.
+  claim if @question is :why(place) and answer is :reason(reason) and not reason.is_work {
+    day.stops.without(@at) == others
+      and day.stops[@at].place == place
+      and day.stops[@at].reason == reason
+  }
+
+  // Work at a site is never recorded on a guess. She's asked about it, unless she has said today.
+  claim if @question is :why(place) and answer is :reason(reason) and reason.is_work and place is not (:home | :office) {
+    if not @is_change and (old day).attendance_at(place) is some(said) {
+      day.stops[@at] == Stop { id: day.stops[@at].id, place, reason, attendance: said }
+    } else {
+      day.stops == before and result?.question == :how_often(place, reason)
+    }
+  }
+
+  // What she says about a site is what's recorded.
+  claim if (@question, answer)
+      is (:how_often(place, reason) | :how_long(place, reason), :attendance(said)) {
+    day.stops[@at] == Stop { id: day.stops[@at].id, place, reason, attendance: said }
+  }
+
+  // Adding a stop never loses one. If the new stop is personal, the others are as they were.
+  claim if not @is_change and day.stops != before {
+    day.stops.size == before.size + 1
+      and (day.stops[@at].reason.is_work or day.stops.without(@at) == before)
+  }
+
+  // The next question is about the same stop or, once that's recorded, about a new one at the end.
+  // So adding a stop can't turn into replacing one.
+  claim if result is some(next) {
+    (day.stops == before and next.at == @at and next.is_change == @is_change)
+      or (next.at == day.stops.size and not next.is_change)
+  }
+
   match (@question, answer) {
     (_, :finished) => none
     (_, :place(place)) => @asking(:why(place))

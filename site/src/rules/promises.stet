@@ -1,5 +1,7 @@
 // The promises that compare one day with another, and the harms that must never happen. Each is
 // proved for every policy, every point in the year and every list of stops.
+import ./day { Day }
+import ./interview { Answer, Interview }
 import ./journeys {
   End, business_miles, home, end_at, miles_driven, miles_for_business, miles_without_errands,
   split_day,
@@ -28,6 +30,34 @@ pub proof fn an_errand_never_pays(
 
   errand_adds_no_business(policy.deduction, home, longer, at)
   stop_saves_no_miles(:home, longer, at)
+}
+
+// The same, for a stop that's added as a driver adds one, by answering a question. Whatever the
+// question and the answer, unless they add a work stop, the claim stays and what's owed doesn't
+// fall. It's a plain function, which nothing calls, since a lemma can't edit a day.
+pub fn an_answered_errand_never_pays(
+  policy: Policy,
+  miles_before: Size,
+  day: Day,
+  asked: Interview,
+  answer: Answer,
+) -> Bool {
+  require asked.at <= day.stops.size and not asked.is_change
+  claim result
+
+  var changed = copy day
+  _ = asked.hear(answer, edit changed)
+  if changed != day and changed.stops[asked.at].reason.is_work { return true }
+
+  plain = statement(policy, miles_before, day.stops)
+  answered = statement(policy, miles_before, changed.stops)
+  proof if changed != day {
+    an_errand_never_pays(policy, miles_before, day.stops, changed.stops, asked.at)
+  }
+
+  answered.claimed == plain.claimed
+    and answered.split.business == plain.split.business
+    and answered.owed >= plain.owed
 }
 
 proof fn errand_adds_no_business(deduction: Deduction, from: End, stops: [Stop], at: Int) {
