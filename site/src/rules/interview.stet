@@ -61,7 +61,10 @@ pub fn Interview.hear(self, answer: Answer, edit day: Day) -> Interview? {
   }
 
   // Work at a site is never recorded on a guess. She's asked about it, unless she has said today.
-  claim if @question is :why(place) and answer is :reason(reason) and reason.is_work and place is not (:home | :office) {
+  claim if @question is :why(place)
+      and answer is :reason(reason)
+      and reason.is_work
+      and place is not (:home | :office) {
     if not @is_change and (old day).attendance_at(place) is some(said) {
       day.stops[@at] == Stop { id: day.stops[@at].id, place, reason, attendance: said }
     } else {

@@ -2,12 +2,15 @@
 import json { Json }
 import time { Date }
 import ./day { Day }
-import ./journeys { split_day }
+import ./journeys { home, miles_for_business, split_day }
 import ./money { Statement, priced_by_the_mile, statement }
 import ./policy { Policy, YearMiles }
 
 // A tax year starts on 6 April, and is known here by the calendar year that it starts in.
 pub fn tax_year(date: Date) -> Int {
+  claim (result, 4, 6) <= (Int(date.year), Int(date.month), Int(date.day))
+  claim (Int(date.year), Int(date.month), Int(date.day)) <= (result + 1, 4, 5)
+
   if date.month > 4 or (date.month == 4 and date.day >= 6) { date.year } else { date.year - 1 }
 }
 
@@ -24,6 +27,10 @@ pub fn Logbook.day_on(self, date: Date) -> Day? { @days.get(date) }
 
 // With none, this takes the date out of the logbook.
 pub fn Logbook.set_day(edit self, date: Date, take day: Day?) {
+  claim @day_on(date) == day
+  claim every other: Date { other == date or @day_on(other) == (old self).day_on(other) }
+  claim identical(@brought_forward, old @brought_forward)
+
   match day {
     some(logged) => @days[date] = logged
     none => _ = @days.swap_remove(date)
@@ -34,26 +41,91 @@ pub fn Logbook.set_day(edit self, date: Date, take day: Day?) {
 pub fn Logbook.opening_miles(self, year: Int) -> YearMiles { @brought_forward.get(year) else 0 }
 
 pub fn Logbook.set_opening_miles(edit self, year: Int, miles: YearMiles) {
+  claim every other: Int {
+    @opening_miles(other) == if other == year { miles } else { (old self).opening_miles(other) }
+  }
+
+  claim identical(@days, old @days)
+
   @brought_forward[year] = miles
 }
 
 pub fn Logbook.years(self) -> List<Int> { @days.keys().map(tax_year) + @brought_forward.keys() }
 
+// The claims speak of the whole logbook, in no order, so that they don't rely on `entries`.
+pub spec fn Logbook.everything(self) -> [Entry] {
+  @days.entry_list().map(it => Entry { date: it.key, day: it.value })
+}
+
+pub spec fn business_on(policy: Policy, entry: Entry) -> Int {
+  miles_for_business(policy.deduction, home, entry.day.stops)
+}
+
+// The business miles that are logged on the earlier days of a date's own tax year.
+pub spec fn Logbook.logged_before(self, policy: Policy, date: Date) -> Int {
+  @everything().sum(it => {
+    if tax_year(it.date) == tax_year(date) and it.date < date { business_on(policy, it) } else { 0 }
+  })
+}
+
 // A tax year's days, from the earliest.
 pub fn Logbook.entries(self, year: Int) -> List<Entry> {
+  claim is_permutation(result, @everything().filter(it => tax_year(it.date) == year))
+  claim every entry in result {
+    tax_year(entry.date) == year and @day_on(entry.date) == entry.day
+  }
+
+  claim every later in 0..result.size {
+    every earlier in 0..later { result[earlier].date < result[later].date }
+  }
+
   var found = List<Entry>()
   for date, day in @days {
+    invariant found
+      == @everything()[..@days.size - _rest.size()].filter(it => tax_year(it.date) == year)
+
     if tax_year(date) == year { found.push(Entry { date, day }) }
   }
 
+  prove @everything().all_distinct(it => it.date)
+  prove found.all_distinct(it => it.date)
   found.sorted_by(entry => entry.date)
 }
 
 // The year's business miles when this date begins. A day that's logged on it doesn't count.
 pub fn Logbook.miles_before(self, policy: Policy, date: Date) -> Size {
-  earlier = @entries(tax_year(date)).filter(entry => entry.date < date)
-  @opening_miles(tax_year(date))
-    + earlier.sum(entry => split_day(policy.deduction, entry.day.stops).business)
+  claim result == @opening_miles(tax_year(date)) + @logged_before(policy, date)
+
+  year = @entries(tax_year(date))
+  var miles: Size = @opening_miles(tax_year(date))
+  for at, entry in year {
+    invariant miles == @opening_miles(tax_year(date)) + business_before(policy, year[..at], date)
+
+    if entry.date < date {
+      miles += split_day(policy.deduction, entry.day.stops).business
+    }
+  }
+
+  proof order_is_ignored(self, policy, year, date)
+  miles
+}
+
+spec fn business_before(policy: Policy, entries: [Entry], date: Date) -> Int {
+  entries.sum(it => if it.date < date { business_on(policy, it) } else { 0 })
+}
+
+proof fn order_is_ignored(book: Logbook, policy: Policy, entries: [Entry], date: Date) {
+  require is_permutation(
+    entries,
+    book.everything().filter(it => tax_year(it.date) == tax_year(date)),
+  )
+  claim business_before(policy, entries, date) == book.logged_before(policy, date)
+
+  filter_sum(
+    book.everything(),
+    it => tax_year(it.date) == tax_year(date),
+    it => if it.date < date { business_on(policy, it) } else { 0 },
+  )
 }
 
 pub data PricedDay { entry: Entry, statement: Statement }
