@@ -2,7 +2,7 @@
 import json { Json }
 import time { Date }
 import ./day { Day }
-import ./journeys { home, miles_for_business, split_day }
+import ./journeys { home, miles_driven, miles_for_business, miles_without_errands, split_day }
 import ./money { Statement, priced_by_the_mile, statement }
 import ./policy { Policy, YearMiles }
 
@@ -130,8 +130,49 @@ proof fn order_is_ignored(book: Logbook, policy: Policy, entries: [Entry], date:
 
 pub data PricedDay { entry: Entry, statement: Statement }
 
+// The statement is for that day's own stops, under this policy.
+pub spec fn PricedDay.is_priced_by(self, policy: Policy) -> Bool {
+  split = @statement.split
+  @statement.policy == policy
+    and split.business == business_on(policy, @entry)
+    and split.business + split.commuting == miles_without_errands(:home, @entry.day.stops)
+    and split.business + split.commuting + split.private == miles_driven(:home, @entry.day.stops)
+}
+
 pub fn Logbook.priced_year(self, policy: Policy, year: Int) -> List<PricedDay> {
-  price_in_order(policy, @opening_miles(year), @entries(year))
+  // Each of the year's days is there once, in order, and starts from the miles of those before it.
+  claim result.map(it => it.entry) == @entries(year)
+  claim every day in result {
+    day.is_priced_by(policy)
+      and day.statement.miles_before
+        == @opening_miles(year) + @logged_before(policy, day.entry.date)
+  }
+
+  entries = @entries(year)
+  priced = price_in_order(policy, @opening_miles(year), entries)
+  prove every at in 0..entries.size {
+    entries[..at].sum(it => business_on(policy, it)) == @logged_before(policy, entries[at].date)
+  } by {
+    earlier_days_come_first(policy, entries, at)
+    order_is_ignored(self, policy, entries, entries[at].date)
+  }
+
+  priced
+}
+
+proof fn earlier_days_come_first(policy: Policy, entries: [Entry], at: Int) {
+  require 0 <= at < entries.size
+  require every later in 0..entries.size {
+    every earlier in 0..later { entries[earlier].date < entries[later].date }
+  }
+
+  claim entries[..at].sum(it => business_on(policy, it))
+    == business_before(policy, entries, entries[at].date)
+
+  prove business_before(policy, entries[..at], entries[at].date)
+    == entries[..at].sum(it => business_on(policy, it))
+  prove business_before(policy, entries[at..], entries[at].date) == 0
+  prove entries == entries[..at] + entries[at..]
 }
 
 spec fn business_in(days: [PricedDay]) -> Int { days.sum(it => it.statement.split.business) }
@@ -139,6 +180,10 @@ spec fn claimed_in(days: [PricedDay]) -> Int { days.sum(it => it.statement.claim
 
 fn price_in_order(policy: Policy, opening: YearMiles, entries: [Entry]) -> List<PricedDay> {
   claim result.map(it => it.entry) == entries
+  claim every at, day in result {
+    day.is_priced_by(policy)
+      and day.statement.miles_before == opening + entries[..at].sum(it => business_on(policy, it))
+  }
 
   // However the miles fall into days, each mile of the year is paid once, at its own rate.
   claim if policy.fuel == :own {
@@ -146,8 +191,15 @@ fn price_in_order(policy: Policy, opening: YearMiles, entries: [Entry]) -> List<
   }
 
   var priced = List<PricedDay>(), so_far: Size = opening
-  for entry in entries {
+  for done, entry in entries {
     invariant so_far == opening + business_in(priced) and so_far >= opening
+    invariant so_far == opening + entries[..done].sum(it => business_on(policy, it))
+    invariant priced.size == done
+    invariant every at, day in priced {
+      day.is_priced_by(policy)
+        and day.statement.miles_before == opening + entries[..at].sum(it => business_on(policy, it))
+    }
+
     invariant if policy.fuel == :own {
       claimed_in(priced) == priced_by_the_mile(policy, opening, so_far - opening)
     }

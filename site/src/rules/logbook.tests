@@ -1,3 +1,6 @@
+import ./helpers { day_of }
+import ./stops { Stop }
+
 fn on(text: Str) -> Date { Date.read(text) else panic("that's a date") }
 
 // It has 42 business miles.
@@ -36,18 +39,20 @@ test "the count starts again on 6 April" {
 test "a day on its own is priced as it is in its year" (
   policy: Policy,
   opening: YearMiles,
-  dates: List<u8>,
+  logged: List<(u8, List<Stop>)>,
 ) {
   var book = Logbook()
   book.set_opening_miles(2026, opening)
-  for offset in dates {
-    book.set_day(on("2027-03-20").plus_days(offset) else panic("that's a date"), visit_to_kestrel())
+  for (offset, stops) in logged {
+    book.set_day(on("2027-03-20").plus_days(offset) else panic("that's a date"), day_of(stops))
   }
 
   priced = book.priced_year(policy, 2026) + book.priced_year(policy, 2027)
-  expect priced.size == Set.of(dates).size
+  expect priced.size == Set.of(logged.map(it => it.0)).size
   for day in priced {
-    expect day.statement.miles_before == book.miles_before(policy, day.entry.date)
+    own_day = book.day_on(day.entry.date) else panic("it was logged")
+    expect day.statement
+      == statement(policy, book.miles_before(policy, day.entry.date), own_day.stops)
   }
 
   expect json.try_decode<Logbook>(json.encode(book)) == book
