@@ -3,6 +3,7 @@ import csv
 import fields
 import time { Date }
 import ./rules/logbook { PricedDay }
+import ./rules/money { priced_by_the_mile }
 import ./rules/policy { Fuel }
 
 type Pounds = Decimal(2)
@@ -22,6 +23,16 @@ pub data Row {
 pub Row is fields.Fields
 
 pub fn row(day: PricedDay) -> Row {
+  claim result.business + result.commuting + result.private == result.driven
+  claim result.pence == match day.statement.policy.fuel {
+    :own => priced_by_the_mile(
+      day.statement.policy,
+      result.year_so_far - result.business,
+      result.business,
+    )
+    :card => (result.driven - result.business) * day.statement.policy.private_rate
+  }
+
   split = day.statement.split
   Row {
     date: day.entry.date,

@@ -15,6 +15,9 @@ pub fn school_run() -> List<Stop> { [work(:pumps), errand(:school), work(:office
 // If the stops disagree about a site, the last answer stands.
 pub fn day_of(stops: [Stop]) -> Day {
   var day = Day()
-  for at, stop in stops { day.insert(at, stop.place, stop.reason, attendance: stop.attendance) }
+  for at, stop in stops {
+    day.insert(at, stop.place, stop.reason, attendance: stop.attendance)
+  }
+
   day
 }

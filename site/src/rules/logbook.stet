@@ -2,7 +2,9 @@
 import json { Json }
 import time { Date }
 import ./day { Day }
-import ./journeys { home, miles_driven, miles_for_business, miles_without_errands, split_day }
+import ./journeys {
+  Split, total_of, home, miles_driven, miles_for_business, miles_without_errands, split_day,
+}
 import ./money { Statement, priced_by_the_mile, statement }
 import ./policy { Policy, YearMiles }
 
@@ -66,6 +68,11 @@ pub spec fn Logbook.logged_before(self, policy: Policy, date: Date) -> Int {
   @everything().sum(it => {
     if tax_year(it.date) == tax_year(date) and it.date < date { business_on(policy, it) } else { 0 }
   })
+}
+
+// The miles of some kind that are logged in a tax year.
+pub spec fn Logbook.logged_in(self, year: Int, miles: fn(Entry) -> Int) -> Int {
+  @everything().sum(it => if tax_year(it.date) == year { miles(it) } else { 0 })
 }
 
 // A tax year's days, from the earliest.
@@ -139,10 +146,35 @@ pub spec fn PricedDay.is_priced_by(self, policy: Policy) -> Bool {
     and split.business + split.commuting + split.private == miles_driven(:home, @entry.day.stops)
 }
 
-pub fn Logbook.priced_year(self, policy: Policy, year: Int) -> List<PricedDay> {
+// `closing_miles` is the year's business miles, with those that aren't in the logbook.
+pub data PricedYear {
+  days: List<PricedDay>,
+  split: Split,
+  closing_miles: Int,
+  claimed: Int,
+  owed: Int,
+}
+
+pub fn Logbook.priced_year(self, policy: Policy, year: Int) -> PricedYear {
+  spec business = @logged_in(year, it => business_on(policy, it))
+  spec driven = @logged_in(year, it => miles_driven(:home, it.day.stops))
+
+  // The year's miles add up, and each of its business miles is paid once, at its own rate.
+  claim result.split.business == business
+    and result.closing_miles == @opening_miles(year) + business
+  claim result.split.business + result.split.commuting + result.split.private == driven
+  claim result.split.commuting == result.days.sum(it => it.statement.split.commuting)
+  claim (result.claimed, result.owed) == match policy.fuel {
+    :own => (priced_by_the_mile(policy, @opening_miles(year), business), 0)
+    :card => (0, (driven - business) * policy.private_rate)
+  }
+
+  claim result.claimed == result.days.sum(it => it.statement.claimed)
+  claim result.owed == result.days.sum(it => it.statement.owed)
+
   // Each of the year's days is there once, in order, and starts from the miles of those before it.
-  claim result.map(it => it.entry) == @entries(year)
-  claim every day in result {
+  claim result.days.map(it => it.entry) == @entries(year)
+  claim every day in result.days {
     day.is_priced_by(policy)
       and day.statement.miles_before
         == @opening_miles(year) + @logged_before(policy, day.entry.date)
@@ -157,7 +189,25 @@ pub fn Logbook.priced_year(self, policy: Policy, year: Int) -> List<PricedDay> {
     order_is_ignored(self, policy, entries, entries[at].date)
   }
 
-  priced
+  proof filter_sum(@everything(), it => tax_year(it.date) == year, it => business_on(policy, it))
+  proof filter_sum(
+    @everything(),
+    it => tax_year(it.date) == year,
+    it => miles_driven(:home, it.day.stops),
+  )
+  prove entries.sum(it => business_on(policy, it)) == business
+  prove entries.sum(it => miles_driven(:home, it.day.stops)) == driven
+  proof days_add_up(policy, @opening_miles(year), entries, priced)
+  split = total_of(priced.map(it => it.statement.split))
+  claimed = priced.sum(it => it.statement.claimed)
+  owed = priced.sum(it => it.statement.owed)
+  PricedYear {
+    days: priced,
+    split,
+    closing_miles: @opening_miles(year) + split.business,
+    claimed,
+    owed,
+  }
 }
 
 proof fn earlier_days_come_first(policy: Policy, entries: [Entry], at: Int) {
@@ -175,34 +225,15 @@ proof fn earlier_days_come_first(policy: Policy, entries: [Entry], at: Int) {
   prove entries == entries[..at] + entries[at..]
 }
 
-spec fn business_in(days: [PricedDay]) -> Int { days.sum(it => it.statement.split.business) }
-spec fn claimed_in(days: [PricedDay]) -> Int { days.sum(it => it.statement.claimed) }
-
 fn price_in_order(policy: Policy, opening: YearMiles, entries: [Entry]) -> List<PricedDay> {
   claim result.map(it => it.entry) == entries
-  claim every at, day in result {
-    day.is_priced_by(policy)
-      and day.statement.miles_before == opening + entries[..at].sum(it => business_on(policy, it))
-  }
-
-  // However the miles fall into days, each mile of the year is paid once, at its own rate.
-  claim if policy.fuel == :own {
-    claimed_in(result) == priced_by_the_mile(policy, opening, business_in(result))
-  }
+  claim are_priced_in_order(policy, opening, entries, result)
 
   var priced = List<PricedDay>(), so_far: Size = opening
   for done, entry in entries {
-    invariant so_far == opening + business_in(priced) and so_far >= opening
     invariant so_far == opening + entries[..done].sum(it => business_on(policy, it))
     invariant priced.size == done
-    invariant every at, day in priced {
-      day.is_priced_by(policy)
-        and day.statement.miles_before == opening + entries[..at].sum(it => business_on(policy, it))
-    }
-
-    invariant if policy.fuel == :own {
-      claimed_in(priced) == priced_by_the_mile(policy, opening, so_far - opening)
-    }
+    invariant are_priced_in_order(policy, opening, entries, priced)
 
     worked_out = statement(policy, so_far, entry.day.stops)
     so_far += worked_out.split.business
@@ -210,4 +241,51 @@ fn price_in_order(policy: Policy, opening: YearMiles, entries: [Entry]) -> List<
   }
 
   priced
+}
+
+// These are the first of the entries, each priced from where the one before it left off.
+spec fn are_priced_in_order(
+  policy: Policy,
+  opening: Int,
+  entries: [Entry],
+  days: [PricedDay],
+) -> Bool {
+  days.size <= entries.size and every at, day in days {
+    day.entry == entries[at]
+      and day.is_priced_by(policy)
+      and day.statement.miles_before == opening + entries[..at].sum(it => business_on(policy, it))
+  }
+}
+
+proof fn days_add_up(policy: Policy, opening: Int, entries: [Entry], days: [PricedDay]) {
+  require are_priced_in_order(policy, opening, entries, days)
+
+  spec business = entries[..days.size].sum(it => business_on(policy, it))
+  spec driven = entries[..days.size].sum(it => miles_driven(:home, it.day.stops))
+  claim days.sum(it => it.statement.split.business) == business and business >= 0
+  claim business
+      + days.sum(it => it.statement.split.commuting)
+      + days.sum(it => it.statement.split.private)
+    == driven
+  claim days.sum(it => it.statement.claimed)
+    == if policy.fuel == :own { priced_by_the_mile(policy, opening, business) } else { 0 }
+  claim days.sum(it => it.statement.owed)
+    == if policy.fuel == :own { 0 } else { (driven - business) * policy.private_rate }
+
+  if days.last() is some(last) {
+    days_add_up(policy, opening, entries, days[..days.size - 1])
+    miles_are_priced_in_turn(
+      policy,
+      opening,
+      last.statement.miles_before - opening,
+      last.statement.split.business,
+    )
+  }
+}
+
+proof fn miles_are_priced_in_turn(policy: Policy, opening: Int, first: Int, more: Int) {
+  require first >= 0 and more >= 0
+  claim priced_by_the_mile(policy, opening, first + more)
+    == priced_by_the_mile(policy, opening, first)
+      + priced_by_the_mile(policy, opening + first, more)
 }

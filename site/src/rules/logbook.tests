@@ -11,7 +11,7 @@ fn visit_to_kestrel() -> Day {
 }
 
 fn claims(book: Logbook, year: Int) -> List<Int> {
-  book.priced_year(Policy {}, year).map(it => it.statement.claimed)
+  book.priced_year(Policy {}, year).days.map(it => it.statement.claimed)
 }
 
 expect tax_year(on("2027-04-05")) == 2026 and tax_year(on("2027-04-06")) == 2027
@@ -47,7 +47,7 @@ test "a day on its own is priced as it is in its year" (
     book.set_day(on("2027-03-20").plus_days(offset) else panic("that's a date"), day_of(stops))
   }
 
-  priced = book.priced_year(policy, 2026) + book.priced_year(policy, 2027)
+  priced = book.priced_year(policy, 2026).days + book.priced_year(policy, 2027).days
   expect priced.size == Set.of(logged.map(it => it.0)).size
   for day in priced {
     own_day = book.day_on(day.entry.date) else panic("it was logged")

@@ -7,7 +7,6 @@ import ../current
 import ../fleet
 import ../log
 import ../report { Row }
-import ../rules/journeys { total_of }
 import ../rules/logbook { tax_year }
 import ../screens
 import ../words
@@ -20,9 +19,8 @@ pub view LogbookScreen() {
   var year = tax_year(current.date)
 
   live years = Set.of(log.book.years() + [@year, tax_year(current.date)]).keys().sorted()
-  live days = log.book.priced_year(fleet.policy, @year)
-  live rows = @days.map(report.row)
-  live split = total_of(@days.map(day => day.statement.split))
+  live priced = log.book.priced_year(fleet.policy, @year)
+  live rows = @priced.days.map(report.row)
 
   <div class="stack">
     <header class="row">
@@ -40,14 +38,11 @@ pub view LogbookScreen() {
       </button>
     </header>
     <section class="panel totals" aria-label="The year's totals">
-      <Sign
-        claimed={@days.sum(day => day.statement.claimed)}
-        owed={@days.sum(day => day.statement.owed)}
-      />
-      <SplitSum split={@split}/>
+      <Sign claimed={@priced.claimed} owed={@priced.owed}/>
+      <SplitSum split={@priced.split}/>
       if fleet.policy.fuel == :own {
         <div class="threshold">
-          <Gauge miles={log.book.opening_miles(@year) + @split.business}/>
+          <Gauge miles={@priced.closing_miles}/>
           <MilesField
             key={@year}
             label="Earlier business miles, not in your logbook"
