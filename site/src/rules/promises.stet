@@ -1,11 +1,13 @@
 // The promises that compare one day with another, and the harms that must never happen. Each is
 // proved for every policy, every point in the year and every list of stops.
+import time { Date }
 import ./day { Day }
 import ./interview { Answer, Interview }
 import ./journeys {
   End, business_miles, home, end_at, miles_driven, miles_for_business, miles_without_errands,
   split_day,
 }
+import ./logbook { Logbook, business_on }
 import ./money { priced_by_the_mile, statement }
 import ./places { Place, miles_between, no_short_cut }
 import ./policy { Deduction, Policy }
@@ -58,6 +60,41 @@ pub fn an_answered_errand_never_pays(
   answered.claimed == plain.claimed
     and answered.split.business == plain.split.business
     and answered.owed >= plain.owed
+}
+
+// Nor does it pay once it's logged, in its own tax year or any other. A date that has nothing
+// logged counts as a day with no stops. The miles before every date stay too, so no other day is
+// repriced.
+pub fn a_logged_errand_never_pays(
+  policy: Policy,
+  book: Logbook,
+  date: Date,
+  at: Size,
+  errand: Stop,
+  year: Int,
+  other_date: Date,
+) -> Bool {
+  require at <= (book.day_on(date) else Day()).stops.size and not errand.reason.is_work
+  claim result
+
+  var longer = book.day_on(date) else Day()
+  longer.insert(at, errand.place, errand.reason, attendance: errand.attendance)
+  proof errand_adds_no_business(policy.deduction, home, longer.stops, at)
+  proof stop_saves_no_miles(:home, longer.stops, at)
+
+  var changed = copy book
+  changed.set_day(date, longer)
+  prove changed.logged_in(year, it => business_on(policy, it))
+    == book.logged_in(year, it => business_on(policy, it))
+  prove changed.logged_in(year, it => miles_driven(:home, it.day.stops))
+    >= book.logged_in(year, it => miles_driven(:home, it.day.stops))
+  prove changed.logged_before(policy, other_date) == book.logged_before(policy, other_date)
+
+  plain = book.priced_year(policy, year)
+  with_errand = changed.priced_year(policy, year)
+  with_errand.claimed == plain.claimed
+    and with_errand.owed >= plain.owed
+    and changed.miles_before(policy, other_date) == book.miles_before(policy, other_date)
 }
 
 proof fn errand_adds_no_business(deduction: Deduction, from: End, stops: [Stop], at: Int) {
