@@ -50,6 +50,21 @@ pub live open_interview: Interview? = if @asking is none and @day.stops.is_empty
   @asking
 }
 
+// No proof reaches these vars, so the page tests check, after every event, that the proved rules
+// are handed the right values. The journeys that are explained come to the figures in the answer.
+tested claim journeys.total_of(@trips.map(it => it.split)) == @statement.split
+
+// A day that's in the logbook is worth the same on both screens.
+tested claim if @trial is none and log.book.day_on(@date) == @day {
+  log.book.priced_year(fleet.policy, tax_year(@date)).days
+    .any(it => it.entry.date == @date and it.statement == @statement)
+}
+
+// The open question is about a stop that's there, or a place where one can go.
+tested claim if @asking is some(open) {
+  if open.is_change { open.at < @day.stops.size } else { open.at <= @day.stops.size }
+}
+
 fn date_now() -> Date { locale.local_date(Clock.now()) else time.date(Clock.now()) }
 
 fn first_desk() -> Desk { Desk { own_day: Day(), trial: trial_of(:school_run) } }

@@ -42,6 +42,12 @@ pub fn Day.attendance_at(self, place: Place) -> Attendance? {
 
 // A stop that's answered again gets a new id, which doesn't make it a different day.
 pub fn Day.has_same_answers(self, other: Day) -> Bool {
+  claim result
+    == (@stops.size == other.stops.size and every at, stop in @stops {
+      same = other.stops[at]
+      stop.place == same.place and stop.reason == same.reason and stop.attendance == same.attendance
+    })
+
   @stops.map(without_id) == other.stops.map(without_id)
 }
 

@@ -58,6 +58,35 @@ test "with a fuel card, the logbook shows what's owed" {
   tab = open_logbook()
   click_each(tab, ["Policy", "Company fuel card", "Logbook"])
   expect amounts(tab) == ["£3.90", "£4.65", "£3.90"] and totals(tab)[0] == "£12.45"
+  tab.click("Download CSV")
+  lines = tab.downloads()[0].body.utf8_lossy().split_text("\r\n").list().map(it => "{it}")
+  expect lines[0].ends_with(",Owed (£)") and lines[2].ends_with(",23,26,5,54,10015,4.65")
+}
+
+test "a new policy reprices the year, and the miles before a day, on both screens" {
+  tab = open_logbook()
+  click_each(tab, ["Policy", "Deduct nothing"])
+  set_field(tab, "Yearly threshold", "10,030")
+  tab.click("Logbook")
+
+  // The days now have 68, 36 and 68 business miles, so the school run starts at 10,018.
+  expect amounts(tab) == ["£8.16", "£5.04", "£12.24"]
+  expect totals(tab) == ["£25.44", "172", "13", "5", "190"]
+  tab.click("Open Wed 6 Jan 2027")
+  expect verdict(tab) == "£5.04: 36 + 13 + 5 = 54"
+  expect tab.texts(css(".sum dd")) == ["£2.16", "£2.88", "£5.04"]
+}
+
+test "two tabs that take turns to log days keep both, and price them as one year" {
+  tab = open_own_day()
+  other = open_tab("/")
+  log_visit(tab, "2027-01-08")
+  other.click("Logbook")
+  set_field(other, "Earlier business miles, not in your logbook", "9950")
+  other.click("The day")
+  log_visit(other, "2027-01-04")
+  tab.click("Logbook")
+  expect amounts(tab) == ["£5.52", "£7.56"] and totals(tab)[0] == "£13.08"
 }
 
 test "removing a day reprices the later ones, and can be undone" {

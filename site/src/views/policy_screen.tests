@@ -11,6 +11,24 @@ test "each deduction changes the day's claim" {
   expect verdict(tab) == "£5.22: 36 + 13 + 5 = 54"
 }
 
+test "the reasons, the strips and the map follow the deduction too" {
+  tab = open_tab("/")
+  click_each(tab, ["Policy", "Deduct nothing", "The day"])
+  expect tab.texts(css(".journeys .miles-badge"))
+    == ["21 business", "15 business", "5 private", "13 commuting"]
+  reason = "Harlow Pumps is a temporary workplace. The policy deducts nothing, so all 21 miles are business."
+  expect tab.is_visible(reason)
+  expect tab.texts(css(".strip .use-commuting")) == ["13", "13"]
+  expect tab.is_visible(
+    "Your personal stops added 5 miles. Without them the claim would be the same, £5.22."
+  )
+
+  // The only commuting is the one road from the office to home.
+  expect tab.count(css(".lane.use-commuting")) == 1
+  tab.click("Copy with the reasons")
+  expect (tab.copied() else "").contains(reason)
+}
+
 test "new rates and a new threshold are used, and outlast a reload" {
   tab = open_tab("/")
   tab.click("Policy")

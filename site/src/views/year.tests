@@ -47,3 +47,15 @@ test "her own day counts only the earlier days of its own tax year" {
   tab.reload()
   expect verdict(tab) == "£3.24: 23 + 26 + 5 = 54"
 }
+
+test "earlier miles that are entered in January belong to the year that began last April" {
+  tab = open_own_day()
+  set_field(tab, "Date", "2027-01-08")
+  tell_school_run(tab)
+  set_field(tab, "Earlier business miles, not in your logbook", "9990")
+  expect tab.value("Earlier business miles, not in your logbook") == "9,990"
+  expect tab.is_visible("The tax year 2026/27") and verdict(tab) == "£3.36: 23 + 26 + 5 = 54"
+  set_field(tab, "Date", "2027-04-06")
+  expect tab.value("Earlier business miles, not in your logbook") == "0"
+  expect verdict(tab) == "£4.14: 23 + 26 + 5 = 54"
+}
