@@ -3,10 +3,12 @@ import json { Json }
 import time { Date }
 import ./day { Day }
 import ./journeys {
-  Split, total_of, home, miles_driven, miles_for_business, miles_without_errands, split_day,
+  Split, home, miles_driven, miles_for_business, miles_without_errands, split_day, total_of,
 }
 import ./money { Statement, priced_by_the_mile, statement }
 import ./policy { Policy, YearMiles }
+
+part proofs/logbook
 
 // A tax year starts on 6 April, and is known here by the calendar year that it starts in.
 pub fn tax_year(date: Date) -> Int {
@@ -117,24 +119,6 @@ pub fn Logbook.miles_before(self, policy: Policy, date: Date) -> Size {
   miles
 }
 
-spec fn business_before(policy: Policy, entries: [Entry], date: Date) -> Int {
-  entries.sum(it => if it.date < date { business_on(policy, it) } else { 0 })
-}
-
-proof fn order_is_ignored(book: Logbook, policy: Policy, entries: [Entry], date: Date) {
-  require is_permutation(
-    entries,
-    book.everything().filter(it => tax_year(it.date) == tax_year(date)),
-  )
-  claim business_before(policy, entries, date) == book.logged_before(policy, date)
-
-  filter_sum(
-    book.everything(),
-    it => tax_year(it.date) == tax_year(date),
-    it => if it.date < date { business_on(policy, it) } else { 0 },
-  )
-}
-
 pub data PricedDay { entry: Entry, statement: Statement }
 
 // The statement is for that day's own stops, under this policy.
@@ -182,6 +166,8 @@ pub fn Logbook.priced_year(self, policy: Policy, year: Int) -> PricedYear {
 
   entries = @entries(year)
   priced = price_in_order(policy, @opening_miles(year), entries)
+
+  // The list is sorted, so the days ahead of one are just those with earlier dates.
   prove every at in 0..entries.size {
     entries[..at].sum(it => business_on(policy, it)) == @logged_before(policy, entries[at].date)
   } by {
@@ -189,6 +175,7 @@ pub fn Logbook.priced_year(self, policy: Policy, year: Int) -> PricedYear {
     order_is_ignored(self, policy, entries, entries[at].date)
   }
 
+  // Sorting a year's days doesn't change what they add up to.
   proof filter_sum(@everything(), it => tax_year(it.date) == year, it => business_on(policy, it))
   proof filter_sum(
     @everything(),
@@ -198,6 +185,7 @@ pub fn Logbook.priced_year(self, policy: Policy, year: Int) -> PricedYear {
   prove entries.sum(it => business_on(policy, it)) == business
   prove entries.sum(it => miles_driven(:home, it.day.stops)) == driven
   proof days_add_up(policy, @opening_miles(year), entries, priced)
+
   split = total_of(priced.map(it => it.statement.split))
   claimed = priced.sum(it => it.statement.claimed)
   owed = priced.sum(it => it.statement.owed)
@@ -210,21 +198,6 @@ pub fn Logbook.priced_year(self, policy: Policy, year: Int) -> PricedYear {
   }
 }
 
-proof fn earlier_days_come_first(policy: Policy, entries: [Entry], at: Int) {
-  require 0 <= at < entries.size
-  require every later in 0..entries.size {
-    every earlier in 0..later { entries[earlier].date < entries[later].date }
-  }
-
-  claim entries[..at].sum(it => business_on(policy, it))
-    == business_before(policy, entries, entries[at].date)
-
-  prove business_before(policy, entries[..at], entries[at].date)
-    == entries[..at].sum(it => business_on(policy, it))
-  prove business_before(policy, entries[at..], entries[at].date) == 0
-  prove entries == entries[..at] + entries[at..]
-}
-
 fn price_in_order(policy: Policy, opening: YearMiles, entries: [Entry]) -> List<PricedDay> {
   claim result.map(it => it.entry) == entries
   claim are_priced_in_order(policy, opening, entries, result)
@@ -233,6 +206,8 @@ fn price_in_order(policy: Policy, opening: YearMiles, entries: [Entry]) -> List<
   for done, entry in entries {
     invariant so_far == opening + entries[..done].sum(it => business_on(policy, it))
     invariant priced.size == done
+
+    // The prover can find this for itself, but it's what the loop is for.
     invariant are_priced_in_order(policy, opening, entries, priced)
 
     worked_out = statement(policy, so_far, entry.day.stops)
@@ -241,51 +216,4 @@ fn price_in_order(policy: Policy, opening: YearMiles, entries: [Entry]) -> List<
   }
 
   priced
-}
-
-// These are the first of the entries, each priced from where the one before it left off.
-spec fn are_priced_in_order(
-  policy: Policy,
-  opening: Int,
-  entries: [Entry],
-  days: [PricedDay],
-) -> Bool {
-  days.size <= entries.size and every at, day in days {
-    day.entry == entries[at]
-      and day.is_priced_by(policy)
-      and day.statement.miles_before == opening + entries[..at].sum(it => business_on(policy, it))
-  }
-}
-
-proof fn days_add_up(policy: Policy, opening: Int, entries: [Entry], days: [PricedDay]) {
-  require are_priced_in_order(policy, opening, entries, days)
-
-  spec business = entries[..days.size].sum(it => business_on(policy, it))
-  spec driven = entries[..days.size].sum(it => miles_driven(:home, it.day.stops))
-  claim days.sum(it => it.statement.split.business) == business and business >= 0
-  claim business
-      + days.sum(it => it.statement.split.commuting)
-      + days.sum(it => it.statement.split.private)
-    == driven
-  claim days.sum(it => it.statement.claimed)
-    == if policy.fuel == :own { priced_by_the_mile(policy, opening, business) } else { 0 }
-  claim days.sum(it => it.statement.owed)
-    == if policy.fuel == :own { 0 } else { (driven - business) * policy.private_rate }
-
-  if days.last() is some(last) {
-    days_add_up(policy, opening, entries, days[..days.size - 1])
-    miles_are_priced_in_turn(
-      policy,
-      opening,
-      last.statement.miles_before - opening,
-      last.statement.split.business,
-    )
-  }
-}
-
-proof fn miles_are_priced_in_turn(policy: Policy, opening: Int, first: Int, more: Int) {
-  require first >= 0 and more >= 0
-  claim priced_by_the_mile(policy, opening, first + more)
-    == priced_by_the_mile(policy, opening, first)
-      + priced_by_the_mile(policy, opening + first, more)
 }
