@@ -60,6 +60,11 @@ pub fn Interview.hear(self, answer: Answer, edit day: Day) -> Interview? {
       and day.stops[@at].reason == reason
   }
 
+  // Work at home or the office is taken at once too.
+  claim if @question is :why(place) and answer is :reason(reason) and place is :home | :office {
+    day.stops.size == others.size + 1 and day.stops[@at].place == place and day.stops[@at].reason == reason
+  }
+
   // Work at a site is never recorded on a guess. She's asked about it, unless she has said today.
   claim if @question is :why(place)
       and answer is :reason(reason)

@@ -39,6 +39,13 @@ test "an errand that's on the way costs nothing" {
   expect miles(:nothing, [errand(:market), work(:pumps)]) == (42, 0, 0)
 }
 
+// The promise is about adding a personal stop. Calling a work stop personal makes other journeys.
+test "calling the office an errand can move the business miles either way" {
+  (as_work, as_errand) = ([work(:office), work(:pumps)], [errand(:office), work(:pumps)])
+  expect miles(:nothing, as_work).0 == 36 and miles(:nothing, as_errand).0 == 42
+  expect miles(:usual_commute, as_work).0 == 23 and miles(:usual_commute, as_errand).0 == 16
+}
+
 test "a day with no work in it is all private" {
   expect miles(:nothing, []) == (0, 0, 0)
   expect miles(:nothing, [errand(:gym), errand(:office)]) == (0, 0, 7 + 8 + 13)
