@@ -30,31 +30,49 @@ The brief leaves these open, so they're this page's choices.
 - The year starts on 6 April. Its mileage is the earlier days in the logbook, plus any that you enter as not being in it. A date has one logged day at most.
 - The logbook keeps answers and not prices. So changing the policy, or logging an earlier day, reprices the days that it affects.
 - Miles and pence are whole numbers, so nothing is rounded.
+- The policy says how many of a journey's miles are of each kind, and not which ones. Where the pictures put each colour within a journey is only an illustration.
 
 ## What's proved
 
-These hold for any list of stops, any policy that can be entered and any point in the year. As with every claim in Stet, they say nothing about a call that panics, as one would if a sum overflowed.
+These hold for any list of stops, any logbook, any policy that can be entered and any point in the year. As with every claim in Stet, they say nothing about a call that panics, as one would if a sum overflowed.
 
 | Rule | Where, in site/src/rules |
 |-|-|
-| **Business, commuting and private miles add up exactly to the miles driven,** and none is negative. The private miles are just those that the personal stops added. | `split_day` and `Split` in journeys.stet |
-| **Adding a personal stop never increases the claim.** Wherever it goes, the claim and the business miles stay the same, and the amount owed doesn't fall. | `an_errand_never_pays` in promises.stet, `Day.insert` in day.stet |
-| **Only the miles beyond the threshold get the new rate.** A claim equals its business miles priced one at a time, and so does the total for a run of days. | `statement` in money.stet, `price_in_order` in logbook.stet |
-| With a fuel card nothing is claimed, and what's owed is the commuting and private miles at the private rate. | `statement` in money.stet |
-| A claim never exceeds the miles driven at the higher rate, and a day whose only work is at the office earns nothing. | promises.stet |
-| A site isn't regular at one of a day's stops and temporary at another. | `Day` in day.stet |
+| **Business, commuting and private miles add up exactly to the miles driven,** for each journey, day and tax year, and none is negative. The private miles are just those that the personal stops added. | `journeys`, `split_day` and `Split` in journeys.stet, `priced_year` in logbook.stet |
+| **Adding a personal stop never increases the claim.** Wherever it goes, the claim and the business miles stay the same, and the amount owed doesn't fall. That also holds for a stop that's added by answering the questions. | `an_errand_never_pays` and `an_answered_errand_never_pays` in promises.stet |
+| Adding one to a logged day leaves every year's claim the same, and the miles before every date. No year's amount owed falls. | `a_logged_errand_never_pays` in promises.stet |
+| The same day without its errands has the same business miles, commuting and claim, and no private miles. | `only_private_miles_go_with_the_errands` in promises.stet |
+| **Only the miles beyond the threshold get the new rate.** A day's claim equals its business miles priced one at a time, and so does a tax year's. | `Statement` in money.stet, `priced_year` in logbook.stet |
+| With a fuel card nothing is claimed, and what's owed for a day or a year is its commuting and private miles at the private rate. | The same |
+| A tax year runs from 6 April to 5 April. It has each of its logged days once, in date order, priced for that day's own stops. Its totals are the sums of its days. | `tax_year`, `entries` and `priced_year` in logbook.stet |
+| The miles before a date are those that were entered for its tax year, plus the business miles of that year's earlier days. That's so both for a day on its own and for one in the logbook. | `miles_before` and `priced_year` in logbook.stet |
+| Logging or removing a day changes no other date's answers. | `set_day` in logbook.stet |
+| The amounts in "The sum" add up to the total under them. Each is one kind of mile at that kind's rate. | `Statement` in money.stet, `sum_lines` in ../words.stet |
+| The office is a regular workplace, and a site is one only on a long posting. A place isn't regular at one of a day's stops and temporary at another. | `Stop.role` in stops.stet, `a_place_has_one_standing` in day.stet |
+| Travel between workplaces is all business, and between home and a regular one none is. Between home and a temporary one, in either direction, just the chosen deduction comes off. | `business_miles` and `miles_deducted` in journeys.stet |
+| A stop is recorded with the place and the reason that were given. Work at a site waits for an answer about that site, unless the day already has one. | `Interview.hear` in interview.stet |
+| A claim never exceeds the miles driven at the higher rate. A day whose only work is at one regular workplace earns nothing. | `only_driven_miles_count` and `a_commute_never_pays` in promises.stet |
 | In the table of distances, no detour is a short cut. | places.stet |
+
+The promise about personal stops is about adding one. Changing a work stop into a personal one makes different journeys, and can move the claim either way.
 
 ## What's only tested
 
-- Which workplaces are regular, and how many of a journey's miles each deduction makes commuting.
-- Finding a tax year's days, putting them in order, and counting the miles before a date.
-- The questions, the wording, the map and the other pictures, saving, Undo and the CSV. Page tests compare the figures that are shown with answers that were worked out by hand.
+The proofs end where the page begins. None says which values a screen hands to the rules, or what it draws.
 
-The policy says how many of a journey's miles are of each kind, and not which ones. Where the pictures put each colour within a journey is only an illustration.
+- That the screens use the policy, the date and the day that you chose. After every event of the page tests, three `tested claim`s in current.stet check that the journeys come to the answer, that a logged day is worth the same on both screens, and that the open question is about a position in the day.
+- Which answer each button gives, as that "More than 24 months" means a long posting.
+- The wording, including the labels in "The sum", and writing pence as pounds.
+- The map and the other pictures, saving, Undo, the CSV and the list of tax years. Page tests compare the figures that are shown with answers that were worked out by hand.
+- That the claims' own definitions mean what this page says. rules/model.tests compares generated logbooks with a separate, plain version of the sample policy's rules. The distances themselves are compared with the roads.
+
+## What's checked as it runs
+
+- Saved data is refused if a rate or a mileage is out of range, or if a day contradicts itself about a site. A number that's typed is refused if it's out of range.
+- A change to a stop at a position that the day doesn't have panics, and leaves the day as it was.
 
 ## The code
 
-In site/src, rules/ has the rules, with no vars or views. current.stet, fleet.stet and log.stet hold the state, words.stet and questions.stet the wording, and views/ and map/ draw it. For another area, change the places and distances in rules/places.stet, the roads in rules/roads.stet and the drawing in map/. `stet prove` refuses a table that has a short cut in it.
+In site/src, rules/ has the rules, with no vars or views, and rules/proofs/ has the logbook's lemmas. current.stet, fleet.stet and log.stet hold the state, words.stet and questions.stet the wording, and views/ and map/ draw it. For another area, change the places and distances in rules/places.stet, the roads in rules/roads.stet and the drawing in map/. `stet prove` refuses a table that has a short cut in it.
 
 It uses Stet's look, icons, tabs, menus, toasts and tooltips, and extra/data_table, extra/sortable and extra/undo. It leaves out extra/zoomable, since the whole map fits a phone and its places are buttons, and widgets/dialog, since a question is best seen beside the map, and Undo takes the place of "Are you sure?".
