@@ -38,6 +38,8 @@ pub fn Interview.place(self) -> Place? {
 
 pub fn Interview.back(self) -> Interview {
   claim result.at == @at and result.is_change == @is_change
+  claim result.question == :which_place or result.place() == @place()
+  claim if result.question is :how_often(place, reason) { @question == :how_long(place, reason) }
 
   @asking(match @question {
     :which_place | :why(_) => :which_place
@@ -53,6 +55,12 @@ pub fn Interview.hear(self, answer: Answer, edit day: Day) -> Interview? {
   spec before = old day.stops
   spec others = if @is_change { before.without(@at) } else { before }
 
+  // The place and the reason that she gave are carried from one question to the next.
+  claim if answer is :place(place) { day.stops == before and result?.question == :why(place) }
+  claim if @question is :how_often(place, reason) and answer == :frequent {
+    day.stops == before and result?.question == :how_long(place, reason)
+  }
+
   // A personal reason is taken at once, and leaves every other stop as it was.
   claim if @question is :why(place) and answer is :reason(reason) and not reason.is_work {
     day.stops.without(@at) == others
@@ -62,7 +70,9 @@ pub fn Interview.hear(self, answer: Answer, edit day: Day) -> Interview? {
 
   // Work at home or the office is taken at once too.
   claim if @question is :why(place) and answer is :reason(reason) and place is :home | :office {
-    day.stops.size == others.size + 1 and day.stops[@at].place == place and day.stops[@at].reason == reason
+    day.stops.size == others.size + 1
+      and day.stops[@at].place == place
+      and day.stops[@at].reason == reason
   }
 
   // Work at a site is never recorded on a guess. She's asked about it, unless she has said today.

@@ -138,6 +138,8 @@ spec fn business_in(found: [Journey]) -> Int { found.sum(it => it.split.business
 spec fn commuting_in(found: [Journey]) -> Int { found.sum(it => it.split.commuting) }
 spec fn private_in(found: [Journey]) -> Int { found.sum(it => it.split.private) }
 
+spec fn places_in(found: [Journey]) -> [Place] { found.flat_map(it => it.errands + [it.to.place]) }
+
 // The drive from `from` through each of `places`.
 spec fn miles_through(from: Place, places: [Place]) -> Int {
   last = places.last() else return 0
@@ -164,6 +166,7 @@ pub fn journeys(deduction: Deduction, stops: [Stop]) -> List<Journey> {
   // They run from home, to each work stop in turn, and home again, and each has its own miles.
   spec work = stops.filter(stop => stop.reason.is_work).map(end_at)
   claim result.map(it => it.from) == [home] + work and result.map(it => it.to) == work + [home]
+  claim places_in(result) == stops.map(it => it.place) + [Place.home]
   claim every one in result { is_split_rightly(deduction, one) }
 
   // The journey that's under way began at `from`, and has come `driven` miles to `here`.
@@ -175,6 +178,7 @@ pub fn journeys(deduction: Deduction, stops: [Stop]) -> List<Journey> {
       and here == (errands.last() else from.place)
     invariant found.map(it => it.to) == stops[..at].filter(it => it.reason.is_work).map(end_at)
     invariant found.map(it => it.from) + [from] == [home] + found.map(it => it.to)
+    invariant places_in(found) + errands == stops[..at].map(it => it.place)
     invariant every one in found { is_split_rightly(deduction, one) }
     invariant business == business_in(found) + miles_for_business(deduction, from, stops[at..])
     invariant without_errands
