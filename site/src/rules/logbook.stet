@@ -205,7 +205,6 @@ fn price_in_order(policy: Policy, opening: YearMiles, entries: [Entry]) -> List<
   var priced = List<PricedDay>(), so_far: Size = opening
   for done, entry in entries {
     invariant so_far == opening + entries[..done].sum(it => business_on(policy, it))
-    invariant priced.size == done
 
     // The prover can find this for itself, but it's what the loop is for.
     invariant are_priced_in_order(policy, opening, entries, priced)
