@@ -32,6 +32,18 @@ pub proof fn an_errand_never_pays(
 
   errand_adds_no_business(policy.deduction, home, longer, at)
   stop_saves_no_miles(:home, longer, at)
+
+  // The prover can do without this, but only after a long search.
+  more_miles_cost_no_less(
+    plain.split.commuting + plain.split.private,
+    with_errand.split.commuting + with_errand.split.private,
+    policy.private_rate,
+  )
+}
+
+proof fn more_miles_cost_no_less(fewer: Int, more: Int, rate: Int) {
+  require fewer <= more and rate >= 0
+  claim fewer * rate <= more * rate
 }
 
 // The same, for a stop that's added as a driver adds one, by answering a question. Whatever the
