@@ -36,6 +36,15 @@ test "a day keeps its date overnight, and a new day is today" {
   expect tab.value("Date") == first_date and tab.is_visible("Log this day")
 }
 
+test "a page that's left open overnight doesn't give the morning's day yesterday's date" {
+  tab = open_own_day()
+  tell_school_run(tab)
+  click_each(tab, ["Log this day", "Start a new day"])
+  wait(24h)
+  click_each(tab, ["Office", "A meeting or a job", "Home, and that was the day"])
+  expect tab.value("Date") == "2027-03-02" and tab.is_visible("Log this day")
+}
+
 test "giving the same answers again leaves the day logged" {
   tab = open_own_day()
   tell_school_run(tab)
