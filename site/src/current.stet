@@ -67,6 +67,14 @@ tested claim if @asking is some(open) {
 
 fn date_now() -> Date { locale.local_date(Clock.now()) else time.date(Clock.now()) }
 
+// The page may be left open for days.
+task follow_the_calendar {
+  loop {
+    await sleep(1m)
+    @today = date_now()
+  }
+}
+
 fn first_desk() -> Desk { Desk { own_day: Day(), trial: trial_of(:school_run) } }
 
 fn trial_of(example: Example) -> Trial {
@@ -109,7 +117,8 @@ fn set_day(changed: Day) {
   if edit desk.trial is some(shown) {
     shown.day = changed
   } else {
-    (desk.own_day, desk.date) = (changed, @date)
+    // `today` can be a minute behind, and more just after the device has slept.
+    (desk.own_day, desk.date) = (changed, desk.date else date_now())
   }
 
   set_desk(desk)
