@@ -106,6 +106,19 @@ test "a logged day can be opened, changed and logged again" {
   expect totals(tab) == ["£15.84", "107", "78", "17", "202"]
 }
 
+test "opening a logged day doesn't lose a day that isn't logged yet" {
+  tab = open_own_day()
+  log_visit(tab, "2027-01-04")
+  set_field(tab, "Date", "2027-01-05")
+  tell_school_run(tab)
+  click_each(tab, ["Logbook", "Open Mon 4 Jan 2027"])
+  tab.reload()
+  expect stop_names(tab) == ["Kestrel Foods"]
+  tab.click("Go back to Tue 5 Jan 2027")
+  expect stop_names(tab) == ["Harlow Pumps", "School", "Office"]
+  expect tab.value("Date") == "2027-01-05" and not tab.is_visible("Go back to Mon 4 Jan 2027")
+}
+
 test "an old Undo doesn't erase what another tab has logged since" {
   tab = open_logbook()
   tab.click("Remove Mon 4 Jan 2027")
