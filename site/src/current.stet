@@ -1,27 +1,19 @@
 // The day that's on the screen, the question that's being asked about it, and what it comes to.
-import json { Json }
 import locale
 import storage
 import time { Date }
 import extra/undo
+import ./desk { Desk, Trial }
 import ./examples { Example }
 import ./fleet
 import ./log
 import ./rules/day { Day }
 import ./rules/interview { Answer, Interview, about_next_stop }
 import ./rules/journeys
-import ./rules/logbook { tax_year }
+import ./rules/logbook { Entry, tax_year }
 import ./rules/money
 import ./rules/policy { YearMiles }
 import ./rules/stops { work_in }
-
-// An example, with whatever has been changed in it.
-pub data Trial { example: Example, day: Day, miles_before: YearMiles }
-
-// An example lies on top of her own day, so looking at one never loses her answers. Until her day
-// has a stop or she chooses a date, it has none, and is taken to be today.
-data Desk { own_day: Day, date: Date? = none, trial: Trial? }
-Desk is Json
 
 live saved_desk = storage.slot("desk", first_desk(), on.outside_change: forget_own_steps())
 
@@ -135,10 +127,16 @@ pub fn start_new_day() {
   set_desk(Desk { own_day: Day(), trial: none })
 }
 
+fn open_day(chosen: Entry) {
+  var desk = copy @saved_desk.value
+  desk.open(chosen, log.book, @today)
+  set_desk(desk)
+}
+
 // The logbook keeps its own copy until she replaces it.
 pub fn open_logged_day(logged_on: Date) {
-  own_day = log.book.day_on(logged_on) else return
-  set_desk(Desk { own_day, date: logged_on, trial: none })
+  logged = log.book.day_on(logged_on) else return
+  open_day(Entry { date: logged_on, day: logged })
 }
 
 // The stops don't move, so the open question can stay.

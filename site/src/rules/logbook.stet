@@ -29,6 +29,11 @@ pub fn Logbook.new() -> Logbook { Logbook {} }
 
 pub fn Logbook.day_on(self, date: Date) -> Day? { @days.get(date) }
 
+// Whether this date is logged with these very answers.
+pub fn Logbook.has(self, entry: Entry) -> Bool {
+  @day_on(entry.date)?.has_same_answers(entry.day) else false
+}
+
 // With none, this takes the date out of the logbook.
 pub fn Logbook.set_day(edit self, date: Date, take day: Day?) {
   claim @day_on(date) == day

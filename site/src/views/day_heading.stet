@@ -1,7 +1,8 @@
 // Says whose day is on the screen, and switches between her own and the examples.
 import icons { Icon }
 import widgets/menus
-import ../current { Trial }
+import ../current
+import ../desk { Trial }
 import ../examples { Example }
 
 pub view DayHeading() {

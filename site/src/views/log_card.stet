@@ -2,11 +2,12 @@
 import icons { Icon }
 import ../current
 import ../log
+import ../rules/logbook { Entry }
 import ../words
 
 pub view LogCard() {
   live logged = log.book.day_on(current.date)
-  live is_logged = @logged?.has_same_answers(current.day) else false
+  live is_logged = log.book.has(Entry { date: current.date, day: current.day })
 
   <section class="panel" aria-label="Logging this day" tabindex="-1">
     <p>
