@@ -25,6 +25,7 @@ pub live trial = @saved_desk.value.trial
 pub live day = @trial?.day else @saved_desk.value.own_day
 pub live date = @saved_desk.value.date else @today
 pub live miles_before: Size = @trial?.miles_before else log.book.miles_before(fleet.policy, @date)
+pub live set_aside = @saved_desk.value.set_aside.filter(it => not log.book.has(it))
 pub live can_undo = @history.can_undo()
 pub live can_redo = @history.can_redo()
 pub live statement = money.statement(fleet.policy, @miles_before, @day.stops)
@@ -124,10 +125,10 @@ pub fn show_example(example: Example) {
 
 pub fn start_new_day() {
   @today = date_now()
-  set_desk(Desk { own_day: Day(), trial: none })
+  set_desk(Desk { ..@saved_desk.value, own_day: Day(), date: none, trial: none })
 }
 
-fn open_day(chosen: Entry) {
+pub fn open_day(chosen: Entry) {
   var desk = copy @saved_desk.value
   desk.open(chosen, log.book, @today)
   set_desk(desk)
@@ -147,6 +148,10 @@ fn change_details(desk: Desk) {
 }
 
 pub fn set_date(chosen: Date) { change_details(Desk { ..@saved_desk.value, date: chosen }) }
+
+pub fn discard(unwanted: Entry) {
+  change_details(Desk { ..@saved_desk.value, set_aside: @set_aside.filter(it => it != unwanted) })
+}
 
 // An example has a year of its own, so playing with it leaves her logbook alone.
 pub live opening_miles = @trial?.miles_before else log.book.opening_miles(tax_year(@date))

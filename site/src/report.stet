@@ -5,6 +5,7 @@ import time { Date }
 import ./rules/logbook { PricedDay }
 import ./rules/money { priced_by_the_mile }
 import ./rules/policy { Fuel }
+import ./words
 
 type Pounds = Decimal(2)
 
@@ -36,7 +37,7 @@ pub fn row(day: PricedDay) -> Row {
   split = day.statement.split
   Row {
     date: day.entry.date,
-    route: day.entry.day.stops.map(stop => stop.place.label).join(" → "),
+    route: words.route(day.entry.day.stops),
     business: split.business,
     commuting: split.commuting,
     private: split.private,

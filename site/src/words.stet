@@ -5,6 +5,7 @@ import ./rules/journeys { Journey }
 import ./rules/money { Charge, Statement }
 import ./rules/places { Place, miles_between }
 import ./rules/policy { Deduction, Fuel, Policy }
+import ./rules/stops { Stop }
 
 pub fn pounds(pence: Int) -> Text { "£{(pence / 100).with_commas()}.{(pence % 100).zero_pad(2)}" }
 
@@ -23,6 +24,8 @@ pub fn places(listed: [Place]) -> Text {
   last = phrases.pop() else return ""
   if phrases.is_empty() { last } else { "{phrases.join(", ")} and {last}" }
 }
+
+pub fn route(stops: [Stop]) -> Text { stops.map(stop => stop.place.label).join(" → ") }
 
 pub table fuel_label(fuel: Fuel) -> Str {
   :own  => "I buy the fuel"

@@ -19,6 +19,7 @@ pub fn tax_year(date: Date) -> Int {
 }
 
 pub data Entry { date: Date, day: Day }
+pub Entry is Json
 
 // Only the answers are kept, and never a price. So logging an earlier day, or changing the policy,
 // reprices the days that it affects. A date has one day at most, so none is counted twice.

@@ -8,6 +8,7 @@ import ./day_heading { DayHeading }
 import ./explanation { Journeys, Sum }
 import ./log_card { LogCard }
 import ./question { QuestionCard }
+import ./set_aside { SetAside }
 import ./stop_list { StopList }
 import ./verdict { Verdict }
 import ./year { YearSoFar }
@@ -24,6 +25,7 @@ pub view DayScreen() {
         } else if current.trial is none {
           <LogCard/>
         }
+        if current.trial is none and not current.set_aside.is_empty() { <SetAside/> }
       </div>
       <div class="part route"><StopList/></div>
       if @has_miles {

@@ -1,0 +1,2 @@
+.unlogged { display: flex; align-items: start; justify-content: space-between; gap: 0.5rem }
+small { display: block }

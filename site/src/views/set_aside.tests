@@ -1,0 +1,39 @@
+import test_tabs { BrowserTab, css }
+import ../driver { click_each, log_visit, open_own_day, set_field, stop_names, tell_school_run }
+
+with test_tabs
+
+// Monday is logged and open, and Tuesday's school run has been set aside.
+fn open_monday() -> BrowserTab {
+  tab = open_own_day()
+  log_visit(tab, "2027-01-04")
+  set_field(tab, "Date", "2027-01-05")
+  tell_school_run(tab)
+  click_each(tab, ["Logbook", "Open Mon 4 Jan 2027"])
+  tab
+}
+
+fn routes(tab: BrowserTab) -> List<Text> { tab.texts(css(".unlogged small")) }
+
+test "an unlogged change to a logged day is set aside too, even for its own date" {
+  tab = open_monday()
+  click_each(tab, ["Gym on the map", "An errand or a break", "Logbook", "Open Mon 4 Jan 2027"])
+  expect routes(tab) == ["Harlow Pumps → School → Office", "Kestrel Foods → Gym"]
+  tab.click("Go back to Mon 4 Jan 2027")
+  expect stop_names(tab) == ["Kestrel Foods", "Gym"]
+  expect routes(tab) == ["Harlow Pumps → School → Office"]
+}
+
+test "a day that's set aside outlasts a new day, until it's discarded or logged" {
+  tab = open_monday()
+  tab.click("Start a new day")
+  expect routes(tab) == ["Harlow Pumps → School → Office"]
+  tab.click("Discard Tue 5 Jan 2027")
+  expect routes(tab).is_empty()
+  tab.click("Undo")
+  set_field(tab, "Date", "2027-01-05")
+  tell_school_run(tab)
+  expect routes(tab) == ["Harlow Pumps → School → Office"]
+  tab.click("Log this day")
+  expect routes(tab).is_empty()
+}
