@@ -240,6 +240,7 @@ test "damaged saved data gives the first screen, and says what was lost" {
   expect tab.texts(css(".lost")) == [
     "Your saved policy couldn't be read, so the sample is being used.",
     "Your logbook couldn't be read, so the year's miles start from 0.",
+    "Your unlogged answers couldn't be read, so an example is shown instead.",
   ]
 }
 
