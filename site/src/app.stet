@@ -4,6 +4,7 @@ import site
 import widgets/tabs
 import widgets/toasts
 import widgets/tooltips
+import ./current
 import ./fleet
 import ./log
 import ./rules/promises  // Nothing calls these, but importing them has them proved.
@@ -34,6 +35,9 @@ view Page() {
     }
     if log.is_unreadable {
       <Lost>"Your logbook couldn't be read, so the year's miles start from 0."</Lost>
+    }
+    if current.is_unreadable {
+      <Lost>"Your unlogged answers couldn't be read, so an example is shown instead."</Lost>
     }
     <tabs.Panel id="screens">
       match screens.shown {

@@ -21,6 +21,7 @@ var today = date_now()
 var asking: Interview? = none
 var history = undo.History<Desk>.new()
 
+pub live is_unreadable = @saved_desk.is_unreadable
 pub live trial = @saved_desk.value.trial
 pub live day = @trial?.day else @saved_desk.value.own_day
 pub live date = @saved_desk.value.date else @today
