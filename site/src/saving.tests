@@ -1,0 +1,19 @@
+import test_tabs { BrowserTab, css, open_tab }
+import ./driver { click_each, log_visit, open_own_day, set_field, tell_school_run, verdict }
+
+with test_tabs
+
+// A test can't kill its browser, so this does what that would. A killed browser can lose a minute's
+// writes, except in the area `:unsent` (stet doc page.StorageArea).
+fn crash(tab: BrowserTab) {
+  for key in tab.stored_keys(:local) { tab.store(:local, key, none, is_heard: false) }
+  tab.reload()
+}
+
+test "a day that's just been logged outlasts a browser that's killed" {
+  tab = open_own_day()
+  log_visit(tab, "2027-01-08")
+  crash(tab)
+  tab.click("Logbook")
+  expect tab.texts(css("td strong")) == ["£7.56"]
+}
