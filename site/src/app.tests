@@ -244,9 +244,10 @@ test "damaged saved data gives the first screen, and says what was lost" {
   ]
 }
 
-test "nothing that's pressed at random breaks the page" {
+test "nothing that's pressed at random breaks the page, or saves where a crash would lose it" {
   set_time_limit(2m)
   tab = if each(false, true) { open_own_day() } else { open_tab("/") }
   tab.set_frame_rate(4)
   tab.run_random_steps(80)
+  expect tab.stored_keys(:local).is_empty()
 }

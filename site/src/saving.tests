@@ -17,3 +17,16 @@ test "a day that's just been logged outlasts a browser that's killed" {
   tab.click("Logbook")
   expect tab.texts(css("td strong")) == ["£7.56"]
 }
+
+test "a killed browser loses nothing, whatever was changed" {
+  tab = open_own_day()
+  log_visit(tab, "2027-01-08")
+  tell_school_run(tab)
+  set_field(tab, "Earlier business miles, not in your logbook", "9950")
+  click_each(tab, ["Policy", "Deduct nothing"])
+  set_field(tab, "Beyond the threshold", "10")
+  tab.reload()
+  before = tab.screen()
+  crash(tab)
+  expect tab.screen() == before and verdict(tab) == "£3.60: 36 + 13 + 5 = 54"
+}
