@@ -1,4 +1,4 @@
-import test_tabs { css, open_tab }
+import test_tabs { TabStorageArea, css, open_tab }
 import ./driver { click_each, open_own_day, question, stop_names, tell_school_run, verdict }
 
 with test_tabs
@@ -231,10 +231,11 @@ test "every screen fits a small phone" {
 }
 
 test "damaged saved data gives the first screen, and says what was lost" {
+  area = each(TabStorageArea.unsent, :local)
   tab = open_tab("/")
-  tab.store(:local, "policy", `{"first_rate":-5}`)
-  tab.store(:local, "logbook", "[")
-  tab.store(:local, "desk", `{"own_day":{"stops":[{"id":1,"place":"moon","reason":"job"}]}}`)
+  tab.store(area, "policy", `{"first_rate":-5}`)
+  tab.store(area, "logbook", "[")
+  tab.store(area, "desk", `{"own_day":{"stops":[{"id":1,"place":"moon","reason":"job"}]}}`)
   tab.reload()
   expect verdict(tab) == "£3.66: 23 + 26 + 5 = 54"
   expect tab.texts(css(".lost")) == [

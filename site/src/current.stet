@@ -15,13 +15,19 @@ import ./rules/money
 import ./rules/policy { YearMiles }
 import ./rules/stops { work_in }
 
-live saved_desk = storage.slot("desk", first_desk(), on.outside_change: forget_own_steps())
+// log.stet says why there are two slots.
+live earlier = storage.slot("desk", first_desk())
+
+live saved_desk =
+  storage.slot("desk", @earlier.value, area: :unsent, on.outside_change: forget_own_steps())
 
 var today = date_now()
 var asking: Interview? = none
 var history = undo.History<Desk>.new()
 
-pub live is_unreadable = @saved_desk.is_unreadable
+pub live is_unreadable =
+  @saved_desk.is_unreadable or (@saved_desk.found is none and @earlier.is_unreadable)
+
 pub live trial = @saved_desk.value.trial
 pub live day = @trial?.day else @saved_desk.value.own_day
 pub live date = @saved_desk.value.date else @today

@@ -7,10 +7,13 @@ import ./rules/logbook { Logbook }
 import ./rules/policy { YearMiles }
 import ./words
 
-live saved = storage.slot("logbook", Logbook())
+// Only the area `:unsent` outlasts a browser that's killed. Earlier releases saved in the ordinary
+// one, so what's there stands until the first change, and is never written again.
+live earlier = storage.slot("logbook", Logbook())
+live saved = storage.slot("logbook", @earlier.value, area: :unsent)
 
 pub live book = @saved.value
-pub live is_unreadable = @saved.is_unreadable
+pub live is_unreadable = @saved.is_unreadable or (@saved.found is none and @earlier.is_unreadable)
 
 pub fn set_opening_miles(year: Int, miles: YearMiles) {
   @saved.change(it => it.set_opening_miles(year, miles))

@@ -1,4 +1,4 @@
-import test_tabs { BrowserTab, css, open_tab }
+import test_tabs { BrowserTab, css, open_blank_tab }
 import ./driver { click_each, log_visit, open_own_day, set_field, tell_school_run, verdict }
 
 with test_tabs
@@ -29,4 +29,20 @@ test "a killed browser loses nothing, whatever was changed" {
   before = tab.screen()
   crash(tab)
   expect tab.screen() == before and verdict(tab) == "£3.60: 36 + 13 + 5 = 54"
+}
+
+test "what an earlier release saved is still there, and can be added to" {
+  day = `{"stops":[{"id":1,"place":"foods","reason":"job","attendance":"occasional"}]}`
+  tab = open_blank_tab()
+  tab.store(:local, "policy", `{"first_rate":45}`)
+  tab.store(:local, "logbook", "\{\"days\":\{\"2027-01-04\":{day}\},\"brought_forward\":[]\}")
+  tab.store(:local, "desk", "\{\"own_day\":{day},\"date\":\"2027-01-05\"\}")
+  tab.visit("/")
+  expect verdict(tab) == "£18.90: 42 + 26 + 0 = 68"
+  click_each(tab, ["Gran's on the map", "School run or family", "Home, and that was the day"])
+  click_each(tab, ["Log this day", "Policy", "Deduct nothing"])
+  tab.reload()
+  expect verdict(tab) == "£30.60: 68 + 0 + 12 = 80"
+  tab.click("Logbook")
+  expect tab.texts(css("td strong")) == ["£30.60", "£30.60"] and tab.count(css(".lost")) == 0
 }
