@@ -77,3 +77,11 @@ test "a refusal goes once the field shows another value" {
   tab.click("Go back to the sample")
   expect tab.count(css("label [role=alert]")) == 0
 }
+
+test "going back to the sample can be undone" {
+  tab = open_tab("/")
+  click_each(tab, ["Policy", "Deduct nothing"])
+  set_field(tab, "Up to the threshold", "45")
+  click_each(tab, ["Go back to the sample", "Undo that", "The day"])
+  expect verdict(tab) == "£9.27: 36 + 13 + 5 = 54"
+}
