@@ -1,4 +1,4 @@
-import test_tabs { BrowserTab, css, open_blank_tab }
+import test_tabs { BrowserTab, css, open_blank_tab, role }
 import ./driver { click_each, log_visit, open_own_day, set_field, tell_school_run, verdict }
 
 with test_tabs
@@ -45,4 +45,52 @@ test "what an earlier release saved is still there, and can be added to" {
   expect verdict(tab) == "£30.60: 68 + 0 + 12 = 80"
   tab.click("Logbook")
   expect tab.texts(css("td strong")) == ["£30.60", "£30.60"] and tab.count(css(".lost")) == 0
+}
+
+fn everything_saved(tab: BrowserTab) -> List<Text?> {
+  tab.stored_keys(:unsent).map(key => tab.stored(:unsent, key))
+}
+
+// The labels of the buttons that can be pressed, from `[Send]` or `[Label: its text]`.
+fn buttons(tab: BrowserTab) -> List<Text> {
+  var labels = List<Text>()
+  for part in tab.screen().split('[') {
+    (control, some(_)) = part.cut(']') else continue
+    label = control.cut(':').0
+    if tab.count(role(:button, label)) == 1 and tab.is_enabled(role(:button, label)) {
+      labels.push(label)
+    }
+  }
+
+  labels
+}
+
+test "whatever a button does to her saved work can be undone" {
+  set_time_limit(4m)
+  (screen, one_of_its_buttons) = each(
+    ("The day", "Discard Mon 1 Mar 2027"),
+    ("Logbook", "Remove Fri 8 Jan 2027"),
+    ("Policy", "Go back to the sample"),
+  )
+  tab = open_own_day()
+  log_visit(tab, "2027-01-08")
+  tell_school_run(tab)
+  click_each(tab, ["Logbook", "Open Fri 8 Jan 2027", "Gym on the map", "An errand or a break"])
+  click_each(tab, ["Policy", "Deduct nothing"])
+  tab.reload()
+  tab.click(screen)
+  (before, labels) = (everything_saved(tab), buttons(tab))
+  expect labels.has(one_of_its_buttons)
+
+  // The way back from the fuel card is the button beside it.
+  for label in labels.filter(it => it != "Company fuel card") {
+    tab.click(role(:button, label))
+    if everything_saved(tab) != before {
+      tab.click(if tab.is_visible("Undo that") { "Undo that" } else { "Undo" })
+    }
+
+    expect (label, everything_saved(tab)) == (label, before)
+    tab.reload()
+    tab.click(screen)
+  }
 }
