@@ -31,11 +31,7 @@ pub view PolicyScreen() {
           "It starts as a sample. A change here applies to every day, including those you've logged."
         </p>
       </div>
-      <button
-        class="end"
-        disabled={fleet.policy == Policy {}}
-        on.click={change_policy(it => it = Policy {})}
-      >
+      <button class="end" disabled={fleet.policy == Policy {}} on.click={fleet.restore_sample()}>
         "Go back to the sample"
       </button>
     </header>
