@@ -99,6 +99,18 @@ pub fn Interview.hear(self, answer: Answer, edit day: Day) -> Interview? {
       and (day.stops[@at].reason.is_work or day.stops.without(@at) == before)
   }
 
+  // Whatever she answers, the other stops stay, in order. Only a site's standing spreads to them.
+  claim day.stops == before
+    or (day.stops.size == others.size + 1 and every at, other in others {
+      now = day.stops.without(@at)[at]
+      now.place == other.place
+        and now.reason == other.reason
+        and (now.attendance == other.attendance or other.place == day.stops[@at].place)
+    })
+
+  // Cancelling changes nothing.
+  claim if answer == :finished { day.stops == before and result is none }
+
   // The next question is about the same stop or, once that's recorded, about a new one at the end.
   // So adding a stop can't turn into replacing one.
   claim if result is some(next) {
