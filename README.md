@@ -9,14 +9,26 @@ It's a web page with no server, written in Stet, whose pages are experimental. I
     stet test           # runs the tests, some of them in Chromium
     stet release        # writes the site to site/dist
 
+## Questions for the owner
+
+The brief doesn't settle these. Each says what the page does today, and the first four can raise a claim.
+
+1. **Should calling a work stop personal ever pay?** Kestrel Foods as a regular workplace, and then a job at Wold Hospital, earns £4.32. Call the first stop an errand, and the same drive earns £5.76, since the hospital is then reached from home. The page could warn of that, or the policy could pay the lower amount.
+2. **Should a site stay regular once she has said that it is?** She's asked afresh each day. Kestrel Foods can be regular on Monday, for £0.00, and temporary on Tuesday, for £7.56, with no warning. The page could remember the answer.
+3. **Should a new date move a logged day, or copy it?** It copies, which suits a day that repeats. But if she's correcting a wrong date, both days are claimed until she removes the old one.
+4. **Should a day in the future be refused?** Any date from the year 1000 to 9999 can be logged and claimed.
+5. **Should a new policy reprice days that were already claimed?** It reprices them all, in earlier tax years too, and so does the fuel switch above an example. A policy could have a starting date.
+6. **Should *Start a new day* keep a day that isn't logged?** It discards it, and Undo brings it back only until the page is reloaded or another tab changes the day. It could be set aside, but then every day that she only tried out would be listed.
+7. **Is it enough that two tabs can take turns?** If both save within about 5 ms, one change is lost. Every save needs a press or a key, so one person is very unlikely to do that. Saving each day separately would close the gap.
+
 ## Using it
 
 - **The day** opens on a sales engineer's school run, which is one of four examples. Change its stops, or press *Work out my own day* and answer the questions. The map colours every mile, and can replay the drive or leave the errands out.
-- **Logbook** keeps your days, prices each tax year in date order, and downloads it as CSV.
+- **Logbook** keeps your days, prices each tax year in date order, and downloads it as CSV. If you open one of them while another day isn't logged, that day waits under *Not logged yet* until you go back to it or discard it.
 - **Policy** has the rules in words, and lets you change the rates, the threshold, the commuting deduction and who pays for fuel.
 - **Distances** is the table that every figure comes from.
 
-The county and the policy are made up, and this isn't tax advice. You can't add places of your own on the page. Everything is saved in your browser, and nothing is sent anywhere.
+The county and the policy are made up, and this isn't tax advice. You can't add places of your own on the page. Everything is saved in your browser, where it outlasts a crash, and nothing is sent anywhere.
 
 ## The sample policy
 
@@ -27,6 +39,7 @@ The brief leaves these open, so they're this page's choices.
 - Travel between workplaces is **business**. So is travel between home and a temporary one, less the usual 13-mile commute on each such journey.
 - A break at home is a personal stop. Being called out again after work starts a new trip, which has its own deduction.
 - If you buy the fuel, you claim 18p for each of the year's first 10,000 business miles, and 12p after that. With a fuel card, you owe 15p for each commuting or private mile.
+- Unless you choose a date, a day has the one on which you tell its first stop.
 - The year starts on 6 April. Its mileage is the earlier days in the logbook, plus any that you enter as not being in it. A date has one logged day at most.
 - The logbook keeps answers and not prices. So changing the policy, or logging an earlier day, reprices the days that it affects.
 - Miles and pence are whole numbers, so nothing is rounded.
@@ -47,14 +60,15 @@ These hold for any list of stops, any logbook, any policy that can be entered an
 | A tax year runs from 6 April to 5 April. It has each of its logged days once, in date order, priced for that day's own stops. Its totals are the sums of its days. | `tax_year`, `entries` and `priced_year` in logbook.stet |
 | The miles before a date are those that were entered for its tax year, plus the business miles of that year's earlier days. That's so both for a day on its own and for one in the logbook. | `miles_before` and `priced_year` in logbook.stet |
 | Logging or removing a day changes no other date's answers. | `set_day` in logbook.stet |
+| Opening one day keeps the answers of any other that isn't logged. | `Desk.open` in ../desk.stet |
 | The amounts in "The sum" add up to the total under them. Each is one kind of mile at that kind's rate. | `Statement` in money.stet, `sum_lines` in ../words.stet |
 | The office is a regular workplace, and a site is one only on a long posting. A place isn't regular at one of a day's stops and temporary at another. | `Stop.role` in stops.stet, `a_place_has_one_standing` in day.stet |
 | Travel between workplaces is all business, and between home and a regular one none is. Between home and a temporary one, in either direction, just the chosen deduction comes off. | `business_miles` and `miles_deducted` in journeys.stet |
-| A stop is recorded with the place and the reason that were given. Work at a site waits for an answer about that site, unless the day already has one. | `Interview.hear` in interview.stet |
+| A stop is recorded with the place and the reason that were given. Work at a site waits for an answer about that site, unless the day already has one. The other stops keep their places, reasons and order. | `Interview.hear` in interview.stet |
 | A claim never exceeds the miles driven at the higher rate. A day whose only work is at one regular workplace earns nothing. | `only_driven_miles_count` and `a_commute_never_pays` in promises.stet |
 | In the table of distances, no detour is a short cut. | places.stet |
 
-The promise about personal stops is about adding one. Changing a work stop into a personal one makes different journeys, and can move the claim either way.
+The promise about personal stops is about adding one. Changing a work stop into a personal one makes different journeys, and can move the claim either way (question 1).
 
 ## What's only tested
 
@@ -63,16 +77,18 @@ The proofs end where the page begins. None says which values a screen hands to t
 - That the screens use the policy, the date and the day that you chose. After every event of the page tests, three `tested claim`s in current.stet check that the journeys come to the answer, that a logged day is worth the same on both screens, and that the open question is about a position in the day.
 - Which answer each button gives, as that "More than 24 months" means a long posting.
 - The wording, including the labels in "The sum", and writing pence as pounds.
+- That a day gets the right date when the page is left open, and that whatever a button does to saved work can be undone.
+- That saves outlast a crash. The tests check where things are saved, and killing a real browser was only tried by hand.
 - The map and the other pictures, saving, Undo, the CSV and the list of tax years. Page tests compare the figures that are shown with answers that were worked out by hand.
 - That the claims' own definitions mean what this page says. rules/model.tests compares generated logbooks with a separate, plain version of the sample policy's rules. The distances themselves are compared with the roads.
 
 ## What's checked as it runs
 
-- Saved data is refused if a rate or a mileage is out of range, or if a day contradicts itself about a site. A number that's typed is refused if it's out of range.
+- Saved data is refused if a rate or a mileage is out of range, or if a day contradicts itself about a site, and the page says so. A number that's typed is refused if it's out of range.
 - A change to a stop at a position that the day doesn't have panics, and leaves the day as it was.
 
 ## The code
 
-In site/src, rules/ has the rules, with no vars or views, and rules/proofs/ has the logbook's lemmas. current.stet, fleet.stet and log.stet hold the state, words.stet and questions.stet the wording, and views/ and map/ draw it. For another area, change the places and distances in rules/places.stet, the roads in rules/roads.stet and the drawing in map/. `stet prove` refuses a table that has a short cut in it.
+In site/src, rules/ has the rules, with no vars or views, and rules/proofs/ has the logbook's lemmas. desk.stet has the days that aren't logged yet. current.stet, fleet.stet and log.stet hold the state, words.stet and questions.stet the wording, and views/ and map/ draw it. For another area, change the places and distances in rules/places.stet, the roads in rules/roads.stet and the drawing in map/. `stet prove` refuses a table that has a short cut in it.
 
 It uses Stet's look, icons, tabs, menus, toasts and tooltips, and extra/data_table, extra/sortable and extra/undo. It leaves out extra/zoomable, since the whole map fits a phone and its places are buttons, and widgets/dialog, since a question is best seen beside the map, and Undo takes the place of "Are you sure?".
