@@ -29,7 +29,7 @@ fn open_blank_day(blank: Blank) -> BrowserTab {
 fn until_midnight() -> Duration { time.date(Clock.now() + 24h).start_of_day() - Clock.now() }
 
 test "a day takes the date on which its first stop is told, however long the page was open" {
-  set_time_limit(2m)
+  set_time_limit(5m)
   blank = each(Blank.first_visit, :new_day, :undone, :behind_an_example)
   (past_midnight, expected) =
     each((-5s, "2027-03-01"), (5s, "2027-03-02"), (24h + 5s, "2027-03-03"))

@@ -85,3 +85,11 @@ test "going back to the sample can be undone" {
   click_each(tab, ["Go back to the sample", "Undo that", "The day"])
   expect verdict(tab) == "£9.27: 36 + 13 + 5 = 54"
 }
+
+test "an old Undo doesn't erase a policy that another tab has entered since" {
+  tab = open_tab("/")
+  click_each(tab, ["Policy", "Deduct nothing", "Go back to the sample"])
+  click_each(open_tab("/"), ["Policy", "Pay the shorter distance"])
+  tab.click("Undo that")
+  expect tab.is_checked("Pay the shorter distance")
+}
