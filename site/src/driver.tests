@@ -1,5 +1,5 @@
 // Steps and readings that the page tests share.
-import test_tabs { BrowserTab, css, open_tab }
+import test_tabs { BrowserTab, css, open_tab, role }
 
 pub fn click_each(tab: BrowserTab, labels: [Str]) {
   for label in labels { tab.click(label) }
@@ -42,4 +42,18 @@ pub fn log_visit(tab: BrowserTab, date: Str) {
     "Home, and that was the day",
   ])
   click_each(tab, ["Log this day", "Start a new day"])
+}
+
+// The labels of the buttons that can be pressed, from `[Send]` or `[Label: its text]`.
+pub fn buttons(tab: BrowserTab) -> List<Text> {
+  var labels = List<Text>()
+  for part in tab.screen().split('[') {
+    (control, some(_)) = part.cut(']') else continue
+    label = control.cut(':').0
+    if tab.count(role(:button, label)) == 1 and tab.is_enabled(role(:button, label)) {
+      labels.push(label)
+    }
+  }
+
+  labels
 }

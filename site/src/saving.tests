@@ -1,5 +1,5 @@
 import test_tabs { BrowserTab, css, open_blank_tab, role }
-import ./driver { click_each, log_visit, open_own_day, set_field, tell_school_run, verdict }
+import ./driver { buttons, click_each, log_visit, open_own_day, set_field, tell_school_run, verdict }
 
 with test_tabs
 
@@ -49,20 +49,6 @@ test "what an earlier release saved is still there, and can be added to" {
 
 fn everything_saved(tab: BrowserTab) -> List<Text?> {
   tab.stored_keys(:unsent).map(key => tab.stored(:unsent, key))
-}
-
-// The labels of the buttons that can be pressed, from `[Send]` or `[Label: its text]`.
-fn buttons(tab: BrowserTab) -> List<Text> {
-  var labels = List<Text>()
-  for part in tab.screen().split('[') {
-    (control, some(_)) = part.cut(']') else continue
-    label = control.cut(':').0
-    if tab.count(role(:button, label)) == 1 and tab.is_enabled(role(:button, label)) {
-      labels.push(label)
-    }
-  }
-
-  labels
 }
 
 test "whatever a button does to her saved work can be undone" {
