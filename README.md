@@ -17,13 +17,14 @@ The brief doesn't settle these. Each says what the page does today, and the firs
 2. **Should a site stay regular once she has said that it is?** She's asked afresh each day. Kestrel Foods can be regular on Monday, for £0.00, and temporary on Tuesday, for £7.56, with no warning. The page could remember the answer.
 3. **Should a new date move a logged day, or copy it?** It copies, which suits a day that repeats. But if she's correcting a wrong date, both days are claimed until she removes the old one.
 4. **Should a day in the future be refused?** Any date from the year 1000 to 9999 can be logged and claimed.
-5. **Should a new policy reprice days that were already claimed?** It reprices them all, in earlier tax years too, and so does the fuel switch above an example. A policy could have a starting date.
+5. **Should a new policy reprice days that were already claimed?** It reprices them all, in earlier tax years too. A policy could have a starting date.
 6. **Should *Start a new day* keep a day that isn't logged?** It discards it, and Undo brings it back only until the page is reloaded or another tab changes the day. It could be set aside, but then every day that she only tried out would be listed.
 7. **Is it enough that two tabs can take turns?** If both save within about 5 ms, one change is lost. Every save needs a press or a key, so one person is very unlikely to do that. Saving each day separately would close the gap.
 
 ## Using it
 
 - **The day** opens on a sales engineer's school run, which is one of four examples. Change its stops, or press *Work out my own day* and answer the questions. The map colours every mile, and can replay the drive or leave the errands out.
+- **An example** is only for trying things, and nothing that you do to it changes your policy or your logbook. It follows your policy, but once you press the fuel switch above it, it keeps that choice until you choose an example again. Above your own day, the switch changes your policy.
 - **Logbook** keeps your days, prices each tax year in date order, and downloads it as CSV. If you open one of them while another day isn't logged, that day waits under *Not logged yet* until you go back to it or discard it.
 - **Policy** has the rules in words, and lets you change the rates, the threshold, the commuting deduction and who pays for fuel.
 - **Distances** is the table that every figure comes from.
@@ -75,6 +76,7 @@ The promise about personal stops is about adding one. Changing a work stop into 
 The proofs end where the page begins. None says which values a screen hands to the rules, or what it draws.
 
 - That the screens use the policy, the date and the day that you chose. After every event of the page tests, three `tested claim`s in current.stet check that the journeys come to the answer, that a logged day is worth the same on both screens, and that the open question is about a position in the day.
+- That nothing done to an example changes your policy or your logbook. A test presses each of its buttons, and compares what's saved.
 - Which answer each button gives, as that "More than 24 months" means a long posting.
 - The wording, including the labels in "The sum", and writing pence as pounds.
 - That a day gets the right date when the page is left open, and that whatever a button does to saved work can be undone.

@@ -12,7 +12,7 @@ import ./rules/interview { Answer, Interview, about_next_stop }
 import ./rules/journeys
 import ./rules/logbook { Entry, tax_year }
 import ./rules/money
-import ./rules/policy { YearMiles }
+import ./rules/policy { Fuel, Policy, YearMiles }
 import ./rules/stops { work_in }
 
 // log.stet says why there are two slots.
@@ -31,17 +31,18 @@ pub live is_unreadable =
 pub live trial = @saved_desk.value.trial
 pub live day = @trial?.day else @saved_desk.value.own_day
 pub live date = @saved_desk.value.date else @today
-pub live miles_before: Size = @trial?.miles_before else log.book.miles_before(fleet.policy, @date)
+pub live policy = Policy { ..fleet.policy, fuel: @trial?.fuel else fleet.policy.fuel }
+pub live miles_before: Size = @trial?.miles_before else log.book.miles_before(@policy, @date)
 pub live set_aside = @saved_desk.value.set_aside.filter(it => not log.book.has(it))
 pub live can_undo = @history.can_undo()
 pub live can_redo = @history.can_redo()
-pub live statement = money.statement(fleet.policy, @miles_before, @day.stops)
+pub live statement = money.statement(@policy, @miles_before, @day.stops)
 pub live work_stops = work_in(@day.stops)
-pub live without_errands = money.statement(fleet.policy, @miles_before, @work_stops)
+pub live without_errands = money.statement(@policy, @miles_before, @work_stops)
 
 // Two stops in a row at one place make a journey of no miles, which needs no explaining.
 pub live trips =
-  journeys.journeys(fleet.policy.deduction, @day.stops).filter(it => it.split.total() > 0)
+  journeys.journeys(@policy.deduction, @day.stops).filter(it => it.split.total() > 0)
 
 // A day with no stops always has its first question open.
 pub live open_interview: Interview? = if @asking is none and @day.stops.is_empty() {
@@ -130,6 +131,12 @@ pub fn show_example(example: Example) {
   set_desk(Desk { ..@saved_desk.value, trial: trial_of(example) })
 }
 
+// The example's stops go back to how they began, and the fuel switch stays where it is.
+pub fn restore_example() {
+  shown = @trial else return
+  set_desk(Desk { ..@saved_desk.value, trial: Trial { ..trial_of(shown.example), fuel: shown.fuel } })
+}
+
 pub fn start_new_day() {
   @today = date_now()
   set_desk(Desk { ..@saved_desk.value, own_day: Day(), date: none, trial: none })
@@ -166,6 +173,11 @@ pub live opening_miles = @trial?.miles_before else log.book.opening_miles(tax_ye
 pub fn set_opening_miles(miles: YearMiles) {
   shown = @trial else return log.set_opening_miles(tax_year(@date), miles)
   change_details(Desk { ..@saved_desk.value, trial: Trial { ..shown, miles_before: miles } })
+}
+
+pub fn set_fuel(fuel: Fuel) {
+  shown = @trial else return fleet.change_policy(it => it.fuel = fuel)
+  change_details(Desk { ..@saved_desk.value, trial: Trial { ..shown, fuel } })
 }
 
 pub fn ask(next: Interview) { @asking = next }

@@ -4,10 +4,10 @@ import time { Date }
 import ./examples { Example }
 import ./rules/day { Day }
 import ./rules/logbook { Entry, Logbook }
-import ./rules/policy { YearMiles }
+import ./rules/policy { Fuel, YearMiles }
 
-// An example, with whatever has been changed in it.
-pub data Trial { example: Example, day: Day, miles_before: YearMiles }
+// An example, with whatever has been changed in it. It has no `fuel` until she presses the switch.
+pub data Trial { example: Example, day: Day, miles_before: YearMiles, fuel: Fuel? = none }
 
 // An example lies on top of her own day, so looking at one never loses her answers. Until her day
 // has a stop or she chooses a date, it has none, and is taken to be today.

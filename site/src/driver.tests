@@ -44,12 +44,13 @@ pub fn log_visit(tab: BrowserTab, date: Str) {
   click_each(tab, ["Log this day", "Start a new day"])
 }
 
-// The labels of the buttons that can be pressed, from `[Send]` or `[Label: its text]`.
+// The labels of the buttons that can be pressed, from `[Send]`, `[Bold, on]` or `[Label: its text]`.
 pub fn buttons(tab: BrowserTab) -> List<Text> {
   var labels = List<Text>()
   for part in tab.screen().split('[') {
     (control, some(_)) = part.cut(']') else continue
-    label = control.cut(':').0
+    named = control.cut(':').0
+    label = named.strip_suffix(", on") else named
     if tab.count(role(:button, label)) == 1 and tab.is_enabled(role(:button, label)) {
       labels.push(label)
     }

@@ -1,5 +1,7 @@
 import test_tabs { BrowserTab, css, open_blank_tab, role }
-import ./driver { buttons, click_each, log_visit, open_own_day, set_field, tell_school_run, verdict }
+import ./driver {
+  buttons, click_each, log_visit, open_own_day, set_field, tell_school_run, verdict,
+}
 
 with test_tabs
 

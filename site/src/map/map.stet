@@ -1,7 +1,6 @@
 // The day on the map, with each mile in its colour. Pressing a place adds a stop there.
 import icons { Icon }
 import ../current
-import ../fleet
 import ../painting { Use, paint }
 import ../rules/interview { about_next_stop }
 import ../rules/journeys { journeys }
@@ -21,7 +20,7 @@ var hides_errands = false
 var replayed: F64? = none
 
 live stops = if @hides_errands { current.work_stops } else { current.day.stops }
-live trips = journeys(fleet.policy.deduction, @stops)
+live trips = journeys(current.policy.deduction, @stops)
 live painted = paint(@trips)
 live drawn = lanes(@trips)
 live direct_roads = roads_not_taken(@trips)

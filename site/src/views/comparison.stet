@@ -1,6 +1,5 @@
 // The day as it was driven, above the same day without its errands, on one scale.
 import ../current
-import ../fleet
 import ../painting { paint, runs }
 import ../rules/journeys { journeys }
 import ../rules/places { Place, miles_between }
@@ -42,7 +41,7 @@ fn percent(miles: Int) -> F64 {
 }
 
 view Strip(label: Str, stops: [Stop]) {
-  live painted = paint(journeys(fleet.policy.deduction, stops))
+  live painted = paint(journeys(current.policy.deduction, stops))
 
   <figure class="strip">
     <figcaption>

@@ -41,7 +41,7 @@ view Story(trial: Trial) {
       "{examples.story(trial.example)}"
     } else {
       "You've changed this example's stops. "
-      <button class="link" on.click={current.show_example(trial.example)}>"Put them back"</button>
+      <button class="link" on.click={current.restore_example()}>"Put them back"</button>
     }
   </p>
 }

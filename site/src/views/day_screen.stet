@@ -1,7 +1,6 @@
 // The main screen: a day's stops and its sum on one side, and the answer and its reasons on the
 // other. Each part has a box of its own, so that a phone can show them in another order.
 import ../current
-import ../fleet
 import ../map/map { DayMap }
 import ./comparison { Comparison }
 import ./day_heading { DayHeading }
@@ -31,7 +30,7 @@ pub view DayScreen() {
       if @has_miles {
         <div class="part money">
           <Sum/>
-          if fleet.policy.fuel == :own { <YearSoFar/> }
+          if current.policy.fuel == :own { <YearSoFar/> }
         </div>
       }
     </div>

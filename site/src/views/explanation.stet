@@ -2,7 +2,6 @@
 import icons { Icon }
 import widgets/toasts
 import ../current
-import ../fleet
 import ../words
 import ./split { SplitBadges }
 
@@ -14,7 +13,7 @@ pub view Journeys() {
         <li>
           <h3>{words.journey_title(journey)}</h3>
           <SplitBadges split={journey.split}/>
-          <p>{words.explain_journey(journey, fleet.policy.deduction)}</p>
+          <p>{words.explain_journey(journey, current.policy.deduction)}</p>
         </li>
       }
     </ol>

@@ -38,7 +38,7 @@ pub view LogbookScreen() {
       </button>
     </header>
     <section class="panel totals" aria-label="The year's totals">
-      <Sign claimed={@priced.claimed} owed={@priced.owed}/>
+      <Sign fuel={fleet.policy.fuel} claimed={@priced.claimed} owed={@priced.owed}/>
       <SplitSum split={@priced.split}/>
       if fleet.policy.fuel == :own {
         <div class="threshold">

@@ -1,20 +1,23 @@
 // The answer: what she can claim or what she owes, and how her miles divide.
 import ../current
-import ../fleet
 import ../rules/policy { Fuel }
 import ../words
 import ./split { SplitSum }
 
 pub view Verdict() {
   <section class="verdict" aria-label="The answer">
-    <Sign claimed={current.statement.claimed} owed={current.statement.owed}/>
+    <Sign
+      fuel={current.policy.fuel}
+      claimed={current.statement.claimed}
+      owed={current.statement.owed}
+    />
     <SplitSum split={current.statement.split}/>
     <div class="segmented" role="group" aria-label="Who pays for fuel">
       for fuel in Fuel.all {
         <button
           class="small"
-          aria-pressed={fleet.policy.fuel == fuel}
-          on.click={fleet.change_policy(it => it.fuel = fuel)}
+          aria-pressed={current.policy.fuel == fuel}
+          on.click={current.set_fuel(fuel)}
         >
           {words.fuel_label(fuel)}
         </button>
@@ -23,9 +26,9 @@ pub view Verdict() {
   </section>
 }
 
-pub view Sign(claimed: Int, owed: Int) {
+pub view Sign(fuel: Fuel, claimed: Int, owed: Int) {
   <p class="amount" role="status">
-    match fleet.policy.fuel {
+    match fuel {
       :own => {
         <span>"You can claim "</span> <strong>{words.pounds(claimed)}</strong>
       }
