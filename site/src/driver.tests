@@ -32,16 +32,23 @@ pub fn set_field(tab: BrowserTab, label: Str, text: Str) {
   tab.press("tab")
 }
 
-// Logs a visit to Kestrel Foods, which has 42 business miles and 26 of commuting.
-pub fn log_visit(tab: BrowserTab, date: Str) {
+// A visit to Kestrel Foods has 42 business miles and 26 of commuting.
+pub fn tell_visit(tab: BrowserTab, date: Str, site: Str = "Kestrel Foods") {
   set_field(tab, "Date", date)
-  click_each(tab, [
-    "Kestrel Foods",
-    "A meeting or a job",
-    "Now and then",
-    "Home, and that was the day",
-  ])
+  click_each(tab, [site, "A meeting or a job", "Now and then", "Home, and that was the day"])
+}
+
+pub fn log_visit(tab: BrowserTab, date: Str, site: Str = "Kestrel Foods") {
+  tell_visit(tab, date, site: site)
   click_each(tab, ["Log this day", "Start a new day"])
+}
+
+// Each row of the logbook, from the latest, as its date and its amount. It ends on the day's screen.
+pub fn logged_days(tab: BrowserTab) -> List<Text> {
+  tab.click("Logbook")
+  (dates, amounts) = (tab.texts(css("td.card-top")), tab.texts(css("td strong")))
+  tab.click("The day")
+  List.filled_by(dates.size, at => "{dates[at]}: {amounts[at]}")
 }
 
 // The labels of the buttons that can be pressed, from `[Send]`, `[Bold, on]` or `[Label: its text]`.

@@ -1,5 +1,8 @@
 import test_tabs { wait }
-import ../driver { click_each, log_visit, open_own_day, question, set_field, tell_school_run }
+import ../driver {
+  click_each, log_visit, logged_days, open_own_day, question, set_field, tell_school_run,
+  tell_visit,
+}
 
 with test_tabs
 
@@ -60,4 +63,11 @@ test "a date can be typed a digit at a time" {
   tell_school_run(tab)
   tab.click("Log this day")
   expect tab.is_visible("Logged Wed 11 Nov 2026.")
+}
+
+test "a day whose year is mistyped as 2072 isn't logged" {
+  tab = open_own_day()
+  tell_visit(tab, "2072-02-22")
+  if tab.is_enabled("Log this day") { tab.click("Log this day") }
+  expect logged_days(tab) == []
 }
