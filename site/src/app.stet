@@ -7,6 +7,7 @@ import widgets/tooltips
 import ./current
 import ./fleet
 import ./log
+import ./rules/logbook { Logbook }
 import ./rules/promises  // Nothing calls these, but importing them has them proved.
 import ./screens { Screen }
 import ./views/day_screen { DayScreen }
@@ -15,6 +16,9 @@ import ./views/logbook_screen { LogbookScreen }
 import ./views/policy_screen { PolicyScreen }
 
 const config = site.Config { base: "./" }
+
+// No screen can put a day in the logbook except by way of the rules that these keep.
+claim never uses Logbook.set_day except [Logbook.log, Logbook.remove, Logbook.undo]
 
 view Page() {
   <header class="masthead">

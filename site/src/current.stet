@@ -41,8 +41,7 @@ pub live work_stops = work_in(@day.stops)
 pub live without_errands = money.statement(@policy, @miles_before, @work_stops)
 
 // Two stops in a row at one place make a journey of no miles, which needs no explaining.
-pub live trips =
-  journeys.journeys(@policy.deduction, @day.stops).filter(it => it.split.total() > 0)
+pub live trips = journeys.journeys(@policy.deduction, @day.stops).filter(it => it.split.total() > 0)
 
 // A day with no stops always has its first question open.
 pub live open_interview: Interview? = if @asking is none and @day.stops.is_empty() {
@@ -134,7 +133,10 @@ pub fn show_example(example: Example) {
 // The example's stops go back to how they began, and the fuel switch stays where it is.
 pub fn restore_example() {
   shown = @trial else return
-  set_desk(Desk { ..@saved_desk.value, trial: Trial { ..trial_of(shown.example), fuel: shown.fuel } })
+  set_desk(Desk {
+    ..@saved_desk.value,
+    trial: Trial { ..trial_of(shown.example), fuel: shown.fuel },
+  })
 }
 
 pub fn start_new_day() {
@@ -153,6 +155,8 @@ pub fn open_logged_day(logged_on: Date) {
   logged = log.book.day_on(logged_on) else return
   open_day(Entry { date: logged_on, day: logged })
 }
+
+pub fn log_day() { log.add(Entry { date: @date, day: @day }, date_now()) }
 
 // The stops don't move, so the open question can stay.
 fn change_details(desk: Desk) {

@@ -43,7 +43,8 @@ pub fn log_visit(tab: BrowserTab, date: Str, site: Str = "Kestrel Foods") {
   click_each(tab, ["Log this day", "Start a new day"])
 }
 
-// Each row of the logbook, from the latest, as its date and its amount. It ends on the day's screen.
+// Each row of the logbook, from the latest, as its date and its amount. It ends on the day's
+// screen.
 pub fn logged_days(tab: BrowserTab) -> List<Text> {
   tab.click("Logbook")
   (dates, amounts) = (tab.texts(css("td.card-top")), tab.texts(css("td strong")))
@@ -51,7 +52,8 @@ pub fn logged_days(tab: BrowserTab) -> List<Text> {
   List.filled_by(dates.size, at => "{dates[at]}: {amounts[at]}")
 }
 
-// The labels of the buttons that can be pressed, from `[Send]`, `[Bold, on]` or `[Label: its text]`.
+// The labels of the buttons that can be pressed, from `[Send]`, `[Bold, on]` or
+// `[Label: its text]`.
 pub fn buttons(tab: BrowserTab) -> List<Text> {
   var labels = List<Text>()
   for part in tab.screen().split('[') {

@@ -2,8 +2,7 @@
 import storage
 import time { Date }
 import widgets/toasts
-import ./rules/day { Day }
-import ./rules/logbook { Logbook }
+import ./rules/logbook { Change, Entry, Logbook }
 import ./rules/policy { YearMiles }
 import ./words
 
@@ -19,19 +18,29 @@ pub fn set_opening_miles(year: Int, miles: YearMiles) {
   @saved.change(it => it.set_opening_miles(year, miles))
 }
 
-// Logs a day, or with none takes the date out, and offers to undo that.
-pub action set_day(date: Date, day: Day?) {
+pub action add(entry: Entry, today: Date) {
   overlap if running
 
-  before = @saved.change(it => {
-    found = it.day_on(date)
-    it.set_day(date, day)
-    found
-  })
+  change = @saved.change(it => it.log(entry, today)) else return
+  await offer_undo(change)
+}
 
-  verb = if day is none { "Removed" } else if before is none { "Logged" } else { "Replaced" }
-  if await toasts.show_with_button("{verb} {words.date(date)}.", "Undo that") {
-    // If the date has been changed again since, the newer change stands.
-    @saved.change(it => if it.day_on(date) == day { it.set_day(date, before) })
+pub action remove(date: Date) {
+  overlap if running
+
+  await offer_undo(@saved.change(it => it.remove(date)))
+}
+
+fn offer_undo(change: Change) {
+  verb = if change.after is none {
+    "Removed"
+  } else if change.before is none {
+    "Logged"
+  } else {
+    "Replaced"
+  }
+
+  if await toasts.show_with_button("{verb} {words.date(change.date)}.", "Undo that") {
+    @saved.change(it => it.undo(change))
   }
 }

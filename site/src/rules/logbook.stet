@@ -47,6 +47,37 @@ pub fn Logbook.set_day(edit self, date: Date, take day: Day?) {
   }
 }
 
+// What one press did to the logbook, which is enough to take it back.
+pub type Change { pub readonly date: Date, pub readonly before: Day?, pub readonly after: Day? }
+
+// Returns none if the day is refused.
+pub fn Logbook.log(edit self, entry: Entry, today: Date) -> Change? {
+  claim (result is none) == (entry.date > today)
+  claim if result is none { identical(self, old self) } else { @day_on(entry.date) == entry.day }
+
+  // A drive that hasn't happened is never claimed.
+  claim every date: Date { date <= today or @day_on(date) == (old self).day_on(date) }
+
+  before = copy @day_on(entry.date)
+  @set_day(entry.date, entry.day)
+  Change { date: entry.date, before, after: entry.day }
+}
+
+pub fn Logbook.remove(edit self, date: Date) -> Change {
+  claim every other: Date {
+    @day_on(other) == if other == date { none } else { (old self).day_on(other) }
+  }
+
+  before = copy @day_on(date)
+  @set_day(date, none)
+  Change { date, before, after: none }
+}
+
+// If the date has been changed again since, the newer change stands.
+pub fn Logbook.undo(edit self, change: Change) {
+  if @day_on(change.date) == change.after { @set_day(change.date, change.before) }
+}
+
 // The year's business miles that aren't in the logbook, which all count as coming first.
 pub fn Logbook.opening_miles(self, year: Int) -> YearMiles { @brought_forward.get(year) else 0 }
 

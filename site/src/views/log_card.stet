@@ -21,7 +21,7 @@ pub view LogCard() {
     </p>
     <div class="row">
       if not @is_logged {
-        <button class="primary" on.click={log.set_day(current.date, current.day)}>
+        <button class="primary" on.click={current.log_day()}>
           if @logged is none { "Log this day" } else { "Replace it with this" }
         </button>
       }

@@ -128,7 +128,7 @@ view DayButtons(date: Date) {
       class="ghost icon small"
       aria-label="Remove {words.date(date)}"
       data-tip="Remove"
-      on.click={log.set_day(date, none)}
+      on.click={log.remove(date)}
     >
       <Icon name={icons.trash_2}/>
     </button>
