@@ -21,7 +21,7 @@ live earlier = storage.slot("desk", first_desk())
 live saved_desk =
   storage.slot("desk", @earlier.value, area: :unsent, on.outside_change: forget_own_steps())
 
-var today = date_now()
+pub var today = date_now()
 var asking: Interview? = none
 var history = undo.History<Desk>.new()
 
@@ -83,6 +83,7 @@ fn trial_of(example: Example) -> Trial {
 
 // An open question refers to a stop by its position, so any change to the desk ends it.
 fn set_desk(desk: Desk) {
+  @today = date_now()  // Or a day that's told just after midnight would seem to be in the future.
   @asking = none
   if desk == @saved_desk.value { return }
   @history.record(@saved_desk.value)
@@ -140,7 +141,6 @@ pub fn restore_example() {
 }
 
 pub fn start_new_day() {
-  @today = date_now()
   set_desk(Desk { ..@saved_desk.value, own_day: Day(), date: none, trial: none })
 }
 
@@ -156,7 +156,10 @@ pub fn open_logged_day(logged_on: Date) {
   open_day(Entry { date: logged_on, day: logged })
 }
 
-pub fn log_day() { log.add(Entry { date: @date, day: @day }, date_now()) }
+pub fn log_day() {
+  @today = date_now()
+  log.add(Entry { date: @date, day: @day }, @today)
+}
 
 // The stops don't move, so the open question can stay.
 fn change_details(desk: Desk) {

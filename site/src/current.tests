@@ -46,3 +46,11 @@ test "a blank day shows the new date within a minute of midnight" {
   wait(until_midnight() + 61s)
   expect tab.value("Date") == "2027-03-02"
 }
+
+test "a day that's told just after midnight can be logged at once" {
+  tab = open_blank_day(:first_visit)
+  wait(until_midnight() + 5s)
+  tell_school_run(tab)
+  tab.click("Log this day")
+  expect tab.is_visible("Logged Tue 2 Mar 2027.")
+}

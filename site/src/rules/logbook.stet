@@ -58,6 +58,7 @@ pub fn Logbook.log(edit self, entry: Entry, today: Date) -> Change? {
   // A drive that hasn't happened is never claimed.
   claim every date: Date { date <= today or @day_on(date) == (old self).day_on(date) }
 
+  if entry.date > today { return none }
   before = copy @day_on(entry.date)
   @set_day(entry.date, entry.day)
   Change { date: entry.date, before, after: entry.day }

@@ -1,7 +1,7 @@
-import test_tabs { wait }
+import test_tabs { open_blank_tab, wait }
 import ../driver {
   click_each, log_visit, logged_days, open_own_day, question, set_field, tell_school_run,
-  tell_visit,
+  tell_visit, verdict,
 }
 
 with test_tabs
@@ -70,4 +70,41 @@ test "a day whose year is mistyped as 2072 isn't logged" {
   tell_visit(tab, "2072-02-22")
   if tab.is_enabled("Log this day") { tab.click("Log this day") }
   expect logged_days(tab) == []
+}
+
+test "tomorrow can be worked out, and is only logged once it has come" {
+  tab = open_own_day()
+  tell_visit(tab, "2027-03-02")
+  expect verdict(tab) == "£7.56: 42 + 26 + 0 = 68" and tab.is_disabled("Log this day")
+  expect tab.is_visible("Tue 2 Mar 2027 is after today, so this day can't be logged yet.")
+  wait(22h)
+  tab.click("Log this day")
+  expect logged_days(tab) == ["Tue 2 Mar 2027: £7.56"]
+}
+
+test "today is the date where the device is, and not in UTC" {
+  tab = open_blank_tab()
+  tab.set_time_zone("Pacific/Honolulu")
+  tab.visit("/")
+  tab.click("Work out my own day")
+  tell_visit(tab, "2027-03-01")
+  expect tab.is_disabled("Log this day")
+  set_field(tab, "Date", "2027-02-28")
+  tab.click("Log this day")
+  expect logged_days(tab) == ["Sun 28 Feb 2027: £7.56"]
+}
+
+test "a future day that's already logged counts, and can be removed but not replaced" {
+  day = `{"stops":[{"id":1,"place":"foods","reason":"job","attendance":"occasional"}]}`
+  tab = open_blank_tab()
+  tab.store(:local, "logbook", "\{\"days\":\{\"2027-03-09\":{day}\},\"brought_forward\":[]\}")
+  tab.visit("/")
+  click_each(tab, ["Logbook", "Open Tue 9 Mar 2027"])
+  expect tab.is_visible("This day is in your logbook.")
+  click_each(tab, ["Gym on the map", "An errand or a break", "Home, and that was the day"])
+  expect tab.is_disabled("Replace it with this")
+  click_each(tab, ["Logbook", "Remove Tue 9 Mar 2027"])
+  expect logged_days(tab) == []
+  tab.click("Undo that")
+  expect logged_days(tab) == ["Tue 9 Mar 2027: £7.56"]
 }
