@@ -11,20 +11,21 @@ It's a web page with no server, written in Stet, whose pages are experimental. I
 
 ## Questions for the owner
 
-The brief doesn't settle these. Each says what the page does today, and the first three can raise a claim.
+The brief doesn't settle these. Each says what the page does today, and the first two can raise a claim.
 
 1. **Should calling a work stop personal ever pay?** Kestrel Foods as a regular workplace, and then a job at Wold Hospital, earns £4.32. Call the first stop an errand, and the same drive earns £5.76, since the hospital is then reached from home. The page could warn of that, or the policy could pay the lower amount.
 2. **Should a site stay regular once she has said that it is?** She's asked afresh each day. Kestrel Foods can be regular on Monday, for £0.00, and temporary on Tuesday, for £7.56, with no warning. The page could remember the answer.
-3. **Should a new date move a logged day, or copy it?** It copies, which suits a day that repeats. But if she's correcting a wrong date, both days are claimed until she removes the old one.
-4. **Should a new policy reprice days that were already claimed?** It reprices them all, in earlier tax years too. A policy could have a starting date.
-5. **Should *Start a new day* keep a day that isn't logged?** It discards it, and Undo brings it back only until the page is reloaded or another tab changes the day. It could be set aside, but then every day that she only tried out would be listed.
-6. **Is it enough that two tabs can take turns?** If both save within about 5 ms, one change is lost. Every save needs a press or a key, so one person is very unlikely to do that. Saving each day separately would close the gap.
+3. **Should a new policy reprice days that were already claimed?** It reprices them all, in earlier tax years too. A policy could have a starting date.
+4. **Should *Start a new day* keep a day that isn't logged?** It discards it, and Undo brings it back only until the page is reloaded or another tab changes the day. It could be set aside, but then every day that she only tried out would be listed.
+5. **Is it enough that two tabs can take turns?** If both save within about 5 ms, one change is lost. Every save needs a press or a key, so one person is very unlikely to do that. Saving each day separately would close the gap.
 
 ## Using it
 
 - **The day** opens on a sales engineer's school run, which is one of four examples. Change its stops, or press *Work out my own day* and answer the questions. The map colours every mile, and can replay the drive or leave the errands out.
 - **An example** is only for trying things, and nothing that you do to it changes your policy or your logbook. It follows your policy, but once you press the fuel switch above it, it keeps that choice until you choose an example again. Above your own day, the switch changes your policy.
 - **Logbook** keeps your days, prices each tax year in date order, and downloads it as CSV. If you open one of them while another day isn't logged, that day waits under *Not logged yet* until you go back to it or discard it.
+- **A new date** for a day that you've logged or opened offers *Move it* and *Log it on both dates*. Either logs the answers on the screen under the new date, replacing any day there, and with both dates the old one keeps the answers that it had. Until you choose, the logbook is unchanged, so the figure on the screen still counts the old date's miles. If the old date has since been removed or changed, it's left alone, and the day is logged as usual.
+- **Undo that**, in the notice, puts both dates back and offers the choice again, unless either date has been changed since. The Undo above the stops never changes the logbook.
 - **Policy** has the rules in words, and lets you change the rates, the threshold, the commuting deduction and who pays for fuel.
 - **Distances** is the table that every figure comes from.
 
@@ -40,7 +41,7 @@ The brief leaves these open, so they're this page's choices.
 - A break at home is a personal stop. Being called out again after work starts a new trip, which has its own deduction.
 - If you buy the fuel, you claim 18p for each of the year's first 10,000 business miles, and 12p after that. With a fuel card, you owe 15p for each commuting or private mile.
 - Unless you choose a date, a day has the one on which you tell its first stop.
-- A day after today, by your device's clock, can be worked out but not logged. One that's already in the logbook still counts, and can be removed.
+- A day after today, by your device's clock, can be worked out but not logged, and nothing can be moved or copied to its date. One that's already in the logbook still counts, and can be removed, or moved to a date that's allowed.
 - The year starts on 6 April. Its mileage is the earlier days in the logbook, plus any that you enter as not being in it. A date has one logged day at most.
 - The logbook keeps answers and not prices. So changing the policy, or logging an earlier day, reprices the days that it affects.
 - Miles and pence are whole numbers, so nothing is rounded.
@@ -60,9 +61,10 @@ These hold for any list of stops, any logbook, any policy that can be entered an
 | With a fuel card nothing is claimed, and what's owed for a day or a year is its commuting and private miles at the private rate. | The same |
 | A tax year runs from 6 April to 5 April. It has each of its logged days once, in date order, priced for that day's own stops. Its totals are the sums of its days. | `tax_year`, `entries` and `priced_year` in logbook.stet |
 | The miles before a date are those that were entered for its tax year, plus the business miles of that year's earlier days. That's so both for a day on its own and for one in the logbook. | `miles_before` and `priced_year` in logbook.stet |
-| Logging or removing a day changes no other date's answers. | `set_day` in logbook.stet |
-| A day is refused just when it's after today, and logging changes no date after today. Nothing on the page sets a date's day except logging, removing and Undo. | `Logbook.log` in logbook.stet, and ../app.stet |
-| Opening one day keeps the answers of any other that isn't logged. | `Desk.open` in ../desk.stet |
+| Logging or removing a day changes no other date's answers. A move also empties the old date, just when that still has the answers that were logged there. | `Logbook.log` and `Logbook.remove` in logbook.stet |
+| Straight after a day is logged, moved or copied, one Undo puts every date back. A later Undo never overwrites a date that holds something else by then. | `one_undo_is_enough` and `Logbook.undo` in logbook.stet |
+| A day is refused just when it's after today, and logging, moving or copying gives no date after today a new day. Nothing on the page sets a date's day except logging, removing and Undo. | `Logbook.log` in logbook.stet, and ../app.stet |
+| Opening one day keeps the answers of any other that isn't logged, and the date that it would be moved from. | `Desk.open` in ../desk.stet |
 | The amounts in "The sum" add up to the total under them. Each is one kind of mile at that kind's rate. | `Statement` in money.stet, `sum_lines` in ../words.stet |
 | The office is a regular workplace, and a site is one only on a long posting. A place isn't regular at one of a day's stops and temporary at another. | `Stop.role` in stops.stet, `a_place_has_one_standing` in day.stet |
 | Travel between workplaces is all business, and between home and a regular one none is. Between home and a temporary one, in either direction, just the chosen deduction comes off. | `business_miles` and `miles_deducted` in journeys.stet |
@@ -78,6 +80,7 @@ The proofs end where the page begins. None says which values a screen hands to t
 
 - That the screens use the policy, the date and the day that you chose. After every event of the page tests, three `tested claim`s in current.stet check that the journeys come to the answer, that a logged day is worth the same on both screens, and that the open question is about a position in the day.
 - That nothing done to an example changes your policy or your logbook. A test presses each of its buttons, and compares what's saved.
+- That the page remembers which logged day is on the screen, and so offers a move from the right date. A test shuffles new dates, changes, Undo, reloads and visits to other days, and expects the drive to be in the logbook once.
 - Which answer each button gives, as that "More than 24 months" means a long posting.
 - The wording, including the labels in "The sum", and writing pence as pounds.
 - That "today" is the device's date, that a day gets the right date when the page is left open, and that whatever a button does to saved work can be undone.

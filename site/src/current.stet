@@ -3,7 +3,7 @@ import locale
 import storage
 import time { Date }
 import extra/undo
-import ./desk { Desk, Trial }
+import ./desk { Desk, Draft, Trial, read_desk }
 import ./examples { Example }
 import ./fleet
 import ./log
@@ -16,10 +16,10 @@ import ./rules/policy { Fuel, Policy, YearMiles }
 import ./rules/stops { work_in }
 
 // log.stet says why there are two slots.
-live earlier = storage.slot("desk", first_desk())
+live earlier = storage.slot("desk", first_desk(), from_text: read_desk)
 
 live saved_desk =
-  storage.slot("desk", @earlier.value, area: :unsent, on.outside_change: forget_own_steps())
+  storage.slot("desk", @earlier.value, from_text: read_desk, area: :unsent, on.outside_change: forget_own_steps())
 
 pub var today = date_now()
 var asking: Interview? = none
@@ -33,7 +33,8 @@ pub live day = @trial?.day else @saved_desk.value.own_day
 pub live date = @saved_desk.value.date else @today
 pub live policy = Policy { ..fleet.policy, fuel: @trial?.fuel else fleet.policy.fuel }
 pub live miles_before: Size = @trial?.miles_before else log.book.miles_before(@policy, @date)
-pub live set_aside = @saved_desk.value.set_aside.filter(it => not log.book.has(it))
+pub live set_aside = @saved_desk.value.set_aside.filter(it => not log.book.has(it.entry()))
+pub live logged_elsewhere = @saved_desk.value.draft(@today).logged_elsewhere(log.book)
 pub live can_undo = @history.can_undo()
 pub live can_redo = @history.can_redo()
 pub live statement = money.statement(@policy, @miles_before, @day.stops)
@@ -75,7 +76,7 @@ task follow_the_calendar {
   }
 }
 
-fn first_desk() -> Desk { Desk { own_day: Day(), trial: trial_of(:school_run) } }
+fn first_desk() -> Desk { Desk { own_day: Day(), id: 1, trial: trial_of(:school_run) } }
 
 fn trial_of(example: Example) -> Trial {
   Trial { example, day: example.day(), miles_before: example.miles_before }
@@ -103,14 +104,19 @@ fn still_asking(change: fn()) {
   @asking = if was_at_end { about_next_stop(@day) } else { none }
 }
 
+fn restore(take desk: Desk) {
+  desk.keep_origins(@saved_desk.value)
+  still_asking(() => @saved_desk.set(desk))
+}
+
 pub fn undo_step() {
   var desk = copy @saved_desk.value
-  if @history.undo(edit desk) { still_asking(() => @saved_desk.set(desk)) }
+  if @history.undo(edit desk) { restore(desk) }
 }
 
 pub fn redo_step() {
   var desk = copy @saved_desk.value
-  if @history.redo(edit desk) { still_asking(() => @saved_desk.set(desk)) }
+  if @history.redo(edit desk) { restore(desk) }
 }
 
 fn set_day(changed: Day) {
@@ -141,10 +147,11 @@ pub fn restore_example() {
 }
 
 pub fn start_new_day() {
-  set_desk(Desk { ..@saved_desk.value, own_day: Day(), date: none, trial: none })
+  id = @saved_desk.value.unused_id()
+  set_desk(Desk { ..@saved_desk.value, own_day: Day(), date: none, id, origin: none, trial: none })
 }
 
-pub fn open_day(chosen: Entry) {
+pub fn open_day(chosen: Draft) {
   var desk = copy @saved_desk.value
   desk.open(chosen, log.book, @today)
   set_desk(desk)
@@ -153,13 +160,30 @@ pub fn open_day(chosen: Entry) {
 // The logbook keeps its own copy until she replaces it.
 pub fn open_logged_day(logged_on: Date) {
   logged = log.book.day_on(logged_on) else return
-  open_day(Entry { date: logged_on, day: logged })
+  (entry, shown) = (Entry { date: logged_on, day: logged }, @saved_desk.value.draft(@today))
+  id = if shown.entry() == entry { shown.id } else { @saved_desk.value.unused_id() }
+  open_day(Draft { date: logged_on, day: logged, id, origin: entry })
 }
 
-pub fn log_day() {
+pub action log_day(is_move: Bool = false) {
+  overlap if running
+
+  (draft, elsewhere) = (@saved_desk.value.draft(@today), @logged_elsewhere)
   @today = date_now()
-  log.add(Entry { date: @date, day: @day }, @today)
+  change = log.add(draft.entry(), @today, if is_move { elsewhere } else { none }) else return
+  set_origin(draft.entry())
+  if not await log.offer_undo(change) { return }
+
+  // The choice is offered again, even if she has gone on to another day.
+  if @saved_desk.value.origin == draft.entry() {
+    set_origin(draft.origin)
+  } else if elsewhere is not none {
+    open_day(Draft { ..draft, id: @saved_desk.value.unused_id() })
+  }
 }
+
+// This follows the logbook, so it isn't a step for Undo.
+fn set_origin(origin: Entry?) { @saved_desk.set(Desk { ..@saved_desk.value, origin }) }
 
 // The stops don't move, so the open question can stay.
 fn change_details(desk: Desk) {
@@ -170,7 +194,7 @@ fn change_details(desk: Desk) {
 
 pub fn set_date(chosen: Date) { change_details(Desk { ..@saved_desk.value, date: chosen }) }
 
-pub fn discard(unwanted: Entry) {
+pub fn discard(unwanted: Draft) {
   change_details(Desk { ..@saved_desk.value, set_aside: @set_aside.filter(it => it != unwanted) })
 }
 

@@ -9,26 +9,77 @@ import ./rules/policy { Fuel, YearMiles }
 // An example, with whatever has been changed in it. It has no `fuel` until she presses the switch.
 pub data Trial { example: Example, day: Day, miles_before: YearMiles, fuel: Fuel? = none }
 
-// An example lies on top of her own day, so looking at one never loses her answers. Until her day
-// has a stop or she chooses a date, it has none, and is taken to be today.
-// `set_aside` has the unlogged days that she left to open another.
-pub data Desk { own_day: Day, date: Date? = none, trial: Trial?, set_aside: List<Entry> = [] }
-pub Desk is Json
+// A day of her own. Its `id` tells it from the desk's others, however its date and stops change.
+// `origin` is the logbook's entry for it, as of when she last logged or opened it.
+pub data Draft { date: Date, day: Day, id: Int = 0, origin: Entry? = none }
 
-// Every day of her own that's on the desk.
-spec fn Desk.days(self, today: Date) -> [Entry] {
-  @set_aside + [Entry { date: @date else today, day: @own_day }]
+pub fn Draft.entry(self) -> Entry { Entry { date: @date, day: @day } }
+
+// Where the logbook still has this day, if that's under another date.
+pub fn Draft.logged_elsewhere(self, book: Logbook) -> Entry? {
+  origin = try @origin
+  if origin.date != @date and book.has(origin) { origin } else { none }
 }
 
-pub fn Desk.open(edit self, chosen: Entry, book: Logbook, today: Date) {
-  claim @own_day == chosen.day and @date == chosen.date and @trial is none
+// An example lies on top of her own day, so looking at one never loses her answers. Until her day
+// has a stop or she chooses a date, it has none, and is taken to be today.
+// `id` and `origin` are that day's. `set_aside` has the unlogged days that she left to open another.
+pub data Desk {
+  own_day: Day,
+  date: Date? = none,
+  id: Int = 0,
+  origin: Entry? = none,
+  trial: Trial?,
+  set_aside: List<Draft> = [],
+}
 
-  // Looking at one day never loses the answers of another.
-  claim every entry in (old self).days(today) {
-    entry.day.stops.is_empty() or book.has(entry) or @days(today).has(entry)
+pub Desk is Json
+
+// Earlier releases saved no ids or origins. If the logbook has such a desk's day, it's taken to be
+// the one that she logged.
+pub fn read_desk(saved: Str) -> Desk? {
+  var desk = try json.try_decode<Desk>(saved)
+  if desk.id == 0 {
+    desk.id = 1
+    desk.origin = desk.date.map(date => Entry { date, day: desk.own_day })
+    for at in 0..desk.set_aside.size { desk.set_aside[at].id = at + 2 }
   }
 
-  @set_aside.push(Entry { date: @date else today, day: @own_day })
-  @set_aside.retain(it => it != chosen and not it.day.stops.is_empty() and not book.has(it))
-  (@own_day, @date, @trial) = (chosen.day, chosen.date, none)
+  desk
+}
+
+pub fn Desk.draft(self, today: Date) -> Draft {
+  Draft { date: @date else today, day: @own_day, id: @id, origin: @origin }
+}
+
+pub fn Desk.unused_id(self) -> Int { max(@id, @set_aside.map(it => it.id).max() else 0) + 1 }
+
+// Every day of her own that's on the desk.
+spec fn Desk.days(self, today: Date) -> [Draft] { @set_aside + [@draft(today)] }
+
+pub fn Desk.open(edit self, chosen: Draft, book: Logbook, today: Date) {
+  claim @draft(today) == chosen and @date == chosen.date and @trial is none
+
+  // Looking at one day never loses the answers of another, or where it was logged.
+  claim every draft in (old self).days(today) {
+    draft.day.stops.is_empty() or book.has(draft.entry()) or @days(today).has(draft)
+  }
+
+  @set_aside.push(@draft(today))
+  @set_aside.retain(it => it != chosen and not it.day.stops.is_empty() and not book.has(it.entry()))
+  (@own_day, @date, @id, @origin) = (chosen.day, chosen.date, chosen.id, chosen.origin)
+  @trial = none
+}
+
+// Undo and Redo bring back a day's answers but not the logbook, so they mustn't bring back where
+// the day used to be logged.
+pub fn Desk.keep_origins(edit self, latest: Desk) {
+  @origin = latest.origin_of(@id, @origin)
+  for edit draft in @set_aside { draft.origin = latest.origin_of(draft.id, draft.origin) }
+}
+
+fn Desk.origin_of(self, id: Int, otherwise: Entry?) -> Entry? {
+  if id == @id { return @origin }
+  waiting = @set_aside.first_where(it => it.id == id) else return otherwise
+  waiting.origin
 }

@@ -18,29 +18,25 @@ pub fn set_opening_miles(year: Int, miles: YearMiles) {
   @saved.change(it => it.set_opening_miles(year, miles))
 }
 
-pub action add(entry: Entry, today: Date) {
-  overlap if running
-
-  change = @saved.change(it => it.log(entry, today)) else return
-  await offer_undo(change)
+pub fn add(entry: Entry, today: Date, moved_from: Entry?) -> Change? {
+  @saved.change(it => it.log(entry, today, moved_from))
 }
 
 pub action remove(date: Date) {
   overlap if running
 
-  await offer_undo(@saved.change(it => it.remove(date)))
+  _ = await offer_undo(@saved.change(it => it.remove(date)))
 }
 
-fn offer_undo(change: Change) {
-  verb = if change.after is none {
-    "Removed"
-  } else if change.before is none {
-    "Logged"
-  } else {
-    "Replaced"
+// Says what was done, and returns true if she takes it back.
+pub fn offer_undo(change: Change) -> Bool {
+  done: Text = match (change.moved, change.before, change.after) {
+    (some(moved), _, _) => "Moved {words.date(moved.date)} to"
+    (_, _, none) => "Removed"
+    (_, none, _) => "Logged"
+    else => "Replaced"
   }
 
-  if await toasts.show_with_button("{verb} {words.date(change.date)}.", "Undo that") {
-    @saved.change(it => it.undo(change))
-  }
+  is_pressed = await toasts.show_with_button("{done} {words.date(change.date)}.", "Undo that")
+  is_pressed and @saved.change(it => it.undo(change))
 }

@@ -47,21 +47,43 @@ pub fn Logbook.set_day(edit self, date: Date, take day: Day?) {
   }
 }
 
-// What one press did to the logbook, which is enough to take it back.
-pub type Change { pub readonly date: Date, pub readonly before: Day?, pub readonly after: Day? }
+// What one press did to the logbook, which is enough to take it back. A move also takes out the
+// entry `moved`.
+pub type Change {
+  pub readonly date: Date,
+  pub readonly before: Day?,
+  pub readonly after: Day?,
+  pub readonly moved: Entry? = none,
+}
 
+// To move a day, give what it was logged as. If that date has other answers now, it's left alone.
 // Returns none if the day is refused.
-pub fn Logbook.log(edit self, entry: Entry, today: Date) -> Change? {
+pub fn Logbook.log(edit self, entry: Entry, today: Date, moved_from: Entry?) -> Change? {
   claim (result is none) == (entry.date > today)
   claim if result is none { identical(self, old self) } else { @day_on(entry.date) == entry.day }
 
+  // A moved day leaves its old date, and every other date keeps what it had.
+  claim every date: Date {
+    is_left = moved_from is some(origin) and origin.date == date and (old self).has(origin)
+    result is none
+      or date == entry.date
+      or @day_on(date) == if is_left { none } else { (old self).day_on(date) }
+  }
+
   // A drive that hasn't happened is never claimed.
-  claim every date: Date { date <= today or @day_on(date) == (old self).day_on(date) }
+  claim every date: Date {
+    date <= today or @day_on(date) is none or @day_on(date) == (old self).day_on(date)
+  }
 
   if entry.date > today { return none }
-  before = copy @day_on(entry.date)
+  var change = Change { date: entry.date, before: @day_on(entry.date), after: entry.day }
+  if moved_from is some(origin) and origin.date != entry.date and @has(origin) {
+    change.moved = @day_on(origin.date).map(day => Entry { date: origin.date, day })
+    @set_day(origin.date, none)
+  }
+
   @set_day(entry.date, entry.day)
-  Change { date: entry.date, before, after: entry.day }
+  change
 }
 
 pub fn Logbook.remove(edit self, date: Date) -> Change {
@@ -74,9 +96,38 @@ pub fn Logbook.remove(edit self, date: Date) -> Change {
   Change { date, before, after: none }
 }
 
-// If the date has been changed again since, the newer change stands.
-pub fn Logbook.undo(edit self, change: Change) {
-  if @day_on(change.date) == change.after { @set_day(change.date, change.before) }
+// If either date has been changed again since, the newer change stands, and this returns false.
+// Taking back half of a move would lose the day, or claim it twice.
+pub fn Logbook.undo(edit self, change: Change) -> Bool {
+  claim result or identical(self, old self)
+  claim every date: Date {
+    was = (old self).day_on(date)
+    @day_on(date) == was
+      or (date == change.date and was == change.after)
+      or (date == change.moved?.date and was is none)
+  }
+
+  if @day_on(change.date) != change.after { return false }
+  if change.moved is some(moved) {
+    if @day_on(moved.date) is not none { return false }
+    @set_day(moved.date, moved.day)
+  }
+
+  @set_day(change.date, change.before)
+  true
+}
+
+// Only the claim below calls this.
+fn logged_and_undone(book: Logbook, entry: Entry, today: Date, moved_from: Entry?) -> Logbook {
+  var changed = book
+  if changed.log(entry, today, moved_from) is some(change) { _ = changed.undo(change) }
+  changed
+}
+
+pub proof fn one_undo_is_enough(book: Logbook, entry: Entry, today: Date, moved_from: Entry?) {
+  claim every date: Date {
+    logged_and_undone(book, entry, today, moved_from).day_on(date) == book.day_on(date)
+  }
 }
 
 // The year's business miles that aren't in the logbook, which all count as coming first.

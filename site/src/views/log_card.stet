@@ -5,26 +5,20 @@ import ../log
 import ../rules/logbook { Entry }
 import ../words
 
-pub view LogCard() {
-  live logged = log.book.day_on(current.date)
-  live is_logged = log.book.has(Entry { date: current.date, day: current.day })
-  live is_future = current.date > current.today
+live logged = log.book.day_on(current.date)
+live is_logged = log.book.has(Entry { date: current.date, day: current.day })
+live is_future = current.date > current.today
 
+pub view LogCard() {
   <section class="panel" aria-label="Logging this day" tabindex="-1">
-    <p>
-      match @logged {
-        some(_) if @is_logged => <span class="success">
-          <Icon name={icons.check}/>" This day is in your logbook."
-        </span>
-        _ if @is_future => <span class="danger">
-          "{words.date(current.date)} is after today, so this day can't be logged yet."
-        </span>
-        none => "Log this day, and its business miles will count toward the year."
-        some(_) => "Your logbook has a different day for {words.date(current.date)}."
-      }
-    </p>
+    if current.logged_elsewhere is some(origin) { <NewDate origin={origin}/> } else { <Standing/> }
     <div class="row">
-      if not @is_logged {
+      if current.logged_elsewhere is not none {
+        <button class="primary" disabled={@is_future} on.click={current.log_day(is_move: true)}>
+          "Move it"
+        </button>
+        <button disabled={@is_future} on.click={current.log_day()}>"Log it on both dates"</button>
+      } else if not @is_logged {
         <button class="primary" disabled={@is_future} on.click={current.log_day()}>
           if @logged is none { "Log this day" } else { "Replace it with this" }
         </button>
@@ -32,6 +26,37 @@ pub view LogCard() {
       <button on.click={start_new_day()}>"Start a new day"</button>
     </div>
   </section>
+}
+
+view Standing() {
+  <p>
+    match @logged {
+      some(_) if @is_logged => <span class="success">
+        <Icon name={icons.check}/>" This day is in your logbook."
+      </span>
+      _ if @is_future => <span class="danger">
+        "{words.date(current.date)} is after today, so this day can't be logged yet."
+      </span>
+      none => "Log this day, and its business miles will count toward the year."
+      some(_) => "Your logbook has a different day for {words.date(current.date)}."
+    }
+  </p>
+}
+
+view NewDate(origin: Entry) {
+  (from, to) = (words.date(origin.date), words.date(current.date))
+
+  <p>"This day is logged on {from}."</p>
+  if @is_future {
+    <p class="danger">"{to} is after today, so it can't be moved or copied there yet."</p>
+  } else {
+    if @logged is not none and not @is_logged {
+      <p class="warning">"Your logbook has a different day for {to}, which will be replaced."</p>
+    }
+    if not origin.day.has_same_answers(current.day) {
+      <p>"Your changes will be logged on {to}. If you keep both dates, {from} stays as it was."</p>
+    }
+  }
 }
 
 fn start_new_day() {

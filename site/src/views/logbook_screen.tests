@@ -124,7 +124,7 @@ test "an old Undo doesn't erase what another tab has logged since" {
   tab.click("Remove Mon 4 Jan 2027")
   other = open_tab("/")
   set_field(other, "Date", "2027-01-04")
-  other.click("Log this day")
+  other.click("Log it on both dates")
   tab.click("Undo that")
   expect totals(tab)[1] == "88"
 }

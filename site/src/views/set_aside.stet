@@ -1,41 +1,41 @@
 // The unlogged days that she left to look at another, and the way back to each.
 import icons { Icon }
 import ../current
-import ../rules/logbook { Entry }
+import ../desk { Draft }
 import ../words
 
 pub view SetAside() {
   <section class="panel" aria-labelledby="set-aside">
     <h2 id="set-aside">"Not logged yet"</h2>
-    for at, entry in current.set_aside key at { <UnloggedDay entry={entry}/> }
+    for at, draft in current.set_aside key at { <UnloggedDay draft={draft}/> }
   </section>
 }
 
-view UnloggedDay(entry: Entry) {
-  live date = words.date(entry.date)
+view UnloggedDay(draft: Draft) {
+  live date = words.date(draft.date)
 
   <div class="unlogged">
     <div>
-      <button class="link" on.click={go_back_to(entry)}>"Go back to {@date}"</button>
-      <small class="muted">{words.route(entry.day.stops)}</small>
+      <button class="link" on.click={go_back_to(draft)}>"Go back to {@date}"</button>
+      <small class="muted">{words.route(draft.day.stops)}</small>
     </div>
     <button
       class="ghost icon small"
       aria-label="Discard {@date}"
       data-tip="Discard"
-      on.click={discard(entry)}
+      on.click={discard(draft)}
     >
       <Icon name={icons.trash_2}/>
     </button>
   </div>
 }
 
-fn go_back_to(entry: Entry) {
-  current.open_day(entry)
+fn go_back_to(draft: Draft) {
+  current.open_day(draft)
   Window.focus("day-title")
 }
 
-fn discard(entry: Entry) {
-  current.discard(entry)
+fn discard(draft: Draft) {
+  current.discard(draft)
   Window.focus("day-title")
 }
