@@ -16,14 +16,13 @@ The brief doesn't settle these. Each says what the page does today, and the firs
 1. **Should calling a work stop personal ever pay?** Kestrel Foods as a regular workplace, and then a job at Wold Hospital, earns £4.32. Call the first stop an errand, and the same drive earns £5.76, since the hospital is then reached from home. The page could warn of that, or the policy could pay the lower amount.
 2. **Should a site stay regular once she has said that it is?** She's asked afresh each day. Kestrel Foods can be regular on Monday, for £0.00, and temporary on Tuesday, for £7.56, with no warning. The page could remember the answer.
 3. **Should a new policy reprice days that were already claimed?** It reprices them all, in earlier tax years too. A policy could have a starting date.
-4. **Should *Start a new day* keep a day that isn't logged?** It discards it, and Undo brings it back only until the page is reloaded or another tab changes the day. It could be set aside, but then every day that she only tried out would be listed.
-5. **Is it enough that two tabs can take turns?** If both save within about 5 ms, one change is lost. Every save needs a press or a key, so one person is very unlikely to do that. Saving each day separately would close the gap.
+4. **Is it enough that two tabs can take turns?** If both save within about 5 ms, one change is lost. Every save needs a press or a key, so one person is very unlikely to do that. Saving each day separately would close the gap.
 
 ## Using it
 
 - **The day** opens on a sales engineer's school run, which is one of four examples. Change its stops, or press *Work out my own day* and answer the questions. The map colours every mile, and can replay the drive or leave the errands out.
 - **An example** is only for trying things, and nothing that you do to it changes your policy or your logbook. It follows your policy, but once you press the fuel switch above it, it keeps that choice until you choose an example again. Above your own day, the switch changes your policy.
-- **Logbook** keeps your days, prices each tax year in date order, and downloads it as CSV. If you open one of them while another day isn't logged, that day waits under *Not logged yet* until you go back to it or discard it.
+- **Logbook** keeps your days, prices each tax year in date order, and downloads it as CSV. If you open one of them, or press *Start a new day*, while a day has stops and isn't logged, that day waits under *Not logged yet* until you go back to it or discard it.
 - **A new date** for a day that you've logged or opened offers *Move it* and *Log it on both dates*. Either logs the answers on the screen under the new date, replacing any day there, and with both dates the old one keeps the answers that it had. Until you choose, the logbook is unchanged, so the figure on the screen still counts the old date's miles. If the old date has since been removed or changed, it's left alone, and the day is logged as usual.
 - **Undo that**, in the notice, puts both dates back and offers the choice again, unless either date has been changed since. The Undo above the stops never changes the logbook.
 - **Policy** has the rules in words, and lets you change the rates, the threshold, the commuting deduction and who pays for fuel.
@@ -64,7 +63,7 @@ These hold for any list of stops, any logbook, any policy that can be entered an
 | Logging or removing a day changes no other date's answers. A move also empties the old date, just when that still has the answers that were logged there. | `Logbook.log` and `Logbook.remove` in logbook.stet |
 | Straight after a day is logged, moved or copied, one Undo puts every date back. A later Undo never overwrites a date that holds something else by then. | `one_undo_is_enough` and `Logbook.undo` in logbook.stet |
 | A day is refused just when it's after today, and logging, moving or copying gives no date after today a new day. Nothing on the page sets a date's day except logging, removing and Undo. | `Logbook.log` in logbook.stet, and ../app.stet |
-| Opening one day keeps the answers of any other that isn't logged, and the date that it would be moved from. | `Desk.open` in ../desk.stet |
+| Opening a day or starting a new one keeps the answers of any other that isn't logged, and the date that it would be moved from. | `Desk.open` and `Desk.start_new_day` in ../desk.stet |
 | The amounts in "The sum" add up to the total under them. Each is one kind of mile at that kind's rate. | `Statement` in money.stet, `sum_lines` in ../words.stet |
 | The office is a regular workplace, and a site is one only on a long posting. A place isn't regular at one of a day's stops and temporary at another. | `Stop.role` in stops.stet, `a_place_has_one_standing` in day.stet |
 | Travel between workplaces is all business, and between home and a regular one none is. Between home and a temporary one, in either direction, just the chosen deduction comes off. | `business_miles` and `miles_deducted` in journeys.stet |

@@ -18,8 +18,13 @@ import ./rules/stops { work_in }
 // log.stet says why there are two slots.
 live earlier = storage.slot("desk", first_desk(), from_text: read_desk)
 
-live saved_desk =
-  storage.slot("desk", @earlier.value, from_text: read_desk, area: :unsent, on.outside_change: forget_own_steps())
+live saved_desk = storage.slot(
+  "desk",
+  @earlier.value,
+  from_text: read_desk,
+  area: :unsent,
+  on.outside_change: forget_own_steps(),
+)
 
 pub var today = date_now()
 var asking: Interview? = none
@@ -147,8 +152,9 @@ pub fn restore_example() {
 }
 
 pub fn start_new_day() {
-  id = @saved_desk.value.unused_id()
-  set_desk(Desk { ..@saved_desk.value, own_day: Day(), date: none, id, origin: none, trial: none })
+  var desk = copy @saved_desk.value
+  desk.start_new_day(log.book, @today)
+  set_desk(desk)
 }
 
 pub fn open_day(chosen: Draft) {

@@ -23,7 +23,7 @@ pub fn Draft.logged_elsewhere(self, book: Logbook) -> Entry? {
 
 // An example lies on top of her own day, so looking at one never loses her answers. Until her day
 // has a stop or she chooses a date, it has none, and is taken to be today.
-// `id` and `origin` are that day's. `set_aside` has the unlogged days that she left to open another.
+// `id` and `origin` are that day's. `set_aside` has the unlogged days that she left for another.
 pub data Desk {
   own_day: Day,
   date: Date? = none,
@@ -57,18 +57,33 @@ pub fn Desk.unused_id(self) -> Int { max(@id, @set_aside.map(it => it.id).max() 
 // Every day of her own that's on the desk.
 spec fn Desk.days(self, today: Date) -> [Draft] { @set_aside + [@draft(today)] }
 
+spec fn Desk.keeps_unlogged(self, before: Desk, book: Logbook, today: Date) -> Bool {
+  every draft in before.days(today) {
+    draft.day.stops.is_empty() or book.has(draft.entry()) or @days(today).has(draft)
+  }
+}
+
 pub fn Desk.open(edit self, chosen: Draft, book: Logbook, today: Date) {
   claim @draft(today) == chosen and @date == chosen.date and @trial is none
 
   // Looking at one day never loses the answers of another, or where it was logged.
-  claim every draft in (old self).days(today) {
-    draft.day.stops.is_empty() or book.has(draft.entry()) or @days(today).has(draft)
-  }
+  claim @keeps_unlogged(old self, book, today)
+
+  // A day that's blank or logged doesn't wait.
+  claim every draft in @set_aside { not draft.day.stops.is_empty() and not book.has(draft.entry()) }
 
   @set_aside.push(@draft(today))
   @set_aside.retain(it => it != chosen and not it.day.stops.is_empty() and not book.has(it.entry()))
   (@own_day, @date, @id, @origin) = (chosen.day, chosen.date, chosen.id, chosen.origin)
   @trial = none
+}
+
+pub fn Desk.start_new_day(edit self, book: Logbook, today: Date) {
+  claim @own_day.stops.is_empty() and @date is none and @origin is none and @trial is none
+  claim @keeps_unlogged(old self, book, today)
+
+  @open(Draft { date: today, day: Day(), id: @unused_id() }, book, today)
+  @date = none
 }
 
 // Undo and Redo bring back a day's answers but not the logbook, so they mustn't bring back where

@@ -142,7 +142,12 @@ test "either choice logs the answers on the screen, and a copy leaves the old da
 
 test "the choice is still there after the day has waited" {
   tab = open_redated("2027-02-23")
-  click_each(tab, ["Logbook", "Open Mon 22 Feb 2027"])
+  if each(true, false) {
+    tab.click("Start a new day")
+  } else {
+    click_each(tab, ["Logbook", "Open Mon 22 Feb 2027"])
+  }
+
   tab.reload()
   tab.click("Go back to Tue 23 Feb 2027")
   expect is_choice_offered(tab)

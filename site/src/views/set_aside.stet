@@ -1,4 +1,4 @@
-// The unlogged days that she left to look at another, and the way back to each.
+// The unlogged days that she left for another, and the way back to each.
 import icons { Icon }
 import ../current
 import ../desk { Draft }

@@ -1,5 +1,8 @@
 import test_tabs { BrowserTab, css }
-import ../driver { click_each, log_visit, open_own_day, set_field, stop_names, tell_school_run }
+import ../driver {
+  click_each, log_visit, logged_days, open_own_day, set_field, stop_names, tell_school_run,
+  tell_visit,
+}
 
 with test_tabs
 
@@ -36,4 +39,15 @@ test "a day that's set aside outlasts a new day, until it's discarded or logged"
   expect routes(tab) == ["Harlow Pumps → School → Office"]
   tab.click("Log this day")
   expect routes(tab).is_empty()
+}
+
+test "starting a new day keeps one that isn't logged, until it is" {
+  tab = open_own_day()
+  tell_visit(tab, "2027-02-22")
+  tab.click("Start a new day")
+  tab.reload()
+  expect tab.is_visible("Not logged yet") and routes(tab) == ["Kestrel Foods"]
+  expect stop_names(tab).is_empty() and tab.value("Date") == "2027-03-01"
+  click_each(tab, ["Go back to Mon 22 Feb 2027", "Log this day", "Start a new day"])
+  expect not tab.is_visible("Not logged yet") and logged_days(tab) == ["Mon 22 Feb 2027: £7.56"]
 }
