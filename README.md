@@ -11,12 +11,11 @@ It's a web page with no server, written in Stet, whose pages are experimental. I
 
 ## Questions for the owner
 
-The brief doesn't settle these. Each says what the page does today, and the first two can raise a claim.
+The brief doesn't settle these. Each says what the page does today, and the first can raise a claim.
 
 1. **Should calling a work stop personal ever pay?** Kestrel Foods as a regular workplace, and then a job at Wold Hospital, earns £4.32. Call the first stop an errand, and the same drive earns £5.76, since the hospital is then reached from home. The page could warn of that, or the policy could pay the lower amount.
-2. **Should a site stay regular once she has said that it is?** She's asked afresh each day. Kestrel Foods can be regular on Monday, for £0.00, and temporary on Tuesday, for £7.56, with no warning. The page could remember the answer.
-3. **Should a new policy reprice days that were already claimed?** It reprices them all, in earlier tax years too. A policy could have a starting date.
-4. **Is it enough that two tabs can take turns?** If both save within about 5 ms, one change is lost. Every save needs a press or a key, so one person is very unlikely to do that. Saving each day separately would close the gap.
+2. **Should a new policy reprice days that were already claimed?** It reprices them all, in earlier tax years too. A policy could have a starting date.
+3. **Is it enough that two tabs can take turns?** If both save within about 5 ms, one change is lost. Every save needs a press or a key, so one person is very unlikely to do that. Saving each day separately would close the gap.
 
 ## Using it
 
@@ -36,6 +35,7 @@ The brief leaves these open, so they're this page's choices.
 
 - A day starts and ends at home. Its work stops cut it into journeys, and each is judged as if it had been driven directly. Whatever the personal stops add is **private**.
 - Travel between home and a regular workplace is **commuting**. The office is always regular. A site becomes so when you work there two days a week or more, for more than 24 months. That's asked once a day for each site, and each logged day keeps its own answer.
+- When you're asked about a site, the page shows your last answer and its date. That's the one on the latest logged day before this one, in any tax year, that has work there. If it was regular and this day says temporary, the claim has a warning and the day's row in the logbook is marked. Postings do end, so your answer stands and no figure changes. Examples get no reminder or warning.
 - Travel between workplaces is **business**. So is travel between home and a temporary one, less the usual 13-mile commute on each such journey.
 - A break at home is a personal stop. Being called out again after work starts a new trip, which has its own deduction.
 - If you buy the fuel, you claim 18p for each of the year's first 10,000 business miles, and 12p after that. With a fuel card, you owe 15p for each commuting or private mile.
@@ -66,6 +66,7 @@ These hold for any list of stops, any logbook, any policy that can be entered an
 | Opening a day or starting a new one keeps the answers of any other that isn't logged, and the date that it would be moved from. | `Desk.open` and `Desk.start_new_day` in ../desk.stet |
 | The amounts in "The sum" add up to the total under them. Each is one kind of mile at that kind's rate. | `Statement` in money.stet, `sum_lines` in ../words.stet |
 | The office is a regular workplace, and a site is one only on a long posting. A place isn't regular at one of a day's stops and temporary at another. | `Stop.role` in stops.stet, `a_place_has_one_standing` in day.stet |
+| A site's last answer is the one on the latest earlier logged day that has work there. A day is found to disagree with it just when that was regular, and the day has the site as temporary. | `last_answer` and `no_longer_regular` in logbook.stet |
 | Travel between workplaces is all business, and between home and a regular one none is. Between home and a temporary one, in either direction, just the chosen deduction comes off. | `business_miles` and `miles_deducted` in journeys.stet |
 | A stop is recorded with the place and the reason that were given. Work at a site waits for an answer about that site, unless the day already has one. The other stops keep their places, reasons and order. | `Interview.hear` in interview.stet |
 | A claim never exceeds the miles driven at the higher rate. A day whose only work is at one regular workplace earns nothing. | `only_driven_miles_count` and `a_commute_never_pays` in promises.stet |
@@ -80,6 +81,7 @@ The proofs end where the page begins. None says which values a screen hands to t
 - That the screens use the policy, the date and the day that you chose. After every event of the page tests, three `tested claim`s in current.stet check that the journeys come to the answer, that a logged day is worth the same on both screens, and that the open question is about a position in the day.
 - That nothing done to an example changes your policy or your logbook. A test presses each of its buttons, and compares what's saved.
 - That the page remembers which logged day is on the screen, and so offers a move from the right date. A test shuffles new dates, changes, Undo, reloads and visits to other days, and expects the drive to be in the logbook once.
+- That the reminder, the warning and the mark are shown, and that examples have none.
 - Which answer each button gives, as that "More than 24 months" means a long posting.
 - The wording, including the labels in "The sum", and writing pence as pounds.
 - That "today" is the device's date, that a day gets the right date when the page is left open, and that whatever a button does to saved work can be undone.

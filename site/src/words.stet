@@ -2,10 +2,11 @@
 import time { Date }
 import zone
 import ./rules/journeys { Journey }
+import ./rules/logbook { SiteAnswer }
 import ./rules/money { Charge, Statement }
 import ./rules/places { Place, miles_between }
 import ./rules/policy { Deduction, Fuel, Policy }
-import ./rules/stops { Stop }
+import ./rules/stops { Attendance, Stop }
 
 pub fn pounds(pence: Int) -> Text { "£{(pence / 100).with_commas()}.{(pence % 100).zero_pad(2)}" }
 
@@ -30,6 +31,20 @@ pub fn route(stops: [Stop]) -> Text { stops.map(stop => stop.place.label).join("
 pub table fuel_label(fuel: Fuel) -> Str {
   :own  => "I buy the fuel"
   :card => "Company fuel card"
+}
+
+table standing(attendance: Attendance) -> Str {
+  :occasional    => "a temporary workplace, where you worked now and then"
+  :short_posting => "a temporary workplace, where you worked two days a week or more, for 24 months or less"
+  :long_posting  => "a regular workplace, where you worked two days a week or more, for more than 24 months"
+}
+
+pub fn reminder(last: SiteAnswer) -> Text {
+  "On {date(last.date)} you said that {last.site.phrase} was {standing(last.attendance)}."
+}
+
+pub fn no_longer_regular(last: SiteAnswer) -> Text {
+  "On {date(last.date)} you said that {last.site.phrase} was a regular workplace, and this day says that it's temporary. Your answer stands, but your fleet office may query it."
 }
 
 pub fn journey_title(journey: Journey) -> Text {

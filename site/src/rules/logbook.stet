@@ -6,7 +6,9 @@ import ./journeys {
   Split, home, miles_driven, miles_for_business, miles_without_errands, split_day, total_of,
 }
 import ./money { Statement, priced_by_the_mile, statement }
+import ./places { Place }
 import ./policy { Policy, YearMiles }
+import ./stops { Attendance }
 
 part proofs/logbook
 
@@ -141,6 +143,48 @@ pub fn Logbook.set_opening_miles(edit self, year: Int, miles: YearMiles) {
   claim identical(@days, old @days)
 
   @brought_forward[year] = miles
+}
+
+// What she said on a logged day about how much she works at a site.
+pub data SiteAnswer { key site: Place, date: Date, attendance: Attendance }
+
+// The answer on the latest logged day before this date that has work at the site, in any tax year.
+pub fn Logbook.last_answer(self, site: Place, before: Date) -> SiteAnswer? {
+  claim if result is some(last) {
+    last.site == site
+      and last.date < before
+      and @day_on(last.date)?.attendance_at(site) == last.attendance
+  }
+
+  claim every date, day in @days {
+    if date < before and day.attendance_at(site) is not none {
+      result is some(last) and date <= last.date
+    }
+  }
+
+  var latest: SiteAnswer? = none
+  for date, day in @days {
+    if date >= before or (latest is some(last) and date < last.date) { continue }
+    attendance = day.attendance_at(site) else continue
+    latest = SiteAnswer { site, date, attendance }
+  }
+
+  latest
+}
+
+// The last answer about each site that was regular then, and that this day says is temporary.
+pub fn Logbook.no_longer_regular(self, entry: Entry) -> List<SiteAnswer> {
+  claim every answer: SiteAnswer {
+    result.has(answer)
+      == (@last_answer(answer.site, entry.date) == answer
+        and answer.attendance == :long_posting
+        and any stop in entry.day.stops { stop.place == answer.site and stop.role() == :temporary })
+  }
+
+  Place.all
+    .filter(site => entry.day.stops.any(it => it.place == site and it.role() == :temporary))
+    .filter_map(site => @last_answer(site, entry.date))
+    .filter(it => it.attendance == :long_posting)
 }
 
 pub fn Logbook.years(self) -> List<Int> { @days.keys().map(tax_year) + @brought_forward.keys() }

@@ -7,7 +7,7 @@ import ../current
 import ../fleet
 import ../log
 import ../report { Row }
-import ../rules/logbook { tax_year }
+import ../rules/logbook { Entry, tax_year }
 import ../screens
 import ../words
 import ./fields { MilesField }
@@ -101,6 +101,10 @@ view Days(rows: List<Row>) {
     view cell(row, field) {
       match field {
         "date" => "{words.date(row.date)}"
+        "route" => {
+          {row.route}
+          <SiteWarnings date={row.date}/>
+        }
         "year_so_far" => "{row.year_so_far.with_commas()}"
         "pence" => <strong>{words.pounds(row.pence)}</strong>
         "actions" => <DayButtons date={row.date}/>
@@ -109,6 +113,16 @@ view Days(rows: List<Row>) {
     }
   </data_table.Table>
   if @table.page_count > 1 { <data_table.Footer table={@table}/> }
+}
+
+view SiteWarnings(date: Date) {
+  day = log.book.day_on(date) else return
+
+  for last in log.book.no_longer_regular(Entry { date, day }) {
+    <small class="warning site-warning">
+      <Icon name={icons.triangle_alert}/>" {last.site.label} was regular on {words.date(last.date)}"
+    </small>
+  }
 }
 
 view DayButtons(date: Date) {

@@ -35,4 +35,5 @@
   & small { font-weight: 400; color: var(--muted-foreground) }
 }
 
+.reminder { padding-inline-start: 0.7rem; border-inline-start: 3px solid var(--primary) }
 .finish { flex: 1 }

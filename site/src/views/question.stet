@@ -4,6 +4,7 @@ import ../current
 import ../questions { Choice }
 import ../rules/interview { Answer, Interview }
 import ../rules/places { Place }
+import ../words
 import ./place_icon { PlaceIcon }
 
 // The focus follows the questions, so that a screen reader reads each one out.
@@ -22,6 +23,7 @@ pub view QuestionCard(interview: Interview) {
     <small>"Stop {interview.at + 1}"</small>
     <h2 id="question" tabindex="-1">{questions.heading(interview, current.day)}</h2>
     if questions.guidance(interview) is some(guidance) { <p class="muted">{guidance}</p> }
+    if current.reminder is some(last) { <p class="reminder">{words.reminder(last)}</p> }
     if interview.question == :which_place {
       <PlaceTiles here={current.day.place_before(interview.at)}/>
     }

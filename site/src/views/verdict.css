@@ -6,6 +6,8 @@
   gap: 0.9rem 1.5rem;
 }
 
+.alert { flex: 1 1 100%; margin: 0 }
+
 /* It's drawn as a road sign. */
 .amount {
   display: grid;

@@ -23,6 +23,9 @@ pub view Verdict() {
         </button>
       }
     </div>
+    for last in current.no_longer_regular {
+      <p class="alert warning" role="status">{words.no_longer_regular(last)}</p>
+    }
   </section>
 }
 
