@@ -9,14 +9,6 @@ It's a web page with no server, written in Stet, whose pages are experimental. I
     stet test           # runs the tests, some of them in Chromium
     stet release        # writes the site to site/dist
 
-## Questions for the owner
-
-The brief doesn't settle these. Each says what the page does today, and the first can raise a claim.
-
-1. **Should calling a work stop personal ever pay?** Kestrel Foods as a regular workplace, and then a job at Wold Hospital, earns £4.32. Call the first stop an errand, and the same drive earns £5.76, since the hospital is then reached from home. The page could warn of that, or the policy could pay the lower amount.
-2. **Should a new policy reprice days that were already claimed?** It reprices them all, in earlier tax years too. A policy could have a starting date.
-3. **Is it enough that two tabs can take turns?** If both save within about 5 ms, one change is lost. Every save needs a press or a key, so one person is very unlikely to do that. Saving each day separately would close the gap.
-
 ## Using it
 
 - **The day** opens on a sales engineer's school run, which is one of four examples. Change its stops, or press *Work out my own day* and answer the questions. The map colours every mile, and can replay the drive or leave the errands out.
@@ -46,6 +38,12 @@ The brief leaves these open, so they're this page's choices.
 - Miles and pence are whole numbers, so nothing is rounded.
 - The policy says how many of a journey's miles are of each kind, and not which ones. Where the pictures put each colour within a journey is only an illustration.
 
+## Limits
+
+- **Calling a work stop personal can move the claim either way.** Kestrel Foods as a regular workplace, and then a job at Wold Hospital, earns £4.32. Call the first stop an errand, and the same drive earns £5.76, since the hospital is then reached from home.
+- **A change of policy reprices every logged day,** in earlier tax years too.
+- **Two tabs must take turns to save.** If both save within about 5 ms, one change is lost.
+
 ## What's proved
 
 These hold for any list of stops, any logbook, any policy that can be entered and any point in the year. As with every claim in Stet, they say nothing about a call that panics, as one would if a sum overflowed.
@@ -72,7 +70,7 @@ These hold for any list of stops, any logbook, any policy that can be entered an
 | A claim never exceeds the miles driven at the higher rate. A day whose only work is at one regular workplace earns nothing. | `only_driven_miles_count` and `a_commute_never_pays` in promises.stet |
 | In the table of distances, no detour is a short cut. | places.stet |
 
-The promise about personal stops is about adding one. Changing a work stop into a personal one makes different journeys, and can move the claim either way (question 1).
+The promise about personal stops is about adding one. Changing a work stop into a personal one makes different journeys, and can move the claim either way (see Limits).
 
 ## What's only tested
 
@@ -96,6 +94,6 @@ The proofs end where the page begins. None says which values a screen hands to t
 
 ## The code
 
-In site/src, rules/ has the rules, with no vars or views, and rules/proofs/ has the logbook's lemmas. desk.stet has the days that aren't logged yet. current.stet, fleet.stet and log.stet hold the state, words.stet and questions.stet the wording, and views/ and map/ draw it. For another area, change the places and distances in rules/places.stet, the roads in rules/roads.stet and the drawing in map/. `stet prove` refuses a table that has a short cut in it.
+In site/src, rules/ has the rules, with no vars or views, and rules/proofs/ has the logbook's lemmas. desk.stet has the days that she's working on, and where each was logged. current.stet, fleet.stet and log.stet hold the state, words.stet and questions.stet the wording, and views/ and map/ draw it. For another area, change the places and distances in rules/places.stet, the roads in rules/roads.stet and the drawing in map/. `stet prove` refuses a table that has a short cut in it.
 
 It uses Stet's look, icons, tabs, menus, toasts and tooltips, and extra/data_table, extra/sortable and extra/undo. It leaves out extra/zoomable, since the whole map fits a phone and its places are buttons, and widgets/dialog, since a question is best seen beside the map, and Undo takes the place of "Are you sure?".
