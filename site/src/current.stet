@@ -58,12 +58,16 @@ pub live open_interview: Interview? = if @asking is none and @day.stops.is_empty
 
 // What she last said about the site that she's being asked about. An example has no past.
 pub live reminder: SiteAnswer? = match @open_interview?.question {
-  some(:how_often(site, _) | :how_long(site, _)) if @trial is none => log.book.last_answer(site, @date)
+  some(:how_often(site, _) | :how_long(site, _)) if @trial is none =>
+    log.book.last_answer(site, @date)
   else => none
 }
 
-pub live no_longer_regular: List<SiteAnswer> =
-  if @trial is none { log.book.no_longer_regular(Entry { date: @date, day: @day }) } else { [] }
+pub live no_longer_regular: List<SiteAnswer> = if @trial is none {
+  log.book.no_longer_regular(Entry { date: @date, day: @day })
+} else {
+  []
+}
 
 // No proof reaches these vars, so the page tests check, after every event, that the proved rules
 // are handed the right values. The journeys that are explained come to the figures in the answer.

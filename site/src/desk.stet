@@ -70,7 +70,9 @@ pub fn Desk.open(edit self, chosen: Draft, book: Logbook, today: Date) {
   claim @keeps_unlogged(old self, book, today)
 
   // A day that's blank or logged doesn't wait.
-  claim every draft in @set_aside { not draft.day.stops.is_empty() and not book.has(draft.entry()) }
+  claim every draft in @set_aside {
+    not draft.day.stops.is_empty() and not book.has(draft.entry())
+  }
 
   @set_aside.push(@draft(today))
   @set_aside.retain(it => it != chosen and not it.day.stops.is_empty() and not book.has(it.entry()))
