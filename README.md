@@ -17,9 +17,18 @@ It's a web page with no server, written in Stet, whose pages are experimental. I
 - **A new date** for a day that you've logged or opened offers *Move it* and *Log it on both dates*. Either logs the answers on the screen under the new date, replacing any day there, and with both dates the old one keeps the answers that it had. Until you choose, the logbook is unchanged, so the figure on the screen still counts the old date's miles. If the old date has since been removed or changed, it's left alone, and the day is logged as usual.
 - **Undo that**, in the notice, puts both dates back and offers the choice again, unless either date has been changed since. The Undo above the stops never changes the logbook.
 - **Policy** has the rules in words, and lets you change the rates, the threshold, the commuting deduction and who pays for fuel.
-- **Distances** is the table that every figure comes from.
+- **Distances** has the two tables that every figure comes from, which are your own and the sample county's.
 
-The county and the policy are made up, and this isn't tax advice. You can't add places of your own on the page. Everything is saved in your browser, where it outlasts a crash, and nothing is sent anywhere.
+The county and the policy are made up, and this isn't tax advice. Everything is saved in your browser, where it outlasts a crash, and nothing is sent anywhere.
+
+## Your own places
+
+- **Two tables.** Yours starts with Home, Office and the miles between them, which are your usual commute. A day uses yours or the sample's, and you choose before its first stop. Once yours is set up, a new day starts with it, and the logbook marks the sample's days. Examples always use the sample. Both kinds of day share one logbook, policy and yearly mileage. Your days have no map.
+- **Add a place** under Distances, or when you're asked where you went, with its miles from Home and from Office. A name has 1 to 40 characters, without the spaces at its ends, and differs from all your others by more than capitals. One that matches a sample place's is still a different place.
+- **Rename** a place, and it changes everywhere. **Put it away,** and it's only left out of the choices until you bring it back. Nothing deletes one, and Home and Office can't be renamed or put away.
+- **Miles are asked for when they're needed,** and never guessed. A distance is a whole number from 1 to 999, and is the same both ways. A day needs each leg as you drove it, and each leg of the same day without its personal stops. Until it has them all, it has no figures and can't be logged, but it can wait.
+- **No short cuts.** A distance is refused if it would make a way round, through any number of your places, shorter than a direct distance. Equal is allowed. The refusal names both routes, and you can correct either there.
+- **Corrections** to a place's distances are accepted or refused as a whole, and reprice the logged days. *Undo that* puts them back, unless one has been changed again since, or that would now make a short cut. It says so if it can't.
 
 ## The sample policy
 
@@ -28,7 +37,7 @@ The brief leaves these open, so they're this page's choices.
 - A day starts and ends at home. Its work stops cut it into journeys, and each is judged as if it had been driven directly. Whatever the personal stops add is **private**.
 - Travel between home and a regular workplace is **commuting**. The office is always regular. A site becomes so when you work there two days a week or more, for more than 24 months. That's asked once a day for each site, and each logged day keeps its own answer.
 - When you're asked about a site, the page shows your last answer and its date. That's the one on the latest logged day before this one, in any tax year, that has work there. If it was regular and this day says temporary, the claim has a warning and the day's row in the logbook is marked. Postings do end, so your answer stands and no figure changes. Examples get no reminder or warning.
-- Travel between workplaces is **business**. So is travel between home and a temporary one, less the usual 13-mile commute on each such journey.
+- Travel between workplaces is **business**. So is travel between home and a temporary one, less the usual commute on each such journey. In the sample county that's 13 miles.
 - A break at home is a personal stop. Being called out again after work starts a new trip, which has its own deduction.
 - If you buy the fuel, you claim 18p for each of the year's first 10,000 business miles, and 12p after that. With a fuel card, you owe 15p for each commuting or private mile.
 - Unless you choose a date, a day has the one on which you tell its first stop.
@@ -42,6 +51,8 @@ The brief leaves these open, so they're this page's choices.
 
 - **Calling a work stop personal can move the claim either way.** Kestrel Foods as a regular workplace, and then a job at Wold Hospital, earns £4.32. Call the first stop an errand, and the same drive earns £5.76, since the hospital is then reached from home.
 - **A change of policy reprices every logged day,** in earlier tax years too.
+- **Miles are by the shortest road.** A longer road that you really took, such as a motorway or a diversion, counts as the shortest one.
+- **Moving house would reprice old days.** Your table has one Home and one Office, and a distance has no date, so a correction applies to every logged day.
 - **Two tabs must take turns to save.** If both save within about 5 ms, one change is lost.
 
 ## What's proved
