@@ -51,3 +51,6 @@ pub proof fn no_short_cut(from: Place, via: Place, to: Place) {
 
 expect miles_between(:home, :office) == 13
 expect miles_between(:gran, :waterworks) == 39
+
+// Each place has a small number of its own, to index a list by.
+pub fn Place.number(self) -> Size { Int(self) }
