@@ -13,6 +13,7 @@ import ./rules/journeys
 import ./rules/logbook { Entry, SiteAnswer, tax_year }
 import ./rules/money
 import ./rules/policy { Fuel, Policy, YearMiles }
+import ./rules/sample { sample }
 import ./rules/stops { work_in }
 
 // log.stet says why there are two slots.
@@ -35,6 +36,7 @@ pub live is_unreadable =
 
 pub live trial = @saved_desk.value.trial
 pub live day = @trial?.day else @saved_desk.value.own_day
+pub live distances = sample
 pub live date = @saved_desk.value.date else @today
 pub live policy = Policy { ..fleet.policy, fuel: @trial?.fuel else fleet.policy.fuel }
 pub live miles_before: Size = @trial?.miles_before else log.book.miles_before(@policy, @date)
@@ -42,12 +44,13 @@ pub live set_aside = @saved_desk.value.set_aside.filter(it => not log.book.has(i
 pub live logged_elsewhere = @saved_desk.value.draft(@today).logged_elsewhere(log.book)
 pub live can_undo = @history.can_undo()
 pub live can_redo = @history.can_redo()
-pub live statement = money.statement(@policy, @miles_before, @day.stops)
+pub live statement = money.statement(@distances, @policy, @miles_before, @day.stops)
 pub live work_stops = work_in(@day.stops)
-pub live without_errands = money.statement(@policy, @miles_before, @work_stops)
+pub live without_errands = money.statement(@distances, @policy, @miles_before, @work_stops)
 
 // Two stops in a row at one place make a journey of no miles, which needs no explaining.
-pub live trips = journeys.journeys(@policy.deduction, @day.stops).filter(it => it.split.total() > 0)
+pub live trips =
+  journeys.journeys(@distances, @policy.deduction, @day.stops).filter(it => it.split.total() > 0)
 
 // A day with no stops always has its first question open.
 pub live open_interview: Interview? = if @asking is none and @day.stops.is_empty() {

@@ -2,8 +2,8 @@
 //
 // The policy says how many of a journey's miles are of each kind, and not which ones. So the
 // commuting is painted at the end that's home, and the private miles around the first errand.
+import ./rules/distances { Distances }
 import ./rules/journeys { Journey, Split }
-import ./rules/places { miles_between }
 
 pub table Use | label: Str {
   business    | "Business"
@@ -18,16 +18,18 @@ pub table miles_of(split: Split, use: Use) -> Int {
 }
 
 // One colour for each mile, in the order that they were driven.
-pub fn paint(journeys: [Journey]) -> List<Use> { journeys.flat_map(paint_journey) }
+pub fn paint(distances: Distances, journeys: [Journey]) -> List<Use> {
+  journeys.flat_map(journey => paint_journey(distances, journey))
+}
 
-fn paint_journey(journey: Journey) -> List<Use> {
+fn paint_journey(distances: Distances, journey: Journey) -> List<Use> {
   business = List.filled(journey.split.business, Use.business)
   commuting = List.filled(journey.split.commuting, Use.commuting)
   direct = if journey.from.role == :home { commuting + business } else { business + commuting }
   errand = journey.errands.first() else return direct
 
   extra = journey.split.private
-  turn_off = (miles_between(journey.from.place, errand) - extra / 2).clamp(0, direct.size)
+  turn_off = (distances.miles(journey.from.place, errand) - extra / 2).clamp(0, direct.size)
   direct[..turn_off] + List.filled(extra, Use.private) + direct[turn_off..]
 }
 

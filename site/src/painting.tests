@@ -1,10 +1,11 @@
 import ./rules/helpers { school_run }
 import ./rules/journeys { journeys, split_day }
 import ./rules/policy { Deduction }
+import ./rules/sample { sample }
 import ./rules/stops { Stop }
 
 test "the school run's private miles are painted around the school, which is at mile 33" {
-  found = runs(paint(journeys(:usual_commute, school_run())))
+  found = runs(paint(sample, journeys(sample, :usual_commute, school_run())))
   expect found.map(run => (run.start, run.use))
     == [(0, :commuting), (13, :business), (31, :private), (36, :business), (41, :commuting)]
 }
@@ -13,9 +14,9 @@ test "a picture has as many miles of each colour as the figures say" (
   deduction: Deduction,
   stops: List<Stop>,
 ) {
-  found = runs(paint(journeys(deduction, stops)))
+  found = runs(paint(sample, journeys(sample, deduction, stops)))
   for use in Use.all {
     painted = found.filter(run => run.use == use).sum(run => run.miles)
-    expect painted == miles_of(split_day(deduction, stops), use)
+    expect painted == miles_of(split_day(sample, deduction, stops), use)
   }
 }

@@ -1,10 +1,11 @@
 // The sentences that explain a day's claim.
 import time { Date }
 import zone
+import ./rules/distances { Distances }
 import ./rules/journeys { Journey }
 import ./rules/logbook { SiteAnswer }
 import ./rules/money { Charge, Statement }
-import ./rules/places { Place, miles_between }
+import ./rules/places { Place }
 import ./rules/policy { Deduction, Fuel, Policy }
 import ./rules/stops { Attendance, Stop }
 
@@ -51,11 +52,11 @@ pub fn journey_title(journey: Journey) -> Text {
   "{journey.from.place.label} → {journey.to.place.label}"
 }
 
-pub fn explain_journey(journey: Journey, deduction: Deduction) -> Text {
+pub fn explain_journey(distances: Distances, journey: Journey, deduction: Deduction) -> Text {
   rule = match journey.kind() {
     :no_work => return "This trip had no work in it, so all of it is private."
     :commute => explain_commute(journey)
-    :home_and_site => explain_deduction(journey, deduction)
+    :home_and_site => explain_deduction(distances, journey, deduction)
     :between_workplaces if journey.direct_miles() == 0 => "Your work didn't take you anywhere new."
     :between_workplaces =>
       "The {miles(journey.direct_miles())} between two workplaces are business."
@@ -75,10 +76,10 @@ fn explain_commute(journey: Journey) -> Text {
   "{status} a regular workplace, so the {miles(journey.direct_miles())} between there and home are commuting."
 }
 
-fn explain_deduction(journey: Journey, deduction: Deduction) -> Text {
+fn explain_deduction(distances: Distances, journey: Journey, deduction: Deduction) -> Text {
   (business, commuting) = (journey.split.business, journey.split.commuting)
   direct = miles(journey.direct_miles())
-  usual = "your usual {miles_between(:home, :office)}-mile commute"
+  usual = "your usual {distances.miles(:home, :office)}-mile commute"
   effect = match deduction {
     :usual_commute if business == 0 => "The {direct} are within {usual}, so they're all commuting."
     :usual_commute => "Taking {usual} off the {direct} leaves {business} for business."
@@ -160,10 +161,15 @@ fn charge_line(charge: Charge, policy: Policy) -> Line {
 }
 
 // The whole explanation as plain text, to paste into an expense form.
-pub fn explain_day(title: Str, trips: [Journey], statement: Statement) -> Text {
+pub fn explain_day(
+  distances: Distances,
+  title: Str,
+  trips: [Journey],
+  statement: Statement,
+) -> Text {
   (split, deduction) = (statement.split, statement.policy.deduction)
   summary = "{split.business} business + {split.commuting} commuting + {split.private} private"
-  reasons = trips.map(it => "{journey_title(it)}: {explain_journey(it, deduction)}")
+  reasons = trips.map(it => "{journey_title(it)}: {explain_journey(distances, it, deduction)}")
   sum = sum_lines(statement).map(line => "{line.label}: {pounds(line.pence)}")
   "{title}\n{summary} = {miles(split.total())}\n\n{reasons.join("\n")}\n\n{sum.join("\n")}"
 }

@@ -1,6 +1,7 @@
 import ./rules/helpers { errand, regular, school_run, work }
 import ./rules/journeys { journeys }
 import ./rules/money { statement }
+import ./rules/sample { sample }
 import ./rules/stops { Stop }
 
 expect pounds(5) == "£0.05"
@@ -8,7 +9,7 @@ expect pounds(180_000) == "£1,800.00"
 expect places([:gym, :school, :gym, :gran]) == "the gym, the school and Gran's"
 
 fn first_explanation(deduction: Deduction, stops: [Stop]) -> Text {
-  explain_journey(journeys(deduction, stops)[0], deduction)
+  explain_journey(sample, journeys(sample, deduction, stops)[0], deduction)
 }
 
 test "each deduction is explained, whether or not it takes anything off" {
@@ -33,7 +34,7 @@ test "an errand is explained, even if it adds a single mile or none" {
 }
 
 test "the lines of the sum add up to the amount" (policy: Policy, before: u16, stops: List<Stop>) {
-  day = statement(policy, before, stops)
+  day = statement(sample, policy, before, stops)
   var lines = sum_lines(day)
   expect lines.pop()?.pence == day.claimed + day.owed
   expect lines.sum(line => line.pence) == day.claimed + day.owed
@@ -44,7 +45,7 @@ test "each line of the sum comes to the miles and the rate that it names" (
   before: u16,
   stops: List<Stop>,
 ) {
-  lines = sum_lines(statement(policy, before, stops))
+  lines = sum_lines(statement(sample, policy, before, stops))
   for line in lines[..lines.size - 1] {
     said = line.label.replace(",", "").words().list()
     count = said[0].to_int() else panic("a line starts with its miles")
@@ -54,8 +55,9 @@ test "each line of the sum comes to the miles and the rate that it names" (
 }
 
 test "a rate that no mile gets has no line, but miles at 0p do" {
-  labels = sum_lines(statement(Policy { later_rate: 0 }, 10_000, school_run())).map(it => it.label)
+  labels =
+    sum_lines(statement(sample, Policy { later_rate: 0 }, 10_000, school_run())).map(it => it.label)
   expect labels == ["23 miles of business beyond the year's first 10,000, at 0p", "Total to claim"]
-  expect sum_lines(statement(Policy { fuel: :card }, 0, []))
+  expect sum_lines(statement(sample, Policy { fuel: :card }, 0, []))
     == [Line { label: "Total owed", pence: 0 }]
 }

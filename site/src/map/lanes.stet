@@ -2,6 +2,7 @@
 import ../painting { Run, paint, runs }
 import ../rules/journeys { Journey }
 import ../rules/roads { Road, route }
+import ../rules/sample { sample }
 import ./geometry { Curve, curve_of }
 
 const widest_lane = 10.0
@@ -24,7 +25,7 @@ pub fn Lane.path(self, run: Run, odometer: F64) -> Text? {
 }
 
 pub fn lanes(journeys: [Journey]) -> List<Lane> {
-  painted = paint(journeys)
+  painted = paint(sample, journeys)
   driven = journeys.flat_map(roads_in)
   var found = List<Lane>(), start = 0
   for at, road in driven {

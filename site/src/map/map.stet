@@ -5,6 +5,7 @@ import ../painting { Use, paint }
 import ../rules/interview { about_next_stop }
 import ../rules/journeys { journeys }
 import ../rules/places { Place }
+import ../rules/sample { sample }
 import ../views/question
 import ../views/split { MilesBadge }
 import ./geometry { curve_of }
@@ -20,8 +21,8 @@ var hides_errands = false
 var replayed: F64? = none
 
 live stops = if @hides_errands { current.work_stops } else { current.day.stops }
-live trips = journeys(current.policy.deduction, @stops)
-live painted = paint(@trips)
+live trips = journeys(sample, current.policy.deduction, @stops)
+live painted = paint(sample, @trips)
 live drawn = lanes(@trips)
 live direct_roads = roads_not_taken(@trips)
 live odometer = @replayed else F64(@painted.size)

@@ -1,8 +1,9 @@
 import ./helpers { errand, regular, school_run, work }
+import ./sample { sample }
 
 // The business, commuting and private miles.
 fn miles(deduction: Deduction, stops: [Stop]) -> (Int, Int, Int) {
-  split = split_day(deduction, stops)
+  split = split_day(sample, deduction, stops)
   (split.business, split.commuting, split.private)
 }
 
@@ -13,7 +14,7 @@ test "the sales engineer's day, under each commuting deduction" {
 }
 
 test "the school is an errand in the journey from the client to the office" {
-  found = journeys(:usual_commute, school_run())
+  found = journeys(sample, :usual_commute, school_run())
   expect found.map(it => it.kind()) == [:home_and_site, :between_workplaces, :commute]
   expect found.map(it => it.errands.size) == [0, 1, 0]
   expect found[1].errands == [:school]
@@ -57,6 +58,6 @@ test "lunch at home is a detour, but a call-out starts a new trip" {
 }
 
 test "the journeys pass through every stop, in order" (deduction: Deduction, stops: List<Stop>) {
-  passed = journeys(deduction, stops).flat_map(it => it.errands + [it.to.place])
+  passed = journeys(sample, deduction, stops).flat_map(it => it.errands + [it.to.place])
   expect passed == stops.map(it => it.place) + [Place.home]
 }

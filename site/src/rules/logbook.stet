@@ -8,6 +8,7 @@ import ./journeys {
 import ./money { Statement, priced_by_the_mile, statement }
 import ./places { Place }
 import ./policy { Policy, YearMiles }
+import ./sample { sample }
 import ./stops { Attendance }
 
 part proofs/logbook
@@ -195,7 +196,7 @@ pub spec fn Logbook.everything(self) -> [Entry] {
 }
 
 pub spec fn business_on(policy: Policy, entry: Entry) -> Int {
-  miles_for_business(policy.deduction, home, entry.day.stops)
+  miles_for_business(sample, policy.deduction, home, entry.day.stops)
 }
 
 // The business miles that are logged on the earlier days of a date's own tax year.
@@ -244,7 +245,7 @@ pub fn Logbook.miles_before(self, policy: Policy, date: Date) -> Size {
     invariant miles == @opening_miles(tax_year(date)) + business_before(policy, year[..at], date)
 
     if entry.date < date {
-      miles += split_day(policy.deduction, entry.day.stops).business
+      miles += split_day(sample, policy.deduction, entry.day.stops).business
     }
   }
 
@@ -259,8 +260,9 @@ pub spec fn PricedDay.is_priced_by(self, policy: Policy) -> Bool {
   split = @statement.split
   @statement.policy == policy
     and split.business == business_on(policy, @entry)
-    and split.business + split.commuting == miles_without_errands(:home, @entry.day.stops)
-    and split.business + split.commuting + split.private == miles_driven(:home, @entry.day.stops)
+    and split.business + split.commuting == miles_without_errands(sample, :home, @entry.day.stops)
+    and split.business + split.commuting + split.private
+      == miles_driven(sample, :home, @entry.day.stops)
 }
 
 // `closing_miles` is the year's business miles, with those that aren't in the logbook.
@@ -274,7 +276,7 @@ pub data PricedYear {
 
 pub fn Logbook.priced_year(self, policy: Policy, year: Int) -> PricedYear {
   spec business = @logged_in(year, it => business_on(policy, it))
-  spec driven = @logged_in(year, it => miles_driven(:home, it.day.stops))
+  spec driven = @logged_in(year, it => miles_driven(sample, :home, it.day.stops))
 
   // The year's miles add up, and each of its business miles is paid once, at its own rate.
   claim result.split.business == business
@@ -313,10 +315,10 @@ pub fn Logbook.priced_year(self, policy: Policy, year: Int) -> PricedYear {
   proof filter_sum(
     @everything(),
     it => tax_year(it.date) == year,
-    it => miles_driven(:home, it.day.stops),
+    it => miles_driven(sample, :home, it.day.stops),
   )
   prove entries.sum(it => business_on(policy, it)) == business
-  prove entries.sum(it => miles_driven(:home, it.day.stops)) == driven
+  prove entries.sum(it => miles_driven(sample, :home, it.day.stops)) == driven
   proof days_add_up(policy, @opening_miles(year), entries, priced)
 
   split = total_of(priced.map(it => it.statement.split))
@@ -342,7 +344,7 @@ fn price_in_order(policy: Policy, opening: YearMiles, entries: [Entry]) -> List<
     // The prover can find this for itself, but it's what the loop is for.
     invariant are_priced_in_order(policy, opening, entries, priced)
 
-    worked_out = statement(policy, so_far, entry.day.stops)
+    worked_out = statement(sample, policy, so_far, entry.day.stops)
     so_far += worked_out.split.business
     priced.push(PricedDay { entry, statement: worked_out })
   }

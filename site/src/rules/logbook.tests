@@ -52,7 +52,7 @@ test "a day on its own is priced as it is in its year" (
   for day in priced {
     own_day = book.day_on(day.entry.date) else panic("it was logged")
     expect day.statement
-      == statement(policy, book.miles_before(policy, day.entry.date), own_day.stops)
+      == statement(sample, policy, book.miles_before(policy, day.entry.date), own_day.stops)
   }
 
   expect json.try_decode<Logbook>(json.encode(book)) == book

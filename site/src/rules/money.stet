@@ -1,5 +1,7 @@
 // What a day's miles are worth. Miles and pence are both whole, so nothing is ever rounded.
+import ./distances { Distances }
 import ./journeys { Split, split_day }
+import ./needs { can_price }
 import ./policy { Fuel, Policy, Rate, YearMiles }
 import ./stops { Stop }
 
@@ -74,11 +76,17 @@ pub type Statement {
       }
   }
 
-pub fn statement(policy: Policy, miles_before: Size, stops: [Stop]) -> Statement {
+pub fn statement(
+  distances: Distances,
+  policy: Policy,
+  miles_before: Size,
+  stops: [Stop],
+) -> Statement {
+  require can_price(distances, stops)
   claim result.policy == policy and result.miles_before == miles_before
-  claim result.split == split_day(policy.deduction, stops)
+  claim result.split == split_day(distances, policy.deduction, stops)
 
-  split = split_day(policy.deduction, stops)
+  split = split_day(distances, policy.deduction, stops)
   banded = bands(policy.threshold, miles_before, split.business)
   possible: List<Charge> = match policy.fuel {
     :own => [

@@ -1,8 +1,9 @@
 import ./helpers { school_run }
+import ./sample { sample }
 
 // The school run has 23 business miles, 26 of commuting and 5 private.
 fn claimed_after(miles_before: Size) -> Int {
-  statement(Policy {}, miles_before, school_run()).claimed
+  statement(sample, Policy {}, miles_before, school_run()).claimed
 }
 
 test "a day that ends on the threshold is all at the first rate" {
@@ -22,6 +23,6 @@ test "a day that starts on the threshold is all at the later rate" {
 }
 
 test "with a fuel card she claims nothing, and owes for commuting and private miles" {
-  result = statement(Policy { fuel: :card }, 9985, school_run())
+  result = statement(sample, Policy { fuel: :card }, 9985, school_run())
   expect (result.claimed, result.owed) == (0, 31 * 15)
 }

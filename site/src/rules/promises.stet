@@ -1,21 +1,26 @@
 // The promises that compare one day with another, and the harms that must never happen. Each is
-// proved for every policy, every point in the year and every list of stops.
+// proved for every table of distances, every policy, every point in the year and every list of
+// stops that the table has the distances for.
 import time { Date }
 import ./day { Day }
+import ./distances { Distances, no_short_cut }
 import ./interview { Answer, Interview }
 import ./journeys {
-  End, business_miles, home, end_at, miles_driven, miles_for_business, miles_without_errands,
+  End, business_between, home, end_at, miles_driven, miles_for_business, miles_without_errands,
   split_day,
 }
 import ./logbook { Logbook, business_on }
 import ./money { priced_by_the_mile, statement }
-import ./places { Place, miles_between, no_short_cut }
+import ./needs { can_price, knows_drive }
+import ./places { Place }
 import ./policy { Deduction, Policy }
+import ./sample { sample }
 import ./stops { Stop, work_in }
 
 // Adding a personal stop, anywhere in the day, never increases the claim or reduces what's owed.
 // It leaves the business miles alone too, so it can't move a later day across the threshold.
 pub proof fn an_errand_never_pays(
+  distances: Distances,
   policy: Policy,
   miles_before: Size,
   stops: [Stop],
@@ -23,15 +28,16 @@ pub proof fn an_errand_never_pays(
   at: Int,
 ) {
   require 0 <= at < longer.size and not longer[at].reason.is_work and longer.without(at) == stops
+  require can_price(distances, stops) and can_price(distances, longer)
 
-  spec plain = statement(policy, miles_before, stops)
-  spec with_errand = statement(policy, miles_before, longer)
+  spec plain = statement(distances, policy, miles_before, stops)
+  spec with_errand = statement(distances, policy, miles_before, longer)
   claim with_errand.claimed == plain.claimed
   claim with_errand.split.business == plain.split.business
   claim with_errand.owed >= plain.owed
 
-  errand_adds_no_business(policy.deduction, home, longer, at)
-  stop_saves_no_miles(:home, longer, at)
+  errand_adds_no_business(distances, policy.deduction, home, longer, at)
+  stop_saves_no_miles(distances, :home, longer, at)
 
   // The prover can do without this, but only after a long search.
   more_miles_cost_no_less(
@@ -50,23 +56,25 @@ proof fn more_miles_cost_no_less(fewer: Int, more: Int, rate: Int) {
 // question and the answer, unless they add a work stop, the claim stays and what's owed doesn't
 // fall. It's a plain function, which nothing calls, since a lemma can't edit a day.
 pub fn an_answered_errand_never_pays(
+  distances: Distances,
   policy: Policy,
   miles_before: Size,
   day: Day,
   asked: Interview,
   answer: Answer,
 ) -> Bool {
-  require asked.at <= day.stops.size and not asked.is_change
+  require asked.at <= day.stops.size and not asked.is_change and can_price(distances, day.stops)
   claim result
 
   var changed = copy day
   _ = asked.hear(answer, edit changed)
   if changed != day and changed.stops[asked.at].reason.is_work { return true }
+  if not can_price(distances, changed.stops) { return true }  // It has no figures yet.
 
-  plain = statement(policy, miles_before, day.stops)
-  answered = statement(policy, miles_before, changed.stops)
+  plain = statement(distances, policy, miles_before, day.stops)
+  answered = statement(distances, policy, miles_before, changed.stops)
   proof if changed != day {
-    an_errand_never_pays(policy, miles_before, day.stops, changed.stops, asked.at)
+    an_errand_never_pays(distances, policy, miles_before, day.stops, changed.stops, asked.at)
   }
 
   answered.claimed == plain.claimed
@@ -91,15 +99,15 @@ pub fn a_logged_errand_never_pays(
 
   var longer = book.day_on(date) else Day()
   longer.insert(at, errand.place, errand.reason, attendance: errand.attendance)
-  proof errand_adds_no_business(policy.deduction, home, longer.stops, at)
-  proof stop_saves_no_miles(:home, longer.stops, at)
+  proof errand_adds_no_business(sample, policy.deduction, home, longer.stops, at)
+  proof stop_saves_no_miles(sample, :home, longer.stops, at)
 
   var changed = copy book
   changed.set_day(date, longer)
   prove changed.logged_in(year, it => business_on(policy, it))
     == book.logged_in(year, it => business_on(policy, it))
-  prove changed.logged_in(year, it => miles_driven(:home, it.day.stops))
-    >= book.logged_in(year, it => miles_driven(:home, it.day.stops))
+  prove changed.logged_in(year, it => miles_driven(sample, :home, it.day.stops))
+    >= book.logged_in(year, it => miles_driven(sample, :home, it.day.stops))
   prove changed.logged_before(policy, other_date) == book.logged_before(policy, other_date)
 
   plain = book.priced_year(policy, year)
@@ -109,64 +117,96 @@ pub fn a_logged_errand_never_pays(
     and changed.miles_before(policy, other_date) == book.miles_before(policy, other_date)
 }
 
-proof fn errand_adds_no_business(deduction: Deduction, from: End, stops: [Stop], at: Int) {
+proof fn errand_adds_no_business(
+  distances: Distances,
+  deduction: Deduction,
+  from: End,
+  stops: [Stop],
+  at: Int,
+) {
   require 0 <= at < stops.size and not stops[at].reason.is_work
-  claim miles_for_business(deduction, from, stops)
-    == miles_for_business(deduction, from, stops.without(at))
+  claim miles_for_business(distances, deduction, from, stops)
+    == miles_for_business(distances, deduction, from, stops.without(at))
 
   if at > 0 {
-    errand_adds_no_business(deduction, from, stops[1..], at - 1)
-    errand_adds_no_business(deduction, end_at(stops[0]), stops[1..], at - 1)
+    errand_adds_no_business(distances, deduction, from, stops[1..], at - 1)
+    errand_adds_no_business(distances, deduction, end_at(stops[0]), stops[1..], at - 1)
   }
 }
 
-proof fn stop_saves_no_miles(here: Place, stops: [Stop], at: Int) {
+proof fn stop_saves_no_miles(distances: Distances, here: Place, stops: [Stop], at: Int) {
   require 0 <= at < stops.size
-  claim miles_driven(here, stops) >= miles_driven(here, stops.without(at))
+  require knows_drive(distances, here, stops) and knows_drive(distances, here, stops.without(at))
+  claim miles_driven(distances, here, stops) >= miles_driven(distances, here, stops.without(at))
 
   if at > 0 {
-    stop_saves_no_miles(stops[0].place, stops[1..], at - 1)
+    stop_saves_no_miles(distances, stops[0].place, stops[1..], at - 1)
   } else {
-    no_short_cut(here, stops[0].place, if stops.size > 1 { stops[1].place } else { :home })
+    no_short_cut(
+      distances,
+      here,
+      [stops[0].place],
+      if stops.size > 1 { stops[1].place } else { :home },
+    )
   }
 }
 
 // The day that hers is compared with has the same business miles, commuting and claim, and differs
 // by just her private miles. So it doesn't matter how many errands there are, or where they go.
 pub proof fn only_private_miles_go_with_the_errands(
+  distances: Distances,
   policy: Policy,
   miles_before: Size,
   stops: [Stop],
 ) {
-  spec driven = statement(policy, miles_before, stops)
-  spec plain = statement(policy, miles_before, work_in(stops))
+  require can_price(distances, stops)
+
+  spec driven = statement(distances, policy, miles_before, stops)
+  spec plain = statement(distances, policy, miles_before, work_in(stops))
+  claim can_price(distances, work_in(stops))
   claim plain.split.business == driven.split.business
   claim plain.split.commuting == driven.split.commuting
   claim plain.split.private == 0
   claim plain.claimed == driven.claimed and plain.owed <= driven.owed
 
-  only_work_counts(policy.deduction, home, stops)
+  only_work_counts(distances, policy.deduction, home, stops)
 }
 
-proof fn only_work_counts(deduction: Deduction, from: End, stops: [Stop]) {
+proof fn only_work_counts(distances: Distances, deduction: Deduction, from: End, stops: [Stop]) {
   spec work = stops.filter(stop => stop.reason.is_work)
-  claim miles_for_business(deduction, from, work) == miles_for_business(deduction, from, stops)
-  claim miles_without_errands(from.place, work) == miles_without_errands(from.place, stops)
-  claim miles_driven(from.place, work) == miles_without_errands(from.place, stops)
+  claim miles_for_business(distances, deduction, from, work)
+    == miles_for_business(distances, deduction, from, stops)
+  claim miles_without_errands(distances, from.place, work)
+    == miles_without_errands(distances, from.place, stops)
+  claim miles_driven(distances, from.place, work)
+    == miles_without_errands(distances, from.place, stops)
 
   if stops.size > 0 {
-    only_work_counts(deduction, from, stops[1..])
-    only_work_counts(deduction, end_at(stops[0]), stops[1..])
+    only_work_counts(distances, deduction, from, stops[1..])
+    only_work_counts(distances, deduction, end_at(stops[0]), stops[1..])
   }
 }
 
 // Nobody is paid for a mile that they didn't drive, or charged for one.
-pub proof fn only_driven_miles_count(policy: Policy, miles_before: Size, stops: [Stop]) {
-  spec day = statement(policy, miles_before, stops)
-  claim day.claimed <= miles_driven(:home, stops) * max(policy.first_rate, policy.later_rate)
-  claim day.owed <= miles_driven(:home, stops) * policy.private_rate
+pub proof fn only_driven_miles_count(
+  distances: Distances,
+  policy: Policy,
+  miles_before: Size,
+  stops: [Stop],
+) {
+  require can_price(distances, stops)
 
-  no_mile_earns_more(policy, miles_before, day.split.business, miles_driven(:home, stops))
+  spec day = statement(distances, policy, miles_before, stops)
+  claim day.claimed
+    <= miles_driven(distances, :home, stops) * max(policy.first_rate, policy.later_rate)
+  claim day.owed <= miles_driven(distances, :home, stops) * policy.private_rate
+
+  no_mile_earns_more(
+    policy,
+    miles_before,
+    day.split.business,
+    miles_driven(distances, :home, stops),
+  )
 }
 
 proof fn no_mile_earns_more(policy: Policy, miles_before: Int, count: Int, driven: Int) {
@@ -182,15 +222,17 @@ proof fn no_mile_earns_more(policy: Policy, miles_before: Int, count: Int, drive
 // Going to one regular workplace and back earns nothing, whatever errands are run on the way, and
 // however often she's called out to it again.
 pub proof fn a_commute_never_pays(
+  distances: Distances,
   policy: Policy,
   miles_before: Size,
   stops: [Stop],
   workplace: Place,
 ) {
   require every stop in stops { is_commuting_to(workplace, stop) }
-  claim statement(policy, miles_before, stops).claimed == 0
+  require can_price(distances, stops)
+  claim statement(distances, policy, miles_before, stops).claimed == 0
 
-  commuting_is_never_business(policy.deduction, home, stops, workplace)
+  commuting_is_never_business(distances, policy.deduction, home, stops, workplace)
 }
 
 spec fn is_commuting_to(workplace: Place, stop: Stop) -> Bool {
@@ -199,6 +241,7 @@ spec fn is_commuting_to(workplace: Place, stop: Stop) -> Bool {
 }
 
 proof fn commuting_is_never_business(
+  distances: Distances,
   deduction: Deduction,
   from: End,
   stops: [Stop],
@@ -206,10 +249,11 @@ proof fn commuting_is_never_business(
 ) {
   require from == home or from == End { place: workplace, role: :regular }
   require every stop in stops { is_commuting_to(workplace, stop) }
-  claim miles_for_business(deduction, from, stops) == 0
+  claim miles_for_business(distances, deduction, from, stops) == 0
 
   if stops.size > 0 {
     commuting_is_never_business(
+      distances,
       deduction,
       if stops[0].reason.is_work { end_at(stops[0]) } else { from },
       stops[1..],
@@ -221,24 +265,32 @@ proof fn commuting_is_never_business(
 // She isn't short-changed either. However her day begins and ends, a drive straight from one
 // workplace to the next is counted as business.
 pub proof fn a_drive_between_workplaces_always_counts(
+  distances: Distances,
   deduction: Deduction,
   stops: [Stop],
   at: Int,
 ) {
-  require 0 <= at < stops.size - 1
+  require 0 <= at < stops.size - 1 and can_price(distances, stops)
   require every stop in stops[at..at + 2] { stop.reason.is_work and stop.place != :home }
-  claim split_day(deduction, stops).business >= miles_between(stops[at].place, stops[at + 1].place)
+  claim split_day(distances, deduction, stops).business
+    >= distances.length(stops[at].place, stops[at + 1].place)
 
-  business_includes(deduction, home, stops, at)
+  business_includes(distances, deduction, home, stops, at)
 }
 
-proof fn business_includes(deduction: Deduction, from: End, stops: [Stop], at: Int) {
+proof fn business_includes(
+  distances: Distances,
+  deduction: Deduction,
+  from: End,
+  stops: [Stop],
+  at: Int,
+) {
   require 0 <= at < stops.size - 1 and stops[at].reason.is_work and stops[at + 1].reason.is_work
-  claim miles_for_business(deduction, from, stops)
-    >= business_miles(deduction, end_at(stops[at]), end_at(stops[at + 1]))
+  claim miles_for_business(distances, deduction, from, stops)
+    >= business_between(distances, deduction, end_at(stops[at]), end_at(stops[at + 1]))
 
   if at > 0 {
-    business_includes(deduction, from, stops[1..], at - 1)
-    business_includes(deduction, end_at(stops[0]), stops[1..], at - 1)
+    business_includes(distances, deduction, from, stops[1..], at - 1)
+    business_includes(distances, deduction, end_at(stops[0]), stops[1..], at - 1)
   }
 }

@@ -2,7 +2,7 @@
 import ../current
 import ../painting { paint, runs }
 import ../rules/journeys { journeys }
-import ../rules/places { Place, miles_between }
+import ../rules/places { Place }
 import ../rules/stops { Role, Stop }
 import ../words
 import ./place_icon { PlaceIcon }
@@ -28,7 +28,7 @@ fn milestones(stops: [Stop]) -> List<Milestone> {
   var last = Milestone { mile: 0, place: :home, role: :home }
   var found: List<Milestone> = [last]
   for (place, role) in stops.map(stop => (stop.place, stop.role())) + [(Place.home, Role.home)] {
-    last = Milestone { mile: last.mile + miles_between(last.place, place), place, role }
+    last = Milestone { mile: last.mile + current.distances.miles(last.place, place), place, role }
     found.push(last)
   }
 
@@ -41,7 +41,8 @@ fn percent(miles: Int) -> F64 {
 }
 
 view Strip(label: Str, stops: [Stop]) {
-  live painted = paint(journeys(current.policy.deduction, stops))
+  live painted =
+    paint(current.distances, journeys(current.distances, current.policy.deduction, stops))
 
   <figure class="strip">
     <figcaption>

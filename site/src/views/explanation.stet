@@ -13,7 +13,7 @@ pub view Journeys() {
         <li>
           <h3>{words.journey_title(journey)}</h3>
           <SplitBadges split={journey.split}/>
-          <p>{words.explain_journey(journey, current.policy.deduction)}</p>
+          <p>{words.explain_journey(current.distances, journey, current.policy.deduction)}</p>
         </li>
       }
     </ol>
@@ -43,7 +43,9 @@ action copy_explanation() {
     "An example"
   }
 
-  if await Clipboard.write(words.explain_day(title, current.trips, current.statement)) {
+  if await Clipboard.write(
+    words.explain_day(current.distances, title, current.trips, current.statement)
+  ) {
     toasts.show("Copied, ready to paste into an expense form.", kind: :success)
   } else {
     toasts.show("This browser wouldn't copy it.", kind: :error)

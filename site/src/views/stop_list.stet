@@ -4,7 +4,7 @@ import extra/sortable { Sortable }
 import ../current
 import ../questions
 import ../rules/interview { Interview, about_existing_stop }
-import ../rules/places { Place, miles_between }
+import ../rules/places { Place }
 import ../rules/stops { Role, Stop }
 import ../words
 import ./place_icon { PlaceIcon }
@@ -17,7 +17,7 @@ fn Row.name(self) -> Text { "stop {@at + 1}, {@stop.place.label}" }
 
 live rows = List.filled_by(current.day.stops.size, at => {
   stop = current.day.stops[at]
-  Row { at, stop, miles: miles_between(current.day.place_before(at), stop.place) }
+  Row { at, stop, miles: current.distances.miles(current.day.place_before(at), stop.place) }
 })
 
 table role_label(role: Role) -> Str {
@@ -54,7 +54,7 @@ pub view StopList() {
         </Sortable>
         <Drive
           at={@end}
-          miles={miles_between(current.day.place_before(@end), :home)}
+          miles={current.distances.miles(current.day.place_before(@end), :home)}
           label="Add a stop on the way home"
         />
         <AtHome label="Home again"/>

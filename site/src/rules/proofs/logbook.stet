@@ -41,7 +41,7 @@ proof fn days_add_up(policy: Policy, opening: Int, entries: [Entry], days: [Pric
   require are_priced_in_order(policy, opening, entries, days)
 
   spec business = entries[..days.size].sum(it => business_on(policy, it))
-  spec driven = entries[..days.size].sum(it => miles_driven(:home, it.day.stops))
+  spec driven = entries[..days.size].sum(it => miles_driven(sample, :home, it.day.stops))
   claim days.sum(it => it.statement.split.business) == business and business >= 0
   claim business
       + days.sum(it => it.statement.split.commuting)
