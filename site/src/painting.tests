@@ -1,8 +1,7 @@
-import ./rules/helpers { school_run }
+import ./rules/helpers { SampleStop, school_run }
 import ./rules/journeys { journeys, split_day }
 import ./rules/policy { Deduction }
 import ./rules/sample { sample }
-import ./rules/stops { Stop }
 
 test "the school run's private miles are painted around the school, which is at mile 33" {
   found = runs(paint(sample, journeys(sample, :usual_commute, school_run())))
@@ -12,7 +11,7 @@ test "the school run's private miles are painted around the school, which is at 
 
 test "a picture has as many miles of each colour as the figures say" (
   deduction: Deduction,
-  stops: List<Stop>,
+  stops: List<SampleStop>,
 ) {
   found = runs(paint(sample, journeys(sample, deduction, stops)))
   for use in Use.all {

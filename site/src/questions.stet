@@ -1,6 +1,7 @@
 // The wording of each question, and of the answers that are offered.
 import ./rules/day { Day }
 import ./rules/interview { Answer, Interview }
+import ./rules/names { Names }
 import ./rules/places { Place }
 import ./rules/stops { Reason }
 
@@ -22,19 +23,19 @@ table reason_hint(reason: Reason) -> Str {
   :errand     => "Lunch, shopping, exercise or an appointment."
 }
 
-pub fn heading(interview: Interview, day: Day) -> Text {
+pub fn heading(names: Names, interview: Interview, day: Day) -> Text {
   match interview.question {
     :which_place if interview.at == 0 => "Where did you go first?"
-    :which_place => "Where did you go after {after(day.place_before(interview.at))}?"
+    :which_place => "Where did you go after {after(names, day.place_before(interview.at))}?"
     :why(:home) => "Why did you go home?"
-    :why(place) => "Why did you stop at {place.phrase}?"
-    :how_often(place, _) => "Has {place.phrase} become a regular workplace?"
-    :how_long(place, _) => "For how long will you have worked at {place.phrase}?"
+    :why(place) => "Why did you stop at {names.phrase(place)}?"
+    :how_often(place, _) => "Has {names.phrase(place)} become a regular workplace?"
+    :how_long(place, _) => "For how long will you have worked at {names.phrase(place)}?"
   }
 }
 
-fn after(place: Place) -> Text {
-  if place == :home { "that stop at home" } else { place.phrase }
+fn after(names: Names, place: Place) -> Text {
+  if place == :home { "that stop at home" } else { names.phrase(place) }
 }
 
 pub fn guidance(interview: Interview) -> Str? {

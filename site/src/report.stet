@@ -4,6 +4,7 @@ import fields
 import time { Date }
 import ./rules/logbook { PricedDay }
 import ./rules/money { priced_by_the_mile }
+import ./rules/names { Names }
 import ./rules/policy { Fuel }
 import ./words
 
@@ -23,7 +24,7 @@ pub data Row {
 
 pub Row is fields.Fields
 
-pub fn row(day: PricedDay) -> Row {
+pub fn row(names: Names, day: PricedDay) -> Row {
   claim result.business + result.commuting + result.private == result.driven
   claim result.pence == match day.statement.policy.fuel {
     :own => priced_by_the_mile(
@@ -37,7 +38,7 @@ pub fn row(day: PricedDay) -> Row {
   split = day.statement.split
   Row {
     date: day.entry.date,
-    route: words.route(day.entry.day.stops),
+    route: words.route(names, day.entry.day.stops),
     business: split.business,
     commuting: split.commuting,
     private: split.private,

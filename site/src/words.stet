@@ -5,6 +5,7 @@ import ./rules/distances { Distances }
 import ./rules/journeys { Journey }
 import ./rules/logbook { SiteAnswer }
 import ./rules/money { Charge, Statement }
+import ./rules/names { Names }
 import ./rules/places { Place }
 import ./rules/policy { Deduction, Fuel, Policy }
 import ./rules/stops { Attendance, Stop }
@@ -20,14 +21,16 @@ pub fn date(day: Date) -> Text { zone.format("%a %-d %b %Y", day.start_of_day())
 pub fn tax_year(year: Int) -> Text { "{year}/{(year + 1).floor_mod(100).zero_pad(2)}" }
 
 // Each place once, as in "the gym, the school and Gran's".
-pub fn places(listed: [Place]) -> Text {
+pub fn places(names: Names, listed: [Place]) -> Text {
   var phrases = List<Text>()
-  for place in Set.of(listed) { phrases.push(place.phrase) }
+  for place in Set.of(listed) { phrases.push(names.phrase(place)) }
   last = phrases.pop() else return ""
   if phrases.is_empty() { last } else { "{phrases.join(", ")} and {last}" }
 }
 
-pub fn route(stops: [Stop]) -> Text { stops.map(stop => stop.place.label).join(" → ") }
+pub fn route(names: Names, stops: [Stop]) -> Text {
+  stops.map(stop => names.label(stop.place)).join(" → ")
+}
 
 pub table fuel_label(fuel: Fuel) -> Str {
   :own  => "I buy the fuel"
@@ -40,29 +43,34 @@ table standing(attendance: Attendance) -> Str {
   :long_posting  => "a regular workplace, where you worked two days a week or more, for more than 24 months"
 }
 
-pub fn reminder(last: SiteAnswer) -> Text {
-  "On {date(last.date)} you said that {last.site.phrase} was {standing(last.attendance)}."
+pub fn reminder(names: Names, last: SiteAnswer) -> Text {
+  "On {date(last.date)} you said that {names.phrase(last.site)} was {standing(last.attendance)}."
 }
 
-pub fn no_longer_regular(last: SiteAnswer) -> Text {
-  "On {date(last.date)} you said that {last.site.phrase} was a regular workplace, and this day says that it's temporary. Your answer stands, but your fleet office may query it."
+pub fn no_longer_regular(names: Names, last: SiteAnswer) -> Text {
+  "On {date(last.date)} you said that {names.phrase(last.site)} was a regular workplace, and this day says that it's temporary. Your answer stands, but your fleet office may query it."
 }
 
-pub fn journey_title(journey: Journey) -> Text {
-  "{journey.from.place.label} → {journey.to.place.label}"
+pub fn journey_title(names: Names, journey: Journey) -> Text {
+  "{names.label(journey.from.place)} → {names.label(journey.to.place)}"
 }
 
-pub fn explain_journey(distances: Distances, journey: Journey, deduction: Deduction) -> Text {
+pub fn explain_journey(
+  names: Names,
+  distances: Distances,
+  journey: Journey,
+  deduction: Deduction,
+) -> Text {
   rule = match journey.kind() {
     :no_work => return "This trip had no work in it, so all of it is private."
-    :commute => explain_commute(journey)
-    :home_and_site => explain_deduction(distances, journey, deduction)
+    :commute => explain_commute(names, journey)
+    :home_and_site => explain_deduction(names, distances, journey, deduction)
     :between_workplaces if journey.direct_miles() == 0 => "Your work didn't take you anywhere new."
     :between_workplaces =>
       "The {miles(journey.direct_miles())} between two workplaces are business."
   }
 
-  if journey.errands.is_empty() { rule } else { "{rule} {explain_errands(journey)}" }
+  if journey.errands.is_empty() { rule } else { "{rule} {explain_errands(names, journey)}" }
 }
 
 // The end of a journey that isn't home.
@@ -70,13 +78,18 @@ fn workplace(journey: Journey) -> Place {
   if journey.from.role == :home { journey.to.place } else { journey.from.place }
 }
 
-fn explain_commute(journey: Journey) -> Text {
+fn explain_commute(names: Names, journey: Journey) -> Text {
   place = workplace(journey)
-  status = if place == :office { "The office is" } else { "{place.label} has become" }
+  status = if place == :office { "The office is" } else { "{names.label(place)} has become" }
   "{status} a regular workplace, so the {miles(journey.direct_miles())} between there and home are commuting."
 }
 
-fn explain_deduction(distances: Distances, journey: Journey, deduction: Deduction) -> Text {
+fn explain_deduction(
+  names: Names,
+  distances: Distances,
+  journey: Journey,
+  deduction: Deduction,
+) -> Text {
   (business, commuting) = (journey.split.business, journey.split.commuting)
   direct = miles(journey.direct_miles())
   usual = "your usual {distances.miles(:home, :office)}-mile commute"
@@ -89,11 +102,11 @@ fn explain_deduction(distances: Distances, journey: Journey, deduction: Deductio
     :nothing => "The policy deducts nothing, so all {direct} are business."
   }
 
-  "{workplace(journey).label} is a temporary workplace. {effect}"
+  "{names.label(workplace(journey))} is a temporary workplace. {effect}"
 }
 
-fn explain_errands(journey: Journey) -> Text {
-  stopping = "Stopping at {places(journey.errands)}"
+fn explain_errands(names: Names, journey: Journey) -> Text {
+  stopping = "Stopping at {places(names, journey.errands)}"
   if journey.split.private == 0 { return "{stopping} added nothing to the drive." }
   "{stopping} made the drive {miles(journey.split.total())}, and the extra {miles(journey.split.private)} {if journey.split.private == 1 { "is" } else { "are" }} private."
 }
@@ -162,6 +175,7 @@ fn charge_line(charge: Charge, policy: Policy) -> Line {
 
 // The whole explanation as plain text, to paste into an expense form.
 pub fn explain_day(
+  names: Names,
   distances: Distances,
   title: Str,
   trips: [Journey],
@@ -169,7 +183,9 @@ pub fn explain_day(
 ) -> Text {
   (split, deduction) = (statement.split, statement.policy.deduction)
   summary = "{split.business} business + {split.commuting} commuting + {split.private} private"
-  reasons = trips.map(it => "{journey_title(it)}: {explain_journey(distances, it, deduction)}")
+  reasons = trips.map(
+    it => "{journey_title(names, it)}: {explain_journey(names, distances, it, deduction)}"
+  )
   sum = sum_lines(statement).map(line => "{line.label}: {pounds(line.pence)}")
   "{title}\n{summary} = {miles(split.total())}\n\n{reasons.join("\n")}\n\n{sum.join("\n")}"
 }

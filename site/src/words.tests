@@ -1,4 +1,4 @@
-import ./rules/helpers { errand, regular, school_run, work }
+import ./rules/helpers { SampleStop, errand, regular, school_run, work }
 import ./rules/journeys { journeys }
 import ./rules/money { statement }
 import ./rules/sample { sample }
@@ -6,10 +6,10 @@ import ./rules/stops { Stop }
 
 expect pounds(5) == "£0.05"
 expect pounds(180_000) == "£1,800.00"
-expect places([:gym, :school, :gym, :gran]) == "the gym, the school and Gran's"
+expect places(Names(), [:gym, :school, :gym, :gran]) == "the gym, the school and Gran's"
 
 fn first_explanation(deduction: Deduction, stops: [Stop]) -> Text {
-  explain_journey(sample, journeys(sample, deduction, stops)[0], deduction)
+  explain_journey(Names(), sample, journeys(sample, deduction, stops)[0], deduction)
 }
 
 test "each deduction is explained, whether or not it takes anything off" {
@@ -33,7 +33,11 @@ test "an errand is explained, even if it adds a single mile or none" {
     == "This trip had no work in it, so all of it is private."
 }
 
-test "the lines of the sum add up to the amount" (policy: Policy, before: u16, stops: List<Stop>) {
+test "the lines of the sum add up to the amount" (
+  policy: Policy,
+  before: u16,
+  stops: List<SampleStop>,
+) {
   day = statement(sample, policy, before, stops)
   var lines = sum_lines(day)
   expect lines.pop()?.pence == day.claimed + day.owed
@@ -43,7 +47,7 @@ test "the lines of the sum add up to the amount" (policy: Policy, before: u16, s
 test "each line of the sum comes to the miles and the rate that it names" (
   policy: Policy,
   before: u16,
-  stops: List<Stop>,
+  stops: List<SampleStop>,
 ) {
   lines = sum_lines(statement(sample, policy, before, stops))
   for line in lines[..lines.size - 1] {

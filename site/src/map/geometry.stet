@@ -1,5 +1,5 @@
 // Where things are on the map. It's a sketch, so its lengths are only roughly to scale.
-import ../rules/places { Place }
+import ../rules/places { SamplePlace }
 import ../rules/roads { Road }
 
 pub const width = 850.0
@@ -12,7 +12,7 @@ pub data Point { x: F64, y: F64 }
 
 fn point(x: F64, y: F64) -> Point { Point { x, y } }
 
-pub table position(place: Place) -> Point {
+pub table position(place: SamplePlace) -> Point {
   :home       => point(75.0, 345.0)
   :office     => point(405.0, 345.0)
   :depot      => point(575.0, 245.0)
@@ -25,6 +25,7 @@ pub table position(place: Place) -> Point {
   :gym        => point(235.0, 415.0)
   :cafe       => point(600.0, 405.0)
   :gran       => point(75.0, 70.0)
+  :own(_)     => never
 }
 
 fn between(from: Point, to: Point, share: F64) -> Point {

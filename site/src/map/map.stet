@@ -4,7 +4,7 @@ import ../current
 import ../painting { Use, paint }
 import ../rules/interview { about_next_stop }
 import ../rules/journeys { journeys }
-import ../rules/places { Place }
+import ../rules/places { Place, sample_places }
 import ../rules/sample { sample }
 import ../views/question
 import ../views/split { MilesBadge }
@@ -66,7 +66,7 @@ pub view DayMap() {
           for lane in @drawn { <PaintedLane lane={lane}/> }
           if @replayed is not none { <Car/> }
         </svg>
-        for place in Place.all {
+        for place in sample_places key place.number() {
           <Marker place={place} stops={@stops} on.click={choose(place)}/>
         }
       </div>

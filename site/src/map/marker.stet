@@ -1,6 +1,6 @@
 // A place on the map, which is a button.
 import ../current
-import ../rules/places { Place }
+import ../rules/places { Place, sample_label }
 import ../rules/stops { Role, Stop }
 import ../views/place_icon { PlaceIcon }
 import ./geometry { position }
@@ -31,13 +31,13 @@ pub view Marker(place: Place, stops: [Stop], on.click) {
     class="plain marker role-{@role?.name else "none"}"
     class.asked-about={current.open_interview?.place() == place}
     class.near-top={position(place).y < 100.0}
-    aria-label="{place.label} on the map"
+    aria-label="{sample_label(place)} on the map"
     style.left="{100.0 * position(place).x / geometry.width}%"
     style.top="{100.0 * position(place).y / geometry.height}%"
     on.click={on.click()}
   >
     <span class="disc"><PlaceIcon place={place}/></span>
     if not @numbers.is_empty() { <span class="stop-number">{@numbers.join(", ")}</span> }
-    <span class="name">{place.label}</span>
+    <span class="name">{sample_label(place)}</span>
   </button>
 }

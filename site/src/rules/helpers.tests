@@ -3,6 +3,8 @@ import ./day { Day }
 import ./places { Place }
 import ./stops { Stop }
 
+pub type SampleStop = Stop where it.place is not :own(_)
+
 pub fn work(place: Place) -> Stop { Stop { id: 0, place, reason: :job } }
 
 pub fn regular(place: Place) -> Stop { Stop { ..work(place), attendance: :long_posting } }

@@ -1,4 +1,4 @@
-import ./helpers { errand, regular, school_run, work }
+import ./helpers { SampleStop, errand, regular, school_run, work }
 import ./sample { sample }
 
 // The business, commuting and private miles.
@@ -57,7 +57,10 @@ test "lunch at home is a detour, but a call-out starts a new trip" {
   expect miles(:nothing, [work(:pumps), work(:home), work(:pumps)]) == (84, 0, 0)
 }
 
-test "the journeys pass through every stop, in order" (deduction: Deduction, stops: List<Stop>) {
+test "the journeys pass through every stop, in order" (
+  deduction: Deduction,
+  stops: List<SampleStop>,
+) {
   passed = journeys(sample, deduction, stops).flat_map(it => it.errands + [it.to.place])
   expect passed == stops.map(it => it.place) + [Place.home]
 }

@@ -182,8 +182,10 @@ pub fn Logbook.no_longer_regular(self, entry: Entry) -> List<SiteAnswer> {
         and any stop in entry.day.stops { stop.place == answer.site and stop.role() == :temporary })
   }
 
-  Place.all
-    .filter(site => entry.day.stops.any(it => it.place == site and it.role() == :temporary))
+  temporary = entry.day.stops.filter(it => it.role() == :temporary).map(it => it.place)
+  Set.of(temporary)
+    .keys()
+    .sorted_by(site => site.number())
     .filter_map(site => @last_answer(site, entry.date))
     .filter(it => it.attendance == :long_posting)
 }

@@ -1,5 +1,4 @@
-import ./helpers { day_of }
-import ./stops { Stop }
+import ./helpers { SampleStop, day_of }
 
 fn on(text: Str) -> Date { Date.read(text) else panic("that's a date") }
 
@@ -39,7 +38,7 @@ test "the count starts again on 6 April" {
 test "a day on its own is priced as it is in its year" (
   policy: Policy,
   opening: YearMiles,
-  logged: List<(u8, List<Stop>)>,
+  logged: List<(u8, List<SampleStop>)>,
 ) {
   var book = Logbook()
   book.set_opening_miles(2026, opening)

@@ -2,7 +2,7 @@
 // model was written from README.md, and shares only the table of distances. Keep it apart from
 // them.
 import time { Date }
-import ./helpers { day_of }
+import ./helpers { SampleStop, day_of }
 import ./journeys { Split }
 import ./logbook { Logbook }
 import ./places { Place, miles_between }
@@ -23,7 +23,7 @@ table When      | text: Str    | year: Int {
 
 fn When.date(self) -> Date { Date.read(@text) else panic("that's a date") }
 
-type Stops = List<Stop> where it.size <= 6
+type Stops = List<SampleStop> where it.size <= 6
 type Step = log(When, Stops) | remove(When) | bring_forward(When, u8)
 type Steps = List<Step> where it.size <= 12
 

@@ -1,22 +1,57 @@
-// The places in the sample county, and the table of distances between them.
+// The places that a day can stop at, and the distances between those in the sample county.
 
-// `phrase` is the name as it reads in the middle of a sentence.
-pub table Place | label: Str      | phrase: Str {
-  home          | "Home"          | "home"
-  office        | "Office"        | "the office"
-  depot         | "Parts depot"   | "the parts depot"
-  pumps         | "Harlow Pumps"  | "Harlow Pumps"
-  foods         | "Kestrel Foods" | "Kestrel Foods"
-  waterworks    | "Waterworks"    | "the waterworks"
-  hospital      | "Wold Hospital" | "Wold Hospital"
-  school        | "School"        | "the school"
-  market        | "Supermarket"   | "the supermarket"
-  gym           | "Gym"           | "the gym"
-  cafe          | "Ferry Café"    | "the Ferry Café"
-  gran          | "Gran's"        | "Gran's"
+// Home and Office are in both tables. Her other places are numbered in the order that she added
+// them.
+pub type Place =
+  | home
+  | office
+  | depot
+  | pumps
+  | foods
+  | waterworks
+  | hospital
+  | school
+  | market
+  | gym
+  | cafe
+  | gran
+  | own(Size)
+
+pub type SamplePlace = Place where it is not :own(_)
+
+pub const sample_places: List<SamplePlace> = [
+  :home, :office, :depot, :pumps, :foods, :waterworks, :hospital, :school, :market, :gym, :cafe,
+  :gran,
+]
+
+// Each place has a small number of its own, to index a list by.
+pub fn Place.number(self) -> Size {
+  if self is :own(at) { 12 + at } else { about(self).0 }
 }
 
-// Whole miles by the shortest road. The rows and the columns are both in the order of `Place`.
+pub fn sample_label(place: SamplePlace) -> Str { about(place).1 }
+
+// The name as it reads in the middle of a sentence.
+pub fn sample_phrase(place: SamplePlace) -> Str { about(place).2 }
+
+table about(place: SamplePlace) -> (Size, Str, Str) {
+  :home       => (0, "Home", "home")
+  :office     => (1, "Office", "the office")
+  :depot      => (2, "Parts depot", "the parts depot")
+  :pumps      => (3, "Harlow Pumps", "Harlow Pumps")
+  :foods      => (4, "Kestrel Foods", "Kestrel Foods")
+  :waterworks => (5, "Waterworks", "the waterworks")
+  :hospital   => (6, "Wold Hospital", "Wold Hospital")
+  :school     => (7, "School", "the school")
+  :market     => (8, "Supermarket", "the supermarket")
+  :gym        => (9, "Gym", "the gym")
+  :cafe       => (10, "Ferry Café", "the Ferry Café")
+  :gran       => (11, "Gran's", "Gran's")
+  :own(_)     => never
+}
+
+// Whole miles by the shortest road. The rows and the columns are both in the order of
+// `sample_places`.
 const distances: [[u8; 12]; 12] = [
   [0, 13, 22, 21, 34, 30, 29, 10, 8, 7, 22, 15],
   [13, 0, 9, 15, 21, 17, 16, 8, 15, 8, 9, 22],
@@ -32,25 +67,22 @@ const distances: [[u8; 12]; 12] = [
   [15, 22, 30, 14, 31, 39, 23, 14, 7, 22, 31, 0],
 ]
 
-pub fn miles_between(from: Place, to: Place) -> Int {
+pub fn miles_between(from: SamplePlace, to: SamplePlace) -> Int {
   claim result >= 0
   claim (result == 0) == (from == to)
 
-  distances[Int(from)][Int(to)]
+  distances[from.number()][to.number()]
 }
 
-claim every from: Place {
-  every to: Place { miles_between(from, to) == miles_between(to, from) }
+claim every from: SamplePlace {
+  every to: SamplePlace { miles_between(from, to) == miles_between(to, from) }
 }
 
 // Going by way of a third place is never a short cut. If it were, an errand could make a day
 // shorter, and its private miles would be negative.
-pub proof fn no_short_cut(from: Place, via: Place, to: Place) {
+pub proof fn no_short_cut(from: SamplePlace, via: SamplePlace, to: SamplePlace) {
   claim miles_between(from, to) <= miles_between(from, via) + miles_between(via, to)
 }
 
 expect miles_between(:home, :office) == 13
 expect miles_between(:gran, :waterworks) == 39
-
-// Each place has a small number of its own, to index a list by.
-pub fn Place.number(self) -> Size { Int(self) }

@@ -1,7 +1,7 @@
 // The county's roads. No claim depends on them. They say which way to draw a drive on the map.
-import ./places { Place, miles_between }
+import ./places { SamplePlace, miles_between, sample_places }
 
-pub data Road { from: Place, to: Place }
+pub data Road { from: SamplePlace, to: SamplePlace }
 
 // Each of these can be driven in both directions.
 pub const roads: List<Road> = [
@@ -13,14 +13,14 @@ pub const roads: List<Road> = [
   road(:school, :market), road(:market, :gran),
 ]
 
-fn road(from: Place, to: Place) -> Road { Road { from, to } }
+fn road(from: SamplePlace, to: SamplePlace) -> Road { Road { from, to } }
 
 pub fn Road.miles(self) -> Int { miles_between(@from, @to) }
 
 pub fn Road.reversed(self) -> Road { road(@to, @from) }
 
 // The roads of the shortest drive, in order, and each in the direction that it's driven.
-pub fn route(from: Place, to: Place) -> List<Road> {
+pub fn route(from: SamplePlace, to: SamplePlace) -> List<Road> {
   var taken = List<Road>(), here = from
   while here != to {
     next = first_road(here, to) else panic("the roads don't match the table of distances")
@@ -31,7 +31,7 @@ pub fn route(from: Place, to: Place) -> List<Road> {
   taken
 }
 
-fn first_road(from: Place, to: Place) -> Road? {
+fn first_road(from: SamplePlace, to: SamplePlace) -> Road? {
   for listed in roads {
     leaving = if listed.to == from { listed.reversed() } else { listed }
     is_on_the_way = leaving.miles() + miles_between(leaving.to, to) == miles_between(from, to)
@@ -45,8 +45,8 @@ expect route(:home, :home).is_empty()
 expect route(:pumps, :home) == [road(:pumps, :market), road(:market, :home)]
 
 test "every distance in the table is the length of a drive along the roads" {
-  for from in Place.all {
-    for to in Place.all {
+  for from in sample_places {
+    for to in sample_places {
       expect route(from, to).sum(taken => taken.miles()) == miles_between(from, to)
     }
   }

@@ -1,5 +1,6 @@
 // The day as it was driven, above the same day without its errands, on one scale.
 import ../current
+import ../log
 import ../painting { paint, runs }
 import ../rules/journeys { journeys }
 import ../rules/places { Place }
@@ -63,7 +64,7 @@ view Strip(label: Str, stops: [Stop]) {
       for at, milestone in milestones(stops) key at {
         <span
           class="disc role-{milestone.role.name}"
-          data-tip={milestone.place.label}
+          data-tip={log.names.label(milestone.place)}
           style.left="{percent(milestone.mile)}%"
         >
           <PlaceIcon place={milestone.place}/>

@@ -1,16 +1,21 @@
 // The table of distances that every figure comes from.
 import fields
 import extra/data_table
-import ../rules/places { Place, miles_between }
+import ../rules/places { Place, miles_between, sample_label, sample_places }
 import ./place_icon { PlaceIcon }
 
 data Row { from: Place }
 Row is fields.Fields
 
 pub view DistancesScreen() {
-  live columns = [data_table.column("from", "From", sortable: false)]
-    + Place.all.map(to => data_table.column(to.name, to.label, numeric: true, has_data: false))
-  live table = data_table.table(Place.all.map(from => Row { from }), row => row.from.name, @columns)
+  live columns = [data_table.column("from", "From", sortable: false)] + sample_places.map(
+    to => data_table.column("{to.number()}", sample_label(to), numeric: true, has_data: false)
+  )
+  live table = data_table.table(
+    sample_places.map(from => Row { from }),
+    row => "{row.from.number()}",
+    @columns,
+  )
 
   <div class="stack">
     <header>
@@ -22,8 +27,10 @@ pub view DistancesScreen() {
     <div class="panel">
       <data_table.Table table={@table} label="Miles between places" cards={false} class="pin-first">
         view cell(row, field) {
-          match Place.from_name(field) {
-            none => <strong class="place"><PlaceIcon place={row.from}/>{row.from.label}</strong>
+          match field.to_int().map(at => sample_places[at]) {
+            none => <strong class="place">
+              <PlaceIcon place={row.from}/>{sample_label(row.from)}
+            </strong>
             some(to) if to == row.from => <span class="muted">"–"</span>
             some(to) => "{miles_between(row.from, to)}"
           }

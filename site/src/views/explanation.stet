@@ -2,6 +2,7 @@
 import icons { Icon }
 import widgets/toasts
 import ../current
+import ../log
 import ../words
 import ./split { SplitBadges }
 
@@ -11,9 +12,11 @@ pub view Journeys() {
     <ol class="journeys">
       for at, journey in current.trips key at {
         <li>
-          <h3>{words.journey_title(journey)}</h3>
+          <h3>{words.journey_title(log.names, journey)}</h3>
           <SplitBadges split={journey.split}/>
-          <p>{words.explain_journey(current.distances, journey, current.policy.deduction)}</p>
+          <p>
+            {words.explain_journey(log.names, current.distances, journey, current.policy.deduction)}
+          </p>
         </li>
       }
     </ol>
@@ -44,7 +47,7 @@ action copy_explanation() {
   }
 
   if await Clipboard.write(
-    words.explain_day(current.distances, title, current.trips, current.statement)
+    words.explain_day(log.names, current.distances, title, current.trips, current.statement)
   ) {
     toasts.show("Copied, ready to paste into an expense form.", kind: :success)
   } else {

@@ -20,7 +20,7 @@ pub view LogbookScreen() {
 
   live years = Set.of(log.book.years() + [@year, tax_year(current.date)]).keys().sorted()
   live priced = log.book.priced_year(fleet.policy, @year)
-  live rows = @priced.days.map(report.row)
+  live rows = @priced.days.map(day => report.row(log.names, day))
 
   <div class="stack">
     <header class="row">
@@ -120,7 +120,8 @@ view SiteWarnings(date: Date) {
 
   for last in log.book.no_longer_regular(Entry { date, day }) {
     <small class="warning site-warning">
-      <Icon name={icons.triangle_alert}/>" {last.site.label} was regular on {words.date(last.date)}"
+      <Icon name={icons.triangle_alert}/>
+      " {log.names.label(last.site)} was regular on {words.date(last.date)}"
     </small>
   }
 }

@@ -18,4 +18,5 @@ table drawing(place: Place) -> icons.Drawing {
   :gym        => icons.dumbbell
   :cafe       => icons.coffee
   :gran       => icons.heart
+  :own(_)     => icons.map_pin
 }

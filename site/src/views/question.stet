@@ -1,9 +1,10 @@
 // The card that asks about a stop.
 import icons { Icon }
 import ../current
+import ../log
 import ../questions { Choice }
 import ../rules/interview { Answer, Interview }
-import ../rules/places { Place }
+import ../rules/places { Place, sample_places }
 import ../words
 import ./place_icon { PlaceIcon }
 
@@ -21,9 +22,9 @@ pub fn give(answer: Answer) {
 pub view QuestionCard(interview: Interview) {
   <section class="panel question" aria-labelledby="question">
     <small>"Stop {interview.at + 1}"</small>
-    <h2 id="question" tabindex="-1">{questions.heading(interview, current.day)}</h2>
+    <h2 id="question" tabindex="-1">{questions.heading(log.names, interview, current.day)}</h2>
     if questions.guidance(interview) is some(guidance) { <p class="muted">{guidance}</p> }
-    if current.reminder is some(last) { <p class="reminder">{words.reminder(last)}</p> }
+    if current.reminder is some(last) { <p class="reminder">{words.reminder(log.names, last)}</p> }
     if interview.question == :which_place {
       <PlaceTiles here={current.day.place_before(interview.at)}/>
     }
@@ -34,10 +35,10 @@ pub view QuestionCard(interview: Interview) {
 
 view PlaceTiles(here: Place) {
   <div class="tiles">
-    for place in Place.all {
+    for place in sample_places key place.number() {
       <button disabled={place == here} on.click={give(:place(place))}>
         <PlaceIcon place={place}/>
-        {place.label}
+        {log.names.label(place)}
       </button>
     }
   </div>

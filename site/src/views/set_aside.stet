@@ -2,6 +2,7 @@
 import icons { Icon }
 import ../current
 import ../desk { Draft }
+import ../log
 import ../words
 
 pub view SetAside() {
@@ -17,7 +18,7 @@ view UnloggedDay(draft: Draft) {
   <div class="unlogged">
     <div>
       <button class="link" on.click={go_back_to(draft)}>"Go back to {@date}"</button>
-      <small class="muted">{words.route(draft.day.stops)}</small>
+      <small class="muted">{words.route(log.names, draft.day.stops)}</small>
     </div>
     <button
       class="ghost icon small"

@@ -2,6 +2,7 @@
 import icons { Icon }
 import extra/sortable { Sortable }
 import ../current
+import ../log
 import ../questions
 import ../rules/interview { Interview, about_existing_stop }
 import ../rules/places { Place }
@@ -13,7 +14,7 @@ import ./question
 // `miles` is the drive from the stop before.
 data Row { at: Size, stop: Stop, miles: Int }
 
-fn Row.name(self) -> Text { "stop {@at + 1}, {@stop.place.label}" }
+fn Row.name(self) -> Text { "stop {@at + 1}, {log.names.label(@stop.place)}" }
 
 live rows = List.filled_by(current.day.stops.size, at => {
   stop = current.day.stops[at]
@@ -45,7 +46,7 @@ pub view StopList() {
         <Sortable
           items={@rows}
           id={row => row.stop.id}
-          name={row => row.stop.place.label}
+          name={row => log.names.label(row.stop.place)}
           label="Stops"
           class="stops"
           on.move={current.move_stop(value.from.index, value.to.index)}
@@ -112,7 +113,7 @@ view StopRow(row: Row) {
     <div class="stop role-{@role.name}" class.asked-about={@is_asked_about}>
       <span class="disc"><PlaceIcon place={row.stop.place}/></span>
       <div class="about">
-        <strong>{row.stop.place.label}</strong>
+        <strong>{log.names.label(row.stop.place)}</strong>
         <small>{questions.reason_label(row.stop.reason)}</small>
         <small class="role">{role_label(@role)}</small>
       </div>

@@ -1,5 +1,6 @@
 // The answer: what she can claim or what she owes, and how her miles divide.
 import ../current
+import ../log
 import ../rules/policy { Fuel }
 import ../words
 import ./split { SplitSum }
@@ -24,7 +25,7 @@ pub view Verdict() {
       }
     </div>
     for last in current.no_longer_regular {
-      <p class="alert warning" role="status">{words.no_longer_regular(last)}</p>
+      <p class="alert warning" role="status">{words.no_longer_regular(log.names, last)}</p>
     }
   </section>
 }
