@@ -100,6 +100,23 @@ pub proof fn no_short_cut(distances: Distances, from: Place, via: List<Place>, t
   prove not is_short_cut(distances.legs, from, via, to)
 }
 
+// Every distance in `before` is here too, and is the same.
+pub spec fn Distances.agrees_with(self, before: Distances) -> Bool {
+  every from: Place {
+    every to: Place {
+      if before.knows(from, to) {
+        @knows(from, to) and @length(from, to) == before.length(from, to)
+      }
+    }
+  }
+}
+
+pub spec fn Distances.has_same_legs(self, before: Distances) -> Bool {
+  every from: Place {
+    every to: Place { @knows(from, to) == before.knows(from, to) }
+  }
+}
+
 // Each distance once.
 pub fn Distances.listed(self) -> List<Distance> {
   var found = List<Distance>()

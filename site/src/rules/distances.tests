@@ -1,6 +1,4 @@
-fn distance(from: Place, to: Place, miles: Miles) -> Distance {
-  Distance { leg: Leg { from, to }, miles }
-}
+import ./helpers { distance }
 
 fn chain() -> Distances {
   Distances().with_all([

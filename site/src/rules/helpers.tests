@@ -1,5 +1,7 @@
 // Short ways to write a stop. The sums don't look at a stop's id.
 import ./day { Day }
+import ./distances { Distance, Leg, Miles }
+import ./own_table { TableChange }
 import ./places { Place }
 import ./stops { Stop }
 
@@ -22,4 +24,22 @@ pub fn day_of(stops: [Stop]) -> Day {
   }
 
   day
+}
+
+pub fn distance(from: Place, to: Place, miles: Miles) -> Distance {
+  Distance { leg: Leg { from, to }, miles }
+}
+
+pub const acme = Place.own(0)
+pub const crane = Place.own(1)
+pub const nursery = Place.own(2)
+
+// The table that the tests of her own places start from.
+pub fn first_changes() -> List<TableChange> {
+  [
+    :give(distance(:home, :office, 10)),
+    :add_place("Acme", 30, 24),
+    :add_place("Crane", 25, 18),
+    :add_place("Nursery", 3, 8),
+  ]
 }
