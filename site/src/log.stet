@@ -13,7 +13,7 @@ live earlier = storage.slot("logbook", Logbook())
 live saved = storage.slot("logbook", @earlier.value, area: :unsent)
 
 pub live book = @saved.value
-pub live names = Names()
+pub live names = @book.own.names
 pub live is_unreadable = @saved.is_unreadable or (@saved.found is none and @earlier.is_unreadable)
 
 pub fn set_opening_miles(year: Int, miles: YearMiles) {

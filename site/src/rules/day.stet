@@ -3,7 +3,10 @@ import json { Json }
 import ./places { Place }
 import ./stops { Attendance, Reason, Stop }
 
-pub type Day { pub readonly stops: List<Stop> = [] }
+// Which table a day's places and distances come from.
+pub type Source = sample | own
+
+pub type Day { pub readonly stops: List<Stop> = [], pub readonly source: Source = :sample }
   // A site can't be a regular workplace at one stop and a temporary one at another.
   // allow(slow-guard): a day has a handful of stops.
   claim every one in @stops {
@@ -28,7 +31,7 @@ pub proof fn a_place_has_one_standing(day: Day, one: Stop, other: Stop) {
   claim not (one.role() == :regular and other.role() == :temporary)
 }
 
-pub fn Day.new() -> Day { Day {} }
+pub fn Day.new(source: Source = :sample) -> Day { Day { source } }
 
 // What she has already said today about how much she works at a place.
 pub fn Day.attendance_at(self, place: Place) -> Attendance? {
@@ -43,12 +46,12 @@ pub fn Day.attendance_at(self, place: Place) -> Attendance? {
 // A stop that's answered again gets a new id, which doesn't make it a different day.
 pub fn Day.has_same_answers(self, other: Day) -> Bool {
   claim result
-    == (@stops.size == other.stops.size and every at, stop in @stops {
+    == (@source == other.source and @stops.size == other.stops.size and every at, stop in @stops {
       same = other.stops[at]
       stop.place == same.place and stop.reason == same.reason and stop.attendance == same.attendance
     })
 
-  @stops.map(without_id) == other.stops.map(without_id)
+  @source == other.source and @stops.map(without_id) == other.stops.map(without_id)
 }
 
 fn without_id(stop: Stop) -> Stop { Stop { ..stop, id: 0 } }
@@ -67,6 +70,7 @@ pub fn Day.insert(
   attendance: Attendance = :occasional,
 ) {
   require at <= @stops.size
+  claim @source == old @source
   claim @stops[at].place == place
     and @stops[at].reason == reason
     and @stops[at].attendance == attendance

@@ -2,12 +2,15 @@
 import json { Json }
 import time { Date }
 import ./day { Day }
+import ./distances { Distance, Distances }
 import ./journeys {
   Split, home, miles_driven, miles_for_business, miles_without_errands, split_day, total_of,
 }
 import ./money { Statement, priced_by_the_mile, statement }
+import ./needs { can_price }
+import ./own_table { Correction, OwnTable, TableChange }
 import ./places { Place }
-import ./policy { Policy, YearMiles }
+import ./policy { Deduction, Policy, YearMiles }
 import ./sample { sample }
 import ./stops { Attendance }
 
@@ -26,10 +29,26 @@ pub Entry is Json
 
 // Only the answers are kept, and never a price. So logging an earlier day, or changing the policy,
 // reprices the days that it affects. A date has one day at most, so none is counted twice.
-pub type Logbook { days: Map<Date, Day> = Map(), brought_forward: Map<Int, YearMiles> = Map() }
+// Her table is saved with the days, so that no crash or other tab can leave one without the other.
+pub type Logbook {
+  days: Map<Date, Day> = Map(),
+  brought_forward: Map<Int, YearMiles> = Map(),
+  pub readonly own: OwnTable = OwnTable(),
+}
+  // Every logged day has all its distances.
+  claim every _, day in @days { is_complete(@own.distances, day) }
+
 pub Logbook is Json
 
 pub fn Logbook.new() -> Logbook { Logbook {} }
+
+pub fn distances_for(hers: Distances, day: Day) -> read Distances {
+  if day.source == :own { hers } else { sample }
+}
+
+pub fn is_complete(hers: Distances, day: Day) -> Bool {
+  can_price(distances_for(hers, day), day.stops)
+}
 
 pub fn Logbook.day_on(self, date: Date) -> Day? { @days.get(date) }
 
@@ -40,9 +59,10 @@ pub fn Logbook.has(self, entry: Entry) -> Bool {
 
 // With none, this takes the date out of the logbook.
 pub fn Logbook.set_day(edit self, date: Date, take day: Day?) {
+  require day is not some(logged) or is_complete(@own.distances, logged)
   claim @day_on(date) == day
   claim every other: Date { other == date or @day_on(other) == (old self).day_on(other) }
-  claim identical(@brought_forward, old @brought_forward)
+  claim identical(@brought_forward, old @brought_forward) and identical(@own, old @own)
 
   match day {
     some(logged) => @days[date] = logged
@@ -62,7 +82,7 @@ pub type Change {
 // To move a day, give what it was logged as. If that date has other answers now, it's left alone.
 // Returns none if the day is refused.
 pub fn Logbook.log(edit self, entry: Entry, today: Date, moved_from: Entry?) -> Change? {
-  claim (result is none) == (entry.date > today)
+  claim (result is none) == (entry.date > today or not is_complete(old @own.distances, entry.day))
   claim if result is none { identical(self, old self) } else { @day_on(entry.date) == entry.day }
 
   // A moved day leaves its old date, and every other date keeps what it had.
@@ -78,7 +98,7 @@ pub fn Logbook.log(edit self, entry: Entry, today: Date, moved_from: Entry?) -> 
     date <= today or @day_on(date) is none or @day_on(date) == (old self).day_on(date)
   }
 
-  if entry.date > today { return none }
+  if entry.date > today or not is_complete(@own.distances, entry.day) { return none }
   var change = Change { date: entry.date, before: @day_on(entry.date), after: entry.day }
   if moved_from is some(origin) and origin.date != entry.date and @has(origin) {
     change.moved = @day_on(origin.date).map(day => Entry { date: origin.date, day })
@@ -111,8 +131,12 @@ pub fn Logbook.undo(edit self, change: Change) -> Bool {
   }
 
   if @day_on(change.date) != change.after { return false }
+  if change.before is some(day) and not is_complete(@own.distances, day) { return false }
   if change.moved is some(moved) {
-    if @day_on(moved.date) is not none { return false }
+    if @day_on(moved.date) is not none or not is_complete(@own.distances, moved.day) {
+      return false
+    }
+
     @set_day(moved.date, moved.day)
   }
 
@@ -141,9 +165,41 @@ pub fn Logbook.set_opening_miles(edit self, year: Int, miles: YearMiles) {
     @opening_miles(other) == if other == year { miles } else { (old self).opening_miles(other) }
   }
 
-  claim identical(@days, old @days)
+  claim identical(@days, old @days) and identical(@own, old @own)
 
   @brought_forward[year] = miles
+}
+
+// Adding, renaming or putting away a place, or giving a missing distance.
+pub fn Logbook.change_table(edit self, change: TableChange) {
+  claim identical(self, Logbook { ..old self, own: @own })
+  claim every _, day in @days { has_same_miles(@own.distances, old @own.distances, day) }
+
+  @own.change(change)
+}
+
+// Under any policy, the day has the same miles of each kind by both tables.
+pub spec fn has_same_miles(hers: Distances, before: Distances, day: Day) -> Bool {
+  (now, then) = (distances_for(hers, day), distances_for(before, day))
+  miles_driven(now, :home, day.stops) == miles_driven(then, :home, day.stops)
+    and miles_without_errands(now, :home, day.stops)
+      == miles_without_errands(then, :home, day.stops)
+    and every deduction: Deduction {
+      miles_for_business(now, deduction, home, day.stops)
+        == miles_for_business(then, deduction, home, day.stops)
+    }
+}
+
+pub fn Logbook.correct(edit self, corrected: [Distance]) -> Correction {
+  claim identical(self, Logbook { ..old self, own: @own })
+
+  @own.correct(corrected)
+}
+
+pub fn Logbook.undo_correction(edit self, correction: Correction) {
+  claim identical(self, Logbook { ..old self, own: @own })
+
+  @own.undo(correction)
 }
 
 // What she said on a logged day about how much she works at a site.
@@ -197,14 +253,22 @@ pub spec fn Logbook.everything(self) -> [Entry] {
   @days.entry_list().map(it => Entry { date: it.key, day: it.value })
 }
 
-pub spec fn business_on(policy: Policy, entry: Entry) -> Int {
-  miles_for_business(sample, policy.deduction, home, entry.day.stops)
+pub spec fn business_on(hers: Distances, policy: Policy, entry: Entry) -> Int {
+  miles_for_business(distances_for(hers, entry.day), policy.deduction, home, entry.day.stops)
+}
+
+pub spec fn driven_on(hers: Distances, entry: Entry) -> Int {
+  miles_driven(distances_for(hers, entry.day), :home, entry.day.stops)
 }
 
 // The business miles that are logged on the earlier days of a date's own tax year.
 pub spec fn Logbook.logged_before(self, policy: Policy, date: Date) -> Int {
   @everything().sum(it => {
-    if tax_year(it.date) == tax_year(date) and it.date < date { business_on(policy, it) } else { 0 }
+    if tax_year(it.date) == tax_year(date) and it.date < date {
+      business_on(@own.distances, policy, it)
+    } else {
+      0
+    }
   })
 }
 
@@ -244,10 +308,15 @@ pub fn Logbook.miles_before(self, policy: Policy, date: Date) -> Size {
   year = @entries(tax_year(date))
   var miles: Size = @opening_miles(tax_year(date))
   for at, entry in year {
-    invariant miles == @opening_miles(tax_year(date)) + business_before(policy, year[..at], date)
+    invariant miles
+      == @opening_miles(tax_year(date)) + business_before(@own.distances, policy, year[..at], date)
 
     if entry.date < date {
-      miles += split_day(sample, policy.deduction, entry.day.stops).business
+      miles += split_day(
+        distances_for(@own.distances, entry.day),
+        policy.deduction,
+        entry.day.stops,
+      ).business
     }
   }
 
@@ -258,13 +327,13 @@ pub fn Logbook.miles_before(self, policy: Policy, date: Date) -> Size {
 pub data PricedDay { entry: Entry, statement: Statement }
 
 // The statement is for that day's own stops, under this policy.
-pub spec fn PricedDay.is_priced_by(self, policy: Policy) -> Bool {
+pub spec fn PricedDay.is_priced_by(self, hers: Distances, policy: Policy) -> Bool {
   split = @statement.split
   @statement.policy == policy
-    and split.business == business_on(policy, @entry)
-    and split.business + split.commuting == miles_without_errands(sample, :home, @entry.day.stops)
-    and split.business + split.commuting + split.private
-      == miles_driven(sample, :home, @entry.day.stops)
+    and split.business == business_on(hers, policy, @entry)
+    and split.business + split.commuting
+      == miles_without_errands(distances_for(hers, @entry.day), :home, @entry.day.stops)
+    and split.business + split.commuting + split.private == driven_on(hers, @entry)
 }
 
 // `closing_miles` is the year's business miles, with those that aren't in the logbook.
@@ -277,8 +346,8 @@ pub data PricedYear {
 }
 
 pub fn Logbook.priced_year(self, policy: Policy, year: Int) -> PricedYear {
-  spec business = @logged_in(year, it => business_on(policy, it))
-  spec driven = @logged_in(year, it => miles_driven(sample, :home, it.day.stops))
+  spec business = @logged_in(year, it => business_on(@own.distances, policy, it))
+  spec driven = @logged_in(year, it => driven_on(@own.distances, it))
 
   // The year's miles add up, and each of its business miles is paid once, at its own rate.
   claim result.split.business == business
@@ -296,32 +365,37 @@ pub fn Logbook.priced_year(self, policy: Policy, year: Int) -> PricedYear {
   // Each of the year's days is there once, in order, and starts from the miles of those before it.
   claim result.days.map(it => it.entry) == @entries(year)
   claim every day in result.days {
-    day.is_priced_by(policy)
+    day.is_priced_by(@own.distances, policy)
       and day.statement.miles_before
         == @opening_miles(year) + @logged_before(policy, day.entry.date)
   }
 
   entries = @entries(year)
-  priced = price_in_order(policy, @opening_miles(year), entries)
+  priced = price_in_order(@own.distances, policy, @opening_miles(year), entries)
 
   // The list is sorted, so the days ahead of one are just those with earlier dates.
   prove every at in 0..entries.size {
-    entries[..at].sum(it => business_on(policy, it)) == @logged_before(policy, entries[at].date)
+    entries[..at].sum(it => business_on(@own.distances, policy, it))
+      == @logged_before(policy, entries[at].date)
   } by {
-    earlier_days_come_first(policy, entries, at)
+    earlier_days_come_first(@own.distances, policy, entries, at)
     order_is_ignored(self, policy, entries, entries[at].date)
   }
 
   // Sorting a year's days doesn't change what they add up to.
-  proof filter_sum(@everything(), it => tax_year(it.date) == year, it => business_on(policy, it))
   proof filter_sum(
     @everything(),
     it => tax_year(it.date) == year,
-    it => miles_driven(sample, :home, it.day.stops),
+    it => business_on(@own.distances, policy, it),
   )
-  prove entries.sum(it => business_on(policy, it)) == business
-  prove entries.sum(it => miles_driven(sample, :home, it.day.stops)) == driven
-  proof days_add_up(policy, @opening_miles(year), entries, priced)
+  proof filter_sum(
+    @everything(),
+    it => tax_year(it.date) == year,
+    it => driven_on(@own.distances, it),
+  )
+  prove entries.sum(it => business_on(@own.distances, policy, it)) == business
+  prove entries.sum(it => driven_on(@own.distances, it)) == driven
+  proof days_add_up(@own.distances, policy, @opening_miles(year), entries, priced)
 
   split = total_of(priced.map(it => it.statement.split))
   claimed = priced.sum(it => it.statement.claimed)
@@ -335,18 +409,24 @@ pub fn Logbook.priced_year(self, policy: Policy, year: Int) -> PricedYear {
   }
 }
 
-fn price_in_order(policy: Policy, opening: YearMiles, entries: [Entry]) -> List<PricedDay> {
+fn price_in_order(
+  hers: Distances,
+  policy: Policy,
+  opening: YearMiles,
+  entries: [Entry],
+) -> List<PricedDay> {
+  proved require every entry in entries { is_complete(hers, entry.day) }
   claim result.map(it => it.entry) == entries
-  claim are_priced_in_order(policy, opening, entries, result)
+  claim are_priced_in_order(hers, policy, opening, entries, result)
 
   var priced = List<PricedDay>(), so_far: Size = opening
   for done, entry in entries {
-    invariant so_far == opening + entries[..done].sum(it => business_on(policy, it))
+    invariant so_far == opening + entries[..done].sum(it => business_on(hers, policy, it))
 
     // The prover can find this for itself, but it's what the loop is for.
-    invariant are_priced_in_order(policy, opening, entries, priced)
+    invariant are_priced_in_order(hers, policy, opening, entries, priced)
 
-    worked_out = statement(sample, policy, so_far, entry.day.stops)
+    worked_out = statement(distances_for(hers, entry.day), policy, so_far, entry.day.stops)
     so_far += worked_out.split.business
     priced.push(PricedDay { entry, statement: worked_out })
   }

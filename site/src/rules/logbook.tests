@@ -1,4 +1,4 @@
-import ./helpers { SampleStop, day_of }
+import ./helpers { SampleStop, acme, crane, day_of, distance, errand, first_changes, nursery, work }
 
 fn on(text: Str) -> Date { Date.read(text) else panic("that's a date") }
 
@@ -55,4 +55,46 @@ test "a day on its own is priced as it is in its year" (
   }
 
   expect json.try_decode<Logbook>(json.encode(book)) == book
+}
+
+fn with_her_table() -> Logbook {
+  var book = Logbook()
+  for change in first_changes() { book.change_table(change) }
+  book
+}
+
+test "a day is refused until it has the leg that an errand kept her from driving" {
+  var book = with_her_table()
+  today = on("2027-03-01")
+  entry = Entry {
+    date: today,
+    day: day_of([work(acme), errand(nursery), work(crane)], source: :own),
+  }
+
+  for given in [
+    distance(acme, nursery, 28),
+    distance(nursery, crane, 23),
+    distance(acme, crane, 9),
+  ] {
+    expect book.log(entry, today, none) is none
+    book.change_table(:give(given))
+  }
+
+  expect book.log(entry, today, none) is not none and claims(book, 2026) == [792]
+  saved = json.encode(book)
+  expect json.try_decode<Logbook>(saved) == book
+  expect json.try_decode<Logbook>(saved.replace(`"source":"own"`, `"source":"sample"`)) is none
+}
+
+test "a day at her office isn't the same day as one at the sample's" {
+  var book = with_her_table()
+  date = on("2027-03-01")
+  book.set_day(date, day_of([work(:office)]))
+  expect not book.has(Entry { date, day: day_of([work(:office)], source: :own) })
+}
+
+test "a logbook that was saved before she could have a table is the sample's" {
+  day = `{"stops":[{"id":1,"place":"foods","reason":"job","attendance":"occasional"}]}`
+  book = json.decode<Logbook>("\{\"days\":\{\"2027-01-04\":{day}\},\"brought_forward\":[]\}")
+  expect claims(book, 2026) == [42 * 18] and not book.own.is_set_up()
 }

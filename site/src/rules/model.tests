@@ -2,12 +2,12 @@
 // model was written from README.md, and shares only the table of distances. Keep it apart from
 // them.
 import time { Date }
-import ./helpers { SampleStop, day_of }
+import ./helpers { SampleStop, day_of, distance }
 import ./journeys { Split }
-import ./logbook { Logbook }
-import ./places { Place, miles_between }
+import ./logbook { Entry, Logbook }
+import ./places { Place, miles_between, sample_places }
 import ./policy { Deduction, Policy }
-import ./stops { Stop }
+import ./stops { Attendance, Reason, Stop }
 
 // In order, and on both sides of each boundary that could be mistaken for a tax year's.
 table When      | text: Str    | year: Int {
@@ -49,25 +49,37 @@ fn legs(stops: [Stop]) -> List<(Place, Place)> {
   List.filled_by(places.size - 1, at => (places[at], places[at + 1]))
 }
 
-fn commuting_in(deduction: Deduction, from: Place, to: Place, stops: [Stop]) -> Int {
+// The miles of each leg that a table has, in both directions.
+type Chart = Map<(Place, Place), Int>
+
+fn sample_chart() -> Chart {
+  var chart = Chart()
+  for from in sample_places {
+    for to in sample_places { chart[(from, to)] = miles_between(from, to) }
+  }
+
+  chart
+}
+
+fn commuting_in(chart: Chart, deduction: Deduction, from: Place, to: Place, stops: [Stop]) -> Int {
   if from != :home and to != :home { return 0 }
-  (workplace, miles) = (if from == :home { to } else { from }, miles_between(from, to))
+  (workplace, miles) = (if from == :home { to } else { from }, chart[(from, to)])
   if is_regular(workplace, stops) { return miles }
   match deduction {
-    :usual_commute => min(miles, 13)
-    :beyond_office => miles - min(miles, miles_between(workplace, :office))
+    :usual_commute => min(miles, chart[(:home, :office)])
+    :beyond_office => miles - min(miles, chart[(workplace, :office)])
     :nothing => 0
   }
 }
 
 // Counts `odometer`, which is the year's business miles, up a mile at a time.
-fn drive(policy: Policy, stops: [Stop], edit odometer: Int) -> Figures {
-  var day = Figures { private: legs(stops).sum(((from, to)) => miles_between(from, to)) }
+fn drive(chart: Chart, policy: Policy, stops: [Stop], edit odometer: Int) -> Figures {
+  var day = Figures { private: legs(stops).sum(((from, to)) => chart[(from, to)]) }
   for (from, to) in legs(stops.filter(is_work)) {
-    commuting = commuting_in(policy.deduction, from, to, stops)
-    day.private -= miles_between(from, to)
+    commuting = commuting_in(chart, policy.deduction, from, to, stops)
+    day.private -= chart[(from, to)]
     day.commuting += commuting
-    day.business += miles_between(from, to) - commuting
+    day.business += chart[(from, to)] - commuting
   }
 
   for _ in 0..day.business {
@@ -134,7 +146,7 @@ test "a logbook agrees with driving each year a mile at a time" (
       expect book.miles_before(policy, when.date()) == odometer
       stops = logged.get(when) else continue
       dates.push(when.date())
-      days.push(drive(policy, stops, edit odometer))
+      days.push(drive(sample_chart(), policy, stops, edit odometer))
     }
 
     priced = book.priced_year(policy, year)
@@ -147,5 +159,109 @@ test "a logbook agrees with driving each year a mile at a time" (
 
     // Otherwise the logbook's screen wouldn't offer that year.
     expect book.years().has(year) == (not days.is_empty() or opening.has(year))
+  }
+}
+
+// Her places stand on a grid of streets, where no way round is ever a short cut. Each keeps to its
+// own avenue, so no two are in one spot.
+type Avenue = Int where 0 <= it < 5
+type OwnStops = List<(Avenue, Reason, Attendance)> where it.size <= 4
+
+type OwnStep =
+  | log_sample(When, Stops)
+  | log_own(When, OwnStops)
+  | give(Avenue, Avenue)
+  | correct(Avenue, street: u8, is_undone: Bool)
+  | rename_and_put_away
+
+type OwnSteps = List<OwnStep> where it.size <= 16
+
+const her_places: List<Place> = [:home, :office, :own(0), :own(1), :own(2)]
+
+fn blocks(streets: [Int], one: Int, other: Int) -> Int {
+  (one - other).abs() + (streets[one] - streets[other]).abs()
+}
+
+fn own_chart(streets: [Int], given: Set<(Int, Int)>) -> Chart {
+  var chart = Chart()
+  for one, from in her_places {
+    for other, to in her_places {
+      is_known =
+        one == other or min(one, other) < 2 or given.has((min(one, other), max(one, other)))
+      if is_known { chart[(from, to)] = blocks(streets, one, other) }
+    }
+  }
+
+  chart
+}
+
+test "her own days and the sample's agree with driving one year a mile at a time" (
+  sample: Policy,
+  threshold: u8,
+  steps: OwnSteps,
+) {
+  policy = Policy { ..sample, threshold }
+  var streets: List<Int> = [0, 9, 30, 22, 3], given = Set<(Int, Int)>()
+  var book = Logbook(), logged = Map<When, (Bool, List<Stop>)>()
+  book.change_table(:give(distance(:home, :office, blocks(streets, 0, 1))))
+  for at in 2..5 {
+    book.change_table(:add_place("Site {at}", blocks(streets, 0, at), blocks(streets, 1, at)))
+  }
+
+  for count, step in steps {
+    chart = own_chart(streets, given)
+    match step {
+      :log_sample(when, stops) => {
+        _ = book.log(Entry { date: when.date(), day: day_of(stops) }, when.date(), none)
+        logged[when] = (false, stops.map(it => it))
+      }
+      :log_own(when, told) => {
+        stops = told.map(((at, reason, attendance)) => Stop {
+          id: 0,
+          place: her_places[at],
+          reason,
+          attendance,
+        })
+
+        has_all = (legs(stops) + legs(stops.filter(is_work))).all(leg => chart.has(leg))
+        entry = Entry { date: when.date(), day: day_of(stops, source: :own) }
+        expect (book.log(entry, when.date(), none) is not none) == has_all
+        if has_all { logged[when] = (true, stops) }
+      }
+      :give(one, other) => if not chart.has((her_places[one], her_places[other])) {
+        miles = blocks(streets, one, other)
+        book.change_table(:give(distance(her_places[one], her_places[other], miles)))
+        _ = given.add((min(one, other), max(one, other)))
+      }
+      :correct(moved, street, is_undone) => {
+        var after = copy streets
+        after[moved] = street
+        others = [0, 1, 2, 3, 4].filter(
+          at => at != moved and chart.has((her_places[moved], her_places[at]))
+        )
+        done = book.correct(
+          others.map(at => distance(her_places[moved], her_places[at], blocks(after, moved, at)))
+        )
+        if is_undone { book.undo_correction(done) } else { streets = after }
+      }
+      :rename_and_put_away => {
+        book.change_table(:rename(count % 3, "Name {count}"))
+        book.change_table(:put_away(count % 3, true))
+      }
+    }
+  }
+
+  for year in 2025..=2027 {
+    var odometer = 0, days = List<Figures>()
+    for when in When.all.filter(it => it.year == year) {
+      expect book.miles_before(policy, when.date()) == odometer
+      (is_own, stops) = logged.get(when) else continue
+      chart = if is_own { own_chart(streets, given) } else { sample_chart() }
+      days.push(drive(chart, policy, stops, edit odometer))
+    }
+
+    expect book.priced_year(policy, year).days
+        .map(it => figures(it.statement.split, it.statement.claimed, it.statement.owed))
+      == days
   }
 }

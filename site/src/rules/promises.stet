@@ -2,19 +2,18 @@
 // proved for every table of distances, every policy, every point in the year and every list of
 // stops that the table has the distances for.
 import time { Date }
-import ./day { Day }
+import ./day { Day, Source }
 import ./distances { Distances, no_short_cut }
 import ./interview { Answer, Interview }
 import ./journeys {
   End, business_between, home, end_at, miles_driven, miles_for_business, miles_without_errands,
   split_day,
 }
-import ./logbook { Logbook, business_on }
+import ./logbook { Logbook, business_on, distances_for, driven_on, is_complete }
 import ./money { priced_by_the_mile, statement }
 import ./needs { can_price, knows_drive }
 import ./places { Place }
 import ./policy { Deduction, Policy }
-import ./sample { sample }
 import ./stops { Stop, work_in }
 
 // Adding a personal stop, anywhere in the day, never increases the claim or reduces what's owed.
@@ -91,23 +90,33 @@ pub fn a_logged_errand_never_pays(
   date: Date,
   at: Size,
   errand: Stop,
+  source: Source,
   year: Int,
   other_date: Date,
 ) -> Bool {
-  require at <= (book.day_on(date) else Day()).stops.size and not errand.reason.is_work
+  require at <= (book.day_on(date) else Day(source: source)).stops.size
+    and not errand.reason.is_work
   claim result
 
-  var longer = book.day_on(date) else Day()
+  hers = book.own.distances
+  var longer = book.day_on(date) else Day(source: source)
   longer.insert(at, errand.place, errand.reason, attendance: errand.attendance)
-  proof errand_adds_no_business(sample, policy.deduction, home, longer.stops, at)
-  proof stop_saves_no_miles(sample, :home, longer.stops, at)
+  if not is_complete(hers, longer) { return true }  // It can't be logged yet.
+  proof errand_adds_no_business(
+    distances_for(hers, longer),
+    policy.deduction,
+    home,
+    longer.stops,
+    at,
+  )
+  proof stop_saves_no_miles(distances_for(hers, longer), :home, longer.stops, at)
 
   var changed = copy book
   changed.set_day(date, longer)
-  prove changed.logged_in(year, it => business_on(policy, it))
-    == book.logged_in(year, it => business_on(policy, it))
-  prove changed.logged_in(year, it => miles_driven(sample, :home, it.day.stops))
-    >= book.logged_in(year, it => miles_driven(sample, :home, it.day.stops))
+  prove changed.logged_in(year, it => business_on(hers, policy, it))
+    == book.logged_in(year, it => business_on(hers, policy, it))
+  prove changed.logged_in(year, it => driven_on(hers, it))
+    >= book.logged_in(year, it => driven_on(hers, it))
   prove changed.logged_before(policy, other_date) == book.logged_before(policy, other_date)
 
   plain = book.priced_year(policy, year)

@@ -1,8 +1,8 @@
 // The lemmas behind the logbook's claims.
 part of logbook
 
-spec fn business_before(policy: Policy, entries: [Entry], date: Date) -> Int {
-  entries.sum(it => if it.date < date { business_on(policy, it) } else { 0 })
+spec fn business_before(hers: Distances, policy: Policy, entries: [Entry], date: Date) -> Int {
+  entries.sum(it => if it.date < date { business_on(hers, policy, it) } else { 0 })
 }
 
 proof fn order_is_ignored(book: Logbook, policy: Policy, entries: [Entry], date: Date) {
@@ -10,21 +10,23 @@ proof fn order_is_ignored(book: Logbook, policy: Policy, entries: [Entry], date:
     entries,
     book.everything().filter(it => tax_year(it.date) == tax_year(date)),
   )
-  claim business_before(policy, entries, date) == book.logged_before(policy, date)
+  claim business_before(book.own.distances, policy, entries, date)
+    == book.logged_before(policy, date)
 }
 
-proof fn earlier_days_come_first(policy: Policy, entries: [Entry], at: Int) {
+proof fn earlier_days_come_first(hers: Distances, policy: Policy, entries: [Entry], at: Int) {
   require 0 <= at < entries.size
   require every later in 0..entries.size {
     every earlier in 0..later { entries[earlier].date < entries[later].date }
   }
 
-  claim entries[..at].sum(it => business_on(policy, it))
-    == business_before(policy, entries, entries[at].date)
+  claim entries[..at].sum(it => business_on(hers, policy, it))
+    == business_before(hers, policy, entries, entries[at].date)
 }
 
 // These are the first of the entries, each priced from where the one before it left off.
 spec fn are_priced_in_order(
+  hers: Distances,
   policy: Policy,
   opening: Int,
   entries: [Entry],
@@ -32,16 +34,23 @@ spec fn are_priced_in_order(
 ) -> Bool {
   days.size <= entries.size and every at, day in days {
     day.entry == entries[at]
-      and day.is_priced_by(policy)
-      and day.statement.miles_before == opening + entries[..at].sum(it => business_on(policy, it))
+      and day.is_priced_by(hers, policy)
+      and day.statement.miles_before
+        == opening + entries[..at].sum(it => business_on(hers, policy, it))
   }
 }
 
-proof fn days_add_up(policy: Policy, opening: Int, entries: [Entry], days: [PricedDay]) {
-  require are_priced_in_order(policy, opening, entries, days)
+proof fn days_add_up(
+  hers: Distances,
+  policy: Policy,
+  opening: Int,
+  entries: [Entry],
+  days: [PricedDay],
+) {
+  require are_priced_in_order(hers, policy, opening, entries, days)
 
-  spec business = entries[..days.size].sum(it => business_on(policy, it))
-  spec driven = entries[..days.size].sum(it => miles_driven(sample, :home, it.day.stops))
+  spec business = entries[..days.size].sum(it => business_on(hers, policy, it))
+  spec driven = entries[..days.size].sum(it => driven_on(hers, it))
   claim days.sum(it => it.statement.split.business) == business and business >= 0
   claim business
       + days.sum(it => it.statement.split.commuting)
@@ -53,7 +62,7 @@ proof fn days_add_up(policy: Policy, opening: Int, entries: [Entry], days: [Pric
     == if policy.fuel == :own { 0 } else { (driven - business) * policy.private_rate }
 
   if days.last() is some(last) {
-    days_add_up(policy, opening, entries, days[..days.size - 1])
+    days_add_up(hers, policy, opening, entries, days[..days.size - 1])
     miles_are_priced_in_turn(
       policy,
       opening,
