@@ -52,7 +52,7 @@ view Page() {
       }
     </tabs.Panel>
     <p class="small-print">
-      "The county and the policy are made up, and this isn't tax advice. Your answers stay in this browser."
+      "The sample county and policy are made up, and this isn't tax advice. Your answers stay in this browser."
     </p>
   </main>
   <toasts.ToastList/>

@@ -22,8 +22,10 @@ pub fn tax_year(year: Int) -> Text { "{year}/{(year + 1).floor_mod(100).zero_pad
 
 // Each place once, as in "the gym, the school and Gran's".
 pub fn places(names: Names, listed: [Place]) -> Text {
-  var phrases = List<Text>()
-  for place in Set.of(listed) { phrases.push(names.phrase(place)) }
+  in_a_list(Set.of(listed).keys().map(place => names.phrase(place)))
+}
+
+pub fn in_a_list(take phrases: List<Text>) -> Text {
   last = phrases.pop() else return ""
   if phrases.is_empty() { last } else { "{phrases.join(", ")} and {last}" }
 }

@@ -1,7 +1,8 @@
-// The table of distances that every figure comes from.
+// The two tables of distances that every figure comes from.
 import fields
 import extra/data_table
 import ../rules/places { Place, miles_between, sample_label, sample_places }
+import ./own_places { OwnPlaces }
 import ./place_icon { PlaceIcon }
 
 data Row { from: Place }
@@ -19,12 +20,14 @@ pub view DistancesScreen() {
 
   <div class="stack">
     <header>
-      <h2 class="screen-title">"The table of distances"</h2>
+      <h2 class="screen-title">"Distances"</h2>
       <p class="muted">
         "These are whole miles by the shortest road, so no detour is ever a short cut."
       </p>
     </header>
+    <OwnPlaces/>
     <div class="panel">
+      <h2>"The sample county"</h2>
       <data_table.Table table={@table} label="Miles between places" cards={false} class="pin-first">
         view cell(row, field) {
           match field.to_int().map(at => sample_places[at]) {

@@ -1,4 +1,5 @@
 // Number fields with a unit. Each reports a value only once it's complete and within its limits.
+import ../rules/distances { Miles, max_miles }
 import ../rules/policy { Rate, YearMiles, max_rate, max_year_miles }
 
 pub view RateField(label: Str, rate: Rate, on.change: Rate) {
@@ -64,4 +65,42 @@ view NumberField(label: Str, unit: Str, number: Int, most: Int, on.change: Int) 
       </small>
     }
   </label>
+}
+
+pub fn read_distance(typed: Str) -> Miles? { Miles.of(try read_number(typed.trim())) }
+
+// Unlike the others, this is part of a form, and only complains once that has been sent.
+pub view DistanceField(
+  label: Str,
+  typed: Str,
+  is_sent: Bool,
+  caption: Str? = none,
+  hint: Str = "",
+  on.input: Text,
+  children: view(),
+) {
+  live is_refused = is_sent and read_distance(typed) is none
+
+  <div class="distance">
+    <span class="caption" aria-hidden="true">{caption else label}</span>
+    if not hint.is_empty() { <small>{hint}</small> }
+    <div class="entry">
+      <span class="input">
+        <input
+          inputmode="numeric"
+          autocomplete="off"
+          aria-label={label}
+          aria-description={hint}
+          aria-invalid={@is_refused}
+          value={typed}
+          on.input={on.input(value)}
+        />
+        <span>"miles"</span>
+      </span>
+      children()
+    </div>
+    if @is_refused {
+      <small class="danger" role="alert">"Give a whole number from 1 to {max_miles}."</small>
+    }
+  </div>
 }

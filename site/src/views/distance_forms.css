@@ -1,0 +1,3 @@
+.asked-for, form { display: grid; grid-template-columns: minmax(0, 1fr); gap: 0.7rem; max-width: 34rem; margin: 0 }
+.pair { display: grid; grid-template-columns: repeat(2, minmax(0, 1fr)); align-items: start; gap: 0.7rem }
+p { margin: 0 }

@@ -1,0 +1,103 @@
+// The forms that add to her table. Each keeps what she typed until it's accepted.
+import ../log { Refusal }
+import ../rules/distances { Distance, Leg }
+import ../rules/names { Names }
+import ../rules/places { Place }
+import ../table_words
+import ./fields { DistanceField, read_distance }
+
+// This is kept outside the form, so that it's still there after a look at another screen.
+var typed = Map<Leg, Text>()
+
+pub view GiveDistance(leg: Leg, hint: Str = "", on.given) {
+  var is_sent = false
+  var refusal: Refusal? = none
+
+  live label = table_words.leg(log.names, leg)
+
+  fn send() {
+    (@is_sent, @refusal) = (true, none)
+    miles = read_distance(@typed.get(leg) else "") else return
+    given = copy leg
+    @refusal = log.change_table(:give(Distance { leg, miles }))
+    if @refusal is none {
+      _ = @typed.swap_remove(given)
+      on.given()
+    }
+  }
+
+  <div class="asked-for">
+    <form on.submit={send()}>
+      <DistanceField
+        label={@label}
+        hint={hint}
+        typed={@typed.get(leg) else ""}
+        is_sent={@is_sent}
+        on.input={@typed[leg] = value}
+      >
+        <button class="primary" aria-label="Save {@label}">"Save"</button>
+      </DistanceField>
+    </form>
+    if @refusal is some(refused) { <Refused names={log.names} refusal={refused}/> }
+  </div>
+}
+
+pub view SetUp(on.given) {
+  <GiveDistance
+    leg={Leg { from: :home, to: :office }}
+    hint="This is your usual commute, one way, by the shortest road."
+    on.given={on.given()}
+  />
+}
+
+pub data NewPlace { name: Text = "", from_home: Text = "", from_office: Text = "" }
+
+pub view AddPlace(edit draft: NewPlace, on.added: Place, on.cancel) {
+  var is_sent = false
+  var refusal: Refusal? = none
+
+  // A refusal can name the new place, though it wasn't added.
+  var names_tried = Names()
+
+  fn send() {
+    (@is_sent, @refusal, @names_tried) = (true, none, log.names)
+    place = @names_tried.add(@draft.name) catch problem {
+      @refusal = :name(problem)
+      return
+    }
+
+    from_home = read_distance(@draft.from_home) else return
+    from_office = read_distance(@draft.from_office) else return
+    @refusal = log.change_table(:add_place(@draft.name, from_home, from_office))
+    if @refusal is none { on.added(place) }
+  }
+
+  <div class="asked-for">
+    <form aria-label="Add a place" on.submit={send()}>
+      <label>"Name" <input autofocus autocomplete="off" value={edit @draft.name}/></label>
+      <div class="pair">
+        <DistanceField
+          label="From Home"
+          typed={@draft.from_home}
+          is_sent={@is_sent}
+          on.input={@draft.from_home = value}
+        />
+        <DistanceField
+          label="From Office"
+          typed={@draft.from_office}
+          is_sent={@is_sent}
+          on.input={@draft.from_office = value}
+        />
+      </div>
+      <div class="row">
+        <button class="primary">"Add this place"</button>
+        <button type="button" class="ghost" on.click={on.cancel()}>"Don't add it"</button>
+      </div>
+    </form>
+    if @refusal is some(refused) { <Refused names={@names_tried} refusal={refused}/> }
+  </div>
+}
+
+view Refused(names: Names, refusal: Refusal) {
+  <p class="alert danger refusal" role="alert">{table_words.refusal(names, refusal)}</p>
+}
