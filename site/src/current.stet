@@ -7,13 +7,13 @@ import ./desk { Desk, Draft, Trial, read_desk }
 import ./examples { Example }
 import ./fleet
 import ./log
-import ./rules/day { Day }
+import ./rules/day { Day, Source }
 import ./rules/interview { Answer, Interview, about_next_stop }
-import ./rules/journeys
-import ./rules/logbook { Entry, SiteAnswer, tax_year }
-import ./rules/money
+import ./rules/journeys { Journey }
+import ./rules/logbook { Entry, SiteAnswer, distances_for, tax_year }
+import ./rules/money { Statement }
+import ./rules/needs
 import ./rules/policy { Fuel, Policy, YearMiles }
-import ./rules/sample { sample }
 import ./rules/stops { work_in }
 
 // log.stet says why there are two slots.
@@ -34,9 +34,19 @@ var history = undo.History<Desk>.new()
 pub live is_unreadable =
   @saved_desk.is_unreadable or (@saved_desk.found is none and @earlier.is_unreadable)
 
+// If she's answering about a sample place when her own table is set up, that day stays the sample's.
+live is_asking_of_sample = @asking?.place() is some(place) and not log.names.has(place) and place is not :own(_)
+live usual_source: Source = if log.is_set_up and not @is_asking_of_sample { :own } else { :sample }
+
+live own_day = if @saved_desk.value.own_day.stops.is_empty() {
+  Day(source: @saved_desk.value.source else @usual_source)
+} else {
+  @saved_desk.value.own_day
+}
+
 pub live trial = @saved_desk.value.trial
-pub live day = @trial?.day else @saved_desk.value.own_day
-pub live distances = sample
+pub live day = @trial?.day else @own_day
+pub live distances = distances_for(log.own_distances, @day)
 pub live date = @saved_desk.value.date else @today
 pub live policy = Policy { ..fleet.policy, fuel: @trial?.fuel else fleet.policy.fuel }
 pub live miles_before: Size = @trial?.miles_before else log.book.miles_before(@policy, @date)
@@ -44,13 +54,22 @@ pub live set_aside = @saved_desk.value.set_aside.filter(it => not log.book.has(i
 pub live logged_elsewhere = @saved_desk.value.draft(@today).logged_elsewhere(log.book)
 pub live can_undo = @history.can_undo()
 pub live can_redo = @history.can_redo()
-pub live statement = money.statement(@distances, @policy, @miles_before, @day.stops)
 pub live work_stops = work_in(@day.stops)
-pub live without_errands = money.statement(@distances, @policy, @miles_before, @work_stops)
+pub live gaps = needs.gaps(@distances, @day.stops)
 
-// Two stops in a row at one place make a journey of no miles, which needs no explaining.
-pub live trips =
-  journeys.journeys(@distances, @policy.deduction, @day.stops).filter(it => it.split.total() > 0)
+pub data Figures { statement: Statement, without_errands: Statement, trips: List<Journey> }
+
+// A day has none until it has all its distances.
+pub live figures: Figures? = if needs.can_price(@distances, @day.stops) {
+  Figures {
+    statement: money.statement(@distances, @policy, @miles_before, @day.stops),
+    without_errands: money.statement(@distances, @policy, @miles_before, @work_stops),
+    // Two stops in a row at one place make a journey of no miles, which needs no explaining.
+    trips: journeys.journeys(@distances, @policy.deduction, @day.stops).filter(it => it.split.total() > 0),
+  }
+} else {
+  none
+}
 
 // A day with no stops always has its first question open.
 pub live open_interview: Interview? = if @asking is none and @day.stops.is_empty() {
@@ -74,12 +93,14 @@ pub live no_longer_regular: List<SiteAnswer> = if @trial is none {
 
 // No proof reaches these vars, so the page tests check, after every event, that the proved rules
 // are handed the right values. The journeys that are explained come to the figures in the answer.
-tested claim journeys.total_of(@trips.map(it => it.split)) == @statement.split
+tested claim if @figures is some(shown) {
+  journeys.total_of(shown.trips.map(it => it.split)) == shown.statement.split
+}
 
 // A day that's in the logbook is worth the same on both screens.
 tested claim if @trial is none and log.book.day_on(@date) == @day {
   log.book.priced_year(fleet.policy, tax_year(@date)).days
-    .any(it => it.entry.date == @date and it.statement == @statement)
+    .any(it => it.entry.date == @date and it.statement == @figures?.statement)
 }
 
 // The open question is about a stop that's there, or a place where one can go.
@@ -147,12 +168,16 @@ fn set_day(changed: Day) {
   } else {
     // `today` can be a minute behind, and more just after the device has slept.
     (desk.own_day, desk.date) = (changed, desk.date else date_now())
+    desk.source = changed.source
   }
 
   set_desk(desk)
 }
 
 pub fn show_own_day() { set_desk(Desk { ..@saved_desk.value, trial: none }) }
+
+// This only matters until the day's first stop.
+pub fn choose_table(source: Source) { set_desk(Desk { ..@saved_desk.value, source }) }
 
 pub fn show_example(example: Example) {
   set_desk(Desk { ..@saved_desk.value, trial: trial_of(example) })

@@ -2,7 +2,7 @@
 import json { Json }
 import time { Date }
 import ./examples { Example }
-import ./rules/day { Day }
+import ./rules/day { Day, Source }
 import ./rules/logbook { Entry, Logbook }
 import ./rules/policy { Fuel, YearMiles }
 
@@ -23,10 +23,12 @@ pub fn Draft.logged_elsewhere(self, book: Logbook) -> Entry? {
 
 // An example lies on top of her own day, so looking at one never loses her answers. Until her day
 // has a stop or she chooses a date, it has none, and is taken to be today.
+// `source` is the table that it's to use while it has no stops, if that's been settled.
 // `id` and `origin` are that day's. `set_aside` has the unlogged days that she left for another.
 pub data Desk {
   own_day: Day,
   date: Date? = none,
+  source: Source? = none,
   id: Int = 0,
   origin: Entry? = none,
   trial: Trial?,
@@ -81,11 +83,11 @@ pub fn Desk.open(edit self, chosen: Draft, book: Logbook, today: Date) {
 }
 
 pub fn Desk.start_new_day(edit self, book: Logbook, today: Date) {
-  claim @own_day.stops.is_empty() and @date is none and @origin is none and @trial is none
+  claim @own_day.stops.is_empty() and @date is none and @source is none and @origin is none and @trial is none
   claim @keeps_unlogged(old self, book, today)
 
   @open(Draft { date: today, day: Day(), id: @unused_id() }, book, today)
-  @date = none
+  (@date, @source) = (none, none)
 }
 
 // Undo and Redo bring back a day's answers but not the logbook, so they mustn't bring back where

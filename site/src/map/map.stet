@@ -20,7 +20,8 @@ var hides_errands = false
 // How far the car has come, while the day is being replayed.
 var replayed: F64? = none
 
-live stops = if @hides_errands { current.work_stops } else { current.day.stops }
+// Her own days have no map.
+live stops = if current.day.source == :own { [] } else if @hides_errands { current.work_stops } else { current.day.stops }
 live trips = journeys(sample, current.policy.deduction, @stops)
 live painted = paint(sample, @trips)
 live drawn = lanes(@trips)

@@ -46,3 +46,56 @@ pub fn can_price(distances: Distances, stops: [Stop]) -> Bool {
     and distances.knows(last_work, :home)
     and distances.knows(:home, :office)
 }
+
+// A leg that has no distance yet. If she didn't drive it, it's one of the day without its errands.
+pub data Gap { leg: Leg, is_driven: Bool }
+
+// What to ask her for, with each pair of places once.
+pub fn gaps(distances: Distances, stops: [Stop]) -> List<Gap> {
+  spec driven = legs_of(:home, stops)
+  spec direct = legs_of(:home, stops.filter(stop => stop.reason.is_work))
+  claim every gap in result {
+    not distances.knows(gap.leg.from, gap.leg.to)
+      and if gap.is_driven { driven.has(gap.leg) } else { direct.has(gap.leg) }
+  }
+
+  claim every leg in driven + direct { is_known_or_asked(distances, result, leg) }
+  claim are_different(result)
+
+  var found = List<Gap>()
+  add_gaps(edit found, distances, legs(stops), true)
+  add_gaps(edit found, distances, legs(stops.filter(stop => stop.reason.is_work)), false)
+  found
+}
+
+pub spec fn is_known_or_asked(distances: Distances, found: [Gap], leg: Leg) -> Bool {
+  distances.knows(leg.from, leg.to) or any gap in found { gap.leg.joins_same_places(leg) }
+}
+
+pub spec fn are_different(found: [Gap]) -> Bool {
+  every later in 0..found.size {
+    every earlier in 0..later { not found[earlier].leg.joins_same_places(found[later].leg) }
+  }
+}
+
+fn add_gaps(edit found: List<Gap>, distances: Distances, needed: [Leg], is_driven: Bool) {
+  for leg in needed {
+    if distances.knows(leg.from, leg.to) { continue }
+    if not found.any(gap => gap.leg.joins_same_places(leg)) { found.push(Gap { leg, is_driven }) }
+  }
+}
+
+fn legs(stops: [Stop]) -> List<Leg> {
+  claim result == legs_of(:home, stops)
+
+  var found = List<Leg>(), here = Place.home
+  for at, stop in stops {
+    invariant found + legs_of(here, stops[at..]) == legs_of(:home, stops)
+
+    found.push(Leg { from: here, to: stop.place })
+    here = stop.place
+  }
+
+  found.push(Leg { from: here, to: :home })
+  found
+}

@@ -38,3 +38,5 @@ figcaption {
   .strip { grid-template-columns: 1fr }
   figcaption { display: flex; align-items: baseline; justify-content: space-between }
 }
+
+.passed { grid-column: -2; margin-inline: 0.85rem }

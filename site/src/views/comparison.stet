@@ -1,5 +1,5 @@
 // The day as it was driven, above the same day without its errands, on one scale.
-import ../current
+import ../current { Figures }
 import ../log
 import ../painting { paint, runs }
 import ../rules/journeys { journeys }
@@ -8,7 +8,7 @@ import ../rules/stops { Role, Stop }
 import ../words
 import ./place_icon { PlaceIcon }
 
-pub view Comparison() {
+pub view Comparison(figures: Figures) {
   <section class="panel">
     <h2>"With and without your errands"</h2>
     <Strip label="As you drove it" stops={current.day.stops}/>
@@ -17,7 +17,7 @@ pub view Comparison() {
     } else {
       <Strip label="Without errands" stops={current.work_stops}/>
       <p class="muted comparison">
-        {words.compare_days(current.statement, current.without_errands)}
+        {words.compare_days(figures.statement, figures.without_errands)}
       </p>
     }
   </section>
@@ -38,7 +38,7 @@ fn milestones(stops: [Stop]) -> List<Milestone> {
 
 // How far along a strip some miles reach. The day as it was driven fills the whole width.
 fn percent(miles: Int) -> F64 {
-  100.0 * F64(miles) / F64(max(1, current.statement.split.total()))
+  100.0 * F64(miles) / F64(max(1, current.figures?.statement.split.total() else 0))
 }
 
 view Strip(label: Str, stops: [Stop]) {
@@ -71,5 +71,9 @@ view Strip(label: Str, stops: [Stop]) {
         </span>
       }
     </div>
+    // With no map, this is what says which stop is which.
+    if current.day.source == :own and not stops.is_empty() {
+      <small class="passed muted">"Home → {words.route(log.names, stops)} → Home"</small>
+    }
   </figure>
 }

@@ -6,6 +6,7 @@ import ./comparison { Comparison }
 import ./day_heading { DayHeading }
 import ./explanation { Journeys, Sum }
 import ./log_card { LogCard }
+import ./missing { Missing }
 import ./question { QuestionCard }
 import ./set_aside { SetAside }
 import ./stop_list { StopList }
@@ -13,7 +14,7 @@ import ./verdict { Verdict }
 import ./year { YearSoFar }
 
 pub view DayScreen() {
-  live has_miles = not current.trips.is_empty()
+  live with_miles = if current.figures is some(it) and not it.trips.is_empty() { some(it) } else { none }
 
   <div class="day-screen">
     <div class="side">
@@ -27,16 +28,21 @@ pub view DayScreen() {
         if current.trial is none and not current.set_aside.is_empty() { <SetAside/> }
       </div>
       <div class="part route"><StopList/></div>
-      if @has_miles {
+      if @with_miles is some(figures) {
         <div class="part money">
-          <Sum/>
-          if current.policy.fuel == :own { <YearSoFar/> }
+          <Sum figures={figures}/>
+          if current.policy.fuel == :own { <YearSoFar statement={figures.statement}/> }
         </div>
       }
     </div>
     <div class="side">
-      <div class="part answer"><Verdict/><DayMap/></div>
-      if @has_miles { <div class="part reasons"><Comparison/><Journeys/></div> }
+      <div class="part answer">
+        if current.figures is some(figures) { <Verdict statement={figures.statement}/> } else { <Missing/> }
+        if current.day.source == :sample { <DayMap/> }
+      </div>
+      if @with_miles is some(figures) {
+        <div class="part reasons"><Comparison figures={figures}/><Journeys trips={figures.trips}/></div>
+      }
     </div>
   </div>
 }

@@ -1,16 +1,17 @@
 // Why the day comes to what it does, a journey at a time, and then the sum.
 import icons { Icon }
 import widgets/toasts
-import ../current
+import ../current { Figures }
 import ../log
+import ../rules/journeys { Journey }
 import ../words
 import ./split { SplitBadges }
 
-pub view Journeys() {
+pub view Journeys(trips: [Journey]) {
   <section class="panel">
     <h2>"Journey by journey"</h2>
     <ol class="journeys">
-      for at, journey in current.trips key at {
+      for at, journey in trips key at {
         <li>
           <h3>{words.journey_title(log.names, journey)}</h3>
           <SplitBadges split={journey.split}/>
@@ -23,21 +24,21 @@ pub view Journeys() {
   </section>
 }
 
-pub view Sum() {
+pub view Sum(figures: Figures) {
   <section class="panel">
     <h2>"The sum"</h2>
     <dl class="sum">
-      for line in words.sum_lines(current.statement) {
+      for line in words.sum_lines(figures.statement) {
         <div><dt>{line.label}</dt><dd>{words.pounds(line.pence)}</dd></div>
       }
     </dl>
-    <button on.click={copy_explanation()}>
+    <button on.click={copy_explanation(figures)}>
       <Icon name={icons.copy_icon}/>"Copy with the reasons"
     </button>
   </section>
 }
 
-action copy_explanation() {
+action copy_explanation(figures: Figures) {
   skip if running
 
   title = if current.trial is none {
@@ -47,7 +48,7 @@ action copy_explanation() {
   }
 
   if await Clipboard.write(
-    words.explain_day(log.names, current.distances, title, current.trips, current.statement)
+    words.explain_day(log.names, current.distances, title, figures.trips, figures.statement)
   ) {
     toasts.show("Copied, ready to paste into an expense form.", kind: :success)
   } else {

@@ -8,18 +8,19 @@ import ../words
 live logged = log.book.day_on(current.date)
 live is_logged = log.book.has(Entry { date: current.date, day: current.day })
 live is_future = current.date > current.today
+live is_refused = @is_future or current.figures is none
 
 pub view LogCard() {
   <section class="panel" aria-label="Logging this day" tabindex="-1">
     if current.logged_elsewhere is some(origin) { <NewDate origin={origin}/> } else { <Standing/> }
     <div class="row">
       if current.logged_elsewhere is not none {
-        <button class="primary" disabled={@is_future} on.click={current.log_day(is_move: true)}>
+        <button class="primary" disabled={@is_refused} on.click={current.log_day(is_move: true)}>
           "Move it"
         </button>
-        <button disabled={@is_future} on.click={current.log_day()}>"Log it on both dates"</button>
+        <button disabled={@is_refused} on.click={current.log_day()}>"Log it on both dates"</button>
       } else if not @is_logged {
-        <button class="primary" disabled={@is_future} on.click={current.log_day()}>
+        <button class="primary" disabled={@is_refused} on.click={current.log_day()}>
           if @logged is none { "Log this day" } else { "Replace it with this" }
         </button>
       }
@@ -37,6 +38,7 @@ view Standing() {
       _ if @is_future => <span class="danger">
         "{words.date(current.date)} is after today, so this day can't be logged yet."
       </span>
+      _ if current.figures is none => "This day can't be logged until it has all its distances."
       none => "Log this day, and its business miles will count toward the year."
       some(_) => "Your logbook has a different day for {words.date(current.date)}."
     }
@@ -49,6 +51,8 @@ view NewDate(origin: Entry) {
   <p>"This day is logged on {from}."</p>
   if @is_future {
     <p class="danger">"{to} is after today, so it can't be moved or copied there yet."</p>
+  } else if current.figures is none {
+    <p>"It can't be moved or copied until it has all its distances."</p>
   } else {
     if @logged is not none and not @is_logged {
       <p class="warning">"Your logbook has a different day for {to}, which will be replaced."</p>

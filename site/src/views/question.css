@@ -7,22 +7,6 @@
   & h2 { margin: -0.35rem 0 0.2rem; font-size: 1.25rem; outline: none; scroll-margin: 3rem 0 18rem }
 }
 
-.tiles {
-  display: grid;
-  grid-template-columns: repeat(3, 1fr);
-  gap: 0.4rem;
-
-  & button {
-    flex-direction: column;
-    gap: 0.2rem;
-    height: auto;
-    padding: 0.55rem 0.1rem 0.45rem;
-    font-size: 0.8rem;
-  }
-
-  & :global(svg) { width: 1.25rem; height: 1.25rem; color: var(--primary-text) }
-}
-
 .choice {
   flex-direction: column;
   align-items: start;

@@ -4,9 +4,8 @@ import ../current
 import ../log
 import ../questions { Choice }
 import ../rules/interview { Answer, Interview }
-import ../rules/places { Place, sample_places }
 import ../words
-import ./place_icon { PlaceIcon }
+import ./place_picker { PlacePicker }
 
 // The focus follows the questions, so that a screen reader reads each one out.
 pub fn open(interview: Interview) {
@@ -26,22 +25,11 @@ pub view QuestionCard(interview: Interview) {
     if questions.guidance(interview) is some(guidance) { <p class="muted">{guidance}</p> }
     if current.reminder is some(last) { <p class="reminder">{words.reminder(log.names, last)}</p> }
     if interview.question == :which_place {
-      <PlaceTiles here={current.day.place_before(interview.at)}/>
+      <PlacePicker here={current.day.place_before(interview.at)} on.pick={give(:place(value))}/>
     }
     for choice in questions.choices(interview, current.day) { <ChoiceButton choice={choice}/> }
     <Exits interview={interview}/>
   </section>
-}
-
-view PlaceTiles(here: Place) {
-  <div class="tiles">
-    for place in sample_places key place.number() {
-      <button disabled={place == here} on.click={give(:place(place))}>
-        <PlaceIcon place={place}/>
-        {log.names.label(place)}
-      </button>
-    }
-  </div>
 }
 
 view ChoiceButton(choice: Choice) {

@@ -11,14 +11,14 @@ import ../words
 import ./place_icon { PlaceIcon }
 import ./question
 
-// `miles` is the drive from the stop before.
-data Row { at: Size, stop: Stop, miles: Int }
+// `miles` is the drive from the stop before, if she has given it.
+data Row { at: Size, stop: Stop, miles: Int? }
 
 fn Row.name(self) -> Text { "stop {@at + 1}, {log.names.label(@stop.place)}" }
 
 live rows = List.filled_by(current.day.stops.size, at => {
   stop = current.day.stops[at]
-  Row { at, stop, miles: current.distances.miles(current.day.place_before(at), stop.place) }
+  Row { at, stop, miles: current.distances.get(current.day.place_before(at), stop.place) }
 })
 
 table role_label(role: Role) -> Str {
@@ -55,7 +55,7 @@ pub view StopList() {
         </Sortable>
         <Drive
           at={@end}
-          miles={current.distances.miles(current.day.place_before(@end), :home)}
+          miles={current.distances.get(current.day.place_before(@end), :home)}
           label="Add a stop on the way home"
         />
         <AtHome label="Home again"/>
@@ -94,9 +94,9 @@ view AtHome(label: Str) {
   </div>
 }
 
-view Drive(at: Size, miles: Int, label: Str) {
+view Drive(at: Size, miles: Int?, label: Str) {
   <div class="drive">
-    <span>{words.miles(miles)}</span>
+    if miles is some(known) { <span>{words.miles(known)}</span> } else { <span class="warning">"Miles needed"</span> }
     <button class="link" aria-label={label} on.click={question.open(Interview { at })}>
       "+ Add a stop"
     </button>

@@ -1,18 +1,19 @@
 // The answer: what she can claim or what she owes, and how her miles divide.
 import ../current
 import ../log
+import ../rules/money { Statement }
 import ../rules/policy { Fuel }
 import ../words
 import ./split { SplitSum }
 
-pub view Verdict() {
+pub view Verdict(statement: Statement) {
   <section class="verdict" aria-label="The answer">
     <Sign
       fuel={current.policy.fuel}
-      claimed={current.statement.claimed}
-      owed={current.statement.owed}
+      claimed={statement.claimed}
+      owed={statement.owed}
     />
-    <SplitSum split={current.statement.split}/>
+    <SplitSum split={statement.split}/>
     <div class="segmented" role="group" aria-label="Who pays for fuel">
       for fuel in Fuel.all {
         <button

@@ -2,10 +2,11 @@
 import ../current
 import ../fleet
 import ../rules/logbook { tax_year }
+import ../rules/money { Statement }
 import ../words
 import ./fields { MilesField }
 
-pub view YearSoFar() {
+pub view YearSoFar(statement: Statement) {
   live is_example = current.trial is not none
 
   <section class="panel year">
@@ -16,8 +17,8 @@ pub view YearSoFar() {
         "The tax year {words.tax_year(tax_year(current.date))}"
       }
     </h2>
-    <Gauge miles={current.miles_before + current.statement.split.business}/>
-    <p>{words.explain_year(current.statement)}</p>
+    <Gauge miles={current.miles_before + statement.split.business}/>
+    <p>{words.explain_year(statement)}</p>
     <MilesField
       key={@is_example}
       label={
