@@ -246,6 +246,16 @@ pub fn Logbook.no_longer_regular(self, entry: Entry) -> List<SiteAnswer> {
     .filter(it => it.attendance == :long_posting)
 }
 
+// Each place that she has stopped at, from the latest day back.
+pub fn Logbook.latest_places(self) -> List<Place> {
+  var found = Set<Place>()
+  for date in reverse @days.keys().sorted() {
+    for stop in @days[date].stops { _ = found.add(stop.place) }
+  }
+
+  found.keys()
+}
+
 pub fn Logbook.years(self) -> List<Int> { @days.keys().map(tax_year) + @brought_forward.keys() }
 
 // The claims speak of the whole logbook, in no order, so that they don't rely on `entries`.
