@@ -34,8 +34,11 @@ var history = undo.History<Desk>.new()
 pub live is_unreadable =
   @saved_desk.is_unreadable or (@saved_desk.found is none and @earlier.is_unreadable)
 
-// If she's answering about a sample place when her own table is set up, that day stays the sample's.
-live is_asking_of_sample = @asking?.place() is some(place) and not log.names.has(place) and place is not :own(_)
+// If she's answering about a sample place when her own table is set up, that day stays the
+// sample's.
+live is_asking_of_sample =
+  @asking?.place() is some(place) and not log.names.has(place) and place is not :own(_)
+
 live usual_source: Source = if log.is_set_up and not @is_asking_of_sample { :own } else { :sample }
 
 live own_day = if @saved_desk.value.own_day.stops.is_empty() {
@@ -65,7 +68,8 @@ pub live figures: Figures? = if needs.can_price(@distances, @day.stops) {
     statement: money.statement(@distances, @policy, @miles_before, @day.stops),
     without_errands: money.statement(@distances, @policy, @miles_before, @work_stops),
     // Two stops in a row at one place make a journey of no miles, which needs no explaining.
-    trips: journeys.journeys(@distances, @policy.deduction, @day.stops).filter(it => it.split.total() > 0),
+    trips: journeys.journeys(@distances, @policy.deduction, @day.stops)
+      .filter(it => it.split.total() > 0),
   }
 } else {
   none

@@ -83,7 +83,11 @@ pub fn Desk.open(edit self, chosen: Draft, book: Logbook, today: Date) {
 }
 
 pub fn Desk.start_new_day(edit self, book: Logbook, today: Date) {
-  claim @own_day.stops.is_empty() and @date is none and @source is none and @origin is none and @trial is none
+  claim @own_day.stops.is_empty()
+    and @date is none
+    and @source is none
+    and @origin is none
+    and @trial is none
   claim @keeps_unlogged(old self, book, today)
 
   @open(Draft { date: today, day: Day(), id: @unused_id() }, book, today)

@@ -1,6 +1,8 @@
 import test_tabs { BrowserTab, css, role }
-import ./driver { click_each, logged_days, open_own_day, stop_names, tell_visit, verdict }
-import ./own_driver { asked_for, give, refusals, start_her_day, tell_job }
+import ./driver {
+  click_each, log_visit, logged_days, open_own_day, stop_names, tell_visit, verdict,
+}
+import ./own_driver { add_place, asked_for, give, refusals, start_her_day, tell_job }
 
 with test_tabs
 
@@ -17,7 +19,9 @@ test "a day at one of her places is priced by her own commute, and examples by t
   tab.click("Copy with the reasons")
   expect tab.copied()?.contains("Home → Acme: {reason}") == true
 
-  click_each(tab, ["Log this day", "Policy", "Pay the shorter distance", "The day"])
+  click_each(tab, ["Log this day", "Policy"])
+  expect tab.has_text(css("main"), "That's 10 miles, or 13 on a sample day.")
+  click_each(tab, ["Pay the shorter distance", "The day"])
   expect verdict(tab) == "£8.64: 48 + 12 + 0 = 60" and logged_days(tab) == ["Mon 1 Mar 2027: £8.64"]
   click_each(tab, ["Policy", "Go back to the sample", "The day", "Examples", "Lunch on the way"])
   expect verdict(tab).starts_with("£6.12") and has_map(tab)
@@ -137,4 +141,19 @@ test "an unlogged day that has outlasted her table has no figures, and can be me
   expect tab.is_visible("A stop is at a place that isn't in your table. Change it, or remove it.")
   click_each(tab, ["Change stop 1, Unknown place", "Back", "Office", "A meeting or a job"])
   expect verdict(tab) == "£0.00: 0 + 20 + 0 = 20"
+}
+
+test "the logbook marks the sample's days, once she has a table" {
+  tab = open_own_day()
+  log_visit(tab, "2027-02-22")
+  tab.click("Logbook")
+  expect tab.texts(css("td.wrap")) == ["Kestrel Foods"]
+  tab.click("Distances")
+  give(tab, "Home to Office", "10")
+  add_place(tab, "Kestrel Foods", "30", "24")
+  tab.click("The day")
+  log_visit(tab, "2027-02-23")
+  tab.click("Logbook")
+  expect tab.texts(css("td.wrap")) == ["Kestrel Foods", "Kestrel Foods Sample"]
+  expect tab.texts(css("td strong")) == ["£7.20", "£7.56"]
 }

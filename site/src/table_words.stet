@@ -20,8 +20,7 @@ fn name_problem(names: Names, problem: NameProblem) -> Text {
   match problem {
     :blank => "Give the place a name."
     :too_long => "A name can have {max_name_size} characters at most."
-    :taken(other) if names.is_put_away(other) =>
-      "You already have a place called {names.label(other)}. It's put away, and you can bring it back under Distances."
+    :taken(other) if names.is_put_away(other) => "You already have a place called {names.label(other)}. It's put away, and you can bring it back under Distances."
     :taken(other) => "You already have a place called {names.label(other)}."
   }
 }

@@ -16,6 +16,10 @@ pub fn miles(count: Int) -> Text {
   if count == 1 { "1 mile" } else { "{count.with_commas()} miles" }
 }
 
+fn are(count: Int) -> Str {
+  if count == 1 { "is" } else { "are" }
+}
+
 pub fn date(day: Date) -> Text { zone.format("%a %-d %b %Y", day.start_of_day()) }
 
 pub fn tax_year(year: Int) -> Text { "{year}/{(year + 1).floor_mod(100).zero_pad(2)}" }
@@ -68,8 +72,7 @@ pub fn explain_journey(
     :commute => explain_commute(names, journey)
     :home_and_site => explain_deduction(names, distances, journey, deduction)
     :between_workplaces if journey.direct_miles() == 0 => "Your work didn't take you anywhere new."
-    :between_workplaces =>
-      "The {miles(journey.direct_miles())} between two workplaces are business."
+    :between_workplaces => "The {miles(journey.direct_miles())} between two workplaces {are(journey.direct_miles())} business."
   }
 
   if journey.errands.is_empty() { rule } else { "{rule} {explain_errands(names, journey)}" }
@@ -83,7 +86,7 @@ fn workplace(journey: Journey) -> Place {
 fn explain_commute(names: Names, journey: Journey) -> Text {
   place = workplace(journey)
   status = if place == :office { "The office is" } else { "{names.label(place)} has become" }
-  "{status} a regular workplace, so the {miles(journey.direct_miles())} between there and home are commuting."
+  "{status} a regular workplace, so the {miles(journey.direct_miles())} between there and home {are(journey.direct_miles())} commuting."
 }
 
 fn explain_deduction(
@@ -95,13 +98,16 @@ fn explain_deduction(
   (business, commuting) = (journey.split.business, journey.split.commuting)
   direct = miles(journey.direct_miles())
   usual = "your usual {distances.miles(:home, :office)}-mile commute"
+  all = if journey.direct_miles() == 1 { "the 1 mile is" } else { "all {direct} are" }
   effect = match deduction {
+    :usual_commute if journey.direct_miles() == 1 =>
+      "The 1 mile is within {usual}, so it's commuting."
     :usual_commute if business == 0 => "The {direct} are within {usual}, so they're all commuting."
     :usual_commute => "Taking {usual} off the {direct} leaves {business} for business."
     :beyond_office if commuting == 0 =>
-      "It's no nearer to the office than to home, so all {direct} are business."
-    :beyond_office => "It's {miles(business)} from the office, so {business} of the {direct} are business and the rest is commuting."
-    :nothing => "The policy deducts nothing, so all {direct} are business."
+      "It's no nearer to the office than to home, so {all} business."
+    :beyond_office => "It's {miles(business)} from the office, so {business} of the {direct} {are(business)} business and the rest is commuting."
+    :nothing => "The policy deducts nothing, so {all} business."
   }
 
   "{names.label(workplace(journey))} is a temporary workplace. {effect}"
@@ -110,7 +116,7 @@ fn explain_deduction(
 fn explain_errands(names: Names, journey: Journey) -> Text {
   stopping = "Stopping at {places(names, journey.errands)}"
   if journey.split.private == 0 { return "{stopping} added nothing to the drive." }
-  "{stopping} made the drive {miles(journey.split.total())}, and the extra {miles(journey.split.private)} {if journey.split.private == 1 { "is" } else { "are" }} private."
+  "{stopping} made the drive {miles(journey.split.total())}, and the extra {miles(journey.split.private)} {are(journey.split.private)} private."
 }
 
 pub fn compare_days(driven: Statement, without_errands: Statement) -> Text {

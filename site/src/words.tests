@@ -1,4 +1,4 @@
-import ./rules/helpers { SampleStop, errand, regular, school_run, work }
+import ./rules/helpers { SampleStop, distance, errand, regular, school_run, work }
 import ./rules/journeys { journeys }
 import ./rules/money { statement }
 import ./rules/sample { sample }
@@ -64,4 +64,16 @@ test "a rate that no mile gets has no line, but miles at 0p do" {
   expect labels == ["23 miles of business beyond the year's first 10,000, at 0p", "Total to claim"]
   expect sum_lines(statement(sample, Policy { fuel: :card }, 0, []))
     == [Line { label: "Total owed", pence: 0 }]
+}
+
+test "her own table can have a journey of a single mile" {
+  near = Distances()
+    .with_all([distance(:home, :office, 1), distance(:home, :gym, 1), distance(:office, :gym, 1)])
+  reasons = journeys(near, :usual_commute, [work(:gym), work(:office)])
+    .map(it => explain_journey(Names(), near, it, :usual_commute))
+  expect reasons == [
+    "Gym is a temporary workplace. The 1 mile is within your usual 1-mile commute, so it's commuting.",
+    "The 1 mile between two workplaces is business.",
+    "The office is a regular workplace, so the 1 mile between there and home is commuting.",
+  ]
 }

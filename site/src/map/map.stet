@@ -21,7 +21,14 @@ var hides_errands = false
 var replayed: F64? = none
 
 // Her own days have no map.
-live stops = if current.day.source == :own { [] } else if @hides_errands { current.work_stops } else { current.day.stops }
+live stops = if current.day.source == :own {
+  []
+} else if @hides_errands {
+  current.work_stops
+} else {
+  current.day.stops
+}
+
 live trips = journeys(sample, current.policy.deduction, @stops)
 live painted = paint(sample, @trips)
 live drawn = lanes(@trips)

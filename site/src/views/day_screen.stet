@@ -14,7 +14,11 @@ import ./verdict { Verdict }
 import ./year { YearSoFar }
 
 pub view DayScreen() {
-  live with_miles = if current.figures is some(it) and not it.trips.is_empty() { some(it) } else { none }
+  live with_miles = if current.figures is some(it) and not it.trips.is_empty() {
+    some(it)
+  } else {
+    none
+  }
 
   <div class="day-screen">
     <div class="side">
@@ -37,11 +41,17 @@ pub view DayScreen() {
     </div>
     <div class="side">
       <div class="part answer">
-        if current.figures is some(figures) { <Verdict statement={figures.statement}/> } else { <Missing/> }
+        if current.figures is some(figures) {
+          <Verdict statement={figures.statement}/>
+        } else {
+          <Missing/>
+        }
         if current.day.source == :sample { <DayMap/> }
       </div>
       if @with_miles is some(figures) {
-        <div class="part reasons"><Comparison figures={figures}/><Journeys trips={figures.trips}/></div>
+        <div class="part reasons">
+          <Comparison figures={figures}/><Journeys trips={figures.trips}/>
+        </div>
       }
     </div>
   </div>

@@ -103,6 +103,9 @@ view Days(rows: List<Row>) {
         "date" => "{words.date(row.date)}"
         "route" => {
           {row.route}
+          if log.is_set_up and log.book.day_on(row.date)?.source == :sample {
+            " " <span class="badge sample-mark">"Sample"</span>
+          }
           <SiteWarnings date={row.date}/>
         }
         "year_so_far" => "{row.year_so_far.with_commas()}"

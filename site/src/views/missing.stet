@@ -31,4 +31,6 @@ fn reason(gap: Gap) -> Str {
   "You didn't drive this. It's the direct way without your personal stops, which shows how many miles they added."
 }
 
-fn move_on() { Window.focus(if current.figures is none { "missing" } else { "day-title" }) }
+fn move_on() {
+  Window.focus(if current.figures is none { "missing" } else { "day-title" })
+}

@@ -1,5 +1,6 @@
 // The fleet policy in words, with a field for each part that differs between fleets.
 import ../fleet { change_policy }
+import ../log
 import ../rules/places { miles_between }
 import ../rules/policy { Deduction, Fuel, Policy }
 import ../words
@@ -11,10 +12,20 @@ table deduction_label(deduction: Deduction) -> Str {
   :nothing       => "Deduct nothing"
 }
 
-table deduction_hint(deduction: Deduction) -> Text {
-  :usual_commute => "The {miles_between(:home, :office)} miles that you'd have driven between home and the office are commuting."
-  :beyond_office => "Business miles are the site's distance from home or from the office, whichever is less."
-  :nothing       => "The whole journey is business."
+fn deduction_hint(deduction: Deduction, own_commute: Int?) -> Text {
+  match deduction {
+    :usual_commute => usual_commute(own_commute)
+    :beyond_office =>
+      "Business miles are the site's distance from home or from the office, whichever is less."
+    :nothing => "The whole journey is business."
+  }
+}
+
+fn usual_commute(own_commute: Int?) -> Text {
+  in_sample = miles_between(:home, :office)
+  hers = own_commute
+    else return "The {in_sample} miles that you'd have driven between home and the office are commuting."
+  "What you'd have driven between home and the office is commuting. That's {words.miles(hers)}, or {in_sample} on a sample day."
 }
 
 table fuel_hint(fuel: Fuel) -> Str {
@@ -76,7 +87,7 @@ view Deductions() {
         <Option
           name="deduction"
           label={deduction_label(deduction)}
-          hint={deduction_hint(deduction)}
+          hint={deduction_hint(deduction, log.own_distances.get(:home, :office))}
           is_chosen={fleet.policy.deduction == deduction}
           on.choose={change_policy(it => it.deduction = deduction)}
         />

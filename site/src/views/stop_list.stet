@@ -96,7 +96,11 @@ view AtHome(label: Str) {
 
 view Drive(at: Size, miles: Int?, label: Str) {
   <div class="drive">
-    if miles is some(known) { <span>{words.miles(known)}</span> } else { <span class="warning">"Miles needed"</span> }
+    if miles is some(known) {
+      <span>{words.miles(known)}</span>
+    } else {
+      <span class="warning">"Miles needed"</span>
+    }
     <button class="link" aria-label={label} on.click={question.open(Interview { at })}>
       "+ Add a stop"
     </button>

@@ -8,11 +8,7 @@ import ./split { SplitSum }
 
 pub view Verdict(statement: Statement) {
   <section class="verdict" aria-label="The answer">
-    <Sign
-      fuel={current.policy.fuel}
-      claimed={statement.claimed}
-      owed={statement.owed}
-    />
+    <Sign fuel={current.policy.fuel} claimed={statement.claimed} owed={statement.owed}/>
     <SplitSum split={statement.split}/>
     <div class="segmented" role="group" aria-label="Who pays for fuel">
       for fuel in Fuel.all {
