@@ -2,12 +2,13 @@
 import storage
 import time { Date }
 import widgets/toasts
-import ./rules/distances { ShortCut }
+import ./rules/distances { Distance, ShortCut }
 import ./rules/logbook { Change, Entry, Logbook }
 import ./rules/names { Names }
 import ./rules/names { NameProblem }
-import ./rules/own_table { OutOfDate, TableChange }
+import ./rules/own_table { Correction, OutOfDate, TableChange }
 import ./rules/policy { YearMiles }
+import ./table_words
 import ./words
 
 // Only the area `:unsent` outlasts a browser that's killed. Earlier releases saved in the ordinary
@@ -50,8 +51,8 @@ pub fn offer_undo(change: Change) -> Bool {
 
 pub type Refusal = name(NameProblem) | short_cut(ShortCut) | out_of_date
 
-pub fn change_table(change: TableChange) -> Refusal? {
-  @saved.change(it => it.change_table(change)) catch problem {
+fn refusal_of(attempt: fn() fails NameProblem | ShortCut | OutOfDate) -> Refusal? {
+  attempt() catch problem {
     return match problem {
       NameProblem(name) => :name(name)
       ShortCut(found) => :short_cut(found)
@@ -60,4 +61,27 @@ pub fn change_table(change: TableChange) -> Refusal? {
   }
 
   none
+}
+
+pub fn change_table(change: TableChange) -> Refusal? {
+  refusal_of(() => @saved.change(it => it.change_table(change)))
+}
+
+pub fn correct(corrected: List<Distance>) -> Refusal? {
+  refusal_of(() => offer_to_undo_correction(@saved.change(it => it.correct(corrected))))
+}
+
+action offer_to_undo_correction(done: Correction) {
+  overlap if running
+
+  if not await toasts.show_with_button(table_words.corrected(@names, done.after), "Undo that") {
+    return
+  }
+
+  refusal = refusal_of(() => @saved.change(it => it.undo_correction(done))) else return
+  toasts.show(
+    "That wasn't undone. {table_words.refusal(@names, refusal)}",
+    kind: :error,
+    duration: 20s,
+  )
 }

@@ -1,11 +1,16 @@
 // The sentences about her own table.
 import ./log { Refusal }
-import ./rules/distances { Leg, ShortCut }
+import ./rules/distances { Distance, Leg, ShortCut }
 import ./rules/names { NameProblem, Names, max_name_size }
 import ./words
 
 pub fn leg(names: Names, named: Leg) -> Text {
   "{names.label(named.from)} to {names.label(named.to)}"
+}
+
+pub fn corrected(names: Names, distances: [Distance]) -> Text {
+  what = if distances is [only] { leg(names, only.leg) } else { "{distances.size} distances" }
+  "Corrected {what}."
 }
 
 pub fn refusal(names: Names, refused: Refusal) -> Text {

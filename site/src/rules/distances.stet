@@ -12,6 +12,8 @@ pub data Leg { from: Place, to: Place }
 
 pub fn Leg.reversed(self) -> Leg { Leg { from: @to, to: @from } }
 
+pub fn Leg.id(self) -> Text { "{@from.number()} {@to.number()}" }
+
 pub fn Leg.joins_same_places(self, other: Leg) -> Bool { self == other or @reversed() == other }
 
 pub data Distance { leg: Leg, miles: Miles } where leg.from != leg.to
@@ -129,6 +131,12 @@ pub fn Distances.listed(self) -> List<Distance> {
 
 // A way round, through `via`, that's shorter than the direct distance.
 pub data ShortCut { direct: Leg, direct_miles: Int, via: List<Place>, miles: Int }
+
+// The direct leg, and then each leg of the way round.
+pub fn ShortCut.legs(self) -> List<Leg> {
+  way = [@direct.from] + @via + [@direct.to]
+  [@direct] + List.filled_by(way.size - 1, at => Leg { from: way[at], to: way[at + 1] })
+}
 
 // This table with some distances added or changed. They're accepted or refused as a whole.
 pub fn Distances.with_all(self, changes: [Distance]) -> Distances {

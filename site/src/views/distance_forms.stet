@@ -4,6 +4,7 @@ import ../rules/distances { Distance, Leg }
 import ../rules/names { Names }
 import ../rules/places { Place }
 import ../table_words
+import ./corrections { Corrections, Refused, legs_to_correct }
 import ./fields { DistanceField, read_distance }
 
 // This is kept outside the form, so that it's still there after a look at another screen.
@@ -26,7 +27,7 @@ pub view GiveDistance(leg: Leg, hint: Str = "", on.given) {
     }
   }
 
-  <div class="asked-for">
+  <div class="asked-for" tabindex="-1">
     <form on.submit={send()}>
       <DistanceField
         label={@label}
@@ -38,7 +39,9 @@ pub view GiveDistance(leg: Leg, hint: Str = "", on.given) {
         <button class="primary" aria-label="Save {@label}">"Save"</button>
       </DistanceField>
     </form>
-    if @refusal is some(refused) { <Refused names={log.names} refusal={refused}/> }
+    if @refusal is some(refused) {
+      <RefusedOrCorrected names={log.names} refusal={refused} on.corrected={@refusal = none}/>
+    }
   </div>
 }
 
@@ -72,7 +75,7 @@ pub view AddPlace(edit draft: NewPlace, on.added: Place, on.cancel) {
     if @refusal is none { on.added(place) }
   }
 
-  <div class="asked-for">
+  <div class="asked-for" tabindex="-1">
     <form aria-label="Add a place" on.submit={send()}>
       <label>"Name" <input autofocus autocomplete="off" value={edit @draft.name}/></label>
       <div class="pair">
@@ -94,10 +97,28 @@ pub view AddPlace(edit draft: NewPlace, on.added: Place, on.cancel) {
         <button type="button" class="ghost" on.click={on.cancel()}>"Don't add it"</button>
       </div>
     </form>
-    if @refusal is some(refused) { <Refused names={@names_tried} refusal={refused}/> }
+    if @refusal is some(refused) {
+      <RefusedOrCorrected names={@names_tried} refusal={refused} on.corrected={@refusal = none}/>
+    }
   </div>
 }
 
-view Refused(names: Names, refusal: Refusal) {
-  <p class="alert danger refusal" role="alert">{table_words.refusal(names, refusal)}</p>
+// The old distances are corrected on their own, and then she sends what she typed again. So adding
+// to her table never changes a figure, and the correction can be undone like any other.
+view RefusedOrCorrected(names: Names, refusal: Refusal, on.corrected) {
+  live legs = legs_to_correct(refusal)
+
+  <Refused names={names} refusal={refusal}/>
+  if not @legs.is_empty() {
+    <div class="other-route">
+      <p class="muted">
+        "Change what you typed. Or if it's right, correct one of these first, and then send it again."
+      </p>
+      <Corrections
+        key={@legs.map(leg => leg.id()).join(",")}
+        legs={@legs}
+        on.corrected={on.corrected()}
+      />
+    </div>
+  }
 }

@@ -19,7 +19,7 @@ pub view Missing() {
       <p class="muted">
         "This day has no figures until you give them. Use whole miles by the shortest road. Each is remembered, both ways."
       </p>
-      for gap in current.gaps key "{gap.leg.from.number()} {gap.leg.to.number()}" {
+      for gap in current.gaps key gap.leg.id() {
         <GiveDistance leg={gap.leg} hint={reason(gap)} on.given={move_on()}/>
       }
     }

@@ -1,1 +1,2 @@
 h2 { margin: 0; font-size: 1.1rem; outline: none }
+.name { height: auto; font-weight: 600; text-align: start; white-space: normal }

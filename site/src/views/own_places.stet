@@ -6,7 +6,9 @@ import widgets/toasts
 import ../log
 import ../rules/places { Place }
 import ./distance_forms { AddPlace, NewPlace, SetUp }
+import ./own_place { OwnPlace }
 
+var opened: Place? = none
 var is_adding = false
 var draft = NewPlace {}
 
@@ -15,7 +17,20 @@ fn stop_adding() {
   Window.focus("your-places")
 }
 
+fn open(place: Place?) {
+  @opened = place
+  Window.focus(if place is none { "your-places" } else { "own-place" })
+}
+
 pub view OwnPlaces() {
+  if @opened is some(place) and log.is_set_up and log.names.has(place) {
+    <OwnPlace key={place.number()} place={place} on.close={open(none)}/>
+  } else {
+    <AllPlaces/>
+  }
+}
+
+view AllPlaces() {
   <section class="panel" aria-labelledby="your-places">
     <header class="row">
       <h2 id="your-places" tabindex="-1">"Your own places"</h2>
@@ -39,6 +54,9 @@ pub view OwnPlaces() {
           on.cancel={stop_adding()}
         />
       }
+      <p class="muted">
+        "These are the miles from Home and from Office. Open a place to see all its distances, or to change it."
+      </p>
       <PlaceList/>
     }
   </section>
@@ -70,7 +88,7 @@ view PlaceList() {
   <data_table.Table table={@table} label="Your places" cards={false} class="own-places">
     view cell(row, field) {
       match field {
-        "name" => <PlaceName place={@listed.get(row.at) else :home}/>
+        "name" => if @listed.get(row.at) is some(place) { <PlaceName place={place}/> }
         "from_home" if row.from_home == 0 => <span class="muted">"–"</span>
         "from_office" if row.from_office == 0 => <span class="muted">"–"</span>
         else => "{@table.cell_text(row, field)}"
@@ -81,5 +99,7 @@ view PlaceList() {
 }
 
 view PlaceName(place: Place) {
-  <strong>{log.names.label(place)}</strong>
+  <button class="link name" aria-label="Open {log.names.label(place)}" on.click={open(place)}>
+    {log.names.label(place)}
+  </button>
 }

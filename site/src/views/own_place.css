@@ -1,0 +1,1 @@
+.panel > h2 { font-size: 1.25rem; outline: none }
