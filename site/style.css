@@ -22,6 +22,10 @@
 html, body { background: var(--paper) }
 body { font-variant-numeric: tabular-nums }
 
+/* A name of her own may be too long for a phone, with nowhere to break it. */
+h2, h3, p, small, .about, .caption, .name, .tiles button, td.wrap, .toast, [role=option] { overflow-wrap: anywhere }
+[role=option] { height: auto; white-space: normal }
+
 .masthead, main { padding-inline: max(1rem, 50% - 39rem) }
 
 .masthead {

@@ -30,7 +30,8 @@ pub view Corrections(legs: List<Leg>, is_one_place: Bool = false, on.corrected) 
 
   // A search never hides a distance that she has changed.
   live shown = legs.filter(leg => {
-    @typed.has(leg) or text_search.contains(log.names.label(leg.to), @search.trim())
+    words = if is_one_place { log.names.label(leg.to) } else { table_words.leg(log.names, leg) }
+    @typed.has(leg) or text_search.contains(words, @search.trim())
   })
 
   fn send() {
