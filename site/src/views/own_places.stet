@@ -102,5 +102,5 @@ view PlaceName(place: Place) {
   <button class="link name" aria-label="Open {log.names.label(place)}" on.click={open(place)}>
     {log.names.label(place)}
   </button>
-  if log.names.is_put_away(place) { " " <span class="badge">"Put away"</span> }
+  if log.names.is_put_away(place) { " " <span class="badge put-away">"Put away"</span> }
 }
