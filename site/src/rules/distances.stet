@@ -79,9 +79,10 @@ pub fn Distances.knows(self, from: Place, to: Place) -> Bool {
 }
 
 pub fn Distances.miles(self, from: Place, to: Place) -> Int {
-  claim @knows(from, to) and result == @length(from, to)
+  require @knows(from, to)  // A distance is never guessed.
+  claim result == @length(from, to)
 
-  @get(from, to) else panic("a distance is never guessed")
+  if from == to { 0 } else { @legs[Leg { from, to }] }
 }
 
 // What `miles` gives, for claims.
@@ -223,7 +224,7 @@ fn find_short_cut(legs: Legs) -> ShortCut? {
 }
 
 // `from` and `to` are the numbers of the leg's ends.
-data Link { leg: Leg, miles: Miles, from: Size, to: Size }
+data Link { leg: Leg, miles: Miles, from: Int, to: Int }
 
 fn link_for(leg: Leg, miles: Miles) -> Link {
   Link { leg, miles, from: leg.from.number(), to: leg.to.number() }

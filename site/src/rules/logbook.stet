@@ -4,15 +4,16 @@ import time { Date }
 import ./day { Day }
 import ./distances { Distance, Distances }
 import ./journeys {
-  Split, home, miles_driven, miles_for_business, miles_without_errands, split_day, total_of,
+  End, Split, end_at, home, miles_driven, miles_for_business, miles_without_errands, split_day,
+  total_of,
 }
 import ./money { Statement, priced_by_the_mile, statement }
-import ./needs { can_price }
+import ./needs { can_price, knows_deductions, knows_drive, knows_work }
 import ./own_table { Correction, OwnTable, TableChange }
 import ./places { Place }
 import ./policy { Deduction, Policy, YearMiles }
 import ./sample { sample }
-import ./stops { Attendance }
+import ./stops { Attendance, Stop }
 
 part proofs/logbook
 
@@ -175,7 +176,15 @@ pub fn Logbook.change_table(edit self, change: TableChange) {
   claim identical(self, Logbook { ..old self, own: @own })
   claim every _, day in @days { has_same_miles(@own.distances, old @own.distances, day) }
 
+  spec before = @own.distances
   @own.change(change)
+  prove every _, day in @days {
+    is_complete(@own.distances, day) and has_same_miles(@own.distances, before, day)
+  } by {
+    if day.source == :own {
+      more_distances_change_nothing(@own.distances, before, home, :home, day.stops)
+    }
+  }
 }
 
 // Under any policy, the day has the same miles of each kind by both tables.
@@ -238,12 +247,23 @@ pub fn Logbook.no_longer_regular(self, entry: Entry) -> List<SiteAnswer> {
         and any stop in entry.day.stops { stop.place == answer.site and stop.role() == :temporary })
   }
 
-  temporary = entry.day.stops.filter(it => it.role() == :temporary).map(it => it.place)
-  Set.of(temporary)
-    .keys()
-    .sorted_by(site => site.number())
+  temporary_sites(entry.day)
     .filter_map(site => @last_answer(site, entry.date))
     .filter(it => it.attendance == :long_posting)
+}
+
+// Each one once, in the order of their table.
+fn temporary_sites(day: Day) -> List<Place> {
+  claim every site: Place {
+    result.has(site) == any stop in day.stops { stop.place == site and stop.role() == :temporary }
+  }
+
+  var sites = List<Place>()
+  for stop in day.stops {
+    if stop.role() == :temporary and not sites.has(stop.place) { sites.push(stop.place) }
+  }
+
+  sites.sorted_by(site => site.number())
 }
 
 // Each place that she has stopped at, from the latest day back.

@@ -34,7 +34,13 @@ pub fn can_price(distances: Distances, stops: [Stop]) -> Bool {
   claim result == knows_day(distances, stops)
 
   var here = Place.home, last_work = Place.home
-  for stop in stops {
+  for at, stop in stops {
+    invariant knows_drive(distances, :home, stops) == knows_drive(distances, here, stops[at..])
+    invariant knows_work(distances, :home, stops) == knows_work(distances, last_work, stops[at..])
+    invariant every done in stops[..at] {
+      not done.reason.is_work or distances.knows(:office, done.place)
+    }
+
     if not distances.knows(here, stop.place) { return false }
     here = stop.place
     if not stop.reason.is_work { continue }
@@ -56,7 +62,11 @@ pub fn gaps(distances: Distances, stops: [Stop]) -> List<Gap> {
   spec direct = legs_of(:home, stops.filter(stop => stop.reason.is_work))
   claim every gap in result {
     not distances.knows(gap.leg.from, gap.leg.to)
-      and if gap.is_driven { driven.has(gap.leg) } else { direct.has(gap.leg) }
+      and if gap.is_driven {
+        driven.has(gap.leg)
+      } else {
+        direct.has(gap.leg) and not driven.has(gap.leg)
+      }
   }
 
   claim every leg in driven + direct { is_known_or_asked(distances, result, leg) }
@@ -79,6 +89,19 @@ pub spec fn are_different(found: [Gap]) -> Bool {
 }
 
 fn add_gaps(edit found: List<Gap>, distances: Distances, needed: [Leg], is_driven: Bool) {
+  spec before = old found
+  claim every gap in before { found.has(gap) }
+  claim every gap in found {
+    before.has(gap)
+      or (gap.is_driven == is_driven
+        and needed.has(gap.leg)
+        and not distances.knows(gap.leg.from, gap.leg.to)
+        and not is_known_or_asked(distances, before, gap.leg))
+  }
+
+  claim every leg in needed { is_known_or_asked(distances, found, leg) }
+  claim if are_different(before) { are_different(found) }
+
   for leg in needed {
     if distances.knows(leg.from, leg.to) { continue }
     if not found.any(gap => gap.leg.joins_same_places(leg)) { found.push(Gap { leg, is_driven }) }

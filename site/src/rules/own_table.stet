@@ -44,6 +44,11 @@ pub fn OwnTable.change(edit self, change: TableChange) {
     @distances.is_changed_from(old @distances, [given])
   }
 
+  claim if succeeds and change is :add_place(_, from_home, from_office) {
+    added = Place.own(old @names.count())
+    @distances.get(:home, added) == from_home and @distances.get(:office, added) == from_office
+  }
+
   match change {
     :give(given) => {
       is_known = @distances.knows(given.leg.from, given.leg.to)

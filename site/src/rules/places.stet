@@ -25,28 +25,42 @@ pub const sample_places: List<SamplePlace> = [
 ]
 
 // Each place has a small number of its own, to index a list by.
-pub fn Place.number(self) -> Size {
-  if self is :own(at) { 12 + at } else { about(self).0 }
+pub fn Place.number(self) -> Int {
+  match self {
+    :home => 0
+    :office => 1
+    :depot => 2
+    :pumps => 3
+    :foods => 4
+    :waterworks => 5
+    :hospital => 6
+    :school => 7
+    :market => 8
+    :gym => 9
+    :cafe => 10
+    :gran => 11
+    :own(at) => 12 + Int(at)
+  }
 }
 
-pub fn sample_label(place: SamplePlace) -> Str { about(place).1 }
+pub fn sample_label(place: SamplePlace) -> Str { wording(place).0 }
 
 // The name as it reads in the middle of a sentence.
-pub fn sample_phrase(place: SamplePlace) -> Str { about(place).2 }
+pub fn sample_phrase(place: SamplePlace) -> Str { wording(place).1 }
 
-table about(place: SamplePlace) -> (Size, Str, Str) {
-  :home       => (0, "Home", "home")
-  :office     => (1, "Office", "the office")
-  :depot      => (2, "Parts depot", "the parts depot")
-  :pumps      => (3, "Harlow Pumps", "Harlow Pumps")
-  :foods      => (4, "Kestrel Foods", "Kestrel Foods")
-  :waterworks => (5, "Waterworks", "the waterworks")
-  :hospital   => (6, "Wold Hospital", "Wold Hospital")
-  :school     => (7, "School", "the school")
-  :market     => (8, "Supermarket", "the supermarket")
-  :gym        => (9, "Gym", "the gym")
-  :cafe       => (10, "Ferry Café", "the Ferry Café")
-  :gran       => (11, "Gran's", "Gran's")
+table wording(place: SamplePlace) -> (Str, Str) {
+  :home       => ("Home", "home")
+  :office     => ("Office", "the office")
+  :depot      => ("Parts depot", "the parts depot")
+  :pumps      => ("Harlow Pumps", "Harlow Pumps")
+  :foods      => ("Kestrel Foods", "Kestrel Foods")
+  :waterworks => ("Waterworks", "the waterworks")
+  :hospital   => ("Wold Hospital", "Wold Hospital")
+  :school     => ("School", "the school")
+  :market     => ("Supermarket", "the supermarket")
+  :gym        => ("Gym", "the gym")
+  :cafe       => ("Ferry Café", "the Ferry Café")
+  :gran       => ("Gran's", "Gran's")
   :own(_)     => never
 }
 

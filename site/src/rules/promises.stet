@@ -1,6 +1,7 @@
 // The promises that compare one day with another, and the harms that must never happen. Each is
 // proved for every table of distances, every policy, every point in the year and every list of
-// stops that the table has the distances for.
+// stops that the table has the distances for. `returns _` leaves out a call that panics, as one
+// would if a sum overflowed.
 import time { Date }
 import ./day { Day, Source }
 import ./distances { Distances, no_short_cut }
@@ -11,7 +12,8 @@ import ./journeys {
 }
 import ./logbook { Logbook, business_on, distances_for, driven_on, is_complete }
 import ./money { priced_by_the_mile, statement }
-import ./needs { can_price, knows_drive }
+import ./needs { can_price, gaps, knows_drive }
+import ./own_table { OwnTable, TableChange }
 import ./places { Place }
 import ./policy { Deduction, Policy }
 import ./stops { Stop, work_in }
@@ -28,6 +30,8 @@ pub proof fn an_errand_never_pays(
 ) {
   require 0 <= at < longer.size and not longer[at].reason.is_work and longer.without(at) == stops
   require can_price(distances, stops) and can_price(distances, longer)
+  require statement(distances, policy, miles_before, stops) returns _
+  require statement(distances, policy, miles_before, longer) returns _
 
   spec plain = statement(distances, policy, miles_before, stops)
   spec with_errand = statement(distances, policy, miles_before, longer)
@@ -169,16 +173,23 @@ pub proof fn only_private_miles_go_with_the_errands(
   stops: [Stop],
 ) {
   require can_price(distances, stops)
+  require statement(distances, policy, miles_before, stops) returns _
+  require statement(distances, policy, miles_before, work_in(stops)) returns _
 
   spec driven = statement(distances, policy, miles_before, stops)
   spec plain = statement(distances, policy, miles_before, work_in(stops))
-  claim can_price(distances, work_in(stops))
   claim plain.split.business == driven.split.business
   claim plain.split.commuting == driven.split.commuting
   claim plain.split.private == 0
   claim plain.claimed == driven.claimed and plain.owed <= driven.owed
 
   only_work_counts(distances, policy.deduction, home, stops)
+}
+
+// That day needs no distance that hers doesn't.
+pub proof fn a_day_can_be_priced_without_its_errands(distances: Distances, stops: [Stop]) {
+  require can_price(distances, stops)
+  claim can_price(distances, work_in(stops))
 }
 
 proof fn only_work_counts(distances: Distances, deduction: Deduction, from: End, stops: [Stop]) {
@@ -204,6 +215,7 @@ pub proof fn only_driven_miles_count(
   stops: [Stop],
 ) {
   require can_price(distances, stops)
+  require statement(distances, policy, miles_before, stops) returns _
 
   spec day = statement(distances, policy, miles_before, stops)
   claim day.claimed
@@ -239,6 +251,7 @@ pub proof fn a_commute_never_pays(
 ) {
   require every stop in stops { is_commuting_to(workplace, stop) }
   require can_price(distances, stops)
+  require statement(distances, policy, miles_before, stops) returns _
   claim statement(distances, policy, miles_before, stops).claimed == 0
 
   commuting_is_never_business(distances, policy.deduction, home, stops, workplace)
@@ -281,6 +294,7 @@ pub proof fn a_drive_between_workplaces_always_counts(
 ) {
   require 0 <= at < stops.size - 1 and can_price(distances, stops)
   require every stop in stops[at..at + 2] { stop.reason.is_work and stop.place != :home }
+  require split_day(distances, deduction, stops) returns _
   claim split_day(distances, deduction, stops).business
     >= distances.length(stops[at].place, stops[at + 1].place)
 
@@ -302,4 +316,37 @@ proof fn business_includes(
     business_includes(distances, deduction, from, stops[1..], at - 1)
     business_includes(distances, deduction, end_at(stops[0]), stops[1..], at - 1)
   }
+}
+
+// Adding, renaming or putting away a place, or giving a missing distance, changes no year's miles
+// or money, and nor does it move any day toward the threshold.
+pub fn a_bigger_table_reprices_nothing(
+  policy: Policy,
+  book: Logbook,
+  change: TableChange,
+  year: Int,
+  date: Date,
+) -> Bool {
+  claim result
+
+  var changed = copy book
+  changed.change_table(change) catch _ { return true }
+  (hers, before) = (changed.own.distances, book.own.distances)
+  prove changed.logged_in(year, it => business_on(hers, policy, it))
+    == book.logged_in(year, it => business_on(before, policy, it))
+  prove changed.logged_in(year, it => driven_on(hers, it))
+    == book.logged_in(year, it => driven_on(before, it))
+  prove changed.logged_before(policy, date) == book.logged_before(policy, date)
+
+  (now, then) = (changed.priced_year(policy, year), book.priced_year(policy, year))
+  (now.claimed, now.owed, now.closing_miles) == (then.claimed, then.owed, then.closing_miles)
+    and changed.miles_before(policy, date) == book.miles_before(policy, date)
+}
+
+// She's never left with a day that has no figures and nothing to answer.
+pub fn her_answers_are_enough(hers: OwnTable, stops: [Stop]) -> Bool {
+  require hers.is_set_up() and stops.all(stop => hers.names.has(stop.place))
+  claim result
+
+  gaps(hers.distances, stops).is_empty() == can_price(hers.distances, stops)
 }

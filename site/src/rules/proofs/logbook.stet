@@ -78,3 +78,33 @@ proof fn miles_are_priced_in_turn(policy: Policy, opening: Int, first: Int, more
     == priced_by_the_mile(policy, opening, first)
       + priced_by_the_mile(policy, opening + first, more)
 }
+
+// The rest of a day, which has come to `here` since its last work at `from`.
+proof fn more_distances_change_nothing(
+  now: Distances,
+  then: Distances,
+  from: End,
+  here: Place,
+  stops: [Stop],
+) {
+  require now.agrees_with(then) and then.knows(:office, from.place)
+  require knows_drive(then, here, stops) and knows_work(then, from.place, stops)
+  require knows_deductions(then, stops)
+  claim miles_driven(now, here, stops) == miles_driven(then, here, stops)
+  claim miles_without_errands(now, from.place, stops)
+    == miles_without_errands(then, from.place, stops)
+  claim every deduction: Deduction {
+    miles_for_business(now, deduction, from, stops)
+      == miles_for_business(then, deduction, from, stops)
+  }
+
+  if stops.first() is some(next) {
+    more_distances_change_nothing(
+      now,
+      then,
+      if next.reason.is_work { end_at(next) } else { from },
+      next.place,
+      stops[1..],
+    )
+  }
+}
