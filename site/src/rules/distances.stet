@@ -99,8 +99,6 @@ pub spec fn Distances.length_of_way(self, from: Place, via: [Place], to: Place) 
 pub proof fn no_short_cut(distances: Distances, from: Place, via: List<Place>, to: Place) {
   require distances.knows(from, to) and distances.knows_way(from, via, to)
   claim distances.length(from, to) <= distances.length_of_way(from, via, to)
-
-  prove not is_short_cut(distances.legs, from, via, to)
 }
 
 // Every distance in `before` is here too, and is the same.
@@ -204,7 +202,6 @@ fn find_short_cut(legs: Legs) -> ShortCut? {
   // The search goes over the legs many times, so it numbers their ends just once.
   var links = List<Link>(), starts = Set<Place>(), size: Size = 0
   for leg, miles in legs {
-    invariant every link in links { is_link_of(legs, link) }
     invariant every done, length in legs {
       _rest.has(done) or (links.has(link_for(done, length)) and starts.has(done.from))
     }

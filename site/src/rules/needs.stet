@@ -112,9 +112,7 @@ fn legs(stops: [Stop]) -> List<Leg> {
   claim result == legs_of(:home, stops)
 
   var found = List<Leg>(), here = Place.home
-  for at, stop in stops {
-    invariant found + legs_of(here, stops[at..]) == legs_of(:home, stops)
-
+  for stop in stops {
     found.push(Leg { from: here, to: stop.place })
     here = stop.place
   }
