@@ -38,7 +38,9 @@ view Page() {
       <Lost>"Your saved policy couldn't be read, so the sample is being used."</Lost>
     }
     if log.is_unreadable {
-      <Lost>"Your logbook couldn't be read, so the year's miles start from 0."</Lost>
+      <Lost>
+        "Your logbook couldn't be read, so the year's miles start from 0, and any places of your own are missing."
+      </Lost>
     }
     if current.is_unreadable {
       <Lost>"Your unlogged answers couldn't be read, so an example is shown instead."</Lost>

@@ -240,7 +240,7 @@ test "damaged saved data gives the first screen, and says what was lost" {
   expect verdict(tab) == "£3.66: 23 + 26 + 5 = 54"
   expect tab.texts(css(".lost")) == [
     "Your saved policy couldn't be read, so the sample is being used.",
-    "Your logbook couldn't be read, so the year's miles start from 0.",
+    "Your logbook couldn't be read, so the year's miles start from 0, and any places of your own are missing.",
     "Your unlogged answers couldn't be read, so an example is shown instead.",
   ]
 }

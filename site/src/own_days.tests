@@ -157,3 +157,15 @@ test "the logbook marks the sample's days, once she has a table" {
   expect tab.texts(css("td.wrap")) == ["Kestrel Foods", "Kestrel Foods Sample"]
   expect tab.texts(css("td strong")) == ["£7.20", "£7.56"]
 }
+
+test "nothing that's pressed at random breaks a day of her own, or what's saved" {
+  set_time_limit(3m)
+  tab = start_her_day()
+  log_visit(tab, "2027-02-22", site: "Acme")
+  tell_school_run(tab)
+  if each(false, true) { click_each(tab, ["Distances", "Open Acme"]) }
+  tab.set_frame_rate(4)
+  tab.run_random_steps(60)
+  tab.reload()
+  expect tab.stored_keys(:local).is_empty() and tab.count(css(".lost")) == 0
+}
