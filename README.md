@@ -11,7 +11,7 @@ It's a web page with no server, written in Stet, whose pages are experimental. I
 
 ## Using it
 
-- **The day** opens on a sales engineer's school run, which is one of four examples. Change its stops, or press *Work out my own day* and answer the questions. The map colours every mile, and can replay the drive or leave the errands out.
+- **The day** opens on a sales engineer's school run, which is one of four examples. Change its stops, or press *Work out my own day* and answer the questions. On a sample day, the map colours every mile, and can replay the drive or leave the errands out.
 - **An example** is only for trying things, and nothing that you do to it changes your policy or your logbook. It follows your policy, but once you press the fuel switch above it, it keeps that choice until you choose an example again. Above your own day, the switch changes your policy.
 - **Logbook** keeps your days, prices each tax year in date order, and downloads it as CSV. If you open one of them, or press *Start a new day*, while a day has stops and isn't logged, that day waits under *Not logged yet* until you go back to it or discard it.
 - **A new date** for a day that you've logged or opened offers *Move it* and *Log it on both dates*. Either logs the answers on the screen under the new date, replacing any day there, and with both dates the old one keeps the answers that it had. Until you choose, the logbook is unchanged, so the figure on the screen still counts the old date's miles. If the old date has since been removed or changed, it's left alone, and the day is logged as usual.
@@ -19,15 +19,15 @@ It's a web page with no server, written in Stet, whose pages are experimental. I
 - **Policy** has the rules in words, and lets you change the rates, the threshold, the commuting deduction and who pays for fuel.
 - **Distances** has the two tables that every figure comes from, which are your own and the sample county's.
 
-The county and the policy are made up, and this isn't tax advice. Everything is saved in your browser, where it outlasts a crash, and nothing is sent anywhere.
+The sample county and policy are made up, and this isn't tax advice. Everything is saved in your browser, where it outlasts a crash, and nothing is sent anywhere.
 
 ## Your own places
 
-- **Two tables.** Yours starts with Home, Office and the miles between them, which are your usual commute. A day uses yours or the sample's, and you choose before its first stop. Once yours is set up, a new day starts with it, and the logbook marks the sample's days. Examples always use the sample. Both kinds of day share one logbook, policy and yearly mileage. Your days have no map.
-- **Add a place** under Distances, or when you're asked where you went, with its miles from Home and from Office. A name has 1 to 40 characters, without the spaces at its ends, and differs from all your others by more than capitals. One that matches a sample place's is still a different place.
+- **Two tables.** Yours starts with Home, Office and the miles between them, which are your usual commute. A day uses yours or the sample's, and you choose before its first stop. Once yours is set up, a new day starts with it, and the logbook marks the sample's days. Examples always use the sample. Both kinds of day share one logbook, policy and yearly mileage. Your days have no map. The CSV has the same columns as ever, so it doesn't mark the sample's days.
+- **Add a place** under Distances, or when you're asked where you went, with its miles from Home and from Office. A name has 1 to 40 characters, without the spaces at its ends, and differs from all your others by more than capitals. One that matches a sample place's is still a different place. When you're asked, you can type to find any place, and the tiles are for Home, Office and the ten that you were at last.
 - **Rename** a place, and it changes everywhere. **Put it away,** and it's only left out of the choices until you bring it back. Nothing deletes one, and Home and Office can't be renamed or put away.
 - **Miles are asked for when they're needed,** and never guessed. A distance is a whole number from 1 to 999, and is the same both ways. A day needs each leg as you drove it, and each leg of the same day without its personal stops. Until it has them all, it has no figures and can't be logged, but it can wait.
-- **No short cuts.** A distance is refused if it would make a way round, through any number of your places, shorter than a direct distance. Equal is allowed. The refusal names both routes, and you can correct either there.
+- **No short cuts.** A distance is refused if it would make a way round, through any number of your places, shorter than a direct distance. Equal is allowed. The refusal names both routes, and you can correct either there. If you correct an old distance to make room for a new one, save the correction first, and then the new one.
 - **Corrections** to a place's distances are accepted or refused as a whole, and reprice the logged days. *Undo that* puts them back, unless one has been changed again since, or that would now make a short cut. It says so if it can't.
 
 ## The sample policy
@@ -53,16 +53,17 @@ The brief leaves these open, so they're this page's choices.
 - **A change of policy reprices every logged day,** in earlier tax years too.
 - **Miles are by the shortest road.** A longer road that you really took, such as a motorway or a diversion, counts as the shortest one.
 - **Moving house would reprice old days.** Your table has one Home and one Office, and a distance has no date, so a correction applies to every logged day.
+- **Your table is saved with your logbook.** If that can't be read, both are lost. A day that's waiting then shows its stops as unknown places, until places that you add take their positions, so check it before you log it.
 - **Two tabs must take turns to save.** If both save within about 5 ms, one change is lost.
 
 ## What's proved
 
-These hold for any list of stops, any logbook, any policy that can be entered and any point in the year. As with every claim in Stet, they say nothing about a call that panics, as one would if a sum overflowed.
+These hold for the sample's table and any table of your own, any list of stops that the table has the distances for, any logbook, any policy that can be entered and any point in the year. As with every claim in Stet, they say nothing about a call that panics, as one would if a sum overflowed.
 
 | Rule | Where, in site/src/rules |
 |-|-|
 | **Business, commuting and private miles add up exactly to the miles driven,** for each journey, day and tax year, and none is negative. The private miles are just those that the personal stops added. | `journeys`, `split_day` and `Split` in journeys.stet, `priced_year` in logbook.stet |
-| **Adding a personal stop never increases the claim.** Wherever it goes, the claim and the business miles stay the same, and the amount owed doesn't fall. That also holds for a stop that's added by answering the questions. | `an_errand_never_pays` and `an_answered_errand_never_pays` in promises.stet |
+| **Adding a personal stop never increases the claim.** Wherever it goes, once the day has its distances, the claim and the business miles stay the same, and the amount owed doesn't fall. That also holds for a stop that's added by answering the questions. | `an_errand_never_pays` and `an_answered_errand_never_pays` in promises.stet |
 | Adding one to a logged day leaves every year's claim the same, and the miles before every date. No year's amount owed falls. | `a_logged_errand_never_pays` in promises.stet |
 | The same day without its errands has the same business miles, commuting and claim, and no private miles. | `only_private_miles_go_with_the_errands` in promises.stet |
 | **Only the miles beyond the threshold get the new rate.** A day's claim equals its business miles priced one at a time, and so does a tax year's. | `Statement` in money.stet, `priced_year` in logbook.stet |
@@ -71,7 +72,7 @@ These hold for any list of stops, any logbook, any policy that can be entered an
 | The miles before a date are those that were entered for its tax year, plus the business miles of that year's earlier days. That's so both for a day on its own and for one in the logbook. | `miles_before` and `priced_year` in logbook.stet |
 | Logging or removing a day changes no other date's answers. A move also empties the old date, just when that still has the answers that were logged there. | `Logbook.log` and `Logbook.remove` in logbook.stet |
 | Straight after a day is logged, moved or copied, one Undo puts every date back. A later Undo never overwrites a date that holds something else by then. | `one_undo_is_enough` and `Logbook.undo` in logbook.stet |
-| A day is refused just when it's after today, and logging, moving or copying gives no date after today a new day. Nothing on the page sets a date's day except logging, removing and Undo. | `Logbook.log` in logbook.stet, and ../app.stet |
+| A day is refused just when it's after today or lacks a distance, and logging, moving or copying gives no date after today a new day. Nothing on the page sets a date's day except logging, removing and Undo. | `Logbook.log` in logbook.stet, and ../app.stet |
 | Opening a day or starting a new one keeps the answers of any other that isn't logged, and the date that it would be moved from. | `Desk.open` and `Desk.start_new_day` in ../desk.stet |
 | The amounts in "The sum" add up to the total under them. Each is one kind of mile at that kind's rate. | `Statement` in money.stet, `sum_lines` in ../words.stet |
 | The office is a regular workplace, and a site is one only on a long posting. A place isn't regular at one of a day's stops and temporary at another. | `Stop.role` in stops.stet, `a_place_has_one_standing` in day.stet |
@@ -79,7 +80,12 @@ These hold for any list of stops, any logbook, any policy that can be entered an
 | Travel between workplaces is all business, and between home and a regular one none is. Between home and a temporary one, in either direction, just the chosen deduction comes off. | `business_miles` and `miles_deducted` in journeys.stet |
 | A stop is recorded with the place and the reason that were given. Work at a site waits for an answer about that site, unless the day already has one. The other stops keep their places, reasons and order. | `Interview.hear` in interview.stet |
 | A claim never exceeds the miles driven at the higher rate. A day whose only work is at one regular workplace earns nothing. | `only_driven_miles_count` and `a_commute_never_pays` in promises.stet |
-| In the table of distances, no detour is a short cut. | places.stet |
+| **No table ever has a short cut,** through any number of places, however it's added to, corrected, undone or read back. Each distance is from 1 to 999, and the same both ways. | `Distances` in distances.stet, and places.stet for the sample |
+| A change is refused as a short cut only if it really makes the one that's found, with those miles. If it's accepted, each distance is the one that was given or the one that was there. A refused change leaves your table as it was. | `Distances.with_all` in distances.stet, own_table.stet |
+| **Every logged day has all its distances,** and no figure uses one that wasn't given. The sample has every distance. | `Logbook` in logbook.stet, `leg_miles` in journeys.stet, sample.stet |
+| **Adding, renaming or putting away a place, or giving a missing distance, changes no logged day's miles** of any kind, under any deduction. The miles before every date stay too, and so does each year's amount. | `Logbook.change_table` in logbook.stet, `a_bigger_table_reprices_nothing` in promises.stet |
+| The missing legs that are found are just those of the day as driven and without its personal stops, each once. One that's said not to have been driven wasn't. With none missing, a day at your own places can be priced. | `gaps` in needs.stet, `her_answers_are_enough` in promises.stet |
+| A name has 1 to 40 characters, and no two differ only in capitals. No change to your table leaves it with fewer places. | `Names` in names.stet, own_table.stet |
 
 The promise about personal stops is about adding one. Changing a work stop into a personal one makes different journeys, and can move the claim either way (see Limits).
 
@@ -91,20 +97,24 @@ The proofs end where the page begins. None says which values a screen hands to t
 - That nothing done to an example changes your policy or your logbook. A test presses each of its buttons, and compares what's saved.
 - That the page remembers which logged day is on the screen, and so offers a move from the right date. A test shuffles new dates, changes, Undo, reloads and visits to other days, and expects the drive to be in the logbook once.
 - That the reminder, the warning and the mark are shown, and that examples have none.
+- That a new day starts with the right table, that the sample's days are marked, and that the forms keep what you typed and send it for the right leg.
+- That a good name is accepted, that renaming or putting away touches just that place, and finding a place by typing.
+- That Undo of a correction puts back the old miles, and that your table reads back as it was saved.
+- That 200 places with names of 40 characters fit a phone. Their speed was only measured by hand: with 1,000 distances and 250 logged days, each step took under 0.1 s in Chromium on a desktop.
 - Which answer each button gives, as that "More than 24 months" means a long posting.
 - The wording, including the labels in "The sum", and writing pence as pounds.
 - That "today" is the device's date, that a day gets the right date when the page is left open, and that whatever a button does to saved work can be undone.
 - That saves outlast a crash. The tests check where things are saved, and killing a real browser was only tried by hand.
 - The map and the other pictures, saving, Undo, the CSV and the list of tax years. Page tests compare the figures that are shown with answers that were worked out by hand.
-- That the claims' own definitions mean what this page says. rules/model.tests compares generated logbooks with a separate, plain version of the sample policy's rules. The distances themselves are compared with the roads.
+- That the claims' own definitions mean what this page says. rules/model.tests compares generated logbooks with a separate, plain version of the sample policy's rules, for both kinds of day. rules/distances.tests compares the search for a short cut with trying every way round. The sample's distances are compared with the roads.
 
 ## What's checked as it runs
 
-- Saved data is refused if a rate or a mileage is out of range, or if a day contradicts itself about a site, and the page says so. A number that's typed is refused if it's out of range.
+- Saved data is refused if a rate or a mileage is out of range, if a day contradicts itself about a site, if your table breaks one of its rules, or if a logged day lacks a distance, and the page says so. A number that's typed is refused if it's out of range.
 - A change to a stop at a position that the day doesn't have panics, and leaves the day as it was.
 
 ## The code
 
-In site/src, rules/ has the rules, with no vars or views, and rules/proofs/ has the logbook's lemmas. desk.stet has the days that she's working on, and where each was logged. current.stet, fleet.stet and log.stet hold the state, words.stet and questions.stet the wording, and views/ and map/ draw it. For another area, change the places and distances in rules/places.stet, the roads in rules/roads.stet and the drawing in map/. `stet prove` refuses a table that has a short cut in it.
+In site/src, rules/ has the rules, with no vars or views, and rules/proofs/ has the lemmas for the logbook and the search for a short cut. desk.stet has the days that she's working on, and where each was logged. current.stet, fleet.stet and log.stet hold the state, words.stet, table_words.stet and questions.stet the wording, and views/ and map/ draw it. For another sample area, change the places and distances in rules/places.stet, the roads in rules/roads.stet and the drawing in map/. `stet prove` refuses a table that has a short cut in it.
 
-It uses Stet's look, icons, tabs, menus, toasts and tooltips, and extra/data_table, extra/sortable and extra/undo. It leaves out extra/zoomable, since the whole map fits a phone and its places are buttons, and widgets/dialog, since a question is best seen beside the map, and Undo takes the place of "Are you sure?".
+It uses Stet's look, icons, tabs, menus, toasts, tooltips and combobox, and extra/data_table, extra/sortable and extra/undo. It leaves out extra/zoomable, since the whole map fits a phone and its places are buttons, and widgets/dialog, since a question or a refusal is best seen beside the day, and Undo takes the place of "Are you sure?".
