@@ -97,7 +97,7 @@ The proofs end where the page begins. None says which values a screen hands to t
 - That nothing done to an example changes your policy or your logbook. A test presses each of its buttons, and compares what's saved.
 - That the page remembers which logged day is on the screen, and so offers a move from the right date. A test shuffles new dates, changes, Undo, reloads and visits to other days, and expects the drive to be in the logbook once.
 - That the reminder, the warning and the mark are shown, and that examples have none.
-- That a new day starts with the right table, that the sample's days are marked, and that the forms keep what you typed and send it for the right leg.
+- That a day is priced by its own table, that a new day starts with the right one, that the sample's days are marked, and that the forms keep what you typed and send it for the right leg.
 - That a good name is accepted, that renaming or putting away touches just that place, and finding a place by typing.
 - That Undo of a correction puts back the old miles, and that your table reads back as it was saved.
 - That 200 places with names of 40 characters fit a phone. Their speed was only measured by hand: with 1,000 distances and 250 logged days, each step took under 0.1 s in Chromium on a desktop.
