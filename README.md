@@ -9,6 +9,10 @@ It's a web page with no server, written in Stet, whose pages are experimental. I
     stet test           # runs the tests, some of them in Chromium
     stet release        # writes the site to site/dist
 
+## A question for the owner
+
+**Should personal stops count toward the tenth that's allowed for extra miles?** The fleet's rule says "a tenth of the day's miles by the table", and SPEC.md says that adding a personal stop never increases the claim. Both can't hold. A 64-mile day with 10 extra miles is allowed 6, and a 42-mile school run would make that 10, for 72p more. The page keeps SPEC.md's promise, so it takes the tenth of the day without its personal stops, and allows 6 either way.
+
 ## Using it
 
 - **The day** opens on a sales engineer's school run, which is one of four examples. Change its stops, or press *Work out my own day* and answer the questions. On a sample day, the map colours every mile, and can replay the drive or leave the errands out.
@@ -23,12 +27,20 @@ The sample county and policy are made up, and this isn't tax advice. Everything 
 
 ## Your own places
 
-- **Two tables.** Yours starts with Home, Office and the miles between them, which are your usual commute. A day uses yours or the sample's, and you choose before its first stop. Once yours is set up, a new day starts with it, and the logbook marks the sample's days. Examples always use the sample. Both kinds of day share one logbook, policy and yearly mileage. Your days have no map. The CSV has the same columns as ever, so it doesn't mark the sample's days.
+- **Two tables.** Yours starts with Home, Office and the miles between them, which are your usual commute. A day uses yours or the sample's, and you choose before its first stop. Once yours is set up, a new day starts with it, and the logbook marks the sample's days. Examples always use the sample. Both kinds of day share one logbook, policy and yearly mileage. Your days have no map. The CSV's last column, "Table", says "Own" or "Sample" for every day.
 - **Add a place** under Distances, or when you're asked where you went, with its miles from Home and from Office. A name has 1 to 40 characters, without the spaces at its ends, and differs from all your others by more than capitals. One that matches a sample place's is still a different place. When you're asked, you can type to find any place, and the tiles are for Home, Office and the ten that you were at last.
 - **Rename** a place, and it changes everywhere. **Put it away,** and it's only left out of the choices until you bring it back. Nothing deletes one, and Home and Office can't be renamed or put away.
 - **Miles are asked for when they're needed,** and never guessed. A distance is a whole number from 1 to 999, and is the same both ways. A day needs each leg as you drove it, and each leg of the same day without its personal stops. Until it has them all, it has no figures and can't be logged, but it can wait.
 - **No short cuts.** A distance is refused if it would make a way round, through any number of your places, shorter than a direct distance. Equal is allowed. The refusal names both routes, and you can correct either there. If you correct an old distance to make room for a new one, save the correction first, and then the new one.
 - **Corrections** to a place's distances are accepted or refused as a whole, and reprice the logged days. *Undo that* puts them back, unless one has been changed again since, or that would now make a short cut. It says so if it can't.
+
+## Extra miles
+
+- **A day has one figure** for what you drove beyond the table's distances, as when a road was closed. It's under the stops once there is one, with either table and on examples. It's a whole number from 0 to 999. Anything else is refused with a reason, and the last good figure stays.
+- **The fleet allows a tenth.** On a day that has business miles, the extra miles are business, up to a tenth of the day's miles by the table, rounded down. That's the day without its personal stops, so that no errand earns anything. Any beyond that are private, and on a day with no business miles they all are. The business ones count toward the year, and are priced like any others.
+- **It's one of the day's answers,** so it's saved, logged, moved and set aside with the day, and the Undo above the stops takes it back. A correction or a new deduction can change how many are allowed. It changes no distance in either table.
+- **It stays when the stops change,** even when you change the only stop or put an example's stops back, but a day with no stops has 0. So the day without its errands has the same extra miles, unless every stop was an errand.
+- **The reasons and the copied text** say how many were allowed, and why. The coloured comparison draws them after the drive home, and the map leaves them out. The CSV's "Extra miles" has the figure that you gave, which its other columns already include.
 
 ## The sample policy
 
@@ -44,14 +56,14 @@ The brief leaves these open, so they're this page's choices.
 - A day after today, by your device's clock, can be worked out but not logged, and nothing can be moved or copied to its date. One that's already in the logbook still counts, and can be removed, or moved to a date that's allowed.
 - The year starts on 6 April. Its mileage is the earlier days in the logbook, plus any that you enter as not being in it. A date has one logged day at most.
 - The logbook keeps answers and not prices. So changing the policy, or logging an earlier day, reprices the days that it affects.
-- Miles and pence are whole numbers, so nothing is rounded.
+- Miles and pence are whole numbers, so nothing is rounded but the tenth for extra miles.
 - The policy says how many of a journey's miles are of each kind, and not which ones. Where the pictures put each colour within a journey is only an illustration.
 
 ## Limits
 
 - **Calling a work stop personal can move the claim either way.** Kestrel Foods as a regular workplace, and then a job at Wold Hospital, earns £4.32. Call the first stop an errand, and the same drive earns £5.76, since the hospital is then reached from home.
 - **A change of policy reprices every logged day,** in earlier tax years too.
-- **Miles are by the shortest road.** A longer road that you really took, such as a motorway or a diversion, counts as the shortest one.
+- **The table's miles are by the shortest road.** A longer road that you really took, such as a motorway or a diversion, only counts if you give the difference as extra miles. They belong to the whole day, so the page can't tell which journey they were on, and any beyond the tenth are private even if they were driven for work.
 - **Moving house would reprice old days.** Your table has one Home and one Office, and a distance has no date, so a correction applies to every logged day.
 - **Your table is saved with your logbook.** If that can't be read, both are lost. A day that's waiting then shows its stops as unknown places, until places that you add take their positions, so check it before you log it.
 - **Two tabs must take turns to save.** If both save within about 5 ms, one change is lost.
