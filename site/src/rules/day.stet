@@ -1,4 +1,4 @@
-// A day's stops, in order, and the changes that can be made to them.
+// A day's stops, in order, its extra miles, and the changes that can be made to them.
 import json { Json }
 import ./places { Place }
 import ./stops { Attendance, Reason, Stop }
@@ -6,7 +6,17 @@ import ./stops { Attendance, Reason, Stop }
 // Which table a day's places and distances come from.
 pub type Source = sample | own
 
-pub type Day { pub readonly stops: List<Stop> = [], pub readonly source: Source = :sample }
+pub const max_extra_miles = 999
+
+// What she drove beyond the table's distances, as when a road was closed.
+pub type ExtraMiles = Int where 0 <= it <= max_extra_miles
+
+pub type Day {
+  pub readonly stops: List<Stop> = [],
+  pub readonly source: Source = :sample,
+  pub readonly extra_miles: ExtraMiles = 0,
+}
+  claim if @stops.is_empty() { @extra_miles == 0 }
   // A site can't be a regular workplace at one stop and a temporary one at another.
   // allow(slow-guard): a day has a handful of stops.
   claim every one in @stops {
@@ -46,11 +56,20 @@ pub fn Day.attendance_at(self, place: Place) -> Attendance? {
 // A stop that's answered again gets a new id, which doesn't make it a different day.
 pub fn Day.has_same_answers(self, other: Day) -> Bool {
   claim result
-    == (@source == other.source and @stops.size == other.stops.size and every at, stop in @stops {
-      same = other.stops[at]
-      stop.place == same.place and stop.reason == same.reason and stop.attendance == same.attendance
-    })
+    == (@source == other.source
+      and @extra_miles == other.extra_miles
+      and @stops.size == other.stops.size
+      and every at, stop in @stops {
+        same = other.stops[at]
+        stop.place == same.place
+          and stop.reason == same.reason
+          and stop.attendance == same.attendance
+      })
 
+  @extra_miles == other.extra_miles and @has_same_stops(other)
+}
+
+pub fn Day.has_same_stops(self, other: Day) -> Bool {
   @source == other.source and @stops.map(without_id) == other.stops.map(without_id)
 }
 
@@ -70,7 +89,7 @@ pub fn Day.insert(
   attendance: Attendance = :occasional,
 ) {
   require at <= @stops.size
-  claim @source == old @source
+  claim @source == old @source and @extra_miles == old @extra_miles
   claim @stops[at].place == place
     and @stops[at].reason == reason
     and @stops[at].attendance == attendance
@@ -104,16 +123,26 @@ fn unused_id(stops: [Stop]) -> Int {
 pub fn Day.remove(edit self, at: Size) {
   require at < @stops.size
   claim @stops == (old @stops).without(at)
+  claim @extra_miles == if @stops.is_empty() { 0 } else { old @extra_miles }
 
   @stops.remove(at)
+  if @stops.is_empty() { @extra_miles = 0 }
 }
 
 pub fn Day.move(edit self, from: Size, to: Size) {
   require from < @stops.size and to < @stops.size
   claim @stops[to] == old @stops[from] and @stops.without(to) == (old @stops).without(from)
+  claim @extra_miles == old @extra_miles
 
   stop = @stops.remove(from)
   @stops.insert(to, stop)
+}
+
+pub fn Day.set_extra_miles(edit self, miles: ExtraMiles) {
+  require not @stops.is_empty()
+  claim @extra_miles == miles and @stops == old @stops and @source == old @source
+
+  @extra_miles = miles
 }
 
 test "a new answer about a site applies to the earlier visit too" {
@@ -141,4 +170,24 @@ test "a saved day reads back, unless it contradicts itself" {
 
   day.stops[0].attendance = :occasional
   expect json.try_decode<Day>(json.encode(day)) is none
+}
+
+test "extra miles stay while the day has a stop, and go with its last" {
+  var day = Day()
+  day.insert(0, :pumps, :job)
+  day.set_extra_miles(4)
+  day.insert(1, :gym, :errand)
+  day.move(0, 1)
+  day.remove(1)
+  expect day.extra_miles == 4
+  day.remove(0)
+  expect day == Day()
+}
+
+test "an old saved day has no extra miles, and an impossible figure isn't read" {
+  stops = `"stops":[{"id":1,"place":"foods","reason":"job"}]`
+  expect json.try_decode<Day>("\{{stops}\}")?.extra_miles == 0
+  expect json.try_decode<Day>("\{{stops},\"extra_miles\":999\}")?.extra_miles == 999
+  expect json.try_decode<Day>("\{{stops},\"extra_miles\":{each(-1, 1000)}\}") is none
+  expect json.try_decode<Day>(`{"stops":[],"extra_miles":4}`) is none
 }

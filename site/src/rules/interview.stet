@@ -108,6 +108,9 @@ pub fn Interview.hear(self, answer: Answer, edit day: Day) -> Interview? {
         and (now.attendance == other.attendance or other.place == day.stops[@at].place)
     })
 
+  // Her extra miles stay, even when the stop that's changed is the only one.
+  claim day.extra_miles == old day.extra_miles
+
   // Cancelling changes nothing.
   claim if answer == :finished { day.stops == before and result is none }
 
@@ -150,8 +153,9 @@ fn Interview.record(
   attendance: Attendance,
   edit day: Day,
 ) -> Interview? {
-  was_at_end = @is_at_end(day)
+  (was_at_end, extra_miles) = (@is_at_end(day), day.extra_miles)
   if @is_change { day.remove(@at) }
   day.insert(@at, place, reason, attendance: attendance)
+  day.set_extra_miles(extra_miles)  // Removing the only stop clears them.
   if was_at_end { about_next_stop(day) } else { none }
 }

@@ -33,6 +33,14 @@ test "changing the last stop replaces it, and asks about the site again" {
   expect day.stops.map(stop => stop.role()) == [:regular]
 }
 
+test "changing the only stop keeps the day's extra miles" {
+  var day = Day()
+  _ = tell([:place(:office), :reason(:job)], edit day)
+  day.set_extra_miles(4)
+  _ = answer_all(about_existing_stop(day, 0), [:place(:gym), :reason(:errand)], edit day)
+  expect day.stops.map(stop => stop.place) == [:gym] and day.extra_miles == 4
+}
+
 test "going back retraces the questions" {
   last = Interview { at: 0, question: :how_long(:pumps, :job) }
   expect last.back().question == :how_often(:pumps, :job)
