@@ -7,9 +7,9 @@ import ./desk { Desk, Draft, Trial, read_desk }
 import ./examples { Example }
 import ./fleet
 import ./log
-import ./rules/day { Day, Source }
+import ./rules/day { Day, Source, extra_miles_with }
 import ./rules/interview { Answer, Interview, about_next_stop }
-import ./rules/journeys { Journey }
+import ./rules/journeys { Journey, Split }
 import ./rules/logbook { Entry, SiteAnswer, distances_for, tax_year }
 import ./rules/money { Statement }
 import ./rules/needs
@@ -58,18 +58,31 @@ pub live logged_elsewhere = @saved_desk.value.draft(@today).logged_elsewhere(log
 pub live can_undo = @history.can_undo()
 pub live can_redo = @history.can_redo()
 pub live work_stops = work_in(@day.stops)
+pub live extra_without_errands = extra_miles_with(@work_stops, @day.extra_miles)
 pub live gaps = needs.gaps(@distances, @day.stops)
 
-pub data Figures { statement: Statement, without_errands: Statement, trips: List<Journey> }
+// `extra` is how her extra miles divide, which are in none of the trips.
+pub data Figures {
+  statement: Statement,
+  without_errands: Statement,
+  trips: List<Journey>,
+  extra: Split,
+}
 
 // A day has none until it has all its distances.
 pub live figures: Figures? = if needs.can_price(@distances, @day.stops) {
   Figures {
-    statement: money.statement(@distances, @policy, @miles_before, @day.stops),
-    without_errands: money.statement(@distances, @policy, @miles_before, @work_stops),
+    statement: money.statement(@distances, @policy, @miles_before, @day.stops, @day.extra_miles),
+    without_errands: money.statement(
+      @distances, @policy, @miles_before, @work_stops, @extra_without_errands,
+    ),
     // Two stops in a row at one place make a journey of no miles, which needs no explaining.
     trips: journeys.journeys(@distances, @policy.deduction, @day.stops)
       .filter(it => it.split.total() > 0),
+    extra: journeys.split_extra(
+      journeys.split_by_table(@distances, @policy.deduction, @day.stops),
+      @day.extra_miles,
+    ),
   }
 } else {
   none
@@ -96,9 +109,9 @@ pub live no_longer_regular: List<SiteAnswer> = if @trial is none {
 }
 
 // No proof reaches these vars, so the page tests check, after every event, that the proved rules
-// are handed the right values. The journeys that are explained come to the figures in the answer.
+// are handed the right values. The miles that are explained come to the figures in the answer.
 tested claim if @figures is some(shown) {
-  journeys.total_of(shown.trips.map(it => it.split)) == shown.statement.split
+  journeys.total_of(shown.trips.map(it => it.split) + [shown.extra]) == shown.statement.split
 }
 
 // A day that's in the logbook is worth the same on both screens.

@@ -1,5 +1,5 @@
 import ./rules/helpers { SampleStop, school_run }
-import ./rules/journeys { journeys, split_day }
+import ./rules/journeys { journeys, split_by_table }
 import ./rules/policy { Deduction }
 import ./rules/sample { sample }
 
@@ -16,6 +16,6 @@ test "a picture has as many miles of each colour as the figures say" (
   found = runs(paint(sample, journeys(sample, deduction, stops)))
   for use in Use.all {
     painted = found.filter(run => run.use == use).sum(run => run.miles)
-    expect painted == miles_of(split_day(sample, deduction, stops), use)
+    expect painted == miles_of(split_by_table(sample, deduction, stops), use)
   }
 }

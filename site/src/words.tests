@@ -1,3 +1,4 @@
+import ./rules/day { ExtraMiles }
 import ./rules/helpers { SampleStop, distance, errand, regular, school_run, work }
 import ./rules/journeys { journeys }
 import ./rules/money { statement }
@@ -37,8 +38,9 @@ test "the lines of the sum add up to the amount" (
   policy: Policy,
   before: u16,
   stops: List<SampleStop>,
+  extra_miles: ExtraMiles,
 ) {
-  day = statement(sample, policy, before, stops)
+  day = statement(sample, policy, before, stops, extra_miles)
   var lines = sum_lines(day)
   expect lines.pop()?.pence == day.claimed + day.owed
   expect lines.sum(line => line.pence) == day.claimed + day.owed
@@ -48,8 +50,9 @@ test "each line of the sum comes to the miles and the rate that it names" (
   policy: Policy,
   before: u16,
   stops: List<SampleStop>,
+  extra_miles: ExtraMiles,
 ) {
-  lines = sum_lines(statement(sample, policy, before, stops))
+  lines = sum_lines(statement(sample, policy, before, stops, extra_miles))
   for line in lines[..lines.size - 1] {
     said = line.label.replace(",", "").words().list()
     count = said[0].to_int() else panic("a line starts with its miles")
@@ -59,10 +62,10 @@ test "each line of the sum comes to the miles and the rate that it names" (
 }
 
 test "a rate that no mile gets has no line, but miles at 0p do" {
-  labels =
-    sum_lines(statement(sample, Policy { later_rate: 0 }, 10_000, school_run())).map(it => it.label)
+  labels = sum_lines(statement(sample, Policy { later_rate: 0 }, 10_000, school_run(), 0))
+    .map(it => it.label)
   expect labels == ["23 miles of business beyond the year's first 10,000, at 0p", "Total to claim"]
-  expect sum_lines(statement(sample, Policy { fuel: :card }, 0, []))
+  expect sum_lines(statement(sample, Policy { fuel: :card }, 0, [], 0))
     == [Line { label: "Total owed", pence: 0 }]
 }
 

@@ -1,5 +1,5 @@
 import ../rules/helpers { SampleStop, work }
-import ../rules/journeys { journeys, split_day }
+import ../rules/journeys { journeys, split_by_table }
 import ../rules/policy { Deduction }
 
 test "there and back are side by side" {
@@ -14,5 +14,5 @@ test "the lanes join up, and cover the miles driven" (
   found = lanes(journeys(sample, deduction, stops))
   for at in 1..found.size { expect found[at].road.from == found[at - 1].road.to }
   expect found.sum(lane => lane.runs.sum(run => run.miles))
-    == split_day(sample, deduction, stops).total()
+    == split_by_table(sample, deduction, stops).total()
 }

@@ -126,7 +126,12 @@ pub fn Day.remove(edit self, at: Size) {
   claim @extra_miles == if @stops.is_empty() { 0 } else { old @extra_miles }
 
   @stops.remove(at)
-  if @stops.is_empty() { @extra_miles = 0 }
+  @extra_miles = extra_miles_with(@stops, @extra_miles)
+}
+
+// What the day's extra miles would be if it had only these stops.
+pub fn extra_miles_with(stops: [Stop], extra_miles: ExtraMiles) -> ExtraMiles {
+  if stops.is_empty() { 0 } else { extra_miles }
 }
 
 pub fn Day.move(edit self, from: Size, to: Size) {

@@ -1,5 +1,5 @@
 // Short ways to write a stop. The sums don't look at a stop's id.
-import ./day { Day, Source }
+import ./day { Day, ExtraMiles, Source }
 import ./distances { Distance, Leg, Miles }
 import ./own_table { TableChange }
 import ./places { Place }
@@ -17,12 +17,13 @@ pub fn errand(place: Place) -> Stop { Stop { id: 0, place, reason: :errand } }
 pub fn school_run() -> List<Stop> { [work(:pumps), errand(:school), work(:office)] }
 
 // If the stops disagree about a site, the last answer stands.
-pub fn day_of(stops: [Stop], source: Source = :sample) -> Day {
+pub fn day_of(stops: [Stop], source: Source = :sample, extra_miles: ExtraMiles = 0) -> Day {
   var day = Day(source: source)
   for at, stop in stops {
     day.insert(at, stop.place, stop.reason, attendance: stop.attendance)
   }
 
+  if not stops.is_empty() { day.set_extra_miles(extra_miles) }
   day
 }
 

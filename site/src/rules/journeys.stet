@@ -2,6 +2,8 @@
 //
 // A day starts and ends at home. Its work stops cut it into journeys, and each journey is judged as
 // if she had driven it directly. Whatever her personal stops add to that is private.
+// Her extra miles belong to no journey, and are split last.
+import ./day { ExtraMiles }
 import ./distances { Distances, no_short_cut }
 import ./needs { can_price, knows_deductions, knows_drive, knows_work }
 import ./places { Place }
@@ -140,7 +142,7 @@ fn journey(
   Journey { from, to, errands, split }
 }
 
-// What the odometer would show, for a drive from `here` through all of `stops` and then home.
+// The table's miles for a drive from `here` through all of `stops` and then home.
 pub spec fn miles_driven(distances: Distances, here: Place, stops: [Stop]) -> Int {
   next = stops.first() else return distances.length(here, :home)
   distances.length(here, next.place) + miles_driven(distances, next.place, stops[1..])
@@ -259,10 +261,10 @@ pub fn journeys(distances: Distances, deduction: Deduction, stops: [Stop]) -> Li
   found
 }
 
-pub fn split_day(distances: Distances, deduction: Deduction, stops: [Stop]) -> Split {
+// The day without its extra miles.
+pub fn split_by_table(distances: Distances, deduction: Deduction, stops: [Stop]) -> Split {
   require can_price(distances, stops)
 
-  // Business, commuting and private miles add up exactly to the miles driven.
   claim result.business + result.commuting + result.private == miles_driven(distances, :home, stops)
   claim result.total() == miles_driven(distances, :home, stops)
 
@@ -272,4 +274,52 @@ pub fn split_day(distances: Distances, deduction: Deduction, stops: [Stop]) -> S
   claim result.business == miles_for_business(distances, deduction, home, stops)
 
   total_of(journeys(distances, deduction, stops).map(it => it.split))
+}
+
+// How many of her extra miles are business.
+pub spec fn extra_allowed(
+  distances: Distances,
+  deduction: Deduction,
+  stops: [Stop],
+  extra_miles: Int,
+) -> Int {
+  if miles_for_business(distances, deduction, home, stops) == 0 { return 0 }
+  min(extra_miles, miles_without_errands(distances, :home, stops) / 10)
+}
+
+// The miles that the fleet allows a tenth of. If an errand's counted, it could raise the claim.
+pub fn Split.without_errands(self) -> Int { @business + @commuting }
+
+pub fn split_extra(by_table: Split, extra_miles: ExtraMiles) -> Split {
+  allowance = if by_table.business > 0 { by_table.without_errands() / 10 } else { 0 }
+  business = min(extra_miles, allowance)
+  Split { business, commuting: 0, private: extra_miles - business }
+}
+
+pub fn split_day(
+  distances: Distances,
+  deduction: Deduction,
+  stops: [Stop],
+  extra_miles: ExtraMiles,
+) -> Split {
+  require can_price(distances, stops)
+
+  spec driven = miles_driven(distances, :home, stops) + extra_miles
+  spec allowed = extra_allowed(distances, deduction, stops, extra_miles)
+
+  // Business, commuting and private miles add up exactly to the miles driven.
+  claim result.business + result.commuting + result.private == driven and result.total() == driven
+
+  // The private miles are just what the errands added, and the extra miles that aren't allowed.
+  claim result.private
+    == miles_driven(distances, :home, stops)
+      - miles_without_errands(distances, :home, stops)
+      + (extra_miles - allowed)
+  claim result.business == miles_for_business(distances, deduction, home, stops) + allowed
+
+  // A day with no extra miles keeps the split of its journeys.
+  claim if extra_miles == 0 { result == split_by_table(distances, deduction, stops) }
+
+  by_table = split_by_table(distances, deduction, stops)
+  total_of([by_table, split_extra(by_table, extra_miles)])
 }

@@ -2,8 +2,8 @@ import ./helpers { SampleStop, errand, regular, school_run, work }
 import ./sample { sample }
 
 // The business, commuting and private miles.
-fn miles(deduction: Deduction, stops: [Stop]) -> (Int, Int, Int) {
-  split = split_day(sample, deduction, stops)
+fn miles(deduction: Deduction, stops: [Stop], extra: ExtraMiles = 0) -> (Int, Int, Int) {
+  split = split_day(sample, deduction, stops, extra)
   (split.business, split.commuting, split.private)
 }
 
@@ -63,4 +63,24 @@ test "the journeys pass through every stop, in order" (
 ) {
   passed = journeys(sample, deduction, stops).flat_map(it => it.errands + [it.to.place])
   expect passed == stops.map(it => it.place) + [Place.home]
+}
+
+// A visit to Kestrel Foods is 68 miles.
+test "extra miles are business up to a tenth of the day, rounded down, and then private" {
+  expect miles(:usual_commute, [work(:foods)], extra: 5) == (47, 26, 0)
+  expect miles(:usual_commute, [work(:foods)], extra: 6) == (48, 26, 0)
+  expect miles(:usual_commute, [work(:foods)], extra: 7) == (48, 26, 1)
+  expect miles(:usual_commute, [work(:foods)], extra: 999) == (48, 26, 993)
+}
+
+test "extra miles are all private unless the day has business miles under its deduction" {
+  expect miles(:nothing, [work(:office)], extra: 2) == (0, 26, 2)
+  expect miles(:nothing, [errand(:gym)], extra: 1) == (0, 0, 15)
+  expect miles(:usual_commute, [work(:gym)], extra: 1) == (0, 14, 1)
+  expect miles(:nothing, [work(:gym)], extra: 1) == (15, 0, 0)
+}
+
+test "the school run's errand takes the day from 49 miles to 54, and the tenth is still 4" {
+  expect miles(:usual_commute, [work(:pumps), work(:office)], extra: 5) == (23 + 4, 26, 1)
+  expect miles(:usual_commute, school_run(), extra: 5) == (23 + 4, 26, 5 + 1)
 }

@@ -4,8 +4,8 @@ import time { Date }
 import ./day { Day }
 import ./distances { Distance, Distances }
 import ./journeys {
-  End, Split, end_at, home, miles_driven, miles_for_business, miles_without_errands, split_day,
-  total_of,
+  End, Split, end_at, extra_allowed, home, miles_driven, miles_for_business, miles_without_errands,
+  split_day, total_of,
 }
 import ./money { Statement, priced_by_the_mile, statement }
 import ./needs { can_price, knows_deductions, knows_drive, knows_work }
@@ -284,11 +284,13 @@ pub spec fn Logbook.everything(self) -> [Entry] {
 }
 
 pub spec fn business_on(hers: Distances, policy: Policy, entry: Entry) -> Int {
-  miles_for_business(distances_for(hers, entry.day), policy.deduction, home, entry.day.stops)
+  distances = distances_for(hers, entry.day)
+  miles_for_business(distances, policy.deduction, home, entry.day.stops)
+    + extra_allowed(distances, policy.deduction, entry.day.stops, entry.day.extra_miles)
 }
 
 pub spec fn driven_on(hers: Distances, entry: Entry) -> Int {
-  miles_driven(distances_for(hers, entry.day), :home, entry.day.stops)
+  miles_driven(distances_for(hers, entry.day), :home, entry.day.stops) + entry.day.extra_miles
 }
 
 // The business miles that are logged on the earlier days of a date's own tax year.
@@ -346,6 +348,7 @@ pub fn Logbook.miles_before(self, policy: Policy, date: Date) -> Size {
         distances_for(@own.distances, entry.day),
         policy.deduction,
         entry.day.stops,
+        entry.day.extra_miles,
       ).business
     }
   }
@@ -356,13 +359,13 @@ pub fn Logbook.miles_before(self, policy: Policy, date: Date) -> Size {
 
 pub data PricedDay { entry: Entry, statement: Statement }
 
-// The statement is for that day's own stops, under this policy.
+// The statement is for that day's own stops and extra miles, under this policy.
 pub spec fn PricedDay.is_priced_by(self, hers: Distances, policy: Policy) -> Bool {
-  split = @statement.split
+  (split, distances) = (@statement.split, distances_for(hers, @entry.day))
   @statement.policy == policy
     and split.business == business_on(hers, policy, @entry)
-    and split.business + split.commuting
-      == miles_without_errands(distances_for(hers, @entry.day), :home, @entry.day.stops)
+    and miles_for_business(distances, policy.deduction, home, @entry.day.stops) + split.commuting
+      == miles_without_errands(distances, :home, @entry.day.stops)
     and split.business + split.commuting + split.private == driven_on(hers, @entry)
 }
 
@@ -456,7 +459,8 @@ fn price_in_order(
     // The prover can find this for itself, but it's what the loop is for.
     invariant are_priced_in_order(hers, policy, opening, entries, priced)
 
-    worked_out = statement(distances_for(hers, entry.day), policy, so_far, entry.day.stops)
+    distances = distances_for(hers, entry.day)
+    worked_out = statement(distances, policy, so_far, entry.day.stops, entry.day.extra_miles)
     so_far += worked_out.split.business
     priced.push(PricedDay { entry, statement: worked_out })
   }

@@ -1,3 +1,4 @@
+import ./day { ExtraMiles }
 import ./helpers { SampleStop, acme, crane, day_of, distance, errand, first_changes, nursery, work }
 
 fn on(text: Str) -> Date { Date.read(text) else panic("that's a date") }
@@ -38,20 +39,26 @@ test "the count starts again on 6 April" {
 test "a day on its own is priced as it is in its year" (
   policy: Policy,
   opening: YearMiles,
-  logged: List<(u8, List<SampleStop>)>,
+  logged: List<(u8, List<SampleStop>, ExtraMiles)>,
 ) {
   var book = Logbook()
   book.set_opening_miles(2026, opening)
-  for (offset, stops) in logged {
-    book.set_day(on("2027-03-20").plus_days(offset) else panic("that's a date"), day_of(stops))
+  for (offset, stops, extra_miles) in logged {
+    date = on("2027-03-20").plus_days(offset) else panic("that's a date")
+    book.set_day(date, day_of(stops, extra_miles: extra_miles))
   }
 
   priced = book.priced_year(policy, 2026).days + book.priced_year(policy, 2027).days
   expect priced.size == Set.of(logged.map(it => it.0)).size
   for day in priced {
     own_day = book.day_on(day.entry.date) else panic("it was logged")
-    expect day.statement
-      == statement(sample, policy, book.miles_before(policy, day.entry.date), own_day.stops)
+    expect day.statement == statement(
+      sample,
+      policy,
+      book.miles_before(policy, day.entry.date),
+      own_day.stops,
+      own_day.extra_miles,
+    )
   }
 
   expect json.try_decode<Logbook>(json.encode(book)) == book

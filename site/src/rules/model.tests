@@ -2,6 +2,7 @@
 // model was written from README.md, and shares only the table of distances. Keep it apart from
 // them.
 import time { Date }
+import ./day { ExtraMiles }
 import ./helpers { SampleStop, day_of, distance }
 import ./journeys { Split }
 import ./logbook { Entry, Logbook }
@@ -24,7 +25,20 @@ table When      | text: Str    | year: Int {
 fn When.date(self) -> Date { Date.read(@text) else panic("that's a date") }
 
 type Stops = List<SampleStop> where it.size <= 6
-type Step = log(When, Stops) | remove(When) | bring_forward(When, u8)
+
+// Most days have none, or a figure that's near their tenth.
+type Few = Int where 1 <= it <= 25
+type Extra = no_extra | few(Few) | many(ExtraMiles)
+
+fn Extra.miles(self) -> ExtraMiles {
+  match self {
+    :no_extra => 0
+    :few(miles) => miles
+    :many(miles) => miles
+  }
+}
+
+type Step = log(When, Stops, Extra) | remove(When) | bring_forward(When, u8)
 type Steps = List<Step> where it.size <= 12
 
 data Figures {
@@ -73,13 +87,20 @@ fn commuting_in(chart: Chart, deduction: Deduction, from: Place, to: Place, stop
 }
 
 // Counts `odometer`, which is the year's business miles, up a mile at a time.
-fn drive(chart: Chart, policy: Policy, stops: [Stop], edit odometer: Int) -> Figures {
+fn drive(chart: Chart, policy: Policy, stops: [Stop], extra: Extra, edit odometer: Int) -> Figures {
   var day = Figures { private: legs(stops).sum(((from, to)) => chart[(from, to)]) }
   for (from, to) in legs(stops.filter(is_work)) {
     commuting = commuting_in(chart, policy.deduction, from, to, stops)
     day.private -= chart[(from, to)]
     day.commuting += commuting
     day.business += chart[(from, to)] - commuting
+  }
+
+  // The fleet allows one extra mile for each full ten of the day without its personal stops.
+  var to_allow_for = if day.business > 0 { day.business + day.commuting } else { 0 }
+  for _ in 0..if stops.is_empty() { 0 } else { extra.miles() } {
+    if to_allow_for >= 10 { day.business += 1 } else { day.private += 1 }
+    to_allow_for -= 10
   }
 
   for _ in 0..day.business {
@@ -122,12 +143,12 @@ test "a logbook agrees with driving each year a mile at a time" (
   steps: Steps,
 ) {
   policy = Policy { ..sample, threshold }
-  var book = Logbook(), logged = Map<When, Stops>(), opening = Map<Int, Int>()
+  var book = Logbook(), logged = Map<When, (Stops, Extra)>(), opening = Map<Int, Int>()
   for step in steps {
     match step {
-      :log(when, stops) => {
-        book.set_day(when.date(), day_of(stops))
-        logged[when] = stops
+      :log(when, stops, extra) => {
+        book.set_day(when.date(), day_of(stops, extra_miles: extra.miles()))
+        logged[when] = (stops, extra)
       }
       :remove(when) => {
         book.set_day(when.date(), none)
@@ -144,9 +165,9 @@ test "a logbook agrees with driving each year a mile at a time" (
     var odometer = opening.get(year) else 0, dates = List<Date>(), days = List<Figures>()
     for when in When.all.filter(it => it.year == year) {
       expect book.miles_before(policy, when.date()) == odometer
-      stops = logged.get(when) else continue
+      (stops, extra) = logged.get(when) else continue
       dates.push(when.date())
-      days.push(drive(sample_chart(), policy, stops, edit odometer))
+      days.push(drive(sample_chart(), policy, stops, extra, edit odometer))
     }
 
     priced = book.priced_year(policy, year)
@@ -168,8 +189,8 @@ type Avenue = Int where 0 <= it < 5
 type OwnStops = List<(Avenue, Reason, Attendance)> where it.size <= 4
 
 type OwnStep =
-  | log_sample(When, Stops)
-  | log_own(When, OwnStops)
+  | log_sample(When, Stops, Extra)
+  | log_own(When, OwnStops, Extra)
   | give(Avenue, Avenue)
   | correct(Avenue, street: u8, is_undone: Bool)
   | rename_and_put_away
@@ -202,7 +223,7 @@ test "her own days and the sample's agree with driving one year a mile at a time
 ) {
   policy = Policy { ..sample, threshold }
   var streets: List<Int> = [0, 9, 30, 22, 3], given = Set<(Int, Int)>()
-  var book = Logbook(), logged = Map<When, (Bool, List<Stop>)>()
+  var book = Logbook(), logged = Map<When, (Bool, List<Stop>, Extra)>()
   book.change_table(:give(distance(:home, :office, blocks(streets, 0, 1))))
   for at in 2..5 {
     book.change_table(:add_place("Site {at}", blocks(streets, 0, at), blocks(streets, 1, at)))
@@ -211,11 +232,12 @@ test "her own days and the sample's agree with driving one year a mile at a time
   for count, step in steps {
     chart = own_chart(streets, given)
     match step {
-      :log_sample(when, stops) => {
-        _ = book.log(Entry { date: when.date(), day: day_of(stops) }, when.date(), none)
-        logged[when] = (false, stops.map(it => it))
+      :log_sample(when, stops, extra) => {
+        day = day_of(stops, extra_miles: extra.miles())
+        _ = book.log(Entry { date: when.date(), day }, when.date(), none)
+        logged[when] = (false, stops.map(it => it), extra)
       }
-      :log_own(when, told) => {
+      :log_own(when, told, extra) => {
         stops = told.map(((at, reason, attendance)) => Stop {
           id: 0,
           place: her_places[at],
@@ -224,9 +246,10 @@ test "her own days and the sample's agree with driving one year a mile at a time
         })
 
         has_all = (legs(stops) + legs(stops.filter(is_work))).all(leg => chart.has(leg))
-        entry = Entry { date: when.date(), day: day_of(stops, source: :own) }
+        day = day_of(stops, source: :own, extra_miles: extra.miles())
+        entry = Entry { date: when.date(), day }
         expect (book.log(entry, when.date(), none) is not none) == has_all
-        if has_all { logged[when] = (true, stops) }
+        if has_all { logged[when] = (true, stops, extra) }
       }
       :give(one, other) => if not chart.has((her_places[one], her_places[other])) {
         miles = blocks(streets, one, other)
@@ -255,9 +278,9 @@ test "her own days and the sample's agree with driving one year a mile at a time
     var odometer = 0, days = List<Figures>()
     for when in When.all.filter(it => it.year == year) {
       expect book.miles_before(policy, when.date()) == odometer
-      (is_own, stops) = logged.get(when) else continue
+      (is_own, stops, extra) = logged.get(when) else continue
       chart = if is_own { own_chart(streets, given) } else { sample_chart() }
-      days.push(drive(chart, policy, stops, edit odometer))
+      days.push(drive(chart, policy, stops, extra, edit odometer))
     }
 
     expect book.priced_year(policy, year).days

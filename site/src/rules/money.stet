@@ -1,4 +1,5 @@
 // What a day's miles are worth. Miles and pence are both whole, so nothing is ever rounded.
+import ./day { ExtraMiles }
 import ./distances { Distances }
 import ./journeys { Split, split_day }
 import ./needs { can_price }
@@ -81,12 +82,13 @@ pub fn statement(
   policy: Policy,
   miles_before: Size,
   stops: [Stop],
+  extra_miles: ExtraMiles,
 ) -> Statement {
   require can_price(distances, stops)
   claim result.policy == policy and result.miles_before == miles_before
-  claim result.split == split_day(distances, policy.deduction, stops)
+  claim result.split == split_day(distances, policy.deduction, stops, extra_miles)
 
-  split = split_day(distances, policy.deduction, stops)
+  split = split_day(distances, policy.deduction, stops, extra_miles)
   banded = bands(policy.threshold, miles_before, split.business)
   possible: List<Charge> = match policy.fuel {
     :own => [

@@ -1,14 +1,14 @@
 // The promises that compare one day with another, and the harms that must never happen. Each is
-// proved for every table of distances, every policy, every point in the year and every list of
-// stops that the table has the distances for. `returns _` leaves out a call that panics, as one
-// would if a sum overflowed.
+// proved for every table of distances, every policy, every point in the year, every figure for
+// extra miles and every list of stops that the table has the distances for. `returns _` leaves out
+// a call that panics, as one would if a sum overflowed.
 import time { Date }
-import ./day { Day, Source }
+import ./day { Day, ExtraMiles, Source, extra_miles_with }
 import ./distances { Distances, no_short_cut }
 import ./interview { Answer, Interview }
 import ./journeys {
-  End, business_between, home, end_at, miles_driven, miles_for_business, miles_without_errands,
-  split_day,
+  End, business_between, home, end_at, extra_allowed, miles_driven, miles_for_business,
+  miles_without_errands, split_day,
 }
 import ./logbook { Logbook, business_on, distances_for, driven_on, is_complete }
 import ./money { priced_by_the_mile, statement }
@@ -25,16 +25,17 @@ pub proof fn an_errand_never_pays(
   policy: Policy,
   miles_before: Size,
   stops: [Stop],
+  extra_miles: ExtraMiles,
   longer: [Stop],
   at: Int,
 ) {
   require 0 <= at < longer.size and not longer[at].reason.is_work and longer.without(at) == stops
   require can_price(distances, stops) and can_price(distances, longer)
-  require statement(distances, policy, miles_before, stops) returns _
-  require statement(distances, policy, miles_before, longer) returns _
+  require statement(distances, policy, miles_before, stops, extra_miles) returns _
+  require statement(distances, policy, miles_before, longer, extra_miles) returns _
 
-  spec plain = statement(distances, policy, miles_before, stops)
-  spec with_errand = statement(distances, policy, miles_before, longer)
+  spec plain = statement(distances, policy, miles_before, stops, extra_miles)
+  spec with_errand = statement(distances, policy, miles_before, longer, extra_miles)
   claim with_errand.claimed == plain.claimed
   claim with_errand.split.business == plain.split.business
   claim with_errand.owed >= plain.owed
@@ -74,10 +75,12 @@ pub fn an_answered_errand_never_pays(
   if changed != day and changed.stops[asked.at].reason.is_work { return true }
   if not can_price(distances, changed.stops) { return true }  // It has no figures yet.
 
-  plain = statement(distances, policy, miles_before, day.stops)
-  answered = statement(distances, policy, miles_before, changed.stops)
+  plain = statement(distances, policy, miles_before, day.stops, day.extra_miles)
+  answered = statement(distances, policy, miles_before, changed.stops, changed.extra_miles)
   proof if changed != day {
-    an_errand_never_pays(distances, policy, miles_before, day.stops, changed.stops, asked.at)
+    an_errand_never_pays(
+      distances, policy, miles_before, day.stops, day.extra_miles, changed.stops, asked.at,
+    )
   }
 
   answered.claimed == plain.claimed
@@ -171,16 +174,21 @@ pub proof fn only_private_miles_go_with_the_errands(
   policy: Policy,
   miles_before: Size,
   stops: [Stop],
+  extra_miles: ExtraMiles,
 ) {
   require can_price(distances, stops)
-  require statement(distances, policy, miles_before, stops) returns _
-  require statement(distances, policy, miles_before, work_in(stops)) returns _
+  require statement(distances, policy, miles_before, stops, extra_miles) returns _
 
-  spec driven = statement(distances, policy, miles_before, stops)
-  spec plain = statement(distances, policy, miles_before, work_in(stops))
+  spec extra_left = extra_miles_with(work_in(stops), extra_miles)
+
+  require statement(distances, policy, miles_before, work_in(stops), extra_left) returns _
+
+  spec driven = statement(distances, policy, miles_before, stops, extra_miles)
+  spec plain = statement(distances, policy, miles_before, work_in(stops), extra_left)
   claim plain.split.business == driven.split.business
   claim plain.split.commuting == driven.split.commuting
-  claim plain.split.private == 0
+  claim plain.split.private
+    == extra_left - extra_allowed(distances, policy.deduction, stops, extra_miles)
   claim plain.claimed == driven.claimed and plain.owed <= driven.owed
 
   only_work_counts(distances, policy.deduction, home, stops)
@@ -213,21 +221,17 @@ pub proof fn only_driven_miles_count(
   policy: Policy,
   miles_before: Size,
   stops: [Stop],
+  extra_miles: ExtraMiles,
 ) {
   require can_price(distances, stops)
-  require statement(distances, policy, miles_before, stops) returns _
+  require statement(distances, policy, miles_before, stops, extra_miles) returns _
 
-  spec day = statement(distances, policy, miles_before, stops)
-  claim day.claimed
-    <= miles_driven(distances, :home, stops) * max(policy.first_rate, policy.later_rate)
-  claim day.owed <= miles_driven(distances, :home, stops) * policy.private_rate
+  spec day = statement(distances, policy, miles_before, stops, extra_miles)
+  spec driven = miles_driven(distances, :home, stops) + extra_miles
+  claim day.claimed <= driven * max(policy.first_rate, policy.later_rate)
+  claim day.owed <= driven * policy.private_rate
 
-  no_mile_earns_more(
-    policy,
-    miles_before,
-    day.split.business,
-    miles_driven(distances, :home, stops),
-  )
+  no_mile_earns_more(policy, miles_before, day.split.business, driven)
 }
 
 proof fn no_mile_earns_more(policy: Policy, miles_before: Int, count: Int, driven: Int) {
@@ -247,12 +251,13 @@ pub proof fn a_commute_never_pays(
   policy: Policy,
   miles_before: Size,
   stops: [Stop],
+  extra_miles: ExtraMiles,
   workplace: Place,
 ) {
   require every stop in stops { is_commuting_to(workplace, stop) }
   require can_price(distances, stops)
-  require statement(distances, policy, miles_before, stops) returns _
-  claim statement(distances, policy, miles_before, stops).claimed == 0
+  require statement(distances, policy, miles_before, stops, extra_miles) returns _
+  claim statement(distances, policy, miles_before, stops, extra_miles).claimed == 0
 
   commuting_is_never_business(distances, policy.deduction, home, stops, workplace)
 }
@@ -290,12 +295,13 @@ pub proof fn a_drive_between_workplaces_always_counts(
   distances: Distances,
   deduction: Deduction,
   stops: [Stop],
+  extra_miles: ExtraMiles,
   at: Int,
 ) {
   require 0 <= at < stops.size - 1 and can_price(distances, stops)
   require every stop in stops[at..at + 2] { stop.reason.is_work and stop.place != :home }
-  require split_day(distances, deduction, stops) returns _
-  claim split_day(distances, deduction, stops).business
+  require split_day(distances, deduction, stops, extra_miles) returns _
+  claim split_day(distances, deduction, stops, extra_miles).business
     >= distances.length(stops[at].place, stops[at + 1].place)
 
   business_includes(distances, deduction, home, stops, at)
