@@ -7,7 +7,7 @@ import ./desk { Desk, Draft, Trial, read_desk }
 import ./examples { Example }
 import ./fleet
 import ./log
-import ./rules/day { Day, Source, extra_miles_with }
+import ./rules/day { Day, ExtraMiles, Source, extra_miles_with }
 import ./rules/interview { Answer, Interview, about_next_stop }
 import ./rules/journeys { Journey, Split }
 import ./rules/logbook { Entry, SiteAnswer, distances_for, tax_year }
@@ -60,6 +60,9 @@ pub live can_redo = @history.can_redo()
 pub live work_stops = work_in(@day.stops)
 pub live extra_without_errands = extra_miles_with(@work_stops, @day.extra_miles)
 pub live gaps = needs.gaps(@distances, @day.stops)
+
+// This changes when another day comes on the screen, but not when a day's answers do.
+pub live day_key = @trial?.example.name else "{@saved_desk.value.id}"
 
 // `extra` is how her extra miles divide, which are in none of the trips.
 pub data Figures {
@@ -178,7 +181,9 @@ pub fn redo_step() {
   if @history.redo(edit desk) { restore(desk) }
 }
 
-fn set_day(changed: Day) {
+fn set_day(changed: Day) { set_desk(desk_with(changed)) }
+
+fn desk_with(changed: Day) -> Desk {
   var desk = copy @saved_desk.value
   if edit desk.trial is some(shown) {
     shown.day = changed
@@ -188,7 +193,7 @@ fn set_day(changed: Day) {
     desk.source = changed.source
   }
 
-  set_desk(desk)
+  desk
 }
 
 pub fn show_own_day() { set_desk(Desk { ..@saved_desk.value, trial: none }) }
@@ -200,13 +205,12 @@ pub fn show_example(example: Example) {
   set_desk(Desk { ..@saved_desk.value, trial: trial_of(example) })
 }
 
-// The example's stops go back to how they began, and the fuel switch stays where it is.
+// The example's stops go back to how they began. The fuel switch and the extra miles stay.
 pub fn restore_example() {
   shown = @trial else return
-  set_desk(Desk {
-    ..@saved_desk.value,
-    trial: Trial { ..trial_of(shown.example), fuel: shown.fuel },
-  })
+  var restored = Trial { ..trial_of(shown.example), fuel: shown.fuel }
+  restored.day.set_extra_miles(shown.day.extra_miles)
+  set_desk(Desk { ..@saved_desk.value, trial: restored })
 }
 
 pub fn start_new_day() {
@@ -257,6 +261,14 @@ fn change_details(desk: Desk) {
 }
 
 pub fn set_date(chosen: Date) { change_details(Desk { ..@saved_desk.value, date: chosen }) }
+
+pub fn set_extra_miles(miles: ExtraMiles) {
+  // Another tab may have removed the last stop while she was typing.
+  if @day.stops.is_empty() { return }
+  var changed = copy @day
+  changed.set_extra_miles(miles)
+  change_details(desk_with(changed))
+}
 
 pub fn discard(unwanted: Draft) {
   change_details(Desk { ..@saved_desk.value, set_aside: @set_aside.filter(it => it != unwanted) })

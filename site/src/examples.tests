@@ -28,6 +28,7 @@ test "nothing that's done to an example changes her policy or her logbook" {
 
   tab.click("I buy the fuel")
   set_field(tab, "Business miles before this day", "9990")
+  set_field(tab, "Extra miles", "5")
   click_each(tab, ["Remove stop 3, Office", "Put them back", "Undo", "Redo"])
   expect her_records(tab) == before
 }

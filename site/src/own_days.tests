@@ -2,7 +2,9 @@ import test_tabs { BrowserTab, css, role }
 import ./driver {
   click_each, log_visit, logged_days, open_own_day, stop_names, tell_visit, verdict,
 }
-import ./own_driver { add_place, asked_for, give, refusals, start_her_day, tell_job }
+import ./own_driver {
+  add_place, asked_for, give, refusals, start_her_day, tell_job, tell_school_run,
+}
 
 with test_tabs
 
@@ -25,13 +27,6 @@ test "a day at one of her places is priced by her own commute, and examples by t
   expect verdict(tab) == "£8.64: 48 + 12 + 0 = 60" and logged_days(tab) == ["Mon 1 Mar 2027: £8.64"]
   click_each(tab, ["Policy", "Go back to the sample", "The day", "Examples", "Lunch on the way"])
   expect verdict(tab).starts_with("£6.12") and has_map(tab)
-}
-
-fn tell_school_run(tab: BrowserTab) {
-  tell_job(tab, "Acme")
-  click_each(tab, ["Nursery", "School run or family"])
-  tell_job(tab, "Crane")
-  tab.click("Home, and that was the day")
 }
 
 test "she's asked for just the missing legs, and each answer is remembered" {

@@ -37,6 +37,13 @@ pub fn tell_job(tab: BrowserTab, site: Str) {
   click_each(tab, [site, "A meeting or a job", "Now and then"])
 }
 
+pub fn tell_school_run(tab: BrowserTab) {
+  tell_job(tab, "Acme")
+  click_each(tab, ["Nursery", "School run or family"])
+  tell_job(tab, "Crane")
+  tab.click("Home, and that was the day")
+}
+
 pub fn give(tab: BrowserTab, leg: Str, miles: Str) {
   tab.type(leg, miles)
   tab.click("Save {leg}")

@@ -37,7 +37,7 @@ fn show_own_day() {
 
 view Story(trial: Trial) {
   <p>
-    if trial.day.has_same_answers(trial.example.day()) {
+    if trial.day.has_same_stops(trial.example.day()) {
       "{examples.story(trial.example)}"
     } else {
       "You've changed this example's stops. "

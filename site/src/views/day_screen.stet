@@ -14,7 +14,7 @@ import ./verdict { Verdict }
 import ./year { YearSoFar }
 
 pub view DayScreen() {
-  live with_miles = if current.figures is some(it) and not it.trips.is_empty() {
+  live with_miles = if current.figures is some(it) and it.statement.split.total() > 0 {
     some(it)
   } else {
     none

@@ -1,4 +1,5 @@
 // Number fields with a unit. Each reports a value only once it's complete and within its limits.
+import ../rules/day { ExtraMiles, max_extra_miles }
 import ../rules/distances { Miles, max_miles }
 import ../rules/policy { Rate, YearMiles, max_rate, max_year_miles }
 
@@ -18,6 +19,16 @@ pub view MilesField(label: Str, miles: YearMiles, on.change: YearMiles) {
     unit="miles"
     number={miles}
     most={max_year_miles}
+    on.change={on.change(value)}
+  />
+}
+
+pub view ExtraMilesField(miles: ExtraMiles, on.change: ExtraMiles) {
+  <NumberField
+    label="Extra miles"
+    unit="miles"
+    number={miles}
+    most={max_extra_miles}
     on.change={on.change(value)}
   />
 }

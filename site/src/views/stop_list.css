@@ -36,3 +36,5 @@ h2 { margin: 0; font-size: 1.1rem }
   & span { min-width: 3.6rem }
   & button { font-size: inherit; text-decoration: none }
 }
+
+.extra-miles { display: grid; gap: 0.3rem; margin-top: 0.4rem; padding-top: 0.8rem; border-top: 1px solid var(--border) }

@@ -1,4 +1,4 @@
-// The day's stops from home to home, with the buttons that change them.
+// The day's stops from home to home, with the buttons that change them, and its extra miles.
 import icons { Icon }
 import extra/sortable { Sortable }
 import ../current
@@ -8,6 +8,7 @@ import ../rules/interview { Interview, about_existing_stop }
 import ../rules/places { Place }
 import ../rules/stops { Role, Stop }
 import ../words
+import ./fields { ExtraMilesField }
 import ./place_icon { PlaceIcon }
 import ./question
 
@@ -59,6 +60,16 @@ pub view StopList() {
           label="Add a stop on the way home"
         />
         <AtHome label="Home again"/>
+      </div>
+      <div class="extra-miles">
+        <ExtraMilesField
+          key={current.day_key}
+          miles={current.day.extra_miles}
+          on.change={current.set_extra_miles(value)}
+        />
+        <small class="muted">
+          "What you drove beyond these distances, as when a road was closed or a car park was full."
+        </small>
       </div>
     }
   </section>

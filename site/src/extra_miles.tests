@@ -1,0 +1,163 @@
+import test_tabs { BrowserTab, css, open_tab }
+import ./driver { click_each, logged_days, set_field, stop_names, tell_visit, verdict }
+import ./own_driver { asked_for, give, refusals, start_her_day, tell_job, tell_school_run }
+
+with test_tabs
+
+fn set_extra(tab: BrowserTab, miles: Str) { set_field(tab, "Extra miles", miles) }
+
+// By her table, it's 40 + 20 + 0 = 60.
+fn open_job_at_acme(extra: Str, date: Str = "2027-03-01") -> BrowserTab {
+  tab = start_her_day()
+  tell_visit(tab, date, site: "Acme")
+  set_extra(tab, extra)
+  tab
+}
+
+fn give_school_run_distances(tab: BrowserTab) {
+  give(tab, "Acme to Nursery", "28")
+  give(tab, "Nursery to Crane", "23")
+  give(tab, "Acme to Crane", "9")
+}
+
+test "extra miles are business up to a tenth of the day, and then private" {
+  tab = start_her_day()
+  expect tab.count("Extra miles") == 0
+  tell_job(tab, "Acme")
+  expect tab.value("Extra miles") == "0" and verdict(tab) == "£7.20: 40 + 20 + 0 = 60"
+  set_extra(tab, "4")
+  expect verdict(tab) == "£7.92: 44 + 20 + 0 = 64"
+    and tab.is_visible("Where did you go after Acme?")
+  set_extra(tab, "6")
+  expect verdict(tab) == "£8.28: 46 + 20 + 0 = 66"
+  set_extra(tab, "10")
+  expect verdict(tab) == "£8.28: 46 + 20 + 4 = 70"
+  tab.click("Company fuel card")
+  expect verdict(tab) == "£3.60: 46 + 20 + 4 = 70"
+  expect tab.texts(css(".drive span")) == ["30 miles", "30 miles"]
+}
+
+test "a sample day has extra miles too" {
+  tab = start_her_day()
+  tab.click("The sample county")
+  tell_visit(tab, "2027-03-01")
+  set_extra(tab, "7")
+  expect verdict(tab) == "£8.64: 48 + 26 + 1 = 75"
+}
+
+test "on a day with no business miles, they're all private" {
+  tab = start_her_day()
+  click_each(tab, ["Office", "A meeting or a job", "Home, and that was the day"])
+  set_extra(tab, "5")
+  expect verdict(tab) == "£0.00: 0 + 20 + 5 = 25"
+  tab.click("Company fuel card")
+  expect verdict(tab) == "£3.75: 0 + 20 + 5 = 25"
+  click_each(tab, ["I buy the fuel", "Start a new day", "Acme", "A meeting or a job"])
+  click_each(tab, ["Two days a week or more", "More than 24 months"])
+  set_extra(tab, "5")
+  expect verdict(tab) == "£0.00: 0 + 60 + 5 = 65"
+}
+
+test "they can be given before the day has its distances, and an errand doesn't raise the tenth" {
+  tab = start_her_day()
+  tell_school_run(tab)
+  set_extra(tab, "3")
+  expect asked_for(tab).size == 3
+  give_school_run_distances(tab)
+  expect verdict(tab) == "£8.46: 47 + 20 + 42 = 109"
+
+  // A tenth of the 106 miles with the school run would allow all 10, and the errand would pay.
+  set_extra(tab, "10")
+  expect verdict(tab) == "£9.00: 50 + 20 + 46 = 116"
+  tab.click("Remove stop 2, Nursery")
+  expect verdict(tab) == "£9.00: 50 + 20 + 4 = 74"
+}
+
+test "a correction changes how many are allowed" {
+  tab = open_job_at_acme("10", date: "2027-02-22")
+  tab.click("Log this day")
+  expect logged_days(tab) == ["Mon 22 Feb 2027: £8.28"]
+  click_each(tab, ["Distances", "Open Acme"])
+  tab.type("Acme to Home", "25")
+  tab.type("Acme to Office", "20")
+  click_each(tab, ["Save corrections", "The day"])
+  expect verdict(tab) == "£6.30: 35 + 20 + 5 = 60"
+    and logged_days(tab) == ["Mon 22 Feb 2027: £6.30"]
+}
+
+test "anything but a whole number from 0 to 999 is refused, and the last good figure stays" {
+  set_time_limit(2m)
+  tab = open_job_at_acme("999")
+  for typed in ["-1", "1000", "2.5", "1,000", "ten", ""] {
+    expect refusals(tab) == [] and verdict(tab) == "£8.28: 46 + 20 + 993 = 1,059"
+    set_extra(tab, "4")
+    set_extra(tab, typed)
+    expect refusals(tab) == ["That wasn't used. Give a whole number from 0 to 999."]
+    expect tab.value("Extra miles") == "4" and verdict(tab) == "£7.92: 44 + 20 + 0 = 64"
+    set_extra(tab, "999")
+  }
+}
+
+test "a refusal isn't carried over to another day" {
+  tab = open_job_at_acme("-1")
+  click_each(tab, ["Examples", "The school run"])
+  expect refusals(tab) == []
+}
+
+test "the figure is saved, set aside and undone with the day, and goes with its last stop" {
+  tab = open_job_at_acme("4")
+  tab.reload()
+  expect verdict(tab) == "£7.92: 44 + 20 + 0 = 64"
+  click_each(tab, ["Start a new day", "Go back to Mon 1 Mar 2027"])
+  expect verdict(tab) == "£7.92: 44 + 20 + 0 = 64"
+  set_extra(tab, "6")
+  tab.click("Undo")
+  expect tab.value("Extra miles") == "4" and verdict(tab) == "£7.92: 44 + 20 + 0 = 64"
+  click_each(tab, ["Remove stop 1, Acme", "Undo"])
+  expect tab.value("Extra miles") == "4"
+  tab.click("Remove stop 1, Acme")
+  expect tab.count("Extra miles") == 0 and verdict(tab) == "£0.00: 0 + 0 + 0 = 0"
+  tell_job(tab, "Acme")
+  expect tab.value("Extra miles") == "0" and verdict(tab) == "£7.20: 40 + 20 + 0 = 60"
+}
+
+test "it stays when the only stop is changed" {
+  tab = open_job_at_acme("4")
+  click_each(tab, ["Change stop 1, Acme", "Back"])
+  tell_job(tab, "Crane")
+  expect stop_names(tab) == ["Crane"] and verdict(tab) == "£6.12: 34 + 20 + 0 = 54"
+}
+
+test "it moves with a logged day, and a change to it alone waits to be logged" {
+  tab = open_job_at_acme("4", date: "2027-02-22")
+  tab.click("Log this day")
+  set_field(tab, "Date", "2027-02-23")
+  tab.click("Move it")
+  expect logged_days(tab) == ["Tue 23 Feb 2027: £7.92"]
+  set_extra(tab, "6")
+  click_each(tab, ["Start a new day", "Go back to Tue 23 Feb 2027"])
+  expect tab.value("Extra miles") == "6" and logged_days(tab) == ["Tue 23 Feb 2027: £7.92"]
+}
+
+test "an example has its own figure, until it's chosen again" {
+  tab = open_job_at_acme("6")
+  click_each(tab, ["Examples", "The school run"])
+  set_extra(tab, "3")
+  expect verdict(tab) == "£4.02: 26 + 26 + 5 = 57" and tab.count("Put them back") == 0
+  click_each(tab, ["Remove stop 2, School", "Put them back"])
+  expect verdict(tab) == "£4.02: 26 + 26 + 5 = 57"
+  click_each(tab, ["Examples", "The school run"])
+  expect tab.value("Extra miles") == "0"
+  tab.click("Work out my own day")
+  expect tab.value("Extra miles") == "6"
+}
+
+test "a figure that's half typed doesn't land on a day that another tab has changed to" {
+  tab = open_job_at_acme("0")
+  tab.type("Extra miles", "6")
+  other = open_tab("/")
+  other.click(each("Remove stop 1, Acme", "Start a new day"))
+  tell_job(other, "Crane")
+  tab.press("tab")
+  expect verdict(tab) == "£5.40: 30 + 20 + 0 = 50" and refusals(tab) == []
+}
