@@ -161,3 +161,33 @@ test "a figure that's half typed doesn't land on a day that another tab has chan
   tab.press("tab")
   expect verdict(tab) == "£5.40: 30 + 20 + 0 = 50" and refusals(tab) == []
 }
+
+test "the reasons and the copied text say how many were allowed, and why" {
+  tab = open_job_at_acme("10")
+  reason = "6 of the 10 extra miles were allowed as business, and the other 4 are private. The fleet allows up to 6, which is a tenth of the day's 60 miles by the table, rounded down."
+  expect tab.texts(css(".journeys h3")) == ["Home → Acme", "Acme → Home", "Extra miles"]
+  expect tab.texts(css(".journeys li:last-child .miles-badge")) == ["6 business", "4 private"]
+  expect tab.is_visible(reason)
+  tab.click("Copy with the reasons")
+  deducted = "Acme is a temporary workplace. Taking your usual 10-mile commute off the 30 miles leaves 20 for business."
+  expect tab.copied() == """
+    Mileage for Mon 1 Mar 2027
+    46 business + 20 commuting + 4 private = 70 miles
+
+    Home → Acme: {deducted}
+    Acme → Home: {deducted}
+    Extra miles: {reason}
+
+    46 miles of business at 18p: £8.28
+    Total to claim: £8.28
+    """
+}
+
+test "they're explained even if the day has no miles by the table" {
+  tab = open_job_at_acme("5")
+  click_each(tab, ["Add a stop on the way home", "Home", "An errand or a break"])
+  click_each(tab, ["Remove stop 1, Acme", "Company fuel card"])
+  expect verdict(tab) == "£0.75: 0 + 0 + 5 = 5"
+  expect tab.texts(css(".journeys h3")) == ["Extra miles"]
+  expect tab.texts(css(".sum dt")) == ["5 miles of private driving at 15p", "Total owed"]
+}

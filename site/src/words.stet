@@ -2,7 +2,7 @@
 import time { Date }
 import zone
 import ./rules/distances { Distances }
-import ./rules/journeys { Journey }
+import ./rules/journeys { Journey, Split, total_of }
 import ./rules/logbook { SiteAnswer }
 import ./rules/money { Charge, Statement }
 import ./rules/names { Names }
@@ -18,6 +18,10 @@ pub fn miles(count: Int) -> Text {
 
 fn are(count: Int) -> Str {
   if count == 1 { "is" } else { "are" }
+}
+
+fn were(count: Int) -> Str {
+  if count == 1 { "was" } else { "were" }
 }
 
 pub fn date(day: Date) -> Text { zone.format("%a %-d %b %Y", day.start_of_day()) }
@@ -119,6 +123,30 @@ fn explain_errands(names: Names, journey: Journey) -> Text {
   "{stopping} made the drive {miles(journey.split.total())}, and the extra {miles(journey.split.private)} {are(journey.split.private)} private."
 }
 
+// How many of her extra miles were allowed, and why.
+pub fn explain_extra(trips: [Journey], extra: Split) -> Text {
+  (allowed, given) = (extra.business, extra.total())
+  how_many: Text = match (allowed, given) {
+    (0, 1) => "The 1 extra mile wasn't allowed as business, so it's private."
+    (1, 1) => "The 1 extra mile was allowed as business."
+    (0, _) => "None of the {given} extra miles were allowed as business, so they're private."
+    _ if allowed == given => "All {given} extra miles were allowed as business."
+    _ => "{allowed} of the {given} extra miles {were(allowed)} allowed as business, and the other {extra.private} {are(extra.private)} private."
+  }
+
+  "{how_many} {explain_allowance(total_of(trips.map(it => it.split)))}"
+}
+
+fn explain_allowance(by_table: Split) -> Text {
+  if by_table.business == 0 {
+    return "The fleet allows none on a day that has no business miles."
+  }
+
+  counted = "the day's {miles(by_table.without_errands())} by the table"
+  errands = if by_table.private > 0 { " without your personal stops" } else { "" }
+  "The fleet allows up to {by_table.allowance()}, which is a tenth of {counted}{errands}, rounded down."
+}
+
 pub fn compare_days(driven: Statement, without_errands: Statement) -> Text {
   extra = driven.split.total() - without_errands.split.total()
   if extra == 0 {
@@ -187,13 +215,15 @@ pub fn explain_day(
   distances: Distances,
   title: Str,
   trips: [Journey],
+  extra: Split,
   statement: Statement,
 ) -> Text {
   (split, deduction) = (statement.split, statement.policy.deduction)
   summary = "{split.business} business + {split.commuting} commuting + {split.private} private"
-  reasons = trips.map(
+  var reasons = trips.map(
     it => "{journey_title(names, it)}: {explain_journey(names, distances, it, deduction)}"
   )
+  if extra.total() > 0 { reasons.push("Extra miles: {explain_extra(trips, extra)}") }
   sum = sum_lines(statement).map(line => "{line.label}: {pounds(line.pence)}")
   "{title}\n{summary} = {miles(split.total())}\n\n{reasons.join("\n")}\n\n{sum.join("\n")}"
 }

@@ -1,6 +1,6 @@
 import ./rules/day { ExtraMiles }
 import ./rules/helpers { SampleStop, distance, errand, regular, school_run, work }
-import ./rules/journeys { journeys }
+import ./rules/journeys { journeys, split_by_table, split_extra }
 import ./rules/money { statement }
 import ./rules/sample { sample }
 import ./rules/stops { Stop }
@@ -79,4 +79,25 @@ test "her own table can have a journey of a single mile" {
     "The 1 mile between two workplaces is business.",
     "The office is a regular workplace, so the 1 mile between there and home is commuting.",
   ]
+}
+
+fn extra_explanation(stops: [Stop], extra_miles: ExtraMiles) -> Text {
+  extra = split_extra(split_by_table(sample, :nothing, stops), extra_miles)
+  explain_extra(journeys(sample, :nothing, stops), extra)
+}
+
+test "extra miles are explained, whether all, some or none are allowed" {
+  why =
+    "The fleet allows up to 1, which is a tenth of the day's 14 miles by the table, rounded down."
+  expect extra_explanation([work(:gym)], 1) == "The 1 extra mile was allowed as business. {why}"
+  expect extra_explanation([work(:gym)], 2)
+    == "1 of the 2 extra miles was allowed as business, and the other 1 is private. {why}"
+  expect extra_explanation(school_run(), 4)
+    == "All 4 extra miles were allowed as business. The fleet allows up to 4, which is a tenth of the day's 49 miles by the table without your personal stops, rounded down."
+
+  why_not = "The fleet allows none on a day that has no business miles."
+  expect extra_explanation([work(:office)], 1)
+    == "The 1 extra mile wasn't allowed as business, so it's private. {why_not}"
+  expect extra_explanation([work(:office)], 5)
+    == "None of the 5 extra miles were allowed as business, so they're private. {why_not}"
 }

@@ -287,12 +287,14 @@ pub spec fn extra_allowed(
   min(extra_miles, miles_without_errands(distances, :home, stops) / 10)
 }
 
-// The miles that the fleet allows a tenth of. If an errand's counted, it could raise the claim.
 pub fn Split.without_errands(self) -> Int { @business + @commuting }
 
+// The most extra miles that can be business, for a day that has this split by the table. If its
+// errands counted toward the tenth, adding one could raise the claim.
+pub fn Split.allowance(self) -> Int { if @business > 0 { @without_errands() / 10 } else { 0 } }
+
 pub fn split_extra(by_table: Split, extra_miles: ExtraMiles) -> Split {
-  allowance = if by_table.business > 0 { by_table.without_errands() / 10 } else { 0 }
-  business = min(extra_miles, allowance)
+  business = min(extra_miles, by_table.allowance())
   Split { business, commuting: 0, private: extra_miles - business }
 }
 

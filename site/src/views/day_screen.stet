@@ -50,7 +50,7 @@ pub view DayScreen() {
       </div>
       if @with_miles is some(figures) {
         <div class="part reasons">
-          <Comparison figures={figures}/><Journeys trips={figures.trips}/>
+          <Comparison figures={figures}/><Journeys trips={figures.trips} extra={figures.extra}/>
         </div>
       }
     </div>

@@ -3,11 +3,11 @@ import icons { Icon }
 import widgets/toasts
 import ../current { Figures }
 import ../log
-import ../rules/journeys { Journey }
+import ../rules/journeys { Journey, Split }
 import ../words
 import ./split { SplitBadges }
 
-pub view Journeys(trips: [Journey]) {
+pub view Journeys(trips: [Journey], extra: Split) {
   <section class="panel">
     <h2>"Journey by journey"</h2>
     <ol class="journeys">
@@ -18,6 +18,13 @@ pub view Journeys(trips: [Journey]) {
           <p>
             {words.explain_journey(log.names, current.distances, journey, current.policy.deduction)}
           </p>
+        </li>
+      }
+      if extra.total() > 0 {
+        <li>
+          <h3>"Extra miles"</h3>
+          <SplitBadges split={extra}/>
+          <p>{words.explain_extra(trips, extra)}</p>
         </li>
       }
     </ol>
@@ -48,7 +55,9 @@ action copy_explanation(figures: Figures) {
   }
 
   if await Clipboard.write(
-    words.explain_day(log.names, current.distances, title, figures.trips, figures.statement)
+    words.explain_day(
+      log.names, current.distances, title, figures.trips, figures.extra, figures.statement,
+    )
   ) {
     toasts.show("Copied, ready to paste into an expense form.", kind: :success)
   } else {

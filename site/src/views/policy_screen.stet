@@ -70,6 +70,10 @@ view Rules() {
       <dd>
         "Travel between two workplaces. Travel between home and a temporary workplace is business too, after the commuting deduction."
       </dd>
+      <dt class="role-home">"Extra miles"</dt>
+      <dd>
+        "What you drove beyond the table's distances. On a day that has business miles, they're business too, up to a tenth of the day's miles by the table without its personal stops, rounded down. Any beyond that are private. On a day with no business miles, they're all private."
+      </dd>
       <dt class="role-home">"Going home during the day"</dt>
       <dd>
         "A break at home is a personal stop. If your work had ended and you were called out again, that's a new trip from home, with its own commuting."

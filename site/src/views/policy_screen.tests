@@ -93,3 +93,10 @@ test "an old Undo doesn't erase a policy that another tab has entered since" {
   tab.click("Undo that")
   expect tab.is_checked("Pay the shorter distance")
 }
+
+test "the rule for extra miles is given" {
+  tab = open_tab("/")
+  tab.click("Policy")
+  expect tab.texts(css(".rules dt")).has("Extra miles")
+  expect tab.has_text(css(".rules"), "up to a tenth of the day's miles by the table")
+}
