@@ -1,5 +1,7 @@
 import test_tabs { BrowserTab, css, open_tab }
-import ./driver { click_each, logged_days, set_field, stop_names, tell_visit, verdict }
+import ./driver {
+  click_each, logged_days, open_own_day, set_field, stop_names, tell_visit, verdict,
+}
 import ./own_driver { asked_for, give, refusals, start_her_day, tell_job, tell_school_run }
 
 with test_tabs
@@ -190,4 +192,27 @@ test "they're explained even if the day has no miles by the table" {
   expect verdict(tab) == "£0.75: 0 + 0 + 5 = 5"
   expect tab.texts(css(".journeys h3")) == ["Extra miles"]
   expect tab.texts(css(".sum dt")) == ["5 miles of private driving at 15p", "Total owed"]
+}
+
+fn strip_totals(tab: BrowserTab) -> List<Text> { tab.texts(css(".strip strong")) }
+
+test "the comparison has them both with and without the errands" {
+  tab = open_tab("/")
+  set_extra(tab, "10")
+  expect strip_totals(tab) == ["64 miles", "59 miles"]
+  expect tab.texts(css(".strip .use-business")) == ["18", "5", "4", "23", "4"]
+  expect tab.texts(css(".strip .use-private")) == ["5", "6", "6"]
+  expect tab.is_visible(
+    "Your personal stops added 5 miles. Without them the claim would be the same, £4.14."
+  )
+  tab.click("Company fuel card")
+  expect tab.is_visible("Your personal stops added 5 miles. Without them you would owe £4.80.")
+}
+
+test "a day of nothing but errands is compared with not driving at all" {
+  tab = open_own_day()
+  click_each(tab, ["Gym", "An errand or a break", "Company fuel card"])
+  set_extra(tab, "5")
+  expect verdict(tab) == "£2.85: 0 + 0 + 19 = 19" and strip_totals(tab) == ["19 miles", "0 miles"]
+  expect tab.is_visible("Your personal stops added 19 miles. Without them you would owe £0.00.")
 }

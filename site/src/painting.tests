@@ -1,5 +1,5 @@
 import ./rules/helpers { SampleStop, school_run }
-import ./rules/journeys { journeys, split_by_table }
+import ./rules/journeys { journeys, split_by_table, split_day }
 import ./rules/policy { Deduction }
 import ./rules/sample { sample }
 
@@ -17,5 +17,17 @@ test "a picture has as many miles of each colour as the figures say" (
   for use in Use.all {
     painted = found.filter(run => run.use == use).sum(run => run.miles)
     expect painted == miles_of(split_by_table(sample, deduction, stops), use)
+  }
+}
+
+test "with extra miles too, a picture has as many of each colour as the figures say" (
+  deduction: Deduction,
+  stops: List<SampleStop>,
+  extra_miles: ExtraMiles,
+) {
+  painted = paint_with_extra(sample, journeys(sample, deduction, stops), extra_miles)
+  split = split_day(sample, deduction, stops, extra_miles)
+  for use in Use.all {
+    expect painted.count(it => it == use) == miles_of(split, use)
   }
 }

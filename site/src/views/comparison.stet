@@ -1,7 +1,8 @@
 // The day as it was driven, above the same day without its errands, on one scale.
 import ../current { Figures }
 import ../log
-import ../painting { paint, runs }
+import ../painting { paint_with_extra, runs }
+import ../rules/day { ExtraMiles }
 import ../rules/journeys { journeys }
 import ../rules/places { Place }
 import ../rules/stops { Role, Stop }
@@ -11,14 +12,17 @@ import ./place_icon { PlaceIcon }
 pub view Comparison(figures: Figures) {
   <section class="panel">
     <h2>"With and without your errands"</h2>
-    <Strip label="As you drove it" stops={current.day.stops}/>
+    <Strip label="As you drove it" stops={current.day.stops} extra_miles={current.day.extra_miles}/>
     if current.work_stops.size == current.day.stops.size {
       <p class="muted comparison">"You made no personal stops, so there's nothing to take out."</p>
     } else {
-      <Strip label="Without errands" stops={current.work_stops}/>
+      <Strip label="Without errands" stops={current.work_stops} extra_miles={current.extra_without_errands}/>
       <p class="muted comparison">
         {words.compare_days(figures.statement, figures.without_errands)}
       </p>
+    }
+    if current.day.extra_miles > 0 {
+      <small class="muted">"Your extra miles are drawn after the drive home."</small>
     }
   </section>
 }
@@ -41,9 +45,9 @@ fn percent(miles: Int) -> F64 {
   100.0 * F64(miles) / F64(max(1, current.figures?.statement.split.total() else 0))
 }
 
-view Strip(label: Str, stops: [Stop]) {
-  live painted =
-    paint(current.distances, journeys(current.distances, current.policy.deduction, stops))
+view Strip(label: Str, stops: [Stop], extra_miles: ExtraMiles) {
+  live trips = journeys(current.distances, current.policy.deduction, stops)
+  live painted = paint_with_extra(current.distances, @trips, extra_miles)
 
   <figure class="strip">
     <figcaption>
