@@ -216,3 +216,35 @@ test "a day of nothing but errands is compared with not driving at all" {
   expect verdict(tab) == "£2.85: 0 + 0 + 19 = 19" and strip_totals(tab) == ["19 miles", "0 miles"]
   expect tab.is_visible("Your personal stops added 19 miles. Without them you would owe £0.00.")
 }
+
+fn spreadsheet_rows(tab: BrowserTab) -> List<Text> {
+  tab.click("Download CSV")
+  file = tab.downloads().last() else panic("it was downloaded")
+  file.body.utf8_lossy().trim().split_text("\r\n").list()[1..].map(it => "{it}")
+}
+
+test "they count toward the year once they're logged, and the CSV has them and the table" {
+  tab = open_job_at_acme("5", date: "2027-02-22")
+  set_field(tab, "Earlier business miles, not in your logbook", "9,957")
+  click_each(tab, ["Log this day", "Start a new day", "The sample county"])
+  tell_visit(tab, "2027-02-23")
+  expect tab.value("Extra miles") == "0" and verdict(tab) == "£5.04: 42 + 26 + 0 = 68"
+  click_each(tab, ["Log this day", "Logbook"])
+  expect tab.texts(css(".totals strong, .totals dd")) == ["£13.02", "87", "46", "0", "133"]
+  expect spreadsheet_rows(tab) == [
+    "2027-02-22,Acme,45,20,0,65,10002,7.98,5,Own",
+    "2027-02-23,Kestrel Foods,42,26,0,68,10044,5.04,0,Sample",
+  ]
+
+  tab.click("Open Mon 22 Feb 2027")
+  set_extra(tab, "0")
+  expect logged_days(tab) == ["Tue 23 Feb 2027: £5.04", "Mon 22 Feb 2027: £7.98"]
+  tab.click("Replace it with this")
+  expect logged_days(tab) == ["Tue 23 Feb 2027: £5.22", "Mon 22 Feb 2027: £7.20"]
+}
+
+test "the CSV has the figure that she gave, and not just those that were allowed" {
+  tab = open_job_at_acme("10")
+  click_each(tab, ["Log this day", "Logbook"])
+  expect spreadsheet_rows(tab) == ["2027-03-01,Acme,46,20,4,70,46,8.28,10,Own"]
+}

@@ -2,6 +2,7 @@
 import csv
 import fields
 import time { Date }
+import ./rules/day { Source }
 import ./rules/logbook { PricedDay }
 import ./rules/money { priced_by_the_mile }
 import ./rules/names { Names }
@@ -20,6 +21,8 @@ pub data Row {
   driven: Int,
   year_so_far: Int,
   pence: Int,
+  extra_miles: Int,
+  source: Source,
 }
 
 pub Row is fields.Fields
@@ -45,6 +48,8 @@ pub fn row(names: Names, day: PricedDay) -> Row {
     driven: split.total(),
     year_so_far: day.statement.miles_before + split.business,
     pence: day.statement.claimed + day.statement.owed,
+    extra_miles: day.entry.day.extra_miles,
+    source: day.entry.day.source,
   }
 }
 
@@ -53,11 +58,16 @@ pub table amount_label(fuel: Fuel) -> Str {
   :card => "Owed"
 }
 
+table source_label(source: Source) -> Str {
+  :own    => "Own"
+  :sample => "Sample"
+}
+
 pub fn spreadsheet(rows: [Row], fuel: Fuel) -> Text {
   var out = csv.Writer.for_people(',')
   out.write_row([
     "Date", "Stops", "Business miles", "Commuting miles", "Private miles", "Miles driven",
-    "Business miles this year", "{amount_label(fuel)} (£)",
+    "Business miles this year", "{amount_label(fuel)} (£)", "Extra miles", "Table",
   ])
   for day in rows {
     out.write_cell("{day.date}")
@@ -67,6 +77,8 @@ pub fn spreadsheet(rows: [Row], fuel: Fuel) -> Text {
     }
 
     out.write_cell(Pounds.units(day.pence).text())
+    out.write_cell("{day.extra_miles}")
+    out.write_cell(source_label(day.source))
     out.end_row()
   }
 

@@ -39,7 +39,8 @@ pub fn open_large_logbook() -> BrowserTab {
   first = Date.read("2026-04-06") else panic("that's a date")
   days = List.filled_by(250, count => {
     at = count % 190
-    day = day_of([work(:own(at)), errand(:own(at + 2)), work(:own(at + 1))], source: :own)
+    stops = [work(:own(at)), errand(:own(at + 2)), work(:own(at + 1))]
+    day = day_of(stops, source: :own, extra_miles: 999)
     "\"{first.plus_days(count) else panic("that's a date")}\":{json.encode(day)}"
   })
 
@@ -88,6 +89,8 @@ test "200 places, 1,000 distances and 250 days work, and long names fit a phone"
   expect verdict(tab) == "£38.40: 320 + 20 + 0 = 340" and fits(tab)
   tab.click("Logbook")
   expect tab.texts(css("td strong"))[0] == "£38.40" and fits(tab)
+  tab.click("Download CSV")
+  expect tab.downloads()[0].body.utf8_lossy().lines().count(it => it.ends_with(",999,Own")) == 250
 
   click_each(tab, ["Distances", "Open Home"])
   tab.type("Find a distance", "w-199")

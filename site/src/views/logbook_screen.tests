@@ -60,7 +60,8 @@ test "with a fuel card, the logbook shows what's owed" {
   expect amounts(tab) == ["£3.90", "£4.65", "£3.90"] and totals(tab)[0] == "£12.45"
   tab.click("Download CSV")
   lines = tab.downloads()[0].body.utf8_lossy().split_text("\r\n").list().map(it => "{it}")
-  expect lines[0].ends_with(",Owed (£)") and lines[2].ends_with(",23,26,5,54,10015,4.65")
+  expect lines[0].ends_with(",Owed (£),Extra miles,Table")
+    and lines[2].ends_with(",23,26,5,54,10015,4.65,0,Sample")
 }
 
 test "a new policy reprices the year, and the miles before a day, on both screens" {
@@ -135,10 +136,10 @@ test "the spreadsheet has the year's days, from the earliest" {
   [file] = tab.downloads() else panic("one download")
   expect file.name == "mileage-2026-27.csv"
   expect file.body.utf8_lossy().split_text("\r\n").list() == [
-    "\u{feff}Date,Stops,Business miles,Commuting miles,Private miles,Miles driven,Business miles this year,Claim (£)",
-    "2027-01-04,Kestrel Foods,42,26,0,68,9992,7.56",
-    "2027-01-06,Harlow Pumps → School → Office,23,26,5,54,10015,3.24",
-    "2027-01-08,Kestrel Foods,42,26,0,68,10057,5.04",
+    "\u{feff}Date,Stops,Business miles,Commuting miles,Private miles,Miles driven,Business miles this year,Claim (£),Extra miles,Table",
+    "2027-01-04,Kestrel Foods,42,26,0,68,9992,7.56,0,Sample",
+    "2027-01-06,Harlow Pumps → School → Office,23,26,5,54,10015,3.24,0,Sample",
+    "2027-01-08,Kestrel Foods,42,26,0,68,10057,5.04,0,Sample",
     "",
   ]
 }
