@@ -291,7 +291,9 @@ pub fn Split.without_errands(self) -> Int { @business + @commuting }
 
 // The most extra miles that can be business, for a day that has this split by the table. If its
 // errands counted toward the tenth, adding one could raise the claim.
-pub fn Split.allowance(self) -> Int { if @business > 0 { @without_errands() / 10 } else { 0 } }
+pub fn Split.allowance(self) -> Int {
+  if @business > 0 { @without_errands() / 10 } else { 0 }
+}
 
 pub fn split_extra(by_table: Split, extra_miles: ExtraMiles) -> Split {
   business = min(extra_miles, by_table.allowance())

@@ -10,7 +10,7 @@ import ./journeys {
   End, business_between, home, end_at, extra_allowed, miles_driven, miles_for_business,
   miles_without_errands, split_day,
 }
-import ./logbook { Logbook, business_on, distances_for, driven_on, is_complete }
+import ./logbook { Entry, Logbook, business_on, distances_for, driven_on, is_complete }
 import ./money { priced_by_the_mile, statement }
 import ./needs { can_price, gaps, knows_drive }
 import ./own_table { OwnTable, TableChange }
@@ -118,6 +118,13 @@ pub fn a_logged_errand_never_pays(
   )
   proof stop_saves_no_miles(distances_for(hers, longer), :home, longer.stops, at)
 
+  prove business_on(hers, policy, Entry { date, day: longer })
+    == if book.day_on(date) is some(day) {
+      business_on(hers, policy, Entry { date, day })
+    } else {
+      0
+    }
+
   var changed = copy book
   changed.set_day(date, longer)
   prove changed.logged_in(year, it => business_on(hers, policy, it))
@@ -143,6 +150,10 @@ proof fn errand_adds_no_business(
   require 0 <= at < stops.size and not stops[at].reason.is_work
   claim miles_for_business(distances, deduction, from, stops)
     == miles_for_business(distances, deduction, from, stops.without(at))
+
+  // Nor does it raise the tenth that's allowed for extra miles.
+  claim miles_without_errands(distances, from.place, stops)
+    == miles_without_errands(distances, from.place, stops.without(at))
 
   if at > 0 {
     errand_adds_no_business(distances, deduction, from, stops[1..], at - 1)
@@ -241,6 +252,33 @@ proof fn no_mile_earns_more(policy: Policy, miles_before: Int, count: Int, drive
 
   if count > 0 {
     no_mile_earns_more(policy, miles_before, count - 1, driven - 1)
+  }
+}
+
+// Owning up to extra miles never lowers her claim or adds to her commuting. Whatever figure she
+// gives, it adds no business miles to a day that has none, and to any other a tenth at most.
+pub proof fn extra_miles_are_fair_to_both_sides(
+  distances: Distances,
+  policy: Policy,
+  miles_before: Size,
+  stops: [Stop],
+  extra_miles: ExtraMiles,
+) {
+  require can_price(distances, stops)
+  require statement(distances, policy, miles_before, stops, 0) returns _
+  require statement(distances, policy, miles_before, stops, extra_miles) returns _
+
+  spec plain = statement(distances, policy, miles_before, stops, 0)
+  spec with_extra = statement(distances, policy, miles_before, stops, extra_miles)
+  spec gained = with_extra.split.business - plain.split.business
+  claim with_extra.claimed >= plain.claimed
+  claim with_extra.split.commuting == plain.split.commuting
+  claim 0 <= gained <= extra_miles and gained * 10 <= plain.split.total()
+  claim if plain.split.business == 0 { gained == 0 }
+
+  // On a day with business miles, one is only turned down if it would take her past the tenth.
+  claim if plain.split.business > 0 and gained < extra_miles {
+    (gained + 1) * 10 > miles_without_errands(distances, :home, stops)
   }
 }
 

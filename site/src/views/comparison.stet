@@ -16,7 +16,11 @@ pub view Comparison(figures: Figures) {
     if current.work_stops.size == current.day.stops.size {
       <p class="muted comparison">"You made no personal stops, so there's nothing to take out."</p>
     } else {
-      <Strip label="Without errands" stops={current.work_stops} extra_miles={current.extra_without_errands}/>
+      <Strip
+        label="Without errands"
+        stops={current.work_stops}
+        extra_miles={current.extra_without_errands}
+      />
       <p class="muted comparison">
         {words.compare_days(figures.statement, figures.without_errands)}
       </p>
