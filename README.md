@@ -15,7 +15,7 @@ It's a web page with no server, written in Stet, whose pages are experimental. I
 
 ## Using it
 
-- **The day** opens on a sales engineer's school run, which is one of four examples. Change its stops, or press *Work out my own day* and answer the questions. On a sample day, the map colours every mile, and can replay the drive or leave the errands out.
+- **The day** opens on a sales engineer's school run, which is one of four examples. Change its stops, or press *Work out my own day* and answer the questions. On a sample day, the map colours every mile by the table, and can replay the drive or leave the errands out.
 - **An example** is only for trying things, and nothing that you do to it changes your policy or your logbook. It follows your policy, but once you press the fuel switch above it, it keeps that choice until you choose an example again. Above your own day, the switch changes your policy.
 - **Logbook** keeps your days, prices each tax year in date order, and downloads it as CSV. If you open one of them, or press *Start a new day*, while a day has stops and isn't logged, that day waits under *Not logged yet* until you go back to it or discard it.
 - **A new date** for a day that you've logged or opened offers *Move it* and *Log it on both dates*. Either logs the answers on the screen under the new date, replacing any day there, and with both dates the old one keeps the answers that it had. Until you choose, the logbook is unchanged, so the figure on the screen still counts the old date's miles. If the old date has since been removed or changed, it's left alone, and the day is logged as usual.
@@ -46,7 +46,7 @@ The sample county and policy are made up, and this isn't tax advice. Everything 
 
 The brief leaves these open, so they're this page's choices.
 
-- A day starts and ends at home. Its work stops cut it into journeys, and each is judged as if it had been driven directly. Whatever the personal stops add is **private**.
+- A day starts and ends at home. Its work stops cut it into journeys, and each is judged as if it had been driven directly. Whatever the personal stops add is **private**. Extra miles are judged last, for the day as a whole.
 - Travel between home and a regular workplace is **commuting**. The office is always regular. A site becomes so when you work there two days a week or more, for more than 24 months. That's asked once a day for each site, and each logged day keeps its own answer.
 - When you're asked about a site, the page shows your last answer and its date. That's the one on the latest logged day before this one, in any tax year, that has work there. If it was regular and this day says temporary, the claim has a warning and the day's row in the logbook is marked. Postings do end, so your answer stands and no figure changes. Examples get no reminder or warning.
 - Travel between workplaces is **business**. So is travel between home and a temporary one, less the usual commute on each such journey. In the sample county that's 13 miles.
@@ -70,17 +70,19 @@ The brief leaves these open, so they're this page's choices.
 
 ## What's proved
 
-These hold for the sample's table and any table of your own, any list of stops that the table has the distances for, any logbook, any policy that can be entered and any point in the year. As with every claim in Stet, they say nothing about a call that panics, as one would if a sum overflowed.
+These hold for the sample's table and any table of your own, any list of stops that the table has the distances for, any figure for extra miles, any logbook, any policy that can be entered and any point in the year. As with every claim in Stet, they say nothing about a call that panics, as one would if a sum overflowed.
 
 | Rule | Where, in site/src/rules |
 |-|-|
-| **Business, commuting and private miles add up exactly to the miles driven,** for each journey, day and tax year, and none is negative. The private miles are just those that the personal stops added. | `journeys`, `split_day` and `Split` in journeys.stet, `priced_year` in logbook.stet |
+| **Business, commuting and private miles add up exactly to the miles driven,** for each journey, day and tax year, and none is negative. A day's and a year's include the extra miles. The private miles are just those that the personal stops added, and the extra miles that aren't allowed. | `journeys`, `split_day` and `Split` in journeys.stet, `priced_year` in logbook.stet |
+| **A day with no extra miles has just the split of its journeys.** Otherwise its extra miles are business up to a tenth of its miles by the table without personal stops, rounded down, and none are if it has no business miles. They never lower that day's claim or change its commuting. | `split_day` in journeys.stet, `extra_miles_are_fair_to_both_sides` in promises.stet |
+| A day with no stops has no extra miles. Otherwise they stay when a stop is added, changed, moved or removed. Two days whose extra miles differ never count as having the same answers. | `Day` in day.stet, `Interview.hear` in interview.stet |
 | **Adding a personal stop never increases the claim.** Wherever it goes, once the day has its distances, the claim and the business miles stay the same, and the amount owed doesn't fall. That also holds for a stop that's added by answering the questions. | `an_errand_never_pays` and `an_answered_errand_never_pays` in promises.stet |
 | Adding one to a logged day leaves every year's claim the same, and the miles before every date. No year's amount owed falls. | `a_logged_errand_never_pays` in promises.stet |
-| The same day without its errands has the same business miles, commuting and claim, and no private miles. | `only_private_miles_go_with_the_errands` in promises.stet |
+| The same day without its errands has the same business miles, commuting and claim, and no private miles but the extra ones that aren't allowed. | `only_private_miles_go_with_the_errands` in promises.stet |
 | **Only the miles beyond the threshold get the new rate.** A day's claim equals its business miles priced one at a time, and so does a tax year's. | `Statement` in money.stet, `priced_year` in logbook.stet |
 | With a fuel card nothing is claimed, and what's owed for a day or a year is its commuting and private miles at the private rate. | The same |
-| A tax year runs from 6 April to 5 April. It has each of its logged days once, in date order, priced for that day's own stops. Its totals are the sums of its days. | `tax_year`, `entries` and `priced_year` in logbook.stet |
+| A tax year runs from 6 April to 5 April. It has each of its logged days once, in date order, priced for that day's own stops and extra miles. Its totals are the sums of its days. | `tax_year`, `entries` and `priced_year` in logbook.stet |
 | The miles before a date are those that were entered for its tax year, plus the business miles of that year's earlier days. That's so both for a day on its own and for one in the logbook. | `miles_before` and `priced_year` in logbook.stet |
 | Logging or removing a day changes no other date's answers. A move also empties the old date, just when that still has the answers that were logged there. | `Logbook.log` and `Logbook.remove` in logbook.stet |
 | Straight after a day is logged, moved or copied, one Undo puts every date back. A later Undo never overwrites a date that holds something else by then. | `one_undo_is_enough` and `Logbook.undo` in logbook.stet |
@@ -105,11 +107,12 @@ The promise about personal stops is about adding one. Changing a work stop into 
 
 The proofs end where the page begins. None says which values a screen hands to the rules, or what it draws.
 
-- That the screens use the policy, the date and the day that you chose. After every event of the page tests, three `tested claim`s in current.stet check that the journeys come to the answer, that a logged day is worth the same on both screens, and that the open question is about a position in the day.
+- That the screens use the policy, the date and the day that you chose. After every event of the page tests, three `tested claim`s in current.stet check that the journeys and the extra miles come to the answer, that a logged day is worth the same on both screens, and that the open question is about a position in the day.
 - That nothing done to an example changes your policy or your logbook. A test presses each of its buttons, and compares what's saved.
 - That the page remembers which logged day is on the screen, and so offers a move from the right date. A test shuffles new dates, changes, Undo, reloads and visits to other days, and expects the drive to be in the logbook once.
 - That the reminder, the warning and the mark are shown, and that examples have none.
 - That a day is priced by its own table, that a new day starts with the right one, that the sample's days are marked, and that the forms keep what you typed and send it for the right leg.
+- That the field for extra miles changes the day that's on the screen, that Undo takes it back, and that the reasons, the comparison and the CSV give the right figures for them. That a day which an earlier release saved reads as having none.
 - That a good name is accepted, that renaming or putting away touches just that place, and finding a place by typing.
 - That Undo of a correction puts back the old miles, and that your table reads back as it was saved.
 - That 200 places with names of 40 characters fit a phone. Their speed was only measured by hand: with 1,000 distances and 250 logged days, each step took under 0.1 s in Chromium on a desktop.
@@ -122,7 +125,7 @@ The proofs end where the page begins. None says which values a screen hands to t
 
 ## What's checked as it runs
 
-- Saved data is refused if a rate or a mileage is out of range, if a day contradicts itself about a site, if your table breaks one of its rules, or if a logged day lacks a distance, and the page says so. A number that's typed is refused if it's out of range.
+- Saved data is refused if a rate or a mileage is out of range, if a day contradicts itself about a site or has extra miles but no stops, if your table breaks one of its rules, or if a logged day lacks a distance, and the page says so. A number that's typed is refused if it's out of range.
 - A change to a stop at a position that the day doesn't have panics, and leaves the day as it was.
 
 ## The code
