@@ -21,7 +21,7 @@ test "a place that's renamed or put away keeps its days, its reminder and its na
   expect tab.texts(css("td.wrap")) == [smith]
   expect tab.downloads()[0].body
     .utf8_lossy()
-    .ends_with(`2027-02-22,"Smith, Jones & ""Sons""",0,60,0,60,0,0.00` + "\r\n")
+    .ends_with(`2027-02-22,"Smith, Jones & ""Sons""",0,60,0,60,0,0.00,0,Own` + "\r\n")
 
   tab.click("The day")
   set_field(tab, "Date", "2027-02-23")
