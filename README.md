@@ -70,38 +70,45 @@ The brief leaves these open, so they're this page's choices.
 
 ## What's proved
 
-These hold for the sample's table and any table of your own, any list of stops that the table has the distances for, any figure for extra miles, any logbook, any policy that can be entered and any point in the year. As with every claim in Stet, they say nothing about a call that panics, as one would if a sum overflowed.
+These hold for the sample's table and any table of your own, any day that the table has the distances for, any figure for extra miles, any logbook, any policy that can be entered and any point in the year. They say nothing about a calculation that stops with an error (a panic), as one would if a sum overflowed. The files are in site/src/rules.
 
-| Rule | Where, in site/src/rules |
+| A day's miles and money | Where |
 |-|-|
-| **Business, commuting and private miles add up exactly to the miles driven,** for each journey, day and tax year, and none is negative. A day's and a year's include the extra miles. The private miles are just those that the personal stops added, and the extra miles that aren't allowed. | `journeys`, `split_day` and `Split` in journeys.stet, `priced_year` in logbook.stet |
-| **A day with no extra miles has just the split of its journeys.** Otherwise its extra miles are business up to a tenth of its miles by the table without personal stops, rounded down, and none are if it has no business miles. They never lower that day's claim or change its commuting. | `split_day` in journeys.stet, `extra_miles_are_fair_to_both_sides` in promises.stet |
-| A day with no stops has no extra miles. Otherwise they stay when a stop is added, changed, moved or removed. Two days whose extra miles differ never count as having the same answers. | `Day` in day.stet, `Interview.hear` in interview.stet |
-| **Adding a personal stop never increases the claim.** Wherever it goes, once the day has its distances, the claim and the business miles stay the same, and the amount owed doesn't fall. That also holds for a stop that's added by answering the questions. | `an_errand_never_pays` and `an_answered_errand_never_pays` in promises.stet |
-| Adding one to a logged day leaves every year's claim the same, and the miles before every date. No year's amount owed falls. | `a_logged_errand_never_pays` in promises.stet |
-| The same day without its errands has the same business miles, commuting and claim, and no private miles but the extra ones that aren't allowed. | `only_private_miles_go_with_the_errands` in promises.stet |
+| **Business, commuting and private miles add up exactly to the miles driven,** for each journey, day and tax year, and none is negative. A day's and a year's include the extra miles. | `journeys`, `split_day` and `Split` in journeys.stet, `priced_year` in logbook.stet |
+| The private miles are just those that the personal stops added, and the extra miles that aren't allowed. | `split_day` in journeys.stet |
+| Travel between workplaces is all business, and between home and a regular one none is. Between home and a temporary one, in either direction, just the chosen deduction comes off. | `business_miles` and `miles_deducted` in journeys.stet |
+| The office is a regular workplace. A site is one just when you work there two days a week or more, for more than 24 months. No place is both regular and temporary on one day. | `Stop.role` in stops.stet, `a_place_has_one_standing` in day.stet |
+| **Extra miles are business up to a tenth** of the day's miles by the table without its personal stops, rounded down. On a day with no business miles, none are. They never lower that day's claim or change its commuting, and a day with none has just the miles of its journeys. | `split_day` in journeys.stet, `extra_miles_are_fair_to_both_sides` in promises.stet |
+| **Adding a personal stop never increases the claim.** Wherever you add it, the claim and the business miles stay the same, and the amount owed doesn't fall. Changing a work stop into a personal one is another matter (see Limits). | `an_errand_never_pays` and `an_answered_errand_never_pays` in promises.stet |
+| Adding a personal stop to a logged day changes no year's claim, lowers no year's amount owed, and moves no day toward the threshold. | `a_logged_errand_never_pays` in promises.stet |
+| The same day without its errands has the same business miles, commuting and claim. Its only private miles are extra miles that aren't allowed. | `only_private_miles_go_with_the_errands` in promises.stet |
 | **Only the miles beyond the threshold get the new rate.** A day's claim equals its business miles priced one at a time, and so does a tax year's. | `Statement` in money.stet, `priced_year` in logbook.stet |
 | With a fuel card nothing is claimed, and what's owed for a day or a year is its commuting and private miles at the private rate. | The same |
-| A tax year runs from 6 April to 5 April. It has each of its logged days once, in date order, priced for that day's own stops and extra miles. Its totals are the sums of its days. | `tax_year`, `entries` and `priced_year` in logbook.stet |
-| The miles before a date are those that were entered for its tax year, plus the business miles of that year's earlier days. That's so both for a day on its own and for one in the logbook. | `miles_before` and `priced_year` in logbook.stet |
-| Logging or removing a day changes no other date's answers. A move also empties the old date, just when that still has the answers that were logged there. | `Logbook.log` and `Logbook.remove` in logbook.stet |
-| Straight after a day is logged, moved or copied, one Undo puts every date back. A later Undo never overwrites a date that holds something else by then. | `one_undo_is_enough` and `Logbook.undo` in logbook.stet |
-| A day is refused just when it's after today or lacks a distance, and logging, moving or copying gives no date after today a new day. Nothing on the page sets a date's day except logging, removing and Undo. | `Logbook.log` in logbook.stet, and ../app.stet |
-| Opening a day or starting a new one keeps the answers of any other that isn't logged, and the date that it would be moved from. | `Desk.open` and `Desk.start_new_day` in ../desk.stet |
 | The amounts in "The sum" add up to the total under them. Each is one kind of mile at that kind's rate. | `Statement` in money.stet, `sum_lines` in ../words.stet |
-| The office is a regular workplace, and a site is one only on a long posting. A place isn't regular at one of a day's stops and temporary at another. | `Stop.role` in stops.stet, `a_place_has_one_standing` in day.stet |
-| A site's last answer is the one on the latest earlier logged day that has work there. A day is found to disagree with it just when that was regular, and the day has the site as temporary. | `last_answer` and `no_longer_regular` in logbook.stet |
-| Travel between workplaces is all business, and between home and a regular one none is. Between home and a temporary one, in either direction, just the chosen deduction comes off. | `business_miles` and `miles_deducted` in journeys.stet |
-| A stop is recorded with the place and the reason that were given. Work at a site waits for an answer about that site, unless the day already has one. The other stops keep their places, reasons and order. | `Interview.hear` in interview.stet |
 | A claim never exceeds the miles driven at the higher rate. A day whose only work is at one regular workplace earns nothing. | `only_driven_miles_count` and `a_commute_never_pays` in promises.stet |
-| **No table ever has a short cut,** through any number of places, however it's added to, corrected, undone or read back. Each distance is from 1 to 999, and the same both ways. | `Distances` in distances.stet, and places.stet for the sample |
-| A change is refused as a short cut only if it really makes the one that's found, with those miles. If it's accepted, each distance is the one that was given or the one that was there. A refused change leaves your table as it was. | `Distances.with_all` in distances.stet, own_table.stet |
-| **Every logged day has all its distances,** and no figure uses one that wasn't given. The sample has every distance. | `Logbook` in logbook.stet, `leg_miles` in journeys.stet, sample.stet |
-| **Adding, renaming or putting away a place, or giving a missing distance, changes no logged day's miles** of any kind, under any deduction. The miles before every date stay too, and so does each year's amount. | `Logbook.change_table` in logbook.stet, `a_bigger_table_reprices_nothing` in promises.stet |
-| The missing legs that are found are just those of the day as driven and without its personal stops, each once. One that's said not to have been driven wasn't. With none missing, a day at your own places can be priced. | `gaps` in needs.stet, `her_answers_are_enough` in promises.stet |
-| A name has 1 to 40 characters, and no two differ only in capitals. No change to your table leaves it with fewer places. | `Names` in names.stet, own_table.stet |
 
-The promise about personal stops is about adding one. Changing a work stop into a personal one makes different journeys, and can move the claim either way (see Limits).
+| Your answers and your logbook | Where |
+|-|-|
+| A stop is recorded with the place and the reason that you gave, and the other stops keep their places, reasons and order. Work at a site isn't recorded until the day has an answer about how much you work there. | `Interview.hear` in interview.stet |
+| A day's extra miles stay when a stop is added, changed, moved or removed, but a day with no stops has none. | `Day` in day.stet, `Interview.hear` in interview.stet |
+| A tax year runs from 6 April to 5 April. It has each of its logged days once, in date order, priced for that day's own stops and extra miles. Its totals are the sums of its days. | `tax_year`, `entries` and `priced_year` in logbook.stet |
+| The miles that count toward the threshold before a day are those that you entered for its tax year, plus the business miles of that year's earlier logged days. That's so whether or not the day itself is logged. | `miles_before` and `priced_year` in logbook.stet |
+| Logging, moving or copying a day is refused just when its date is after today or it lacks a distance. Only logging, removing and Undo change which day a date has. | `Logbook.log` in logbook.stet, and ../app.stet |
+| Logging or removing a day changes no other date's answers. A move also empties the old date, unless that has been changed since.\* | `Logbook.log` and `Logbook.remove` in logbook.stet |
+| Straight after a day is logged, moved or copied, *Undo that* puts every date in the logbook back. Later on, it never overwrites a date that holds something else by then. | `one_undo_is_enough` and `Logbook.undo` in logbook.stet |
+| When you open a day or start a new one, any day that isn't logged at that moment\* keeps its answers, and the date that it would be moved from. A day that *Undo that* takes out of the logbook afterward can be lost (see REVIEWS.md). | `Desk.open` and `Desk.start_new_day` in ../desk.stet |
+| Your last answer about a site comes from the latest earlier logged day that has work there. A day disagrees with it just when that answer was regular, and the day has the site as temporary. | `last_answer` and `no_longer_regular` in logbook.stet |
+
+\* Both rules ask whether the logbook has a day with exactly these answers, and that look-up (`Logbook.has`) is only tested. So it isn't proved that your changes to a logged day count as unlogged, or that a move notices a changed date.
+
+| Distances and places | Where |
+|-|-|
+| **No table ever has a short cut,** through any number of places, however it's added to, corrected, undone or read back. Each distance is from 1 to 999, and the same both ways. | `Distances` in distances.stet, and places.stet for the sample |
+| The check for short cuts refuses a change only if it really makes one, and finds that route and its miles. Otherwise it takes the distances that it's given, and alters no others. A refused change leaves your table as it was. That the miles you type reach this check, and that a good distance isn't refused for some other reason, is only tested. | `Distances.with_all` in distances.stet, own_table.stet |
+| **Every logged day has all its distances,** and no figure uses one that isn't in the table. The sample has every distance. | `Logbook` in logbook.stet, `leg_miles` in journeys.stet, sample.stet |
+| **Adding, renaming or putting away a place, or giving a missing distance, changes no logged day's miles** of any kind, under any deduction. Nor does it change a year's amount, or move a day toward the threshold. | `Logbook.change_table` in logbook.stet, `a_bigger_table_reprices_nothing` in promises.stet |
+| The distances that a day asks for are just the missing ones, each once, for the day as you drove it and without its personal stops. One that's marked as not driven wasn't. Once you've given them all, the day can be priced. | `gaps` in needs.stet, `her_answers_are_enough` in promises.stet |
+| A place's name has 1 to 40 characters, and no two differ only in capitals. No change to your table leaves it with fewer places. | `Names` in names.stet, own_table.stet |
 
 ## What's only tested
 
@@ -114,7 +121,7 @@ The proofs end where the page begins. None says which values a screen hands to t
 - That a day is priced by its own table, that a new day starts with the right one, that the sample's days are marked, and that the forms keep what you typed and send it for the right leg.
 - That the field for extra miles changes the day that's on the screen, that Undo takes it back, and that the reasons, the comparison and the CSV give the right figures for them. That a day which an earlier release saved reads as having none.
 - That a good name is accepted, that renaming or putting away touches just that place, and finding a place by typing.
-- That Undo of a correction puts back the old miles, and that your table reads back as it was saved.
+- That a correction saves the miles that you typed, that its Undo puts back the old ones, and that your table reads back as it was saved.
 - That 200 places with names of 40 characters fit a phone. Their speed was only measured by hand: with 1,000 distances and 250 logged days, each step took under 0.1 s in Chromium on a desktop.
 - Which answer each button gives, as that "More than 24 months" means a long posting.
 - The wording, including the labels in "The sum", and writing pence as pounds.
