@@ -29,3 +29,29 @@ README.md names all but the last of these. I tried each, and each could hurt a d
 - **Two tabs that save at the same instant lose a change.** One of two new places was lost, in 3 of 3 tries.
 - **On a day of nothing but errands, the extra miles are put down to the errands.** A school run to Nursery with 5 extra miles says "Your personal stops added 11 miles", above reasons that give 6 and 5. The amount is right.
 - **A two-digit year doesn't stop a day from being logged.** Type 5 January with the year 26, and press *Log this day* at once. It says "Enter the year in full", but logs the day on 5 Jan 2027.
+
+## 9 January 2027, a second review, of 31669ef
+
+The code is the same as above, so I looked where that review didn't, on the released page in Chromium. I made about 35,000 random presses and entries by mouse and keyboard, on every screen, including the examples, the map, waiting days, moves and Redo. None gave a panic, and each day's split and price agreed with a separate model, as did the miles in its reasons and its comparison. I also tried figures left half typed, touch on a narrow screen, printing, five locales, blocked storage, a frozen tab, the ends of the policy's and the date's ranges, a day of 100 stops, and 200 waiting days. What two earlier releases saved (e7030ab and b30bd2d) reads back with the same figures. A tab that's still running b30bd2d says that it couldn't save, and doesn't erase her extra miles.
+
+I found no wrong split or price, and two more small bugs. The cases use TICKET.md's table and the sample policy.
+
+### Bugs
+
+1. **A new drive is taken for an earlier logged day, and the main button then deletes that day.**
+   - Input: on Sat 9 Jan, tell a job at Acme, press *Log this day*, and press the Undo above the stops once. Open the page on Tue 12 Jan, which has an empty day dated the 12th, and tell a job at Crane. Never touch the date.
+   - Right answer: it offers *Log this day*, and the year is £7.20 + £5.40. README.md offers a move for "a new date for a day that you've logged or opened". She never logged or opened this drive, and the page itself dated it as a new day.
+   - What it did: it said "This day is logged on Sat 9 Jan 2027", and had no *Log this day*. Its main button, *Move it*, left only Crane in the logbook, for £5.40, and Acme wasn't under *Not logged yet*. To keep both she has to choose *Log it on both dates*, which sounds like claiming Crane twice. Clearing a logged day by removing its stops, and then telling another drive under another date, does the same.
+2. **A refused number is dropped without its reason, if her next press leaves the screen or the day.**
+   - Input: tell a job at Acme. Under Policy, type `13.5` or `45p` in *Up to the threshold*, and press *The day* at once. Or type `2.5` in *Extra miles*, and press *Start a new day* or *Logbook* at once.
+   - Right answer: she's told that the figure wasn't used. TICKET.md says that anything else "is refused with a reason". A good figure that's typed and left in just this way is saved, so she has no cause to look again.
+   - What it did: the next screen had no message, and nor did the field when she went back to it. The claim stayed £7.20, at 18p with no extra miles. On a screen of 390 by 800, typing `2.5` and pressing *Log this day* logs the day with none and says "Logged", while the reason is out of sight below.
+
+### For the owner to decide
+
+I tried each of these.
+
+- **Moving a day onto a date that has the same drive takes a day off the claim, with no warning.** Log a job at Acme on both 4 and 5 Jan, open the 4th, and change its date to the 5th. *Move it* takes the year from £14.40 to £7.20. A test allows this, but she's warned only if the two days differ, and many of her days will be alike.
+- **The copied text doesn't mark a sample day.** A job at Kestrel Foods is copied as "Mileage for Sat 9 Jan 2027", for £7.56, "ready to paste into an expense form", though its miles are made up. The logbook and the CSV do mark it. The copy also leaves out the warning that a site used to be regular.
+- **A printed logbook has only the table's current page,** under the whole year's total. With 251 days, that's 25 rows under £1,804.80, and it can't be more than 100. It does say "1–25 of 251".
+- **Two places can look exactly alike.** "Acme Ltd" is accepted a second time with two spaces in it, and with other miles, and their tiles read the same. Neither can be deleted, though one can be renamed. A name that's only a zero-width space is accepted too, and gets a blank tile.
