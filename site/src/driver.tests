@@ -52,6 +52,18 @@ pub fn logged_days(tab: BrowserTab) -> List<Text> {
   List.filled_by(dates.size, at => "{dates[at]}: {amounts[at]}")
 }
 
+pub fn year_total(tab: BrowserTab) -> Text {
+  tab.click("Logbook")
+  total = tab.texts(css(".totals strong")).join("")
+  tab.click("The day")
+  total
+}
+
+// What she's told about logging the day, and then her choices.
+pub fn card(tab: BrowserTab) -> List<Text> {
+  tab.texts(css(`[aria-label="Logging this day"] :is(p, button)`))
+}
+
 // The labels of the buttons that can be pressed, from `[Send]`, `[Bold, on]` or
 // `[Label: its text]`.
 pub fn buttons(tab: BrowserTab) -> List<Text> {

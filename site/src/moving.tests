@@ -2,7 +2,7 @@ import random
 import test_tabs { BrowserTab, css, open_blank_tab, open_tab, wait }
 import time { Date }
 import ./driver {
-  click_each, log_visit, logged_days, open_own_day, question, set_field, stop_names, tell_visit,
+  card, click_each, log_visit, logged_days, open_own_day, question, set_field, stop_names, tell_visit,
 }
 import ./words
 
@@ -35,10 +35,6 @@ fn open_redated(date: Str) -> BrowserTab {
   log_visit(tab, "2027-02-22")
   redate(tab, date)
   tab
-}
-
-fn card(tab: BrowserTab) -> List<Text> {
-  tab.texts(css(`[aria-label="Logging this day"] :is(p, button)`))
 }
 
 const choices: List<Text> = ["Move it", "Log it on both dates", "Start a new day"]
