@@ -189,8 +189,7 @@ fn desk_with(changed: Day) -> Desk {
     shown.day = changed
   } else {
     // `today` can be a minute behind, and more just after the device has slept.
-    (desk.own_day, desk.date) = (changed, desk.date else date_now())
-    desk.source = changed.source
+    desk.change_day(changed, date_now())
   }
 
   desk

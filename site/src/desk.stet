@@ -65,6 +65,44 @@ spec fn Desk.keeps_unlogged(self, before: Desk, book: Logbook, today: Date) -> B
   }
 }
 
+// Every answer about her own day comes through here.
+pub fn Desk.change_day(edit self, changed: Day, today: Date) {
+  claim @own_day == changed and identical(@set_aside, old @set_aside)
+
+  // Whatever she tells on a day with no stops is a new drive. Its id is new too, so that Undo
+  // doesn't take the earlier drive for it. Any other change leaves it the same drive.
+  claim if (old @own_day).stops.is_empty() {
+    @origin is none and every draft in (old self).days(today) { draft.id != @id }
+  } else {
+    @origin == old @origin and @id == old @id
+  }
+
+  (@own_day, @date, @source) = (changed, @date else today, changed.source)
+}
+
+// Only the claim below calls this. It presses the card's first button, which moves a day if it can.
+fn told_and_logged(desk: Desk, told: Day, date: Date, book: Logbook, today: Date) -> Logbook {
+  var telling = desk, changed = book
+  telling.change_day(told, today)
+  draft = Draft { ..telling.draft(today), date }
+  _ = changed.log(draft.entry(), today, draft.logged_elsewhere(book))
+  changed
+}
+
+pub proof fn a_new_drive_removes_no_other_day(
+  desk: Desk,
+  told: Day,
+  date: Date,
+  book: Logbook,
+  today: Date,
+) {
+  require desk.own_day.stops.is_empty()
+  claim every other: Date {
+    other == date
+      or told_and_logged(desk, told, date, book, today).day_on(other) == book.day_on(other)
+  }
+}
+
 pub fn Desk.open(edit self, chosen: Draft, book: Logbook, today: Date) {
   claim @draft(today) == chosen and @date == chosen.date and @trial is none
 

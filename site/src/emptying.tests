@@ -1,6 +1,6 @@
 // What becomes of a day's date, and of where it was logged, once it has no stops.
 import test_tabs { BrowserTab, css, open_tab, wait }
-import ./driver { card, click_each, logged_days, set_field, tell_visit, year_total }
+import ./driver { card, click_each, logged_days, set_field, stop_names, tell_visit, year_total }
 import ./own_driver { start_her_day, tell_job }
 
 with test_tabs
@@ -32,15 +32,29 @@ test "a drive that's told after Undo has emptied a logged day is a new one" {
   expect year_total(tab) == "£12.60"
 }
 
-fn empty_22_february() -> BrowserTab {
+// The ways for a logged day on the screen to lose all its stops.
+type Emptying = undone | removed | removed_and_redone | reopened_and_removed | in_another_tab
+
+// A job at Acme is logged on 22 February.
+fn empty_logged_day(how: Emptying) -> BrowserTab {
   tab = start_her_day()
   tell_visit(tab, "2027-02-22", site: "Acme")
-  click_each(tab, ["Log this day", "Remove stop 1, Acme"])
+  tab.click("Log this day")
+  remove = "Remove stop 1, Acme"
+  match how {
+    :undone => tab.click("Undo")
+    :removed => tab.click(remove)
+    :removed_and_redone => click_each(tab, [remove, "Undo", "Redo"])
+    :reopened_and_removed =>
+      click_each(tab, ["Start a new day", "Logbook", "Open Mon 22 Feb 2027", remove])
+    :in_another_tab => open_tab("/").click(remove)
+  }
+
   tab
 }
 
 test "a drive that's told after a logged day's stops were removed is a new one" {
-  tab = empty_22_february()
+  tab = empty_logged_day(:removed)
   tell_visit(tab, "2027-02-23", site: "Crane")
   expect is_offered_as_new(tab)
   tab.click("Log this day")
@@ -48,8 +62,32 @@ test "a drive that's told after a logged day's stops were removed is a new one" 
 }
 
 test "if Undo brings the stops back, it's the logged day again" {
-  tab = empty_22_february()
+  tab = empty_logged_day(:removed)
   tab.click("Undo")
   set_field(tab, "Date", "2027-02-23")
   expect card(tab)[1..] == ["Move it", "Log it on both dates", "Start a new day"]
+}
+
+test "however a day was emptied, no drive that's told next takes it out of the logbook" {
+  set_time_limit(2m)
+  tab = empty_logged_day(each(Emptying.all))
+  (site, claimed) = each(("Acme", "£7.20"), ("Crane", "£5.40"))
+  tell_visit(tab, "2027-02-23", site: site)
+  expect is_offered_as_new(tab)
+  click_each(tab, ["Undo", "Redo", "Home, and that was the day", "Log this day"])
+  expect logged_days(tab) == ["Tue 23 Feb 2027: {claimed}", "Mon 22 Feb 2027: £7.20"]
+}
+
+test "Undo or Redo finds the logged day again, even from beyond another drive that was logged" {
+  tab = empty_logged_day(:removed)
+  tell_visit(tab, "2027-02-23", site: "Crane")
+  click_each(tab, ["Log this day", "Undo", "Undo", "Undo"])
+  expect stop_names(tab) == ["Acme"]
+  if each(false, true) {
+    click_each(tab, ["Undo", "Redo", "Home, and that was the day"])
+  }
+
+  set_field(tab, "Date", "2027-02-24")
+  tab.click("Move it")
+  expect logged_days(tab) == ["Wed 24 Feb 2027: £7.20", "Tue 23 Feb 2027: £5.40"]
 }
