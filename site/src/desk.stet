@@ -9,7 +9,7 @@ import ./rules/policy { Fuel, YearMiles }
 // An example, with whatever has been changed in it. It has no `fuel` until she presses the switch.
 pub data Trial { example: Example, day: Day, miles_before: YearMiles, fuel: Fuel? = none }
 
-// A day of her own. Its `id` tells it from the desk's others, however its date and stops change.
+// A day of her own. Its `id` tells it from the desk's others, until it's emptied and told afresh.
 // `origin` is the logbook's entry for it, as of when she last logged or opened it.
 pub data Draft { date: Date, day: Day, id: Int = 0, origin: Entry? = none }
 
@@ -77,6 +77,7 @@ pub fn Desk.change_day(edit self, changed: Day, today: Date) {
     @origin == old @origin and @id == old @id
   }
 
+  if @own_day.stops.is_empty() { (@id, @origin) = (@unused_id(), none) }
   (@own_day, @date, @source) = (changed, @date else today, changed.source)
 }
 

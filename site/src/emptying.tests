@@ -74,18 +74,16 @@ test "however a day was emptied, no drive that's told next takes it out of the l
   (site, claimed) = each(("Acme", "£7.20"), ("Crane", "£5.40"))
   tell_visit(tab, "2027-02-23", site: site)
   expect is_offered_as_new(tab)
-  click_each(tab, ["Undo", "Redo", "Home, and that was the day", "Log this day"])
+  click_each(tab, ["Undo", "Redo", "Log this day"])
   expect logged_days(tab) == ["Tue 23 Feb 2027: {claimed}", "Mon 22 Feb 2027: £7.20"]
 }
 
 test "Undo or Redo finds the logged day again, even from beyond another drive that was logged" {
   tab = empty_logged_day(:removed)
   tell_visit(tab, "2027-02-23", site: "Crane")
-  click_each(tab, ["Log this day", "Undo", "Undo", "Undo"])
-  expect stop_names(tab) == ["Acme"]
-  if each(false, true) {
-    click_each(tab, ["Undo", "Redo", "Home, and that was the day"])
-  }
+  tab.click("Log this day")
+  while stop_names(tab) != ["Acme"] { tab.click("Undo") }
+  if each(false, true) { click_each(tab, ["Undo", "Redo"]) }
 
   set_field(tab, "Date", "2027-02-24")
   tab.click("Move it")

@@ -2,7 +2,8 @@ import random
 import test_tabs { BrowserTab, css, open_blank_tab, open_tab, wait }
 import time { Date }
 import ./driver {
-  card, click_each, log_visit, logged_days, open_own_day, question, set_field, stop_names, tell_visit,
+  card, click_each, log_visit, logged_days, open_own_day, question, set_field, stop_names,
+  tell_visit,
 }
 import ./words
 
