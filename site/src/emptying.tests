@@ -20,10 +20,10 @@ fn is_offered_as_new(tab: BrowserTab) -> Bool {
   card(tab)[1..] == ["Log this day", "Start a new day"]
 }
 
-test "a drive that's told after Undo has emptied a logged day is a new one" {
+test "a drive that's told days after a logged day was emptied is a new one" {
   first = start_her_day()
   tell_day(first, "Acme")
-  click_each(first, ["Log this day", "Undo"])
+  click_each(first, ["Log this day", each("Undo", "Remove stop 1, Acme")])
   tab = come_back_on_4_march(first)
   tell_day(tab, "Crane")
   expect is_offered_as_new(tab)
@@ -88,4 +88,34 @@ test "Undo or Redo finds the logged day again, even from beyond another drive th
   set_field(tab, "Date", "2027-02-24")
   tab.click("Move it")
   expect logged_days(tab) == ["Wed 24 Feb 2027: £7.20", "Tue 23 Feb 2027: £5.40"]
+}
+
+test "an empty day doesn't keep a date that she didn't choose" {
+  set_time_limit(4m)
+  is_reloaded = each(true, false)
+  var tab = start_her_day()
+  tell_day(tab, "Acme")
+  tab.click("Remove stop 1, Acme")
+  if is_reloaded { tab = come_back_on_4_march(tab) } else { wait(72h) }
+  tell_day(tab, "Crane")
+  tab.click("Log this day")
+  expect logged_days(tab) == ["Thu 4 Mar 2027: £5.40"]
+}
+
+test "an empty day keeps a date that she chose" {
+  first = start_her_day()
+  tell_visit(first, "2027-02-22", site: "Acme")
+  first.click("Remove stop 1, Acme")
+  tab = come_back_on_4_march(first)
+  tell_day(tab, "Crane")
+  tab.click("Log this day")
+  expect logged_days(tab) == ["Mon 22 Feb 2027: £5.40"]
+}
+
+test "a logged day that she opens and tells afresh is replaced" {
+  tab = empty_logged_day(:reopened_and_removed)
+  tell_day(tab, "Crane")
+  expect tab.value("Date") == "2027-02-22"
+  tab.click("Replace it with this")
+  expect logged_days(tab) == ["Mon 22 Feb 2027: £5.40"]
 }
