@@ -259,7 +259,11 @@ fn change_details(desk: Desk) {
   @asking = open
 }
 
-pub fn set_date(chosen: Date) { change_details(Desk { ..@saved_desk.value, date: chosen }) }
+pub fn set_date(chosen: Date) {
+  var desk = copy @saved_desk.value
+  desk.choose_date(chosen)
+  change_details(desk)
+}
 
 pub fn set_extra_miles(miles: ExtraMiles) {
   // Another tab may have removed the last stop while she was typing.

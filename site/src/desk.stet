@@ -21,13 +21,15 @@ pub fn Draft.logged_elsewhere(self, book: Logbook) -> Entry? {
   if origin.date != @date and book.has(origin) { origin } else { none }
 }
 
-// An example lies on top of her own day, so looking at one never loses her answers. Until her day
-// has a stop or she chooses a date, it has none, and is taken to be today.
+// An example lies on top of her own day, so looking at one never loses her answers. While her day
+// has no stop and she has chosen no date, it has none, and is taken to be today.
+// `is_dated_by_stop` means that she didn't choose the date, which came with the first stop.
 // `source` is the table that it's to use while it has no stops, if that's been settled.
 // `id` and `origin` are that day's. `set_aside` has the unlogged days that she left for another.
 pub data Desk {
   own_day: Day,
   date: Date? = none,
+  is_dated_by_stop: Bool = false,
   source: Source? = none,
   id: Int = 0,
   origin: Entry? = none,
@@ -65,6 +67,17 @@ spec fn Desk.keeps_unlogged(self, before: Desk, book: Logbook, today: Date) -> B
   }
 }
 
+spec fn Desk.chosen_date(self) -> Date? {
+  if @is_dated_by_stop { none } else { @date }
+}
+
+pub fn Desk.choose_date(edit self, date: Date) {
+  claim @chosen_date() == date
+  claim identical(self, Desk { ..old self, date: @date, is_dated_by_stop: @is_dated_by_stop })
+
+  (@date, @is_dated_by_stop) = (date, false)
+}
+
 // Every answer about her own day comes through here.
 pub fn Desk.change_day(edit self, changed: Day, today: Date) {
   claim @own_day == changed and identical(@set_aside, old @set_aside)
@@ -77,7 +90,13 @@ pub fn Desk.change_day(edit self, changed: Day, today: Date) {
     @origin == old @origin and @id == old @id
   }
 
+  // A day with stops keeps its date, or takes today's. One with none has only a date that she
+  // chose.
+  claim @chosen_date() == (old self).chosen_date()
+  claim @date == if changed.stops.is_empty() { @chosen_date() } else { some(old @date else today) }
+
   if @own_day.stops.is_empty() { (@id, @origin) = (@unused_id(), none) }
+  if @date is none { @is_dated_by_stop = true }
   (@own_day, @date, @source) = (changed, @date else today, changed.source)
 }
 
@@ -85,7 +104,8 @@ pub fn Desk.change_day(edit self, changed: Day, today: Date) {
 fn told_and_logged(desk: Desk, told: Day, date: Date, book: Logbook, today: Date) -> Logbook {
   var telling = desk, changed = book
   telling.change_day(told, today)
-  draft = Draft { ..telling.draft(today), date }
+  telling.choose_date(date)
+  draft = telling.draft(today)
   _ = changed.log(draft.entry(), today, draft.logged_elsewhere(book))
   changed
 }
@@ -105,7 +125,7 @@ pub proof fn a_new_drive_removes_no_other_day(
 }
 
 pub fn Desk.open(edit self, chosen: Draft, book: Logbook, today: Date) {
-  claim @draft(today) == chosen and @date == chosen.date and @trial is none
+  claim @draft(today) == chosen and @chosen_date() == chosen.date and @trial is none
 
   // Looking at one day never loses the answers of another, or where it was logged.
   claim @keeps_unlogged(old self, book, today)
@@ -117,7 +137,8 @@ pub fn Desk.open(edit self, chosen: Draft, book: Logbook, today: Date) {
 
   @set_aside.push(@draft(today))
   @set_aside.retain(it => it != chosen and not it.day.stops.is_empty() and not book.has(it.entry()))
-  (@own_day, @date, @id, @origin) = (chosen.day, chosen.date, chosen.id, chosen.origin)
+  (@own_day, @id, @origin) = (chosen.day, chosen.id, chosen.origin)
+  @choose_date(chosen.date)
   @trial = none
 }
 

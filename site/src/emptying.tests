@@ -119,3 +119,60 @@ test "a logged day that she opens and tells afresh is replaced" {
   tab.click("Replace it with this")
   expect logged_days(tab) == ["Mon 22 Feb 2027: £5.40"]
 }
+
+// The ways for a day that's told on 1 March to have that date.
+type Dating = by_its_stop | by_a_choice_undone | chosen | from_the_logbook | after_waiting
+
+test "a date goes with the last stop just if she didn't choose it, and Undo brings it back" {
+  set_time_limit(2m)
+  (dating, when_empty) = each(
+    (Dating.by_its_stop, "2027-03-04"),
+    (Dating.by_a_choice_undone, "2027-03-04"),
+    (Dating.chosen, "2027-03-01"),
+    (Dating.from_the_logbook, "2027-03-01"),
+    (Dating.after_waiting, "2027-03-01"),
+  )
+  first = start_her_day()
+  tell_day(first, "Acme")
+  match dating {
+    :by_its_stop => {}
+    :by_a_choice_undone => {
+      set_field(first, "Date", "2027-02-01")
+      while first.value("Date") != "2027-03-01" { first.click("Undo") }
+    }
+    :chosen => for date in ["2027-02-01", "2027-03-01"] { set_field(first, "Date", date) }
+    :from_the_logbook => click_each(first, ["Log this day", "Logbook", "Open Mon 1 Mar 2027"])
+    :after_waiting => click_each(first, ["Start a new day", "Go back to Mon 1 Mar 2027"])
+  }
+
+  tab = come_back_on_4_march(first)
+  click_each(tab, ["Add a stop on the way home", "Crane", "An errand or a break"])
+  tab.click("Remove stop 1, Acme")
+  expect tab.value("Date") == "2027-03-01"
+  tab.click("Remove stop 1, Crane")
+  expect tab.value("Date") == when_empty
+  tab.click("Undo")
+  expect tab.value("Date") == "2027-03-01"
+  tab.click("Redo")
+  tell_job(tab, "Crane")
+  expect tab.value("Date") == when_empty
+}
+
+test "a day that an earlier release saved keeps its date, and an emptied one starts a new drive" {
+  day = `{"stops":[{"id":1,"place":"foods","reason":"job","attendance":"occasional"}]}`
+  origin = "\{\"date\":\"2027-02-22\",\"day\":{day}\}"
+  is_empty = each(true, false)
+  own_day = if is_empty { `{"stops":[]}` } else { day }
+  tab = open_tab("/")
+  tab.store(:unsent, "logbook", "\{\"days\":\{\"2027-02-22\":{day}\},\"brought_forward\":[]\}")
+  tab.store(
+    :unsent,
+    "desk",
+    "\{\"own_day\":{own_day},\"date\":\"2027-02-23\",\"id\":1,\"origin\":{origin}\}",
+  )
+  tab.reload()
+  if not is_empty { tab.click("Remove stop 1, Kestrel Foods") }
+  tell_day(tab, "Harlow Pumps")
+  tab.click("Log this day")
+  expect logged_days(tab) == ["Tue 23 Feb 2027: £2.88", "Mon 22 Feb 2027: £7.56"]
+}
