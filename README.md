@@ -53,7 +53,7 @@ The brief leaves these open, so they're this page's choices.
 - Travel between workplaces is **business**. So is travel between home and a temporary one, less the usual commute on each such journey. In the sample county that's 13 miles.
 - A break at home is a personal stop. Being called out again after work starts a new trip, which has its own deduction.
 - If you buy the fuel, you claim 18p for each of the year's first 10,000 business miles, and 12p after that. With a fuel card, you owe 15p for each commuting or private mile.
-- Unless you choose a date, a day has the one on which you tell its first stop.
+- Unless you choose a date, a day has the one on which you tell its first stop. That date goes with the day's last stop, and comes back if Undo brings the stop back. One that you chose stays, and opening a day from the logbook or from *Not logged yet* counts as choosing its date. The page can't tell whether you're correcting that day or starting another, so for another, press *Start a new day* or change the date. A date that an earlier release left on the screen counts as chosen.
 - A day after today, by your device's clock, can be worked out but not logged, and nothing can be moved or copied to its date. One that's already in the logbook still counts, and can be removed, or moved to a date that's allowed.
 - The year starts on 6 April. Its mileage is the earlier days in the logbook, plus any that you enter as not being in it. A date has one logged day at most.
 - The logbook keeps answers and not prices. So changing the policy, or logging an earlier day, reprices the days that it affects.

@@ -98,6 +98,7 @@ pub fn Desk.change_day(edit self, changed: Day, today: Date) {
   if @own_day.stops.is_empty() { (@id, @origin) = (@unused_id(), none) }
   if @date is none { @is_dated_by_stop = true }
   (@own_day, @date, @source) = (changed, @date else today, changed.source)
+  if changed.stops.is_empty() and @is_dated_by_stop { @date = none }
 }
 
 // Only the claim below calls this. It presses the card's first button, which moves a day if it can.
