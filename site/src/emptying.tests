@@ -1,14 +1,9 @@
 // What becomes of a day's date, and of where it was logged, once it has no stops.
 import test_tabs { BrowserTab, css, open_tab, wait }
 import ./driver { card, click_each, logged_days, set_field, stop_names, tell_visit, year_total }
-import ./own_driver { start_her_day, tell_job }
+import ./own_driver { start_her_day, tell_day, tell_job }
 
 with test_tabs
-
-fn tell_day(tab: BrowserTab, site: Str) {
-  tell_job(tab, site)
-  tab.click("Home, and that was the day")
-}
 
 fn come_back_on_4_march(tab: BrowserTab) -> BrowserTab {
   tab.close()

@@ -37,6 +37,11 @@ pub fn tell_job(tab: BrowserTab, site: Str) {
   click_each(tab, [site, "A meeting or a job", "Now and then"])
 }
 
+pub fn tell_day(tab: BrowserTab, site: Str) {
+  tell_job(tab, site)
+  tab.click("Home, and that was the day")
+}
+
 pub fn tell_school_run(tab: BrowserTab) {
   tell_job(tab, "Acme")
   click_each(tab, ["Nursery", "School run or family"])
