@@ -238,19 +238,25 @@ pub action log_day(is_move: Bool = false) {
   (draft, elsewhere) = (@saved_desk.value.draft(@today), @logged_elsewhere)
   @today = date_now()
   change = log.add(draft.entry(), @today, if is_move { elsewhere } else { none }) else return
-  set_origin(draft.entry())
+
+  // This follows the logbook, so it isn't a step for Undo.
+  @saved_desk.set(Desk { ..@saved_desk.value, origin: draft.entry() })
   if not await log.offer_undo(change) { return }
 
-  // The choice is offered again, even if she has gone on to another day.
-  if @saved_desk.value.origin == draft.entry() {
-    set_origin(draft.origin)
-  } else if elsewhere is not none {
+  // A move or a copy is offered again, even if she has gone on to another day.
+  if elsewhere is not none and @saved_desk.value.origin != draft.entry() {
     open_day(Draft { ..draft, id: @saved_desk.value.unused_id() })
+  } else {
+    take_back(draft)
   }
 }
 
-// This follows the logbook, so it isn't a step for Undo.
-fn set_origin(origin: Entry?) { @saved_desk.set(Desk { ..@saved_desk.value, origin }) }
+// This follows the logbook too.
+fn take_back(unlogged: Draft) {
+  var desk = copy @saved_desk.value
+  desk.take_back(unlogged, log.book, @today)
+  @saved_desk.set(desk)
+}
 
 // The stops don't move, so the open question can stay.
 fn change_details(desk: Desk) {

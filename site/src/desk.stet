@@ -155,6 +155,31 @@ pub fn Desk.start_new_day(edit self, book: Logbook, today: Date) {
   (@date, @source) = (none, none)
 }
 
+// "Undo that" has taken back the logging of `unlogged`, and `book` is the logbook after it.
+pub fn Desk.take_back(edit self, unlogged: Draft, book: Logbook, today: Date) {
+  spec entry = unlogged.entry()
+
+  // Its answers are never lost. They're under their date, on the desk or in the logbook, unless
+  // this very drive has them under another: the one it was moved from, or one she has since chosen.
+  claim book.has(entry)
+    or (any draft in @days(today) {
+      draft.date == entry.date and draft.day.has_same_answers(entry.day)
+    })
+    or (unlogged.origin is some(origin)
+      and book.has(origin)
+      and origin.day.has_same_answers(entry.day))
+    or any draft in (old self).days(today) {
+      draft.origin == entry and draft.day.has_same_answers(entry.day)
+    }
+
+  // The day on the screen stays there, and those that were waiting keep their dates and answers.
+  claim identical(self, Desk { ..old self, origin: @origin, set_aside: @set_aside })
+  claim @set_aside.size >= old @set_aside.size
+    and every at, draft in old @set_aside { @set_aside[at].entry() == draft.entry() }
+
+  if @origin == unlogged.entry() { @origin = unlogged.origin }
+}
+
 // Undo and Redo bring back a day's answers but not the logbook, so they mustn't bring back where
 // the day used to be logged.
 pub fn Desk.keep_origins(edit self, latest: Desk) {

@@ -1,5 +1,5 @@
 // What becomes of the answers that "Undo that" takes out of the logbook.
-import test_tabs { BrowserTab, css, wait }
+import test_tabs { BrowserTab, css, open_tab, wait }
 import ./driver { click_each, log_visit, logged_days, set_field, stop_names, verdict, year_total }
 import ./own_driver { start_her_day, tell_day }
 
@@ -46,4 +46,79 @@ test "her changes wait if a replacement is taken back after she has opened anoth
   expect waiting(tab) == ["Go back to Mon 22 Feb 2027", "Acme"]
   tab.click("Go back to Mon 22 Feb 2027")
   expect tab.value("Extra miles") == "4" and tab.is_enabled("Replace it with this")
+}
+
+// What she might do while "Undo that" is on offer.
+type Meanwhile =
+  | nothing
+  | redate
+  | see_example
+  | reopen
+  | change
+  | undo
+  | empty
+  | tell_another
+  | start_another_in_another_tab
+
+test "whatever she does before Undo that, the screen stays and the answers are there once" {
+  set_time_limit(2m)
+  (meanwhile, is_on_screen) = each(
+    (Meanwhile.nothing, true),
+    (Meanwhile.redate, true),
+    (Meanwhile.see_example, true),
+    (Meanwhile.reopen, true),
+    (Meanwhile.change, false),
+    (Meanwhile.undo, false),
+    (Meanwhile.empty, false),
+    (Meanwhile.tell_another, false),
+    (Meanwhile.start_another_in_another_tab, false),
+  )
+  tab = log_acme_with_extra_miles()
+  match meanwhile {
+    :nothing => {}
+    :redate => set_field(tab, "Date", "2027-02-01")
+    :see_example => click_each(tab, ["Examples", "The school run"])
+    :reopen => click_each(tab, ["Start a new day", "Logbook", "Open Mon 1 Mar 2027"])
+    :change => set_field(tab, "Extra miles", "6")
+    :undo => tab.click("Undo")
+    :empty => tab.click("Remove stop 1, Acme")
+    :tell_another => {
+      tab.click("Remove stop 1, Acme")
+      tell_day(tab, "Crane")
+    }
+    :start_another_in_another_tab => open_tab("/").click("Start a new day")
+  }
+
+  shown = (stop_names(tab), verdict(tab))
+  tab.click("Undo that")
+  tab.reload()
+  expect (stop_names(tab), verdict(tab)) == shown and logged_days(tab) == []
+  if meanwhile == :see_example { tab.click("Work out my own day") }
+  expect waiting(tab) == if is_on_screen { [] } else { acme_on_1_march }
+  if not is_on_screen { tab.click("Go back to Mon 1 Mar 2027") }
+  expect verdict(tab) == "£7.92: 44 + 20 + 0 = 64" and tab.is_enabled("Log this day")
+}
+
+test "a move that's taken back after more changes leaves waiting only what would be lost" {
+  is_moved_with_changes = each(false, true)
+  tab = replace_acme()
+  wait(20s)
+  set_field(tab, "Date", "2027-02-24")
+  if is_moved_with_changes { set_field(tab, "Extra miles", "5") }
+  tab.click("Move it")
+  set_field(tab, "Extra miles", "6")
+  tab.click("Undo that")
+  expect logged_days(tab) == ["Tue 23 Feb 2027: £5.40", "Mon 22 Feb 2027: £7.92"]
+  expect tab.value("Extra miles") == "6" and tab.is_enabled("Move it")
+  expect waiting(tab).has("Go back to Wed 24 Feb 2027") == is_moved_with_changes
+}
+
+test "a replacement that's taken back can still be moved, after it has waited" {
+  is_redated_first = each(false, true)
+  tab = replace_acme()
+  if is_redated_first { set_field(tab, "Date", "2027-02-24") }
+  click_each(tab, ["Start a new day", "Undo that", css(".unlogged .link")])
+  if not is_redated_first { set_field(tab, "Date", "2027-02-24") }
+  tab.click("Move it")
+  expect logged_days(tab) == ["Wed 24 Feb 2027: £7.92", "Tue 23 Feb 2027: £5.40"]
 }
