@@ -30,6 +30,7 @@ live saved_desk = storage.slot(
 pub var today = date_now()
 var asking: Interview? = none
 var history = undo.History<Desk>.new()
+var unused_id = 0  // No desk in `history` has this id, or a higher one.
 
 pub live is_unreadable =
   @saved_desk.is_unreadable or (@saved_desk.found is none and @earlier.is_unreadable)
@@ -150,6 +151,7 @@ fn set_desk(desk: Desk) {
   @asking = none
   if desk == @saved_desk.value { return }
   @history.record(@saved_desk.value)
+  @unused_id = max(@unused_id, max(@saved_desk.value.unused_id(), desk.unused_id()))
   @saved_desk.set(desk)
 }
 
@@ -251,10 +253,12 @@ pub action log_day(is_move: Bool = false) {
   }
 }
 
-// This follows the logbook too.
+// This follows the logbook too. If the day has to wait, Undo mustn't take it for an earlier one.
 fn take_back(unlogged: Draft) {
   var desk = copy @saved_desk.value
-  desk.take_back(unlogged, log.book, @today)
+  id = max(@unused_id, desk.unused_id())
+  @unused_id = id + 1
+  desk.take_back(Draft { ..unlogged, id }, log.book, @today)
   @saved_desk.set(desk)
 }
 

@@ -177,7 +177,22 @@ pub fn Desk.take_back(edit self, unlogged: Draft, book: Logbook, today: Date) {
   claim @set_aside.size >= old @set_aside.size
     and every at, draft in old @set_aside { @set_aside[at].entry() == draft.entry() }
 
+  is_kept = book.has(unlogged.entry())
+    or (unlogged.logged_elsewhere(book)?.day.has_same_answers(unlogged.day) else false)
+    or @draft(today).stands_for(unlogged.entry())
+    or @set_aside.any(it => it.stands_for(unlogged.entry()))
+
   if @origin == unlogged.entry() { @origin = unlogged.origin }
+  for edit draft in @set_aside {
+    if draft.origin == unlogged.entry() { draft.origin = unlogged.origin }
+  }
+
+  if not is_kept { @set_aside.push(unlogged) }
+}
+
+// If she has only changed its date, it would be claimed twice if it waited under the old one too.
+fn Draft.stands_for(self, entry: Entry) -> Bool {
+  @day.has_same_answers(entry.day) and (@date == entry.date or @origin == entry)
 }
 
 // Undo and Redo bring back a day's answers but not the logbook, so they mustn't bring back where

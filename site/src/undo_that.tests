@@ -1,6 +1,8 @@
 // What becomes of the answers that "Undo that" takes out of the logbook.
 import test_tabs { BrowserTab, css, open_tab, wait }
-import ./driver { click_each, log_visit, logged_days, set_field, stop_names, verdict, year_total }
+import ./driver {
+  card, click_each, log_visit, logged_days, set_field, stop_names, tell_visit, verdict, year_total,
+}
 import ./own_driver { start_her_day, tell_day }
 
 with test_tabs
@@ -121,4 +123,19 @@ test "a replacement that's taken back can still be moved, after it has waited" {
   if not is_redated_first { set_field(tab, "Date", "2027-02-24") }
   tab.click("Move it")
   expect logged_days(tab) == ["Wed 24 Feb 2027: £7.92", "Tue 23 Feb 2027: £5.40"]
+}
+
+test "Undo doesn't take another day for one that Undo that left waiting" {
+  tab = start_her_day()
+  tell_visit(tab, "2027-02-01", site: "Crane")
+  tab.click("Start a new day")
+  log_visit(tab, "2027-02-22", site: "Acme")
+  log_visit(tab, "2027-02-23", site: "Crane")
+  wait(20s)
+  click_each(tab, ["Logbook", "Open Mon 22 Feb 2027"])
+  set_field(tab, "Extra miles", "4")
+  click_each(tab, ["Replace it with this", "Go back to Mon 1 Feb 2027"])
+  click_each(tab, ["Logbook", "Open Tue 23 Feb 2027", "Go back to Mon 1 Feb 2027"])
+  click_each(tab, ["Undo that", "Undo"])
+  expect card(tab) == ["This day is in your logbook.", "Start a new day"]
 }
