@@ -31,6 +31,7 @@ pub var today = date_now()
 var asking: Interview? = none
 var history = undo.History<Desk>.new()
 var unused_id = 0  // No desk in `history` has this id, or a higher one.
+var discarded: List<Draft> = []  // Redo may discard these again.
 
 pub live is_unreadable =
   @saved_desk.is_unreadable or (@saved_desk.found is none and @earlier.is_unreadable)
@@ -168,19 +169,29 @@ fn still_asking(change: fn()) {
   @asking = if was_at_end { about_next_stop(@day) } else { none }
 }
 
-fn restore(take desk: Desk) {
+// A step from before "Undo that" lacks the day that it took out of the logbook, so any of `kept`
+// that's missing is put back.
+fn restore(take desk: Desk, kept: [Draft]) {
+  for draft in kept {
+    if not draft.day.stops.is_empty() and not desk.has_id(draft.id) {
+      desk.take_back(draft, log.book, @today)
+    }
+  }
+
   desk.keep_origins(@saved_desk.value)
   still_asking(() => @saved_desk.set(desk))
 }
 
+// The day on the screen isn't kept, since the step may be the one that began it.
 pub fn undo_step() {
   var desk = copy @saved_desk.value
-  if @history.undo(edit desk) { restore(desk) }
+  if @history.undo(edit desk) { restore(desk, @set_aside) }
 }
 
 pub fn redo_step() {
   var desk = copy @saved_desk.value
-  if @history.redo(edit desk) { restore(desk) }
+  kept = @set_aside.filter(it => not @discarded.has(it)) + [desk.draft(@today)]
+  if @history.redo(edit desk) { restore(desk, kept) }
 }
 
 fn set_day(changed: Day) { set_desk(desk_with(changed)) }
@@ -284,6 +295,7 @@ pub fn set_extra_miles(miles: ExtraMiles) {
 }
 
 pub fn discard(unwanted: Draft) {
+  @discarded.push(unwanted)
   change_details(Desk { ..@saved_desk.value, set_aside: @set_aside.filter(it => it != unwanted) })
 }
 

@@ -58,6 +58,8 @@ pub fn Desk.draft(self, today: Date) -> Draft {
 
 pub fn Desk.unused_id(self) -> Int { max(@id, @set_aside.map(it => it.id).max() else 0) + 1 }
 
+pub fn Desk.has_id(self, id: Int) -> Bool { id == @id or @set_aside.any(it => it.id == id) }
+
 // Every day of her own that's on the desk.
 spec fn Desk.days(self, today: Date) -> [Draft] { @set_aside + [@draft(today)] }
 

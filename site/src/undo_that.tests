@@ -139,3 +139,32 @@ test "Undo doesn't take another day for one that Undo that left waiting" {
   click_each(tab, ["Undo that", "Undo"])
   expect card(tab) == ["This day is in your logbook.", "Start a new day"]
 }
+
+test "the Undo above the stops leaves it waiting, until it's back on the screen" {
+  tab = log_acme_with_extra_miles()
+  tab.click("Start a new day")
+  tell_day(tab, "Crane")
+  click_each(tab, ["Undo that", "Undo"])
+  expect stop_names(tab) == [] and waiting(tab) == acme_on_1_march
+  tab.click("Undo")
+  expect verdict(tab) == "£7.92: 44 + 20 + 0 = 64" and waiting(tab) == []
+  tab.click("Undo")
+  expect verdict(tab) == "£7.20: 40 + 20 + 0 = 60" and waiting(tab) == []
+  click_each(tab, ["Redo", "Redo", "Redo"])
+  expect stop_names(tab) == ["Crane"] and waiting(tab) == acme_on_1_march
+}
+
+test "Redo doesn't lose it either, unless what's redone is discarding it" {
+  undone = each(1, 2)
+  tab = log_acme_with_extra_miles()
+  tab.click("Start a new day")
+  tell_day(tab, "Crane")
+  for _ in 0..undone { tab.click("Undo") }
+  tab.click("Undo that")
+  for _ in 0..undone { tab.click("Redo") }
+  expect stop_names(tab) == ["Crane"] and waiting(tab) == acme_on_1_march
+  click_each(tab, ["Discard Mon 1 Mar 2027", "Undo"])
+  expect waiting(tab) == acme_on_1_march
+  tab.click("Redo")
+  expect waiting(tab) == []
+}
