@@ -30,7 +30,7 @@ live saved_desk = storage.slot(
 pub var today = date_now()
 var asking: Interview? = none
 var history = undo.History<Desk>.new()
-var unused_id = 0  // No desk in `history` has this id, or a higher one.
+var unused_id = 0                // No desk in `history` has this id, or a higher one.
 var discarded: List<Draft> = []  // Redo may discard these again.
 
 pub live is_unreadable =

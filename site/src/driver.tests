@@ -64,6 +64,10 @@ pub fn card(tab: BrowserTab) -> List<Text> {
   tab.texts(css(`[aria-label="Logging this day"] :is(p, button)`))
 }
 
+pub fn everything_saved(tab: BrowserTab) -> List<Text?> {
+  tab.stored_keys(:unsent).map(key => tab.stored(:unsent, key))
+}
+
 // The labels of the buttons that can be pressed, from `[Send]`, `[Bold, on]` or
 // `[Label: its text]`.
 pub fn buttons(tab: BrowserTab) -> List<Text> {

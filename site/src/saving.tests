@@ -1,6 +1,7 @@
 import test_tabs { BrowserTab, css, open_blank_tab, role }
 import ./driver {
-  buttons, click_each, log_visit, open_own_day, set_field, tell_school_run, verdict,
+  buttons, click_each, everything_saved, log_visit, open_own_day, set_field, tell_school_run,
+  verdict,
 }
 
 with test_tabs
@@ -47,10 +48,6 @@ test "what an earlier release saved is still there, and can be added to" {
   expect verdict(tab) == "£30.60: 68 + 0 + 12 = 80"
   tab.click("Logbook")
   expect tab.texts(css("td strong")) == ["£30.60", "£30.60"] and tab.count(css(".lost")) == 0
-}
-
-fn everything_saved(tab: BrowserTab) -> List<Text?> {
-  tab.stored_keys(:unsent).map(key => tab.stored(:unsent, key))
 }
 
 test "whatever a button does to her saved work can be undone" {

@@ -1,5 +1,7 @@
-import test_tabs { BrowserTab, css }
-import ../driver { logged_days, verdict }
+import test_tabs { BrowserTab, css, open_tab, wait }
+import ../driver {
+  click_each, everything_saved, logged_days, open_own_day, set_field, tell_visit, verdict,
+}
 import ../own_driver { start_her_day, tell_day }
 
 with test_tabs
@@ -51,4 +53,77 @@ test "on a phone, the reason for refusing her extra miles is in view after her n
     "Start a new day" => expect tab.is_visible("Where did you go first?")
     else => expect tab.is_visible("Your logbook")
   }
+}
+
+test "whichever number is refused, the next screen says which and why, and nothing is saved" {
+  set_time_limit(2m)
+  earlier_miles = "Earlier business miles, not in your logbook"
+  (way_there, label, most) = each(
+    (["Policy"][..], "Up to the threshold", "999"),
+    (["Policy"][..], "Beyond the threshold", "999"),
+    (["Policy"][..], "Yearly threshold", "999,999"),
+    (["Policy", "Company fuel card"][..], "Private fuel rate", "999"),
+    (["Logbook"][..], earlier_miles, "999,999"),
+    (["The day"][..], earlier_miles, "999,999"),
+    (["The day"][..], "Extra miles", "999"),
+    (["Examples", "The school run"][..], "Business miles before this day", "999,999"),
+  )
+  tab = open_own_day()
+  tab.resize(390, 800)
+  tell_visit(tab, "2027-03-01")
+  click_each(tab, way_there)
+  saved = everything_saved(tab)
+  tab.type(label, "45p")
+  tab.tap("Distances")
+  expect tab.count(label) == 0 and everything_saved(tab) == saved
+  expect is_reason_in_view(tab, "{label}: “45p” wasn't used. Give a whole number from 0 to {most}.")
+}
+
+fn notices(tab: BrowserTab) -> List<Text> {
+  tab.texts(css(".toast")).map(it => "{it.cut_text(" wasn't used.").0}")
+}
+
+test "each field has one notice, until she gives it a good figure" {
+  tab = open_tab("/")
+  tab.click("Policy")
+  for typed in ["13.5", "14,5"] { set_field(tab, "Up to the threshold", typed) }
+  set_field(tab, "Yearly threshold", " ")
+  set_field(tab, "Beyond the threshold", "twelve pence ".repeat(9))
+  expect notices(tab).sorted() == [
+    "Beyond the threshold: “twelve pence twelve …”",
+    "Up to the threshold: “14,5”",
+    "Yearly threshold: a blank",
+  ]
+  for label in ["Up to the threshold", "Beyond the threshold"] { set_field(tab, label, "20") }
+  expect notices(tab) == ["Yearly threshold: a blank"]
+}
+
+test "the same mistake is reported again, once its notice has gone" {
+  tab = open_tab("/")
+  set_field(tab, "Extra miles", "2.5")
+  if each(true, false) { wait(21s) } else { tab.click("Dismiss") }
+  expect notices(tab) == []
+  set_field(tab, "Extra miles", "2.5")
+  expect notices(tab) == ["Extra miles: “2.5”"]
+}
+
+test "her press goes ahead, even if the notice comes up over its button" {
+  tab = open_own_day()
+  tell_visit(tab, "2027-03-01")
+  tab.resize(390, 800)
+  button = tab.bounding_box("Log this day")
+  tab.resize(390, (button.y + button.height).to_int_clamped(0, 800) + 40)
+  tab.type("Extra miles", "2.5")
+  tab.scroll_by("Extra miles", 0.0, -5000.0)
+  if each(true, false) {
+    tab.tap("Log this day")
+  } else {
+    tab.point_at("Log this day", 20.0, 20.0)
+    tab.pointer_down()
+    wait(300ms)
+    tab.pointer_up()
+  }
+
+  expect tab.is_visible("Logged Mon 1 Mar 2027.")
+  expect tab.bounding_boxes(css(".toast")).any(it => it.overlaps(button))
 }
