@@ -22,6 +22,7 @@ It's a web page with no server, written in Stet, whose pages are experimental. I
 - **Once a day has no stops,** whatever you tell next is a new drive, and isn't offered as a move. If Undo or Redo brings the old stops back, it's the logged day again.
 - **Undo that**, in the notice, takes back a logging, unless its date has been changed since. The answers that it takes out of the logbook wait under *Not logged yet*, and the day that you've gone on to stays on the screen. They don't wait if you still have them as they were, even if you've given that drive a new date. After a move or a copy, it puts both dates back and offers the choice again, unless either has been changed since. The Undo above the stops never changes the logbook, and leaves such a day waiting until it has stepped back to it.
 - **Policy** has the rules in words, and lets you change the rates, the threshold, the commuting deduction and who pays for fuel.
+- **A number that's refused** as you leave its field isn't used, and your press goes ahead with the last good figure. A notice says which it was and why, wherever the press leads. It stays for 20 seconds, or until you dismiss it or give that field a good figure.
 - **Distances** has the two tables that every figure comes from, which are your own and the sample county's.
 
 The sample county and policy are made up, and this isn't tax advice. Everything is saved in your browser, where it outlasts a crash, and nothing is sent anywhere.

@@ -87,6 +87,9 @@ main { padding-block: 1.25rem 3rem }
   & svg { width: 56%; height: 56% }
 }
 
+/* A press that leaves a field can bring a notice up over its own button, and must still land. */
+body:has(main:active) :is(.toasts, .toasts *) { pointer-events: none }
+
 .lost { margin: 0 0 1rem }
 .screen-title { margin: 0; font-size: 1.5rem }
 .small-print { margin: 2rem 0 0; font-size: 0.8rem; text-align: center; color: var(--muted-foreground) }

@@ -98,13 +98,24 @@ test "each field has one notice, until she gives it a good figure" {
   expect notices(tab) == ["Yearly threshold: a blank"]
 }
 
-test "the same mistake is reported again, once its notice has gone" {
+test "the same mistake is reported again, whether its notice has gone or is about to" {
+  later = each(21s, 19s)
   tab = open_tab("/")
   set_field(tab, "Extra miles", "2.5")
-  if each(true, false) { wait(21s) } else { tab.click("Dismiss") }
-  expect notices(tab) == []
+  wait(later)
+  expect notices(tab).is_empty() == (later > 20s)
   set_field(tab, "Extra miles", "2.5")
+  wait(10s)
   expect notices(tab) == ["Extra miles: “2.5”"]
+}
+
+// The field is left as the press begins, so the page has changed by the time that it ends.
+fn press_slowly(tab: BrowserTab, target: Str, by_touch: Bool) {
+  if by_touch { return tab.tap(target) }
+  tab.hover(target)
+  tab.pointer_down()
+  wait(300ms)
+  tab.pointer_up()
 }
 
 test "her press goes ahead, even if the notice comes up over its button" {
@@ -115,15 +126,26 @@ test "her press goes ahead, even if the notice comes up over its button" {
   tab.resize(390, (button.y + button.height).to_int_clamped(0, 800) + 40)
   tab.type("Extra miles", "2.5")
   tab.scroll_by("Extra miles", 0.0, -5000.0)
-  if each(true, false) {
-    tab.tap("Log this day")
-  } else {
-    tab.point_at("Log this day", 20.0, 20.0)
-    tab.pointer_down()
-    wait(300ms)
-    tab.pointer_up()
-  }
-
+  press_slowly(tab, "Log this day", each(false, true))
   expect tab.is_visible("Logged Mon 1 Mar 2027.")
   expect tab.bounding_boxes(css(".toast")).any(it => it.overlaps(button))
+}
+
+test "a refusal doesn't move Undo that from under her press" {
+  tab = open_own_day()
+  tab.resize(390, 800)
+  tell_visit(tab, "2027-03-01")
+  tab.click("Log this day")
+  tab.type("Extra miles", "2.5")
+  press_slowly(tab, "Undo that", each(false, true))
+  expect notices(tab) == ["Extra miles: “2.5”"] and logged_days(tab) == []
+}
+
+test "a refusal doesn't move a button that's below its field from under her press" {
+  tab = open_own_day()
+  tab.resize(390, 800)
+  tell_visit(tab, "2027-03-01")
+  tab.type("Extra miles", "2.5")
+  press_slowly(tab, "Copy with the reasons", each(false, true))
+  expect notices(tab).has("Extra miles: “2.5”") and tab.copied() is not none
 }
