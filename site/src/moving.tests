@@ -3,8 +3,9 @@ import test_tabs { BrowserTab, css, open_blank_tab, open_tab, wait }
 import time { Date }
 import ./driver {
   card, click_each, log_visit, logged_days, open_own_day, question, set_field, stop_names,
-  tell_visit,
+  tell_visit, year_total,
 }
+import ./own_driver { start_her_day }
 import ./words
 
 with test_tabs
@@ -39,6 +40,8 @@ fn open_redated(date: Str) -> BrowserTab {
 }
 
 const choices: List<Text> = ["Move it", "Log it on both dates", "Start a new day"]
+
+const same_drive: Text = "Your logbook already has this same drive on Tue 23 Feb 2027. Moving it leaves one day where there were two."
 
 fn is_choice_offered(tab: BrowserTab) -> Bool {
   card(tab) == ["This day is logged on Mon 22 Feb 2027."] + choices
@@ -115,6 +118,19 @@ test "a date that has the same drive can be moved onto, and isn't touched if she
   expect is_choice_offered(tab)
   tab.click("Move it")
   expect logged_days(tab) == left.map(it => "{it}")
+}
+
+test "she's warned before a move onto the same drive takes a day off her claim" {
+  tab = start_her_day()
+  for date in ["2027-02-22", "2027-02-23"] { log_visit(tab, date, site: "Acme") }
+  redate(tab, "2027-02-24")
+  expect is_choice_offered(tab)
+  set_field(tab, "Date", "2027-02-23")
+  expect card(tab)[1..] == [same_drive] + choices and year_total(tab) == "£14.40"
+  tab.click("Move it")
+  expect year_total(tab) == "£7.20"
+  tab.click("Undo that")
+  expect card(tab)[1..] == [same_drive] + choices and year_total(tab) == "£14.40"
 }
 
 test "a new day that's just like a logged one isn't taken for it" {
