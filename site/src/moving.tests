@@ -133,6 +133,26 @@ test "she's warned before a move onto the same drive takes a day off her claim" 
   expect card(tab)[1..] == [same_drive] + choices and year_total(tab) == "£14.40"
 }
 
+test "she's warned just when a move would leave her with fewer days, whatever the two have" {
+  set_time_limit(2m)
+  (site_there, has_errand_there) =
+    each(("", false), ("Kestrel Foods", false), ("Kestrel Foods", true), ("Harlow Pumps", false))
+  tab = open_own_day()
+  log_visit(tab, "2027-02-22")
+  if site_there != "" {
+    tell_visit(tab, "2027-02-23", site: site_there)
+    if has_errand_there { add_errand(tab) }
+    tab.click("Log this day")
+  }
+
+  redate(tab, "2027-02-23")
+  if each(false, true) { add_errand(tab) }
+  warnings = tab.count(css(`[aria-label="Logging this day"] .warning`))
+  days = logged_days(tab).size
+  tab.click("Move it")
+  expect warnings == days - logged_days(tab).size
+}
+
 test "a new day that's just like a logged one isn't taken for it" {
   tab = open_own_day()
   log_visit(tab, "2027-02-22")
