@@ -18,7 +18,7 @@ It's a web page with no server, written in Stet, whose pages are experimental. I
 - **The day** opens on a sales engineer's school run, which is one of four examples. Change its stops, or press *Work out my own day* and answer the questions. On a sample day, the map colours every mile by the table, and can replay the drive or leave the errands out.
 - **An example** is only for trying things, and nothing that you do to it changes your policy or your logbook. It follows your policy, but once you press the fuel switch above it, it keeps that choice until you choose an example again. Above your own day, the switch changes your policy.
 - **Logbook** keeps your days, prices each tax year in date order, and downloads it as CSV. If you open one of them, or press *Start a new day*, while a day has stops and isn't logged, that day waits under *Not logged yet* until you go back to it or discard it.
-- **A new date** for a day that you've logged or opened offers *Move it* and *Log it on both dates*. Either logs the answers on the screen under the new date, replacing any day there, and with both dates the old one keeps the answers that it had. Until you choose, the logbook is unchanged, so the figure on the screen still counts the old date's miles. If the old date has since been removed or changed, it's left alone, and the day is logged as usual.
+- **A new date** for a day that you've logged or opened offers *Move it* and *Log it on both dates*. Either logs the answers on the screen under the new date, replacing any day there, and with both dates the old one keeps the answers that it had. You're warned first if the new date has a day. If that's this same drive, moving leaves one day where there were two. Until you choose, the logbook is unchanged, so the figure on the screen still counts the old date's miles. If the old date has since been removed or changed, it's left alone, and the day is logged as usual.
 - **Once a day has no stops,** whatever you tell next is a new drive, and isn't offered as a move. If Undo or Redo brings the old stops back, it's the logged day again.
 - **Undo that**, in the notice, takes back a logging, unless its date has been changed since. The answers that it takes out of the logbook wait under *Not logged yet*, and the day that you've gone on to stays on the screen. They don't wait if you still have them as they were, even if you've given that drive a new date. After a move or a copy, it puts both dates back and offers the choice again, unless either has been changed since. The Undo above the stops never changes the logbook, and leaves such a day waiting until it has stepped back to it.
 - **Policy** has the rules in words, and lets you change the rates, the threshold, the commuting deduction and who pays for fuel.

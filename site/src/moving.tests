@@ -115,7 +115,8 @@ test "a date that has the same drive can be moved onto, and isn't touched if she
   for logged in ["2027-02-22", "2027-02-23"] { log_visit(tab, logged) }
   redate(tab, "2027-02-23")
   set_field(tab, "Date", date)
-  expect is_choice_offered(tab)
+  warnings: List<Text> = if date == "2027-02-23" { [same_drive] } else { [] }
+  expect card(tab) == ["This day is logged on Mon 22 Feb 2027."] + warnings + choices
   tab.click("Move it")
   expect logged_days(tab) == left.map(it => "{it}")
 }

@@ -54,7 +54,11 @@ view NewDate(origin: Entry) {
   } else if current.figures is none {
     <p>"It can't be moved or copied until it has all its distances."</p>
   } else {
-    if @logged is not none and not @is_logged {
+    if @is_logged {
+      <p class="warning">
+        "Your logbook already has this same drive on {to}. Moving it leaves one day where there were two."
+      </p>
+    } else if @logged is not none {
       <p class="warning">"Your logbook has a different day for {to}, which will be replaced."</p>
     }
     if not origin.day.has_same_answers(current.day) {
