@@ -9,10 +9,6 @@ It's a web page with no server, written in Stet, whose pages are experimental. I
     stet test           # runs the tests, some of them in Chromium
     stet release        # writes the site to site/dist
 
-## A question for the owner
-
-**Should personal stops count toward the tenth that's allowed for extra miles?** The fleet's rule says "a tenth of the day's miles by the table", and SPEC.md says that adding a personal stop never increases the claim. Both can't hold. A 64-mile day with 10 extra miles is allowed 6, and a 42-mile school run would make that 10, for 72p more. The page keeps SPEC.md's promise, so it takes the tenth of the day without its personal stops, and allows 6 either way.
-
 ## Using it
 
 - **The day** opens on a sales engineer's school run, which is one of four examples. Change its stops, or press *Work out my own day* and answer the questions. On a sample day, the map colours every mile by the table, and can replay the drive or leave the errands out.
@@ -64,7 +60,13 @@ The brief leaves these open, so they're this page's choices.
 ## Limits
 
 - **Calling a work stop personal can move the claim either way.** Kestrel Foods as a regular workplace, and then a job at Wold Hospital, earns £4.32. Call the first stop an errand, and the same drive earns £5.76, since the hospital is then reached from home.
-- **A change of policy reprices every logged day,** in earlier tax years too.
+- **A change of policy reprices every logged day,** in earlier tax years too, even those that you've already claimed. The fuel switch above your own day is such a change.
+- **A day that's about to be moved to a later date counts its own miles twice toward the threshold.** Near the threshold, the screen and the copied text show too little until you press *Move it*.
+- **On a day of nothing but errands, the comparison puts the extra miles down to the errands.** The reasons give them apart, and the amount is right.
+- **A two-digit year doesn't stop a day from being logged.** If you type one and press *Log this day* at once, you're asked for the year in full, but the day is logged under the last whole date that the field had.
+- **The copied text doesn't mark a sample day,** though its miles are made up. It also leaves out the warning that a site used to be regular.
+- **A printed logbook has only the table's current page,** of 100 rows at most, under the whole year's total. The CSV has every day.
+- **Two places can look exactly alike,** as when their names differ only in the spaces inside them. A name that's only a zero-width space is accepted too, and gets a blank tile. Either can be renamed.
 - **The table's miles are by the shortest road.** A longer road that you really took, such as a motorway or a diversion, only counts if you give the difference as extra miles. They belong to the whole day, so the page can't tell which journey they were on, and any beyond the tenth are private even if they were driven for work.
 - **Moving house would reprice old days.** Your table has one Home and one Office, and a distance has no date, so a correction applies to every logged day.
 - **Your table is saved with your logbook.** If that can't be read, both are lost. A day that's waiting then shows its stops as unknown places, until places that you add take their positions, so check it before you log it.
