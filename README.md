@@ -100,10 +100,13 @@ These hold for the sample's table and any table of your own, any day that the ta
 | Logging, moving or copying a day is refused just when its date is after today or it lacks a distance. Only logging, removing and Undo change which day a date has. | `Logbook.log` in logbook.stet, and ../app.stet |
 | Logging or removing a day changes no other date's answers. A move also empties the old date, unless that has been changed since.\* | `Logbook.log` and `Logbook.remove` in logbook.stet |
 | Straight after a day is logged, moved or copied, *Undo that* puts every date in the logbook back. Later on, it never overwrites a date that holds something else by then. | `one_undo_is_enough` and `Logbook.undo` in logbook.stet |
-| When you open a day or start a new one, any day that isn't logged at that moment\* keeps its answers, and the date that it would be moved from. A day that *Undo that* takes out of the logbook afterward can be lost (see REVIEWS.md). | `Desk.open` and `Desk.start_new_day` in ../desk.stet |
+| When you open a day or start a new one, any day that isn't logged at that moment\* keeps its answers, and the date that it would be moved from. | `Desk.open` and `Desk.start_new_day` in ../desk.stet |
+| ***Undo that* never loses a day's answers.** Afterward they're on the screen, waiting or in the logbook,\* under their own date, or else one that you gave that same drive. The day on the screen and those that were waiting keep their dates and answers. Undoing a move or a copy from another day opens it instead, by the rule above. | `Desk.take_back` in ../desk.stet |
+| **Logging a new drive never removes another date's day.** What you tell on a day with no stops has no date to be moved from, and more answers or a new date don't give it one. That Undo and Redo don't either is only tested. | `Desk.change_day`, `Desk.choose_date` and `a_new_drive_removes_no_other_day` in ../desk.stet |
+| A day whose last stop you remove keeps its date just if you chose it, or opened the day. No other answer changes a day's date, and one that has none takes today's with its first stop. | `Desk.change_day`, `Desk.choose_date` and `Desk.open` in ../desk.stet |
 | Your last answer about a site comes from the latest earlier logged day that has work there. A day disagrees with it just when that answer was regular, and the day has the site as temporary. | `last_answer` and `no_longer_regular` in logbook.stet |
 
-\* Both rules ask whether the logbook has a day with exactly these answers, and that look-up (`Logbook.has`) is only tested. So it isn't proved that your changes to a logged day count as unlogged, or that a move notices a changed date.
+\* These rules ask whether the logbook has a day with exactly these answers, and that look-up (`Logbook.has`) is only tested. So it isn't proved that your changes to a logged day count as unlogged, that a move notices a changed date, or that answers which don't wait after *Undo that* are really in the logbook.
 
 | Distances and places | Where |
 |-|-|
@@ -121,6 +124,9 @@ The proofs end where the page begins. None says which values a screen hands to t
 - That the screens use the policy, the date and the day that you chose. After every event of the page tests, three `tested claim`s in current.stet check that the journeys and the extra miles come to the answer, that a logged day is worth the same on both screens, and that the open question is about a position in the day.
 - That nothing done to an example changes your policy or your logbook. A test presses each of its buttons, and compares what's saved.
 - That the page remembers which logged day is on the screen, and so offers a move from the right date. A test shuffles new dates, changes, Undo, reloads and visits to other days, and expects the drive to be in the logbook once.
+- That Undo and Redo bring back an emptied day's date and where it was logged. That *Undo that* hands the right day to its rule, that the day doesn't wait if it's still on the screen, and that Undo and Redo then leave it waiting.
+- That you're warned just when a move would leave you with fewer days.
+- That each refused number's reason is in view on a phone after your next press, and that the press goes ahead, by mouse or by touch.
 - That the reminder, the warning and the mark are shown, and that examples have none.
 - That a day is priced by its own table, that a new day starts with the right one, that the sample's days are marked, and that the forms keep what you typed and send it for the right leg.
 - That the field for extra miles changes the day that's on the screen, that Undo takes it back, and that the reasons, the comparison and the CSV give the right figures for them. That a day which an earlier release saved reads as having none.

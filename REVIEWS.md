@@ -1,5 +1,7 @@
 # Reviews
 
+The four bugs below have since been fixed, and a move onto the same drive now has a warning. The owner has accepted the rest, which README.md gives among its rules and limits.
+
 ## 9 January 2027, of 2b80d93
 
 I read the code, and drove the built page in Chromium. 378 random steps on six tables of her own agreed with a separate model, and so did their CSVs, under each deduction, with a fuel card, and across the threshold and 6 April. I also tried odd extra miles, names and typed dates, double clicks, dragging, Undo, two tabs, Back, time zones, a killed browser, full storage and a logbook cut short. With 200 places, 5,076 distances and 2,500 days, no step took over 0.5 s. I found no wrong split or price, and two small bugs.
