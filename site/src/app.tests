@@ -1,5 +1,5 @@
 import test_tabs { TabStorageArea, css, open_tab }
-import ./driver { click_each, open_own_day, question, stop_names, tell_school_run, verdict }
+import ./driver { click_each, open_day_in_sample, question, stop_names, tell_school_run, verdict }
 
 with test_tabs
 
@@ -35,7 +35,7 @@ test "with a fuel card, the same day shows what's owed" {
 }
 
 test "she's asked about each stop in order" {
-  tab = open_own_day()
+  tab = open_day_in_sample()
   expect question(tab) == "Where did you go first?" and tab.is_disabled("Home")
   tab.click("Harlow Pumps")
   expect question(tab) == "Why did you stop at Harlow Pumps?" and tab.is_focused(css("#question"))
@@ -52,7 +52,7 @@ test "she's asked about each stop in order" {
 }
 
 test "a posting makes a site regular only if it's for more than 24 months" {
-  tab = open_own_day()
+  tab = open_day_in_sample()
   click_each(tab, [
     "Harlow Pumps",
     "A meeting or a job",
@@ -70,7 +70,7 @@ test "a posting makes a site regular only if it's for more than 24 months" {
 }
 
 test "going home can be a break, a call-out or the end of the day" {
-  tab = open_own_day()
+  tab = open_day_in_sample()
   click_each(tab, ["Office", "A meeting or a job", "Home", "An errand or a break"])
   click_each(tab, ["Office", "A meeting or a job"])
   expect verdict(tab) == "£0.00: 0 + 26 + 26 = 52"
@@ -80,7 +80,7 @@ test "going home can be a break, a call-out or the end of the day" {
 }
 
 test "a stop that's abandoned halfway leaves nothing behind" {
-  tab = open_own_day()
+  tab = open_day_in_sample()
   click_each(tab, ["Harlow Pumps", "A meeting or a job", "Back"])
   expect question(tab) == "Why did you stop at Harlow Pumps?"
   tab.click("Cancel")
@@ -91,7 +91,7 @@ test "a stop that's abandoned halfway leaves nothing behind" {
 }
 
 test "a double click answers one question" {
-  tab = open_own_day()
+  tab = open_day_in_sample()
   tab.double_click("Waterworks")
   expect question(tab) == "Why did you stop at the waterworks?"
 }
@@ -140,7 +140,7 @@ test "an errand that's added at any point leaves the claim as it was" {
 }
 
 test "collecting or delivering is work" {
-  tab = open_own_day()
+  tab = open_day_in_sample()
   click_each(tab, ["Parts depot", "Collecting or delivering", "Now and then"])
   expect verdict(tab) == "£3.24: 18 + 26 + 0 = 44"
 }
@@ -219,7 +219,7 @@ test "the strips are drawn to one scale, with each stop at its own mile" {
 }
 
 test "every screen fits a small phone" {
-  tab = open_own_day()
+  tab = open_day_in_sample()
   tab.resize(340, 700)
   expect not tab.overflows_horizontally(css("html"))
   tell_school_run(tab)
@@ -247,7 +247,7 @@ test "damaged saved data gives the first screen, and says what was lost" {
 
 test "nothing that's pressed at random breaks the page, or saves where a crash would lose it" {
   set_time_limit(2m)
-  tab = if each(false, true) { open_own_day() } else { open_tab("/") }
+  tab = if each(false, true) { open_day_in_sample() } else { open_tab("/") }
   tab.set_frame_rate(4)
   tab.run_random_steps(80)
   expect tab.stored_keys(:local).is_empty()

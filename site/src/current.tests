@@ -1,6 +1,6 @@
 import test_tabs { BrowserTab, open_tab, wait }
 import time
-import ./driver { click_each, open_own_day, tell_school_run }
+import ./driver { click_each, open_day_in_sample, tell_school_run }
 
 with test_tabs
 
@@ -8,7 +8,7 @@ with test_tabs
 type Blank = first_visit | new_day | undone | behind_an_example
 
 fn open_blank_day(blank: Blank) -> BrowserTab {
-  tab = open_own_day()
+  tab = open_day_in_sample()
 
   // This keeps the page's own timers from falling on midnight.
   wait(30s)
@@ -42,7 +42,7 @@ test "a day takes the date on which its first stop is told, however long the pag
 }
 
 test "a blank day shows the new date within a minute of midnight" {
-  tab = open_own_day()
+  tab = open_day_in_sample()
   wait(until_midnight() + 61s)
   expect tab.value("Date") == "2027-03-02"
 }

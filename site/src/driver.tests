@@ -5,14 +5,39 @@ pub fn click_each(tab: BrowserTab, labels: [Str]) {
   for label in labels { tab.click(label) }
 }
 
-pub fn open_own_day() -> BrowserTab {
+pub fn set_field(tab: BrowserTab, label: Str, text: Str) {
+  tab.type(label, text)
+  tab.press("tab")
+}
+
+// A blank day, with no table of her own. A job at Kestrel Foods there is 42 + 26 + 0 = 68.
+pub fn open_day_in_sample() -> BrowserTab {
   tab = open_tab("/")
   tab.click("Work out my own day")
   tab
 }
 
+// One stop, at a temporary workplace. She's then asked where she went next.
+pub fn add_job(tab: BrowserTab, site: Str) {
+  click_each(tab, [site, "A meeting or a job", "Now and then"])
+}
+
+// A whole day, whose only stop is that job. With no `date`, she doesn't touch the date's field.
+pub fn tell_day_at(tab: BrowserTab, site: Str, date: Str? = none) {
+  if date is some(chosen) { set_field(tab, "Date", chosen) }
+  add_job(tab, site)
+  tab.click("Home, and that was the day")
+}
+
+// This ends on a new, blank day.
+pub fn log_day_at(tab: BrowserTab, site: Str, date: Str) {
+  tell_day_at(tab, site, date: date)
+  click_each(tab, ["Log this day", "Start a new day"])
+}
+
+// The sales engineer's day in the sample county, which is 23 + 26 + 5 = 54.
 pub fn tell_school_run(tab: BrowserTab) {
-  click_each(tab, ["Harlow Pumps", "A meeting or a job", "Now and then"])
+  add_job(tab, "Harlow Pumps")
   click_each(tab, ["School", "School run or family"])
   click_each(tab, ["Office", "A meeting or a job", "Home, and that was the day"])
 }
@@ -26,22 +51,6 @@ pub fn verdict(tab: BrowserTab) -> Text {
 }
 
 pub fn stop_names(tab: BrowserTab) -> List<Text> { tab.texts(css(".about strong")) }
-
-pub fn set_field(tab: BrowserTab, label: Str, text: Str) {
-  tab.type(label, text)
-  tab.press("tab")
-}
-
-// A visit to Kestrel Foods has 42 business miles and 26 of commuting.
-pub fn tell_visit(tab: BrowserTab, date: Str, site: Str = "Kestrel Foods") {
-  set_field(tab, "Date", date)
-  click_each(tab, [site, "A meeting or a job", "Now and then", "Home, and that was the day"])
-}
-
-pub fn log_visit(tab: BrowserTab, date: Str, site: Str = "Kestrel Foods") {
-  tell_visit(tab, date, site: site)
-  click_each(tab, ["Log this day", "Start a new day"])
-}
 
 // Each row of the logbook, from the latest, as its date and its amount. It ends on the day's
 // screen.

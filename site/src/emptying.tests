@@ -1,7 +1,9 @@
 // What becomes of a day's date, and of where it was logged, once it has no stops.
 import test_tabs { BrowserTab, css, open_tab, wait }
-import ./driver { card, click_each, logged_days, set_field, stop_names, tell_visit, year_total }
-import ./own_driver { start_her_day, tell_day, tell_job }
+import ./driver {
+  add_job, card, click_each, logged_days, set_field, stop_names, tell_day_at, year_total,
+}
+import ./own_driver { open_day_in_her_table }
 
 with test_tabs
 
@@ -16,11 +18,11 @@ fn is_offered_as_new(tab: BrowserTab) -> Bool {
 }
 
 test "a drive that's told days after a logged day was emptied is a new one" {
-  first = start_her_day()
-  tell_day(first, "Acme")
+  first = open_day_in_her_table()
+  tell_day_at(first, "Acme")
   click_each(first, ["Log this day", each("Undo", "Remove stop 1, Acme")])
   tab = come_back_on_4_march(first)
-  tell_day(tab, "Crane")
+  tell_day_at(tab, "Crane")
   expect is_offered_as_new(tab)
   tab.click("Log this day")
   expect logged_days(tab) == ["Thu 4 Mar 2027: £5.40", "Mon 1 Mar 2027: £7.20"]
@@ -32,8 +34,8 @@ type Emptying = undone | removed | removed_and_redone | reopened_and_removed | i
 
 // A job at Acme is logged on 22 February.
 fn empty_logged_day(how: Emptying) -> BrowserTab {
-  tab = start_her_day()
-  tell_visit(tab, "2027-02-22", site: "Acme")
+  tab = open_day_in_her_table()
+  tell_day_at(tab, "Acme", date: "2027-02-22")
   tab.click("Log this day")
   remove = "Remove stop 1, Acme"
   match how {
@@ -50,7 +52,7 @@ fn empty_logged_day(how: Emptying) -> BrowserTab {
 
 test "a drive that's told after a logged day's stops were removed is a new one" {
   tab = empty_logged_day(:removed)
-  tell_visit(tab, "2027-02-23", site: "Crane")
+  tell_day_at(tab, "Crane", date: "2027-02-23")
   expect is_offered_as_new(tab)
   tab.click("Log this day")
   expect year_total(tab) == "£12.60"
@@ -67,7 +69,7 @@ test "however a day was emptied, no drive that's told next takes it out of the l
   set_time_limit(2m)
   tab = empty_logged_day(each(Emptying.all))
   (site, claimed) = each(("Acme", "£7.20"), ("Crane", "£5.40"))
-  tell_visit(tab, "2027-02-23", site: site)
+  tell_day_at(tab, site, date: "2027-02-23")
   expect is_offered_as_new(tab)
   click_each(tab, ["Undo", "Redo", "Log this day"])
   expect logged_days(tab) == ["Tue 23 Feb 2027: {claimed}", "Mon 22 Feb 2027: £7.20"]
@@ -75,7 +77,7 @@ test "however a day was emptied, no drive that's told next takes it out of the l
 
 test "Undo or Redo finds the logged day again, even from beyond another drive that was logged" {
   tab = empty_logged_day(:removed)
-  tell_visit(tab, "2027-02-23", site: "Crane")
+  tell_day_at(tab, "Crane", date: "2027-02-23")
   tab.click("Log this day")
   while stop_names(tab) != ["Acme"] { tab.click("Undo") }
   if each(false, true) { click_each(tab, ["Undo", "Redo"]) }
@@ -88,28 +90,28 @@ test "Undo or Redo finds the logged day again, even from beyond another drive th
 test "an empty day doesn't keep a date that she didn't choose" {
   set_time_limit(4m)
   is_reloaded = each(true, false)
-  var tab = start_her_day()
-  tell_day(tab, "Acme")
+  var tab = open_day_in_her_table()
+  tell_day_at(tab, "Acme")
   tab.click("Remove stop 1, Acme")
   if is_reloaded { tab = come_back_on_4_march(tab) } else { wait(72h) }
-  tell_day(tab, "Crane")
+  tell_day_at(tab, "Crane")
   tab.click("Log this day")
   expect logged_days(tab) == ["Thu 4 Mar 2027: £5.40"]
 }
 
 test "an empty day keeps a date that she chose" {
-  first = start_her_day()
-  tell_visit(first, "2027-02-22", site: "Acme")
+  first = open_day_in_her_table()
+  tell_day_at(first, "Acme", date: "2027-02-22")
   first.click("Remove stop 1, Acme")
   tab = come_back_on_4_march(first)
-  tell_day(tab, "Crane")
+  tell_day_at(tab, "Crane")
   tab.click("Log this day")
   expect logged_days(tab) == ["Mon 22 Feb 2027: £5.40"]
 }
 
 test "a logged day that she opens and tells afresh is replaced" {
   tab = empty_logged_day(:reopened_and_removed)
-  tell_day(tab, "Crane")
+  tell_day_at(tab, "Crane")
   expect tab.value("Date") == "2027-02-22"
   tab.click("Replace it with this")
   expect logged_days(tab) == ["Mon 22 Feb 2027: £5.40"]
@@ -127,8 +129,8 @@ test "a date goes with the last stop just if she didn't choose it, and Undo brin
     (Dating.from_the_logbook, "2027-03-01"),
     (Dating.after_waiting, "2027-03-01"),
   )
-  first = start_her_day()
-  tell_day(first, "Acme")
+  first = open_day_in_her_table()
+  tell_day_at(first, "Acme")
   match dating {
     :by_its_stop => {}
     :by_a_choice_undone => {
@@ -149,7 +151,7 @@ test "a date goes with the last stop just if she didn't choose it, and Undo brin
   tab.click("Undo")
   expect tab.value("Date") == "2027-03-01"
   tab.click("Redo")
-  tell_job(tab, "Crane")
+  add_job(tab, "Crane")
   expect tab.value("Date") == when_empty
 }
 
@@ -167,7 +169,7 @@ test "a day that an earlier release saved keeps its date, and an emptied one sta
   )
   tab.reload()
   if not is_empty { tab.click("Remove stop 1, Kestrel Foods") }
-  tell_day(tab, "Harlow Pumps")
+  tell_day_at(tab, "Harlow Pumps")
   tab.click("Log this day")
   expect logged_days(tab) == ["Tue 23 Feb 2027: £2.88", "Mon 22 Feb 2027: £7.56"]
 }

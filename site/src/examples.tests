@@ -1,5 +1,5 @@
 import test_tabs { BrowserTab, role }
-import ./driver { buttons, click_each, log_visit, open_own_day, set_field }
+import ./driver { buttons, click_each, log_day_at, open_day_in_sample, set_field }
 
 with test_tabs
 
@@ -12,8 +12,8 @@ test "nothing that's done to an example changes her policy or her logbook" {
   set_time_limit(4m)
   (example, her_fuel) =
     each((Example.school_run, "I buy the fuel"), (Example.lunch, "Company fuel card"))
-  tab = open_own_day()
-  log_visit(tab, "2027-02-22")
+  tab = open_day_in_sample()
+  log_day_at(tab, "Kestrel Foods", "2027-02-22")
   click_each(tab, ["Policy", "Deduct nothing", her_fuel, "The day", "Examples", example.title])
   tab.reload()
   (before, labels) = (her_records(tab), buttons(tab))

@@ -1,8 +1,8 @@
 import test_tabs { BrowserTab, css, open_tab }
 import ./driver {
-  click_each, logged_days, open_own_day, set_field, stop_names, tell_visit, verdict,
+  add_job, click_each, logged_days, open_day_in_sample, set_field, stop_names, tell_day_at, verdict,
 }
-import ./own_driver { asked_for, give, refusals, start_her_day, tell_job, tell_school_run }
+import ./own_driver { asked_for, give, open_day_in_her_table, refusals, tell_nursery_run }
 
 with test_tabs
 
@@ -10,22 +10,22 @@ fn set_extra(tab: BrowserTab, miles: Str) { set_field(tab, "Extra miles", miles)
 
 // By her table, it's 40 + 20 + 0 = 60.
 fn open_job_at_acme(extra: Str, date: Str = "2027-03-01") -> BrowserTab {
-  tab = start_her_day()
-  tell_visit(tab, date, site: "Acme")
+  tab = open_day_in_her_table()
+  tell_day_at(tab, "Acme", date: date)
   set_extra(tab, extra)
   tab
 }
 
-fn give_school_run_distances(tab: BrowserTab) {
+fn give_nursery_run_distances(tab: BrowserTab) {
   give(tab, "Acme to Nursery", "28")
   give(tab, "Nursery to Crane", "23")
   give(tab, "Acme to Crane", "9")
 }
 
 test "extra miles are business up to a tenth of the day, and then private" {
-  tab = start_her_day()
+  tab = open_day_in_her_table()
   expect tab.count("Extra miles") == 0
-  tell_job(tab, "Acme")
+  add_job(tab, "Acme")
   expect tab.value("Extra miles") == "0" and verdict(tab) == "£7.20: 40 + 20 + 0 = 60"
   set_extra(tab, "4")
   expect verdict(tab) == "£7.92: 44 + 20 + 0 = 64"
@@ -40,15 +40,15 @@ test "extra miles are business up to a tenth of the day, and then private" {
 }
 
 test "a sample day has extra miles too" {
-  tab = start_her_day()
+  tab = open_day_in_her_table()
   tab.click("The sample county")
-  tell_visit(tab, "2027-03-01")
+  tell_day_at(tab, "Kestrel Foods", date: "2027-03-01")
   set_extra(tab, "7")
   expect verdict(tab) == "£8.64: 48 + 26 + 1 = 75"
 }
 
 test "on a day with no business miles, they're all private" {
-  tab = start_her_day()
+  tab = open_day_in_her_table()
   click_each(tab, ["Office", "A meeting or a job", "Home, and that was the day"])
   set_extra(tab, "5")
   expect verdict(tab) == "£0.00: 0 + 20 + 5 = 25"
@@ -61,11 +61,11 @@ test "on a day with no business miles, they're all private" {
 }
 
 test "they can be given before the day has its distances, and an errand doesn't raise the tenth" {
-  tab = start_her_day()
-  tell_school_run(tab)
+  tab = open_day_in_her_table()
+  tell_nursery_run(tab)
   set_extra(tab, "3")
   expect asked_for(tab).size == 3
-  give_school_run_distances(tab)
+  give_nursery_run_distances(tab)
   expect verdict(tab) == "£8.46: 47 + 20 + 42 = 109"
 
   // A tenth of the 106 miles with the school run would allow all 10, and the errand would pay.
@@ -119,14 +119,14 @@ test "the figure is saved, set aside and undone with the day, and goes with its 
   expect tab.value("Extra miles") == "4"
   tab.click("Remove stop 1, Acme")
   expect tab.count("Extra miles") == 0 and verdict(tab) == "£0.00: 0 + 0 + 0 = 0"
-  tell_job(tab, "Acme")
+  add_job(tab, "Acme")
   expect tab.value("Extra miles") == "0" and verdict(tab) == "£7.20: 40 + 20 + 0 = 60"
 }
 
 test "it stays when the only stop is changed" {
   tab = open_job_at_acme("4")
   click_each(tab, ["Change stop 1, Acme", "Back"])
-  tell_job(tab, "Crane")
+  add_job(tab, "Crane")
   expect stop_names(tab) == ["Crane"] and verdict(tab) == "£6.12: 34 + 20 + 0 = 54"
 }
 
@@ -159,7 +159,7 @@ test "a figure that's half typed doesn't land on a day that another tab has chan
   tab.type("Extra miles", "6")
   other = open_tab("/")
   other.click(each("Remove stop 1, Acme", "Start a new day"))
-  tell_job(other, "Crane")
+  add_job(other, "Crane")
   tab.press("tab")
   expect verdict(tab) == "£5.40: 30 + 20 + 0 = 50" and refusals(tab) == []
 }
@@ -210,7 +210,7 @@ test "the comparison has them both with and without the errands" {
 }
 
 test "a day of nothing but errands is compared with not driving at all" {
-  tab = open_own_day()
+  tab = open_day_in_sample()
   click_each(tab, ["Gym", "An errand or a break", "Company fuel card"])
   set_extra(tab, "5")
   expect verdict(tab) == "£2.85: 0 + 0 + 19 = 19" and strip_totals(tab) == ["19 miles", "0 miles"]
@@ -227,7 +227,7 @@ test "they count toward the year once they're logged, and the CSV has them and t
   tab = open_job_at_acme("5", date: "2027-02-22")
   set_field(tab, "Earlier business miles, not in your logbook", "9,957")
   click_each(tab, ["Log this day", "Start a new day", "The sample county"])
-  tell_visit(tab, "2027-02-23")
+  tell_day_at(tab, "Kestrel Foods", date: "2027-02-23")
   expect tab.value("Extra miles") == "0" and verdict(tab) == "£5.04: 42 + 26 + 0 = 68"
   click_each(tab, ["Log this day", "Logbook"])
   expect tab.texts(css(".totals strong, .totals dd")) == ["£13.02", "87", "46", "0", "133"]

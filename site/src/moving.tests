@@ -2,10 +2,10 @@ import random
 import test_tabs { BrowserTab, css, open_blank_tab, open_tab, wait }
 import time { Date }
 import ./driver {
-  card, click_each, log_visit, logged_days, open_own_day, question, set_field, stop_names,
-  tell_visit, year_total,
+  card, click_each, log_day_at, logged_days, open_day_in_sample, question, set_field, stop_names,
+  tell_day_at, year_total,
 }
-import ./own_driver { start_her_day }
+import ./own_driver { open_day_in_her_table }
 import ./words
 
 with test_tabs
@@ -17,8 +17,8 @@ fn press_first_choice(tab: BrowserTab) {
 }
 
 test "correcting a logged day's date doesn't claim the drive twice" {
-  tab = open_own_day()
-  tell_visit(tab, "2027-02-22")
+  tab = open_day_in_sample()
+  tell_day_at(tab, "Kestrel Foods", date: "2027-02-22")
   tab.click("Log this day")
   set_field(tab, "Date", "2027-02-23")
   press_first_choice(tab)
@@ -33,8 +33,8 @@ fn redate(tab: BrowserTab, date: Str) {
 }
 
 fn open_redated(date: Str) -> BrowserTab {
-  tab = open_own_day()
-  log_visit(tab, "2027-02-22")
+  tab = open_day_in_sample()
+  log_day_at(tab, "Kestrel Foods", "2027-02-22")
   redate(tab, date)
   tab
 }
@@ -59,8 +59,8 @@ fn routes(tab: BrowserTab) -> List<Text> {
 }
 
 test "a new date offers to move the day or to log it on both, and either can be undone" {
-  tab = open_own_day()
-  tell_visit(tab, "2027-02-22")
+  tab = open_day_in_sample()
+  tell_day_at(tab, "Kestrel Foods", date: "2027-02-22")
   tab.click("Log this day")
   set_field(tab, "Date", "2027-02-23")
   tab.reload()
@@ -79,9 +79,9 @@ test "a new date offers to move the day or to log it on both, and either can be 
 }
 
 test "moving a day past another reprices both" {
-  tab = open_own_day()
-  log_visit(tab, "2027-02-22")
-  log_visit(tab, "2027-02-23", site: "Harlow Pumps")
+  tab = open_day_in_sample()
+  log_day_at(tab, "Kestrel Foods", "2027-02-22")
+  log_day_at(tab, "Harlow Pumps", "2027-02-23")
   tab.click("Logbook")
   set_field(tab, "Earlier business miles, not in your logbook", "9,970")
   expect logged_days(tab) == ["Tue 23 Feb 2027: £1.92", "Mon 22 Feb 2027: £6.84"]
@@ -92,9 +92,9 @@ test "moving a day past another reprices both" {
 }
 
 test "she's told if the new date's day will be replaced, and one Undo brings back both" {
-  tab = open_own_day()
-  log_visit(tab, "2027-02-22")
-  log_visit(tab, "2027-02-23", site: "Harlow Pumps")
+  tab = open_day_in_sample()
+  log_day_at(tab, "Kestrel Foods", "2027-02-22")
+  log_day_at(tab, "Harlow Pumps", "2027-02-23")
   redate(tab, "2027-02-23")
   expect tab.is_visible(
     "Your logbook has a different day for Tue 23 Feb 2027, which will be replaced."
@@ -111,8 +111,8 @@ test "a date that has the same drive can be moved onto, and isn't touched if she
     ("2027-02-23", ["Tue 23 Feb 2027: £7.56"][..]),
     ("2027-02-24", ["Wed 24 Feb 2027: £7.56", "Tue 23 Feb 2027: £7.56"][..]),
   )
-  tab = open_own_day()
-  for logged in ["2027-02-22", "2027-02-23"] { log_visit(tab, logged) }
+  tab = open_day_in_sample()
+  for logged in ["2027-02-22", "2027-02-23"] { log_day_at(tab, "Kestrel Foods", logged) }
   redate(tab, "2027-02-23")
   set_field(tab, "Date", date)
   warnings: List<Text> = if date == "2027-02-23" { [same_drive] } else { [] }
@@ -122,8 +122,8 @@ test "a date that has the same drive can be moved onto, and isn't touched if she
 }
 
 test "she's warned before a move onto the same drive takes a day off her claim" {
-  tab = start_her_day()
-  for date in ["2027-02-22", "2027-02-23"] { log_visit(tab, date, site: "Acme") }
+  tab = open_day_in_her_table()
+  for date in ["2027-02-22", "2027-02-23"] { log_day_at(tab, "Acme", date) }
   redate(tab, "2027-02-24")
   expect is_choice_offered(tab)
   set_field(tab, "Date", "2027-02-23")
@@ -138,10 +138,10 @@ test "she's warned just when a move would leave her with fewer days, whatever th
   set_time_limit(2m)
   (site_there, has_errand_there) =
     each(("", false), ("Kestrel Foods", false), ("Kestrel Foods", true), ("Harlow Pumps", false))
-  tab = open_own_day()
-  log_visit(tab, "2027-02-22")
+  tab = open_day_in_sample()
+  log_day_at(tab, "Kestrel Foods", "2027-02-22")
   if site_there != "" {
-    tell_visit(tab, "2027-02-23", site: site_there)
+    tell_day_at(tab, site_there, date: "2027-02-23")
     if has_errand_there { add_errand(tab) }
     tab.click("Log this day")
   }
@@ -155,9 +155,9 @@ test "she's warned just when a move would leave her with fewer days, whatever th
 }
 
 test "a new day that's just like a logged one isn't taken for it" {
-  tab = open_own_day()
-  log_visit(tab, "2027-02-22")
-  tell_visit(tab, "2027-02-22")
+  tab = open_day_in_sample()
+  log_day_at(tab, "Kestrel Foods", "2027-02-22")
+  tell_day_at(tab, "Kestrel Foods", date: "2027-02-22")
   tab.reload()
   set_field(tab, "Date", "2027-02-23")
   expect card(tab)[1..] == ["Log this day", "Start a new day"]
@@ -227,8 +227,8 @@ test "an old Undo doesn't bring back a day that another tab has moved on" {
 
 test "a day can't be moved or copied to tomorrow until that has come" {
   (choice, days) = each(("Move it", 1), ("Log it on both dates", 2))
-  tab = open_own_day()
-  tell_visit(tab, "2027-03-01")
+  tab = open_day_in_sample()
+  tell_day_at(tab, "Kestrel Foods", date: "2027-03-01")
   tab.click("Log this day")
   set_field(tab, "Date", "2027-03-02")
   expect card(tab)[1] == "Tue 2 Mar 2027 is after today, so it can't be moved or copied there yet."
@@ -302,9 +302,9 @@ test "a drive is in the logbook once, however its date is corrected" {
   set_time_limit(4m)
   var steps: List<Step> = Step.all.flat_map(it => [it, it, it]), order = random.new(each(0..8))
   order.shuffle(edit steps)
-  tab = open_own_day()
-  log_visit(tab, "2027-02-01", site: "Harlow Pumps")
-  tell_visit(tab, "2027-02-22")
+  tab = open_day_in_sample()
+  log_day_at(tab, "Harlow Pumps", "2027-02-01")
+  tell_day_at(tab, "Kestrel Foods", date: "2027-02-22")
   set_field(tab, "Date", "2027-02-23")
   tab.click("Log this day")
   for step in steps { take_step(tab, step) }

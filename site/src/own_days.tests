@@ -1,9 +1,10 @@
 import test_tabs { BrowserTab, css, role }
 import ./driver {
-  click_each, log_visit, logged_days, open_own_day, stop_names, tell_visit, verdict,
+  add_job, click_each, log_day_at, logged_days, open_day_in_sample, stop_names, tell_day_at,
+  verdict,
 }
 import ./own_driver {
-  add_place, asked_for, give, refusals, start_her_day, tell_job, tell_school_run,
+  add_place, asked_for, give, open_day_in_her_table, refusals, tell_nursery_run,
 }
 
 with test_tabs
@@ -13,8 +14,8 @@ fn has_figures(tab: BrowserTab) -> Bool { tab.count(css(".verdict, .sum, .strip,
 fn has_map(tab: BrowserTab) -> Bool { tab.count(css(".map")) == 1 }
 
 test "a day at one of her places is priced by her own commute, and examples by the sample's" {
-  tab = start_her_day()
-  tell_visit(tab, "2027-03-01", site: "Acme")
+  tab = open_day_in_her_table()
+  tell_day_at(tab, "Acme", date: "2027-03-01")
   expect asked_for(tab) == [] and verdict(tab) == "£7.20: 40 + 20 + 0 = 60" and not has_map(tab)
   reason = "Acme is a temporary workplace. Taking your usual 10-mile commute off the 30 miles leaves 20 for business."
   expect tab.texts(css(".journeys p")) == [reason, reason]
@@ -30,8 +31,8 @@ test "a day at one of her places is priced by her own commute, and examples by t
 }
 
 test "she's asked for just the missing legs, and each answer is remembered" {
-  tab = start_her_day()
-  tell_school_run(tab)
+  tab = open_day_in_her_table()
+  tell_nursery_run(tab)
   expect asked_for(tab) == ["Acme to Nursery", "Nursery to Crane", "Acme to Crane"]
   expect tab.count(css(".missing small")) == 1
   expect tab.has_text(css(".missing .asked-for:last-child"), "You didn't drive this.")
@@ -52,13 +53,13 @@ test "she's asked for just the missing legs, and each answer is remembered" {
   expect verdict(tab) == "£7.92: 44 + 20 + 0 = 64"
 
   tab.click("Start a new day")
-  for site in ["Crane", "Acme"] { tell_job(tab, site) }
+  for site in ["Crane", "Acme"] { add_job(tab, site) }
   expect asked_for(tab) == [] and verdict(tab) == "£7.92: 44 + 20 + 0 = 64"
 }
 
 test "what's missing follows each change to the stops, and the day can wait" {
-  tab = start_her_day()
-  tell_school_run(tab)
+  tab = open_day_in_her_table()
+  tell_nursery_run(tab)
   tab.focus(css(".stops li:first-child > button"))
   for key in ["space", "down", "space"] { tab.press(key) }
   expect asked_for(tab) == ["Nursery to Acme", "Acme to Crane"]
@@ -75,8 +76,8 @@ test "what's missing follows each change to the stops, and the day can wait" {
 }
 
 test "a distance that makes a short cut either way is refused, and one that's equal isn't" {
-  tab = start_her_day()
-  tell_job(tab, "Acme")
+  tab = open_day_in_her_table()
+  add_job(tab, "Acme")
   click_each(tab, ["Nursery", "School run or family"])
   give(tab, "Acme to Nursery", "26")
   expect refusals(tab) == [
@@ -94,7 +95,7 @@ test "a distance that makes a short cut either way is refused, and one that's eq
 }
 
 test "a day's table is chosen before its first stop, and hers can be set up there" {
-  tab = open_own_day()
+  tab = open_day_in_sample()
   expect has_map(tab)
   tab.click("My own places")
   give(tab, "Home to Office", "10")
@@ -117,7 +118,7 @@ test "a day's table is chosen before its first stop, and hers can be set up ther
 }
 
 test "setting up her table doesn't take over a sample stop that's half told" {
-  tab = open_own_day()
+  tab = open_day_in_sample()
   click_each(tab, ["Kestrel Foods", "Distances"])
   give(tab, "Home to Office", "10")
   click_each(tab, ["The day", "A meeting or a job", "Now and then"])
@@ -125,8 +126,8 @@ test "setting up her table doesn't take over a sample stop that's half told" {
 }
 
 test "an unlogged day that has outlasted her table has no figures, and can be mended" {
-  tab = start_her_day()
-  tell_visit(tab, "2027-03-01", site: "Acme")
+  tab = open_day_in_her_table()
+  tell_day_at(tab, "Acme", date: "2027-03-01")
   tab.store(:unsent, "logbook", "[")
   tab.reload()
   expect stop_names(tab) == ["Unknown place"] and not has_figures(tab)
@@ -139,15 +140,15 @@ test "an unlogged day that has outlasted her table has no figures, and can be me
 }
 
 test "the logbook marks the sample's days, once she has a table" {
-  tab = open_own_day()
-  log_visit(tab, "2027-02-22")
+  tab = open_day_in_sample()
+  log_day_at(tab, "Kestrel Foods", "2027-02-22")
   tab.click("Logbook")
   expect tab.texts(css("td.wrap")) == ["Kestrel Foods"]
   tab.click("Distances")
   give(tab, "Home to Office", "10")
   add_place(tab, "Kestrel Foods", "30", "24")
   tab.click("The day")
-  log_visit(tab, "2027-02-23")
+  log_day_at(tab, "Kestrel Foods", "2027-02-23")
   tab.click("Logbook")
   expect tab.texts(css("td.wrap")) == ["Kestrel Foods", "Kestrel Foods Sample"]
   expect tab.texts(css("td strong")) == ["£7.20", "£7.56"]
@@ -155,9 +156,9 @@ test "the logbook marks the sample's days, once she has a table" {
 
 test "nothing that's pressed at random breaks a day of her own, or what's saved" {
   set_time_limit(3m)
-  tab = start_her_day()
-  log_visit(tab, "2027-02-22", site: "Acme")
-  tell_school_run(tab)
+  tab = open_day_in_her_table()
+  log_day_at(tab, "Acme", "2027-02-22")
+  tell_nursery_run(tab)
   if each(false, true) { click_each(tab, ["Distances", "Open Acme"]) }
   tab.set_frame_rate(4)
   tab.run_random_steps(60)

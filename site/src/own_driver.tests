@@ -1,6 +1,6 @@
 // Steps and readings that the page tests of her own table share.
 import test_tabs { BrowserTab, css, open_tab }
-import ./driver { click_each }
+import ./driver { add_job, click_each }
 
 pub fn add_place(tab: BrowserTab, name: Str, from_home: Str, from_office: Str) {
   if tab.count("Add this place") == 0 { tab.click("Add a place") }
@@ -10,7 +10,7 @@ pub fn add_place(tab: BrowserTab, name: Str, from_home: Str, from_office: Str) {
   tab.click("Add this place")
 }
 
-// The ticket's table. It ends on the screen of distances.
+// Gives her a commute of 10 miles and three places, and ends on the screen of distances.
 pub fn open_her_table() -> BrowserTab {
   tab = open_tab("/")
   tab.click("Distances")
@@ -27,25 +27,18 @@ pub fn place_rows(tab: BrowserTab) -> List<Text> {
   tab.texts(css(".own-places tbody td")).chunks(3).map(cells => cells.join(" "))
 }
 
-pub fn start_her_day() -> BrowserTab {
+// A blank day, which uses that table. A job at Acme there is 40 + 20 + 0 = 60.
+pub fn open_day_in_her_table() -> BrowserTab {
   tab = open_her_table()
   click_each(tab, ["The day", "Work out my own day"])
   tab
 }
 
-pub fn tell_job(tab: BrowserTab, site: Str) {
-  click_each(tab, [site, "A meeting or a job", "Now and then"])
-}
-
-pub fn tell_day(tab: BrowserTab, site: Str) {
-  tell_job(tab, site)
-  tab.click("Home, and that was the day")
-}
-
-pub fn tell_school_run(tab: BrowserTab) {
-  tell_job(tab, "Acme")
+// Her table lacks three of this day's distances.
+pub fn tell_nursery_run(tab: BrowserTab) {
+  add_job(tab, "Acme")
   click_each(tab, ["Nursery", "School run or family"])
-  tell_job(tab, "Crane")
+  add_job(tab, "Crane")
   tab.click("Home, and that was the day")
 }
 

@@ -1,5 +1,7 @@
 import test_tabs { BrowserTab, css }
-import ./driver { click_each, log_visit, logged_days, open_own_day, set_field, tell_visit, verdict }
+import ./driver {
+  click_each, log_day_at, logged_days, open_day_in_sample, set_field, tell_day_at, verdict,
+}
 
 with test_tabs
 
@@ -22,7 +24,7 @@ fn marks(tab: BrowserTab) -> List<Int> {
 }
 
 test "a site that was regular and is now temporary gets a reminder, a warning and a mark" {
-  tab = open_own_day()
+  tab = open_day_in_sample()
   log_posting(tab, "2027-02-22", "More than 24 months")
   set_field(tab, "Date", "2027-02-23")
   tab.click("Kestrel Foods")
@@ -51,10 +53,10 @@ test "a site that was regular and is now temporary gets a reminder, a warning an
 }
 
 test "the last answer is the latest earlier one with work at the site, in any tax year" {
-  tab = open_own_day()
+  tab = open_day_in_sample()
   log_posting(tab, "2026-03-02", "24 months or less")
   log_posting(tab, "2026-03-01", "More than 24 months")
-  log_visit(tab, "2027-02-25")
+  log_day_at(tab, "Kestrel Foods", "2027-02-25")
   set_field(tab, "Date", "2027-02-01")
   click_each(tab, ["Kestrel Foods", "An errand or a break", "Home, and that was the day"])
   click_each(tab, ["Log this day", "Start a new day"])
@@ -72,7 +74,7 @@ test "the last answer is the latest earlier one with work at the site, in any ta
 }
 
 test "each site is warned of once, and only while the day calls it temporary" {
-  tab = open_own_day()
+  tab = open_day_in_sample()
   log_posting(tab, "2026-03-01", "More than 24 months")
   log_posting(tab, "2026-03-02", "More than 24 months", site: "Harlow Pumps")
   click_each(tab, ["Harlow Pumps", "An errand or a break", "Kestrel Foods", "A meeting or a job"])
@@ -87,9 +89,9 @@ test "each site is warned of once, and only while the day calls it temporary" {
 }
 
 test "an example gets no reminder or warning" {
-  tab = open_own_day()
+  tab = open_day_in_sample()
   log_posting(tab, "2027-02-22", "More than 24 months", site: "Harlow Pumps")
-  tell_visit(tab, "2027-02-23", site: "Harlow Pumps")
+  tell_day_at(tab, "Harlow Pumps", date: "2027-02-23")
   expect warnings(tab).size == 1
   click_each(tab, [
     "Examples",

@@ -1,6 +1,6 @@
 import test_tabs { BrowserTab, css, open_blank_tab, role }
 import ./driver {
-  buttons, click_each, everything_saved, log_visit, open_own_day, set_field, tell_school_run,
+  buttons, click_each, everything_saved, log_day_at, open_day_in_sample, set_field, tell_school_run,
   verdict,
 }
 
@@ -14,16 +14,16 @@ fn crash(tab: BrowserTab) {
 }
 
 test "a day that's just been logged outlasts a browser that's killed" {
-  tab = open_own_day()
-  log_visit(tab, "2027-01-08")
+  tab = open_day_in_sample()
+  log_day_at(tab, "Kestrel Foods", "2027-01-08")
   crash(tab)
   tab.click("Logbook")
   expect tab.texts(css("td strong")) == ["£7.56"]
 }
 
 test "a killed browser loses nothing, whatever was changed" {
-  tab = open_own_day()
-  log_visit(tab, "2027-01-08")
+  tab = open_day_in_sample()
+  log_day_at(tab, "Kestrel Foods", "2027-01-08")
   tell_school_run(tab)
   set_field(tab, "Earlier business miles, not in your logbook", "9950")
   click_each(tab, ["Policy", "Deduct nothing"])
@@ -57,8 +57,8 @@ test "whatever a button does to her saved work can be undone" {
     ("Logbook", "Remove Fri 8 Jan 2027"),
     ("Policy", "Go back to the sample"),
   )
-  tab = open_own_day()
-  log_visit(tab, "2027-01-08")
+  tab = open_day_in_sample()
+  log_day_at(tab, "Kestrel Foods", "2027-01-08")
   tell_school_run(tab)
   click_each(tab, ["Logbook", "Open Fri 8 Jan 2027", "Gym on the map", "An errand or a break"])
   click_each(tab, ["Policy", "Deduct nothing"])

@@ -59,7 +59,7 @@ pub fn open_large_logbook() -> BrowserTab {
   tab
 }
 
-pub fn tell_job_by_typing(tab: BrowserTab, at: Int) {
+pub fn add_job_by_typing(tab: BrowserTab, at: Int) {
   tab.type("Find a place", "w-{at.zero_pad(3)}")
   tab.press("enter")
   click_each(tab, ["A meeting or a job", "Now and then"])
@@ -79,7 +79,7 @@ test "200 places, 1,000 distances and 250 days work, and long names fit a phone"
   tab.type("Find a place", "w-19")
   expect tab.count(role(:option)) == 10 and fits(tab)
   expect not tab.overflows_horizontally(css(".floating-panel"))
-  for at in [150, 20] { tell_job_by_typing(tab, at) }
+  for at in [150, 20] { add_job_by_typing(tab, at) }
   leg = "{long_name(150)} to {long_name(20)}"
   expect asked_for(tab) == [leg]
   give(tab, leg, "131")

@@ -1,9 +1,10 @@
 // What becomes of the answers that "Undo that" takes out of the logbook.
 import test_tabs { BrowserTab, css, open_tab, wait }
 import ./driver {
-  card, click_each, log_visit, logged_days, set_field, stop_names, tell_visit, verdict, year_total,
+  card, click_each, log_day_at, logged_days, set_field, stop_names, tell_day_at, verdict,
+  year_total,
 }
-import ./own_driver { start_her_day, tell_day }
+import ./own_driver { open_day_in_her_table }
 
 with test_tabs
 
@@ -12,8 +13,8 @@ fn waiting(tab: BrowserTab) -> List<Text> { tab.texts(css(".unlogged :is(.link, 
 const acme_on_1_march: List<Text> = ["Go back to Mon 1 Mar 2027", "Acme"]
 
 fn log_acme_with_extra_miles() -> BrowserTab {
-  tab = start_her_day()
-  tell_day(tab, "Acme")
+  tab = open_day_in_her_table()
+  tell_day_at(tab, "Acme")
   set_field(tab, "Extra miles", "4")
   tab.click("Log this day")
   tab
@@ -31,9 +32,9 @@ test "a day that's taken out of the logbook after she has started another waits"
 
 // Acme is on 22 February, and has just been replaced with 4 extra miles. Crane is on the 23rd.
 fn replace_acme() -> BrowserTab {
-  tab = start_her_day()
-  log_visit(tab, "2027-02-22", site: "Acme")
-  log_visit(tab, "2027-02-23", site: "Crane")
+  tab = open_day_in_her_table()
+  log_day_at(tab, "Acme", "2027-02-22")
+  log_day_at(tab, "Crane", "2027-02-23")
   wait(20s)  // The earlier offers of Undo have gone by then.
   click_each(tab, ["Logbook", "Open Mon 22 Feb 2027"])
   set_field(tab, "Extra miles", "4")
@@ -86,7 +87,7 @@ test "whatever she does before Undo that, the screen stays and the answers are t
     :empty => tab.click("Remove stop 1, Acme")
     :tell_another => {
       tab.click("Remove stop 1, Acme")
-      tell_day(tab, "Crane")
+      tell_day_at(tab, "Crane")
     }
     :start_another_in_another_tab => open_tab("/").click("Start a new day")
   }
@@ -126,11 +127,11 @@ test "a replacement that's taken back can still be moved, after it has waited" {
 }
 
 test "Undo doesn't take another day for one that Undo that left waiting" {
-  tab = start_her_day()
-  tell_visit(tab, "2027-02-01", site: "Crane")
+  tab = open_day_in_her_table()
+  tell_day_at(tab, "Crane", date: "2027-02-01")
   tab.click("Start a new day")
-  log_visit(tab, "2027-02-22", site: "Acme")
-  log_visit(tab, "2027-02-23", site: "Crane")
+  log_day_at(tab, "Acme", "2027-02-22")
+  log_day_at(tab, "Crane", "2027-02-23")
   wait(20s)
   click_each(tab, ["Logbook", "Open Mon 22 Feb 2027"])
   set_field(tab, "Extra miles", "4")
@@ -143,7 +144,7 @@ test "Undo doesn't take another day for one that Undo that left waiting" {
 test "the Undo above the stops leaves it waiting, until it's back on the screen" {
   tab = log_acme_with_extra_miles()
   tab.click("Start a new day")
-  tell_day(tab, "Crane")
+  tell_day_at(tab, "Crane")
   click_each(tab, ["Undo that", "Undo"])
   expect stop_names(tab) == [] and waiting(tab) == acme_on_1_march
   tab.click("Undo")
@@ -158,7 +159,7 @@ test "Redo doesn't lose it either, unless what's redone is discarding it" {
   undone = each(1, 2)
   tab = log_acme_with_extra_miles()
   tab.click("Start a new day")
-  tell_day(tab, "Crane")
+  tell_day_at(tab, "Crane")
   for _ in 0..undone { tab.click("Undo") }
   tab.click("Undo that")
   for _ in 0..undone { tab.click("Redo") }

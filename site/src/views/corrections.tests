@@ -1,6 +1,6 @@
 import test_tabs { BrowserTab, css, open_tab, wait }
-import ../driver { click_each, log_visit, logged_days, set_field, stop_names, verdict }
-import ../own_driver { add_place, asked_for, give, refusals, start_her_day, tell_job }
+import ../driver { add_job, click_each, log_day_at, logged_days, set_field, stop_names, verdict }
+import ../own_driver { add_place, asked_for, give, open_day_in_her_table, refusals }
 
 with test_tabs
 
@@ -15,10 +15,10 @@ fn year(tab: BrowserTab) -> List<Text> {
 }
 
 test "corrections are taken together, reprice both kinds of day, and can be undone" {
-  tab = start_her_day()
-  log_visit(tab, "2027-02-22", site: "Acme")
+  tab = open_day_in_her_table()
+  log_day_at(tab, "Acme", "2027-02-22")
   tab.click("The sample county")
-  log_visit(tab, "2027-02-23")
+  log_day_at(tab, "Kestrel Foods", "2027-02-23")
   tab.click("Logbook")
   set_field(tab, "Earlier business miles, not in your logbook", "9,970")
   expect year(tab) == ["£11.64", "£5.04", "£6.60"]
@@ -45,7 +45,7 @@ test "corrections are taken together, reprice both kinds of day, and can be undo
 
 test "a short cut through several places is refused, and any of its legs can be corrected" {
   set_time_limit(2m)
-  tab = start_her_day()
+  tab = open_day_in_her_table()
   tab.click("Distances")
   add_place(tab, "Dock", "28", "22")
   add_place(tab, "Elm", "27", "21")
@@ -75,10 +75,10 @@ test "a short cut through several places is refused, and any of its legs can be 
 }
 
 test "she can correct the other route without losing her day, and Undo never makes a short cut" {
-  tab = start_her_day()
-  log_visit(tab, "2027-02-22", site: "Acme")
+  tab = open_day_in_her_table()
+  log_day_at(tab, "Acme", "2027-02-22")
   wait(1m)
-  tell_job(tab, "Acme")
+  add_job(tab, "Acme")
   click_each(tab, ["Nursery", "School run or family"])
   give(tab, "Acme to Nursery", "26")
   expect asked_for(tab) == ["Acme to Nursery", "Home to Acme", "Home to Nursery"]
@@ -96,7 +96,7 @@ test "she can correct the other route without losing her day, and Undo never mak
 }
 
 test "two tabs keep each other's corrections, and an old Undo doesn't erase a newer one" {
-  tab = start_her_day()
+  tab = open_day_in_her_table()
   other = open_tab("/")
   for both in [tab, other] { click_each(both, ["Distances", "Open Acme"]) }
   other.type("Acme to Office", "23")

@@ -1,5 +1,5 @@
 import test_tabs { open_tab }
-import ../driver { click_each, open_own_day, stop_names, verdict }
+import ../driver { click_each, open_day_in_sample, stop_names, verdict }
 
 with test_tabs
 
@@ -14,7 +14,7 @@ test "each example comes to what was worked out by hand" {
 }
 
 test "playing with an example leaves her own day alone" {
-  tab = open_own_day()
+  tab = open_day_in_sample()
   click_each(tab, ["Gym", "An errand or a break", "Examples", "The school run"])
   expect tab.is_visible(examples.story(:school_run)) and not tab.is_visible("Log this day")
   tab.click("Remove stop 2, School")

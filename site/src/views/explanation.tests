@@ -1,8 +1,8 @@
 import test_tabs
-import ../driver { click_each, open_own_day, set_field }
+import ../driver { click_each, open_day_in_sample, set_field }
 
 test "the claim can be copied with its reasons" with test_tabs {
-  tab = open_own_day()
+  tab = open_day_in_sample()
   set_field(tab, "Date", "2027-01-08")
   click_each(tab, [
     "Harlow Pumps",

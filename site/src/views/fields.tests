@@ -1,14 +1,14 @@
 import test_tabs { BrowserTab, css, open_tab, wait }
 import ../driver {
-  click_each, everything_saved, logged_days, open_own_day, set_field, tell_visit, verdict,
+  click_each, everything_saved, logged_days, open_day_in_sample, set_field, tell_day_at, verdict,
 }
-import ../own_driver { start_her_day, tell_day }
+import ../own_driver { open_day_in_her_table }
 
 with test_tabs
 
 fn open_job_at_acme() -> BrowserTab {
-  tab = start_her_day()
-  tell_day(tab, "Acme")
+  tab = open_day_in_her_table()
+  tell_day_at(tab, "Acme")
   tab
 }
 
@@ -68,9 +68,9 @@ test "whichever number is refused, the next screen says which and why, and nothi
     (["The day"][..], "Extra miles", "999"),
     (["Examples", "The school run"][..], "Business miles before this day", "999,999"),
   )
-  tab = open_own_day()
+  tab = open_day_in_sample()
   tab.resize(390, 800)
-  tell_visit(tab, "2027-03-01")
+  tell_day_at(tab, "Kestrel Foods", date: "2027-03-01")
   click_each(tab, way_there)
   saved = everything_saved(tab)
   tab.type(label, "45p")
@@ -119,8 +119,8 @@ fn press_slowly(tab: BrowserTab, target: Str, by_touch: Bool) {
 }
 
 test "her press goes ahead, even if the notice comes up over its button" {
-  tab = open_own_day()
-  tell_visit(tab, "2027-03-01")
+  tab = open_day_in_sample()
+  tell_day_at(tab, "Kestrel Foods", date: "2027-03-01")
   tab.resize(390, 800)
   button = tab.bounding_box("Log this day")
   tab.resize(390, (button.y + button.height).to_int_clamped(0, 800) + 40)
@@ -132,9 +132,9 @@ test "her press goes ahead, even if the notice comes up over its button" {
 }
 
 test "a refusal doesn't move Undo that from under her press" {
-  tab = open_own_day()
+  tab = open_day_in_sample()
   tab.resize(390, 800)
-  tell_visit(tab, "2027-03-01")
+  tell_day_at(tab, "Kestrel Foods", date: "2027-03-01")
   tab.click("Log this day")
   tab.type("Extra miles", "2.5")
   press_slowly(tab, "Undo that", each(false, true))
@@ -142,9 +142,9 @@ test "a refusal doesn't move Undo that from under her press" {
 }
 
 test "a refusal doesn't move a button that's below its field from under her press" {
-  tab = open_own_day()
+  tab = open_day_in_sample()
   tab.resize(390, 800)
-  tell_visit(tab, "2027-03-01")
+  tell_day_at(tab, "Kestrel Foods", date: "2027-03-01")
   tab.type("Extra miles", "2.5")
   press_slowly(tab, "Copy with the reasons", each(false, true))
   expect notices(tab).has("Extra miles: “2.5”") and tab.copied() is not none

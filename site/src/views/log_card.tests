@@ -1,14 +1,14 @@
 import test_tabs { open_blank_tab, wait }
 import ../driver {
-  click_each, log_visit, logged_days, open_own_day, question, set_field, tell_school_run,
-  tell_visit, verdict,
+  click_each, log_day_at, logged_days, open_day_in_sample, question, set_field, tell_day_at,
+  tell_school_run, verdict,
 }
 
 with test_tabs
 
 test "a date that's already logged is only replaced knowingly, and that can be undone" {
-  tab = open_own_day()
-  log_visit(tab, "2027-01-08")
+  tab = open_day_in_sample()
+  log_day_at(tab, "Kestrel Foods", "2027-01-08")
   wait(20s)
   set_field(tab, "Date", "2027-01-08")
   tell_school_run(tab)
@@ -20,14 +20,14 @@ test "a date that's already logged is only replaced knowingly, and that can be u
 }
 
 test "setting the date in the middle of a stop keeps the question" {
-  tab = open_own_day()
+  tab = open_day_in_sample()
   tab.click("Gym")
   set_field(tab, "Date", "2027-01-07")
   expect question(tab) == "Why did you stop at the gym?"
 }
 
 test "a day keeps its date overnight, and a new day is today" {
-  tab = open_own_day()
+  tab = open_day_in_sample()
   first_date = tab.value("Date")
   tell_school_run(tab)
   wait(48h)
@@ -40,7 +40,7 @@ test "a day keeps its date overnight, and a new day is today" {
 }
 
 test "a page that's left open overnight doesn't give the morning's day yesterday's date" {
-  tab = open_own_day()
+  tab = open_day_in_sample()
   tell_school_run(tab)
   click_each(tab, ["Log this day", "Start a new day"])
   wait(24h)
@@ -49,14 +49,14 @@ test "a page that's left open overnight doesn't give the morning's day yesterday
 }
 
 test "giving the same answers again leaves the day logged" {
-  tab = open_own_day()
+  tab = open_day_in_sample()
   tell_school_run(tab)
   click_each(tab, ["Log this day", "Change stop 2, School", "School run or family"])
   expect tab.is_visible("This day is in your logbook.")
 }
 
 test "a date can be typed a digit at a time" {
-  tab = open_own_day()
+  tab = open_day_in_sample()
   _ = tab.bounding_box("Date")  // This moves the test to Chromium, which has a real date field.
   tab.focus("Date")
   for digit in "11112026".chars { tab.press("{digit}") }
@@ -66,15 +66,15 @@ test "a date can be typed a digit at a time" {
 }
 
 test "a day whose year is mistyped as 2072 isn't logged" {
-  tab = open_own_day()
-  tell_visit(tab, "2072-02-22")
+  tab = open_day_in_sample()
+  tell_day_at(tab, "Kestrel Foods", date: "2072-02-22")
   if tab.is_enabled("Log this day") { tab.click("Log this day") }
   expect logged_days(tab) == []
 }
 
 test "tomorrow can be worked out, and is only logged once it has come" {
-  tab = open_own_day()
-  tell_visit(tab, "2027-03-02")
+  tab = open_day_in_sample()
+  tell_day_at(tab, "Kestrel Foods", date: "2027-03-02")
   expect verdict(tab) == "£7.56: 42 + 26 + 0 = 68" and tab.is_disabled("Log this day")
   expect tab.is_visible("Tue 2 Mar 2027 is after today, so this day can't be logged yet.")
   wait(22h)
@@ -87,7 +87,7 @@ test "today is the date where the device is, and not in UTC" {
   tab.set_time_zone("Pacific/Honolulu")
   tab.visit("/")
   tab.click("Work out my own day")
-  tell_visit(tab, "2027-03-01")
+  tell_day_at(tab, "Kestrel Foods", date: "2027-03-01")
   expect tab.is_disabled("Log this day")
   set_field(tab, "Date", "2027-02-28")
   tab.click("Log this day")

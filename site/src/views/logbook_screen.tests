@@ -1,14 +1,14 @@
 import test_tabs { BrowserTab, css, open_tab, wait }
 import ../driver {
-  click_each, log_visit, open_own_day, set_field, stop_names, tell_school_run, verdict,
+  click_each, log_day_at, open_day_in_sample, set_field, stop_names, tell_school_run, verdict,
 }
 
 with test_tabs
 
 // The school run is logged last, but comes between the two visits in 2026/27.
 fn open_logbook() -> BrowserTab {
-  tab = open_own_day()
-  for date in ["2027-01-08", "2026-04-05", "2027-01-04"] { log_visit(tab, date) }
+  tab = open_day_in_sample()
+  for date in ["2027-01-08", "2026-04-05", "2027-01-04"] { log_day_at(tab, "Kestrel Foods", date) }
   set_field(tab, "Date", "2027-01-06")
   tell_school_run(tab)
   click_each(tab, ["Log this day", "Logbook"])
@@ -79,13 +79,13 @@ test "a new policy reprices the year, and the miles before a day, on both screen
 }
 
 test "two tabs that take turns to log days keep both, and price them as one year" {
-  tab = open_own_day()
+  tab = open_day_in_sample()
   other = open_tab("/")
-  log_visit(tab, "2027-01-08")
+  log_day_at(tab, "Kestrel Foods", "2027-01-08")
   other.click("Logbook")
   set_field(other, "Earlier business miles, not in your logbook", "9950")
   other.click("The day")
-  log_visit(other, "2027-01-04")
+  log_day_at(other, "Kestrel Foods", "2027-01-04")
   tab.click("Logbook")
   expect amounts(tab) == ["£5.52", "£7.56"] and totals(tab)[0] == "£13.08"
 }
@@ -108,8 +108,8 @@ test "a logged day can be opened, changed and logged again" {
 }
 
 test "opening a logged day doesn't lose a day that isn't logged yet" {
-  tab = open_own_day()
-  log_visit(tab, "2027-01-04")
+  tab = open_day_in_sample()
+  log_day_at(tab, "Kestrel Foods", "2027-01-04")
   set_field(tab, "Date", "2027-01-05")
   tell_school_run(tab)
   click_each(tab, ["Logbook", "Open Mon 4 Jan 2027"])

@@ -1,6 +1,6 @@
 import test_tabs { css, role }
-import ../driver { click_each, log_visit, logged_days, set_field, verdict }
-import ../own_driver { add_place, open_her_table, place_rows, refusals, start_her_day }
+import ../driver { click_each, log_day_at, logged_days, set_field, verdict }
+import ../own_driver { add_place, open_day_in_her_table, open_her_table, place_rows, refusals }
 
 with test_tabs
 
@@ -8,7 +8,7 @@ const smith = `Smith, Jones & "Sons"`
 
 test "a place that's renamed or put away keeps its days, its reminder and its name" {
   set_time_limit(2m)
-  tab = start_her_day()
+  tab = open_day_in_her_table()
   set_field(tab, "Date", "2027-02-22")
   click_each(tab, ["Acme", "A meeting or a job", "Two days a week or more", "More than 24 months"])
   click_each(tab, ["Home, and that was the day", "Log this day", "Start a new day"])
@@ -61,10 +61,10 @@ test "Home and Office have distances to correct, but can't be renamed or put awa
 }
 
 test "a spreadsheet won't run a place's name as a formula" {
-  tab = start_her_day()
+  tab = open_day_in_her_table()
   add_place(tab, "=1+1", "20", "20")
   tab.click("Back")
-  log_visit(tab, "2027-02-22", site: "=1+1")
+  log_day_at(tab, "=1+1", "2027-02-22")
   click_each(tab, ["Logbook", "Download CSV"])
   expect tab.downloads()[0].body.utf8_lossy().contains("'=1+1")
 }

@@ -1,14 +1,14 @@
 import test_tabs { css, role }
-import ../driver { click_each, log_visit, question, stop_names }
-import ../own_driver { add_place, asked_for, start_her_day, tell_job }
+import ../driver { add_job, click_each, log_day_at, question, stop_names }
+import ../own_driver { add_place, asked_for, open_day_in_her_table }
 
 with test_tabs
 
 test "a place can be added at the second stop, and a sample day doesn't remind her of it" {
-  tab = start_her_day()
+  tab = open_day_in_her_table()
   tab.click("The sample county")
-  log_visit(tab, "2027-02-22")
-  tell_job(tab, "Acme")
+  log_day_at(tab, "Kestrel Foods", "2027-02-22")
+  add_job(tab, "Acme")
   tab.type("Find a place", "Kestrel Foods")
   tab.press("escape")
   click_each(tab, ["Add a place", "Distances", "The day"])
@@ -24,7 +24,7 @@ test "a place can be added at the second stop, and a sample day doesn't remind h
 }
 
 test "typing part of a name finds a place, but not the one that she's at" {
-  tab = start_her_day()
+  tab = open_day_in_her_table()
   tab.type("Find a place", "R")
   expect tab.texts(role(:option)) == ["Crane", "Nursery"]
   tab.press("enter")

@@ -1,15 +1,15 @@
 import test_tabs { BrowserTab, css }
 import ../driver {
-  click_each, log_visit, logged_days, open_own_day, set_field, stop_names, tell_school_run,
-  tell_visit,
+  click_each, log_day_at, logged_days, open_day_in_sample, set_field, stop_names, tell_day_at,
+  tell_school_run,
 }
 
 with test_tabs
 
 // Monday is logged and open, and Tuesday's school run has been set aside.
 fn open_monday() -> BrowserTab {
-  tab = open_own_day()
-  log_visit(tab, "2027-01-04")
+  tab = open_day_in_sample()
+  log_day_at(tab, "Kestrel Foods", "2027-01-04")
   set_field(tab, "Date", "2027-01-05")
   tell_school_run(tab)
   click_each(tab, ["Logbook", "Open Mon 4 Jan 2027"])
@@ -42,8 +42,8 @@ test "a day that's set aside outlasts a new day, until it's discarded or logged"
 }
 
 test "starting a new day keeps one that isn't logged, until it is" {
-  tab = open_own_day()
-  tell_visit(tab, "2027-02-22")
+  tab = open_day_in_sample()
+  tell_day_at(tab, "Kestrel Foods", date: "2027-02-22")
   tab.click("Start a new day")
   tab.reload()
   expect tab.is_visible("Not logged yet") and routes(tab) == ["Kestrel Foods"]

@@ -1,11 +1,11 @@
 import test_tabs { css, open_tab }
-import ../driver { click_each, log_visit, open_own_day, question, tell_school_run, verdict }
+import ../driver { click_each, log_day_at, open_day_in_sample, question, tell_school_run, verdict }
 
 with test_tabs
 
 test "the fuel switch above an example leaves her logbook and her policy alone" {
-  tab = open_own_day()
-  log_visit(tab, "2027-02-22")
+  tab = open_day_in_sample()
+  log_day_at(tab, "Kestrel Foods", "2027-02-22")
   click_each(tab, ["Examples", "Lunch on the way"])
   expect verdict(tab) == "£6.12: 34 + 26 + 2 = 62"
   tab.click("Company fuel card")

@@ -1,5 +1,5 @@
 import test_tabs { BrowserTab, css, open_tab }
-import ../driver { log_visit, open_own_day, set_field, tell_school_run, verdict }
+import ../driver { log_day_at, open_day_in_sample, set_field, tell_school_run, verdict }
 
 with test_tabs
 
@@ -34,8 +34,8 @@ test "the gauge is drawn to scale" {
 }
 
 test "her own day counts only the earlier days of its own tax year" {
-  tab = open_own_day()
-  for date in ["2026-04-05", "2026-06-01", "2026-08-01"] { log_visit(tab, date) }
+  tab = open_day_in_sample()
+  for date in ["2026-04-05", "2026-06-01", "2026-08-01"] { log_day_at(tab, "Kestrel Foods", date) }
   set_field(tab, "Date", "2026-07-01")
   tell_school_run(tab)
   set_field(tab, "Earlier business miles, not in your logbook", "9950")
@@ -49,7 +49,7 @@ test "her own day counts only the earlier days of its own tax year" {
 }
 
 test "earlier miles that are entered in January belong to the year that began last April" {
-  tab = open_own_day()
+  tab = open_day_in_sample()
   set_field(tab, "Date", "2027-01-08")
   tell_school_run(tab)
   set_field(tab, "Earlier business miles, not in your logbook", "9990")
