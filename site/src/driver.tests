@@ -52,6 +52,8 @@ pub fn verdict(tab: BrowserTab) -> Text {
 
 pub fn stop_names(tab: BrowserTab) -> List<Text> { tab.texts(css(".about strong")) }
 
+pub fn has_map(tab: BrowserTab) -> Bool { tab.count(css(".map")) == 1 }
+
 // Each row of the logbook, from the latest, as its date and its amount. It ends on the day's
 // screen.
 pub fn logged_days(tab: BrowserTab) -> List<Text> {
@@ -61,11 +63,34 @@ pub fn logged_days(tab: BrowserTab) -> List<Text> {
   List.filled_by(dates.size, at => "{dates[at]}: {amounts[at]}")
 }
 
+// The same rows, as their stops.
+pub fn logged_routes(tab: BrowserTab) -> List<Text> {
+  tab.click("Logbook")
+  found = tab.texts(css("td.wrap"))
+  tab.click("The day")
+  found
+}
+
 pub fn year_total(tab: BrowserTab) -> Text {
   tab.click("Logbook")
   total = tab.texts(css(".totals strong")).join("")
   tab.click("The day")
   total
+}
+
+// Downloads the CSV from the logbook's screen, and leaves out its headings.
+pub fn spreadsheet_rows(tab: BrowserTab) -> List<Text> {
+  tab.click("Download CSV")
+  file = tab.downloads().last() else panic("it was downloaded")
+  file.body.utf8_lossy().trim().split_text("\r\n").list()[1..].map(it => "{it}")
+}
+
+// Each day under "Not logged yet", as its date and its stops.
+pub fn waiting_days(tab: BrowserTab) -> List<Text> {
+  tab.texts(css(".unlogged :is(.link, small)")).chunks(2).map(parts => {
+    date = parts[0].strip_prefix("Go back to ") else panic("that's how the link begins")
+    "{date}: {parts[1]}"
+  })
 }
 
 // What she's told about logging the day, and then her choices.

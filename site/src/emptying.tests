@@ -3,7 +3,8 @@ import test_tabs { BrowserTab, css, open_tab, wait }
 import ./driver {
   add_job, card, click_each, logged_days, set_field, stop_names, tell_day_at, year_total,
 }
-import ./own_driver { open_day_in_her_table }
+import ./old_saves { old_day, old_logbook }
+import ./own_driver { open_job_at_acme }
 
 with test_tabs
 
@@ -18,8 +19,7 @@ fn is_offered_as_new(tab: BrowserTab) -> Bool {
 }
 
 test "a drive that's told days after a logged day was emptied is a new one" {
-  first = open_day_in_her_table()
-  tell_day_at(first, "Acme")
+  first = open_job_at_acme()
   click_each(first, ["Log this day", each("Undo", "Remove stop 1, Acme")])
   tab = come_back_on_4_march(first)
   tell_day_at(tab, "Crane")
@@ -34,8 +34,7 @@ type Emptying = undone | removed | removed_and_redone | reopened_and_removed | i
 
 // A job at Acme is logged on 22 February.
 fn empty_logged_day(how: Emptying) -> BrowserTab {
-  tab = open_day_in_her_table()
-  tell_day_at(tab, "Acme", date: "2027-02-22")
+  tab = open_job_at_acme(date: "2027-02-22")
   tab.click("Log this day")
   remove = "Remove stop 1, Acme"
   match how {
@@ -90,8 +89,7 @@ test "Undo or Redo finds the logged day again, even from beyond another drive th
 test "an empty day doesn't keep a date that she didn't choose" {
   set_time_limit(4m)
   is_reloaded = each(true, false)
-  var tab = open_day_in_her_table()
-  tell_day_at(tab, "Acme")
+  var tab = open_job_at_acme()
   tab.click("Remove stop 1, Acme")
   if is_reloaded { tab = come_back_on_4_march(tab) } else { wait(72h) }
   tell_day_at(tab, "Crane")
@@ -100,8 +98,7 @@ test "an empty day doesn't keep a date that she didn't choose" {
 }
 
 test "an empty day keeps a date that she chose" {
-  first = open_day_in_her_table()
-  tell_day_at(first, "Acme", date: "2027-02-22")
+  first = open_job_at_acme(date: "2027-02-22")
   first.click("Remove stop 1, Acme")
   tab = come_back_on_4_march(first)
   tell_day_at(tab, "Crane")
@@ -129,8 +126,7 @@ test "a date goes with the last stop just if she didn't choose it, and Undo brin
     (Dating.from_the_logbook, "2027-03-01"),
     (Dating.after_waiting, "2027-03-01"),
   )
-  first = open_day_in_her_table()
-  tell_day_at(first, "Acme")
+  first = open_job_at_acme()
   match dating {
     :by_its_stop => {}
     :by_a_choice_undone => {
@@ -156,12 +152,11 @@ test "a date goes with the last stop just if she didn't choose it, and Undo brin
 }
 
 test "a day that an earlier release saved keeps its date, and an emptied one starts a new drive" {
-  day = `{"stops":[{"id":1,"place":"foods","reason":"job","attendance":"occasional"}]}`
-  origin = "\{\"date\":\"2027-02-22\",\"day\":{day}\}"
+  origin = "\{\"date\":\"2027-02-22\",\"day\":{old_day}\}"
   is_empty = each(true, false)
-  own_day = if is_empty { `{"stops":[]}` } else { day }
+  own_day = if is_empty { `{"stops":[]}` } else { old_day }
   tab = open_tab("/")
-  tab.store(:unsent, "logbook", "\{\"days\":\{\"2027-02-22\":{day}\},\"brought_forward\":[]\}")
+  tab.store(:unsent, "logbook", old_logbook("2027-02-22"))
   tab.store(
     :unsent,
     "desk",

@@ -1,17 +1,18 @@
 import test_tabs { BrowserTab, css, open_tab }
 import ./driver {
-  add_job, click_each, logged_days, open_day_in_sample, set_field, stop_names, tell_day_at, verdict,
+  add_job, click_each, logged_days, open_day_in_sample, set_field, spreadsheet_rows, stop_names,
+  tell_day_at, verdict,
 }
-import ./own_driver { asked_for, give, open_day_in_her_table, refusals, tell_nursery_run }
+import ./own_driver {
+  asked_for, give, open_day_in_her_table, open_job_at_acme, refusals, tell_nursery_run,
+}
 
 with test_tabs
 
 fn set_extra(tab: BrowserTab, miles: Str) { set_field(tab, "Extra miles", miles) }
 
-// By her table, it's 40 + 20 + 0 = 60.
-fn open_job_at_acme(extra: Str, date: Str = "2027-03-01") -> BrowserTab {
-  tab = open_day_in_her_table()
-  tell_day_at(tab, "Acme", date: date)
+fn open_acme_with_extra(extra: Str, date: Str = "2027-03-01") -> BrowserTab {
+  tab = open_job_at_acme(date: date)
   set_extra(tab, extra)
   tab
 }
@@ -76,7 +77,7 @@ test "they can be given before the day has its distances, and an errand doesn't 
 }
 
 test "a correction changes how many are allowed" {
-  tab = open_job_at_acme("10", date: "2027-02-22")
+  tab = open_acme_with_extra("10", date: "2027-02-22")
   tab.click("Log this day")
   expect logged_days(tab) == ["Mon 22 Feb 2027: £8.28"]
   click_each(tab, ["Distances", "Open Acme"])
@@ -89,7 +90,7 @@ test "a correction changes how many are allowed" {
 
 test "anything but a whole number from 0 to 999 is refused, and the last good figure stays" {
   set_time_limit(2m)
-  tab = open_job_at_acme("999")
+  tab = open_acme_with_extra("999")
   for typed in ["-1", "1000", "2.5", "1,000", "ten", ""] {
     expect refusals(tab) == [] and verdict(tab) == "£8.28: 46 + 20 + 993 = 1,059"
     set_extra(tab, "4")
@@ -101,13 +102,13 @@ test "anything but a whole number from 0 to 999 is refused, and the last good fi
 }
 
 test "a refusal isn't carried over to another day" {
-  tab = open_job_at_acme("-1")
+  tab = open_acme_with_extra("-1")
   click_each(tab, ["Examples", "The school run"])
   expect refusals(tab) == []
 }
 
 test "the figure is saved, set aside and undone with the day, and goes with its last stop" {
-  tab = open_job_at_acme("4")
+  tab = open_acme_with_extra("4")
   tab.reload()
   expect verdict(tab) == "£7.92: 44 + 20 + 0 = 64"
   click_each(tab, ["Start a new day", "Go back to Mon 1 Mar 2027"])
@@ -124,14 +125,14 @@ test "the figure is saved, set aside and undone with the day, and goes with its 
 }
 
 test "it stays when the only stop is changed" {
-  tab = open_job_at_acme("4")
+  tab = open_acme_with_extra("4")
   click_each(tab, ["Change stop 1, Acme", "Back"])
   add_job(tab, "Crane")
   expect stop_names(tab) == ["Crane"] and verdict(tab) == "£6.12: 34 + 20 + 0 = 54"
 }
 
 test "it moves with a logged day, and a change to it alone waits to be logged" {
-  tab = open_job_at_acme("4", date: "2027-02-22")
+  tab = open_acme_with_extra("4", date: "2027-02-22")
   tab.click("Log this day")
   set_field(tab, "Date", "2027-02-23")
   tab.click("Move it")
@@ -142,7 +143,7 @@ test "it moves with a logged day, and a change to it alone waits to be logged" {
 }
 
 test "an example has its own figure, until it's chosen again" {
-  tab = open_job_at_acme("6")
+  tab = open_acme_with_extra("6")
   click_each(tab, ["Examples", "The school run"])
   set_extra(tab, "3")
   expect verdict(tab) == "£4.02: 26 + 26 + 5 = 57" and tab.count("Put them back") == 0
@@ -155,7 +156,7 @@ test "an example has its own figure, until it's chosen again" {
 }
 
 test "a figure that's half typed doesn't land on a day that another tab has changed to" {
-  tab = open_job_at_acme("0")
+  tab = open_acme_with_extra("0")
   tab.type("Extra miles", "6")
   other = open_tab("/")
   other.click(each("Remove stop 1, Acme", "Start a new day"))
@@ -165,7 +166,7 @@ test "a figure that's half typed doesn't land on a day that another tab has chan
 }
 
 test "the reasons and the copied text say how many were allowed, and why" {
-  tab = open_job_at_acme("10")
+  tab = open_acme_with_extra("10")
   reason = "6 of the 10 extra miles were allowed as business, and the other 4 are private. The fleet allows up to 6, which is a tenth of the day's 60 miles by the table, rounded down."
   expect tab.texts(css(".journeys h3")) == ["Home → Acme", "Acme → Home", "Extra miles"]
   expect tab.texts(css(".journeys li:last-child .miles-badge")) == ["6 business", "4 private"]
@@ -186,7 +187,7 @@ test "the reasons and the copied text say how many were allowed, and why" {
 }
 
 test "they're explained even if the day has no miles by the table" {
-  tab = open_job_at_acme("5")
+  tab = open_acme_with_extra("5")
   click_each(tab, ["Add a stop on the way home", "Home", "An errand or a break"])
   click_each(tab, ["Remove stop 1, Acme", "Company fuel card"])
   expect verdict(tab) == "£0.75: 0 + 0 + 5 = 5"
@@ -217,14 +218,8 @@ test "a day of nothing but errands is compared with not driving at all" {
   expect tab.is_visible("Your personal stops added 19 miles. Without them you would owe £0.00.")
 }
 
-fn spreadsheet_rows(tab: BrowserTab) -> List<Text> {
-  tab.click("Download CSV")
-  file = tab.downloads().last() else panic("it was downloaded")
-  file.body.utf8_lossy().trim().split_text("\r\n").list()[1..].map(it => "{it}")
-}
-
 test "they count toward the year once they're logged, and the CSV has them and the table" {
-  tab = open_job_at_acme("5", date: "2027-02-22")
+  tab = open_acme_with_extra("5", date: "2027-02-22")
   set_field(tab, "Earlier business miles, not in your logbook", "9,957")
   click_each(tab, ["Log this day", "Start a new day", "The sample county"])
   tell_day_at(tab, "Kestrel Foods", date: "2027-02-23")
@@ -244,7 +239,7 @@ test "they count toward the year once they're logged, and the CSV has them and t
 }
 
 test "the CSV has the figure that she gave, and not just those that were allowed" {
-  tab = open_job_at_acme("10")
+  tab = open_acme_with_extra("10")
   click_each(tab, ["Log this day", "Logbook"])
   expect spreadsheet_rows(tab) == ["2027-03-01,Acme,46,20,4,70,46,8.28,10,Own"]
 }

@@ -2,9 +2,10 @@ import random
 import test_tabs { BrowserTab, css, open_blank_tab, open_tab, wait }
 import time { Date }
 import ./driver {
-  card, click_each, log_day_at, logged_days, open_day_in_sample, question, set_field, stop_names,
-  tell_day_at, year_total,
+  card, click_each, log_day_at, logged_days, logged_routes, open_day_in_sample, question, set_field,
+  stop_names, tell_day_at, waiting_days, year_total,
 }
+import ./old_saves { old_day, old_logbook }
 import ./own_driver { open_day_in_her_table }
 import ./words
 
@@ -49,13 +50,6 @@ fn is_choice_offered(tab: BrowserTab) -> Bool {
 
 fn add_errand(tab: BrowserTab) {
   click_each(tab, ["Add a stop before stop 1, Kestrel Foods", "Gym", "An errand or a break"])
-}
-
-fn routes(tab: BrowserTab) -> List<Text> {
-  tab.click("Logbook")
-  found = tab.texts(css("td.wrap"))
-  tab.click("The day")
-  found
 }
 
 test "a new date offers to move the day or to log it on both, and either can be undone" {
@@ -169,9 +163,9 @@ test "either choice logs the answers on the screen, and a copy leaves the old da
   expect card(tab)[1]
     == "Your changes will be logged on Tue 23 Feb 2027. If you keep both dates, Mon 22 Feb 2027 stays as it was."
   tab.click("Move it")
-  expect routes(tab) == ["Gym → Kestrel Foods"]
+  expect logged_routes(tab) == ["Gym → Kestrel Foods"]
   click_each(tab, ["Undo that", "Log it on both dates"])
-  expect routes(tab) == ["Gym → Kestrel Foods", "Kestrel Foods"]
+  expect logged_routes(tab) == ["Gym → Kestrel Foods", "Kestrel Foods"]
 }
 
 test "the choice is still there after the day has waited" {
@@ -190,7 +184,7 @@ test "the choice is still there after the day has waited" {
 test "undoing a move offers the choice again, even after she has started a new day" {
   tab = open_redated("2027-02-23")
   click_each(tab, ["Move it", "Start a new day", "Gym", "An errand or a break", "Undo that"])
-  expect is_choice_offered(tab) and tab.texts(css(".unlogged small")) == ["Gym"]
+  expect is_choice_offered(tab) and waiting_days(tab) == ["Mon 1 Mar 2027: Gym"]
 }
 
 test "the stops' Undo doesn't forget where a day was moved to" {
@@ -211,7 +205,7 @@ test "an old date that has been removed or changed is left alone" {
   }
 
   tab.click("Log this day")
-  expect routes(tab).join(", ")
+  expect logged_routes(tab).join(", ")
     == if is_removed { "Kestrel Foods" } else { "Kestrel Foods, Gym → Kestrel Foods" }
 }
 
@@ -239,15 +233,14 @@ test "a day can't be moved or copied to tomorrow until that has come" {
 }
 
 test "a future day that an earlier release left on the screen can be moved, and the move undone" {
-  day = `{"stops":[{"id":1,"place":"foods","reason":"job","attendance":"occasional"}]}`
   waiting = `[{"date":"2027-02-01","day":{"stops":[{"id":1,"place":"gym","reason":"errand"}]}}]`
   tab = open_blank_tab()
   tab.visit("/")
-  tab.store(:unsent, "logbook", "\{\"days\":\{\"2027-03-09\":{day}\},\"brought_forward\":[]\}")
+  tab.store(:unsent, "logbook", old_logbook("2027-03-09"))
   tab.store(
     :unsent,
     "desk",
-    "\{\"own_day\":{day},\"date\":\"2027-03-09\",\"set_aside\":{waiting}\}",
+    "\{\"own_day\":{old_day},\"date\":\"2027-03-09\",\"set_aside\":{waiting}\}",
   )
   tab.reload()
   set_field(tab, "Date", "2027-02-09")

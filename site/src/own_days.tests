@@ -1,21 +1,17 @@
 import test_tabs { BrowserTab, css, role }
 import ./driver {
-  add_job, click_each, log_day_at, logged_days, open_day_in_sample, stop_names, tell_day_at,
-  verdict,
+  add_job, click_each, has_map, log_day_at, logged_days, open_day_in_sample, stop_names, verdict,
 }
 import ./own_driver {
-  add_place, asked_for, give, open_day_in_her_table, refusals, tell_nursery_run,
+  add_place, asked_for, give, open_day_in_her_table, open_job_at_acme, refusals, tell_nursery_run,
 }
 
 with test_tabs
 
 fn has_figures(tab: BrowserTab) -> Bool { tab.count(css(".verdict, .sum, .strip, .journeys")) > 0 }
 
-fn has_map(tab: BrowserTab) -> Bool { tab.count(css(".map")) == 1 }
-
 test "a day at one of her places is priced by her own commute, and examples by the sample's" {
-  tab = open_day_in_her_table()
-  tell_day_at(tab, "Acme", date: "2027-03-01")
+  tab = open_job_at_acme(date: "2027-03-01")
   expect asked_for(tab) == [] and verdict(tab) == "£7.20: 40 + 20 + 0 = 60" and not has_map(tab)
   reason = "Acme is a temporary workplace. Taking your usual 10-mile commute off the 30 miles leaves 20 for business."
   expect tab.texts(css(".journeys p")) == [reason, reason]
@@ -126,8 +122,7 @@ test "setting up her table doesn't take over a sample stop that's half told" {
 }
 
 test "an unlogged day that has outlasted her table has no figures, and can be mended" {
-  tab = open_day_in_her_table()
-  tell_day_at(tab, "Acme", date: "2027-03-01")
+  tab = open_job_at_acme(date: "2027-03-01")
   tab.store(:unsent, "logbook", "[")
   tab.reload()
   expect stop_names(tab) == ["Unknown place"] and not has_figures(tab)

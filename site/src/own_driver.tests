@@ -1,6 +1,6 @@
 // Steps and readings that the page tests of her own table share.
 import test_tabs { BrowserTab, css, open_tab }
-import ./driver { add_job, click_each }
+import ./driver { add_job, click_each, tell_day_at }
 
 pub fn add_place(tab: BrowserTab, name: Str, from_home: Str, from_office: Str) {
   if tab.count("Add this place") == 0 { tab.click("Add a place") }
@@ -31,6 +31,12 @@ pub fn place_rows(tab: BrowserTab) -> List<Text> {
 pub fn open_day_in_her_table() -> BrowserTab {
   tab = open_her_table()
   click_each(tab, ["The day", "Work out my own day"])
+  tab
+}
+
+pub fn open_job_at_acme(date: Str? = none) -> BrowserTab {
+  tab = open_day_in_her_table()
+  tell_day_at(tab, "Acme", date: date)
   tab
 }
 

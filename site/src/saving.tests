@@ -3,6 +3,7 @@ import ./driver {
   buttons, click_each, everything_saved, log_day_at, open_day_in_sample, set_field, tell_school_run,
   verdict,
 }
+import ./old_saves { old_day, old_logbook }
 
 with test_tabs
 
@@ -35,11 +36,10 @@ test "a killed browser loses nothing, whatever was changed" {
 }
 
 test "what an earlier release saved is still there, and can be added to" {
-  day = `{"stops":[{"id":1,"place":"foods","reason":"job","attendance":"occasional"}]}`
   tab = open_blank_tab()
   tab.store(:local, "policy", `{"first_rate":45}`)
-  tab.store(:local, "logbook", "\{\"days\":\{\"2027-01-04\":{day}\},\"brought_forward\":[]\}")
-  tab.store(:local, "desk", "\{\"own_day\":{day},\"date\":\"2027-01-05\"\}")
+  tab.store(:local, "logbook", old_logbook("2027-01-04"))
+  tab.store(:local, "desk", "\{\"own_day\":{old_day},\"date\":\"2027-01-05\"\}")
   tab.visit("/")
   expect verdict(tab) == "£18.90: 42 + 26 + 0 = 68"
   click_each(tab, ["Gran's on the map", "School run or family", "Home, and that was the day"])

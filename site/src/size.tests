@@ -11,7 +11,7 @@ import ./rules/places { Place }
 with test_tabs
 
 // It has 40 characters, and nowhere to break a line.
-pub fn long_name(at: Int) -> Text { "{"W".repeat(36)}-{at.zero_pad(3)}" }
+fn long_name(at: Int) -> Text { "{"W".repeat(36)}-{at.zero_pad(3)}" }
 
 // The places lie along one road, which makes for the longest ways round. The office is at mile 10.
 fn distances() -> List<Distance> {
@@ -35,7 +35,7 @@ fn saved_place(place: Place) -> Text {
   }
 }
 
-pub fn open_large_logbook() -> BrowserTab {
+fn open_large_logbook() -> BrowserTab {
   first = Date.read("2026-04-06") else panic("that's a date")
   days = List.filled_by(250, count => {
     at = count % 190
@@ -59,7 +59,7 @@ pub fn open_large_logbook() -> BrowserTab {
   tab
 }
 
-pub fn add_job_by_typing(tab: BrowserTab, at: Int) {
+fn add_job_by_typing(tab: BrowserTab, at: Int) {
   tab.type("Find a place", "w-{at.zero_pad(3)}")
   tab.press("enter")
   click_each(tab, ["A meeting or a job", "Now and then"])

@@ -2,19 +2,16 @@
 import test_tabs { BrowserTab, css, open_tab, wait }
 import ./driver {
   card, click_each, log_day_at, logged_days, set_field, stop_names, tell_day_at, verdict,
-  year_total,
+  waiting_days, year_total,
 }
-import ./own_driver { open_day_in_her_table }
+import ./own_driver { open_day_in_her_table, open_job_at_acme }
 
 with test_tabs
 
-fn waiting(tab: BrowserTab) -> List<Text> { tab.texts(css(".unlogged :is(.link, small)")) }
-
-const acme_on_1_march: List<Text> = ["Go back to Mon 1 Mar 2027", "Acme"]
+const acme_on_1_march: List<Text> = ["Mon 1 Mar 2027: Acme"]
 
 fn log_acme_with_extra_miles() -> BrowserTab {
-  tab = open_day_in_her_table()
-  tell_day_at(tab, "Acme")
+  tab = open_job_at_acme()
   set_field(tab, "Extra miles", "4")
   tab.click("Log this day")
   tab
@@ -24,10 +21,10 @@ test "a day that's taken out of the logbook after she has started another waits"
   tab = log_acme_with_extra_miles()
   click_each(tab, ["Start a new day", "Undo that"])
   expect logged_days(tab) == [] and stop_names(tab) == []
-  expect tab.is_visible("Not logged yet") and waiting(tab) == acme_on_1_march
+  expect tab.is_visible("Not logged yet") and waiting_days(tab) == acme_on_1_march
   tab.reload()
   tab.click("Go back to Mon 1 Mar 2027")
-  expect verdict(tab) == "£7.92: 44 + 20 + 0 = 64" and waiting(tab) == []
+  expect verdict(tab) == "£7.92: 44 + 20 + 0 = 64" and waiting_days(tab) == []
 }
 
 // Acme is on 22 February, and has just been replaced with 4 extra miles. Crane is on the 23rd.
@@ -46,7 +43,7 @@ test "her changes wait if a replacement is taken back after she has opened anoth
   tab = replace_acme()
   click_each(tab, ["Logbook", "Open Tue 23 Feb 2027", "Undo that"])
   expect stop_names(tab) == ["Crane"] and year_total(tab) == "£12.60"
-  expect waiting(tab) == ["Go back to Mon 22 Feb 2027", "Acme"]
+  expect waiting_days(tab) == ["Mon 22 Feb 2027: Acme"]
   tab.click("Go back to Mon 22 Feb 2027")
   expect tab.value("Extra miles") == "4" and tab.is_enabled("Replace it with this")
 }
@@ -97,7 +94,7 @@ test "whatever she does before Undo that, the screen stays and the answers are t
   tab.reload()
   expect (stop_names(tab), verdict(tab)) == shown and logged_days(tab) == []
   if meanwhile == :see_example { tab.click("Work out my own day") }
-  expect waiting(tab) == if is_on_screen { [] } else { acme_on_1_march }
+  expect waiting_days(tab) == if is_on_screen { [] } else { acme_on_1_march }
   if not is_on_screen { tab.click("Go back to Mon 1 Mar 2027") }
   expect verdict(tab) == "£7.92: 44 + 20 + 0 = 64" and tab.is_enabled("Log this day")
 }
@@ -113,7 +110,7 @@ test "a move that's taken back after more changes leaves waiting only what would
   tab.click("Undo that")
   expect logged_days(tab) == ["Tue 23 Feb 2027: £5.40", "Mon 22 Feb 2027: £7.92"]
   expect tab.value("Extra miles") == "6" and tab.is_enabled("Move it")
-  expect waiting(tab).has("Go back to Wed 24 Feb 2027") == is_moved_with_changes
+  expect waiting_days(tab).any(it => it.starts_with("Wed 24 Feb 2027")) == is_moved_with_changes
 }
 
 test "a replacement that's taken back can still be moved, after it has waited" {
@@ -146,13 +143,13 @@ test "the Undo above the stops leaves it waiting, until it's back on the screen"
   tab.click("Start a new day")
   tell_day_at(tab, "Crane")
   click_each(tab, ["Undo that", "Undo"])
-  expect stop_names(tab) == [] and waiting(tab) == acme_on_1_march
+  expect stop_names(tab) == [] and waiting_days(tab) == acme_on_1_march
   tab.click("Undo")
-  expect verdict(tab) == "£7.92: 44 + 20 + 0 = 64" and waiting(tab) == []
+  expect verdict(tab) == "£7.92: 44 + 20 + 0 = 64" and waiting_days(tab) == []
   tab.click("Undo")
-  expect verdict(tab) == "£7.20: 40 + 20 + 0 = 60" and waiting(tab) == []
+  expect verdict(tab) == "£7.20: 40 + 20 + 0 = 60" and waiting_days(tab) == []
   click_each(tab, ["Redo", "Redo", "Redo"])
-  expect stop_names(tab) == ["Crane"] and waiting(tab) == acme_on_1_march
+  expect stop_names(tab) == ["Crane"] and waiting_days(tab) == acme_on_1_march
 }
 
 test "Redo doesn't lose it either, unless what's redone is discarding it" {
@@ -163,9 +160,9 @@ test "Redo doesn't lose it either, unless what's redone is discarding it" {
   for _ in 0..undone { tab.click("Undo") }
   tab.click("Undo that")
   for _ in 0..undone { tab.click("Redo") }
-  expect stop_names(tab) == ["Crane"] and waiting(tab) == acme_on_1_march
+  expect stop_names(tab) == ["Crane"] and waiting_days(tab) == acme_on_1_march
   click_each(tab, ["Discard Mon 1 Mar 2027", "Undo"])
-  expect waiting(tab) == acme_on_1_march
+  expect waiting_days(tab) == acme_on_1_march
   tab.click("Redo")
-  expect waiting(tab) == []
+  expect waiting_days(tab) == []
 }

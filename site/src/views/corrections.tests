@@ -9,7 +9,8 @@ fn correct(tab: BrowserTab, leg: Str, miles: Str) {
   tab.click("Save corrections")
 }
 
-fn year(tab: BrowserTab) -> List<Text> {
+// The year's total, and then each day's amount, from the latest.
+fn year_amounts(tab: BrowserTab) -> List<Text> {
   tab.click("Logbook")
   tab.texts(css(".totals strong, td strong"))
 }
@@ -21,7 +22,7 @@ test "corrections are taken together, reprice both kinds of day, and can be undo
   log_day_at(tab, "Kestrel Foods", "2027-02-23")
   tab.click("Logbook")
   set_field(tab, "Earlier business miles, not in your logbook", "9,970")
-  expect year(tab) == ["£11.64", "£5.04", "£6.60"]
+  expect year_amounts(tab) == ["£11.64", "£5.04", "£6.60"]
   wait(1m)
 
   click_each(tab, ["Distances", "Open Acme"])
@@ -38,9 +39,9 @@ test "corrections are taken together, reprice both kinds of day, and can be undo
   correct(tab, "Acme to Home", "")
   expect refusals(tab) == ["Give a whole number from 1 to 999."]
   correct(tab, "Acme to Home", "12")
-  expect refusals(tab) == [] and year(tab) == ["£7.32", "£6.60", "£0.72"]
+  expect refusals(tab) == [] and year_amounts(tab) == ["£7.32", "£6.60", "£0.72"]
   tab.click("Undo that")
-  expect year(tab) == ["£11.64", "£5.04", "£6.60"]
+  expect year_amounts(tab) == ["£11.64", "£5.04", "£6.60"]
 }
 
 test "a short cut through several places is refused, and any of its legs can be corrected" {

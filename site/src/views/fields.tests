@@ -2,15 +2,9 @@ import test_tabs { BrowserTab, css, open_tab, wait }
 import ../driver {
   click_each, everything_saved, logged_days, open_day_in_sample, set_field, tell_day_at, verdict,
 }
-import ../own_driver { open_day_in_her_table }
+import ../own_driver { open_job_at_acme }
 
 with test_tabs
-
-fn open_job_at_acme() -> BrowserTab {
-  tab = open_day_in_her_table()
-  tell_day_at(tab, "Acme")
-  tab
-}
 
 // Whether all of it is on a screen of 390 by 800.
 fn is_in_view(tab: BrowserTab, target: Str) -> Bool {

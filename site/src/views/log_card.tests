@@ -3,6 +3,7 @@ import ../driver {
   click_each, log_day_at, logged_days, open_day_in_sample, question, set_field, tell_day_at,
   tell_school_run, verdict,
 }
+import ../old_saves { old_logbook }
 
 with test_tabs
 
@@ -95,9 +96,8 @@ test "today is the date where the device is, and not in UTC" {
 }
 
 test "a future day that's already logged counts, and can be removed but not replaced" {
-  day = `{"stops":[{"id":1,"place":"foods","reason":"job","attendance":"occasional"}]}`
   tab = open_blank_tab()
-  tab.store(:local, "logbook", "\{\"days\":\{\"2027-03-09\":{day}\},\"brought_forward\":[]\}")
+  tab.store(:local, "logbook", old_logbook("2027-03-09"))
   tab.visit("/")
   click_each(tab, ["Logbook", "Open Tue 9 Mar 2027"])
   expect tab.is_visible("This day is in your logbook.")

@@ -59,16 +59,6 @@ test "a rate that makes no sense is refused, with the reason" {
   expect tab.is_disabled("Go back to the sample")
 }
 
-test "the table of distances is the one that the sums use" {
-  tab = open_tab("/")
-  tab.click("Distances")
-  expect tab.texts(css("tbody tr:first-of-type td"))
-    == ["Home", "–", "13", "22", "21", "34", "30", "29", "10", "8", "7", "22", "15"]
-  expect tab.texts(css("tbody td"))[143..]
-    == ["Gran's", "15", "22", "30", "14", "31", "39", "23", "14", "7", "22", "31", "–"]
-  expect tab.count(css("tbody .place")) == 12
-}
-
 test "a refusal goes once the field shows another value" {
   tab = open_tab("/")
   tab.click("Policy")
