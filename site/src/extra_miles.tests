@@ -61,6 +61,17 @@ test "on a day with no business miles, they're all private" {
   expect verdict(tab) == "£0.00: 0 + 60 + 5 = 65"
 }
 
+test "both trips of a day with a call-out count toward the tenth" {
+  tab = open_day_in_her_table()
+  click_each(tab, ["Office", "A meeting or a job", "Home", "Home, then called out"])
+  tell_day_at(tab, "Acme")
+  expect verdict(tab) == "£7.20: 40 + 40 + 0 = 80"
+  set_extra(tab, "9")
+  expect verdict(tab) == "£8.64: 48 + 40 + 1 = 89"
+  tab.click("Company fuel card")
+  expect verdict(tab) == "£6.15: 48 + 40 + 1 = 89"
+}
+
 test "they can be given before the day has its distances, and an errand doesn't raise the tenth" {
   tab = open_day_in_her_table()
   tell_nursery_run(tab)
@@ -208,6 +219,14 @@ test "the comparison has them both with and without the errands" {
   )
   tab.click("Company fuel card")
   expect tab.is_visible("Your personal stops added 5 miles. Without them you would owe £4.80.")
+}
+
+test "a new deduction changes the figures and the strip together" {
+  tab = open_acme_with_extra("10")
+  click_each(tab, ["Policy", "Pay the shorter distance", "The day"])
+  expect verdict(tab) == "£9.72: 54 + 12 + 4 = 70" and strip_totals(tab) == ["70 miles"]
+  expect List.filled_by(tab.count(css(".run")), at => tab.name_of(css(".run:nth-child({at + 1})")))
+    == ["6 commuting", "48 business", "6 commuting", "6 business", "4 private"]
 }
 
 test "a day of nothing but errands is compared with not driving at all" {

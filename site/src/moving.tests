@@ -6,7 +6,7 @@ import ./driver {
   stop_names, tell_day_at, waiting_days, year_total,
 }
 import ./old_saves { old_day, old_logbook }
-import ./own_driver { open_day_in_her_table }
+import ./own_driver { give, open_day_in_her_table }
 import ./words
 
 with test_tabs
@@ -230,6 +230,19 @@ test "a day can't be moved or copied to tomorrow until that has come" {
   wait(22h)
   tab.click(choice)
   expect logged_days(tab)[0] == "Tue 2 Mar 2027: £7.56" and logged_days(tab).size == days
+}
+
+test "a day can't be moved or copied until it has all its distances" {
+  tab = open_day_in_her_table()
+  log_day_at(tab, "Acme", "2027-02-22")
+  click_each(tab, ["Logbook", "Open Mon 22 Feb 2027", "Add a stop on the way home"])
+  tell_day_at(tab, "Crane")
+  set_field(tab, "Date", "2027-02-23")
+  expect card(tab)[1] == "It can't be moved or copied until it has all its distances."
+  expect tab.is_disabled("Move it") and tab.is_disabled("Log it on both dates")
+  give(tab, "Acme to Crane", "9")
+  tab.click("Move it")
+  expect logged_days(tab) == ["Tue 23 Feb 2027: £7.92"]
 }
 
 test "a future day that an earlier release left on the screen can be moved, and the move undone" {

@@ -1,6 +1,7 @@
 import test_tabs { BrowserTab, css, role }
 import ./driver {
-  add_job, click_each, has_map, log_day_at, logged_days, open_day_in_sample, stop_names, verdict,
+  add_job, click_each, has_map, log_day_at, logged_days, open_day_in_sample, stop_names,
+  tell_day_at, verdict,
 }
 import ./own_driver {
   add_place, asked_for, give, open_day_in_her_table, open_job_at_acme, refusals, tell_nursery_run,
@@ -111,6 +112,21 @@ test "a day's table is chosen before its first stop, and hers can be set up ther
   expect verdict(tab) == "£0.00: 0 + 26 + 0 = 26" and tab.is_enabled("Replace it with this")
   tab.click("Start a new day")
   expect not has_map(tab)
+}
+
+test "the table that she chose stays with its day, and doesn't pass to the next" {
+  tab = open_day_in_her_table()
+  tab.click("The sample county")
+  tab.reload()
+  expect has_map(tab)
+  add_job(tab, "Kestrel Foods")
+  tab.click("Remove stop 1, Kestrel Foods")
+  expect has_map(tab)
+  tell_day_at(tab, "Kestrel Foods")
+  tab.click("Start a new day")
+  expect not has_map(tab)
+  tab.click("Go back to Mon 1 Mar 2027")
+  expect has_map(tab) and verdict(tab) == "£7.56: 42 + 26 + 0 = 68"
 }
 
 test "setting up her table doesn't take over a sample stop that's half told" {

@@ -1,5 +1,7 @@
 import test_tabs { BrowserTab, css }
-import ./driver { click_each, log_day_at, logged_days, open_day_in_sample, set_field, tell_day_at, verdict }
+import ./driver {
+  click_each, log_day_at, logged_days, open_day_in_sample, set_field, tell_day_at, verdict,
+}
 
 with test_tabs
 

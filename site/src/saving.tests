@@ -1,9 +1,10 @@
 import test_tabs { BrowserTab, css, open_blank_tab, role }
 import ./driver {
-  buttons, click_each, everything_saved, log_day_at, open_day_in_sample, set_field, tell_school_run,
-  verdict,
+  buttons, click_each, everything_saved, log_day_at, open_day_in_sample, set_field, tell_day_at,
+  tell_school_run, verdict,
 }
 import ./old_saves { old_day, old_logbook }
+import ./own_driver { open_day_in_her_table }
 
 with test_tabs
 
@@ -48,6 +49,22 @@ test "what an earlier release saved is still there, and can be added to" {
   expect verdict(tab) == "£30.60: 68 + 0 + 12 = 80"
   tab.click("Logbook")
   expect tab.texts(css("td strong")) == ["£30.60", "£30.60"] and tab.count(css(".lost")) == 0
+}
+
+test "a policy that an earlier release left unreadable is warned of until she sets one" {
+  unreadable = `{"first_rate":-5}`
+  tab = open_day_in_her_table()
+  tab.store(:local, "policy", unreadable)
+  tab.reload()
+  expect tab.texts(css(".lost"))
+    == ["Your saved policy couldn't be read, so the sample is being used."]
+  tab.click("Policy")
+  set_field(tab, "Up to the threshold", "20")
+  expect tab.count(css(".lost")) == 0
+  tab.reload()
+  expect tab.count(css(".lost")) == 0 and tab.stored(:local, "policy") == unreadable
+  tell_day_at(tab, "Acme")
+  expect verdict(tab) == "£8.00: 40 + 20 + 0 = 60"
 }
 
 test "whatever a button does to her saved work can be undone" {

@@ -1,7 +1,10 @@
 import test_tabs
 import ../driver { click_each, open_day_in_sample, set_field }
+import ../own_driver { open_day_in_her_table }
 
-test "the claim can be copied with its reasons" with test_tabs {
+with test_tabs
+
+test "the claim can be copied with its reasons" {
   tab = open_day_in_sample()
   set_field(tab, "Date", "2027-01-08")
   click_each(tab, [
@@ -23,4 +26,14 @@ test "the claim can be copied with its reasons" with test_tabs {
     16 miles of business at 18p: £2.88
     Total to claim: £2.88
     """
+}
+
+test "an example is copied as one, with what its own fuel switch says is owed" {
+  tab = open_day_in_her_table()
+  click_each(tab, ["Examples", "Lunch on the way", "Company fuel card", "Copy with the reasons"])
+  copied = tab.copied() else panic("it was copied")
+  lines = copied.lines()
+  expect lines[0] == "An example"
+    and lines[1] == "34 business + 26 commuting + 2 private = 62 miles"
+  expect lines.last() == "Total owed: £4.20"
 }

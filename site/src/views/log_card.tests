@@ -1,9 +1,10 @@
 import test_tabs { open_blank_tab, wait }
 import ../driver {
-  click_each, log_day_at, logged_days, open_day_in_sample, question, set_field, tell_day_at,
-  tell_school_run, verdict,
+  click_each, log_day_at, logged_days, open_day_in_sample, question, set_field, stop_names,
+  tell_day_at, tell_school_run, verdict,
 }
 import ../old_saves { old_logbook }
+import ../own_driver { open_day_in_her_table }
 
 with test_tabs
 
@@ -18,6 +19,25 @@ test "a date that's already logged is only replaced knowingly, and that can be u
   expect tab.is_visible("This day is in your logbook.")
   tab.click("Undo that")
   expect tab.is_visible("Your logbook has a different day for Fri 8 Jan 2027.")
+}
+
+test "a notice says what was replaced, corrected or removed, and a removed day can be logged again" {
+  tab = open_day_in_her_table()
+  log_day_at(tab, "Acme", "2027-02-22")
+  click_each(tab, ["Logbook", "Open Mon 22 Feb 2027"])
+  set_field(tab, "Extra miles", "4")
+  tab.click("Replace it with this")
+  expect tab.is_visible("Replaced Mon 22 Feb 2027.")
+
+  click_each(tab, ["Distances", "Open Acme"])
+  tab.type("Acme to Home", "25")
+  tab.type("Acme to Office", "20")
+  click_each(tab, ["Save corrections", "The day"])
+  expect tab.is_visible("Corrected 2 distances.") and verdict(tab) == "£6.12: 34 + 20 + 0 = 54"
+
+  click_each(tab, ["Logbook", "Remove Mon 22 Feb 2027", "The day"])
+  expect tab.is_visible("Removed Mon 22 Feb 2027.")
+  expect stop_names(tab) == ["Acme"] and tab.is_enabled("Log this day")
 }
 
 test "setting the date in the middle of a stop keeps the question" {

@@ -1,5 +1,7 @@
 import test_tabs { BrowserTab, css, open_tab, wait }
-import ../driver { click_each, log_day_at, open_day_in_sample, set_field, stop_names, tell_school_run, verdict }
+import ../driver {
+  click_each, log_day_at, open_day_in_sample, set_field, stop_names, tell_school_run, verdict,
+}
 
 with test_tabs
 

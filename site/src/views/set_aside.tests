@@ -1,8 +1,9 @@
 import test_tabs { BrowserTab, css }
 import ../driver {
-  click_each, log_day_at, logged_days, open_day_in_sample, set_field, stop_names, tell_day_at,
+  card, click_each, log_day_at, logged_days, open_day_in_sample, set_field, stop_names, tell_day_at,
   tell_school_run, waiting_days,
 }
+import ../own_driver { open_day_in_her_table }
 
 with test_tabs
 
@@ -51,4 +52,24 @@ test "starting a new day keeps one that isn't logged, until it is" {
   expect stop_names(tab).is_empty() and tab.value("Date") == "2027-03-01"
   click_each(tab, ["Go back to Mon 22 Feb 2027", "Log this day", "Start a new day"])
   expect not tab.is_visible("Not logged yet") and logged_days(tab) == ["Mon 22 Feb 2027: £7.56"]
+}
+
+test "two days can wait under one date, and logging the first leaves the second waiting" {
+  tab = open_day_in_her_table()
+  for site in ["Acme", "Crane"] {
+    tell_day_at(tab, site, date: "2027-02-22")
+    tab.click("Start a new day")
+  }
+
+  tab.reload()
+  expect waiting_days(tab) == ["Mon 22 Feb 2027: Acme", "Mon 22 Feb 2027: Crane"]
+  click_each(tab, [css(".unlogged:first-of-type .link"), "Log this day"])
+  expect logged_days(tab) == ["Mon 22 Feb 2027: £7.20"]
+  expect waiting_days(tab) == ["Mon 22 Feb 2027: Crane"]
+  tab.click("Go back to Mon 22 Feb 2027")
+  expect card(tab) == [
+    "Your logbook has a different day for Mon 22 Feb 2027.",
+    "Replace it with this",
+    "Start a new day",
+  ]
 }
