@@ -3,7 +3,8 @@ import locale
 import storage
 import time { Date }
 import extra/undo
-import ./desk { Desk, Draft, Trial, read_desk }
+import ./desk { Desk, Trial }
+import ./draft { Draft }
 import ./examples { Example }
 import ./fleet
 import ./log
@@ -17,15 +18,12 @@ import ./rules/policy { Fuel, Policy, YearMiles }
 import ./rules/stops { work_in }
 
 // log.stet says why there are two slots.
-live earlier = storage.slot("desk", first_desk(), from_text: read_desk)
+live earlier = storage.slot("desk", first_desk().to_saved())
 
-live saved_desk = storage.slot(
-  "desk",
-  @earlier.value,
-  from_text: read_desk,
-  area: :unsent,
-  on.outside_change: forget_own_steps(),
-)
+live saved_desk =
+  storage.slot("desk", @earlier.value, area: :unsent, on.outside_change: forget_own_steps())
+
+live desk = Desk.from_saved(@saved_desk.value)
 
 pub var today = date_now()
 var asking: Interview? = none
@@ -43,20 +41,20 @@ live is_asking_of_sample =
 
 live usual_source: Source = if log.is_set_up and not @is_asking_of_sample { :own } else { :sample }
 
-live own_day = if @saved_desk.value.own_day.stops.is_empty() {
-  Day(source: @saved_desk.value.source else @usual_source)
+live own_day = if @desk.shown().day.stops.is_empty() {
+  Day(source: @desk.source else @usual_source)
 } else {
-  @saved_desk.value.own_day
+  @desk.shown().day
 }
 
-pub live trial = @saved_desk.value.trial
+pub live trial = @desk.trial
 pub live day = @trial?.day else @own_day
 pub live distances = distances_for(log.own_distances, @day)
-pub live date = @saved_desk.value.date else @today
+pub live date = @desk.shown().date(@today)
 pub live policy = Policy { ..fleet.policy, fuel: @trial?.fuel else fleet.policy.fuel }
 pub live miles_before: Size = @trial?.miles_before else log.book.miles_before(@policy, @date)
-pub live set_aside = @saved_desk.value.set_aside.filter(it => not log.book.has(it.entry()))
-pub live logged_elsewhere = @saved_desk.value.draft(@today).logged_elsewhere(log.book)
+pub live set_aside = @desk.waiting(log.book, @today)
+pub live logged_elsewhere = @desk.shown().logged_elsewhere(log.book, @today)
 pub live can_undo = @history.can_undo()
 pub live can_redo = @history.can_redo()
 pub live work_stops = work_in(@day.stops)
@@ -64,7 +62,7 @@ pub live extra_without_errands = extra_miles_with(@work_stops, @day.extra_miles)
 pub live gaps = needs.gaps(@distances, @day.stops)
 
 // This changes when another day comes on the screen, but not when a day's answers do.
-pub live day_key = @trial?.example.name else "{@saved_desk.value.id}"
+pub live day_key = @trial?.example.name else "{@desk.shown().id}"
 
 // `extra` is how her extra miles divide, which are in none of the trips.
 pub data Figures {
@@ -140,21 +138,36 @@ task follow_the_calendar {
   }
 }
 
-fn first_desk() -> Desk { Desk { own_day: Day(), id: 1, trial: trial_of(:school_run) } }
+fn first_desk() -> Desk { Desk(trial_of(:school_run)) }
 
 fn trial_of(example: Example) -> Trial {
   Trial { example, day: example.day(), miles_before: example.miles_before }
 }
 
-// An open question refers to a stop by its position, so any change to the desk ends it.
-fn set_desk(desk: Desk) {
-  @today = date_now()  // Or a day that's told just after midnight would seem to be in the future.
-  @asking = none
-  if desk == @saved_desk.value { return }
-  @history.record(@saved_desk.value)
-  @unused_id = max(@unused_id, max(@saved_desk.value.unused_id(), desk.unused_id()))
-  @saved_desk.set(desk)
+fn desk_after(change: fn(edit Desk)) -> Desk {
+  var changed = copy @desk
+  change(edit changed)
+  changed
 }
+
+// One step for Undo. The stops don't move, so the open question can stay.
+fn change_details(change: fn(edit Desk)) {
+  changed = desk_after(change)
+  @today = date_now()  // Or a day that's told just after midnight would seem to be in the future.
+  if changed == @desk { return }
+  @history.record(@desk)
+  @unused_id = max(@unused_id, max(@desk.unused_id(), changed.unused_id()))
+  @saved_desk.set(changed.to_saved())
+}
+
+// An open question refers to a stop by its position, so any other step ends it.
+fn change_desk(change: fn(edit Desk)) {
+  change_details(change)
+  @asking = none
+}
+
+// A change that only follows the logbook isn't a step for Undo.
+fn follow_logbook(change: fn(edit Desk)) { @saved_desk.set(desk_after(change).to_saved()) }
 
 // Once another tab has changed the desk, an Undo here would erase its work.
 fn forget_own_steps() {
@@ -171,132 +184,106 @@ fn still_asking(change: fn()) {
 
 // A step from before "Undo that" lacks the day that it took out of the logbook, so any of `kept`
 // that's missing is put back.
-fn restore(take desk: Desk, kept: [Draft]) {
+fn restore(take step: Desk, kept: [Draft]) {
   for draft in kept {
-    if not draft.day.stops.is_empty() and not desk.has_id(draft.id) {
-      desk.take_back(draft, log.book, @today)
+    if not draft.day.stops.is_empty() and not step.has_id(draft.id) {
+      step.take_back(draft, log.book, @today)
     }
   }
 
-  desk.keep_origins(@saved_desk.value)
-  still_asking(() => @saved_desk.set(desk))
+  step.keep_origins(@desk)
+  still_asking(() => @saved_desk.set(step.to_saved()))
 }
 
 // The day on the screen isn't kept, since the step may be the one that began it.
 pub fn undo_step() {
-  var desk = copy @saved_desk.value
-  if @history.undo(edit desk) { restore(desk, @set_aside) }
+  var step = copy @desk
+  if @history.undo(edit step) { restore(step, @set_aside) }
 }
 
 pub fn redo_step() {
-  var desk = copy @saved_desk.value
-  kept = @set_aside.filter(it => not @discarded.has(it)) + [desk.draft(@today)]
-  if @history.redo(edit desk) { restore(desk, kept) }
+  var step = copy @desk
+  kept = @set_aside.filter(it => not @discarded.has(it)) + [step.shown()]
+  if @history.redo(edit step) { restore(step, kept) }
 }
 
-fn set_day(changed: Day) { set_desk(desk_with(changed)) }
+fn set_day(changed: Day) { change_desk(it => put_day(edit it, changed)) }
 
-fn desk_with(changed: Day) -> Desk {
-  var desk = copy @saved_desk.value
+fn put_day(edit desk: Desk, changed: Day) {
   if edit desk.trial is some(shown) {
     shown.day = changed
   } else {
     // `today` can be a minute behind, and more just after the device has slept.
     desk.change_day(changed, date_now())
   }
-
-  desk
 }
 
-pub fn show_own_day() { set_desk(Desk { ..@saved_desk.value, trial: none }) }
+pub fn show_own_day() { change_desk(it => it.trial = none) }
 
 // This only matters until the day's first stop.
-pub fn choose_table(source: Source) { set_desk(Desk { ..@saved_desk.value, source }) }
+pub fn choose_table(source: Source) { change_desk(it => it.source = source) }
 
-pub fn show_example(example: Example) {
-  set_desk(Desk { ..@saved_desk.value, trial: trial_of(example) })
-}
+pub fn show_example(example: Example) { change_desk(it => it.trial = trial_of(example)) }
 
 // The example's stops go back to how they began. The fuel switch and the extra miles stay.
 pub fn restore_example() {
   shown = @trial else return
   var restored = Trial { ..trial_of(shown.example), fuel: shown.fuel }
   restored.day.set_extra_miles(shown.day.extra_miles)
-  set_desk(Desk { ..@saved_desk.value, trial: restored })
+  change_desk(it => it.trial = restored)
 }
 
-pub fn start_new_day() {
-  var desk = copy @saved_desk.value
-  desk.start_new_day(log.book, @today)
-  set_desk(desk)
-}
+pub fn start_new_day() { change_desk(it => it.start_new_day(log.book, @today)) }
 
-pub fn open_day(chosen: Draft) {
-  var desk = copy @saved_desk.value
-  desk.open(chosen, log.book, @today)
-  set_desk(desk)
-}
+pub fn open_day(chosen: Draft) { change_desk(it => it.open(chosen, log.book, @today)) }
 
 // The logbook keeps its own copy until she replaces it.
 pub fn open_logged_day(logged_on: Date) {
   logged = log.book.day_on(logged_on) else return
-  (entry, shown) = (Entry { date: logged_on, day: logged }, @saved_desk.value.draft(@today))
-  id = if shown.entry() == entry { shown.id } else { @saved_desk.value.unused_id() }
-  open_day(Draft { date: logged_on, day: logged, id, origin: entry })
+  (entry, shown) = (Entry { date: logged_on, day: logged }, @desk.shown())
+  id = if shown.entry(@today) == entry { shown.id } else { @desk.unused_id() }
+  open_day(Draft { id, day: logged, dating: :chosen(logged_on), origin: entry })
 }
 
 pub action log_day(is_move: Bool = false) {
   overlap if running
 
-  (draft, elsewhere) = (@saved_desk.value.draft(@today), @logged_elsewhere)
+  (draft, elsewhere) = (@desk.shown().with_fixed_date(@today), @logged_elsewhere)
+  entry = draft.entry(@today)
   @today = date_now()
-  change = log.add(draft.entry(), @today, if is_move { elsewhere } else { none }) else return
+  change = log.add(entry, @today, if is_move { elsewhere } else { none }) else return
 
-  // This follows the logbook, so it isn't a step for Undo.
-  @saved_desk.set(Desk { ..@saved_desk.value, origin: draft.entry() })
+  follow_logbook(it => it.mark_logged(entry))
   if not await log.offer_undo(change) { return }
 
   // A move or a copy is offered again, even if she has gone on to another day.
-  if elsewhere is not none and @saved_desk.value.origin != draft.entry() {
-    open_day(Draft { ..draft, id: @saved_desk.value.unused_id() })
+  if elsewhere is not none and @desk.shown().origin != entry {
+    open_day(Draft { ..draft, id: @desk.unused_id() })
   } else {
     take_back(draft)
   }
 }
 
-// This follows the logbook too. If the day has to wait, Undo mustn't take it for an earlier one.
+// If the day has to wait, Undo mustn't take it for an earlier one.
 fn take_back(unlogged: Draft) {
-  var desk = copy @saved_desk.value
-  id = max(@unused_id, desk.unused_id())
+  id = max(@unused_id, @desk.unused_id())
   @unused_id = id + 1
-  desk.take_back(Draft { ..unlogged, id }, log.book, @today)
-  @saved_desk.set(desk)
+  follow_logbook(it => it.take_back(Draft { ..unlogged, id }, log.book, @today))
 }
 
-// The stops don't move, so the open question can stay.
-fn change_details(desk: Desk) {
-  open = @asking
-  set_desk(desk)
-  @asking = open
-}
-
-pub fn set_date(chosen: Date) {
-  var desk = copy @saved_desk.value
-  desk.choose_date(chosen)
-  change_details(desk)
-}
+pub fn set_date(chosen: Date) { change_details(it => it.choose_date(chosen)) }
 
 pub fn set_extra_miles(miles: ExtraMiles) {
   // Another tab may have removed the last stop while she was typing.
   if @day.stops.is_empty() { return }
   var changed = copy @day
   changed.set_extra_miles(miles)
-  change_details(desk_with(changed))
+  change_details(it => put_day(edit it, changed))
 }
 
 pub fn discard(unwanted: Draft) {
   @discarded.push(unwanted)
-  change_details(Desk { ..@saved_desk.value, set_aside: @set_aside.filter(it => it != unwanted) })
+  change_details(it => it.discard(unwanted, log.book, @today))
 }
 
 // An example has a year of its own, so playing with it leaves her logbook alone.
@@ -304,12 +291,12 @@ pub live opening_miles = @trial?.miles_before else log.book.opening_miles(tax_ye
 
 pub fn set_opening_miles(miles: YearMiles) {
   shown = @trial else return log.set_opening_miles(tax_year(@date), miles)
-  change_details(Desk { ..@saved_desk.value, trial: Trial { ..shown, miles_before: miles } })
+  change_details(it => it.trial = Trial { ..shown, miles_before: miles })
 }
 
 pub fn set_fuel(fuel: Fuel) {
   shown = @trial else return fleet.change_policy(it => it.fuel = fuel)
-  change_details(Desk { ..@saved_desk.value, trial: Trial { ..shown, fuel } })
+  change_details(it => it.trial = Trial { ..shown, fuel })
 }
 
 pub fn ask(next: Interview) { @asking = next }

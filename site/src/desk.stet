@@ -1,106 +1,93 @@
 // What she's working on, which isn't in the logbook until she logs it.
-import json { Json }
 import time { Date }
+import ./draft { Dating, Draft }
 import ./examples { Example }
 import ./rules/day { Day, Source }
 import ./rules/logbook { Entry, Logbook }
 import ./rules/policy { Fuel, YearMiles }
 
+part saved_desk
+
 // An example, with whatever has been changed in it. It has no `fuel` until she presses the switch.
 pub data Trial { example: Example, day: Day, miles_before: YearMiles, fuel: Fuel? = none }
 
-// A day of her own. Its `id` tells it from the desk's others, until it's emptied and told afresh.
-// `origin` is the logbook's entry for it, as of when she last logged or opened it.
-pub data Draft { date: Date, day: Day, id: Int = 0, origin: Entry? = none }
+// The first of `drafts` is her day on the screen, and the rest are those that she left unlogged.
+// `source` is the table that her day is to use while it has no stops, if that's been settled.
+// An example lies on top of her day, so looking at one never loses her answers.
+pub type Desk { drafts: List<Draft>, pub source: Source? = none, pub trial: Trial? }
+  claim not @drafts.is_empty()
+  // A day that waits keeps its date, however long that is.
+  claim every at in 1..@drafts.size { @drafts[at].dating is :chosen(_) }
 
-pub fn Draft.entry(self) -> Entry { Entry { date: @date, day: @day } }
+pub fn Desk.new(trial: Trial) -> Desk { Desk { drafts: [Draft { id: 1 }], trial } }
 
-// Where the logbook still has this day, if that's under another date.
-pub fn Draft.logged_elsewhere(self, book: Logbook) -> Entry? {
-  origin = try @origin
-  if origin.date != @date and book.has(origin) { origin } else { none }
+pub fn Desk.shown(self) -> read Draft { @drafts[0] }
+
+fn Desk.set_aside(self) -> [Draft] { @drafts[1..] }
+
+// A day that's set aside stops waiting while the logbook has the same one.
+pub fn Desk.waiting(self, book: Logbook, today: Date) -> List<Draft> {
+  claim every draft in result { draft.dating is :chosen(_) }
+
+  @set_aside().filter(it => not book.has(it.entry(today)))
 }
 
-// An example lies on top of her own day, so looking at one never loses her answers. While her day
-// has no stop and she has chosen no date, it has none, and is taken to be today.
-// `is_dated_by_stop` means that she didn't choose the date, which came with the first stop.
-// `source` is the table that it's to use while it has no stops, if that's been settled.
-// `id` and `origin` are that day's. `set_aside` has the unlogged days that she left for another.
-pub data Desk {
-  own_day: Day,
-  date: Date? = none,
-  is_dated_by_stop: Bool = false,
-  source: Source? = none,
-  id: Int = 0,
-  origin: Entry? = none,
-  trial: Trial?,
-  set_aside: List<Draft> = [],
-}
+pub fn Desk.unused_id(self) -> Int { (@drafts.map(it => it.id).max() else 0) + 1 }
 
-pub Desk is Json
-
-// Earlier releases saved no ids or origins. If the logbook has such a desk's day, it's taken to be
-// the one that she logged.
-pub fn read_desk(saved: Str) -> Desk? {
-  var desk = try json.try_decode<Desk>(saved)
-  if desk.id == 0 {
-    desk.id = 1
-    desk.origin = desk.date.map(date => Entry { date, day: desk.own_day })
-    for at in 0..desk.set_aside.size { desk.set_aside[at].id = at + 2 }
-  }
-
-  desk
-}
-
-pub fn Desk.draft(self, today: Date) -> Draft {
-  Draft { date: @date else today, day: @own_day, id: @id, origin: @origin }
-}
-
-pub fn Desk.unused_id(self) -> Int { max(@id, @set_aside.map(it => it.id).max() else 0) + 1 }
-
-pub fn Desk.has_id(self, id: Int) -> Bool { id == @id or @set_aside.any(it => it.id == id) }
-
-// Every day of her own that's on the desk.
-spec fn Desk.days(self, today: Date) -> [Draft] { @set_aside + [@draft(today)] }
+pub fn Desk.has_id(self, id: Int) -> Bool { @drafts.any(it => it.id == id) }
 
 spec fn Desk.keeps_unlogged(self, before: Desk, book: Logbook, today: Date) -> Bool {
-  every draft in before.days(today) {
-    draft.day.stops.is_empty() or book.has(draft.entry()) or @days(today).has(draft)
+  every draft in before.drafts {
+    draft.day.stops.is_empty() or book.has(draft.entry(today)) or any kept in @drafts {
+      kept.entry(today) == draft.entry(today)
+        and kept.id == draft.id
+        and kept.origin == draft.origin
+    }
   }
 }
 
 spec fn Desk.chosen_date(self) -> Date? {
-  if @is_dated_by_stop { none } else { @date }
+  if @shown().dating is :chosen(date) { date } else { none }
 }
 
 pub fn Desk.choose_date(edit self, date: Date) {
-  claim @chosen_date() == date
-  claim identical(self, Desk { ..old self, date: @date, is_dated_by_stop: @is_dated_by_stop })
+  claim @shown() == Draft { ..(old self).shown(), dating: :chosen(date) }
+  claim identical(@set_aside(), (old self).set_aside())
+  claim identical(self, Desk { ..old self, drafts: @drafts })
 
-  (@date, @is_dated_by_stop) = (date, false)
+  @drafts[0].dating = :chosen(date)
 }
 
 // Every answer about her own day comes through here.
 pub fn Desk.change_day(edit self, changed: Day, today: Date) {
-  claim @own_day == changed and identical(@set_aside, old @set_aside)
+  spec before = (old self).shown()
+  claim @shown().day == changed and identical(@set_aside(), (old self).set_aside())
 
   // Whatever she tells on a day with no stops is a new drive. Its id is new too, so that Undo
   // doesn't take the earlier drive for it. Any other change leaves it the same drive.
-  claim if (old @own_day).stops.is_empty() {
-    @origin is none and every draft in (old self).days(today) { draft.id != @id }
+  claim if before.day.stops.is_empty() {
+    @shown().origin is none and every draft in old @drafts { draft.id != @shown().id }
   } else {
-    @origin == old @origin and @id == old @id
+    @shown().origin == before.origin and @shown().id == before.id
   }
 
   // A day with stops keeps its date, or takes today's. One with none has only a date that she
   // chose.
   claim @chosen_date() == (old self).chosen_date()
-  claim @date == if changed.stops.is_empty() { @chosen_date() } else { some(old @date else today) }
+  claim @shown().dating.date()
+    == if changed.stops.is_empty() { @chosen_date() } else { some(before.date(today)) }
 
-  if @own_day.stops.is_empty() { (@id, @origin) = (@unused_id(), none) }
-  if @date is none { @is_dated_by_stop = true }
-  (@own_day, @date, @source) = (changed, @date else today, changed.source)
-  if changed.stops.is_empty() and @is_dated_by_stop { @date = none }
+  new_id = @unused_id()
+  edit draft = @drafts[0]
+  if draft.day.stops.is_empty() { (draft.id, draft.origin) = (new_id, none) }
+  draft.day = changed
+  draft.dating = match draft.dating {
+    :chosen(date) => :chosen(date)
+    _ if changed.stops.is_empty() => :undated
+    _ => :by_stop(draft.date(today))
+  }
+
+  @source = changed.source
 }
 
 // Only the claim below calls this. It presses the card's first button, which moves a day if it can.
@@ -108,8 +95,8 @@ fn told_and_logged(desk: Desk, told: Day, date: Date, book: Logbook, today: Date
   var telling = desk, changed = book
   telling.change_day(told, today)
   telling.choose_date(date)
-  draft = telling.draft(today)
-  _ = changed.log(draft.entry(), today, draft.logged_elsewhere(book))
+  draft = telling.shown()
+  _ = changed.log(draft.entry(today), today, draft.logged_elsewhere(book, today))
   changed
 }
 
@@ -120,7 +107,7 @@ pub proof fn a_new_drive_removes_no_other_day(
   book: Logbook,
   today: Date,
 ) {
-  require desk.own_day.stops.is_empty()
+  require desk.shown().day.stops.is_empty()
   claim every other: Date {
     other == date
       or told_and_logged(desk, told, date, book, today).day_on(other) == book.day_on(other)
@@ -128,84 +115,93 @@ pub proof fn a_new_drive_removes_no_other_day(
 }
 
 pub fn Desk.open(edit self, chosen: Draft, book: Logbook, today: Date) {
-  claim @draft(today) == chosen and @chosen_date() == chosen.date and @trial is none
+  claim @shown() == Draft { ..chosen, dating: :chosen(chosen.date(today)) } and @trial is none
 
   // Looking at one day never loses the answers of another, or where it was logged.
   claim @keeps_unlogged(old self, book, today)
 
   // A day that's blank or logged doesn't wait.
-  claim every draft in @set_aside {
-    not draft.day.stops.is_empty() and not book.has(draft.entry())
+  claim every draft in @set_aside() {
+    not draft.day.stops.is_empty() and not book.has(draft.entry(today))
   }
 
-  @set_aside.push(@draft(today))
-  @set_aside.retain(it => it != chosen and not it.day.stops.is_empty() and not book.has(it.entry()))
-  (@own_day, @id, @origin) = (chosen.day, chosen.id, chosen.origin)
-  @choose_date(chosen.date)
-  @trial = none
+  @switch_to(chosen.with_fixed_date(today), book, today)
 }
 
 pub fn Desk.start_new_day(edit self, book: Logbook, today: Date) {
-  claim @own_day.stops.is_empty()
-    and @date is none
+  claim @shown().day.stops.is_empty()
+    and @shown().dating == :undated
+    and @shown().origin is none
     and @source is none
-    and @origin is none
     and @trial is none
   claim @keeps_unlogged(old self, book, today)
 
-  @open(Draft { date: today, day: Day(), id: @unused_id() }, book, today)
-  (@date, @source) = (none, none)
+  @switch_to(Draft { id: @unused_id() }, book, today)
+  @source = none
 }
+
+fn Desk.switch_to(edit self, next: Draft, book: Logbook, today: Date) {
+  left = @set_aside() + [@shown().with_fixed_date(today)]
+  @drafts = [next] + left.filter(
+    it => it != next and not it.day.stops.is_empty() and not book.has(it.entry(today))
+  )
+  @trial = none
+}
+
+pub fn Desk.discard(edit self, unwanted: Draft, book: Logbook, today: Date) {
+  @drafts = [@shown()] + @waiting(book, today).filter(it => it != unwanted)
+}
+
+// The day on the screen has been logged as `entry`.
+pub fn Desk.mark_logged(edit self, entry: Entry) { @drafts[0].origin = entry }
 
 // "Undo that" has taken back the logging of `unlogged`, and `book` is the logbook after it.
 pub fn Desk.take_back(edit self, unlogged: Draft, book: Logbook, today: Date) {
-  spec entry = unlogged.entry()
+  spec logged = unlogged.entry(today)
 
   // Its answers are never lost. They're under their date, on the desk or in the logbook, unless
   // this very drive has them under another: the one it was moved from, or one she has since chosen.
-  claim book.has(entry)
-    or (any draft in @days(today) {
-      draft.date == entry.date and draft.day.has_same_answers(entry.day)
+  claim book.has(logged)
+    or (any draft in @drafts {
+      draft.date(today) == logged.date and draft.day.has_same_answers(logged.day)
     })
     or (unlogged.origin is some(origin)
       and book.has(origin)
-      and origin.day.has_same_answers(entry.day))
-    or any draft in (old self).days(today) {
-      draft.origin == entry and draft.day.has_same_answers(entry.day)
+      and origin.day.has_same_answers(logged.day))
+    or any draft in old @drafts {
+      draft.origin == logged and draft.day.has_same_answers(logged.day)
     }
 
   // The day on the screen stays there, and those that were waiting keep their dates and answers.
-  claim identical(self, Desk { ..old self, origin: @origin, set_aside: @set_aside })
-  claim @set_aside.size >= old @set_aside.size
-    and every at, draft in old @set_aside { @set_aside[at].entry() == draft.entry() }
-
-  is_kept = book.has(unlogged.entry())
-    or (unlogged.logged_elsewhere(book)?.day.has_same_answers(unlogged.day) else false)
-    or @draft(today).stands_for(unlogged.entry())
-    or @set_aside.any(it => it.stands_for(unlogged.entry()))
-
-  if @origin == unlogged.entry() { @origin = unlogged.origin }
-  for edit draft in @set_aside {
-    if draft.origin == unlogged.entry() { draft.origin = unlogged.origin }
+  claim identical(self, Desk { ..old self, drafts: @drafts })
+  claim @drafts.size >= old @drafts.size and every at, draft in old @drafts {
+    @drafts[at] == Draft { ..draft, origin: @drafts[at].origin }
   }
 
-  if not is_kept { @set_aside.push(unlogged) }
+  entry = unlogged.entry(today)
+  is_kept = book.has(entry)
+    or (unlogged.logged_elsewhere(book, today)?.day.has_same_answers(entry.day) else false)
+    or @drafts.any(it => stands_for(it, entry, today))
+
+  for edit draft in @drafts {
+    if draft.origin == entry { draft.origin = unlogged.origin }
+  }
+
+  if not is_kept { @drafts.push(unlogged.with_fixed_date(today)) }
 }
 
 // If she has only changed its date, it would be claimed twice if it waited under the old one too.
-fn Draft.stands_for(self, entry: Entry) -> Bool {
-  @day.has_same_answers(entry.day) and (@date == entry.date or @origin == entry)
+fn stands_for(draft: Draft, entry: Entry, today: Date) -> Bool {
+  draft.day.has_same_answers(entry.day)
+    and (draft.date(today) == entry.date or draft.origin == entry)
 }
 
 // Undo and Redo bring back a day's answers but not the logbook, so they mustn't bring back where
 // the day used to be logged.
 pub fn Desk.keep_origins(edit self, latest: Desk) {
-  @origin = latest.origin_of(@id, @origin)
-  for edit draft in @set_aside { draft.origin = latest.origin_of(draft.id, draft.origin) }
-}
-
-fn Desk.origin_of(self, id: Int, otherwise: Entry?) -> Entry? {
-  if id == @id { return @origin }
-  waiting = @set_aside.first_where(it => it.id == id) else return otherwise
-  waiting.origin
+  for edit draft in @drafts {
+    if latest.drafts.first_where(it => it.id == draft.id) is some(same) {
+      draft.origin = same.origin
+    }
+  }
 }

@@ -1,7 +1,7 @@
 // The unlogged days that she left for another, and the way back to each.
 import icons { Icon }
 import ../current
-import ../desk { Draft }
+import ../draft { Draft }
 import ../log
 import ../words
 
@@ -13,7 +13,7 @@ pub view SetAside() {
 }
 
 view UnloggedDay(draft: Draft) {
-  live date = words.date(draft.date)
+  live date = words.date(draft.date(current.today))
 
   <div class="unlogged">
     <div>

@@ -1,0 +1,63 @@
+// The desk as every release has saved it, with the day on the screen spread over fields of its own.
+part of desk
+
+import json { Json }
+
+pub data SavedDraft { date: Date, day: Day, id: Int = 0, origin: Entry? = none }
+
+pub data SavedDesk {
+  own_day: Day,
+  date: Date? = none,
+  is_dated_by_stop: Bool = false,
+  source: Source? = none,
+  id: Int = 0,
+  origin: Entry? = none,
+  trial: Trial?,
+  set_aside: List<SavedDraft> = [],
+}
+
+pub SavedDesk is Json
+
+pub fn Desk.to_saved(self) -> SavedDesk {
+  shown = @shown()
+  SavedDesk {
+    own_day: shown.day,
+    date: shown.dating.date(),
+    is_dated_by_stop: shown.dating is :by_stop(_),
+    source: @source,
+    id: shown.id,
+    origin: shown.origin,
+    trial: @trial,
+    set_aside: @set_aside().map(it => {
+      date = it.dating.date() else panic("a day that waits has a date")
+      SavedDraft { date, day: it.day, id: it.id, origin: it.origin }
+    }),
+  }
+}
+
+pub fn Desk.from_saved(take saved: SavedDesk) -> Desk {
+  if saved.id == 0 { saved.add_ids() }
+  dating: Dating = match saved.date {
+    none => :undated
+    some(date) if saved.is_dated_by_stop => :by_stop(date)
+    some(date) => :chosen(date)
+  }
+
+  shown = Draft { id: saved.id, day: saved.own_day, dating, origin: saved.origin }
+  set_aside = saved.set_aside.map(it => Draft {
+    id: it.id,
+    day: it.day,
+    dating: :chosen(it.date),
+    origin: it.origin,
+  })
+
+  Desk { drafts: [shown] + set_aside, source: saved.source, trial: saved.trial }
+}
+
+// The first releases saved no ids or origins. If the logbook has such a desk's day, it's taken to
+// be the one that she logged.
+fn SavedDesk.add_ids(edit self) {
+  @id = 1
+  @origin = @date.map(date => Entry { date, day: @own_day })
+  for at in 0..@set_aside.size { @set_aside[at].id = at + 2 }
+}
