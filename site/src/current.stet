@@ -16,13 +16,10 @@ import ./rules/money { Statement }
 import ./rules/needs
 import ./rules/policy { Fuel, Policy, YearMiles }
 import ./rules/stops { work_in }
+import ./saving { lasting_slot }
 
-// log.stet says why there are two slots.
 live earlier = storage.slot("desk", first_desk().to_saved())
-
-live saved_desk =
-  storage.slot("desk", @earlier.value, area: :unsent, on.outside_change: forget_own_steps())
-
+live saved_desk = lasting_slot("desk", @earlier, on.outside_change: forget_own_steps())
 live desk = Desk.from_saved(@saved_desk.value)
 
 pub var today = date_now()
@@ -31,8 +28,7 @@ var history = undo.History<Desk>.new()
 var unused_id = 0                // No desk in `history` has this id, or a higher one.
 var discarded: List<Draft> = []  // Redo may discard these again.
 
-pub live is_unreadable =
-  @saved_desk.is_unreadable or (@saved_desk.found is none and @earlier.is_unreadable)
+pub live is_unreadable = @saved_desk.is_unreadable
 
 // If she's answering about a sample place when her own table is set up, that day stays the
 // sample's.

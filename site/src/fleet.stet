@@ -2,13 +2,13 @@
 import storage
 import widgets/toasts
 import ./rules/policy { Policy }
+import ./saving { lasting_slot }
 
-// log.stet says why there are two slots.
 live earlier = storage.slot("policy", Policy {})
-live saved = storage.slot("policy", @earlier.value, area: :unsent)
+live saved = lasting_slot("policy", @earlier)
 
 pub live policy = @saved.value
-pub live is_unreadable = @saved.is_unreadable or (@saved.found is none and @earlier.is_unreadable)
+pub live is_unreadable = @saved.is_unreadable
 
 pub fn change_policy(change: pure fn(edit Policy)) { @saved.change(change) }
 

@@ -8,19 +8,18 @@ import ./rules/names { Names }
 import ./rules/names { NameProblem }
 import ./rules/own_table { Correction, OutOfDate, TableChange }
 import ./rules/policy { YearMiles }
+import ./saving { lasting_slot }
 import ./table_words
 import ./words
 
-// Only the area `:unsent` outlasts a browser that's killed. Earlier releases saved in the ordinary
-// one, so what's there stands until the first change, and is never written again.
 live earlier = storage.slot("logbook", Logbook())
-live saved = storage.slot("logbook", @earlier.value, area: :unsent)
+live saved = lasting_slot("logbook", @earlier)
 
 pub live book = @saved.value
 pub live names = @book.own.names
 pub live own_distances = @book.own.distances
 pub live is_set_up = @book.own.is_set_up()
-pub live is_unreadable = @saved.is_unreadable or (@saved.found is none and @earlier.is_unreadable)
+pub live is_unreadable = @saved.is_unreadable
 
 pub fn set_opening_miles(year: Int, miles: YearMiles) {
   @saved.change(it => it.set_opening_miles(year, miles))
