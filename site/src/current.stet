@@ -2,11 +2,11 @@
 import locale
 import storage
 import time { Date }
-import extra/undo
 import ./desk { Desk, Trial }
 import ./draft { Draft }
 import ./examples { Example }
 import ./fleet
+import ./history { History }
 import ./log
 import ./rules/day { Day, ExtraMiles, Source, extra_miles_with }
 import ./rules/interview { Answer, Interview, about_next_stop }
@@ -24,9 +24,7 @@ live desk = Desk.from_saved(@saved_desk.value)
 
 pub var today = date_now()
 var asking: Interview? = none
-var history = undo.History<Desk>.new()
-var unused_id = 0                // No desk in `history` has this id, or a higher one.
-var discarded: List<Draft> = []  // Redo may discard these again.
+var history = History()
 
 pub live is_unreadable = @saved_desk.is_unreadable
 
@@ -152,7 +150,6 @@ fn change_details(change: fn(edit Desk)) {
   @today = date_now()  // Or a day that's told just after midnight would seem to be in the future.
   if changed == @desk { return }
   @history.record(@desk)
-  @unused_id = max(@unused_id, max(@desk.unused_id(), changed.unused_id()))
   @saved_desk.set(changed.to_saved())
 }
 
@@ -168,7 +165,7 @@ fn follow_logbook(change: fn(edit Desk)) { @saved_desk.set(desk_after(change).to
 // Once another tab has changed the desk, an Undo here would erase its work.
 fn forget_own_steps() {
   @asking = none
-  @history.clear()
+  @history.forget_steps()
 }
 
 // If she was being asked where she went next, the question moves to the day's new end.
@@ -178,30 +175,13 @@ fn still_asking(change: fn()) {
   @asking = if was_at_end { about_next_stop(@day) } else { none }
 }
 
-// A step from before "Undo that" lacks the day that it took out of the logbook, so any of `kept`
-// that's missing is put back.
-fn restore(take step: Desk, kept: [Draft]) {
-  for draft in kept {
-    if not draft.day.stops.is_empty() and not step.has_id(draft.id) {
-      step.take_back(draft, log.book, @today)
-    }
-  }
-
-  step.keep_origins(@desk)
-  still_asking(() => @saved_desk.set(step.to_saved()))
+fn go_to(step: Desk?) {
+  if step is some(reached) { still_asking(() => @saved_desk.set(reached.to_saved())) }
 }
 
-// The day on the screen isn't kept, since the step may be the one that began it.
-pub fn undo_step() {
-  var step = copy @desk
-  if @history.undo(edit step) { restore(step, @set_aside) }
-}
+pub fn undo_step() { go_to(@history.undo(@desk, log.book, @today)) }
 
-pub fn redo_step() {
-  var step = copy @desk
-  kept = @set_aside.filter(it => not @discarded.has(it)) + [step.shown()]
-  if @history.redo(edit step) { restore(step, kept) }
-}
+pub fn redo_step() { go_to(@history.redo(@desk, log.book, @today)) }
 
 fn set_day(changed: Day) { change_desk(it => put_day(edit it, changed)) }
 
@@ -210,7 +190,7 @@ fn put_day(edit desk: Desk, changed: Day) {
     shown.day = changed
   } else {
     // `today` can be a minute behind, and more just after the device has slept.
-    desk.change_day(changed, date_now())
+    desk.change_day(changed, date_now(), @history.fresh_id(desk))
   }
 }
 
@@ -229,7 +209,9 @@ pub fn restore_example() {
   change_desk(it => it.trial = restored)
 }
 
-pub fn start_new_day() { change_desk(it => it.start_new_day(log.book, @today)) }
+pub fn start_new_day() {
+  change_desk(it => it.start_new_day(log.book, @today, @history.fresh_id(@desk)))
+}
 
 pub fn open_day(chosen: Draft) { change_desk(it => it.open(chosen, log.book, @today)) }
 
@@ -237,7 +219,7 @@ pub fn open_day(chosen: Draft) { change_desk(it => it.open(chosen, log.book, @to
 pub fn open_logged_day(logged_on: Date) {
   logged = log.book.day_on(logged_on) else return
   (entry, shown) = (Entry { date: logged_on, day: logged }, @desk.shown())
-  id = if shown.entry(@today) == entry { shown.id } else { @desk.unused_id() }
+  id = if shown.entry(@today) == entry { shown.id } else { @history.fresh_id(@desk) }
   open_day(Draft { id, day: logged, dating: :chosen(logged_on), origin: entry })
 }
 
@@ -252,19 +234,15 @@ pub action log_day(is_move: Bool = false) {
   follow_logbook(it => it.mark_logged(entry))
   if not await log.offer_undo(change) { return }
 
+  // Undo mustn't take it for any day that's on the desk, or has been.
+  unlogged = Draft { ..draft, id: @history.fresh_id(@desk) }
+
   // A move or a copy is offered again, even if she has gone on to another day.
   if elsewhere is not none and @desk.shown().origin != entry {
-    open_day(Draft { ..draft, id: @desk.unused_id() })
+    open_day(unlogged)
   } else {
-    take_back(draft)
+    follow_logbook(it => it.take_back(unlogged, log.book, @today))
   }
-}
-
-// If the day has to wait, Undo mustn't take it for an earlier one.
-fn take_back(unlogged: Draft) {
-  id = max(@unused_id, @desk.unused_id())
-  @unused_id = id + 1
-  follow_logbook(it => it.take_back(Draft { ..unlogged, id }, log.book, @today))
 }
 
 pub fn set_date(chosen: Date) { change_details(it => it.choose_date(chosen)) }
@@ -278,7 +256,7 @@ pub fn set_extra_miles(miles: ExtraMiles) {
 }
 
 pub fn discard(unwanted: Draft) {
-  @discarded.push(unwanted)
+  @history.note_discarded(unwanted)
   change_details(it => it.discard(unwanted, log.book, @today))
 }
 

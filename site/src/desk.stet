@@ -32,7 +32,7 @@ pub fn Desk.waiting(self, book: Logbook, today: Date) -> List<Draft> {
   @set_aside().filter(it => not book.has(it.entry(today)))
 }
 
-pub fn Desk.unused_id(self) -> Int { (@drafts.map(it => it.id).max() else 0) + 1 }
+pub fn Desk.highest_id(self) -> Int { @drafts.map(it => it.id).max() else 0 }
 
 pub fn Desk.has_id(self, id: Int) -> Bool { @drafts.any(it => it.id == id) }
 
@@ -59,7 +59,9 @@ pub fn Desk.choose_date(edit self, date: Date) {
 }
 
 // Every answer about her own day comes through here.
-pub fn Desk.change_day(edit self, changed: Day, today: Date) {
+pub fn Desk.change_day(edit self, changed: Day, today: Date, fresh_id: Int) {
+  proved require not @has_id(fresh_id)
+
   spec before = (old self).shown()
   claim @shown().day == changed and identical(@set_aside(), (old self).set_aside())
 
@@ -77,9 +79,8 @@ pub fn Desk.change_day(edit self, changed: Day, today: Date) {
   claim @shown().dating.date()
     == if changed.stops.is_empty() { @chosen_date() } else { some(before.date(today)) }
 
-  new_id = @unused_id()
   edit draft = @drafts[0]
-  if draft.day.stops.is_empty() { (draft.id, draft.origin) = (new_id, none) }
+  if draft.day.stops.is_empty() { (draft.id, draft.origin) = (fresh_id, none) }
   draft.day = changed
   draft.dating = match draft.dating {
     :chosen(date) => :chosen(date)
@@ -91,9 +92,18 @@ pub fn Desk.change_day(edit self, changed: Day, today: Date) {
 }
 
 // Only the claim below calls this. It presses the card's first button, which moves a day if it can.
-fn told_and_logged(desk: Desk, told: Day, date: Date, book: Logbook, today: Date) -> Logbook {
+fn told_and_logged(
+  desk: Desk,
+  told: Day,
+  date: Date,
+  book: Logbook,
+  today: Date,
+  fresh_id: Int,
+) -> Logbook {
+  proved require not desk.has_id(fresh_id)
+
   var telling = desk, changed = book
-  telling.change_day(told, today)
+  telling.change_day(told, today, fresh_id)
   telling.choose_date(date)
   draft = telling.shown()
   _ = changed.log(draft.entry(today), today, draft.logged_elsewhere(book, today))
@@ -106,11 +116,13 @@ pub proof fn a_new_drive_removes_no_other_day(
   date: Date,
   book: Logbook,
   today: Date,
+  fresh_id: Int,
 ) {
-  require desk.shown().day.stops.is_empty()
+  require desk.shown().day.stops.is_empty() and not desk.has_id(fresh_id)
   claim every other: Date {
     other == date
-      or told_and_logged(desk, told, date, book, today).day_on(other) == book.day_on(other)
+      or told_and_logged(desk, told, date, book, today, fresh_id).day_on(other)
+        == book.day_on(other)
   }
 }
 
@@ -128,7 +140,7 @@ pub fn Desk.open(edit self, chosen: Draft, book: Logbook, today: Date) {
   @switch_to(chosen.with_fixed_date(today), book, today)
 }
 
-pub fn Desk.start_new_day(edit self, book: Logbook, today: Date) {
+pub fn Desk.start_new_day(edit self, book: Logbook, today: Date, fresh_id: Int) {
   claim @shown().day.stops.is_empty()
     and @shown().dating == :undated
     and @shown().origin is none
@@ -136,7 +148,7 @@ pub fn Desk.start_new_day(edit self, book: Logbook, today: Date) {
     and @trial is none
   claim @keeps_unlogged(old self, book, today)
 
-  @switch_to(Draft { id: @unused_id() }, book, today)
+  @switch_to(Draft { id: fresh_id }, book, today)
   @source = none
 }
 
@@ -196,12 +208,16 @@ fn stands_for(draft: Draft, entry: Entry, today: Date) -> Bool {
     and (draft.date(today) == entry.date or draft.origin == entry)
 }
 
-// Undo and Redo bring back a day's answers but not the logbook, so they mustn't bring back where
-// the day used to be logged.
-pub fn Desk.keep_origins(edit self, latest: Desk) {
+// Undo and Redo bring back this desk, but not the logbook as it was then. So it may lack a day of
+// `wanted` that has been taken out of the logbook since, and only `latest` knows where each of its
+// days is logged now.
+pub fn Desk.catch_up(edit self, latest: Desk, wanted: [Draft], book: Logbook, today: Date) {
+  for draft in wanted {
+    if not draft.day.stops.is_empty() and not @has_id(draft.id) { @take_back(draft, book, today) }
+  }
+
   for edit draft in @drafts {
-    if latest.drafts.first_where(it => it.id == draft.id) is some(same) {
-      draft.origin = same.origin
-    }
+    same = latest.drafts.first_where(it => it.id == draft.id) else continue
+    draft.origin = same.origin
   }
 }

@@ -166,3 +166,19 @@ test "Redo doesn't lose it either, unless what's redone is discarding it" {
   tab.click("Redo")
   expect waiting_days(tab) == []
 }
+
+test "Redo doesn't take a later drive for it" {
+  tab = open_day_in_her_table()
+  tell_day_at(tab, "Crane", date: "2027-02-01")
+  tab.click("Start a new day")
+  tell_day_at(tab, "Acme")
+  click_each(tab, ["Log this day", "Go back to Mon 1 Feb 2027", "Start a new day"])
+  for _ in 0..2 {
+    click_each(tab, ["Nursery", "An errand or a break", "Remove stop 1, Nursery"])
+  }
+
+  while stop_names(tab) != ["Acme"] { tab.click("Undo") }
+  tab.click("Undo that")
+  while tab.is_enabled("Redo") { tab.click("Redo") }
+  expect waiting_days(tab) == ["Mon 1 Feb 2027: Crane"] + acme_on_1_march
+}
