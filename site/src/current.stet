@@ -5,17 +5,16 @@ import time { Date }
 import ./desk { Desk, Trial }
 import ./draft { Draft }
 import ./examples { Example }
+import ./figures { figures_of }
 import ./fleet
 import ./history { History }
 import ./log
-import ./rules/day { Day, ExtraMiles, Source, extra_miles_with }
+import ./rules/day { Day, ExtraMiles, Source }
 import ./rules/interview { Answer, Interview, about_next_stop }
-import ./rules/journeys { Journey, Split }
+import ./rules/journeys { total_of }
 import ./rules/logbook { Entry, SiteAnswer, distances_for, tax_year }
-import ./rules/money { Statement }
 import ./rules/needs
 import ./rules/policy { Fuel, Policy, YearMiles }
-import ./rules/stops { work_in }
 import ./saving { lasting_slot }
 
 live earlier = storage.slot("desk", first_desk().to_saved())
@@ -51,39 +50,12 @@ pub live set_aside = @desk.waiting(log.book, @today)
 pub live logged_elsewhere = @desk.shown().logged_elsewhere(log.book, @today)
 pub live can_undo = @history.can_undo()
 pub live can_redo = @history.can_redo()
-pub live work_stops = work_in(@day.stops)
-pub live extra_without_errands = extra_miles_with(@work_stops, @day.extra_miles)
 pub live gaps = needs.gaps(@distances, @day.stops)
 
 // This changes when another day comes on the screen, but not when a day's answers do.
 pub live day_key = @trial?.example.name else "{@desk.shown().id}"
 
-// `extra` is how her extra miles divide, which are in none of the trips.
-pub data Figures {
-  statement: Statement,
-  without_errands: Statement,
-  trips: List<Journey>,
-  extra: Split,
-}
-
-// A day has none until it has all its distances.
-pub live figures: Figures? = if needs.can_price(@distances, @day.stops) {
-  Figures {
-    statement: money.statement(@distances, @policy, @miles_before, @day.stops, @day.extra_miles),
-    without_errands: money.statement(
-      @distances, @policy, @miles_before, @work_stops, @extra_without_errands,
-    ),
-    // Two stops in a row at one place make a journey of no miles, which needs no explaining.
-    trips: journeys.journeys(@distances, @policy.deduction, @day.stops)
-      .filter(it => it.split.total() > 0),
-    extra: journeys.split_extra(
-      journeys.split_by_table(@distances, @policy.deduction, @day.stops),
-      @day.extra_miles,
-    ),
-  }
-} else {
-  none
-}
+pub live figures = figures_of(@distances, @policy, @miles_before, @day)
 
 // A day with no stops always has its first question open.
 pub live open_interview: Interview? = if @asking is none and @day.stops.is_empty() {
@@ -108,13 +80,15 @@ pub live no_longer_regular: List<SiteAnswer> = if @trial is none {
 // No proof reaches these vars, so the page tests check, after every event, that the proved rules
 // are handed the right values. The miles that are explained come to the figures in the answer.
 tested claim if @figures is some(shown) {
-  journeys.total_of(shown.trips.map(it => it.split) + [shown.extra]) == shown.statement.split
+  [shown.as_driven, shown.without_errands].all(
+    drive => total_of(drive.trips.map(it => it.split) + [drive.extra]) == drive.statement.split
+  )
 }
 
 // A day that's in the logbook is worth the same on both screens.
 tested claim if @trial is none and log.book.day_on(@date) == @day {
   log.book.priced_year(fleet.policy, tax_year(@date)).days
-    .any(it => it.entry.date == @date and it.statement == @figures?.statement)
+    .any(it => it.entry.date == @date and it.statement == @figures?.as_driven.statement)
 }
 
 // The open question is about a stop that's there, or a place where one can go.

@@ -2,9 +2,9 @@
 //
 // The policy says how many of a journey's miles are of each kind, and not which ones. So the
 // commuting is painted at the end that's home, and the private miles around the first errand.
-import ./rules/day { ExtraMiles }
+import ./figures { PricedDrive }
 import ./rules/distances { Distances }
-import ./rules/journeys { Journey, Split, split_extra, total_of }
+import ./rules/journeys { Journey, Split }
 
 pub table Use | label: Str {
   business    | "Business"
@@ -19,20 +19,14 @@ pub table miles_of(split: Split, use: Use) -> Int {
 }
 
 // One colour for each mile, in the order that they were driven.
-pub fn paint(distances: Distances, journeys: [Journey]) -> List<Use> {
+pub fn paint_trips(distances: Distances, journeys: [Journey]) -> List<Use> {
   journeys.flat_map(journey => paint_journey(distances, journey))
 }
 
 // Her extra miles belong to no journey, so they come after the drive home.
-pub fn paint_with_extra(
-  distances: Distances,
-  journeys: [Journey],
-  extra_miles: ExtraMiles,
-) -> List<Use> {
-  extra = split_extra(total_of(journeys.map(it => it.split)), extra_miles)
-  paint(distances, journeys)
-    + List.filled(extra.business, Use.business)
-    + List.filled(extra.private, Use.private)
+pub fn paint_drive(distances: Distances, drive: PricedDrive) -> List<Use> {
+  paint_trips(distances, drive.trips)
+    + Use.all.flat_map(use => List.filled(miles_of(drive.extra, use), use))
 }
 
 fn paint_journey(distances: Distances, journey: Journey) -> List<Use> {

@@ -1,6 +1,7 @@
 // The sentences that explain a day's claim.
 import time { Date }
 import zone
+import ./figures { PricedDrive }
 import ./rules/distances { Distances }
 import ./rules/journeys { Journey, Split, total_of }
 import ./rules/logbook { SiteAnswer }
@@ -210,14 +211,8 @@ fn charge_line(charge: Charge, policy: Policy) -> Line {
 }
 
 // The whole explanation as plain text, to paste into an expense form.
-pub fn explain_day(
-  names: Names,
-  distances: Distances,
-  title: Str,
-  trips: [Journey],
-  extra: Split,
-  statement: Statement,
-) -> Text {
+pub fn explain_day(names: Names, distances: Distances, title: Str, drive: PricedDrive) -> Text {
+  (trips, extra, statement) = (drive.trips, drive.extra, drive.statement)
   (split, deduction) = (statement.split, statement.policy.deduction)
   summary = "{split.business} business + {split.commuting} commuting + {split.private} private"
   var reasons = trips.map(

@@ -1,5 +1,5 @@
 // Lays a day's drive out along the roads, with a lane for each time that a road is used.
-import ../painting { Run, paint, runs }
+import ../painting { Run, paint_trips, runs }
 import ../rules/journeys { Journey }
 import ../rules/roads { Road, route }
 import ../rules/sample { sample }
@@ -25,7 +25,7 @@ pub fn Lane.path(self, run: Run, odometer: F64) -> Text? {
 }
 
 pub fn lanes(journeys: [Journey]) -> List<Lane> {
-  painted = paint(sample, journeys)
+  painted = paint_trips(sample, journeys)
   driven = journeys.flat_map(roads_in)
   var found = List<Lane>(), start = 0
   for at, road in driven {

@@ -1,9 +1,9 @@
 // The day on the map, with each mile in its colour. Pressing a place adds a stop there.
 import icons { Icon }
 import ../current
-import ../painting { Use, paint }
+import ../figures { PricedDrive }
+import ../painting { Use, paint_trips }
 import ../rules/interview { about_next_stop }
-import ../rules/journeys { journeys }
 import ../rules/places { Place, sample_places }
 import ../rules/sample { sample }
 import ../views/question
@@ -21,16 +21,17 @@ var hides_errands = false
 var replayed: F64? = none
 
 // Her own days have no map.
-live stops = if current.day.source == :own {
-  []
+live shown: PricedDrive? = if current.day.source == :own {
+  none
 } else if @hides_errands {
-  current.work_stops
+  current.figures?.without_errands
 } else {
-  current.day.stops
+  current.figures?.as_driven
 }
 
-live trips = journeys(sample, current.policy.deduction, @stops)
-live painted = paint(sample, @trips)
+live stops = @shown?.stops else []
+live trips = @shown?.trips else []
+live painted = paint_trips(sample, @trips)
 live drawn = lanes(@trips)
 live direct_roads = roads_not_taken(@trips)
 live odometer = @replayed else F64(@painted.size)
@@ -155,7 +156,7 @@ view WhichDay() {
     <button
       class="small"
       aria-pressed={@hides_errands}
-      disabled={current.work_stops.size == current.day.stops.size}
+      disabled={current.figures?.has_errands() != true}
       on.click={@hides_errands = true}
     >
       "Without errands"

@@ -1,31 +1,28 @@
 // The day as it was driven, above the same day without its errands, on one scale.
-import ../current { Figures }
+import ../current
+import ../figures { Figures, PricedDrive }
 import ../log
-import ../painting { paint_with_extra, runs }
-import ../rules/day { ExtraMiles }
-import ../rules/journeys { journeys }
+import ../painting { paint_drive, runs }
 import ../rules/places { Place }
 import ../rules/stops { Role, Stop }
 import ../words
 import ./place_icon { PlaceIcon }
 
 pub view Comparison(figures: Figures) {
+  live full_miles = figures.as_driven.statement.split.total()
+
   <section class="panel">
     <h2>"With and without your errands"</h2>
-    <Strip label="As you drove it" stops={current.day.stops} extra_miles={current.day.extra_miles}/>
-    if current.work_stops.size == current.day.stops.size {
-      <p class="muted comparison">"You made no personal stops, so there's nothing to take out."</p>
-    } else {
-      <Strip
-        label="Without errands"
-        stops={current.work_stops}
-        extra_miles={current.extra_without_errands}
-      />
+    <Strip label="As you drove it" drive={figures.as_driven} full_miles={@full_miles}/>
+    if figures.has_errands() {
+      <Strip label="Without errands" drive={figures.without_errands} full_miles={@full_miles}/>
       <p class="muted comparison">
-        {words.compare_days(figures.statement, figures.without_errands)}
+        {words.compare_days(figures.as_driven.statement, figures.without_errands.statement)}
       </p>
+    } else {
+      <p class="muted comparison">"You made no personal stops, so there's nothing to take out."</p>
     }
-    if current.day.extra_miles > 0 {
+    if figures.as_driven.extra.total() > 0 {
       <small class="muted">"Your extra miles are drawn after the drive home."</small>
     }
   </section>
@@ -44,14 +41,11 @@ fn milestones(stops: [Stop]) -> List<Milestone> {
   found
 }
 
-// How far along a strip some miles reach. The day as it was driven fills the whole width.
-fn percent(miles: Int) -> F64 {
-  100.0 * F64(miles) / F64(max(1, current.figures?.statement.split.total() else 0))
-}
+fn percent(miles: Int, full_miles: Int) -> F64 { 100.0 * F64(miles) / F64(max(1, full_miles)) }
 
-view Strip(label: Str, stops: [Stop], extra_miles: ExtraMiles) {
-  live trips = journeys(current.distances, current.policy.deduction, stops)
-  live painted = paint_with_extra(current.distances, @trips, extra_miles)
+// A drive of `full_miles` would fill the whole width.
+view Strip(label: Str, drive: PricedDrive, full_miles: Int) {
+  live painted = paint_drive(current.distances, drive)
 
   <figure class="strip">
     <figcaption>
@@ -63,25 +57,25 @@ view Strip(label: Str, stops: [Stop], extra_miles: ExtraMiles) {
           class="run use-{run.use.name}"
           role="img"
           aria-label="{run.miles} {run.use.name}"
-          style.left="{percent(run.start)}%"
-          style.width="{percent(run.miles)}%"
+          style.left="{percent(run.start, full_miles)}%"
+          style.width="{percent(run.miles, full_miles)}%"
         >
           <span>{run.miles}</span>
         </span>
       }
-      for at, milestone in milestones(stops) key at {
+      for at, milestone in milestones(drive.stops) key at {
         <span
           class="disc role-{milestone.role.name}"
           data-tip={log.names.label(milestone.place)}
-          style.left="{percent(milestone.mile)}%"
+          style.left="{percent(milestone.mile, full_miles)}%"
         >
           <PlaceIcon place={milestone.place}/>
         </span>
       }
     </div>
     // With no map, this is what says which stop is which.
-    if current.day.source == :own and not stops.is_empty() {
-      <small class="passed muted">"Home → {words.route(log.names, stops)} → Home"</small>
+    if current.day.source == :own and not drive.stops.is_empty() {
+      <small class="passed muted">"Home → {words.route(log.names, drive.stops)} → Home"</small>
     }
   </figure>
 }

@@ -14,7 +14,7 @@ import ./verdict { Verdict }
 import ./year { YearSoFar }
 
 pub view DayScreen() {
-  live with_miles = if current.figures is some(it) and it.statement.split.total() > 0 {
+  live with_miles = if current.figures is some(it) and it.as_driven.statement.split.total() > 0 {
     some(it)
   } else {
     none
@@ -34,15 +34,15 @@ pub view DayScreen() {
       <div class="part route"><StopList/></div>
       if @with_miles is some(figures) {
         <div class="part money">
-          <Sum figures={figures}/>
-          if current.policy.fuel == :own { <YearSoFar statement={figures.statement}/> }
+          <Sum drive={figures.as_driven}/>
+          if current.policy.fuel == :own { <YearSoFar statement={figures.as_driven.statement}/> }
         </div>
       }
     </div>
     <div class="side">
       <div class="part answer">
         if current.figures is some(figures) {
-          <Verdict statement={figures.statement}/>
+          <Verdict statement={figures.as_driven.statement}/>
         } else {
           <Missing/>
         }
@@ -50,7 +50,7 @@ pub view DayScreen() {
       </div>
       if @with_miles is some(figures) {
         <div class="part reasons">
-          <Comparison figures={figures}/><Journeys trips={figures.trips} extra={figures.extra}/>
+          <Comparison figures={figures}/><Journeys drive={figures.as_driven}/>
         </div>
       }
     </div>

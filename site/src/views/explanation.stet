@@ -1,17 +1,17 @@
 // Why the day comes to what it does, a journey at a time, and then the sum.
 import icons { Icon }
 import widgets/toasts
-import ../current { Figures }
+import ../current
+import ../figures { PricedDrive }
 import ../log
-import ../rules/journeys { Journey, Split }
 import ../words
 import ./split { SplitBadges }
 
-pub view Journeys(trips: [Journey], extra: Split) {
+pub view Journeys(drive: PricedDrive) {
   <section class="panel">
     <h2>"Journey by journey"</h2>
     <ol class="journeys">
-      for at, journey in trips key at {
+      for at, journey in drive.trips key at {
         <li>
           <h3>{words.journey_title(log.names, journey)}</h3>
           <SplitBadges split={journey.split}/>
@@ -20,32 +20,32 @@ pub view Journeys(trips: [Journey], extra: Split) {
           </p>
         </li>
       }
-      if extra.total() > 0 {
+      if drive.extra.total() > 0 {
         <li>
           <h3>"Extra miles"</h3>
-          <SplitBadges split={extra}/>
-          <p>{words.explain_extra(trips, extra)}</p>
+          <SplitBadges split={drive.extra}/>
+          <p>{words.explain_extra(drive.trips, drive.extra)}</p>
         </li>
       }
     </ol>
   </section>
 }
 
-pub view Sum(figures: Figures) {
+pub view Sum(drive: PricedDrive) {
   <section class="panel">
     <h2>"The sum"</h2>
     <dl class="sum">
-      for line in words.sum_lines(figures.statement) {
+      for line in words.sum_lines(drive.statement) {
         <div><dt>{line.label}</dt><dd>{words.pounds(line.pence)}</dd></div>
       }
     </dl>
-    <button on.click={copy_explanation(figures)}>
+    <button on.click={copy_explanation(drive)}>
       <Icon name={icons.copy_icon}/>"Copy with the reasons"
     </button>
   </section>
 }
 
-action copy_explanation(figures: Figures) {
+action copy_explanation(drive: PricedDrive) {
   skip if running
 
   title = if current.trial is none {
@@ -54,11 +54,7 @@ action copy_explanation(figures: Figures) {
     "An example"
   }
 
-  if await Clipboard.write(
-    words.explain_day(
-      log.names, current.distances, title, figures.trips, figures.extra, figures.statement,
-    )
-  ) {
+  if await Clipboard.write(words.explain_day(log.names, current.distances, title, drive)) {
     toasts.show("Copied, ready to paste into an expense form.", kind: :success)
   } else {
     toasts.show("This browser wouldn't copy it.", kind: :error)
