@@ -1,7 +1,8 @@
 // The day that's on the screen, the question that's being asked about it, and what it comes to.
-import locale
 import storage
 import time { Date }
+import ./asking
+import ./calendar
 import ./desk { Desk, Trial }
 import ./draft { Draft }
 import ./examples { Example }
@@ -21,18 +22,17 @@ live earlier = storage.slot("desk", first_desk().to_saved())
 live saved_desk = lasting_slot("desk", @earlier, on.outside_change: forget_own_steps())
 live desk = Desk.from_saved(@saved_desk.value)
 
-pub var today = date_now()
-var asking: Interview? = none
 var history = History()
 
 pub live is_unreadable = @saved_desk.is_unreadable
 
 // If she's answering about a sample place when her own table is set up, that day stays the
 // sample's.
-live is_asking_of_sample =
-  @asking?.place() is some(place) and not log.names.has(place) and place is not :own(_)
-
-live usual_source: Source = if log.is_set_up and not @is_asking_of_sample { :own } else { :sample }
+live usual_source: Source = if log.is_set_up and not asking.is_about_sample_place {
+  :own
+} else {
+  :sample
+}
 
 live own_day = if @desk.shown().day.stops.is_empty() {
   Day(source: @desk.source else @usual_source)
@@ -43,11 +43,11 @@ live own_day = if @desk.shown().day.stops.is_empty() {
 pub live trial = @desk.trial
 pub live day = @trial?.day else @own_day
 pub live distances = distances_for(log.own_distances, @day)
-pub live date = @desk.shown().date(@today)
+pub live date = @desk.shown().date(calendar.today)
 pub live policy = Policy { ..fleet.policy, fuel: @trial?.fuel else fleet.policy.fuel }
 pub live miles_before: Size = @trial?.miles_before else log.book.miles_before(@policy, @date)
-pub live set_aside = @desk.waiting(log.book, @today)
-pub live logged_elsewhere = @desk.shown().logged_elsewhere(log.book, @today)
+pub live set_aside = @desk.waiting(log.book, calendar.today)
+pub live logged_elsewhere = @desk.shown().logged_elsewhere(log.book, calendar.today)
 pub live can_undo = @history.can_undo()
 pub live can_redo = @history.can_redo()
 pub live gaps = needs.gaps(@distances, @day.stops)
@@ -58,10 +58,10 @@ pub live day_key = @trial?.example.name else "{@desk.shown().id}"
 pub live figures = figures_of(@distances, @policy, @miles_before, @day)
 
 // A day with no stops always has its first question open.
-pub live open_interview: Interview? = if @asking is none and @day.stops.is_empty() {
+pub live open_interview: Interview? = if asking.interview is none and @day.stops.is_empty() {
   about_next_stop(@day)
 } else {
-  @asking
+  asking.interview
 }
 
 // What she last said about the site that she's being asked about. An example has no past.
@@ -92,18 +92,8 @@ tested claim if @trial is none and log.book.day_on(@date) == @day {
 }
 
 // The open question is about a stop that's there, or a place where one can go.
-tested claim if @asking is some(open) {
+tested claim if asking.interview is some(open) {
   if open.is_change { open.at < @day.stops.size } else { open.at <= @day.stops.size }
-}
-
-fn date_now() -> Date { locale.local_date(Clock.now()) else time.date(Clock.now()) }
-
-// The page may be left open for days.
-task follow_the_calendar {
-  loop {
-    await sleep(1m)
-    @today = date_now()
-  }
 }
 
 fn first_desk() -> Desk { Desk(trial_of(:school_run)) }
@@ -121,7 +111,7 @@ fn desk_after(change: fn(edit Desk)) -> Desk {
 // One step for Undo. The stops don't move, so the open question can stay.
 fn change_details(change: fn(edit Desk)) {
   changed = desk_after(change)
-  @today = date_now()  // Or a day that's told just after midnight would seem to be in the future.
+  calendar.refresh()  // Or a day that's told just after midnight would seem to be in the future.
   if changed == @desk { return }
   @history.record(@desk)
   @saved_desk.set(changed.to_saved())
@@ -130,7 +120,7 @@ fn change_details(change: fn(edit Desk)) {
 // An open question refers to a stop by its position, so any other step ends it.
 fn change_desk(change: fn(edit Desk)) {
   change_details(change)
-  @asking = none
+  asking.end()
 }
 
 // A change that only follows the logbook isn't a step for Undo.
@@ -138,24 +128,24 @@ fn follow_logbook(change: fn(edit Desk)) { @saved_desk.set(desk_after(change).to
 
 // Once another tab has changed the desk, an Undo here would erase its work.
 fn forget_own_steps() {
-  @asking = none
+  asking.end()
   @history.forget_steps()
 }
 
 // If she was being asked where she went next, the question moves to the day's new end.
 fn still_asking(change: fn()) {
-  was_at_end = @asking?.is_at_end(@day) else false
+  was_at_end = asking.interview?.is_at_end(@day) else false
   change()
-  @asking = if was_at_end { about_next_stop(@day) } else { none }
+  asking.ask(if was_at_end { about_next_stop(@day) } else { none })
 }
 
 fn go_to(step: Desk?) {
   if step is some(reached) { still_asking(() => @saved_desk.set(reached.to_saved())) }
 }
 
-pub fn undo_step() { go_to(@history.undo(@desk, log.book, @today)) }
+pub fn undo_step() { go_to(@history.undo(@desk, log.book, calendar.today)) }
 
-pub fn redo_step() { go_to(@history.redo(@desk, log.book, @today)) }
+pub fn redo_step() { go_to(@history.redo(@desk, log.book, calendar.today)) }
 
 fn set_day(changed: Day) { change_desk(it => put_day(edit it, changed)) }
 
@@ -163,8 +153,7 @@ fn put_day(edit desk: Desk, changed: Day) {
   if edit desk.trial is some(shown) {
     shown.day = changed
   } else {
-    // `today` can be a minute behind, and more just after the device has slept.
-    desk.change_day(changed, date_now(), @history.fresh_id(desk))
+    desk.change_day(changed, calendar.date_now(), @history.fresh_id(desk))
   }
 }
 
@@ -184,26 +173,26 @@ pub fn restore_example() {
 }
 
 pub fn start_new_day() {
-  change_desk(it => it.start_new_day(log.book, @today, @history.fresh_id(@desk)))
+  change_desk(it => it.start_new_day(log.book, calendar.today, @history.fresh_id(@desk)))
 }
 
-pub fn open_day(chosen: Draft) { change_desk(it => it.open(chosen, log.book, @today)) }
+pub fn open_day(chosen: Draft) { change_desk(it => it.open(chosen, log.book, calendar.today)) }
 
 // The logbook keeps its own copy until she replaces it.
 pub fn open_logged_day(logged_on: Date) {
   logged = log.book.day_on(logged_on) else return
   (entry, shown) = (Entry { date: logged_on, day: logged }, @desk.shown())
-  id = if shown.entry(@today) == entry { shown.id } else { @history.fresh_id(@desk) }
+  id = if shown.entry(calendar.today) == entry { shown.id } else { @history.fresh_id(@desk) }
   open_day(Draft { id, day: logged, dating: :chosen(logged_on), origin: entry })
 }
 
 pub action log_day(is_move: Bool = false) {
   overlap if running
 
-  (draft, elsewhere) = (@desk.shown().with_fixed_date(@today), @logged_elsewhere)
-  entry = draft.entry(@today)
-  @today = date_now()
-  change = log.add(entry, @today, if is_move { elsewhere } else { none }) else return
+  (draft, elsewhere) = (@desk.shown().with_fixed_date(calendar.today), @logged_elsewhere)
+  entry = draft.entry(calendar.today)
+  calendar.refresh()
+  change = log.add(entry, calendar.today, if is_move { elsewhere } else { none }) else return
 
   follow_logbook(it => it.mark_logged(entry))
   if not await log.offer_undo(change) { return }
@@ -215,7 +204,7 @@ pub action log_day(is_move: Bool = false) {
   if elsewhere is not none and @desk.shown().origin != entry {
     open_day(unlogged)
   } else {
-    follow_logbook(it => it.take_back(unlogged, log.book, @today))
+    follow_logbook(it => it.take_back(unlogged, log.book, calendar.today))
   }
 }
 
@@ -231,7 +220,7 @@ pub fn set_extra_miles(miles: ExtraMiles) {
 
 pub fn discard(unwanted: Draft) {
   @history.note_discarded(unwanted)
-  change_details(it => it.discard(unwanted, log.book, @today))
+  change_details(it => it.discard(unwanted, log.book, calendar.today))
 }
 
 // An example has a year of its own, so playing with it leaves her logbook alone.
@@ -247,14 +236,12 @@ pub fn set_fuel(fuel: Fuel) {
   change_details(it => it.trial = Trial { ..shown, fuel })
 }
 
-pub fn ask(next: Interview) { @asking = next }
-
 pub fn answer(given: Answer) {
   asked = @open_interview else return
   var changed = copy @day
   next = asked.hear(given, edit changed)
   if changed != @day { set_day(changed) }
-  @asking = next
+  asking.ask(next)
 }
 
 pub fn remove_stop(at: Size) {

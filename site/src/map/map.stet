@@ -1,5 +1,6 @@
 // The day on the map, with each mile in its colour. Pressing a place adds a stop there.
 import icons { Icon }
+import ../asking
 import ../current
 import ../figures { PricedDrive }
 import ../painting { Use, paint_trips }
@@ -59,7 +60,7 @@ task drive {
 }
 
 fn choose(place: Place) {
-  if current.open_interview is none { current.ask(about_next_stop(current.day)) }
+  if current.open_interview is none { asking.ask(about_next_stop(current.day)) }
   question.give(:place(place))
 }
 

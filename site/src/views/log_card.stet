@@ -1,5 +1,6 @@
 // What to do with her own day, once its questions are answered.
 import icons { Icon }
+import ../calendar
 import ../current
 import ../log
 import ../rules/logbook { Entry }
@@ -7,7 +8,7 @@ import ../words
 
 live logged = log.book.day_on(current.date)
 live is_logged = log.book.has(Entry { date: current.date, day: current.day })
-live is_future = current.date > current.today
+live is_future = current.date > calendar.today
 live is_refused = @is_future or current.figures is none
 
 pub view LogCard() {

@@ -1,5 +1,6 @@
 // The card that asks about a stop.
 import icons { Icon }
+import ../asking
 import ../current
 import ../log
 import ../questions { Choice }
@@ -9,7 +10,7 @@ import ./place_picker { PlacePicker }
 
 // The focus follows the questions, so that a screen reader reads each one out.
 pub fn open(interview: Interview) {
-  current.ask(interview)
+  asking.ask(interview)
   Window.focus("question")
 }
 

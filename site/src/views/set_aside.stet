@@ -1,5 +1,6 @@
 // The unlogged days that she left for another, and the way back to each.
 import icons { Icon }
+import ../calendar
 import ../current
 import ../draft { Draft }
 import ../log
@@ -13,7 +14,7 @@ pub view SetAside() {
 }
 
 view UnloggedDay(draft: Draft) {
-  live date = words.date(draft.date(current.today))
+  live date = words.date(draft.date(calendar.today))
 
   <div class="unlogged">
     <div>
