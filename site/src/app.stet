@@ -4,7 +4,6 @@ import site
 import widgets/tabs
 import widgets/toasts
 import widgets/tooltips
-import ./current
 import ./fleet
 import ./log
 import ./rules/logbook { Logbook }
@@ -15,6 +14,7 @@ import ./views/distances_screen { DistancesScreen }
 import ./views/fields { RefusalNotices }
 import ./views/logbook_screen { LogbookScreen }
 import ./views/policy_screen { PolicyScreen }
+import ./workspace
 
 const config = site.Config { base: "./" }
 
@@ -43,7 +43,7 @@ view Page() {
         "Your logbook couldn't be read, so the year's miles start from 0, and any places of your own are missing."
       </Lost>
     }
-    if current.is_unreadable {
+    if workspace.is_unreadable {
       <Lost>"Your unlogged answers couldn't be read, so an example is shown instead."</Lost>
     }
     <tabs.Panel id="screens">

@@ -11,6 +11,17 @@ part saved_desk
 // An example, with whatever has been changed in it. It has no `fuel` until she presses the switch.
 pub data Trial { example: Example, day: Day, miles_before: YearMiles, fuel: Fuel? = none }
 
+pub fn Trial.new(example: Example) -> Trial {
+  Trial { example, day: example.day(), miles_before: example.miles_before }
+}
+
+// The example's stops go back to how they began. The fuel switch and the extra miles stay.
+pub fn Trial.restored(self) -> Trial {
+  var restored = Trial { ..Trial(@example), fuel: @fuel }
+  restored.day.set_extra_miles(@day.extra_miles)
+  restored
+}
+
 // The first of `drafts` is her day on the screen, and the rest are those that she left unlogged.
 // `source` is the table that her day is to use while it has no stops, if that's been settled.
 // An example lies on top of her day, so looking at one never loses her answers.

@@ -3,7 +3,9 @@ import icons { Icon }
 import widgets/menus
 import ../current
 import ../desk { Trial }
+import ../editing
 import ../examples { Example }
+import ../switching
 
 pub view DayHeading() {
   <header>
@@ -20,7 +22,7 @@ pub view DayHeading() {
           type="date"
           aria-label="Date"
           value={current.date}
-          on.change={current.set_date(value)}
+          on.change={editing.set_date(value)}
         />
       } else {
         <button class="primary" on.click={show_own_day()}>"Work out my own day"</button>
@@ -31,7 +33,7 @@ pub view DayHeading() {
 }
 
 fn show_own_day() {
-  current.show_own_day()
+  switching.show_own_day()
   Window.focus("day-title")
 }
 
@@ -41,7 +43,7 @@ view Story(trial: Trial) {
       "{examples.story(trial.example)}"
     } else {
       "You've changed this example's stops. "
-      <button class="link" on.click={current.restore_example()}>"Put them back"</button>
+      <button class="link" on.click={switching.restore_example()}>"Put them back"</button>
     }
   </p>
 }
@@ -50,7 +52,7 @@ view ExampleMenu() {
   <menus.Menu class="ghost">
     view label() { "Examples" <Icon name={icons.chevron_down}/> }
     for example in Example.all {
-      <menus.MenuItem on.click={current.show_example(example)}>{example.title}</menus.MenuItem>
+      <menus.MenuItem on.click={switching.show_example(example)}>{example.title}</menus.MenuItem>
     }
   </menus.Menu>
 }

@@ -29,7 +29,7 @@ pub view DayScreen() {
         } else if current.trial is none {
           <LogCard/>
         }
-        if current.trial is none and not current.set_aside.is_empty() { <SetAside/> }
+        if current.trial is none and not current.waiting.is_empty() { <SetAside/> }
       </div>
       <div class="part route"><StopList/></div>
       if @with_miles is some(figures) {

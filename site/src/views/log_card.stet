@@ -3,7 +3,9 @@ import icons { Icon }
 import ../calendar
 import ../current
 import ../log
+import ../logging
 import ../rules/logbook { Entry }
+import ../switching
 import ../words
 
 live logged = log.book.day_on(current.date)
@@ -16,12 +18,12 @@ pub view LogCard() {
     if current.logged_elsewhere is some(origin) { <NewDate origin={origin}/> } else { <Standing/> }
     <div class="row">
       if current.logged_elsewhere is not none {
-        <button class="primary" disabled={@is_refused} on.click={current.log_day(is_move: true)}>
+        <button class="primary" disabled={@is_refused} on.click={logging.log_day(is_move: true)}>
           "Move it"
         </button>
-        <button disabled={@is_refused} on.click={current.log_day()}>"Log it on both dates"</button>
+        <button disabled={@is_refused} on.click={logging.log_day()}>"Log it on both dates"</button>
       } else if not @is_logged {
-        <button class="primary" disabled={@is_refused} on.click={current.log_day()}>
+        <button class="primary" disabled={@is_refused} on.click={logging.log_day()}>
           if @logged is none { "Log this day" } else { "Replace it with this" }
         </button>
       }
@@ -69,6 +71,6 @@ view NewDate(origin: Entry) {
 }
 
 fn start_new_day() {
-  current.start_new_day()
+  switching.start_new_day()
   Window.focus("question")
 }

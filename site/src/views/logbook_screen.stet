@@ -9,6 +9,7 @@ import ../log
 import ../report { Row }
 import ../rules/logbook { Entry, tax_year }
 import ../screens
+import ../switching
 import ../words
 import ./fields { MilesField }
 import ./split { SplitSum }
@@ -74,7 +75,7 @@ view NoDays(year: Int) {
     <button
       class="primary"
       on.click={
-        current.show_own_day()
+        switching.show_own_day()
         go_to_day()
       }
     >
@@ -136,7 +137,7 @@ view DayButtons(date: Date) {
       aria-label="Open {words.date(date)}"
       data-tip="Open"
       on.click={
-        current.open_logged_day(date)
+        switching.open_logged_day(date)
         go_to_day()
       }
     >

@@ -2,6 +2,7 @@
 import icons { Icon }
 import widgets/combobox
 import ../current
+import ../editing
 import ../log
 import ../rules/day { Source }
 import ../rules/places { Place, sample_places }
@@ -56,7 +57,7 @@ view WhichTable() {
       <button
         class="small"
         aria-pressed={current.day.source == source}
-        on.click={current.choose_table(source)}
+        on.click={editing.choose_table(source)}
       >
         {source_label(source)}
       </button>

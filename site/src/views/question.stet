@@ -2,6 +2,7 @@
 import icons { Icon }
 import ../asking
 import ../current
+import ../editing
 import ../log
 import ../questions { Choice }
 import ../rules/interview { Answer, Interview }
@@ -15,7 +16,7 @@ pub fn open(interview: Interview) {
 }
 
 pub fn give(answer: Answer) {
-  current.answer(answer)
+  editing.answer(answer)
   Window.focus(if current.open_interview is none { "day-title" } else { "question" })
 }
 

@@ -4,12 +4,14 @@ import ../calendar
 import ../current
 import ../draft { Draft }
 import ../log
+import ../switching
 import ../words
+import ../workspace
 
 pub view SetAside() {
   <section class="panel" aria-labelledby="set-aside">
     <h2 id="set-aside">"Not logged yet"</h2>
-    for at, draft in current.set_aside key at { <UnloggedDay draft={draft}/> }
+    for at, draft in current.waiting key at { <UnloggedDay draft={draft}/> }
   </section>
 }
 
@@ -33,11 +35,11 @@ view UnloggedDay(draft: Draft) {
 }
 
 fn go_back_to(draft: Draft) {
-  current.open_day(draft)
+  switching.open_day(draft)
   Window.focus("day-title")
 }
 
 fn discard(draft: Draft) {
-  current.discard(draft)
+  workspace.discard(draft)
   Window.focus("day-title")
 }

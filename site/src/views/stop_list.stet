@@ -2,12 +2,14 @@
 import icons { Icon }
 import extra/sortable { Sortable }
 import ../current
+import ../editing
 import ../log
 import ../questions
 import ../rules/interview { Interview, about_existing_stop }
 import ../rules/places { Place }
 import ../rules/stops { Role, Stop }
 import ../words
+import ../workspace
 import ./fields { ExtraMilesField }
 import ./place_icon { PlaceIcon }
 import ./question
@@ -50,7 +52,7 @@ pub view StopList() {
           name={row => log.names.label(row.stop.place)}
           label="Stops"
           class="stops"
-          on.move={current.move_stop(value.from.index, value.to.index)}
+          on.move={editing.move_stop(value.from.index, value.to.index)}
         >
           view row(row) { <StopRow row={row}/> }
         </Sortable>
@@ -65,7 +67,7 @@ pub view StopList() {
         <ExtraMilesField
           key={current.day_key}
           miles={current.day.extra_miles}
-          on.change={current.set_extra_miles(value)}
+          on.change={editing.set_extra_miles(value)}
         />
         <small class="muted">
           "What you drove beyond these distances, as when a road was closed or a car park was full."
@@ -81,8 +83,8 @@ view History() {
       class="ghost icon small"
       aria-label="Undo"
       data-tip="Undo"
-      disabled={not current.can_undo}
-      on.click={current.undo_step()}
+      disabled={not workspace.can_undo}
+      on.click={editing.undo()}
     >
       <Icon name={icons.undo_2}/>
     </button>
@@ -90,8 +92,8 @@ view History() {
       class="ghost icon small"
       aria-label="Redo"
       data-tip="Redo"
-      disabled={not current.can_redo}
-      on.click={current.redo_step()}
+      disabled={not workspace.can_redo}
+      on.click={editing.redo()}
     >
       <Icon name={icons.redo_2}/>
     </button>
@@ -144,7 +146,7 @@ view StopRow(row: Row) {
         class="ghost icon small"
         aria-label="Remove {row.name()}"
         data-tip="Remove"
-        on.click={current.remove_stop(row.at)}
+        on.click={editing.remove_stop(row.at)}
       >
         <Icon name={icons.x}/>
       </button>

@@ -1,5 +1,6 @@
 // The answer: what she can claim or what she owes, and how her miles divide.
 import ../current
+import ../editing
 import ../log
 import ../rules/money { Statement }
 import ../rules/policy { Fuel }
@@ -15,7 +16,7 @@ pub view Verdict(statement: Statement) {
         <button
           class="small"
           aria-pressed={current.policy.fuel == fuel}
-          on.click={current.set_fuel(fuel)}
+          on.click={editing.set_fuel(fuel)}
         >
           {words.fuel_label(fuel)}
         </button>

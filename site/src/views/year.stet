@@ -1,5 +1,6 @@
 // Where the year's business miles stand, against the threshold.
 import ../current
+import ../editing
 import ../fleet
 import ../rules/logbook { tax_year }
 import ../rules/money { Statement }
@@ -29,7 +30,7 @@ pub view YearSoFar(statement: Statement) {
         }
       }
       miles={current.opening_miles}
-      on.change={current.set_opening_miles(value)}
+      on.change={editing.set_opening_miles(value)}
     />
   </section>
 }
