@@ -11,9 +11,9 @@ import ./rules/promises  // Nothing calls these, but importing them has them pro
 import ./screens { Screen }
 import ./views/day_screen { DayScreen }
 import ./views/distances_screen { DistancesScreen }
-import ./views/fields { RefusalNotices }
 import ./views/logbook_screen { LogbookScreen }
 import ./views/policy_screen { PolicyScreen }
+import ./views/refused_numbers { RefusedNumbers }
 import ./workspace
 
 const config = site.Config { base: "./" }
@@ -58,7 +58,7 @@ view Page() {
       "The sample county and policy are made up, and this isn't tax advice. Your answers stay in this browser."
     </p>
   </main>
-  <RefusalNotices/>
+  <RefusedNumbers/>
   <toasts.ToastList/>
   <tooltips.Tooltips/>
 }

@@ -4,9 +4,8 @@ import time { Date }
 import widgets/toasts
 import ./rules/distances { Distance, ShortCut }
 import ./rules/logbook { Change, Entry, Logbook }
-import ./rules/names { Names }
 import ./rules/names { NameProblem }
-import ./rules/own_table { Correction, OutOfDate, TableChange }
+import ./rules/own_table { Correction, OutOfDate, TableChange, TableRefusal }
 import ./rules/policy { YearMiles }
 import ./saving { lasting_slot }
 import ./table_words
@@ -48,9 +47,7 @@ pub fn offer_undo(change: Change) -> Bool {
   is_pressed and @saved.change(it => it.undo(change))
 }
 
-pub type Refusal = name(NameProblem) | short_cut(ShortCut) | out_of_date
-
-fn refusal_of(attempt: fn() fails NameProblem | ShortCut | OutOfDate) -> Refusal? {
+fn refusal_of(attempt: fn() fails NameProblem | ShortCut | OutOfDate) -> TableRefusal? {
   attempt() catch problem {
     return match problem {
       NameProblem(name) => :name(name)
@@ -62,11 +59,11 @@ fn refusal_of(attempt: fn() fails NameProblem | ShortCut | OutOfDate) -> Refusal
   none
 }
 
-pub fn change_table(change: TableChange) -> Refusal? {
+pub fn change_table(change: TableChange) -> TableRefusal? {
   refusal_of(() => @saved.change(it => it.change_table(change)))
 }
 
-pub fn correct(corrected: List<Distance>) -> Refusal? {
+pub fn correct(corrected: List<Distance>) -> TableRefusal? {
   refusal_of(() => offer_to_undo_correction(@saved.change(it => it.correct(corrected))))
 }
 

@@ -1,7 +1,7 @@
 // The sentences about her own table.
-import ./log { Refusal }
 import ./rules/distances { Distance, Leg, ShortCut }
 import ./rules/names { NameProblem, Names, max_name_size }
+import ./rules/own_table { TableRefusal }
 import ./words
 
 pub fn leg(names: Names, named: Leg) -> Text {
@@ -13,7 +13,7 @@ pub fn corrected(names: Names, distances: [Distance]) -> Text {
   "Corrected {what}."
 }
 
-pub fn refusal(names: Names, refused: Refusal) -> Text {
+pub fn refusal(names: Names, refused: TableRefusal) -> Text {
   match refused {
     :name(problem) => name_problem(names, problem)
     :short_cut(found) => short_cut(names, found)

@@ -1,7 +1,7 @@
 // Her own table, which is her places and the distances that she has given between them.
 import json { Json }
-import ./distances { Distance, Distances, Leg, Miles }
-import ./names { Names }
+import ./distances { Distance, Distances, Leg, Miles, ShortCut }
+import ./names { NameProblem, Names }
 import ./places { Place }
 
 pub type OwnTable {
@@ -36,6 +36,9 @@ pub type TableChange =
 
 // What she asked for no longer fits the table, as when another tab has just changed it.
 pub data OutOfDate {}
+
+// Any of the reasons that a change or a correction is refused.
+pub type TableRefusal = name(NameProblem) | short_cut(ShortCut) | out_of_date
 
 pub fn OwnTable.change(edit self, change: TableChange) {
   claim if fails { identical(self, old self) }

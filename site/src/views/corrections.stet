@@ -1,20 +1,21 @@
 // The form that corrects some distances together, and the notice that says why one was refused.
 import text_search
-import ../log { Refusal }
+import ../log
 import ../rules/distances { Distance, Leg }
 import ../rules/names { Names }
+import ../rules/own_table { TableRefusal }
 import ../table_words
 import ./fields { DistanceField, read_distance }
 
 const most_without_search = 12
 
 // The legs of both routes that she has already given, and so could correct.
-pub fn legs_to_correct(refusal: Refusal) -> List<Leg> {
+pub fn legs_to_correct(refusal: TableRefusal) -> List<Leg> {
   :short_cut(found) = refusal else return []
   found.legs().filter(leg => log.own_distances.knows(leg.from, leg.to))
 }
 
-pub view Refused(names: Names, refusal: Refusal) {
+pub view Refused(names: Names, refusal: TableRefusal) {
   <p class="alert danger" role="alert">{table_words.refusal(names, refusal)}</p>
 }
 
@@ -23,7 +24,7 @@ pub view Corrections(legs: List<Leg>, is_one_place: Bool = false, on.corrected) 
   var typed = Map<Leg, Text>()
   var search = ""
   var is_sent = false
-  var refusal: Refusal? = none
+  var refusal: TableRefusal? = none
 
   // A refusal brings in the rest of its two routes, which are then corrected with the others.
   var brought_in = List<Leg>()

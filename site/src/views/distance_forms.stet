@@ -1,7 +1,8 @@
 // The forms that add to her table. Each keeps what she typed until it's accepted.
-import ../log { Refusal }
+import ../log
 import ../rules/distances { Distance, Leg }
 import ../rules/names { Names }
+import ../rules/own_table { TableRefusal }
 import ../rules/places { Place }
 import ../table_words
 import ./corrections { Corrections, Refused, legs_to_correct }
@@ -12,7 +13,7 @@ var typed = Map<Leg, Text>()
 
 pub view GiveDistance(leg: Leg, hint: Str = "", on.given) {
   var is_sent = false
-  var refusal: Refusal? = none
+  var refusal: TableRefusal? = none
 
   live label = table_words.leg(log.names, leg)
 
@@ -57,7 +58,7 @@ pub data NewPlace { name: Text = "", from_home: Text = "", from_office: Text = "
 
 pub view AddPlace(edit draft: NewPlace, on.added: Place, on.cancel) {
   var is_sent = false
-  var refusal: Refusal? = none
+  var refusal: TableRefusal? = none
 
   // A refusal can name the new place, though it wasn't added.
   var names_tried = Names()
@@ -105,7 +106,7 @@ pub view AddPlace(edit draft: NewPlace, on.added: Place, on.cancel) {
 
 // The old distances are corrected on their own, and then she sends what she typed again. So adding
 // to her table never changes a figure, and the correction can be undone like any other.
-view RefusedOrCorrected(names: Names, refusal: Refusal, on.corrected) {
+view RefusedOrCorrected(names: Names, refusal: TableRefusal, on.corrected) {
   live legs = legs_to_correct(refusal)
 
   <Refused names={names} refusal={refusal}/>

@@ -1,8 +1,8 @@
 // Number fields with a unit. Each reports a value only once it's complete and within its limits.
-import widgets/toasts
 import ../rules/day { ExtraMiles, max_extra_miles }
 import ../rules/distances { Miles, max_miles }
 import ../rules/policy { Rate, YearMiles, max_rate, max_year_miles }
+import ./refused_numbers
 
 pub view RateField(label: Str, rate: Rate, on.change: Rate) {
   <NumberField
@@ -42,35 +42,6 @@ fn read_number(typed: Str) -> Int? {
 
 expect read_number("10,000") == 10_000 and read_number("10000") == 10_000
 
-// The press that leaves a field may take the field off the screen, or be far from it. So each
-// field's latest refusal is also kept here, for a notice. `at` renews the notice for a repeat.
-data Refusal { key label: Text, reason: Text, at: Moment }
-
-var refusals: List<Refusal> = []
-
-fn withdraw_refusal(label: Str) { @refusals.retain(it => it.label != label) }
-
-pub view RefusalNotices() {
-  for refusal in @refusals { <RefusalNotice refusal={refusal}/> }
-}
-
-// Only a toast with a button goes when its task is stopped, as this is by a good figure.
-view RefusalNotice(refusal: Refusal) {
-  task show {
-    restart on refusal
-
-    text = "{refusal.label}: {refusal.reason}"
-    _ = await toasts.show_with_button(text, "OK", kind: :error, duration: 20s)
-    withdraw_refusal(refusal.label)
-  }
-}
-
-// A long paste would push the reason off a phone's screen.
-fn quoted(typed: Str) -> Text {
-  shown = typed.first_bytes(20)
-  if typed.is_empty() { "a blank" } else if shown == typed { "“{typed}”" } else { "“{shown}…”" }
-}
-
 view NumberField(label: Str, unit: Str, number: Int, most: Int, on.change: Int) {
   var is_refused = false
 
@@ -83,14 +54,13 @@ view NumberField(label: Str, unit: Str, number: Int, most: Int, on.change: Int) 
   }
 
   fn submit(typed: Str) {
-    withdraw_refusal(label)
     if read_number(typed.trim()) is some(given) and given <= most {
       @is_refused = false
+      refused_numbers.withdraw(label)
       on.change(given)
     } else {
       @is_refused = true
-      reason = "{quoted(typed.trim())} wasn't used. {@advice}"
-      @refusals.push(Refusal { label, reason, at: Clock.now() })
+      refused_numbers.report(label, typed.trim(), @advice)
     }
   }
 

@@ -1,7 +1,8 @@
 // One of her places, with all its distances.
 import icons { Icon }
-import ../log { Refusal }
+import ../log
 import ../rules/distances { Leg }
+import ../rules/own_table { TableRefusal }
 import ../rules/places { Place }
 import ./corrections { Corrections, Refused }
 
@@ -29,7 +30,7 @@ pub view OwnPlace(place: Place, on.close) {
 // Home and Office have no position among her places, so they can't be renamed or put away.
 view NameAndStanding(at: Size) {
   var typed: Text? = none
-  var refusal: Refusal? = none
+  var refusal: TableRefusal? = none
 
   live is_put_away = log.names.is_put_away(:own(at))
 
