@@ -65,7 +65,7 @@ table wording(place: SamplePlace) -> (Str, Str) {
 }
 
 // Whole miles by the shortest road. The rows and the columns are both in the order of
-// `sample_places`.
+// `sample_places`. sample.stet makes them a `Distances`, so the build refuses a short cut.
 const distances: [[u8; 12]; 12] = [
   [0, 13, 22, 21, 34, 30, 29, 10, 8, 7, 22, 15],
   [13, 0, 9, 15, 21, 17, 16, 8, 15, 8, 9, 22],
@@ -90,12 +90,6 @@ pub fn miles_between(from: SamplePlace, to: SamplePlace) -> Int {
 
 claim every from: SamplePlace {
   every to: SamplePlace { miles_between(from, to) == miles_between(to, from) }
-}
-
-// Going by way of a third place is never a short cut. If it were, an errand could make a day
-// shorter, and its private miles would be negative.
-pub proof fn no_short_cut(from: SamplePlace, via: SamplePlace, to: SamplePlace) {
-  claim miles_between(from, to) <= miles_between(from, via) + miles_between(via, to)
 }
 
 expect miles_between(:home, :office) == 13
