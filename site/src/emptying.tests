@@ -115,19 +115,19 @@ test "a logged day that she opens and tells afresh is replaced" {
 }
 
 // The ways for a day that's told on 1 March to have that date.
-type Dating = by_its_stop | by_a_choice_undone | chosen | from_the_logbook | after_waiting
+type WayToDate = by_its_stop | by_a_choice_undone | chosen | from_the_logbook | after_waiting
 
 test "a date goes with the last stop just if she didn't choose it, and Undo brings it back" {
   set_time_limit(2m)
-  (dating, when_empty) = each(
-    (Dating.by_its_stop, "2027-03-04"),
-    (Dating.by_a_choice_undone, "2027-03-04"),
-    (Dating.chosen, "2027-03-01"),
-    (Dating.from_the_logbook, "2027-03-01"),
-    (Dating.after_waiting, "2027-03-01"),
+  (way, when_empty) = each(
+    (WayToDate.by_its_stop, "2027-03-04"),
+    (WayToDate.by_a_choice_undone, "2027-03-04"),
+    (WayToDate.chosen, "2027-03-01"),
+    (WayToDate.from_the_logbook, "2027-03-01"),
+    (WayToDate.after_waiting, "2027-03-01"),
   )
   first = open_job_at_acme()
-  match dating {
+  match way {
     :by_its_stop => {}
     :by_a_choice_undone => {
       set_field(first, "Date", "2027-02-01")
