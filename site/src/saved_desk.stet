@@ -35,29 +35,26 @@ pub fn Desk.to_saved(self) -> SavedDesk {
   }
 }
 
-pub fn Desk.from_saved(take saved: SavedDesk) -> Desk {
-  if saved.id == 0 { saved.add_ids() }
+pub fn Desk.from_saved(saved: SavedDesk) -> Desk {
   dating: Dating = match saved.date {
     none => :undated
     some(date) if saved.is_dated_by_stop => :by_stop(date)
     some(date) => :chosen(date)
   }
 
-  shown = Draft { id: saved.id, day: saved.own_day, dating, origin: saved.origin }
-  set_aside = saved.set_aside.map(it => Draft {
-    id: it.id,
-    day: it.day,
-    dating: :chosen(it.date),
-    origin: it.origin,
-  })
+  var drafts: List<Draft> = [
+    Draft { id: saved.id, day: saved.own_day, dating, origin: saved.origin },
+  ]
+  for it in saved.set_aside {
+    drafts.push(Draft { id: it.id, day: it.day, dating: :chosen(it.date), origin: it.origin })
+  }
 
-  Desk { drafts: [shown] + set_aside, source: saved.source, trial: saved.trial }
-}
+  // The first releases saved no ids or origins. If the logbook has such a desk's day, it's taken to
+  // be the one that she logged.
+  if saved.id == 0 {
+    for at in 0..drafts.size { drafts[at].id = at + 1 }
+    drafts[0].origin = saved.date.map(date => Entry { date, day: saved.own_day })
+  }
 
-// The first releases saved no ids or origins. If the logbook has such a desk's day, it's taken to
-// be the one that she logged.
-fn SavedDesk.add_ids(edit self) {
-  @id = 1
-  @origin = @date.map(date => Entry { date, day: @own_day })
-  for at in 0..@set_aside.size { @set_aside[at].id = at + 2 }
+  Desk { drafts, source: saved.source, trial: saved.trial }
 }
