@@ -47,7 +47,7 @@ The proofs hold for either table, any day that it has the distances for, any ext
 
 ### Also proved
 
-[The rules](#the-rules) below give the details. The names are those of the claims' functions and types.
+[The rules](#the-rules) below give the details. The claims are on the functions and types that are named, which are in site/src/rules, or in desk.stet and words.stet beside it.
 
 | What | Where |
 |-|-|
@@ -80,7 +80,7 @@ The proofs hold for either table, any day that it has the distances for, any ext
 The proofs end where the page begins. None says which values a screen hands to the rules, or what it draws. Page tests compare what's shown with answers that were worked out by hand, and one of them follows the day above.
 
 - **The screens** use the policy, date, table and day that you chose, and each button gives the answer that it says. After every event of the page tests, three `tested claim`s in current.stet check that the journeys and extra miles come to the answer, that a logged day is worth the same on both screens, and that the open question is about a position in the day.
-- **What's shown** is only tested. That's the wording, the pounds, the map and the other pictures, the reasons, the CSV, the list of tax years, the mark on sample days, the reminder and warning about a site, the warning before a move, and that a refused number's reason is in view on a phone.
+- **What's shown** is only tested. That's the wording, the pounds, the map and the other pictures, the reasons, the CSV, the list of tax years, the mark on sample days, the reminder and warning about a site, and the warning before a move. A refused number's reason is in view on a phone after your next press, which goes ahead by mouse or by touch.
 - **Examples** change neither your policy nor your logbook. A test presses each of their buttons, and compares what's saved.
 - **Dates** follow the device's clock, even if the page is left open, and a move is offered from the right date. A test shuffles new dates, changes, Undo, reloads and visits to other days, and expects the drive to be in the logbook once.
 - **Undo and Redo** bring back the right answers, date and place in the logbook, never make a new drive into a move, and leave a waiting day waiting. *Undo that* hands the right day to its rule, which doesn't leave it waiting as well as on the screen. Whatever a button does to saved work can be undone.
@@ -151,8 +151,8 @@ The brief leaves these open, so they're this page's choices.
 ### Undo
 
 - **Undo and Redo,** above the stops, step through your answers, and never change the logbook. If they bring back an emptied day's stops, it has its date again, and if it was logged, it's the logged day again.
-- **Undo that,** in a notice, takes back a logging, unless its date has been changed since. After a move or a copy, it puts both dates back and offers the choice again, unless either has been changed since.
-- The answers that it takes out of the logbook wait under *Not logged yet*, and the day that you've gone on to stays on the screen. They don't wait if you still have them as they were, even if you've given that drive a new date. Undo and Redo leave such a day waiting, until Undo has stepped back to it.
+- **Undo that,** in a notice, takes back a logging, unless its date has been changed since. After a move or a copy, it puts both dates back, unless either has been changed since, and offers the choice again, opening that day if you've left it.
+- The answers that it takes out of the logbook wait under *Not logged yet*, and unless it opens a day, the one that you've gone on to stays on the screen. They don't wait if you still have them as they were, even if you've given that drive a new date. Undo and Redo leave such a day waiting, until Undo has stepped back to it.
 - After a correction, *Undo that* puts the distances back, unless one has been changed again since, or that would now make a short cut. It says so if it can't.
 
 ### Examples
